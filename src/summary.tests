@@ -1,0 +1,66 @@
+import ./drift
+import ./offsets
+
+fn origin(controller: Str = "mill-3") -> Origin {
+  Origin {
+    controller,
+    name: "{controller}/night.txt",
+    saved_at: Moment.from_seconds(1_799_301_600),
+  }
+}
+
+fn summarize(baseline: Str, backup: Str) -> Summary {
+  findings = drift.compare(offsets.parse("{baseline}\n%END"), offsets.parse("{backup}\n%END"), 10)
+  Summary.of_findings(origin(), findings, 10)
+}
+
+test "each kind of finding has its section" {
+  summary = summarize(
+    "G54 X=-125400 Y=88250\nG55 X=40000 Y=15000\nT1 L=152300 R=5000",
+    "G54 X=125400 Y=88255\nG55 X=15000 Y=40002\nT1 L=152340\nT2 L=90000",
+  )
+  expect summary.subject
+    == "mill-3: 1 probable sign flip, 1 probable swap, 4 beyond tolerance, "
+      + "1 missing, 1 not in the baseline"
+  expect summary.body == """
+    Backup: mill-3/night.txt
+    Saved: 2027-01-07 06:00:00 UTC
+    Tolerance: 10 (all values are in micrometres)
+
+    Probable sign flips:
+      G54 X: saved 125400, baseline -125400
+
+    Probable swaps:
+      G55 X and Y: saved 15000 and 40002, baseline 40000 and 15000
+
+    Beyond tolerance:
+      G54 X: saved 125400, baseline -125400, off by +250800
+      G55 X: saved 15000, baseline 40000, off by -25000
+      G55 Y: saved 40002, baseline 15000, off by +25002
+      T1 L: saved 152340, baseline 152300, off by +40
+
+    Missing from the backup:
+      T1 R: baseline 5000
+
+    Not in the baseline:
+      T2 L: saved 90000
+
+    """
+}
+
+test "a clean backup says so" {
+  summary = summarize("G54 X=100", "G54 X=110")
+  expect summary.subject == "mill-3: all offsets within tolerance"
+  expect not summary.text().contains("G54")
+}
+
+test "the largest change is written in full" {
+  summary = summarize("G54 X={Int.max_value()}", "G54 X={Int.min_value()}")
+  expect summary.body.contains("off by -18446744073709551615\n")
+}
+
+test "a folder's name can't add a line" {
+  summary = Summary.of_failure(origin("a\r\nBcc: x"), "a\nb")
+  expect summary.subject == "a\u{fffd}\u{fffd}Bcc: x: offsets NOT CHECKED"
+  expect summary.body.lines().size == 4
+}
