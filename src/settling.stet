@@ -1,0 +1,66 @@
+// Decides when a file has stopped growing.
+import system { FileTime }
+
+// What shows that a file has changed. The inode is left out, since some shares make theirs up.
+pub data Version { size: Int, modified: FileTime }
+
+pub fn Version.of(stat: system.Stat) -> Version {
+  Version { size: stat.size, modified: stat.modified }
+}
+
+pub type Settling {
+  pub readonly quiet_time: Duration,
+  pub readonly latest: Map<Text, Version> = Map(),
+  // When each file that awaits its check last changed. That's by our own steady clock, since the
+  // clock that dates the files may be far off.
+  pub readonly waiting: Map<Text, MonotonicTime> = Map(),
+}
+  claim every name, _ in @waiting { @latest.has(name) }
+
+pub fn Settling.new(quiet_time: Duration) -> Settling { Settling { quiet_time } }
+
+// Starts the file's quiet time again.
+pub fn Settling.note_change(edit self, name: Str, version: Version, now: MonotonicTime) {
+  @latest[name] = version
+  @waiting[name] = now
+}
+
+// Takes note of a file that may or may not have changed.
+pub fn Settling.observe(edit self, name: Str, version: Version, now: MonotonicTime) {
+  claim @latest.get(name) == version
+  claim if (old @latest).get(name) == version {
+    identical(self, old self)
+  } else {
+    @waiting.get(name) == now
+  }
+
+  if @latest.get(name) != version { @note_change(name, version, now) }
+}
+
+// The file counts as new when it's next observed.
+pub fn Settling.forget(edit self, name: Str) {
+  @waiting.swap_remove(name)
+  @latest.swap_remove(name)
+}
+
+// Returns how long it is until the next file settles, or none if no file is waiting.
+pub fn Settling.time_to_next(self, now: MonotonicTime) -> Duration? {
+  earliest = try @waiting.values().min()
+  max(@quiet_time - (now - earliest), 0s)
+}
+
+// Hands over the files that have been quiet for long enough, each once until it changes again.
+pub fn Settling.take_settled(edit self, now: MonotonicTime) -> Map<Text, Version> {
+  claim every name, version in result { @latest.get(name) == version and (old @waiting).has(name) }
+  claim every name, since in old @waiting {
+    result.has(name) == (now - since >= @quiet_time) and @waiting.has(name) != result.has(name)
+  }
+
+  var settled = Map<Text, Version>()
+  for name, since in @waiting {
+    if now - since >= @quiet_time { settled[name] = @latest[name] }
+  }
+
+  @waiting.retain((name, _) => not settled.has(name))
+  settled
+}
