@@ -34,6 +34,11 @@ fn above_trailer(file: [u8]) -> [u8]? {
   if above.is_empty() or above.ends_with("\n") { above } else { none }
 }
 
+// Returns false if no finished file ends with these bytes.
+pub fn may_end_file(last_bytes: [u8]) -> Bool {
+  last_bytes.trim_end().size < trailer.size or above_trailer(last_bytes) is not none
+}
+
 fn parse_name(word: [u8]) -> Str? {
   if word.is_empty() or not word.all(byte => name_characters.has(byte)) { return none }
   word.utf8()

@@ -61,3 +61,9 @@ test "a damaged byte never causes a panic" (position: u16, byte: u8) {
   file[Int(position) % file.size] = byte
   _ = parse(file) catch _ { return }
 }
+
+test "every ending of a finished file may end a file" {
+  file = sample + "\r\n \n"
+  expect may_end_file(file.bytes[each(0..=file.size)..])
+  expect not may_end_file("G54 X=1\n")
+}

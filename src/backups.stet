@@ -1,0 +1,65 @@
+// The shared folder, which has a subfolder for each controller. Others fill it, so no link in it is
+// followed. It's opened afresh for each call, in case the share has been mounted again.
+import io
+import ./offsets
+import ./settling { Version }
+
+const tail_bytes = 4096
+
+// A backup's name is its path below the top, such as mill-3/night.txt.
+pub data Backups { top: Path }
+
+pub data Listing { files: Map<Text, Version> = Map(), warnings: List<Text> = [] }
+
+// Copying tools give a file a hidden name until it's complete, and file servers hide snapshots.
+fn is_hidden(name: Str) -> Bool { name.starts_with(".") or name.contains("/.") }
+
+fn is_backup_name(name: Str) -> Bool { name.contains("/") and not is_hidden(name) }
+
+pub fn controller_of(name: Str) -> Str { name.cut('/').0 }
+
+// Adds a file, or all that's below a folder. `io.walk` won't do, since it gives up on a whole
+// folder for one entry that it can't look up, such as one controller's stale mount.
+fn Listing.add_tree(edit self, top: io.Folder, root: Str) {
+  var names: List<Text> = [root]
+  while names.pop() is some(name) {
+    if is_hidden(name) { continue }
+    {
+      stat = top.stat(name) else continue
+      match stat.kind {
+        :folder => for entry in reverse top.list_names(name) { names.push("{name}/{entry}") }
+        :file if is_backup_name(name) => @files[name] = Version.of(stat)
+        :file => @warnings.push("ignoring {name}, which isn't in a controller's folder")
+        else => @warnings.push("ignoring {name}, which isn't a regular file")
+      }
+    } catch e {
+      if e.reason is :canceled { fail e }
+      if e.reason is not :missing { @warnings.push("can't look at {name}: {e.reason}") }
+    }
+  }
+}
+
+pub fn Backups.list(self) -> Listing {
+  var listing = Listing {}
+  top = io.Folder.open_to_read(@top)
+  for name in top.list_names() { listing.add_tree(top, name) }
+  listing
+}
+
+// Returns none if there's no backup of that name.
+pub fn Backups.version_of(self, name: Str) -> Version? {
+  if not is_backup_name(name) { return none }
+  stat = try io.Folder.open_to_read(@top).stat(name)
+  if stat.kind is :file { Version.of(stat) } else { none }
+}
+
+// Reads a backup, and fails with :changed if it's no longer at this version. Returns none if its
+// end shows that it has no trailer, so that a stray disk image isn't read into memory.
+pub fn Backups.read(self, name: Str, version: Version) -> List<u8>? {
+  file = io.Folder.open_to_read(@top).open(name)
+  tail_size = min(version.size, tail_bytes)
+  tail = file.read_exact(version.size - tail_size, tail_size) else fail file.error(:changed)
+  contents = if offsets.may_end_file(tail) { file.read_exact(0, version.size) } else { none }
+  if Version.of(file.stat()) != version { fail file.error(:changed) }
+  contents
+}
