@@ -12,7 +12,7 @@ pub data Backups { top: Path }
 pub data Listing { files: Map<Text, Version> = Map(), warnings: List<Text> = [] }
 
 // Copying tools give a file a hidden name until it's complete, and file servers hide snapshots.
-fn is_hidden(name: Str) -> Bool { name.starts_with(".") or name.contains("/.") }
+pub fn is_hidden(name: Str) -> Bool { name.starts_with(".") or name.contains("/.") }
 
 fn is_backup_name(name: Str) -> Bool { name.contains("/") and not is_hidden(name) }
 

@@ -1,0 +1,21 @@
+// The approved baselines: one file for each controller, in the same format as a backup.
+import file_details
+import ./drift { Offsets }
+import ./offsets
+
+pub data Baselines { folder: Path }
+
+pub data NoBaseline { reason: Text }
+
+// Reads the file each time, so that a newly approved baseline applies without a restart.
+pub fn Baselines.read(self, controller: Str) -> Offsets {
+  name = "{controller}.txt"
+  contents = file_details.open_regular_file("{@folder}/{name}").read_all() catch e {
+    if e.reason is :canceled { fail e }
+    fail NoBaseline { reason: "the baseline {name} can't be read ({e.reason})" }
+  }
+
+  offsets.parse(contents) catch e {
+    fail NoBaseline { reason: "the baseline {name} is damaged ({e})" }
+  }
+}

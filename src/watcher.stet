@@ -1,0 +1,92 @@
+// The loop that notices backups, and hands each to the checker once it has stopped growing.
+import file_watch
+import io
+import system
+import tasks
+import unix
+import ./backups
+import ./checker { Checker }
+import ./settling { Settling }
+
+// Linux reports nothing when another machine writes to an NFS or SMB mount, so the folders are
+// also listed this often.
+const scan_interval = 1m
+
+type Watcher {
+  checker: Checker,
+  files: Settling,
+  next_scan: MonotonicTime,
+  // What the last scan warned of, which the next needn't repeat.
+  warnings: Set<Text> = Set(),
+}
+
+fn skips(name: [u8], _is_folder: Bool) -> Bool { backups.is_hidden(system.decode_file_name(name)) }
+
+// Runs until the task is canceled, or fails if the backups folder can't be watched any longer.
+pub fn run(checker: Checker, quiet_time: Duration) {
+  // The watch begins before the first scan, so that no file can arrive unseen between the two.
+  var tree = file_watch.watch_tree_filtered(checker.backups.top, [], skips)
+  var watcher = Watcher { checker, files: Settling(quiet_time), next_scan: Clock.monotonic() }
+  Log.line("watching {checker.backups.top.display()}")
+
+  while not tasks.is_canceled() {
+    if Clock.monotonic() >= watcher.next_scan { watcher.scan() }
+    watcher.check_settled()
+    changes = tasks.limit_waits(watcher.idle_time(), () => tree.next_skipping(skips)) else continue
+    watcher.handle(changes)
+  }
+}
+
+fn Watcher.idle_time(self) -> Duration {
+  now = Clock.monotonic()
+  max(min(@next_scan - now, @files.time_to_next(now) else forever), 0s)
+}
+
+fn Watcher.handle(edit self, changes: [unix.Change]) {
+  var written = Set<Text>()
+  for change in changes {
+    match change.kind {
+      :created | :written | :closed_after_write | :moved_here =>
+        written.add(system.decode_file_name(change.name))
+      :events_lost => {
+        // Any file may have been written to, even one whose size and date are as they were.
+        @files = Settling(@files.quiet_time)
+        @next_scan = Clock.monotonic()
+      }
+      :watch_ended => fail io.error(@checker.backups.top, :missing)
+      // The next scan deals with these.
+      :removed | :moved_away | :metadata_changed | :unreadable => {}
+    }
+  }
+
+  for name in written {
+    // If the file can't be looked up, the next scan either finds it or says why not.
+    match @checker.backups.version_of(name) catch _ { none } {
+      some(version) => @files.note_change(name, version, Clock.monotonic())
+      none => @files.forget(name)
+    }
+  }
+}
+
+fn Watcher.scan(edit self) {
+  listing = @checker.backups.list()
+  now = Clock.monotonic()
+  for name in @files.latest.keys() {
+    if not listing.files.has(name) { @files.forget(name) }
+  }
+
+  for name, version in listing.files { @files.observe(name, version, now) }
+  for warning in listing.warnings {
+    if not @warnings.has(warning) { Log.line("{system.unquoted_line(warning)}") }
+  }
+
+  @warnings = Set.of(listing.warnings)
+  @next_scan = now + scan_interval
+}
+
+fn Watcher.check_settled(edit self) {
+  for name, version in @files.take_settled(Clock.monotonic()) {
+    if not tasks.yield_now() { return }
+    if @checker.check(name, version) is :look_again { @files.forget(name) }
+  }
+}
