@@ -1,5 +1,6 @@
 // The command line, and the program's start and end.
 import cli
+import error
 import io
 import sockets
 import tasks
@@ -7,6 +8,7 @@ import ./backups { Backups }
 import ./baselines { Baselines }
 import ./checker { Checker }
 import ./drift { Tolerance }
+import ./outbox { Outbox }
 import ./watcher
 
 // How long the program has to finish what it's doing after a signal.
@@ -16,6 +18,7 @@ const grace = 15s
 data Options {
   backups: cli.File,        // has a subfolder for each controller
   baselines: cli.File,      // has CONTROLLER.txt for each controller
+  state: cli.File,          // where the watcher keeps its summaries
   tolerance: Tolerance,     // the largest difference that's accepted
   settle: QuietTime = 10s,  // how long a backup has to go unchanged
 }
@@ -23,21 +26,37 @@ data Options {
 Options is cli.Cli {
   backups as "--backups FOLDER"
   baselines as "--baselines FOLDER"
+  state as "--state FOLDER"
   tolerance as "--tolerance MICROMETRES"
   settle as "--settle DURATION"
 }
 
 type QuietTime = Duration where it > 0s, "must be more than 0s"
 
+// The state folder is the only one that's written to, so this keeps the baselines safe. It also
+// keeps baselines and summaries from being taken for backups.
+fn check_apart(folders: [Path]) {
+  for at, outer in folders {
+    for other, inner in folders {
+      if at != other and io.is_within(inner, outer) {
+        fail error.other("{inner.display()} has to be outside {outer.display()}")
+      }
+    }
+  }
+}
+
 fn serve(options: Options) {
-  checker = Checker {
-    backups: Backups { top: options.backups.path() },
-    baselines: Baselines { folder: options.baselines.path() },
-    tolerance: options.tolerance,
+  backups = Backups { top: options.backups.path() }
+  baselines = Baselines { folder: options.baselines.path() }
+  _ = io.Folder.open_to_read(baselines.folder)  // A mistyped path shows at once.
+  check_apart([backups.top, baselines.folder, options.state.path()])
+
+  outbox = Outbox.create(options.state.path())
+  _lock = outbox.lock() catch io.Error { reason: :busy, .. } {
+    fail error.other("another watcher is using {options.state}")
   }
 
-  _ = io.Folder.open_to_read(checker.baselines.folder)  // A mistyped path shows at once.
-  watcher.run(checker, options.settle)
+  watcher.run(Checker { backups, baselines, tolerance: options.tolerance, outbox }, options.settle)
 }
 
 fn main() -> u8 {

@@ -1,5 +1,8 @@
 // These tests run the real main on a simulated machine.
-import server/scenarios { HostProcess, main_host, run_command, start_command, wait, write_file }
+import file_details
+import server/scenarios {
+  HostProcess, main_host, remove_file, run_command, set_disk_fault, start_command, wait, write_file,
+}
 
 with scenarios
 
@@ -11,7 +14,7 @@ const clean_subject = "mill: all offsets within tolerance"
 const flip_subject = "mill: 1 probable sign flip, 1 beyond tolerance"
 const swap_subject = "mill: 1 probable swap, 2 beyond tolerance"
 
-const arguments = "--backups share --baselines approved --tolerance 10"
+const arguments = "--backups share --baselines approved --state state --tolerance 10"
 
 fn in_shop(scene: fn()) {
   files: [(Str, [u8])] = [("approved/mill.txt", approved), ("share/mill/.keep", "")]
@@ -96,5 +99,96 @@ test "a wrong option or folder stops the start" {
     expect run_command("{arguments} --settle 0s").exit_code == 2
     ended = run_command(arguments.replace(each("share", "approved"), "typo"))
     expect ended.exit_code == 1 and ended.stderr.contains("no such file or folder")
+  })
+}
+
+test "a restart reports only what's new, even if the baseline has changed" {
+  in_shop(() => {
+    write_file("share/mill/day", flipped)
+    first = start_watcher()
+    wait(11s)
+    first.signal(:kill)
+    write_file("share/mill/night", swapped)
+    write_file("approved/mill.txt", swapped)
+
+    second = start_watcher()
+    wait(11s)
+    expect subjects(first) == [flip_subject] and subjects(second) == [clean_subject]
+  })
+}
+
+test "a fault that's saved again next shift is reported again" {
+  in_shop(() => {
+    process = start_watcher()
+    for _ in 0..2 {
+      write_file("share/mill/latest", flipped)
+      wait(11s)
+    }
+
+    expect subjects(process) == [flip_subject, flip_subject]
+  })
+}
+
+test "a backup with no usable baseline is reported once, and checked when it has one" {
+  in_shop(() => {
+    if each(true, false) {
+      remove_file("approved/mill.txt")
+    } else {
+      write_file("approved/mill.txt", "G54 X=1\n")
+    }
+
+    process = start_watcher()
+    write_file("share/mill/night", flipped)
+    wait(3m)
+    expect subjects(process) == ["mill: offsets NOT CHECKED"]
+    expect process.stdout().contains("because the baseline mill.txt")
+
+    write_file("approved/mill.txt", approved)
+    wait(75s)
+    expect subjects(process) == ["mill: offsets NOT CHECKED", flip_subject]
+  })
+}
+
+test "a backup that can't be read is reported once, and checked when it can be" {
+  in_shop(() => {
+    write_file("share/mill/night", flipped)
+    main_host().run_function(() => file_details.chmod("share/mill/night", 0))
+    process = start_watcher()
+    wait(3m)
+    expect subjects(process) == ["mill: offsets NOT CHECKED"]
+
+    main_host().run_function(() => file_details.chmod("share/mill/night", 0o644))
+    wait(75s)
+    expect subjects(process) == ["mill: offsets NOT CHECKED", flip_subject]
+  })
+}
+
+test "a summary that finds the disk full is saved when there's room" {
+  in_shop(() => {
+    process = start_watcher()
+    write_file("share/mill/night", flipped)
+    set_disk_fault(:full)
+    wait(30s)
+    expect process.stderr().contains("can't save the summary")
+    set_disk_fault(:ok)
+    wait(75s)
+    expect subjects(process) == [flip_subject]
+  })
+}
+
+test "a second watcher can't share the state folder" {
+  in_shop(() => {
+    _ = start_watcher()
+    second = run_command(arguments)
+    expect second.exit_code == 1 and second.stderr.contains("another watcher")
+  })
+}
+
+test "the state folder can't be in the baselines or the backups, or hold them" {
+  in_shop(() => {
+    state = each("approved", "approved/state", "share/state", ".")
+    ended = run_command(arguments.replace("--state state", "--state {state}"))
+    expect ended.exit_code == 1 and ended.stderr.contains("has to be outside")
+    expect main_host().run_function(() => io.list_names("approved")) == ["mill.txt"]
   })
 }

@@ -17,7 +17,8 @@ mkdir -p share/mill approved
 printf 'G54 X=-125400 Y=88250\n%%END\n' > approved/mill.txt
 cp approved/mill.txt approved/lathe.txt
 
-"$PROGRAM" --backups share --baselines approved --tolerance 10 --settle 200ms > out 2> log &
+"$PROGRAM" --backups share --baselines approved --state state --tolerance 10 \
+  --settle 200ms > out 2> log &
 watcher=$!
 trap 'kill $watcher 2> /dev/null || true' EXIT
 wait_for grep -q watching log

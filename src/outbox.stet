@@ -1,0 +1,38 @@
+// All that the watcher saves. Each summary is a file, which starts in outbox/ and is moved to
+// sent/. So one atomic save both queues a mail and records that its backup has been checked.
+import codec
+import io
+import sha256
+import ./summary { Summary }
+
+pub type Outbox { top: Path }
+
+// Returns the name for a summary, from the facts that set it apart from any other.
+pub fn id_of(facts: [[u8]]) -> Text {
+  var hash = sha256.Sha256.new()
+  for fact in facts {
+    hash.add("{fact.size}:")
+    hash.add(fact)
+  }
+
+  codec.hex(hash.digest()[..20])
+}
+
+pub fn Outbox.create(top: Path) -> Outbox {
+  io.make_folders("{top}/outbox")
+  io.make_folders("{top}/sent")
+  Outbox { top }
+}
+
+// Keeps other watchers out until the result is dropped, or this process ends in any way.
+pub fn Outbox.lock(self) -> io.Lock { io.lock("{@top}/lock", 0s) }
+
+fn Outbox.waiting_file(self, id: Str) -> Path { "{@top}/outbox/{id}" }
+fn Outbox.sent_file(self, id: Str) -> Path { "{@top}/sent/{id}" }
+
+// Looks in the order that a file moves, so that it can't be missed on its way.
+pub fn Outbox.has(self, id: Str) -> Bool {
+  io.exists(@waiting_file(id)) or io.exists(@sent_file(id))
+}
+
+pub fn Outbox.add(self, id: Str, summary: Summary) { io.save(@waiting_file(id), summary.text()) }
