@@ -2,24 +2,32 @@
 import cli
 import error
 import io
+import settings
+import smtp
 import sockets
 import tasks
 import ./backups { Backups }
 import ./baselines { Baselines }
 import ./checker { Checker }
 import ./drift { Tolerance }
+import ./mailer
 import ./outbox { Outbox }
+import ./relay { Relay }
 import ./watcher
 
 // How long the program has to finish what it's doing after a signal.
 const grace = 15s
 
-// Compares each finished offset backup with its approved baseline.
+// Compares each finished offset backup with its approved baseline, and mails a summary.
 data Options {
   backups: cli.File,        // has a subfolder for each controller
   baselines: cli.File,      // has CONTROLLER.txt for each controller
   state: cli.File,          // where the watcher keeps its summaries
   tolerance: Tolerance,     // the largest difference that's accepted
+  relay: settings.Peer,     // the shop's mail relay
+  sender: Address,          // who the mail is from
+  shift_lead: Address,      // who the mail is for
+  no_tls: Bool,             // for a relay that doesn't offer STARTTLS
   settle: QuietTime = 10s,  // how long a backup has to go unchanged
 }
 
@@ -28,10 +36,23 @@ Options is cli.Cli {
   baselines as "--baselines FOLDER"
   state as "--state FOLDER"
   tolerance as "--tolerance MICROMETRES"
+  relay as "--relay HOST:PORT"
+  sender as "--from ADDRESS"
+  shift_lead as "--to ADDRESS"
   settle as "--settle DURATION"
 }
 
 type QuietTime = Duration where it > 0s, "must be more than 0s"
+type Address = Text where smtp.Address.parse(it) is not none, "isn't a mail address"
+
+fn Options.mail_relay(self) -> Relay {
+  Relay {
+    peer: @relay,
+    start_tls: if @no_tls { :never } else { :required },
+    sender: smtp.Address.parse(@sender) else panic("its type has checked it"),
+    shift_lead: smtp.Address.parse(@shift_lead) else panic("its type has checked it"),
+  }
+}
 
 // The state folder is the only one that's written to, so this keeps the baselines safe. It also
 // keeps baselines and summaries from being taken for backups.
@@ -56,7 +77,11 @@ fn serve(options: Options) {
     fail error.other("another watcher is using {options.state}")
   }
 
-  watcher.run(Checker { backups, baselines, tolerance: options.tolerance, outbox }, options.settle)
+  checker = Checker { backups, baselines, tolerance: options.tolerance, outbox }
+  _ = tasks.all(
+    () => watcher.run(checker, options.settle),
+    () => mailer.run(outbox, options.mail_relay()),
+  )
 }
 
 fn main() -> u8 {

@@ -1,7 +1,9 @@
 // These tests run the real main on a simulated machine.
 import file_details
 import server/scenarios {
-  HostProcess, main_host, remove_file, run_command, set_disk_fault, start_command, wait, write_file,
+  Checkpoint, HostProcess, OutgoingCall, checkpoint, mail_relay_address, main_host, power_loss,
+  remove_file, run_command, set_certificate_problem, set_disk_fault, set_peer, start_command, wait,
+  write_file,
 }
 
 with scenarios
@@ -14,7 +16,10 @@ const clean_subject = "mill: all offsets within tolerance"
 const flip_subject = "mill: 1 probable sign flip, 1 beyond tolerance"
 const swap_subject = "mill: 1 probable swap, 2 beyond tolerance"
 
-const arguments = "--backups share --baselines approved --state state --tolerance 10"
+fn arguments() -> Text {
+  "--backups share --baselines approved --state state --tolerance 10 "
+    + "--relay {mail_relay_address("relay")} --from cnc@shop.example --to lead@shop.example"
+}
 
 fn in_shop(scene: fn()) {
   files: [(Str, [u8])] = [("approved/mill.txt", approved), ("share/mill/.keep", "")]
@@ -22,7 +27,7 @@ fn in_shop(scene: fn()) {
 }
 
 fn start_watcher() -> HostProcess {
-  process = start_command(arguments)
+  process = start_command(arguments())
   wait(1s)
   process
 }
@@ -95,9 +100,10 @@ test "a damaged backup is reported as not checked" {
 
 test "a wrong option or folder stops the start" {
   in_shop(() => {
-    expect run_command(arguments.replace("10", "-1")).exit_code == 2
-    expect run_command("{arguments} --settle 0s").exit_code == 2
-    ended = run_command(arguments.replace(each("share", "approved"), "typo"))
+    expect run_command(arguments().replace("--tolerance 10", "--tolerance -1")).exit_code == 2
+    expect run_command("{arguments()} --settle 0s").exit_code == 2
+    expect run_command(arguments().replace("lead@", "lead")).exit_code == 2
+    ended = run_command(arguments().replace(each("share", "approved"), "typo"))
     expect ended.exit_code == 1 and ended.stderr.contains("no such file or folder")
   })
 }
@@ -179,7 +185,7 @@ test "a summary that finds the disk full is saved when there's room" {
 test "a second watcher can't share the state folder" {
   in_shop(() => {
     _ = start_watcher()
-    second = run_command(arguments)
+    second = run_command(arguments())
     expect second.exit_code == 1 and second.stderr.contains("another watcher")
   })
 }
@@ -187,8 +193,75 @@ test "a second watcher can't share the state folder" {
 test "the state folder can't be in the baselines or the backups, or hold them" {
   in_shop(() => {
     state = each("approved", "approved/state", "share/state", ".")
-    ended = run_command(arguments.replace("--state state", "--state {state}"))
+    ended = run_command(arguments().replace("--state state", "--state {state}"))
     expect ended.exit_code == 1 and ended.stderr.contains("has to be outside")
     expect main_host().run_function(() => io.list_names("approved")) == ["mill.txt"]
+  })
+}
+
+fn mails(since: Checkpoint) -> List<OutgoingCall> { since.outgoing_calls("MAIL lead@shop.example") }
+
+fn mailed_subjects(since: Checkpoint) -> List<Text> {
+  mails(since).map(mail => mail.header("subject"))
+}
+
+test "the shift lead is mailed each summary once" {
+  in_shop(() => {
+    since = checkpoint()
+    first = start_watcher()
+    write_file("share/mill/night", flipped)
+    wait(15s)
+    expect mailed_subjects(since) == [flip_subject]
+    expect mails(since)[0].body.contains("G54 X: saved 125400, baseline -125400")
+
+    first.signal(:term)
+    expect first.wait_for_exit(1s) == 143
+    _ = start_watcher()
+    wait(3m)
+    expect since.outgoing_calls("MAIL").size == 1
+  })
+}
+
+test "a summary outlasts a relay that's down, a power loss and its own backup" {
+  in_shop(() => {
+    since = checkpoint()
+    _ = start_watcher()
+    set_peer("relay", :down)
+    write_file("share/mill/latest", flipped)
+    wait(20s)
+    write_file("share/mill/latest", approved)
+    wait(20s)
+    power_loss()
+
+    set_peer("relay", :ok)
+    _ = start_watcher()
+    wait(15s)
+    expect mailed_subjects(since) == [flip_subject, clean_subject]
+  })
+}
+
+test "a signal in the middle of a mail doesn't send it twice" {
+  in_shop(() => {
+    since = checkpoint()
+    first = start_watcher()
+    set_peer("relay", :slow(8s))
+    write_file("share/mill/night", flipped)
+    wait(14s)
+    first.signal(:term)
+    expect first.wait_for_exit(1s) is none and first.wait_for_exit(14s) == 143
+    _ = start_watcher()
+    wait(1m)
+    expect mailed_subjects(since) == [flip_subject]
+  })
+}
+
+test "nothing is sent to a relay whose certificate isn't trusted" {
+  in_shop(() => {
+    since = checkpoint()
+    process = start_watcher()
+    set_certificate_problem("relay", :wrong_host)
+    write_file("share/mill/night", flipped)
+    wait(15s)
+    expect mails(since).is_empty() and process.stderr().contains("TLS failed")
   })
 }

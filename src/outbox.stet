@@ -5,6 +5,8 @@ import io
 import sha256
 import ./summary { Summary }
 
+const id_bytes = 20
+
 pub type Outbox { top: Path }
 
 // Returns the name for a summary, from the facts that set it apart from any other.
@@ -15,7 +17,7 @@ pub fn id_of(facts: [[u8]]) -> Text {
     hash.add(fact)
   }
 
-  codec.hex(hash.digest()[..20])
+  codec.hex(hash.digest()[..id_bytes])
 }
 
 pub fn Outbox.create(top: Path) -> Outbox {
@@ -36,3 +38,22 @@ pub fn Outbox.has(self, id: Str) -> Bool {
 }
 
 pub fn Outbox.add(self, id: Str, summary: Summary) { io.save(@waiting_file(id), summary.text()) }
+
+fn is_id(name: Str) -> Bool { codec.from_hex(name)?.size == id_bytes }
+
+// Returns the ids of the summaries that haven't been sent, oldest first. A save that was cut short
+// leaves a file with another kind of name.
+pub fn Outbox.waiting(self) -> List<Text> {
+  entries = io.list("{@top}/outbox").filter(entry => is_id(entry.name))
+  entries.sorted_by(entry => entry.stat.modified).map(entry => entry.name)
+}
+
+pub fn Outbox.read(self, id: Str) -> Summary {
+  file = @waiting_file(id)
+  Summary.from_text(io.read_text(file)) else fail io.error(file, :invalid)
+}
+
+pub fn Outbox.mark_sent(self, id: Str) {
+  io.make_folders("{@top}/sent")  // Someone may have removed it to free some space.
+  io.rename(@waiting_file(id), @sent_file(id))
+}

@@ -79,3 +79,8 @@ pub fn Summary.of_failure(origin: Origin, reason: Str) -> Summary {
 }
 
 pub fn Summary.text(self) -> Text { "{@subject}\n\n{@body}" }
+
+pub fn Summary.from_text(text: Str) -> Summary? {
+  (subject, body) = text.cut_text("\n\n")
+  Summary { subject, body: try body }
+}

@@ -64,3 +64,8 @@ test "a folder's name can't add a line" {
   expect summary.subject == "a\u{fffd}\u{fffd}Bcc: x: offsets NOT CHECKED"
   expect summary.body.lines().size == 4
 }
+
+test "a summary is read back from its text" (controller: Text, reason: Text) {
+  summary = Summary.of_failure(origin(controller), reason)
+  expect Summary.from_text(summary.text()) == summary
+}

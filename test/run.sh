@@ -18,7 +18,7 @@ printf 'G54 X=-125400 Y=88250\n%%END\n' > approved/mill.txt
 cp approved/mill.txt approved/lathe.txt
 
 "$PROGRAM" --backups share --baselines approved --state state --tolerance 10 \
-  --settle 200ms > out 2> log &
+  --relay 127.0.0.1:1 --from cnc@shop.example --to lead@shop.example --settle 200ms > out 2> log &
 watcher=$!
 trap 'kill $watcher 2> /dev/null || true' EXIT
 wait_for grep -q watching log

@@ -1,0 +1,87 @@
+// Sends one summary through the shop's mail relay.
+import error
+import net
+import settings
+import smtp
+import tasks
+import tls
+import ./summary { Summary }
+
+const reply_limit = 1m
+
+// The standard's own limit. Giving up sooner would send a slow relay a copy at every attempt.
+const last_reply_limit = 10m
+
+pub data Relay {
+  peer: settings.Peer,
+  start_tls: smtp.StartTls,
+  sender: smtp.Address,
+  shift_lead: smtp.Address,
+}
+
+// Fails unless the relay has accepted the mail. `id` becomes the Message-ID, so a mailbox can tell
+// a second copy of it from a new summary.
+pub fn Relay.send(self, id: Str, summary: Summary) {
+  mail = smtp.Mail {
+    sender: smtp.Mailbox { name: "Offset drift watcher", address: @sender },
+    to: [smtp.Mailbox { name: "", address: @shift_lead }],
+    subject: summary.subject,
+    text: summary.body,
+  }
+
+  var message = ""
+  mail.write(Clock.now(), id, edit message) catch e {
+    fail error.other("it isn't a valid mail: {e}")
+  }
+
+  @deliver(message)
+}
+
+fn Relay.new_client(self, size: Int) -> smtp.Client {
+  domain = @sender.as_str().cut_last('@').1 else panic("a parsed address has a domain")
+  options = smtp.Options { start_tls: @start_tls, size }
+  smtp.Client.new(domain, @sender, [@shift_lead], options)
+    else fail error.other("the sender's domain isn't a host name")
+}
+
+fn Relay.deliver(self, message: Str) {
+  var client = @new_client(message.size), out = List<u8>(), has_sent_body = false
+  connection = net.connect(@peer.host, @peer.port)
+  var step: smtp.Step = :need_input
+  loop {
+    step = match step {
+      :need_input => {
+        limit = if has_sent_body { last_reply_limit } else { reply_limit }
+        reply = tasks.limit_waits(limit, () => exchange(connection, edit out))
+        client.read(reply, edit out)
+      }
+      :start_tls => {
+        outcome = Tls.connect(connection, @peer.host, [], none, none)
+        if outcome is not :secured {
+          fail error.other("TLS failed: {tls.describe_connect(outcome)}")
+        }
+
+        client.confirm_tls(edit out)
+      }
+      :send_body => {
+        if not client.write_data(message, edit out) { panic("the client asked for the body") }
+        has_sent_body = true
+        client.end_data(edit out)
+      }
+      :sent => {
+        // This is only QUIT, so the mail is delivered whether or not it gets through.
+        tasks.limit_waits(reply_limit, () => connection.add(out)) catch _ {}
+        return
+      }
+      :failed(failure) => fail client.to_error(failure, has_sent_body)
+      :sign_in | :partly_sent => panic("there's no login, and only one recipient")
+    }
+  }
+}
+
+// Sends what's in `out`, and returns the relay's next bytes.
+fn exchange(connection: net.Conn, edit out: List<u8>) -> List<u8> {
+  if not out.is_empty() { connection.add(out) }
+  out.clear()
+  connection.next() else fail error.other("the relay closed the connection")
+}
