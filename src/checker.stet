@@ -1,5 +1,6 @@
 // Checks one backup that has stopped growing.
 import io
+import system
 import ./backups { Backups }
 import ./baselines { Baselines, NoBaseline }
 import ./drift { Tolerance }
@@ -8,19 +9,26 @@ import ./outbox { Outbox }
 import ./settling { Version }
 import ./summary { Origin, Summary }
 
-pub data Checker { backups: Backups, baselines: Baselines, tolerance: Tolerance, outbox: Outbox }
+pub data Checker {
+  backups: Backups,
+  baselines: Baselines,
+  tolerance: Tolerance,
+  outbox: Outbox,
+  // The ids of the obstacles that have been met before.
+  obstacles: Set<Text> = Set(),
+}
 
 // A backup is `done` if there's nothing more to do until it changes.
 pub type Outcome = done | look_again
 
-pub fn Checker.check(self, name: Str, version: Version) -> Outcome {
+pub fn Checker.check(edit self, name: Str, version: Version) -> Outcome {
   @try_check(name, version) catch io.Error(e) {
     if e.reason is not :canceled { Log.line("can't save the summary of {name} yet: {e}") }
     :look_again
   }
 }
 
-fn Checker.try_check(self, name: Str, version: Version) -> Outcome {
+fn Checker.try_check(edit self, name: Str, version: Version) -> Outcome {
   origin = Origin {
     controller: backups.controller_of(name),
     name,
@@ -60,10 +68,16 @@ fn leave_for_later(name: Str) -> Outcome {
   :done
 }
 
-// An obstacle can be removed without touching the backup, which is then checked after all.
-fn Checker.report_obstacle(self, origin: Origin, version: Version, reason: Str) -> Outcome {
+// An obstacle can be removed without touching the backup, which is then checked after all. It's
+// only mailed when it's met again, so that a hiccup or a baseline in mid-edit raises no alarm.
+fn Checker.report_obstacle(edit self, origin: Origin, version: Version, reason: Str) -> Outcome {
   id = outbox.id_of([origin.name, "{version.modified}", "{version.size}", reason])
-  if not @outbox.has(id) { @report(id, Summary.of_failure(origin, reason)) }
+  if @obstacles.add(id) {
+    Log.line("{origin.name} can't be checked yet, because {system.unquoted_line(reason)}")
+  } else if not @outbox.has(id) {
+    @report(id, Summary.of_failure(origin, reason))
+  }
+
   :look_again
 }
 

@@ -2,8 +2,8 @@
 import file_details
 import server/scenarios {
   Checkpoint, HostProcess, OutgoingCall, checkpoint, mail_relay_address, main_host, power_loss,
-  remove_file, run_command, set_certificate_problem, set_disk_fault, set_peer, start_command, wait,
-  write_file,
+  read_file, remove_file, run_command, set_certificate_problem, set_disk_fault, set_peer,
+  start_command, wait, write_file,
 }
 
 with scenarios
@@ -31,6 +31,8 @@ fn start_watcher() -> HostProcess {
   wait(1s)
   process
 }
+
+fn files_in(folder: Path) -> List<Text> { main_host().run_function(() => io.list_names(folder)) }
 
 fn subjects(process: HostProcess) -> List<Text> {
   process.stdout().lines().filter(line => line.starts_with("mill: ")).map(line => copy line)
@@ -195,7 +197,7 @@ test "the state folder can't be in the baselines or the backups, or hold them" {
     state = each("approved", "approved/state", "share/state", ".")
     ended = run_command(arguments().replace("--state state", "--state {state}"))
     expect ended.exit_code == 1 and ended.stderr.contains("has to be outside")
-    expect main_host().run_function(() => io.list_names("approved")) == ["mill.txt"]
+    expect files_in("approved") == ["mill.txt"]
   })
 }
 
@@ -263,5 +265,71 @@ test "nothing is sent to a relay whose certificate isn't trusted" {
     write_file("share/mill/night", flipped)
     wait(15s)
     expect mails(since).is_empty() and process.stderr().contains("TLS failed")
+  })
+}
+
+test "a mail that fails is tried again, less and less often" {
+  in_shop(() => {
+    since = checkpoint()
+    process = start_watcher()
+    set_peer("relay", :down)
+    write_file("share/mill/night", flipped)
+    wait(3m)
+    expect process.stderr().count("stays in the outbox") == 5
+
+    set_peer("relay", :ok)
+    wait(3m)
+    expect mailed_subjects(since) == [flip_subject]
+  })
+}
+
+test "a mail that can't be moved to sent/ isn't sent again" {
+  in_shop(() => {
+    since = checkpoint()
+    _ = start_watcher()
+    main_host().run_function(() => file_details.chmod("state/sent", 0o500))
+    write_file("share/mill/night", flipped)
+    wait(1m)
+    expect files_in("state/outbox").size == 1
+
+    main_host().run_function(() => file_details.chmod("state/sent", 0o700))
+    wait(1m)
+    expect files_in("state/outbox").is_empty() and mailed_subjects(since) == [flip_subject]
+  })
+}
+
+test "whatever fails, each backup is mailed, any copy has the same id, and the baseline is intact" {
+  in_shop(() => {
+    since = checkpoint()
+    write_file("share/mill/day", flipped)
+    write_file("share/mill/night", swapped)
+    write_file("share/mill/half", "G54 X=1")
+    simulate(() => {
+      process = start_watcher()
+      wait(15s)
+      process.signal(:kill)
+    })
+
+    _ = start_watcher()
+    wait(15s)
+    for subject in [flip_subject, swap_subject] {
+      copies = mails(since).filter(mail => mail.header("subject") == subject)
+      expect Set.of(copies.map(mail => mail.header("message-id"))).size == 1
+    }
+
+    expect mailed_subjects(since).all(subject => subject == flip_subject or subject == swap_subject)
+    expect files_in("approved") == ["mill.txt"] and read_file("approved/mill.txt") == approved
+  })
+}
+
+test "a baseline that's being edited for a moment raises no alarm" {
+  in_shop(() => {
+    process = start_watcher()
+    write_file("approved/mill.txt", "G54 X=-12")
+    write_file("share/mill/night", flipped)
+    wait(15s)
+    write_file("approved/mill.txt", approved)
+    wait(1m)
+    expect subjects(process) == [flip_subject]
   })
 }

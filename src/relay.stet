@@ -12,6 +12,11 @@ const reply_limit = 1m
 // The standard's own limit. Giving up sooner would send a slow relay a copy at every attempt.
 const last_reply_limit = 10m
 
+const too_large_code = 552
+
+// The relay's refusal of a message for its size.
+pub data TooLarge { reply: Text }
+
 pub data Relay {
   peer: settings.Peer,
   start_tls: smtp.StartTls,
@@ -72,6 +77,9 @@ fn Relay.deliver(self, message: Str) {
         // This is only QUIT, so the mail is delivered whether or not it gets through.
         tasks.limit_waits(reply_limit, () => connection.add(out)) catch _ {}
         return
+      }
+      :failed(:refused) if client.code == too_large_code => fail TooLarge {
+        reply: client.last_reply_text,
       }
       :failed(failure) => fail client.to_error(failure, has_sent_body)
       :sign_in | :partly_sent => panic("there's no login, and only one recipient")

@@ -3,6 +3,8 @@ import printf
 import time
 import ./drift { Finding, Problem, Reading, Tolerance }
 
+const shortened_lines = 50
+
 // Identifies a backup to the reader. `name` is its path below the backups folder.
 pub data Origin { controller: Text, name: Text, saved_at: Moment }
 
@@ -76,6 +78,13 @@ pub fn Summary.of_findings(origin: Origin, findings: [Finding], tolerance: Toler
 pub fn Summary.of_failure(origin: Origin, reason: Str) -> Summary {
   details = "\nThis backup wasn't checked, because {printf.replace_control_chars(reason)}.\n"
   Summary(origin, "offsets NOT CHECKED", details)
+}
+
+// For a relay that refuses the whole summary as too large. The subject still has every count.
+pub fn Summary.shortened(self, id: Str) -> Summary {
+  beginning = @body.lines().first_items(shortened_lines).join("\n")
+  ending = "The relay refused the whole summary for its size. It's sent/{id} in the state folder."
+  Summary { subject: @subject, body: "{beginning}\n\n{ending}\n" }
 }
 
 pub fn Summary.text(self) -> Text { "{@subject}\n\n{@body}" }
