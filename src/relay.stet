@@ -17,6 +17,10 @@ const too_large_code = 552
 // The relay's refusal of a message for its size.
 pub data TooLarge { reply: Text }
 
+TooLarge is Shown {
+  fn text(self) -> LogLine { "the relay answered {too_large_code} {@reply}" }
+}
+
 pub data Relay {
   peer: settings.Peer,
   start_tls: smtp.StartTls,
@@ -81,6 +85,9 @@ fn Relay.deliver(self, message: Str) {
       :failed(:refused) if client.code == too_large_code => fail TooLarge {
         reply: client.last_reply_text,
       }
+      :failed(:refused) =>
+        fail error.other("the relay answered {client.code} {client.last_reply_text}")
+      :failed(:no_tls) => fail error.other("the relay doesn't offer STARTTLS (see --no-tls)")
       :failed(failure) => fail client.to_error(failure, has_sent_body)
       :sign_in | :partly_sent => panic("there's no login, and only one recipient")
     }

@@ -1,0 +1,161 @@
+#!/usr/bin/env python3
+"""Runs the built program, $PROGRAM, against a relay on the loopback address, in an empty folder."""
+import contextlib
+import email
+import email.policy
+import os
+import pathlib
+import socketserver
+import ssl
+import subprocess
+import threading
+import time
+
+SIZE_LIMIT = 100_000
+APPROVED = "G54 X=-125400 Y=88250\n%END\n"
+FLIPPED = "G54 X=125400 Y=88250\n%END\n"
+
+
+class Session(socketserver.StreamRequestHandler):
+    """Refuses a mail that's too large, and any about the controller named spam."""
+
+    def say(self, reply):
+        self.connection.sendall(reply.encode() + b"\r\n")
+
+    def handle(self):
+        self.say("220 relay")
+        while line := self.rfile.readline():
+            verb = line.split()[0]
+            if verb == b"EHLO":
+                self.say("250-relay\r\n250 STARTTLS" if self.server.tls else "250 relay")
+            elif verb == b"STARTTLS":
+                self.say("220 go ahead")
+                self.connection = self.server.tls.wrap_socket(self.connection, server_side=True)
+                self.rfile = self.connection.makefile("rb")
+            elif verb == b"DATA":
+                self.say("354 go ahead")
+                self.say(self.receive())
+            elif verb == b"QUIT":
+                return
+            else:
+                self.say("250 ok")
+
+    def receive(self):
+        lines = []
+        while (line := self.rfile.readline()) not in (b".\r\n", b""):
+            lines.append(line.removeprefix(b"."))
+        data = b"".join(lines)
+        if len(data) > SIZE_LIMIT:
+            return "552 too large"
+        mail = email.message_from_bytes(data, policy=email.policy.default)
+        if mail["Subject"].startswith("spam"):
+            return "554 no thanks"
+        self.server.mails.append(mail)
+        return "250 queued"
+
+
+def write(path, text):
+    pathlib.Path(path).parent.mkdir(parents=True, exist_ok=True)
+    pathlib.Path(path).write_text(text)
+
+
+def log():
+    return pathlib.Path("log").read_text(errors="replace")
+
+
+def wait_for(condition):
+    deadline = time.monotonic() + 50
+    while not condition():
+        assert time.monotonic() < deadline, log()[-2000:]
+        time.sleep(0.05)
+
+
+@contextlib.contextmanager
+def shop(folder, *flags, tls=None):
+    """Starts a relay and a watcher in a new folder, and yields the list of mails that arrive."""
+    os.makedirs(f"{folder}/share")
+    os.makedirs(f"{folder}/approved")
+    roots = os.path.abspath("relay.pem")
+    os.chdir(folder)
+    relay = socketserver.ThreadingTCPServer(("127.0.0.1", 0), Session)
+    relay.daemon_threads, relay.mails, relay.tls = True, [], tls
+    threading.Thread(target=relay.serve_forever, daemon=True).start()
+    options = (
+        "--backups share --baselines approved --state state --tolerance 10 --settle 200ms "
+        f"--relay 127.0.0.1:{relay.server_address[1]} --from cnc@shop.example --to lead@shop.example"
+    )
+    watcher = subprocess.Popen(
+        [os.environ["PROGRAM"], *options.split(), *flags],
+        stdout=subprocess.DEVNULL,
+        stderr=open("log", "w"),
+        env={**os.environ, "SSL_CERT_FILE": roots},
+    )
+    try:
+        wait_for(lambda: "watching" in log())
+        yield relay.mails
+    finally:
+        watcher.kill()
+        watcher.wait()
+        relay.shutdown()
+        os.chdir("..")
+
+
+def save(controller, backup=FLIPPED, baseline=APPROVED):
+    write(f"approved/{controller}.txt", baseline)
+    write(f"share/{controller}/night", backup)
+
+
+def tool_table(tools, sign):
+    lines = (f"T{tool} L={sign * (100_000 + tool)} R=5000\n" for tool in range(tools))
+    return "".join(lines) + "%END\n"
+
+
+subprocess.run(
+    "openssl req -x509 -newkey ec -pkeyopt ec_paramgen_curve:P-256 -nodes -days 2 -subj /CN=relay "
+    "-addext subjectAltName=IP:127.0.0.1 -addext basicConstraints=CA:FALSE "
+    "-keyout relay.key -out relay.pem".split(),
+    check=True,
+    capture_output=True,
+)
+context = ssl.SSLContext(ssl.PROTOCOL_TLS_SERVER)
+context.load_cert_chain("relay.pem", "relay.key")
+
+# Mail goes by STARTTLS, whatever the controller is called, and a refused one holds up no other.
+with shop("secure", tls=context) as mails:
+    save("spam")
+    wait_for(lambda: "no thanks" in log())
+    save("Fräse 3")
+    save(os.fsdecode(b"odd\r\nBcc: \xff"))
+    wait_for(lambda: len(mails) == 2)
+    assert sorted(mail["Subject"] for mail in mails) == [
+        "Fräse 3: 1 probable sign flip, 1 beyond tolerance",
+        "odd\ufffd\ufffdBcc: \ufffd: 1 probable sign flip, 1 beyond tolerance",
+    ]
+    for mail in mails:
+        assert mail["To"] == "lead@shop.example" and mail["Bcc"] is None
+        assert "G54 X: saved 125400, baseline -125400" in mail.get_content()
+
+# Nothing is sent in the clear unless the operator says so.
+with shop("insecure") as mails:
+    save("mill")
+    wait_for(lambda: "see --no-tls" in log())
+    assert mails == []
+
+# A summary that's too large for the relay is shortened, and a disk image in the share is harmless.
+with shop("large", "--no-tls") as mails:
+    save("mill", tool_table(100_000, -1), tool_table(100_000, 1))
+    with open("share/mill/disk.img", "wb") as image:
+        image.truncate(100 << 30)
+    wait_for(lambda: mails and os.listdir("state/sent") and "left for later" in log())
+    assert mails[0]["Subject"] == "mill: 100,000 probable sign flips, 100,000 beyond tolerance"
+    [kept] = pathlib.Path("state/sent").iterdir()
+    assert f"sent/{kept.name}" in mails[0].get_content()
+    assert "T99999 L: saved -199999, baseline 199999" in kept.read_text()
+
+# A whole shop saves at once.
+with shop("busy", "--no-tls") as mails:
+    for number in range(100):
+        save(f"mill-{number}", tool_table(1000, 1), tool_table(1000, 1))
+    wait_for(lambda: len(os.listdir("state/sent")) == 100)
+    expected = [f"mill-{number}: all offsets within tolerance" for number in range(100)]
+    assert sorted(mail["Subject"] for mail in mails) == sorted(expected)
