@@ -15,6 +15,9 @@ import ./outbox { Outbox }
 import ./relay { Relay }
 import ./watcher
 
+// Nothing but the outbox writes to a file, and package.stet keeps that inside the state folder.
+claim never uses files except [files.read, Outbox.create, Outbox.lock, Outbox.add, Outbox.mark_sent]
+
 // How long the program has to finish what it's doing after a signal.
 const grace = 15s
 

@@ -17,10 +17,24 @@ mkdir -p share/mill approved
 printf 'G54 X=-125400 Y=88250\n%%END\n' > approved/mill.txt
 cp approved/mill.txt approved/lathe.txt
 
-"$PROGRAM" --backups share --baselines approved --state state --tolerance 10 \
-  --relay 127.0.0.1:1 --from cnc@shop.example --to lead@shop.example --settle 200ms > out 2> log &
-watcher=$!
-trap 'kill $watcher 2> /dev/null || true' EXIT
+start_watcher() {
+  : > log
+  "$PROGRAM" --backups share --baselines approved --state "$1" --tolerance 10 --settle 200ms \
+    --relay 127.0.0.1:1 --from cnc@shop.example --to lead@shop.example >> out 2>> log &
+  watcher=$!
+}
+
+expect_exit() {
+  status=0
+  wait $watcher || status=$?
+  test $status = "$1" || { echo "expected exit code $1, but got $status: $(cat log)"; exit 1; }
+}
+
+baselines() { ls -lR --full-time approved; cat approved/*; }
+baselines > before
+
+start_watcher state
+trap 'kill -KILL $watcher 2> /dev/null || true' EXIT
 wait_for grep -q watching log
 
 # A controller stalls in the middle of a number, with the file open.
@@ -39,7 +53,35 @@ printf 'G54 X=88250 Y=-125400\n%%END\n' > share/lathe/.part
 mv share/lathe/.part share/lathe/day
 wait_for grep -q 'lathe: 1 probable swap' out
 
+# The system's queue of events overflows, and meanwhile a backup changes but keeps its size and date.
+kill -STOP $watcher
+python3 - <<'END'
+for number in range(int(open("/proc/sys/fs/inotify/max_queued_events").read())):
+    open(f"share/mill/.noise-{number % 2}", "w").close()
+END
+touch -r share/mill/night date
+printf 'G54 Y=88250 X=999999\n%%END\n' > share/mill/night
+touch -r date share/mill/night
+kill -CONT $watcher
+wait_for grep -q 'saved 999999' out
+test "$(grep -c '^Backup:' out)" = 3
+
 kill -TERM $watcher
-status=0
-wait $watcher || status=$?
-test $status = 143
+expect_exit 143
+
+# No link leads the watcher into the baselines.
+ln -s approved shortcut
+start_watcher shortcut
+expect_exit 1
+mkdir planted
+ln -s ../approved planted/outbox
+start_watcher planted
+expect_exit 1
+
+# It doesn't carry on as if all were well once its folder is gone.
+start_watcher state
+wait_for grep -q watching log
+mv share elsewhere
+expect_exit 1
+
+baselines | diff before -
