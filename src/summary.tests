@@ -1,3 +1,4 @@
+import system { FileTime }
 import ./drift
 import ./offsets
 
@@ -68,4 +69,9 @@ test "a folder's name can't add a line" {
 test "a summary is read back from its text" (controller: Text, reason: Text) {
   summary = Summary.of_failure(origin(controller), reason)
   expect Summary.from_text(summary.text()) == summary
+}
+
+test "any date that a disk can hold is shown" {
+  saved_at = FileTime.from_seconds(each(Int.min_value(), -1, 0, 1 << 38, Int.max_value())).moment()
+  expect Summary.of_failure(Origin { ..origin(), saved_at }, "why").body.contains(" UTC\n")
 }
