@@ -21,6 +21,11 @@ pub fn Settling.new(quiet_time: Duration) -> Settling { Settling { quiet_time } 
 
 // Starts the file's quiet time again.
 pub fn Settling.note_change(edit self, name: Str, version: Version, now: MonotonicTime) {
+  claim @latest.get(name) == version and @waiting.get(name) == now
+  claim every other: Text {
+    other == name or @waiting.get(other) == (old @waiting).get(other)
+  }
+
   @latest[name] = version
   @waiting[name] = now
 }
@@ -32,6 +37,10 @@ pub fn Settling.observe(edit self, name: Str, version: Version, now: MonotonicTi
     identical(self, old self)
   } else {
     @waiting.get(name) == now
+  }
+
+  claim every other: Text {
+    other == name or @waiting.get(other) == (old @waiting).get(other)
   }
 
   if @latest.get(name) != version { @note_change(name, version, now) }
