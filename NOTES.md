@@ -14,3 +14,17 @@
 5. A backup that lacks its trailer line, or is still growing, is left for later.
 6. The watcher never writes to the baselines.
 7. The shift lead hears about every finished backup, even if the relay is down or the watcher restarts.
+
+## Other rules
+- Every explanation that fits is named. A flipped or swapped axis is also listed as beyond tolerance.
+- A swap is between two axes of the same offset. A tool's length and radius count as axes.
+- A value that's missing from the backup, or isn't in the baseline, is named too.
+- A backup that's saved again is reported again, even with the same values, and so is one that's renamed. A new baseline doesn't reopen backups that were already compared.
+- A backup that never gets its trailer is logged, and never mailed.
+- A finished backup with a line that can't be understood is mailed as NOT CHECKED, with the line's number.
+- So is a backup that can't be read, or whose baseline is missing or damaged, if that's still so at the next look about a minute later. It's compared once that has been put right.
+- A controller's backups may be at any depth in its folder. Names that begin with a dot are ignored. Links, files outside any controller's folder, and folders that can't be listed are logged and passed over.
+- A mail that fails is tried again without end, after a delay that grows from 10 seconds to 5 minutes. If the relay finds it too large, its first 50 lines are sent, with the place to find the rest.
+- A crash or a lost reply can send a mail twice. Both copies have the same Message-ID. A signal gives a mail that's under way 15 seconds to finish.
+- While the state folder's disk is full, new summaries wait.
+- Only one watcher can use a state folder at a time.
