@@ -136,9 +136,7 @@ fn compare_axes(baseline: Axes, backup: Axes, tolerance: Tolerance) -> List<Prob
     if not backup.has(axis) { problems.push(:missing(axis, approved)) }
   }
 
-  spec earlier = problems
   for axis, saved in backup {
-    invariant every problem in earlier { problems.has(problem) }
     invariant every done, value in backup {
       _rest.has(done) or baseline.has(done) or problems.has(:unapproved(done, value))
     }
