@@ -1,5 +1,6 @@
 // The shared folder, which has a subfolder for each controller. Others fill it, so no link in it is
 // followed. It's opened afresh for each call, in case the share has been mounted again.
+import bytes { Bytes }
 import io
 import ./offsets
 import ./settling { Version }
@@ -10,6 +11,12 @@ const tail_bytes = 4096
 pub data Backups { top: Path }
 
 pub data Listing { files: Map<Text, Version> = Map(), warnings: List<Text> = [] }
+
+// A backup as the watcher found it, which lasts even if the controller then saves over the file.
+pub data Snapshot { name: Text, version: Version, contents: Contents }
+pub type Contents = bytes(List<u8>) | unreadable(reason: Text)
+
+pub Snapshot is Bytes { is_saved = true }
 
 // Copying tools give a file a hidden name until it's complete, and file servers hide snapshots.
 pub fn is_hidden(name: Str) -> Bool { name.starts_with(".") or name.contains("/.") }
@@ -55,11 +62,22 @@ pub fn Backups.version_of(self, name: Str) -> Version? {
 
 // Reads a backup, and fails with :changed if it's no longer at this version. Returns none if its
 // end shows that it has no trailer, so that a stray disk image isn't read into memory.
-pub fn Backups.read(self, name: Str, version: Version) -> List<u8>? {
+fn Backups.read(self, name: Str, version: Version) -> List<u8>? {
   file = io.Folder.open_to_read(@top).open(name)
   tail_size = min(version.size, tail_bytes)
   tail = file.read_exact(version.size - tail_size, tail_size) else fail file.error(:changed)
   contents = if offsets.may_end_file(tail) { file.read_exact(0, version.size) } else { none }
   if Version.of(file.stat()) != version { fail file.error(:changed) }
   contents
+}
+
+// Returns none if the backup has no trailer, and fails if this isn't the time to read it.
+pub fn Backups.snapshot(self, name: Str, version: Version) -> Snapshot? {
+  found = @read(name, version) catch e {
+    // A share refuses a file as busy while its writer has it open.
+    if e.reason is :canceled | :changed | :missing | :busy { fail e }
+    return Snapshot { name, version, contents: :unreadable("{e.reason}") }
+  }
+
+  Snapshot { name, version, contents: :bytes(try found) }
 }

@@ -1,7 +1,8 @@
-// Checks one backup that has stopped growing.
+// Checks the backups that have stopped growing, and sees that each one gets its summary.
 import io
 import system
-import ./backups { Backups }
+import tasks
+import ./backups { Backups, Snapshot }
 import ./baselines { Baselines, NoBaseline }
 import ./drift { Tolerance }
 import ./offsets
@@ -14,74 +15,122 @@ pub data Checker {
   baselines: Baselines,
   tolerance: Tolerance,
   outbox: Outbox,
-  // The ids of the obstacles that have been met before.
-  obstacles: Set<Text> = Set(),
+  // The ids of the snapshots that were already held at the last `catch_up`.
+  overdue: Set<Text> = Set(),
 }
 
 // A backup is `done` if there's nothing more to do until it changes.
 pub type Outcome = done | look_again
 
 pub fn Checker.check(edit self, name: Str, version: Version) -> Outcome {
-  @try_check(name, version) catch io.Error(e) {
-    if e.reason is not :canceled { Log.line("can't save the summary of {name} yet: {e}") }
+  found = @backups.snapshot(name, version) catch _ { return :look_again }
+  snapshot = found else {
+    leave_for_later(name)
+    return :done
+  }
+
+  @examine(snapshot) catch e {
+    log_delay(name, e)
     :look_again
   }
 }
 
-fn Checker.try_check(edit self, name: Str, version: Version) -> Outcome {
-  origin = Origin {
-    controller: backups.controller_of(name),
-    name,
-    saved_at: version.modified.moment(),
+// Deals with the snapshots that no `check` has come back for, since their backups are gone.
+pub fn Checker.catch_up(edit self) {
+  for id in @overdue.keys() {
+    if not tasks.yield_now() { return }
+    @conclude(id) catch e { log_delay("held/{id}", e) }
   }
 
-  found = @backups.read(name, version) catch e {
+  @overdue = Set.of(@outbox.held_ids() catch e { return log_delay("the held backups", e) })
+}
+
+// An obstacle isn't mailed at once, so that a hiccup or a baseline in mid-edit raises no alarm. The
+// controller may save over its backup meanwhile, so the snapshot is held for a second try.
+fn Checker.examine(edit self, snapshot: Snapshot) -> Outcome {
+  held_id = outbox.id_of([snapshot.name])
+  @conclude(held_id)
+
+  reason = @report_unless_obstructed(snapshot) else return :done
+  if not @outbox.has(obstacle_id(snapshot, reason)) {
+    @outbox.hold(held_id, snapshot)
+    Log.line("{snapshot.name} can't be checked yet, because {system.unquoted_line(reason)}")
+  }
+
+  // An obstacle can be removed without touching the backup, which is then checked after all.
+  :look_again
+}
+
+// Gives a held snapshot its second try, and reports an obstacle that's still there.
+fn Checker.conclude(edit self, held_id: Str) {
+  if @outbox.held(held_id) is some(held) {
+    if @reread(held) is some(snapshot) and @report_unless_obstructed(snapshot) is some(reason) {
+      id = obstacle_id(snapshot, reason)
+      if not @outbox.has(id) { @report(id, Summary.of_failure(origin_of(snapshot), reason)) }
+    }
+
+    @outbox.release(held_id)
+  }
+
+  @overdue.swap_remove(held_id)
+}
+
+// Returns none if a backup that couldn't be read turns out to have no trailer.
+fn Checker.reread(self, held: Snapshot) -> Snapshot? {
+  if held.contents is :bytes(_) { return held }
+  @backups.snapshot(held.name, held.version) catch e {
     if e.reason is :canceled { fail e }
-
-    // A share refuses a file as busy while its writer has it open.
-    if e.reason is :changed | :missing | :busy { return :look_again }
-    return @report_obstacle(origin, version, "it can't be read ({e.reason})")
+    held
   }
+}
 
-  contents = found else return leave_for_later(name)
+// Returns the obstacle, if there's one that keeps the backup from being compared.
+fn Checker.report_unless_obstructed(self, snapshot: Snapshot) -> Text? {
+  contents = match snapshot.contents {
+    :bytes(bytes) => bytes
+    :unreadable(reason) => return "it can't be read ({reason})"
+  }
 
   // The date counts, so that a fault that's saved again next shift is reported again.
-  id = outbox.id_of([name, "{version.modified}", contents])
-  if @outbox.has(id) { return :done }
+  id = outbox.id_of([snapshot.name, "{snapshot.version.modified}", contents])
+  if @outbox.has(id) { return none }
 
+  origin = origin_of(snapshot)
   saved = offsets.parse(contents) catch e {
-    if e is :unfinished { return leave_for_later(name) }
-    @report(id, Summary.of_failure(origin, "it's damaged ({e})"))
-    return :done
+    match e {
+      :unfinished => leave_for_later(snapshot.name)
+      :damaged(_, _) => @report(id, Summary.of_failure(origin, "it's damaged ({e})"))
+    }
+
+    return none
   }
 
-  baseline = @baselines.read(origin.controller) catch NoBaseline(e) {
-    return @report_obstacle(origin, version, e.reason)
-  }
-
+  baseline = @baselines.read(origin.controller) catch NoBaseline(e) { return e.reason }
   @report(id, Summary.of_findings(origin, drift.compare(baseline, saved, @tolerance), @tolerance))
-  :done
-}
-
-fn leave_for_later(name: Str) -> Outcome {
-  Log.line("{name} has no trailer yet, so it's left for later")
-  :done
-}
-
-// An obstacle can be removed without touching the backup, which is then checked after all. It's
-// only mailed when it's met again, so that a hiccup or a baseline in mid-edit raises no alarm.
-fn Checker.report_obstacle(edit self, origin: Origin, version: Version, reason: Str) -> Outcome {
-  id = outbox.id_of([origin.name, "{version.modified}", "{version.size}", reason])
-  if @obstacles.add(id) {
-    Log.line("{origin.name} can't be checked yet, because {system.unquoted_line(reason)}")
-  } else if not @outbox.has(id) {
-    @report(id, Summary.of_failure(origin, reason))
-  }
-
-  :look_again
+  none
 }
 
 fn Checker.report(self, id: Str, summary: Summary) {
   @outbox.add(id, summary)
   Console.print(summary.text())
+}
+
+fn leave_for_later(name: Str) {
+  Log.line("{name} has no trailer yet, so it's left for later")
+}
+
+fn log_delay(name: Str, cause: io.Error) {
+  if cause.reason is not :canceled { Log.line("can't save the summary of {name} yet: {cause}") }
+}
+
+fn origin_of(snapshot: Snapshot) -> Origin {
+  Origin {
+    controller: backups.controller_of(snapshot.name),
+    name: snapshot.name,
+    saved_at: snapshot.version.modified.moment(),
+  }
+}
+
+fn obstacle_id(snapshot: Snapshot, reason: Str) -> Text {
+  outbox.id_of([snapshot.name, "{snapshot.version.modified}", "{snapshot.version.size}", reason])
 }

@@ -16,7 +16,15 @@ import ./relay { Relay }
 import ./watcher
 
 // Nothing but the outbox writes to a file, and package.stet keeps that inside the state folder.
-claim never uses files except [files.read, Outbox.create, Outbox.lock, Outbox.add, Outbox.mark_sent]
+claim never uses files except [
+  files.read,
+  Outbox.create,
+  Outbox.lock,
+  Outbox.add,
+  Outbox.mark_sent,
+  Outbox.hold,
+  Outbox.release,
+]
 
 // How long the program has to finish what it's doing after a signal.
 const grace = 15s

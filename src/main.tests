@@ -3,7 +3,7 @@ import file_details
 import server/scenarios {
   Checkpoint, HostProcess, OutgoingCall, checkpoint, mail_relay_address, main_host, power_loss,
   read_file, remove_file, run_command, set_certificate_problem, set_disk_fault, set_peer,
-  start_command, wait, write_file,
+  start_command, wait, wait_for, write_file,
 }
 
 with scenarios
@@ -15,6 +15,7 @@ const swapped = "G54 X=88250 Y=-125400\n%END\n"
 const clean_subject = "mill: all offsets within tolerance"
 const flip_subject = "mill: 1 probable sign flip, 1 beyond tolerance"
 const swap_subject = "mill: 1 probable swap, 2 beyond tolerance"
+const unchecked_subject = "mill: offsets NOT CHECKED"
 
 fn arguments() -> Text {
   "--backups share --baselines approved --state state --tolerance 10 "
@@ -95,7 +96,7 @@ test "a damaged backup is reported as not checked" {
     process = start_watcher()
     write_file("share/mill/night", "G54 X=12.5\n%END\n")
     wait(3m)
-    expect subjects(process) == ["mill: offsets NOT CHECKED"]
+    expect subjects(process) == [unchecked_subject]
     expect process.stdout().contains("it's damaged (line 1: a value isn't a whole number")
   })
 }
@@ -148,12 +149,12 @@ test "a backup with no usable baseline is reported once, and checked when it has
     process = start_watcher()
     write_file("share/mill/night", flipped)
     wait(3m)
-    expect subjects(process) == ["mill: offsets NOT CHECKED"]
+    expect subjects(process) == [unchecked_subject]
     expect process.stdout().contains("because the baseline mill.txt")
 
     write_file("approved/mill.txt", approved)
     wait(75s)
-    expect subjects(process) == ["mill: offsets NOT CHECKED", flip_subject]
+    expect subjects(process) == [unchecked_subject, flip_subject]
   })
 }
 
@@ -163,11 +164,11 @@ test "a backup that can't be read is reported once, and checked when it can be" 
     main_host().run_function(() => file_details.chmod("share/mill/night", 0))
     process = start_watcher()
     wait(3m)
-    expect subjects(process) == ["mill: offsets NOT CHECKED"]
+    expect subjects(process) == [unchecked_subject]
 
     main_host().run_function(() => file_details.chmod("share/mill/night", 0o644))
     wait(75s)
-    expect subjects(process) == ["mill: offsets NOT CHECKED", flip_subject]
+    expect subjects(process) == [unchecked_subject, flip_subject]
   })
 }
 
@@ -331,5 +332,90 @@ test "a baseline that's being edited for a moment raises no alarm" {
     write_file("approved/mill.txt", approved)
     wait(1m)
     expect subjects(process) == [flip_subject]
+  })
+}
+
+// Saves a flipped backup, and waits until the watcher has found that it can't check it.
+fn meet_obstacle(process: HostProcess) {
+  write_file("share/mill/latest", flipped)
+  wait(13s)
+  expect process.stderr().contains("can't be checked yet") and subjects(process) == []
+}
+
+test "a backup that's replaced while it waits for its baseline is still compared" {
+  in_shop(() => {
+    since = checkpoint()
+    remove_file("approved/mill.txt")
+    meet_obstacle(start_watcher())
+    if each(false, true) {
+      power_loss()
+      _ = start_watcher()
+    }
+
+    write_file("approved/mill.txt", approved)
+    write_file("share/mill/latest", approved)
+    wait(3m)
+    expect mailed_subjects(since) == [flip_subject, clean_subject]
+    expect files_in("state/held").is_empty()
+  })
+}
+
+test "a backup that's removed or begun again while it waits for its baseline is still mailed" {
+  in_shop(() => {
+    since = checkpoint()
+    remove_file("approved/mill.txt")
+    meet_obstacle(start_watcher())
+    if each(true, false) {
+      remove_file("share/mill/latest")
+    } else {
+      write_file("share/mill/latest", "G54 X=")
+    }
+
+    gets_baseline = each(true, false)
+    if gets_baseline { write_file("approved/mill.txt", approved) }
+    wait(4m)
+    expect mailed_subjects(since) == [if gets_baseline { flip_subject } else { unchecked_subject }]
+  })
+}
+
+test "a backup that's replaced before it could be read is mailed as not checked" {
+  in_shop(() => {
+    since = checkpoint()
+    write_file("share/mill/latest", flipped)
+    main_host().run_function(() => file_details.chmod("share/mill/latest", 0))
+    _ = start_watcher()
+    wait(13s)
+    remove_file("share/mill/latest")
+    write_file("share/mill/latest", approved)
+    wait(3m)
+    expect mailed_subjects(since) == [unchecked_subject, clean_subject]
+  })
+}
+
+test "a backup that can't be read for a moment raises no alarm" {
+  in_shop(() => {
+    write_file("share/mill/latest", flipped)
+    main_host().run_function(() => file_details.chmod("share/mill/latest", 0))
+    process = start_command("{arguments()} --settle {each("10s", "3m")}")
+    wait_for(4m, () => process.stderr().contains("can't be checked yet"))
+    main_host().run_function(() => file_details.chmod("share/mill/latest", 0o644))
+    wait(5m)
+    expect subjects(process) == [flip_subject]
+  })
+}
+
+test "a damaged or missing held/ holds up no later backup" {
+  in_shop(() => {
+    remove_file("approved/mill.txt")
+    process = start_watcher()
+    meet_obstacle(process)
+    if each(true, false) {
+      write_file("state/held/{files_in("state/held")[0]}", "junk")
+    } else {
+      main_host().run_function(() => io.remove_tree("state/held"))
+    }
+
+    wait(3m)
+    expect subjects(process) == [unchecked_subject]
   })
 }

@@ -1,8 +1,11 @@
 // All that the watcher saves. Each summary is a file, which starts in outbox/ and is moved to
-// sent/. So one atomic save both queues a mail and records that its backup has been checked.
+// sent/. So one atomic save both queues a mail and records that its backup has been checked. A
+// backup that can't be checked yet is kept in held/ until it has a summary.
+import bytes
 import codec
 import io
 import sha256
+import ./backups { Snapshot }
 import ./summary { Summary }
 
 const id_bytes = 20
@@ -23,6 +26,7 @@ pub fn id_of(facts: [[u8]]) -> Text {
 pub fn Outbox.create(top: Path) -> Outbox {
   io.make_folders("{top}/outbox")
   io.make_folders("{top}/sent")
+  io.make_folders("{top}/held")
   Outbox { top }
 }
 
@@ -31,6 +35,7 @@ pub fn Outbox.lock(self) -> io.Lock { io.lock("{@top}/lock", 0s) }
 
 fn Outbox.waiting_file(self, id: Str) -> Path { "{@top}/outbox/{id}" }
 fn Outbox.sent_file(self, id: Str) -> Path { "{@top}/sent/{id}" }
+fn Outbox.held_file(self, id: Str) -> Path { "{@top}/held/{id}" }
 
 // Looks in the order that a file moves, so that it can't be missed on its way.
 pub fn Outbox.has(self, id: Str) -> Bool {
@@ -57,3 +62,26 @@ pub fn Outbox.mark_sent(self, id: Str) {
   io.make_folders("{@top}/sent")  // Someone may have removed it to free some space.
   io.rename(@waiting_file(id), @sent_file(id))
 }
+
+pub fn Outbox.hold(self, id: Str, snapshot: Snapshot) {
+  io.make_folders("{@top}/held")
+  io.save(@held_file(id), bytes.encode(snapshot))
+}
+
+pub fn Outbox.held_ids(self) -> List<Text> {
+  names = io.list_names("{@top}/held") catch io.Error { reason: :missing, .. } { return [] }
+  names.filter(name => is_id(name))
+}
+
+// A damaged file counts as none, so that it can't hold up later backups of the same name.
+pub fn Outbox.held(self, id: Str) -> Snapshot? {
+  saved = io.read(@held_file(id)) catch io.Error { reason: :missing, .. } { return none }
+  snapshot = bytes.try_decode<Snapshot>(saved)
+  if snapshot is none {
+    Log.line("ignoring {@held_file(id).display()}, which is damaged")
+  }
+
+  snapshot
+}
+
+pub fn Outbox.release(self, id: Str) { io.remove(@held_file(id)) }

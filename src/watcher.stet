@@ -69,6 +69,7 @@ fn Watcher.handle(edit self, changes: [unix.Change]) {
 }
 
 fn Watcher.scan(edit self) {
+  @checker.catch_up()
   listing = @checker.backups.list()
   now = Clock.monotonic()
   for name in @files.latest.keys() {
