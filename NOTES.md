@@ -26,5 +26,5 @@
 - A controller's backups may be at any depth in its folder. Names that begin with a dot are ignored. Links, files outside any controller's folder, and folders that can't be listed are logged and passed over.
 - A mail that fails is tried again without end, after a delay that grows from 10 seconds to 5 minutes. If the relay finds it too large, its first 50 lines are sent, with the place to find the rest.
 - A crash or a lost reply can send a mail twice. Both copies have the same Message-ID. A signal gives a mail that's under way 15 seconds to finish.
-- While the state folder's disk is full, new summaries wait.
+- While the state folder's disk is full, new backups wait in memory, and are reported when there's room.
 - Only one watcher can use a state folder at a time.

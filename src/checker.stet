@@ -17,6 +17,8 @@ pub data Checker {
   outbox: Outbox,
   // The ids of the snapshots that were already held at the last `catch_up`.
   overdue: Set<Text> = Set(),
+  // The snapshots that a full or failing disk has kept waiting, by name and oldest first.
+  unsaved: Map<Text, List<Snapshot>> = Map(),
 }
 
 // A backup is `done` if there's nothing more to do until it changes.
@@ -29,20 +31,38 @@ pub fn Checker.check(edit self, name: Str, version: Version) -> Outcome {
     return :done
   }
 
-  @examine(snapshot) catch e {
-    log_delay(name, e)
-    :look_again
-  }
+  @unsaved.get_or_insert(name, []).push_unique(snapshot)
+  @examine_unsaved(name)
 }
 
-// Deals with the snapshots that no `check` has come back for, since their backups are gone.
+// Deals with the snapshots that no `check` may come back for, since their backups may be gone.
 pub fn Checker.catch_up(edit self) {
+  for name in @unsaved.keys() {
+    if not tasks.yield_now() { return }
+    _ = @examine_unsaved(name)
+  }
+
   for id in @overdue.keys() {
     if not tasks.yield_now() { return }
     @conclude(id) catch e { log_delay("held/{id}", e) }
   }
 
   @overdue = Set.of(@outbox.held_ids() catch e { return log_delay("the held backups", e) })
+}
+
+fn Checker.examine_unsaved(edit self, name: Str) -> Outcome {
+  var snapshots = @unsaved.swap_remove(name) else [], outcome = Outcome.done
+  while snapshots.first() is some(oldest) {
+    outcome = @examine(oldest) catch e {
+      log_delay(name, e)
+      @unsaved[name] = snapshots
+      return :look_again
+    }
+
+    snapshots.remove(0)
+  }
+
+  outcome
 }
 
 // An obstacle isn't mailed at once, so that a hiccup or a baseline in mid-edit raises no alarm. The

@@ -185,6 +185,30 @@ test "a summary that finds the disk full is saved when there's room" {
   })
 }
 
+test "backups that are saved over or removed while the disk is full are still reported" {
+  in_shop(() => {
+    process = start_watcher()
+    has_baseline = each(true, false)
+    if not has_baseline { remove_file("approved/mill.txt") }
+    set_disk_fault(:full)
+    for contents in [flipped, swapped, approved] {
+      write_file("share/mill/latest", contents)
+      wait(80s)
+    }
+
+    if each(true, false) { remove_file("share/mill/latest") }
+    expect subjects(process) == []
+    set_disk_fault(:ok)
+    wait(3m)
+    expect subjects(process)
+      == if has_baseline {
+        [flip_subject, swap_subject, clean_subject]
+      } else {
+        [unchecked_subject, unchecked_subject, unchecked_subject]
+      }
+  })
+}
+
 test "a second watcher can't share the state folder" {
   in_shop(() => {
     _ = start_watcher()
