@@ -17,8 +17,8 @@ const flip_subject = "mill: 1 probable sign flip, 1 beyond tolerance"
 const swap_subject = "mill: 1 probable swap, 2 beyond tolerance"
 const unchecked_subject = "mill: offsets NOT CHECKED"
 
-fn arguments() -> Text {
-  "--backups share --baselines approved --state state --tolerance 10 "
+fn arguments(tolerance: Int = 10) -> Text {
+  "--backups share --baselines approved --state state --tolerance {tolerance} "
     + "--relay {mail_relay_address("relay")} --from cnc@shop.example --to lead@shop.example"
 }
 
@@ -103,7 +103,7 @@ test "a damaged backup is reported as not checked" {
 
 test "a wrong option or folder stops the start" {
   in_shop(() => {
-    expect run_command(arguments().replace("--tolerance 10", "--tolerance -1")).exit_code == 2
+    expect run_command(arguments(tolerance: -1)).exit_code == 2
     expect run_command("{arguments()} --settle 0s").exit_code == 2
     expect run_command(arguments().replace("lead@", "lead")).exit_code == 2
     ended = run_command(arguments().replace(each("share", "approved"), "typo"))
@@ -441,5 +441,127 @@ test "a damaged or missing held/ holds up no later backup" {
 
     wait(3m)
     expect subjects(process) == [unchecked_subject]
+  })
+}
+
+// The lines of a mail that follow the backup's name and date.
+fn details(mail: OutgoingCall) -> List<Text> {
+  mail.body.lines()[2..].filter(line => not line.is_empty()).map(line => copy line)
+}
+
+test "the mail has the edge of each rule exactly where --tolerance puts it" {
+  in_shop(() => {
+    since = checkpoint()
+    edge = each(0, 1, 9, 10, 11, 250, 70_000, 5_000_000_000)
+    (past, x, y) = (edge + 1, 100 * (edge + 1), 300 * (edge + 1))
+    names = ["IN", "OUT", "FLIP", "NOFLIP", "SWAP", "NOSWAP"]
+    write_file("approved/mill.txt", names.map(name => "{name} X={x} Y={y}\n").join("") + "%END\n")
+    write_file(
+      "share/mill/night",
+      """
+        IN X={x + edge} Y={y - edge}
+        OUT X={x + past} Y={y - past}
+        FLIP X={edge - x} Y={-edge - y}
+        NOFLIP X={past - x} Y={-past - y}
+        SWAP X={y + edge} Y={x - edge}
+        NOSWAP X={y + past} Y={x}
+        %END
+        """,
+    )
+    _ = start_command(arguments(tolerance: edge))
+    wait(15s)
+
+    expect mailed_subjects(since)
+      == ["mill: 2 probable sign flips, 1 probable swap, 10 beyond tolerance"]
+    expect details(mails(since)[0]) == [
+      "Tolerance: {edge} (all values are in micrometres)",
+      "Probable sign flips:",
+      "  FLIP X: saved {edge - x}, baseline {x}",
+      "  FLIP Y: saved {-edge - y}, baseline {y}",
+      "Probable swaps:",
+      "  SWAP X and Y: saved {y + edge} and {x - edge}, baseline {x} and {y}",
+      "Beyond tolerance:",
+      "  OUT X: saved {x + past}, baseline {x}, off by +{past}",
+      "  OUT Y: saved {y - past}, baseline {y}, off by -{past}",
+      "  FLIP X: saved {edge - x}, baseline {x}, off by -{2 * x - edge}",
+      "  FLIP Y: saved {-edge - y}, baseline {y}, off by -{2 * y + edge}",
+      "  NOFLIP X: saved {past - x}, baseline {x}, off by -{2 * x - past}",
+      "  NOFLIP Y: saved {-past - y}, baseline {y}, off by -{2 * y + past}",
+      "  SWAP X: saved {y + edge}, baseline {x}, off by +{y + edge - x}",
+      "  SWAP Y: saved {x - edge}, baseline {y}, off by -{y + edge - x}",
+      "  NOSWAP X: saved {y + past}, baseline {x}, off by +{y + past - x}",
+      "  NOSWAP Y: saved {x}, baseline {y}, off by -{y - x}",
+    ]
+  })
+}
+
+test "the mail lists every finding, however many there are of a kind" {
+  in_shop(() => {
+    since = checkpoint()
+    var baseline = "", backup = ""
+    for tool in 0..120 {
+      baseline.add("T{tool} A=100 B=200 C=300 D=400\n")
+      backup.add("T{tool} A=200 B=100 C=-300 E=500\n")
+    }
+
+    write_file("approved/mill.txt", "{baseline}%END\n")
+    write_file("share/mill/night", "{backup}%END\n")
+    _ = start_watcher()
+    wait(15s)
+
+    var expected: List<Text> = ["Tolerance: 10 (all values are in micrometres)"]
+    sections: List<(Str, List<Str>)> = [
+      ("Probable sign flips:", ["C: saved -300, baseline 300"]),
+      ("Probable swaps:", ["A and B: saved 200 and 100, baseline 100 and 200"]),
+      (
+        "Beyond tolerance:",
+        [
+          "A: saved 200, baseline 100, off by +100",
+          "B: saved 100, baseline 200, off by -100",
+          "C: saved -300, baseline 300, off by -600",
+        ],
+      ),
+      ("Missing from the backup:", ["D: baseline 400"]),
+      ("Not in the baseline:", ["E: saved 500"]),
+    ]
+    for (heading, lines) in sections {
+      expected.push(heading)
+      for tool in 0..120 { expected.append(lines.map(line => "  T{tool} {line}")) }
+    }
+
+    expect details(mails(since)[0]) == expected
+    expect mailed_subjects(since) == [
+      "mill: 120 probable sign flips, 120 probable swaps, 360 beyond tolerance, "
+        + "120 missing, 120 not in the baseline",
+    ]
+  })
+}
+
+test "controllers that save at the same time are each compared with their own baseline" {
+  in_shop(() => {
+    since = checkpoint()
+    write_file("approved/lathe.txt", flipped)
+    write_file("approved/mill-2.txt", swapped)
+    _ = start_watcher()
+    for folder in ["lathe/mill", "mill", "mill-2"] { write_file("share/{folder}/night", flipped) }
+    wait(90s)
+    expect mailed_subjects(since).sorted()
+      == ["lathe: all offsets within tolerance", "mill-2: 2 beyond tolerance", flip_subject]
+  })
+}
+
+test "a backup is checked when --settle has passed since its last change, and no sooner" {
+  in_shop(() => {
+    settle = each(500ms, 3s, 11s, 90s, 2h)
+    process = start_command("{arguments()} --settle {settle.ms()}ms")
+    wait(1s)
+    for contents in [swapped, flipped] {
+      write_file("share/mill/night", contents)
+      wait(settle - 100ms)
+      expect subjects(process) == []
+    }
+
+    wait(200ms)
+    expect subjects(process) == [flip_subject]
   })
 }
