@@ -32,13 +32,19 @@ pub fn run(outbox: Outbox, relay: Relay) {
   }
 }
 
+fn retry_delay(failures: Int) -> Duration {
+  claim result <= 5m
+
+  backoff.delay_after(failures, first_retry_delay, longest_retry_delay)
+}
+
 fn Mailer.attempt_if_due(edit self, id: Str) {
   if @retries.get(id) is some(retry) and Clock.monotonic() < retry.due { return }
 
   // A signal lets the attempt finish, or the next run would send the same mail again.
   tasks.uncanceled(attempt_limit, () => @attempt(id)) catch e {
     failures = (@retries.get(id)?.failures else 0) + 1
-    delay = backoff.delay_after(failures, first_retry_delay, longest_retry_delay)
+    delay = retry_delay(failures)
     @retries[id] = Retry { failures, due: Clock.monotonic() + delay }
     Log.line("summary {id} stays in the outbox for another {delay}: {e}")
     return

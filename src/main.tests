@@ -1,9 +1,9 @@
 // These tests run the real main on a simulated machine.
 import file_details
 import server/scenarios {
-  Checkpoint, HostProcess, OutgoingCall, checkpoint, mail_relay_address, main_host, power_loss,
-  read_file, remove_file, run_command, set_certificate_problem, set_disk_fault, set_peer,
-  start_command, wait, wait_for, write_file,
+  Checkpoint, HostProcess, OutgoingCall, PeerResponse, checkpoint, mail_relay_address, main_host,
+  power_loss, read_file, remove_file, run_command, set_certificate_problem, set_disk_fault,
+  set_peer, start_command, wait, wait_for, write_file,
 }
 
 with scenarios
@@ -305,6 +305,44 @@ test "a mail that fails is tried again, less and less often" {
     set_peer("relay", :ok)
     wait(3m)
     expect mailed_subjects(since) == [flip_subject]
+  })
+}
+
+test "the delay between tries of a mail doubles from 10 seconds, and then stays at 5 minutes" {
+  in_shop(() => {
+    since = checkpoint()
+    process = start_watcher()
+    set_peer("relay", :down)
+    write_file("share/mill/night", flipped)
+    wait_for(15s, () => process.stderr().contains("stays in the outbox"))
+
+    // The outbox is looked at every 2 seconds. 70 doublings would overflow any number.
+    var delays: List<Duration> = [10s, 20s, 40s, 80s, 160s]
+    delays.grow_by(70, 5m)
+    for earlier, delay in delays {
+      wait(delay - 1s)
+      expect process.stderr().count("stays in the outbox") == earlier + 1
+      wait_for(3s, () => process.stderr().count("stays in the outbox") == earlier + 2)
+    }
+
+    set_peer("relay", :ok)
+    wait(5m + 3s)
+    expect mailed_subjects(since) == [flip_subject]
+  })
+}
+
+test "a mail gets through after a relay has refused it, hung up or stalled" {
+  in_shop(() => {
+    _ = start_watcher()
+    set_peer("relay", each(PeerResponse.status(451), :status(554), :status(552), :drop, :stall))
+    write_file("share/mill/night", flipped)
+    wait(1m)
+    expect files_in("state/outbox").size == 1
+
+    since = checkpoint()
+    set_peer("relay", :ok)
+    for _ in 0..2 { wait(6m) }
+    expect mailed_subjects(since) == [flip_subject] and files_in("state/outbox").is_empty()
   })
 }
 
