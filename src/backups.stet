@@ -60,13 +60,37 @@ pub fn Backups.version_of(self, name: Str) -> Version? {
   if stat.kind is :file { Version.of(stat) } else { none }
 }
 
-// Reads a backup, and fails with :changed if it's no longer at this version. Returns none if its
-// end shows that it has no trailer, so that a stray disk image isn't read into memory.
+// Returns none if the file's end shows that it has no trailer, so that a stray disk image isn't
+// read into memory. Such a file isn't looked at again until it changes.
+fn read_if_finished(file: io.File, size: Int) -> List<u8>? {
+  claim never uses files except [files.read]
+  claim every contents: List<u8> {
+    if succeeds and io.holds(file.name, contents) and contents.size == size {
+      if result is some(bytes) {
+        bytes == contents
+      } else {
+        not offsets.ends_with_trailer(contents)
+      }
+    }
+  }
+
+  tail_size = min(size, tail_bytes)
+  tail = file.read_exact(size - tail_size, tail_size) else fail file.error(:changed)
+  if not offsets.may_end_file(tail) { return none }
+  file.read_exact(0, size) else fail file.error(:changed)
+}
+
+// Reads a backup, and fails with :changed if it's no longer at this version.
 fn Backups.read(self, name: Str, version: Version) -> List<u8>? {
+  claim after read_if_finished(_, _) returned _ { io.File.stat called }
+  claim if succeeds {
+    last io.File.stat(_) returned stat
+      and stat.size == version.size
+      and stat.modified == version.modified
+  }
+
   file = io.Folder.open_to_read(@top).open(name)
-  tail_size = min(version.size, tail_bytes)
-  tail = file.read_exact(version.size - tail_size, tail_size) else fail file.error(:changed)
-  contents = if offsets.may_end_file(tail) { file.read_exact(0, version.size) } else { none }
+  contents = read_if_finished(file, version.size)
   if Version.of(file.stat()) != version { fail file.error(:changed) }
   contents
 }

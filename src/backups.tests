@@ -45,6 +45,13 @@ test "only a file that may have a trailer is read" {
   expect backups.read("mill/half", backups.current("mill/half")) is none
 }
 
+test "a long file is read whole, and one that's cut short anywhere near its end isn't read" {
+  long = "G54 X=1\n".repeat(tail_bytes) + "%END"
+  backups = share([("mill/whole", long), ("mill/cut", long[..long.size - each(1..20)])])
+  expect backups.read("mill/whole", backups.current("mill/whole")) == long.bytes
+  expect backups.read("mill/cut", backups.current("mill/cut")) is none
+}
+
 test "a file that has changed since it settled isn't read" {
   backups = share([("mill/a", "G54 X=1\n%END\n")])
   settled = backups.current("mill/a")

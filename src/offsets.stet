@@ -28,15 +28,29 @@ ParseError is Shown {
   }
 }
 
+pub spec fn ends_with_trailer(file: [u8]) -> Bool {
+  file.trim_end() == "%END".bytes
+    or file.trim_end() == "\u{feff}%END".bytes
+    or file.trim_end().ends_with("\n%END")
+}
+
 // Returns the lines above the trailer, or none if the last line that isn't blank is another.
 fn above_trailer(file: [u8]) -> [u8]? {
   above = try file.trim_end().strip_suffix(trailer)
-  if above.is_empty() or above.ends_with("\n") { above } else { none }
+  is_first_line = above.is_empty() or above == byte_order_mark.bytes
+  if is_first_line or above.ends_with("\n") { above } else { none }
 }
 
 // Returns false if no finished file ends with these bytes.
 pub fn may_end_file(last_bytes: [u8]) -> Bool {
-  last_bytes.trim_end().size < trailer.size or above_trailer(last_bytes) is not none
+  claim every file: List<u8> {
+    if ends_with_trailer(file) and file.ends_with(last_bytes) { result }
+  }
+
+  claim if result and last_bytes.trim_end().size >= 7 { ends_with_trailer(last_bytes) }
+
+  last_bytes.trim_end().size < byte_order_mark.size + trailer.size
+    or above_trailer(last_bytes) is not none
 }
 
 fn parse_name(word: [u8]) -> Str? {
@@ -58,10 +72,6 @@ fn add_line(edit offsets: Offsets, line: [u8]) {
     if axes.has(axis) { fail Mistake.repeated_axis }
     axes[axis] = digits.to_int() else fail Mistake.bad_value
   }
-}
-
-spec fn ends_with_trailer(file: [u8]) -> Bool {
-  file.trim_end() == "%END".bytes or file.trim_end().ends_with("\n%END")
 }
 
 // This takes bytes, since a controller's comments may be in any encoding.

@@ -25,6 +25,7 @@ test "a file has an offset on each line" {
 
 test "files from Windows and from old controllers are read too" {
   expect parse("\u{feff}" + sample.replace("\n", "\r\n") + "\r\n\r\n") == parse(sample)
+  expect parse("\u{feff}%END\r\n").is_empty()
   latin_1: List<u8> = ['#', 0xb5, 'm', '\n']
   expect parse(concat([latin_1, sample])) == parse(sample)
 }
@@ -63,7 +64,7 @@ test "a damaged byte never causes a panic" (position: u16, byte: u8) {
 }
 
 test "every ending of a finished file may end a file" {
-  file = sample + "\r\n \n"
+  file = "{each(sample, "\u{feff}%END")}\r\n \n"
   expect may_end_file(file.bytes[each(0..=file.size)..])
   expect not may_end_file("G54 X=1\n")
 }
