@@ -53,12 +53,48 @@ pub fn may_end_file(last_bytes: [u8]) -> Bool {
     or above_trailer(last_bytes) is not none
 }
 
+// The format in README.md's words, for the claims.
+pub spec fn lines_of(file: [u8]) -> List<List<u8>> {
+  above = file.trim_end().strip_suffix("%END") else return []
+  (above.strip_prefix("\u{feff}") else above).parts('\n')
+}
+
+spec fn words_of(line: [u8]) -> List<List<u8>> { line.cut('#').0.word_list() }
+spec fn axis_of(word: [u8]) -> [u8] { word.cut('=').0 }
+spec fn value_of(word: [u8]) -> Int? { parsed_int(try word.cut('=').1) }
+
+// Whether a line's words give this value to this axis of this offset.
+spec fn gives(words: [List<u8>], name: [u8], axis: [u8], value: Int) -> Bool {
+  any at in 1..words.size {
+    words[0] == name and axis_of(words[at]) == axis and value_of(words[at]) == value
+  }
+}
+
+spec fn has_value(offsets: Offsets, name: Text, axis: Text, value: Int) -> Bool {
+  offsets.get(name) is some(axes) and axes.get(axis) == value
+}
+
+// Whether the offsets have every value that the lines give, and no other.
+pub spec fn are_values_of(offsets: Offsets, lines: [List<u8>]) -> Bool {
+  every name: Text, axis: Text, value: Int {
+    has_value(offsets, name, axis, value)
+      == any line in lines { gives(words_of(line), name, axis, value) }
+  }
+}
+
 fn parse_name(word: [u8]) -> Str? {
   if word.is_empty() or not word.all(byte => name_characters.has(byte)) { return none }
   word.utf8()
 }
 
 fn add_line(edit offsets: Offsets, line: [u8]) {
+  claim if succeeds {
+    every name: Text, axis: Text, value: Int {
+      has_value(offsets, name, axis, value)
+        == (has_value(old offsets, name, axis, value) or gives(words_of(line), name, axis, value))
+    }
+  }
+
   (content, _comment) = line.cut('#')
   words = content.words().list()
   first_word = words.first() else return
@@ -66,8 +102,16 @@ fn add_line(edit offsets: Offsets, line: [u8]) {
   if words.size == 1 { fail Mistake.no_axes }
 
   edit axes = offsets.get_or_insert(name, Map())
-  for word in words[1..] {
-    (letters, some(digits)) = word.cut('=') else fail Mistake.bad_axis
+  spec earlier = axes
+  for at in 1..words.size {
+    invariant every axis: Text, value: Int {
+      (axes.get(axis) == value)
+        == (earlier.get(axis) == value or any done in 1..at {
+          axis_of(words[done]) == axis and value_of(words[done]) == value
+        })
+    }
+
+    (letters, some(digits)) = words[at].cut('=') else fail Mistake.bad_axis
     axis = parse_name(letters) else fail Mistake.bad_axis
     if axes.has(axis) { fail Mistake.repeated_axis }
     axes[axis] = digits.to_int() else fail Mistake.bad_value
@@ -77,10 +121,15 @@ fn add_line(edit offsets: Offsets, line: [u8]) {
 // This takes bytes, since a controller's comments may be in any encoding.
 pub fn parse(file: [u8]) -> Offsets {
   claim (fails ParseError.unfinished) == not ends_with_trailer(file)
+  claim if succeeds { are_values_of(result, lines_of(file)) }
 
-  lines = above_trailer(file) else fail ParseError.unfinished
+  above = above_trailer(file) else fail ParseError.unfinished
   var offsets: Offsets = Map(), line_number = 0
-  for line in (lines.strip_prefix(byte_order_mark) else lines).split('\n') {
+  spec lines = lines_of(file)
+  for line in (above.strip_prefix(byte_order_mark) else above).split('\n') {
+    invariant 0 <= line_number <= lines.size and _rest.remaining() == lines[line_number..]
+    invariant are_values_of(offsets, lines[..line_number])
+
     line_number += 1
     add_line(edit offsets, line) catch mistake { fail ParseError.damaged(line_number, mistake) }
   }
