@@ -82,16 +82,53 @@ pub spec fn are_values_of(offsets: Offsets, lines: [List<u8>]) -> Bool {
   }
 }
 
+spec fn is_name(word: [u8]) -> Bool {
+  word.size > 0
+    and every byte in word { byte is 'A'..='Z' | 'a'..='z' | '0'..='9' | '.' | '_' | '-' }
+}
+
+spec fn is_axis_and_value(word: [u8]) -> Bool {
+  is_name(axis_of(word)) and value_of(word) is some(value) and -(1 << 63) <= value < 1 << 63
+}
+
+// A line is blank, or it's a name and then values for different axes.
+spec fn is_valid_line(words: [List<u8>]) -> Bool {
+  words.size == 0
+    or (words.size > 1 and is_name(words[0]) and every at in 1..words.size {
+      is_axis_and_value(words[at])
+        and every earlier in 1..at { axis_of(words[earlier]) != axis_of(words[at]) }
+    })
+}
+
+// Whether the line at this index is valid, and repeats no axis that a line above has given.
+spec fn is_sound(lines: [List<u8>], index: Int) -> Bool {
+  line = lines.get(index) else return false
+  is_valid_line(words_of(line)) and every name: Text, axis: Text, value: Int, other: Int {
+    if gives(words_of(line), name, axis, value) {
+      every above in lines[..index] { not gives(words_of(above), name, axis, other) }
+    }
+  }
+}
+
 fn parse_name(word: [u8]) -> Str? {
+  claim (result is not none) == is_name(word)
+  claim if result is some(name) { name.bytes == word }
+
   if word.is_empty() or not word.all(byte => name_characters.has(byte)) { return none }
   word.utf8()
 }
 
 fn add_line(edit offsets: Offsets, line: [u8]) {
+  spec given = words_of(line)
+  spec repeats = any name: Text, axis: Text, value: Int, other: Int {
+    gives(given, name, axis, value) and has_value(old offsets, name, axis, other)
+  }
+
+  claim succeeds == (is_valid_line(given) and not repeats)
   claim if succeeds {
     every name: Text, axis: Text, value: Int {
       has_value(offsets, name, axis, value)
-        == (has_value(old offsets, name, axis, value) or gives(words_of(line), name, axis, value))
+        == (has_value(old offsets, name, axis, value) or gives(given, name, axis, value))
     }
   }
 
@@ -104,6 +141,17 @@ fn add_line(edit offsets: Offsets, line: [u8]) {
   edit axes = offsets.get_or_insert(name, Map())
   spec earlier = axes
   for at in 1..words.size {
+    invariant every done in 1..at {
+      is_axis_and_value(words[done])
+        and every other in 1..done { axis_of(words[other]) != axis_of(words[done]) }
+    }
+
+    invariant every done in 1..at {
+      any axis: Text {
+        axis_of(words[done]) == axis and axes.has(axis) and not earlier.has(axis)
+      }
+    }
+
     invariant every axis: Text, value: Int {
       (axes.get(axis) == value)
         == (earlier.get(axis) == value or any done in 1..at {
@@ -113,6 +161,9 @@ fn add_line(edit offsets: Offsets, line: [u8]) {
 
     (letters, some(digits)) = words[at].cut('=') else fail Mistake.bad_axis
     axis = parse_name(letters) else fail Mistake.bad_axis
+    prove if earlier.get(axis) is some(other) { has_value(old offsets, name, axis, other) }
+    prove if value_of(words[at]) is some(value) { gives(given, name, axis, value) }
+    prove if axes.has(axis) { earlier.has(axis) or not is_valid_line(given) }
     if axes.has(axis) { fail Mistake.repeated_axis }
     axes[axis] = digits.to_int() else fail Mistake.bad_value
   }
@@ -120,15 +171,26 @@ fn add_line(edit offsets: Offsets, line: [u8]) {
 
 // This takes bytes, since a controller's comments may be in any encoding.
 pub fn parse(file: [u8]) -> Offsets {
+  spec lines = lines_of(file)
   claim (fails ParseError.unfinished) == not ends_with_trailer(file)
-  claim if succeeds { are_values_of(result, lines_of(file)) }
+  claim if succeeds { are_values_of(result, lines) }
+  claim if succeeds {
+    every index in 0..lines.size { is_sound(lines, index) }
+  }
+
+  // A finished file is only refused for a real mistake, and it's the first that's reported.
+  claim if fails ParseError.damaged(number, _) {
+    1 <= number <= lines.size
+      and not is_sound(lines, number - 1)
+      and every index in 0..number - 1 { is_sound(lines, index) }
+  }
 
   above = above_trailer(file) else fail ParseError.unfinished
   var offsets: Offsets = Map(), line_number = 0
-  spec lines = lines_of(file)
   for line in (above.strip_prefix(byte_order_mark) else above).split('\n') {
     invariant 0 <= line_number <= lines.size and _rest.remaining() == lines[line_number..]
     invariant are_values_of(offsets, lines[..line_number])
+    invariant every index in 0..line_number { is_sound(lines, index) }
 
     line_number += 1
     add_line(edit offsets, line) catch mistake { fail ParseError.damaged(line_number, mistake) }
