@@ -27,9 +27,60 @@ table section_of(problem: Problem) -> Section {
   :unapproved(_, _) => :unapproved
 }
 
+// What the shift lead should read, for the claims.
+spec fn pair(first: Int, second: Int) -> [u8] {
+  signed_decimal(first) + " and " + signed_decimal(second)
+}
+
+spec fn reading_words(reading: Reading) -> [u8] {
+  reading.axis
+    + ": saved "
+    + signed_decimal(reading.saved)
+    + ", baseline "
+    + signed_decimal(reading.baseline)
+}
+
+spec fn problem_words(problem: Problem) -> [u8] {
+  match problem {
+    :sign_flip(reading) => reading_words(reading)
+    :swap(first, second) => first.axis
+      + " and "
+      + second.axis
+      + ": saved "
+      + pair(first.saved, second.saved)
+      + ", baseline "
+      + pair(first.baseline, second.baseline)
+    :drift(reading) => reading_words(reading)
+      + (if reading.saved > reading.baseline { ", off by +" } else { ", off by " })
+      + signed_decimal(reading.saved - reading.baseline)
+    :missing(axis, baseline) => axis + ": baseline " + signed_decimal(baseline)
+    :unapproved(axis, saved) => axis + ": saved " + signed_decimal(saved)
+  }
+}
+
+pub spec fn line_for(finding: Finding) -> [u8] {
+  "  " + finding.offset + " " + problem_words(finding.problem) + "\n"
+}
+
+spec fn section_for(section: Section, findings: [Finding]) -> [u8] {
+  found = findings.filter(finding => section_of(finding.problem) == section)
+  if found.size == 0 { return "" }
+  "\n" + section.heading + ":\n" + found.flat_map(finding => line_for(finding))
+}
+
+spec fn counts_for(sections: [Section], findings: [Finding]) -> List<List<u8>> {
+  section = sections.last() else return []
+  earlier = counts_for(sections[..sections.size - 1], findings)
+  count = findings.count(finding => section_of(finding.problem) == section)
+  noun = if count == 1 { section.singular } else { section.plural }
+  if count == 0 { earlier } else { earlier + [decimal_with_commas(count) + " " + noun] }
+}
+
 fn values(reading: Reading) -> Text { "saved {reading.saved}, baseline {reading.baseline}" }
 
 fn describe(problem: Problem) -> Text {
+  claim result == problem_words(problem)
+
   match problem {
     :sign_flip(reading) => "{reading.axis}: {values(reading)}"
     :swap(first, second) =>
@@ -46,6 +97,8 @@ fn describe(problem: Problem) -> Text {
 
 // Anyone who can write to the shared folder chooses the names, so they mustn't add a line.
 fn Summary.new(origin: Origin, verdict: Str, details: Str) -> Summary {
+  claim result.body.ends_with(details) and not result.subject.has('\n')
+
   saved_at = Moment.from_seconds(origin.saved_at.seconds())
   Summary {
     subject: printf.replace_control_chars("{origin.controller}: {verdict}"),
@@ -54,24 +107,81 @@ fn Summary.new(origin: Origin, verdict: Str, details: Str) -> Summary {
   }
 }
 
-pub fn Summary.of_findings(origin: Origin, findings: [Finding], tolerance: Tolerance) -> Summary {
-  var counts = List<Text>(), details = "Tolerance: {tolerance} (all values are in micrometres)\n"
-  for section in Section.all {
-    found = findings.filter(finding => section_of(finding.problem) == section)
-    if found.is_empty() { continue }
-    counts.push(found.size.with_noun(section.singular, section.plural))
-    details.add("\n{section.heading}:\n")
-    for finding in found {
-      details.add("  {finding.offset} {describe(finding.problem)}\n")
+fn Section.select(self, findings: [Finding]) -> List<Finding> {
+  findings.filter(finding => section_of(finding.problem) == self)
+}
+
+fn Section.text(self, findings: [Finding]) -> Text {
+  claim result == section_for(self, findings)
+  claim every finding in findings {
+    if section_of(finding.problem) == self { result.contains(line_for(finding)) }
+  }
+
+  found = @select(findings)
+  if found.is_empty() { return "" }
+  var text = "\n{@heading}:\n"
+  for at, finding in found {
+    invariant text == "\n" + @heading + ":\n" + found[..at].flat_map(done => line_for(done))
+    invariant every done in found[..at] { text.contains(line_for(done)) }
+
+    text.add("  {finding.offset} {describe(finding.problem)}\n")
+  }
+
+  text
+}
+
+fn listing(findings: [Finding]) -> Text {
+  claim if findings.size > 0 {
+    result == Section.all.flat_map(section => section_for(section, findings))
+  }
+
+  claim every finding in findings { result.contains(line_for(finding)) }
+
+  if findings.is_empty() {
+    return "\nEvery offset is within tolerance of its baseline.\n"
+  }
+
+  var text = ""
+  for at, section in Section.all {
+    invariant text == Section.all[..at].flat_map(done => section_for(done, findings))
+    invariant every finding in findings {
+      if Int(section_of(finding.problem)) < at { text.contains(line_for(finding)) }
+    }
+
+    text.add(section.text(findings))
+  }
+
+  text
+}
+
+fn verdict(findings: [Finding]) -> Text {
+  claim (result == "all offsets within tolerance") == findings.is_empty()
+  claim if findings.size > 0 { result == counts_for(Section.all, findings).join(", ") }
+
+  if findings.is_empty() { return "all offsets within tolerance" }
+  var counts = List<Text>()
+  for at, section in Section.all {
+    invariant counts.map(count => count.bytes) == counts_for(Section.all[..at], findings)
+
+    count = section.select(findings).size
+    if count > 0 {
+      counts.push(count.with_noun(section.singular, section.plural))
     }
   }
 
-  if findings.is_empty() {
-    counts.push("all offsets within tolerance")
-    details.add("\nEvery offset is within tolerance of its baseline.\n")
-  }
+  counts.join(", ")
+}
 
-  Summary(origin, counts.join(", "), details)
+pub fn Summary.of_findings(origin: Origin, findings: [Finding], tolerance: Tolerance) -> Summary {
+  // No finding goes unmentioned.
+  claim every finding in findings { result.body.contains(line_for(finding)) }
+  claim result.body.ends_with(
+    "Tolerance: {tolerance} (all values are in micrometres)\n{listing(findings)}"
+  )
+  claim result.subject == printf.replace_control_chars("{origin.controller}: {verdict(findings)}")
+
+  details = "Tolerance: {tolerance} (all values are in micrometres)\n{listing(findings)}"
+  Summary(origin, verdict(findings), details)
 }
 
 // For a finished backup that couldn't be compared.
@@ -92,4 +202,10 @@ pub fn Summary.text(self) -> Text { "{@subject}\n\n{@body}" }
 pub fn Summary.from_text(text: Str) -> Summary? {
   (subject, body) = text.cut_text("\n\n")
   Summary { subject, body: try body }
+}
+
+// The outbox keeps a summary as its text, so this is what gets mailed.
+pub proof fn text_reads_back(summary: Summary) {
+  require not summary.subject.has('\n')
+  claim Summary.from_text(summary.text()) == summary
 }
