@@ -18,6 +18,10 @@ pub type Contents = bytes(List<u8>) | unreadable(reason: Text)
 
 pub Snapshot is Bytes { is_saved = true }
 
+pub spec fn Snapshot.may_be_finished(self) -> Bool {
+  if @contents is :bytes(contents) { offsets.ends_with_trailer(contents) } else { true }
+}
+
 // Copying tools give a file a hidden name until it's complete, and file servers hide snapshots.
 pub fn is_hidden(name: Str) -> Bool { name.starts_with(".") or name.contains("/.") }
 

@@ -1,5 +1,6 @@
 // The approved baselines: one file for each controller, in the same format as a backup.
 import file_details
+import io
 import ./drift { Offsets }
 import ./offsets
 
@@ -9,6 +10,10 @@ pub data NoBaseline { reason: Text }
 
 // Reads the file each time, so that a newly approved baseline applies without a restart.
 pub fn Baselines.read(self, controller: Str) -> Offsets {
+  claim if succeeds {
+    any io.File.read_all(_, _) returned contents { identical(result, offsets.parse(contents)) }
+  }
+
   name = "{controller}.txt"
   contents = file_details.open_regular_file("{@folder}/{name}").read_all() catch e {
     if e.reason is :canceled { fail e }

@@ -5,7 +5,7 @@ import tasks
 import ./backups { Backups, Snapshot }
 import ./baselines { Baselines, NoBaseline }
 import ./drift { Tolerance }
-import ./offsets
+import ./offsets { ParseError }
 import ./outbox { Outbox }
 import ./settling { Version }
 import ./summary { Origin, Summary }
@@ -106,6 +106,28 @@ fn Checker.reread(self, held: Snapshot) -> Snapshot? {
 
 // Returns the obstacle, if there's one that keeps the backup from being compared.
 fn Checker.report_unless_obstructed(self, snapshot: Snapshot) -> Text? {
+  // The findings are those of this backup, against its own controller's baseline.
+  claim before Summary.of_findings(origin, findings, tolerance) {
+    origin.name == snapshot.name
+      and tolerance == @tolerance
+      and snapshot.contents is :bytes(contents)
+      and any Baselines.read(_, controller) returned baseline {
+        controller == snapshot.name.cut('/').0
+          and findings == drift.compare(baseline, offsets.parse(contents), @tolerance)
+      }
+  }
+
+  // They're saved as they were worded, and only a damaged backup gets any other summary.
+  claim before Outbox.add(_, _, summary) {
+    (any Summary.of_findings(_, _, _) returned worded { summary == worded })
+      or offsets.parse failed ParseError.damaged(_, _)
+  }
+
+  // A finished backup has a summary, unless the caller is told why not.
+  claim if succeeds and result is none {
+    Outbox.has returned true or Outbox.add returned _ or not snapshot.may_be_finished()
+  }
+
   contents = match snapshot.contents {
     :bytes(bytes) => bytes
     :unreadable(reason) => return "it can't be read ({reason})"

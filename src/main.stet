@@ -13,6 +13,8 @@ import ./drift { Tolerance }
 import ./mailer
 import ./outbox { Outbox }
 import ./relay { Relay }
+import ./settling { Settling }
+import ./summary { Summary }
 import ./watcher
 
 // Nothing but the outbox writes to a file, and package.stet keeps that inside the state folder.
@@ -25,6 +27,19 @@ claim never uses files except [
   Outbox.hold,
   Outbox.release,
 ]
+
+// Every comparison, and every wait for a file to settle, goes by what the operator asked for.
+claim before drift.compare(_, _, tolerance) {
+  any cli.read<Options>(_, _, _, _, _) returned options { tolerance == options.tolerance }
+}
+
+claim before Summary.of_findings(_, _, tolerance) {
+  any cli.read<Options>(_, _, _, _, _) returned options { tolerance == options.tolerance }
+}
+
+claim before Settling.new(quiet_time) {
+  any cli.read<Options>(_, _, _, _, _) returned options { quiet_time == options.settle }
+}
 
 // How long the program has to finish what it's doing after a signal.
 const grace = 15s
