@@ -86,6 +86,10 @@ fn read_if_finished(file: io.File, size: Int) -> List<u8>? {
 
 // Reads a backup, and fails with :changed if it's no longer at this version.
 fn Backups.read(self, name: Str, version: Version) -> List<u8>? {
+  claim if succeeds {
+    last read_if_finished(_, version.size) returned found and result == found
+  }
+
   claim after read_if_finished(_, _) returned _ { io.File.stat called }
   claim if succeeds {
     last io.File.stat(_) returned stat
@@ -101,6 +105,16 @@ fn Backups.read(self, name: Str, version: Version) -> List<u8>? {
 
 // Returns none if the backup has no trailer, and fails if this isn't the time to read it.
 pub fn Backups.snapshot(self, name: Str, version: Version) -> Snapshot? {
+  claim if succeeds {
+    match result {
+      some(taken) => taken.name == name and taken.version == version and match taken.contents {
+        :bytes(contents) => any Backups.read(_, _, _) returned read { read == contents }
+        :unreadable(_) => Backups.read failed _
+      }
+      none => Backups.read(_, name, version) returned none
+    }
+  }
+
   found = @read(name, version) catch e {
     // A share refuses a file as busy while its writer has it open.
     if e.reason is :canceled | :changed | :missing | :busy { fail e }

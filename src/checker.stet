@@ -25,6 +25,13 @@ pub data Checker {
 pub type Outcome = done | look_again
 
 pub fn Checker.check(edit self, name: Str, version: Version) -> Outcome {
+  claim Checker.examine_unsaved(_, name) called
+    or Backups.snapshot(_, name, version) returned none
+    or Backups.snapshot(_, name, version) failed _
+  claim before Checker.examine_unsaved(checker, _) {
+    last Backups.snapshot returned some(taken) and (checker.unsaved.get(name) else []).has(taken)
+  }
+
   found = @backups.snapshot(name, version) catch _ { return :look_again }
   snapshot = found else {
     leave_for_later(name)
@@ -51,6 +58,11 @@ pub fn Checker.catch_up(edit self) {
 }
 
 fn Checker.examine_unsaved(edit self, name: Str) -> Outcome {
+  // None is dropped unexamined.
+  claim every snapshot in (old @unsaved).get(name) else [] {
+    Checker.examine(_, snapshot) returned _ or (@unsaved.get(name) else []).has(snapshot)
+  }
+
   var snapshots = @unsaved.swap_remove(name) else [], outcome = Outcome.done
   while snapshots.first() is some(oldest) {
     outcome = @examine(oldest) catch e {
@@ -68,6 +80,14 @@ fn Checker.examine_unsaved(edit self, name: Str) -> Outcome {
 // An obstacle isn't mailed at once, so that a hiccup or a baseline in mid-edit raises no alarm. The
 // controller may save over its backup meanwhile, so the snapshot is held for a second try.
 fn Checker.examine(edit self, snapshot: Snapshot) -> Outcome {
+  // A snapshot is never saved over an earlier one that still awaits its summary.
+  claim before Outbox.hold(_, id, held) { held == snapshot and Checker.conclude(_, id) returned _ }
+  claim if succeeds {
+    last Checker.report_unless_obstructed(_, tried) returned obstacle
+      and tried == snapshot
+      and (obstacle is none or Outbox.hold returned _ or last Outbox.has returned true)
+  }
+
   held_id = outbox.id_of([snapshot.name])
   @conclude(held_id)
 
@@ -83,6 +103,15 @@ fn Checker.examine(edit self, snapshot: Snapshot) -> Outcome {
 
 // Gives a held snapshot its second try, and reports an obstacle that's still there.
 fn Checker.conclude(edit self, held_id: Str) {
+  // It's only let go once it has a summary, or has turned out to be unfinished.
+  claim before Outbox.release(_, id) {
+    id == held_id
+      and (Outbox.add returned _
+        or last Outbox.has returned true
+        or Checker.reread returned none
+        or any Checker.reread(_, _) returned some(snapshot) { not snapshot.may_be_finished() })
+  }
+
   if @outbox.held(held_id) is some(held) {
     if @reread(held) is some(snapshot) and @report_unless_obstructed(snapshot) is some(reason) {
       id = obstacle_id(snapshot, reason)

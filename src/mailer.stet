@@ -54,6 +54,14 @@ fn Mailer.attempt_if_due(edit self, id: Str) {
 }
 
 fn Mailer.attempt(edit self, id: Str) {
+  claim before Relay.send(_, sent_id, summary) {
+    sent_id == id
+      and any Outbox.read(_, read_id) returned saved {
+        read_id == id
+          and (summary == saved or (Relay.send failed TooLarge and summary == saved.shortened(id)))
+      }
+  }
+
   if not @accepted.has(id) {
     summary = @outbox.read(id)
     @relay.send(id, summary) catch TooLarge(_) { @relay.send(id, summary.shortened(id)) }

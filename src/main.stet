@@ -41,6 +41,9 @@ claim before Settling.new(quiet_time) {
   any cli.read<Options>(_, _, _, _, _) returned options { quiet_time == options.settle }
 }
 
+// A summary stays in the outbox until the relay has accepted it.
+claim before Outbox.mark_sent(_, id) { Relay.send(_, id, _) returned _ }
+
 // How long the program has to finish what it's doing after a signal.
 const grace = 15s
 

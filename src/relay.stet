@@ -31,6 +31,12 @@ pub data Relay {
 // Fails unless the relay has accepted the mail. `id` becomes the Message-ID, so a mailbox can tell
 // a second copy of it from a new summary.
 pub fn Relay.send(self, id: Str, summary: Summary) {
+  claim before smtp.Mail.write(mail, _, _, _) {
+    mail.subject == summary.subject and mail.text == summary.body
+  }
+
+  claim if succeeds { Relay.deliver returned _ }
+
   mail = smtp.Mail {
     sender: smtp.Mailbox { name: "Offset drift watcher", address: @sender },
     to: [smtp.Mailbox { name: "", address: @shift_lead }],
@@ -54,6 +60,12 @@ fn Relay.new_client(self, size: Int) -> smtp.Client {
 }
 
 fn Relay.deliver(self, message: Str) {
+  claim if succeeds {
+    smtp.Client.read returned :sent
+      or smtp.Client.end_data returned :sent
+      or smtp.Client.confirm_tls returned :sent
+  }
+
   var client = @new_client(message.size), out = List<u8>(), has_sent_body = false
   connection = net.connect(@peer.host, @peer.port)
   var step: smtp.Step = :need_input

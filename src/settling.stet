@@ -16,8 +16,13 @@ pub type Settling {
   pub readonly waiting: Map<Text, MonotonicTime> = Map(),
 }
   claim every name, _ in @waiting { @latest.has(name) }
+  claim every method { @quiet_time == old @quiet_time }
 
-pub fn Settling.new(quiet_time: Duration) -> Settling { Settling { quiet_time } }
+pub fn Settling.new(quiet_time: Duration) -> Settling {
+  claim result.quiet_time == quiet_time
+
+  Settling { quiet_time }
+}
 
 // Starts the file's quiet time again.
 pub fn Settling.note_change(edit self, name: Str, version: Version, now: MonotonicTime) {
@@ -48,12 +53,22 @@ pub fn Settling.observe(edit self, name: Str, version: Version, now: MonotonicTi
 
 // The file counts as new when it's next observed.
 pub fn Settling.forget(edit self, name: Str) {
+  claim not @latest.has(name)
+  claim every other: Text {
+    other == name or @waiting.get(other) == (old @waiting).get(other)
+  }
+
   @waiting.swap_remove(name)
   @latest.swap_remove(name)
 }
 
 // Returns how long it is until the next file settles, or none if no file is waiting.
 pub fn Settling.time_to_next(self, now: MonotonicTime) -> Duration? {
+  // The watcher never sleeps past the moment when a file settles.
+  claim every _, since in @waiting {
+    result is some(time) and time <= max(@quiet_time - (now - since), 0s)
+  }
+
   earliest = try @waiting.values().min()
   max(@quiet_time - (now - earliest), 0s)
 }

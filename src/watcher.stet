@@ -24,6 +24,10 @@ fn skips(name: [u8], _is_folder: Bool) -> Bool { backups.is_hidden(system.decode
 
 // Runs until the task is canceled, or fails if the backups folder can't be watched any longer.
 pub fn run(checker: Checker, quiet_time: Duration) {
+  claim before Checker.check(_, name, version) {
+    last Settling.take_settled returned settled and settled.get(name) == version
+  }
+
   // The watch begins before the first scan, so that no file can arrive unseen between the two.
   var tree = file_watch.watch_tree_filtered(checker.backups.top, [], skips)
   var watcher = Watcher { checker, files: Settling(quiet_time), next_scan: Clock.monotonic() }
