@@ -5,6 +5,7 @@ import server/scenarios {
   power_loss, read_file, remove_file, run_command, set_certificate_problem, set_disk_fault,
   set_peer, start_command, wait, wait_for, write_file,
 }
+import time
 
 with scenarios
 
@@ -602,4 +603,87 @@ test "a backup is checked when --settle has passed since its last change, and no
     wait(200ms)
     expect subjects(process) == [flip_subject]
   })
+}
+
+test "whatever fails, a backup that's held and then saved over is mailed" {
+  in_shop(() => {
+    since = checkpoint()
+    remove_file("approved/mill.txt")
+    first = start_watcher()
+    meet_obstacle(first)
+    first.signal(:kill)
+    write_file("approved/mill.txt", approved)
+    write_file("share/mill/latest", swapped)
+    simulate(() => {
+      process = start_watcher()
+      wait(15s)
+      process.signal(:kill)
+    })
+
+    _ = start_watcher()
+    wait(15s)
+
+    // A fault in reading the baseline is the held backup's second obstacle.
+    mailed = Set.of(mailed_subjects(since))
+    expect mailed.has(swap_subject) and mailed.has(flip_subject) != mailed.has(unchecked_subject)
+    expect mailed.size == 2 and files_in("state/held").is_empty()
+  })
+}
+
+type Slot = day | night
+
+type Step =
+  | save(Slot)
+  | save_half(Slot)
+  | remove(Slot)
+  | set_baseline(is_there: Bool)
+  | set_relay(is_up: Bool)
+  | restart(loses_power: Bool)
+  | pause
+
+type Steps = List<Step> where it.size <= 12
+
+test "each finished backup is mailed, and no other, whatever the shop does next" (steps: Steps) {
+  in_shop(() => {
+    since = checkpoint()
+    var process = start_watcher(), expected = Set<Text>()
+    for step in steps {
+      match step {
+        :save(slot) => {
+          write_file("share/mill/{slot}", flipped)
+          expected.add(heading_of("mill/{slot}"))
+          wait(11s)
+        }
+        :save_half(slot) => {
+          write_file("share/mill/{slot}", "G54 X=125400 Y=88250\n")
+          wait(11s)
+        }
+        :remove(slot) => if files_in("share/mill").has("{slot}") {
+          remove_file("share/mill/{slot}")
+        }
+        :set_baseline(is_there) =>
+          write_file("approved/mill.txt", if is_there { approved } else { "" })
+        :set_relay(is_up) => set_peer("relay", if is_up { :ok } else { :down }, optional: true)
+        :restart(loses_power) => {
+          if loses_power { power_loss() } else { process.signal(:kill) }
+          process = start_watcher()
+        }
+        :pause => wait(50s)
+      }
+    }
+
+    set_peer("relay", :ok, optional: true)
+    wait(6m)
+    expect Set.of(mails(since).map(mail => mail.body.lines()[..2].join("\n"))) == expected
+    expect mailed_subjects(since)
+      .all(subject => subject == flip_subject or subject == unchecked_subject)
+    expect files_in("state/held").is_empty() and files_in("state/outbox").is_empty()
+  })
+}
+
+// The first two lines of the mail about a backup, which tell it from any other.
+fn heading_of(name: Str) -> Text {
+  stat = main_host().run_function(() => io.Folder.open_to_read("share").stat(name))
+  saved_at = Moment.from_seconds((stat else panic("it was just saved")).modified.seconds)
+  "Backup: {name}\nSaved: {time.date(saved_at)} {time.time_of_day(saved_at)} UTC"
 }

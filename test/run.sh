@@ -66,6 +66,18 @@ kill -CONT $watcher
 wait_for grep -q 'saved 999999' out
 test "$(grep -c '^Backup:' out)" = 3
 
+# A backup is saved over while it waits for its baseline, and is compared all the same.
+mkdir share/drill
+printf 'G54 X=125400 Y=88250\n%%END\n' > share/drill/latest
+cp approved/mill.txt share/drill/.clean
+wait_for grep -q "can't be checked yet" log
+baselines | diff before -
+cp approved/mill.txt approved/drill.txt
+baselines > before
+mv share/drill/.clean share/drill/latest
+wait_for grep -q 'drill: all offsets within tolerance' out
+grep -q 'drill: 1 probable sign flip' out
+
 kill -TERM $watcher
 expect_exit 143
 
@@ -73,10 +85,12 @@ expect_exit 143
 ln -s approved shortcut
 start_watcher shortcut
 expect_exit 1
-mkdir planted
-ln -s ../approved planted/outbox
-start_watcher planted
-expect_exit 1
+for folder in outbox sent held; do
+  mkdir planted-$folder
+  ln -s ../approved planted-$folder/$folder
+  start_watcher planted-$folder
+  expect_exit 1
+done
 
 # It doesn't carry on as if all were well once its folder is gone.
 start_watcher state
