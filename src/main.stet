@@ -54,7 +54,7 @@ data Options {
   state: cli.File,          // where the watcher keeps its summaries
   tolerance: Tolerance,     // the largest difference that's accepted
   relay: settings.Peer,     // the shop's mail relay
-  sender: Address,          // who the mail is from
+  sender: Sender,           // who the mail is from
   shift_lead: Address,      // who the mail is for
   no_tls: Bool,             // for a relay that doesn't offer STARTTLS
   settle: QuietTime = 10s,  // how long a backup has to go unchanged
@@ -73,6 +73,7 @@ Options is cli.Cli {
 
 type QuietTime = Duration where it > 0s, "must be more than 0s"
 type Address = Text where smtp.Address.parse(it) is not none, "isn't a mail address"
+type Sender = Text where relay.can_send_from(it), "isn't a mail address at a host name"
 
 fn Options.mail_relay(self) -> Relay {
   Relay {

@@ -112,6 +112,14 @@ test "a wrong option or folder stops the start" {
   })
 }
 
+test "a sender that no mail could come from stops the start" {
+  in_shop(() => {
+    sender = each("cnc", "cnc@shop_floor.example", "cnc@{"a".repeat(64)}.example")
+    ended = run_command(arguments().replace("cnc@shop.example", sender))
+    expect ended.exit_code == 2 and ended.stderr.contains("--from")
+  })
+}
+
 test "a restart reports only what's new, even if the baseline has changed" {
   in_shop(() => {
     write_file("share/mill/day", flipped)
@@ -135,6 +143,17 @@ test "a fault that's saved again next shift is reported again" {
       wait(11s)
     }
 
+    expect subjects(process) == [flip_subject, flip_subject]
+  })
+}
+
+test "a backup that's renamed is reported again" {
+  in_shop(() => {
+    process = start_watcher()
+    write_file("share/mill/latest", flipped)
+    wait(11s)
+    main_host().run_function(() => io.rename("share/mill/latest", "share/mill/monday"))
+    wait(11s)
     expect subjects(process) == [flip_subject, flip_subject]
   })
 }
@@ -279,6 +298,23 @@ test "a signal in the middle of a mail doesn't send it twice" {
     expect first.wait_for_exit(1s) is none and first.wait_for_exit(14s) == 143
     _ = start_watcher()
     wait(1m)
+    expect mailed_subjects(since) == [flip_subject]
+  })
+}
+
+test "a signal gives a stalled mail 15 seconds, and the next run sends it" {
+  in_shop(() => {
+    first = start_watcher()
+    set_peer("relay", :stall)
+    write_file("share/mill/night", flipped)
+    wait(14s)
+    first.signal(:term)
+    expect first.wait_for_exit(14s) is none and first.wait_for_exit(2s) == 143
+
+    since = checkpoint()
+    set_peer("relay", :ok)
+    _ = start_watcher()
+    wait(5s)
     expect mailed_subjects(since) == [flip_subject]
   })
 }

@@ -52,11 +52,14 @@ pub fn Relay.send(self, id: Str, summary: Summary) {
   @deliver(message)
 }
 
-fn Relay.new_client(self, size: Int) -> smtp.Client {
-  domain = @sender.as_str().cut_last('@').1 else panic("a parsed address has a domain")
-  options = smtp.Options { start_tls: @start_tls, size }
-  smtp.Client.new(domain, @sender, [@shift_lead], options)
-    else fail error.other("the sender's domain isn't a host name")
+// The relay is greeted with the sender's domain, so that has to be a host name.
+pub fn can_send_from(address: Str) -> Bool {
+  sender = smtp.Address.parse(address) else return false
+  new_client(sender, sender, smtp.Options {}) is not none
+}
+
+fn new_client(sender: smtp.Address, to: smtp.Address, options: smtp.Options) -> smtp.Client? {
+  smtp.Client.new(try sender.as_str().cut_last('@').1, sender, [to], options)
 }
 
 fn Relay.deliver(self, message: Str) {
@@ -66,7 +69,10 @@ fn Relay.deliver(self, message: Str) {
       or smtp.Client.confirm_tls returned :sent
   }
 
-  var client = @new_client(message.size), out = List<u8>(), has_sent_body = false
+  options = smtp.Options { start_tls: @start_tls, size: message.size }
+  var client = new_client(@sender, @shift_lead, options)
+    else fail error.other("the sender's domain isn't a host name")
+  var out = List<u8>(), has_sent_body = false
   connection = net.connect(@peer.host, @peer.port)
   var step: smtp.Step = :need_input
   loop {

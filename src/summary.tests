@@ -75,3 +75,12 @@ test "any date that a disk can hold is shown" {
   saved_at = FileTime.from_seconds(each(Int.min_value(), -1, 0, 1 << 38, Int.max_value())).moment()
   expect Summary.of_failure(Origin { ..origin(), saved_at }, "why").body.contains(" UTC\n")
 }
+
+test "a shortened summary has the whole subject, the first 50 lines and the place of the rest" {
+  lines = List.filled_by(each(3, 50, 51, 500), number => "line {number}\n")
+  short = Summary { subject: "mill-3: 500 missing", body: lines.join("") }.shortened("a1")
+  expect short.subject == "mill-3: 500 missing"
+  expect short.body
+    == lines.first_items(50).join("")
+      + "\nThe relay refused the whole summary for its size. It's sent/a1 in the state folder.\n"
+}

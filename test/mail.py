@@ -135,6 +135,17 @@ with shop("secure", tls=context) as mails:
         assert mail["To"] == "lead@shop.example" and mail["Bcc"] is None
         assert "G54 X: saved 125400, baseline -125400" in mail.get_content()
 
+# A name that's longer than a line of mail may be, or that looks like an encoded one, arrives whole.
+with shop("names", "--no-tls") as mails:
+    controllers = ["m" * 250, "ä" * 125, "=?utf-8?q?x?=", " two  spaces "]
+    offset = "T" * 2000
+    for controller in controllers:
+        save(controller, f"{offset} L=-500\n%END\n", f"{offset} L=500\n%END\n")
+    wait_for(lambda: len(mails) == len(controllers))
+    texts = [mail.get_content().splitlines() for mail in mails]
+    assert {lines[0] for lines in texts} == {f"Backup: {name}/night" for name in controllers}
+    assert all(f"  {offset} L: saved -500, baseline 500" in lines for lines in texts)
+
 # Nothing is sent in the clear unless the operator says so.
 with shop("insecure") as mails:
     save("mill")
