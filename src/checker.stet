@@ -126,6 +126,11 @@ fn Checker.conclude(edit self, held_id: Str) {
 
 // Returns none if a backup that couldn't be read turns out to have no trailer.
 fn Checker.reread(self, held: Snapshot) -> Snapshot? {
+  claim if held.contents is :bytes(_) { succeeds and result == held }
+  claim if succeeds and result is none {
+    Backups.snapshot(_, held.name, held.version) returned none
+  }
+
   if held.contents is :bytes(_) { return held }
   @backups.snapshot(held.name, held.version) catch e {
     if e.reason is :canceled { fail e }
