@@ -42,7 +42,13 @@ pub fn Outbox.has(self, id: Str) -> Bool {
   io.exists(@waiting_file(id)) or io.exists(@sent_file(id))
 }
 
-pub fn Outbox.add(self, id: Str, summary: Summary) { io.save(@waiting_file(id), summary.text()) }
+pub fn Outbox.add(self, id: Str, summary: Summary) {
+  claim if succeeds {
+    any io.save(_, saved, _) returned _ { saved == summary.text().bytes }
+  }
+
+  io.save(@waiting_file(id), summary.text())
+}
 
 fn is_id(name: Str) -> Bool { codec.from_hex(name)?.size == id_bytes }
 
@@ -64,6 +70,10 @@ pub fn Outbox.mark_sent(self, id: Str) {
 }
 
 pub fn Outbox.hold(self, id: Str, snapshot: Snapshot) {
+  claim if succeeds {
+    any io.save(_, saved, _) returned _ { saved == bytes.encode(snapshot) }
+  }
+
   io.make_folders("{@top}/held")
   io.save(@held_file(id), bytes.encode(snapshot))
 }

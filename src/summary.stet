@@ -135,6 +135,10 @@ fn listing(findings: [Finding]) -> Text {
     result == Section.all.flat_map(section => section_for(section, findings))
   }
 
+  claim if findings.size == 0 {
+    result == "\nEvery offset is within tolerance of its baseline.\n"
+  }
+
   claim every finding in findings { result.contains(line_for(finding)) }
 
   if findings.is_empty() {
