@@ -5,6 +5,7 @@
 - **Is there one tolerance for the whole shop?** Assumed so. A difference of exactly the tolerance is within it.
 - **Is a summary for one backup, or for a shift?** Nothing says when a shift ends, so each backup gets its own mail. A clean backup gets one too, so that silence never passes for good news.
 - **What if two axes match each other's baselines, but one is also within tolerance of its own?** Naming the swap would flag that one, so only the other is named, as a drift.
+- **Must a backup be reported if it's gone before the watcher can keep it?** Assumed not, since nothing is left to compare. That's one that's saved over or removed before it has settled and been read, as while the watcher is stopped. It's also one that waits in memory for a full state disk, if it's gone from the share and the watcher then stops. Giving each backup a name of its own avoids both.
 
 ## Rules that must always hold
 1. An offset within tolerance of its baseline is never flagged.
@@ -13,7 +14,7 @@
 4. A swap is named only when both axes match each other's baselines.
 5. A backup that lacks its trailer line, or is still growing, is left for later.
 6. The watcher never writes to the baselines.
-7. The shift lead hears about every finished backup, even if the relay is down or the watcher restarts.
+7. The shift lead hears about every finished backup, even if the relay is down or the watcher restarts. Once the watcher has found it, that holds even if it can't be checked yet and is then saved over or removed. The last open question has the two exceptions.
 
 ## Other rules
 - Every explanation that fits is named. A flipped or swapped axis is also listed as beyond tolerance.
@@ -24,6 +25,7 @@
 - A finished backup with a line that can't be understood is mailed as NOT CHECKED, with the line's number.
 - So is a backup that can't be read, or whose baseline is missing or damaged, if that's still so at the next look, which is about a minute later, or when it has been saved over. Until then the watcher holds a copy, so it's compared or reported even if it's gone from the share. One that's still there is compared whenever the fault is put right.
 - A controller's backups may be at any depth in its folder. Names that begin with a dot are ignored. Links, files outside any controller's folder, and folders that can't be listed are logged and passed over.
+- The domain of `--from` has to be a host name, since the relay is greeted with it.
 - A mail that fails is tried again without end, after a delay that grows from 10 seconds to 5 minutes. If the relay finds it too large, its first 50 lines are sent, with the place to find the rest.
 - A crash or a lost reply can send a mail twice. Both copies have the same Message-ID. A signal gives a mail that's under way 15 seconds to finish.
 - While the state folder's disk is full, new backups wait in memory, and are reported when there's room.
