@@ -163,6 +163,18 @@ with shop("large", "--no-tls") as mails:
     assert f"sent/{kept.name}" in mails[0].get_content()
     assert "T99999 L: saved -199999, baseline 199999" in kept.read_text()
 
+# A file that's too large for memory holds up no backup, even if it ends as a backup might.
+with shop("huge", "--no-tls") as mails:
+    os.makedirs("share/lathe")
+    for name, ending in [("history", b"\n%END\n"), ("padded", b" " * 4096)]:
+        with open(f"share/lathe/{name}", "wb") as huge:
+            huge.seek(100 << 30)
+            huge.write(ending)
+    wait_for(lambda: log().count("can't be checked yet") == 2)
+    save("mill")
+    wait_for(lambda: mails)
+    assert mails[0]["Subject"] == "mill: 1 probable sign flip, 1 beyond tolerance"
+
 # A whole shop saves at once.
 with shop("busy", "--no-tls") as mails:
     for number in range(100):
