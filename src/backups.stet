@@ -115,6 +115,15 @@ pub fn Backups.snapshot(self, name: Str, version: Version) -> Snapshot? {
     }
   }
 
+  // No file can use up the watcher's memory.
+  claim before io.File.read_exact(_, _, size) { size <= 16 << 20 }
+  claim never uses files except [
+    io.Folder.open_to_read,
+    io.Folder.open,
+    io.File.stat,
+    io.File.read_exact,
+  ]
+
   found = @read(name, version) catch e {
     // A share refuses a file as busy while its writer has it open.
     if e.reason is :canceled | :changed | :missing | :busy { fail e }
