@@ -81,6 +81,7 @@ fn read_if_finished(file: io.File, size: Int) -> List<u8>? {
   tail_size = min(size, tail_bytes)
   tail = file.read_exact(size - tail_size, tail_size) else fail file.error(:changed)
   if not offsets.may_end_file(tail) { return none }
+  if size > offsets.max_file_bytes { fail file.error(:too_large) }
   file.read_exact(0, size) else fail file.error(:changed)
 }
 

@@ -19,7 +19,8 @@ pub fn Baselines.read(self, controller: Str) -> Offsets {
   claim never uses files except [file_details.open_regular_file, io.File.read_all]
 
   name = "{controller}.txt"
-  contents = file_details.open_regular_file("{@folder}/{name}").read_all() catch e {
+  path: Path = "{@folder}/{name}"
+  contents = file_details.open_regular_file(path).read_all(offsets.max_file_bytes) catch e {
     if e.reason is :canceled { fail e }
     fail NoBaseline { reason: "the baseline {name} can't be read ({e.reason})" }
   }

@@ -192,6 +192,19 @@ test "a backup that can't be read is reported once, and checked when it can be" 
   })
 }
 
+test "a backup or a baseline of 16 MiB is used, and a larger one is reported" {
+  in_shop(() => {
+    (path, contents) = each(("share/mill/night", flipped), ("approved/mill.txt", approved))
+    excess = each(0, 1)
+    write_file("share/mill/night", flipped)
+    write_file(path, contents + " ".repeat((16 << 20) + excess - contents.size))
+    process = start_watcher()
+    wait(90s)
+    expect subjects(process) == [if excess == 0 { flip_subject } else { unchecked_subject }]
+    expect process.stdout().contains("too large") == (excess > 0)
+  })
+}
+
 test "a summary that finds the disk full is saved when there's room" {
   in_shop(() => {
     process = start_watcher()

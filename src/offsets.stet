@@ -4,6 +4,10 @@ import ./drift { Offsets }
 // No other line can begin with %, so a file that's cut short never seems to end with this.
 pub const trailer = "%END"
 
+// A file is read whole, so without a limit, a stray one could use up the memory at every start.
+// This has room for some 600,000 tools.
+pub const max_file_bytes = 16 << 20
+
 const byte_order_mark = "\u{feff}"
 
 const name_characters =
