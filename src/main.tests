@@ -92,6 +92,24 @@ test "a backup that raises no event, as on a network mount, is found by the next
   })
 }
 
+test "backups are found by the scans while the system has too few watches for their folders" {
+  in_shop(() => {
+    // It runs out at the top, at a folder that's there at the start, or at one that comes later.
+    max_watches = each(0, 1, 2)
+    main_host().edit_disk(disk => disk.max_watches = max_watches)
+    process = start_watcher()
+    write_file("share/mill/monday/night", flipped)
+    wait(3m)
+    expect subjects(process) == [flip_subject] and process.stderr().count("can't watch") == 1
+
+    main_host().edit_disk(disk => disk.max_watches = none)
+    wait(1m)
+    write_file("share/mill/monday/day", swapped)
+    wait(11s)
+    expect subjects(process) == [flip_subject, swap_subject]
+  })
+}
+
 test "a damaged backup is reported as not checked" {
   in_shop(() => {
     process = start_watcher()
