@@ -51,6 +51,13 @@ fn Listing.add_tree(edit self, top: io.Folder, root: Str) {
 }
 
 pub fn Backups.list(self) -> Listing {
+  // Trouble below the top is only a warning.
+  claim if fails {
+    io.Folder.open_to_read failed _
+      or io.Folder.list_names(_, "") failed _
+      or Listing.add_tree failed io.Error { reason: :canceled, .. }
+  }
+
   var listing = Listing {}
   top = io.Folder.open_to_read(@top)
   for name in top.list_names() { listing.add_tree(top, name) }

@@ -4,7 +4,7 @@ import io
 import system
 import tasks
 import unix
-import ./backups
+import ./backups { Backups }
 import ./checker { Checker }
 import ./settling { Settling }
 
@@ -28,6 +28,14 @@ pub fn run(checker: Checker, quiet_time: Duration) {
     last Settling.take_settled returned settled and settled.get(name) == version
   }
 
+  // It only gives up for the loss of the whole share, and never for trouble in one part of it.
+  claim if fails {
+    Backups.list failed _
+      or any Watcher.handle(_, changes) failed _ {
+        any change in changes { change.kind is :watch_ended }
+      }
+  }
+
   // The watch begins before the first scan, so that no file can arrive unseen between the two.
   var tree = file_watch.watch_tree_filtered(checker.backups.top, [], skips)
   var watcher = Watcher { checker, files: Settling(quiet_time), next_scan: Clock.monotonic() }
@@ -47,6 +55,10 @@ fn Watcher.idle_time(self) -> Duration {
 }
 
 fn Watcher.handle(edit self, changes: [unix.Change]) {
+  claim if fails {
+    any change in changes { change.kind is :watch_ended }
+  }
+
   var written = Set<Text>()
   for change in changes {
     match change.kind {
