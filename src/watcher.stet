@@ -16,13 +16,15 @@ type Watcher {
   checker: Checker,
   files: Settling,
   next_scan: MonotonicTime,
+  // This is none while the folders can't be watched, and the scans then find each backup.
+  tree: file_watch.TreeWatch? = none,
   // What the last scan warned of, which the next needn't repeat.
   warnings: Set<Text> = Set(),
 }
 
 fn skips(name: [u8], _is_folder: Bool) -> Bool { backups.is_hidden(system.decode_file_name(name)) }
 
-// Runs until the task is canceled, or fails if the backups folder can't be watched any longer.
+// Runs until the task is canceled, or fails if the backups folder is gone or can't be listed.
 pub fn run(checker: Checker, quiet_time: Duration) {
   claim before Checker.check(_, name, version) {
     last Settling.take_settled returned settled and settled.get(name) == version
@@ -36,16 +38,45 @@ pub fn run(checker: Checker, quiet_time: Duration) {
       }
   }
 
-  // The watch begins before the first scan, so that no file can arrive unseen between the two.
-  var tree = file_watch.watch_tree_filtered(checker.backups.top, [], skips)
   var watcher = Watcher { checker, files: Settling(quiet_time), next_scan: Clock.monotonic() }
-  Log.line("watching {checker.backups.top.display()}")
-
   while not tasks.is_canceled() {
     if Clock.monotonic() >= watcher.next_scan { watcher.scan() }
     watcher.check_settled()
-    changes = tasks.limit_waits(watcher.idle_time(), () => tree.next_skipping(skips)) else continue
+    changes = watcher.wait_for_changes() else continue
     watcher.handle(changes)
+  }
+}
+
+// Returns a warning if the folders can't be watched.
+fn Watcher.ensure_watch(edit self) -> Text? {
+  if @tree is not none { return none }
+  top = @checker.backups.top
+  @tree = file_watch.watch_tree_filtered(top, [], skips) catch e {
+    cause = if e.reason is :too_many {
+      "the system is out of inotify watches or open files"
+    } else {
+      "{e.reason}"
+    }
+
+    return "can't watch {top.display()}, so it's only scanned every {scan_interval}: {cause}"
+  }
+
+  Log.line("watching {top.display()}")
+  none
+}
+
+// Returns none if nothing has been reported by the time there's something else to do.
+fn Watcher.wait_for_changes(edit self) -> List<unix.Change>? {
+  idle_time = @idle_time()
+  edit tree = @tree else {
+    _ = tasks.sleep(idle_time)
+    return none
+  }
+
+  tasks.limit_waits(idle_time, () => tree.next_skipping(skips)) catch e {
+    if not tasks.is_canceled() { Log.line("the watch is off until the next scan: {e}") }
+    @tree = none
+    none
   }
 }
 
@@ -86,7 +117,11 @@ fn Watcher.handle(edit self, changes: [unix.Change]) {
 
 fn Watcher.scan(edit self) {
   @checker.catch_up()
-  listing = @checker.backups.list()
+
+  // The watch begins before the listing, so that no file can arrive unseen between the two.
+  watch_warning = @ensure_watch()
+  var listing = @checker.backups.list()
+  if watch_warning is some(warning) { listing.warnings.push(warning) }
   now = Clock.monotonic()
   for name in @files.latest.keys() {
     if not listing.files.has(name) { @files.forget(name) }
