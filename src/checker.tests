@@ -1,0 +1,52 @@
+import system { FakeDisk, FakeStdout, FsError }
+
+with Fs, Disk, FileInfo, FileControl = FakeDisk.new()
+with Stdout, Console = FakeStdout.new()
+
+// A share that lists its files, but answers each read with a failure, or else with no bytes.
+data RefusedReads { reason: FsError? }
+
+RefusedReads is Disk {
+  fn read_at(self, _file: system.OpenFile, _at: Int, edit _into: [u8]) -> Disk.read_at {
+    if @reason is some(reason) { :failed(reason) } else { :ok(0) }
+  }
+
+  forward open, open_like, open_to_change, open_above, save_target, draft, draft_in_turn
+  forward draft_like, create_to_replace, publish, copy_range, read_at_yielding, write_at, sync
+  forward sync_yielding, resize, reserve, truncate_and_reopen, size, stat_file, lock, is_locked
+  forward sync_parent, unlink, keep_open, free_space, close, real_path
+}
+
+const name = "mill/night"
+const flip_subject = "mill: 1 probable sign flip, 1 beyond tolerance"
+const unchecked_subject = "mill: offsets NOT CHECKED"
+
+fn checker_with_backup() -> Checker {
+  Fs.files["approved/mill.txt"] = "G54 X=-125400\n%END\n".bytes
+  Fs.files["share/{name}"] = "G54 X=125400\n%END\n".bytes
+  Checker {
+    backups: Backups { top: "share" },
+    baselines: Baselines { folder: "approved" },
+    tolerance: 10,
+    outbox: Outbox.create("state"),
+  }
+}
+
+// Does what the watcher does each minute, for as long as the checker asks for another look.
+fn Checker.look_for(edit self, minutes: Int) {
+  for _ in 0..minutes {
+    @catch_up()
+    if @check(name, @backups.version_of(name) else panic("it's there")) is :done { return }
+    _ = tasks.sleep(1m)
+  }
+}
+
+fn Checker.subjects(self) -> List<Text> { @outbox.waiting().map(id => @outbox.read(id).subject) }
+
+test "a backup that stays busy is reported once, and checked when it's free" {
+  var checker = checker_with_backup()
+  with Disk = RefusedReads { reason: :busy } { checker.look_for(60) }
+  expect checker.subjects() == [unchecked_subject]
+  checker.look_for(1)
+  expect checker.subjects() == [unchecked_subject, flip_subject]
+}
