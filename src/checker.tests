@@ -43,9 +43,12 @@ fn Checker.look_for(edit self, minutes: Int) {
 
 fn Checker.subjects(self) -> List<Text> { @outbox.waiting().map(id => @outbox.read(id).subject) }
 
-test "a backup that stays busy is reported once, and checked when it's free" {
+test "a backup whose reads keep failing in any way is reported once, and checked when they work" {
   var checker = checker_with_backup()
-  with Disk = RefusedReads { reason: :busy } { checker.look_for(60) }
+
+  // No disk answers :canceled, which means that the watcher is stopping.
+  failures = FsError.all.filter(reason => reason is not :canceled).map(reason => some(reason))
+  with Disk = RefusedReads { reason: each(failures + [none]) } { checker.look_for(60) }
   expect checker.subjects() == [unchecked_subject]
   checker.look_for(1)
   expect checker.subjects() == [unchecked_subject, flip_subject]
