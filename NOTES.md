@@ -24,6 +24,7 @@
 - A backup that never gets its trailer is logged, and never mailed.
 - A finished backup with a line that can't be understood is mailed as NOT CHECKED, with the line's number.
 - So is a backup that can't be read, or whose baseline is missing or damaged, if that's still so at the next look, which is about a minute later, or when it has been saved over. Until then the watcher holds a copy, so it's compared or reported even if it's gone from the share. One that's still there is compared whenever the fault is put right.
+- A backup that the share refuses as busy is taken to be still in its writer's hands, and is logged. Once it has gone 10 minutes without a change, it counts as one that can't be read. So does one that's listed, but always turns out to be missing or shorter.
 - A file of more than 16 MiB counts as one that can't be read, unless its last 4 KB show that it has no trailer.
 - A controller's backups may be at any depth in its folder. Names that begin with a dot are ignored. Links, files outside any controller's folder, and folders that can't be listed are logged and passed over.
 - The domain of `--from` has to be a host name, since the relay is greeted with it.

@@ -111,8 +111,10 @@ fn Backups.read(self, name: Str, version: Version) -> List<u8>? {
   contents
 }
 
-// Returns none if the backup has no trailer, and fails if this isn't the time to read it.
-pub fn Backups.snapshot(self, name: Str, version: Version) -> Snapshot? {
+// Returns none if the backup has no trailer. It fails if the backup may still be being written,
+// unless that has been waited for long enough.
+pub fn Backups.snapshot(self, name: Str, version: Version, can_wait: Bool = true) -> Snapshot? {
+  claim if fails io.Error { reason, .. } { can_wait or reason is :canceled }
   claim if succeeds {
     match result {
       some(taken) => taken.name == name and taken.version == version and match taken.contents {
@@ -134,7 +136,7 @@ pub fn Backups.snapshot(self, name: Str, version: Version) -> Snapshot? {
 
   found = @read(name, version) catch e {
     // A share refuses a file as busy while its writer has it open.
-    if e.reason is :canceled | :changed | :missing | :busy { fail e }
+    if e.reason is :canceled or (can_wait and e.reason is :changed | :missing | :busy) { fail e }
     return Snapshot { name, version, contents: :unreadable("{e.reason}") }
   }
 

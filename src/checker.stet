@@ -10,6 +10,11 @@ import ./outbox { Outbox }
 import ./settling { Version }
 import ./summary { Origin, Summary }
 
+// How long a backup may seem to be in its writer's hands, with no change to its size or date.
+const patience = 10m
+
+pub data Refusal { version: Version, since: MonotonicTime }
+
 pub data Checker {
   backups: Backups,
   baselines: Baselines,
@@ -19,6 +24,8 @@ pub data Checker {
   overdue: Set<Text> = Set(),
   // The snapshots that a full or failing disk has kept waiting, by name and oldest first.
   unsaved: Map<Text, List<Snapshot>> = Map(),
+  // The backups that the share has refused at each try, as busy, changed or missing.
+  refusals: Map<Text, Refusal> = Map(),
 }
 
 // A backup is `done` if there's nothing more to do until it changes.
@@ -32,7 +39,15 @@ pub fn Checker.check(edit self, name: Str, version: Version) -> Outcome {
     last Backups.snapshot returned some(taken) and (checker.unsaved.get(name) else []).has(taken)
   }
 
-  found = @backups.snapshot(name, version) catch _ { return :look_again }
+  now = Clock.monotonic()
+  earlier = @refusals.swap_remove(name)
+  since = if earlier is some(refusal) and refusal.version == version { refusal.since } else { now }
+  found = @backups.snapshot(name, version, can_wait: now - since < patience) catch e {
+    if e.reason is :busy and since == now { Log.line("{name} is in use, so it's left for later") }
+    @refusals[name] = Refusal { version, since }
+    return :look_again
+  }
+
   snapshot = found else {
     leave_for_later(name)
     return :done
@@ -44,6 +59,10 @@ pub fn Checker.check(edit self, name: Str, version: Version) -> Outcome {
 
 // Deals with the snapshots that no `check` may come back for, since their backups may be gone.
 pub fn Checker.catch_up(edit self) {
+  for name in @refusals.keys() {
+    if (@backups.version_of(name) catch _ { none }) is none { @refusals.swap_remove(name) }
+  }
+
   for name in @unsaved.keys() {
     if not tasks.yield_now() { return }
     _ = @examine_unsaved(name)

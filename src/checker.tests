@@ -1,7 +1,8 @@
-import system { FakeDisk, FakeStdout, FsError }
+import system { FakeDisk, FakeLog, FakeStdout, FsError }
 
 with Fs, Disk, FileInfo, FileControl = FakeDisk.new()
 with Stdout, Console = FakeStdout.new()
+with Log = FakeLog.new()
 
 // A share that lists its files, but answers each read with a failure, or else with no bytes.
 data RefusedReads { reason: FsError? }
@@ -52,4 +53,25 @@ test "a backup whose reads keep failing in any way is reported once, and checked
   expect checker.subjects() == [unchecked_subject]
   checker.look_for(1)
   expect checker.subjects() == [unchecked_subject, flip_subject]
+}
+
+test "a backup that's busy raises no alarm until it has gone 10 minutes without changing" {
+  var checker = checker_with_backup()
+  with Disk = RefusedReads { reason: :busy } { checker.look_for(10) }
+  Fs.files["share/{name}"].push('\n')
+  with Disk = RefusedReads { reason: :busy } { checker.look_for(10) }
+  expect checker.subjects() == [] and checker.outbox.held_ids() == []
+  expect Log.lines.count(line => line.contains("is in use")) == 2
+
+  // From then on it's like any other obstacle, which is mailed at the second try.
+  with Disk = RefusedReads { reason: :busy } { checker.look_for(3) }
+  expect checker.subjects() == [unchecked_subject]
+}
+
+test "a backup that's removed while it's busy is forgotten" {
+  var checker = checker_with_backup()
+  with Disk = RefusedReads { reason: :busy } { checker.look_for(1) }
+  io.remove("share/mill/night")
+  checker.catch_up()
+  expect checker.refusals.is_empty() and checker.subjects() == []
 }
