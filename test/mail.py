@@ -46,7 +46,7 @@ class Session(socketserver.StreamRequestHandler):
             lines.append(line.removeprefix(b"."))
         data = b"".join(lines)
         if len(data) > SIZE_LIMIT:
-            return "552 too large"
+            return self.server.too_large
         mail = email.message_from_bytes(data, policy=email.policy.default)
         if mail["Subject"].startswith("spam"):
             return "554 no thanks"
@@ -71,7 +71,7 @@ def wait_for(condition):
 
 
 @contextlib.contextmanager
-def shop(folder, *flags, tls=None):
+def shop(folder, *flags, tls=None, too_large="552 too large"):
     """Starts a relay and a watcher in a new folder, and yields the list of mails that arrive."""
     os.makedirs(f"{folder}/share")
     os.makedirs(f"{folder}/approved")
@@ -79,6 +79,7 @@ def shop(folder, *flags, tls=None):
     os.chdir(folder)
     relay = socketserver.ThreadingTCPServer(("127.0.0.1", 0), Session)
     relay.daemon_threads, relay.mails, relay.tls = True, [], tls
+    relay.too_large = too_large
     threading.Thread(target=relay.serve_forever, daemon=True).start()
     options = (
         "--backups share --baselines approved --state state --tolerance 10 --settle 200ms "
@@ -162,6 +163,12 @@ with shop("large", "--no-tls") as mails:
     [kept] = pathlib.Path("state/sent").iterdir()
     assert f"sent/{kept.name}" in mails[0].get_content()
     assert "T99999 L: saved -199999, baseline 199999" in kept.read_text()
+
+# Not every relay refuses a mail for its size with 552.
+with shop("refusal", "--no-tls", too_large="554 5.3.4 message too big") as mails:
+    save("mill", tool_table(2000, -1), tool_table(2000, 1))
+    wait_for(lambda: mails or "stays in the outbox" in log())
+    assert mails and "refused the whole summary" in mails[0].get_content(), log()
 
 # A file that's too large for memory holds up no backup, even if it ends as a backup might.
 with shop("huge", "--no-tls") as mails:
