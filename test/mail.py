@@ -17,7 +17,11 @@ FLIPPED = "G54 X=125400 Y=88250\n%END\n"
 
 
 class Session(socketserver.StreamRequestHandler):
-    """Refuses a mail that's too large, and any about the controller named spam."""
+    """Refuses a mail that's too large, and any about the controller named spam.
+
+    A controller that's named like "554 5.3.4 early" chooses the reply to a large mail, and has it
+    sent before the mail's end, with the connection then closed.
+    """
 
     def say(self, reply):
         self.connection.sendall(reply.encode() + b"\r\n")
@@ -34,19 +38,26 @@ class Session(socketserver.StreamRequestHandler):
                 self.rfile = self.connection.makefile("rb")
             elif verb == b"DATA":
                 self.say("354 go ahead")
-                self.say(self.receive())
+                reply = self.receive()
+                self.say(reply)
+                if reply.endswith("early"):
+                    return
             elif verb == b"QUIT":
                 return
             else:
                 self.say("250 ok")
 
     def receive(self):
-        lines = []
+        data, refusal = bytearray(), None
         while (line := self.rfile.readline()) not in (b".\r\n", b""):
-            lines.append(line.removeprefix(b"."))
-        data = b"".join(lines)
-        if len(data) > SIZE_LIMIT:
-            return self.server.too_large
+            data += line.removeprefix(b".")
+            if len(data) > SIZE_LIMIT and not refusal:
+                controller = email.message_from_bytes(data)["Subject"].split(":")[0]
+                refusal = controller if controller[0].isdigit() else "552 too large"
+                if refusal.endswith("early"):
+                    break
+        if refusal:
+            return refusal
         mail = email.message_from_bytes(data, policy=email.policy.default)
         if mail["Subject"].startswith("spam"):
             return "554 no thanks"
@@ -71,7 +82,7 @@ def wait_for(condition):
 
 
 @contextlib.contextmanager
-def shop(folder, *flags, tls=None, too_large="552 too large"):
+def shop(folder, *flags, tls=None):
     """Starts a relay and a watcher in a new folder, and yields the list of mails that arrive."""
     os.makedirs(f"{folder}/share")
     os.makedirs(f"{folder}/approved")
@@ -79,7 +90,6 @@ def shop(folder, *flags, tls=None, too_large="552 too large"):
     os.chdir(folder)
     relay = socketserver.ThreadingTCPServer(("127.0.0.1", 0), Session)
     relay.daemon_threads, relay.mails, relay.tls = True, [], tls
-    relay.too_large = too_large
     threading.Thread(target=relay.serve_forever, daemon=True).start()
     options = (
         "--backups share --baselines approved --state state --tolerance 10 --settle 200ms "
@@ -164,11 +174,19 @@ with shop("large", "--no-tls") as mails:
     assert f"sent/{kept.name}" in mails[0].get_content()
     assert "T99999 L: saved -199999, baseline 199999" in kept.read_text()
 
-# Not every relay refuses a mail for its size with 552.
-with shop("refusal", "--no-tls", too_large="554 5.3.4 message too big") as mails:
-    save("mill", tool_table(2000, -1), tool_table(2000, 1))
-    wait_for(lambda: mails or "stays in the outbox" in log())
-    assert mails and "refused the whole summary" in mails[0].get_content(), log()
+# However and whenever a relay says that a mail is too large, it's shortened, and only then.
+with shop("refusals", tls=context) as mails:
+    for_size = ["552", "552 5.3.4", "554 5.3.4", "550 5.2.3"]
+    for_other_reasons = ["451 4.3.4", "452 4.3.1", "550", "554 5.7.1", "554 5.3.40"]
+    for reply in for_size + for_other_reasons:
+        save(f"{reply} late", tool_table(2000, -1), tool_table(2000, 1))
+        # This one is more than the connection can buffer.
+        save(f"{reply} early", tool_table(50_000, -1), tool_table(50_000, 1))
+    tries = 2 * len(for_size + for_other_reasons)
+    wait_for(lambda: len(mails) + log().count("for another 10s") == tries)
+    expected = [f"{reply} {when}" for reply in for_size for when in ["early", "late"]]
+    assert sorted(mail["Subject"].split(":")[0] for mail in mails) == sorted(expected), log()
+    assert all("refused the whole summary" in mail.get_content() for mail in mails)
 
 # A file that's too large for memory holds up no backup, even if it ends as a backup might.
 with shop("huge", "--no-tls") as mails:
