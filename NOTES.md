@@ -28,7 +28,7 @@
 - A file of more than 16 MiB counts as one that can't be read, unless its last 4 KB show that it has no trailer.
 - A controller's backups may be at any depth in its folder. Names that begin with a dot are ignored. Links, files outside any controller's folder, and folders that can't be listed are logged and passed over.
 - The domain of `--from` has to be a host name, since the relay is greeted with it.
-- A mail that fails is tried again without end, after a delay that grows from 10 seconds to 5 minutes. If the relay finds it too large, its first 50 lines are sent, with the place to find the rest.
+- A mail that fails is tried again without end, after a delay that grows from 10 seconds to 5 minutes. If the relay answers that it's too large (552, 5.3.4 or 5.2.3), its first 50 lines are sent, with the place to find the rest.
 - A crash or a lost reply can send a mail twice. Both copies have the same Message-ID. A signal gives a mail that's under way 15 seconds to finish.
 - While the state folder's disk is full, new backups wait in memory, and are reported when there's room.
 - Only one watcher can use a state folder at a time.

@@ -12,13 +12,16 @@ const reply_limit = 1m
 // The standard's own limit. Giving up sooner would send a slow relay a copy at every attempt.
 const last_reply_limit = 10m
 
-const too_large_code = 552
-
 // The relay's refusal of a message for its size.
-pub data TooLarge { reply: Text }
+pub data TooLarge { code: Int, reply: Text }
 
 TooLarge is Shown {
-  fn text(self) -> LogLine { "the relay answered {too_large_code} {@reply}" }
+  fn text(self) -> LogLine { "the relay answered {@code} {@reply}" }
+}
+
+// RFC 1870 has 552 for this, but some relays only say it by one of RFC 3463's codes.
+fn is_size_refusal(code: Int, reply: Str) -> Bool {
+  code == 552 or (code >= 500 and reply.words().first() is some("5.3.4" | "5.2.3"))
 }
 
 pub data Relay {
@@ -100,7 +103,8 @@ fn Relay.deliver(self, message: Str) {
         tasks.limit_waits(reply_limit, () => connection.add(out)) catch _ {}
         return
       }
-      :failed(:refused) if client.code == too_large_code => fail TooLarge {
+      :failed(:refused) if is_size_refusal(client.code, client.last_reply_text) => fail TooLarge {
+        code: client.code,
         reply: client.last_reply_text,
       }
       :failed(:refused) =>
@@ -114,7 +118,15 @@ fn Relay.deliver(self, message: Str) {
 
 // Sends what's in `out`, and returns the relay's next bytes.
 fn exchange(connection: net.Conn, edit out: List<u8>) -> List<u8> {
-  if not out.is_empty() { connection.add(out) }
+  if not out.is_empty() {
+    connection.add(out) catch e {
+      // A relay may refuse a mail and hang up before it has had all of it.
+      if e.cause is not :gone { fail e }
+      reply = (connection.next() catch _ { none }) else fail e
+      return if reply.first() is some('4' | '5') { reply } else { fail e }
+    }
+  }
+
   out.clear()
   connection.next() else fail error.other("the relay closed the connection")
 }
