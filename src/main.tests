@@ -672,28 +672,49 @@ test "a backup is checked when --settle has passed since its last change, and no
   })
 }
 
+// Leaves a flipped backup in held/, with a swapped one saved over it and the baseline put right.
+fn hold_and_save_over() {
+  remove_file("approved/mill.txt")
+  first = start_watcher()
+  meet_obstacle(first)
+  first.signal(:kill)
+  write_file("approved/mill.txt", approved)
+  write_file("share/mill/latest", swapped)
+}
+
+fn run_until_killed() {
+  process = start_watcher()
+  wait(15s)
+  process.signal(:kill)
+}
+
 test "whatever fails, a backup that's held and then saved over is mailed" {
   in_shop(() => {
     since = checkpoint()
-    remove_file("approved/mill.txt")
-    first = start_watcher()
-    meet_obstacle(first)
-    first.signal(:kill)
-    write_file("approved/mill.txt", approved)
-    write_file("share/mill/latest", swapped)
-    simulate(() => {
-      process = start_watcher()
-      wait(15s)
-      process.signal(:kill)
-    })
-
+    hold_and_save_over()
+    simulate(run_until_killed)
     _ = start_watcher()
     wait(15s)
 
-    // A fault in reading the baseline is the held backup's second obstacle.
+    // A fault in reading the baseline is the held backup's second obstacle. If a crash then leaves
+    // it in held/, it's compared after all.
     mailed = Set.of(mailed_subjects(since))
-    expect mailed.has(swap_subject) and mailed.has(flip_subject) != mailed.has(unchecked_subject)
-    expect mailed.size == 2 and files_in("state/held").is_empty()
+    expect mailed.has(swap_subject) and (mailed.has(flip_subject) or mailed.has(unchecked_subject))
+    expect Set.of([swap_subject, flip_subject, unchecked_subject].map(text => copy text))
+      .has_all(mailed)
+    expect files_in("state/held").is_empty()
+  })
+}
+
+test "a held backup that's mailed as not checked just before a crash is then compared" {
+  in_shop(() => {
+    since = checkpoint()
+    hold_and_save_over()
+    faults = "error(Disk.read_at_yielding, 1, failed(other)), crash(Disk.sync_yielding, 5)"
+    simulate(replay: faults, run_until_killed)
+    _ = start_watcher()
+    wait(15s)
+    expect mailed_subjects(since) == [unchecked_subject, flip_subject, swap_subject]
   })
 }
 
