@@ -6,6 +6,11 @@
 - **Is a summary for one backup, or for a shift?** Nothing says when a shift ends, so each backup gets its own mail. A clean backup gets one too, so that silence never passes for good news.
 - **What if two axes match each other's baselines, but one is also within tolerance of its own?** Naming the swap would flag that one, so only the other is named, as a drift.
 - **Must a backup be reported if it's gone before the watcher can keep it?** Assumed not, since nothing is left to compare. That's one that's saved over or removed before it has settled and been read, as while the watcher is stopped. It's also one that waits in memory for a full state disk, if it's gone from the share and the watcher then stops. Giving each backup a name of its own avoids both.
+- **Should the shift lead be told when a controller falls silent?** Assumed not. A backup that never gets its trailer (even for a stray Ctrl-Z after it) and a folder that can't be listed are only logged, and a controller that saves nothing isn't noticed. The alternative is a mail after a set time with no finished backup.
+- **Does every save get a new date?** Assumed so. A file with the same name, date and contents as one that was reported is taken for that one. So if a controller's date never moves, a flip, a correction and the same flip again end with the clean mail. The alternative, mailing at each write, would repeat a mail whenever a file is copied again.
+- **Does a controller empty its file before it saves again?** Assumed so. If it writes over the old bytes and stalls for longer than `--settle`, the old trailer makes the mixture look finished. That's mailed, and so is the finished file. The alternative, waiting until the file is closed, only works on a local disk.
+- **Must mails arrive in the order of their backups?** Assumed not, so that one the relay refuses holds up no other. After the relay has been down, an older clean mail can arrive after a newer flip, and only their "Saved:" lines show it. The alternative is one queue for each controller.
+- **Who notices that the watcher itself is held up?** Assumed that whoever runs it does. No new backup is mailed while the state disk is full, and meanwhile they all stay in memory, with no limit. A file in held/ that can't be read does the same to later backups of its name. Both are logged. A mount that hangs, or output that nobody reads, stops all checks and mail with no log line. The alternative is a regular mail that says it's still working.
 
 ## Rules that must always hold
 1. An offset within tolerance of its baseline is never flagged.
@@ -20,10 +25,10 @@
 - Every explanation that fits is named. A flipped or swapped axis is also listed as beyond tolerance.
 - A swap is between two axes of the same offset. A tool's length and radius count as axes.
 - A value that's missing from the backup, or isn't in the baseline, is named too.
-- A backup that's saved again is reported again, even with the same values, and so is one that's renamed. A new baseline doesn't reopen backups that were already compared.
+- A backup that's saved again with a new date is reported again, even with the same values, and so is one that's renamed. A new baseline doesn't reopen backups that were already compared.
 - A backup that never gets its trailer is logged, and never mailed.
 - A finished backup with a line that can't be understood is mailed as NOT CHECKED, with the line's number.
-- So is a backup that can't be read, or whose baseline is missing or damaged, if that's still so at the next look, which is about a minute later, or when it has been saved over. Until then the watcher holds a copy, so it's compared or reported even if it's gone from the share. One that's still there is compared whenever the fault is put right.
+- So is a backup that can't be read, or whose baseline is missing or damaged, if that's still so at the next look, or when it has been saved over. By default that look comes 10 to 70 seconds later, or within two minutes if the backup is gone. Until then the watcher holds a copy, so it's compared or reported even if it's gone from the share. One that's still there is compared whenever the fault is put right.
 - A backup that the share refuses as busy is taken to be still in its writer's hands, and is logged. Once it has gone 10 minutes without a change, it counts as one that can't be read. So does one that's listed, but always turns out to be missing or shorter.
 - A file of more than 16 MiB counts as one that can't be read, unless its last 4 KB show that it has no trailer.
 - A controller's backups may be at any depth in its folder. Names that begin with a dot are ignored. Links, files outside any controller's folder, and folders that can't be listed are logged and passed over.
