@@ -125,7 +125,7 @@ pub fn Backups.snapshot(self, name: Str, version: Version, can_wait: Bool = true
     }
   }
 
-  // No file can use up the watcher's memory.
+  // No file is read into memory without a limit.
   claim before io.File.read_exact(_, _, size) { size <= 16 << 20 }
   claim never uses files except [
     io.Folder.open_to_read,

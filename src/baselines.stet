@@ -14,7 +14,7 @@ pub fn Baselines.read(self, controller: Str) -> Offsets {
     any io.File.read_all(_, _) returned contents { identical(result, offsets.parse(contents)) }
   }
 
-  // No file can use up the watcher's memory.
+  // No file is read into memory without a limit.
   claim before io.File.read_all(_, max_bytes) { max_bytes <= 16 << 20 }
   claim never uses files except [file_details.open_regular_file, io.File.read_all]
 
