@@ -1,5 +1,6 @@
 // These tests run the real main on a simulated machine.
 import file_details
+import file_trees
 import server/scenarios {
   Checkpoint, HostProcess, OutgoingCall, PeerResponse, checkpoint, mail_relay_address, main_host,
   power_loss, read_file, remove_file, run_command, set_certificate_problem, set_disk_fault,
@@ -702,7 +703,9 @@ test "whatever fails, a backup that's held and then saved over is mailed" {
     expect mailed.has(swap_subject) and (mailed.has(flip_subject) or mailed.has(unchecked_subject))
     expect Set.of([swap_subject, flip_subject, unchecked_subject].map(text => copy text))
       .has_all(mailed)
-    expect files_in("state/held").is_empty()
+
+    // A save that's cut short may leave its hidden draft.
+    expect files_in("state/held").all(name => file_trees.is_unfinished(name))
   })
 }
 
