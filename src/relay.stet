@@ -118,6 +118,9 @@ fn Relay.deliver(self, message: Str) {
 
 // Sends what's in `out`, and returns the relay's next bytes.
 fn exchange(connection: net.Conn, edit out: List<u8>) -> List<u8> {
+  // The relay can't have accepted what it never got, so only a refusal is believed then.
+  claim if succeeds and net.Conn.add failed _ { result.first() is some('4' | '5') }
+
   if not out.is_empty() {
     connection.add(out) catch e {
       // A relay may refuse a mail and hang up before it has had all of it.
