@@ -6,6 +6,7 @@ import server/scenarios {
   power_loss, read_file, remove_file, run_command, set_certificate_problem, set_disk_fault,
   set_peer, start_command, wait, wait_for, write_file,
 }
+import system { FileTime }
 import time
 
 with scenarios
@@ -777,4 +778,48 @@ fn heading_of(name: Str) -> Text {
   stat = main_host().run_function(() => io.Folder.open_to_read("share").stat(name))
   saved_at = Moment.from_seconds((stat else panic("it was just saved")).modified.seconds)
   "Backup: {name}\nSaved: {time.date(saved_at)} {time.time_of_day(saved_at)} UTC"
+}
+
+// 1980-01-01, which a controller with no clock gives to every file.
+const no_clock = 315_532_800
+
+// Puts a backup in place with this date, as a copying tool does.
+fn save_dated(name: Str, contents: Str, seconds: Int = no_clock) {
+  write_file("share/mill/.part", contents)
+  main_host().run_function(() => {
+    date = FileTime.from_seconds(seconds)
+    file_details.set_times("share/mill/.part", date, date)
+    io.rename("share/mill/.part", "share/mill/{name}")
+  })
+}
+
+fn restart(edit process: HostProcess) {
+  process.signal(:kill)
+  process = start_watcher()
+}
+
+fn message_ids(since: Checkpoint) -> Set<Text> {
+  Set.of(mails(since).map(mail => mail.header("message-id")))
+}
+
+test "a mistake that's made again is mailed again, though its date is the same" {
+  in_shop(() => {
+    since = checkpoint()
+    var process = start_watcher()
+    for contents in [flipped, approved, flipped] {
+      save_dated("latest", contents)
+      wait(15s)
+      if each(false, true) { restart(edit process) }
+    }
+
+    expect mailed_subjects(since) == [flip_subject, clean_subject, flip_subject]
+    expect message_ids(since).size == 3
+
+    // Neither a copy of the last one nor a restart is news.
+    save_dated("latest", flipped)
+    wait(15s)
+    restart(edit process)
+    wait(3m)
+    expect mails(since).size == 3
+  })
 }
