@@ -823,3 +823,147 @@ test "a mistake that's made again is mailed again, though its date is the same" 
     expect mails(since).size == 3
   })
 }
+
+// The approved and the swapped backup have the same size, so only their contents tell them apart.
+table Values | contents: Str | subject: Str {
+  clean      | approved      | clean_subject
+  flip       | flipped       | flip_subject
+  swap       | swapped       | swap_subject
+}
+
+type Trouble = no_trouble | no_baseline | full_disk | no_events
+data Save { slot: Slot, values: Values, is_a_day_later: Bool, then_restarts: Bool }
+type Saves = List<Save> where it.size <= 6
+
+// Expects a mail for each save that differs from the one before it under its name, and no other.
+fn check_repeats(saves: [Save], trouble: Trouble) {
+  in_shop(() => {
+    since = checkpoint()
+    if trouble is :no_baseline { remove_file("approved/mill.txt") }
+    if trouble is :no_events { main_host().edit_disk(disk => disk.max_watches = 0) }
+    var process = start_watcher(), last = Map<Slot, (Values, Bool)>(), expected = List<Text>()
+    if trouble is :full_disk { set_disk_fault(:full, optional: true) }
+    for save in saves {
+      day = if save.is_a_day_later { 2 } else { 1 }
+      save_dated("{save.slot}", save.values.contents, no_clock + (day - 1) * 86_400)
+      wait(75s)
+
+      // What waits for a full disk is only in memory.
+      if save.then_restarts and trouble is not :full_disk { restart(edit process) }
+      if last.get(save.slot) == (save.values, save.is_a_day_later) { continue }
+      last[save.slot] = (save.values, save.is_a_day_later)
+      subject = if trouble is :no_baseline { unchecked_subject } else { save.values.subject }
+      expected.push("Backup: mill/{save.slot}, Saved: 1980-01-0{day} 00:00:00 UTC, {subject}")
+    }
+
+    set_disk_fault(:ok)
+    wait(3m)
+    mailed =
+      mails(since).map(mail => "{mail.body.lines()[..2].join(", ")}, {mail.header("subject")}")
+    for slot in Slot.all {
+      expect mailed.filter(line => line.contains("/{slot},"))
+        == expected.filter(line => line.contains("/{slot},"))
+    }
+
+    expect message_ids(since).size == expected.size
+  })
+}
+
+test "a backup is mailed unless it repeats the last of its name" (saves: Saves, trouble: Trouble) {
+  check_repeats(saves, trouble)
+}
+
+test "backups that differ only in their contents are each mailed, whatever delays them" {
+  saves = [Values.clean, :swap, :clean, :clean].map(values => Save {
+    slot: :day,
+    values,
+    is_a_day_later: false,
+    then_restarts: false,
+  })
+
+  check_repeats(saves, each(Trouble.all))
+}
+
+test "a backup is only mailed once for each obstacle, even one that comes back" {
+  in_shop(() => {
+    process = start_watcher()
+    save_dated("latest", flipped)
+    for baseline in ["", "G54 X=1.5\n%END\n", ""] {
+      write_file("approved/mill.txt", baseline)
+      wait(3m)
+    }
+
+    expect subjects(process) == [unchecked_subject, unchecked_subject]
+  })
+}
+
+// The names that the first release gave to the summaries of backups dated 1980-01-01.
+const old_clean_day = "d6ae50ebee47428622a4b5bb627caf2bc6358229"
+const old_clean_night = "64117bf8e9739d7bd226a7defc0c47764eb0cfcf"
+const old_flipped_night = "98e33b040000fc6375028f8e329e6782e23d8330"
+const old_unchecked_night = "8ee241cc52e6c1a479cab5539875d6b6475e17b7"
+
+fn leave_old_summary(path: Str, name: Str, subject: Str) {
+  write_file("state/{path}", "{subject}\n\nBackup: mill/{name}\nSaved: 1980-01-01 00:00:00 UTC\n")
+  wait(1s)
+}
+
+test "an old state folder's waiting mail is sent, and nothing that it records is mailed again" {
+  in_shop(() => {
+    since = checkpoint()
+    save_dated("day", approved)
+    save_dated("night", flipped)
+    leave_old_summary("sent/{old_clean_day}", "day", clean_subject)
+    if each(true, false) { write_file("state/sent/{old_clean_day}", "") }
+    leave_old_summary("outbox/{old_flipped_night}", "night", flip_subject)
+    var process = start_watcher()
+    wait(3m)
+    restart(edit process)
+    wait(3m)
+    expect mailed_subjects(since) == [flip_subject]
+    expect mails(since)[0].header("message-id").contains("<{old_flipped_night}@")
+  })
+}
+
+test "only an old state folder's last summary under a name makes a backup a repeat" {
+  in_shop(() => {
+    since = checkpoint()
+    leave_old_summary("sent/{old_flipped_night}", "night", flip_subject)
+    leave_old_summary("sent/{old_clean_night}", "night", clean_subject)
+    save_dated("night", approved)
+    var process = start_watcher()
+    wait(15s)
+    expect mails(since).is_empty()
+
+    if each(true, false) { restart(edit process) }
+    for contents in [flipped, approved] {
+      save_dated("night", contents)
+      wait(15s)
+    }
+
+    expect mailed_subjects(since) == [flip_subject, clean_subject]
+    expect not message_ids(since).any(id => id.contains("<{old_flipped_night}@"))
+  })
+}
+
+test "a backup that an old state folder has as not checked is only mailed once it's compared" {
+  in_shop(() => {
+    since = checkpoint()
+    remove_file("approved/mill.txt")
+    leave_old_summary("sent/{old_unchecked_night}", "night", unchecked_subject)
+    save_dated("night", flipped)
+    _ = start_watcher()
+    wait(3m)
+    expect mails(since).is_empty()
+
+    // The old name doesn't depend on the contents, so it fits this backup too.
+    is_saved_over = each(false, true)
+    if is_saved_over { save_dated("night", flipped.replace("125400", "125401")) }
+    wait(3m)
+    expect mails(since).size == if is_saved_over { 1 } else { 0 }
+
+    write_file("approved/mill.txt", approved)
+    wait(3m)
+    expect mailed_subjects(since).last() == flip_subject
+  })
+}
