@@ -7,7 +7,6 @@
 - **What if two axes match each other's baselines, but one is also within tolerance of its own?** Naming the swap would flag that one, so only the other is named, as a drift.
 - **Must a backup be reported if it's gone before the watcher can keep it?** Assumed not, since nothing is left to compare. That's one that's saved over or removed before it has settled and been read, as while the watcher is stopped. It's also one that waits in memory for a full state disk, if it's gone from the share and the watcher then stops. Giving each backup a name of its own avoids both.
 - **Should the shift lead be told when a controller falls silent?** Assumed not. A backup that never gets its trailer (even for a stray Ctrl-Z after it) and a file or folder that can't be listed are only logged, and a controller that saves nothing isn't noticed. The alternative is a mail after a set time with no finished backup.
-- **Does every save get a new date?** Assumed so. A file with the same name, date and contents as one that was reported is taken for that one. So if a controller's date never moves, a flip, a correction and the same flip again end with the clean mail. The alternative, mailing at each write, would repeat a mail whenever a file is copied again.
 - **Does a controller empty its file before it saves again?** Assumed so. If it writes over the old bytes and stalls for longer than `--settle`, the old trailer makes the mixture look finished. That's mailed, and so is the finished file. The alternative, waiting until the file is closed, only works on a local disk.
 - **Must mails arrive in the order of their backups?** Assumed not, so that one the relay refuses holds up no other. After the relay has been down, an older clean mail can arrive after a newer flip, and only their "Saved:" lines show it. The alternative is one queue for each controller.
 - **Who notices that the watcher itself is held up?** Assumed that whoever runs it does. No new backup is mailed while the state disk is full, and meanwhile they all stay in memory, with no limit. A file in held/ that can't be read does the same to later backups of its name. Both are logged. A mount that hangs, or output that nobody reads, stops all checks and mail with no log line, and a program that won't give up its lease on a backup stops them for a minute at each look. The alternative is a regular mail that says it's still working.
@@ -20,6 +19,7 @@
 5. A backup that lacks its trailer line, or is still growing, is left for later.
 6. The watcher never writes to the baselines.
 7. The shift lead hears about every finished backup, even if the relay is down or the watcher restarts. Once the watcher has found it, that holds even if it can't be checked yet and is then saved over or removed. The last open question has the two exceptions.
+8. A finished backup that differs from the last one reported under its name, in its date or its contents, is always mailed, with a Message-ID of its own. Any other is a repeat, so a restart, or copying the same file in again with its date, mails nothing.
 
 ## Other rules
 - Every explanation that fits is named. A flipped or swapped axis is also listed as beyond tolerance.

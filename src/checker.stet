@@ -5,6 +5,7 @@ import tasks
 import ./backups { Backups, Snapshot }
 import ./baselines { Baselines, NoBaseline }
 import ./drift { Tolerance }
+import ./ledger { Ledger, Topic }
 import ./offsets { ParseError }
 import ./outbox { Outbox }
 import ./settling { Version }
@@ -20,6 +21,7 @@ pub data Checker {
   baselines: Baselines,
   tolerance: Tolerance,
   outbox: Outbox,
+  reported: Ledger,
   // The ids of the snapshots that were already held at the last `catch_up`.
   overdue: Set<Text> = Set(),
   // The snapshots that a full or failing disk has kept waiting, by name and oldest first.
@@ -53,7 +55,8 @@ pub fn Checker.check(edit self, name: Str, version: Version) -> Outcome {
     return :done
   }
 
-  @unsaved.get_or_insert(name, []).push_unique(snapshot)
+  edit waiting = @unsaved.get_or_insert(name, [])
+  if waiting.last() != snapshot { waiting.push(snapshot) }
   @examine_unsaved(name)
 }
 
@@ -107,11 +110,11 @@ fn Checker.examine(edit self, snapshot: Snapshot) -> Outcome {
       and (obstacle is none or Outbox.hold returned _ or last Outbox.has returned true)
   }
 
-  held_id = outbox.id_of([snapshot.name])
+  held_id = ledger.digest_of([snapshot.name])
   @conclude(held_id)
 
   reason = @report_unless_obstructed(snapshot) else return :done
-  if not @outbox.has(obstacle_id(snapshot, reason)) {
+  if not @outbox.has(edit @reported, Topic.of_obstacle(snapshot, reason)) {
     @outbox.hold(held_id, snapshot)
     Log.line("{snapshot.name} can't be checked yet, because {system.unquoted_line(reason)}")
   }
@@ -133,8 +136,10 @@ fn Checker.conclude(edit self, held_id: Str) {
 
   if @outbox.held(held_id) is some(held) {
     if @reread(held) is some(snapshot) and @report_unless_obstructed(snapshot) is some(reason) {
-      id = obstacle_id(snapshot, reason)
-      if not @outbox.has(id) { @report(id, Summary.of_failure(origin_of(snapshot), reason)) }
+      topic = Topic.of_obstacle(snapshot, reason)
+      if not @outbox.has(edit @reported, topic) {
+        @report(topic, Summary.of_failure(origin_of(snapshot), reason))
+      }
     }
 
     @outbox.release(held_id)
@@ -158,20 +163,20 @@ fn Checker.reread(self, held: Snapshot) -> Snapshot? {
 }
 
 // Returns the obstacle, if there's one that keeps the backup from being compared.
-fn Checker.report_unless_obstructed(self, snapshot: Snapshot) -> Text? {
+fn Checker.report_unless_obstructed(edit self, snapshot: Snapshot) -> Text? {
   // The findings are those of this backup, against its own controller's baseline.
   claim before Summary.of_findings(origin, findings, tolerance) {
     origin.name == snapshot.name
-      and tolerance == @tolerance
+      and tolerance == old @tolerance
       and snapshot.contents is :bytes(contents)
       and any Baselines.read(_, controller) returned baseline {
         controller == snapshot.name.cut('/').0
-          and findings == drift.compare(baseline, offsets.parse(contents), @tolerance)
+          and findings == drift.compare(baseline, offsets.parse(contents), tolerance)
       }
   }
 
   // They're saved as they were worded, and only a damaged backup gets any other summary.
-  claim before Outbox.add(_, _, summary) {
+  claim before Outbox.add(_, _, _, summary) {
     (any Summary.of_findings(_, _, _) returned worded { summary == worded })
       or offsets.parse failed ParseError.damaged(_, _)
   }
@@ -186,27 +191,27 @@ fn Checker.report_unless_obstructed(self, snapshot: Snapshot) -> Text? {
     :unreadable(reason) => return "it can't be read ({reason})"
   }
 
-  // The date counts, so that a fault that's saved again next shift is reported again.
-  id = outbox.id_of([snapshot.name, "{snapshot.version.modified}", contents])
-  if @outbox.has(id) { return none }
+  topic = Topic.of(snapshot)
+  if @outbox.has(edit @reported, topic) { return none }
 
   origin = origin_of(snapshot)
   saved = offsets.parse(contents) catch e {
     match e {
       :unfinished => leave_for_later(snapshot.name)
-      :damaged(_, _) => @report(id, Summary.of_failure(origin, "it's damaged ({e})"))
+      :damaged(_, _) => @report(topic, Summary.of_failure(origin, "it's damaged ({e})"))
     }
 
     return none
   }
 
   baseline = @baselines.read(origin.controller) catch NoBaseline(e) { return e.reason }
-  @report(id, Summary.of_findings(origin, drift.compare(baseline, saved, @tolerance), @tolerance))
+  findings = drift.compare(baseline, saved, @tolerance)
+  @report(topic, Summary.of_findings(origin, findings, @tolerance))
   none
 }
 
-fn Checker.report(self, id: Str, summary: Summary) {
-  @outbox.add(id, summary)
+fn Checker.report(edit self, topic: Topic, summary: Summary) {
+  @outbox.add(edit @reported, topic, summary)
   Console.print(summary.text())
 }
 
@@ -224,8 +229,4 @@ fn origin_of(snapshot: Snapshot) -> Origin {
     name: snapshot.name,
     saved_at: snapshot.version.modified.moment(),
   }
-}
-
-fn obstacle_id(snapshot: Snapshot, reason: Str) -> Text {
-  outbox.id_of([snapshot.name, "{snapshot.version.modified}", "{snapshot.version.size}", reason])
 }

@@ -30,6 +30,7 @@ fn checker_with_backup() -> Checker {
     baselines: Baselines { folder: "approved" },
     tolerance: 10,
     outbox: Outbox.create("state"),
+    reported: Ledger([], Set()),
   }
 }
 
@@ -74,4 +75,11 @@ test "a backup that's removed while it's busy is forgotten" {
   io.remove("share/mill/night")
   checker.catch_up()
   expect checker.refusals.is_empty() and checker.subjects() == []
+}
+
+test "a summary is saved once, even if its save fails after the file is in place" {
+  var checker = checker_with_backup()
+  Fs.failing_changes = [Fs.changes_tried + each(0..12)]
+  checker.look_for(3)
+  expect checker.subjects() == [flip_subject]
 }

@@ -107,7 +107,8 @@ fn serve(options: Options) {
     fail error.other("another watcher is using {options.state}")
   }
 
-  checker = Checker { backups, baselines, tolerance: options.tolerance, outbox }
+  reported = outbox.read_ledger()
+  checker = Checker { backups, baselines, tolerance: options.tolerance, outbox, reported }
   _ = tasks.all(
     () => watcher.run(checker, options.settle),
     () => mailer.run(outbox, options.mail_relay()),

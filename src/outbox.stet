@@ -2,26 +2,15 @@
 // sent/. So one atomic save both queues a mail and records that its backup has been checked. A
 // backup that can't be checked yet is kept in held/ until it has a summary.
 import bytes
-import codec
 import io
-import sha256
 import ./backups { Snapshot }
+import ./ledger { Entry, Ledger, Topic }
 import ./summary { Summary }
 
-const id_bytes = 20
+// Enough of a summary for its subject and its backup's name.
+const heading_bytes = 16 << 10
 
 pub type Outbox { top: Path }
-
-// Returns the name for a summary, from the facts that set it apart from any other.
-pub fn id_of(facts: [[u8]]) -> Text {
-  var hash = sha256.Sha256.new()
-  for fact in facts {
-    hash.add("{fact.size}:")
-    hash.add(fact)
-  }
-
-  codec.hex(hash.digest()[..id_bytes])
-}
 
 pub fn Outbox.create(top: Path) -> Outbox {
   io.make_folders("{top}/outbox")
@@ -37,20 +26,80 @@ fn Outbox.waiting_file(self, id: Str) -> Path { "{@top}/outbox/{id}" }
 fn Outbox.sent_file(self, id: Str) -> Path { "{@top}/sent/{id}" }
 fn Outbox.held_file(self, id: Str) -> Path { "{@top}/held/{id}" }
 
-// Looks in the order that a file moves, so that it can't be missed on its way.
-pub fn Outbox.has(self, id: Str) -> Bool {
-  io.exists(@waiting_file(id)) or io.exists(@sent_file(id))
+// Reads what has been reported. It has to be called before the mailer starts to move files.
+pub fn Outbox.read_ledger(self) -> Ledger {
+  var entries = List<Entry>(), inherited = Set<Text>(), named = List<(Text, io.Entry)>()
+  for folder in ["outbox", "sent"] {
+    for file in io.list("{@top}/{folder}") {
+      if Entry.from_id(file.name) is some(entry) {
+        entries.push(entry)
+      } else if ledger.is_digest(file.name) {
+        match backup_named_in("{@top}/{folder}/{file.name}") {
+          some(name) => named.push((name, file))
+          none => inherited.add(file.name)
+        }
+      }
+    }
+  }
+
+  // Only their files' dates show the order of the first release's summaries.
+  for _, files in named.group_by(((name, _)) => copy name) {
+    newest = files.map(((_, file)) => file.stat.modified).max()
+    for (_, file) in files {
+      if file.stat.modified == newest { inherited.add(file.name) }
+    }
+  }
+
+  Ledger(entries, inherited)
 }
 
-pub fn Outbox.add(self, id: Str, summary: Summary) {
+// Returns none if the summary is damaged or can't be read.
+fn backup_named_in(path: Path) -> Text? {
+  heading = {
+    file = io.open(path)
+    file.read_exact(0, min(file.size(), heading_bytes))
+  } catch _ {
+    none
+  }
+
+  Summary.from_text((try heading).utf8_lossy())?.backup_name()
+}
+
+fn Outbox.resolve_doubt(self, edit reported: Ledger) {
+  entry = reported.in_doubt else return
+
+  // Looks in the order that a file moves, so that it can't be missed on its way.
+  if io.exists(@waiting_file(entry.id())) or io.exists(@sent_file(entry.id())) {
+    reported.record(entry)
+  }
+
+  reported.in_doubt = none
+}
+
+// Returns true if the last backup that was reported under this name already has this summary.
+pub fn Outbox.has(self, edit reported: Ledger, topic: Topic) -> Bool {
+  @resolve_doubt(edit reported)
+  reported.is_repeat(topic)
+}
+
+pub fn Outbox.add(self, edit reported: Ledger, topic: Topic, summary: Summary) {
   claim if succeeds {
     any io.save(_, saved, _) returned _ { saved == summary.text().bytes }
   }
 
-  io.save(@waiting_file(id), summary.text())
+  claim if succeeds { reported.has(topic) }
+
+  @resolve_doubt(edit reported)
+  entry = reported.next_entry(topic)
+  io.save(@waiting_file(entry.id()), summary.text()) catch e {
+    reported.in_doubt = entry
+    fail e
+  }
+
+  reported.record(entry)
 }
 
-fn is_id(name: Str) -> Bool { codec.from_hex(name)?.size == id_bytes }
+fn is_id(name: Str) -> Bool { Entry.from_id(name) is not none or ledger.is_digest(name) }
 
 // Returns the ids of the summaries that haven't been sent, oldest first. A save that was cut short
 // leaves a file with another kind of name.
@@ -80,7 +129,7 @@ pub fn Outbox.hold(self, id: Str, snapshot: Snapshot) {
 
 pub fn Outbox.held_ids(self) -> List<Text> {
   names = io.list_names("{@top}/held") catch io.Error { reason: :missing, .. } { return [] }
-  names.filter(name => is_id(name))
+  names.filter(name => ledger.is_digest(name))
 }
 
 // A damaged file counts as none, so that it can't hold up later backups of the same name.

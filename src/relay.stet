@@ -5,6 +5,7 @@ import settings
 import smtp
 import tasks
 import tls
+import ./ledger
 import ./summary { Summary }
 
 const reply_limit = 1m
@@ -31,7 +32,7 @@ pub data Relay {
   shift_lead: smtp.Address,
 }
 
-// Fails unless the relay has accepted the mail. `id` becomes the Message-ID, so a mailbox can tell
+// Fails unless the relay has accepted the mail. `id` gives the Message-ID, so a mailbox can tell
 // a second copy of it from a new summary.
 pub fn Relay.send(self, id: Str, summary: Summary) {
   claim before smtp.Mail.write(mail, _, _, _) {
@@ -48,7 +49,7 @@ pub fn Relay.send(self, id: Str, summary: Summary) {
   }
 
   var message = ""
-  mail.write(Clock.now(), id, edit message) catch e {
+  mail.write(Clock.now(), ledger.message_id(id), edit message) catch e {
     fail error.other("it isn't a valid mail: {e}")
   }
 

@@ -201,6 +201,9 @@ pub fn Summary.shortened(self, id: Str) -> Summary {
   Summary { subject: @subject, body: "{beginning}\n\n{ending}\n" }
 }
 
+// Returns the backup's name as it's printed, or none if this isn't a summary that was made here.
+pub fn Summary.backup_name(self) -> Text? { try @body.cut('\n').0.strip_prefix("Backup: ") }
+
 pub fn Summary.text(self) -> Text { "{@subject}\n\n{@body}" }
 
 pub fn Summary.from_text(text: Str) -> Summary? {

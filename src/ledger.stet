@@ -1,0 +1,131 @@
+// What has been reported, and in which order. All of that is in the summaries' ids, which are the
+// names of their files, so it's saved together with each summary.
+import codec
+import sha256
+import ./backups { Snapshot }
+
+const digest_bytes = 20
+const tag_size = 16
+
+// Returns a name that's made from the facts that set something apart from any other.
+pub fn digest_of(facts: [[u8]]) -> Text {
+  var hash = sha256.Sha256.new()
+  for fact in facts {
+    hash.add("{fact.size}:")
+    hash.add(fact)
+  }
+
+  codec.hex(hash.digest()[..digest_bytes])
+}
+
+pub fn is_digest(text: Str) -> Bool { codec.from_hex(text)?.size == digest_bytes }
+
+fn tag_of(name: Str) -> Text { digest_of([name]).first_bytes(tag_size) }
+
+// What a summary is about, as hashes. `backup` stands for the date and the contents. One backup can
+// have several summaries, each with its own `digest`: one for each obstacle, and its comparison.
+pub data Topic { controller: Text, name: Text, backup: Text, digest: Text }
+
+pub fn Topic.of(snapshot: Snapshot) -> Topic {
+  // The date counts, so that a fault that's saved again next shift is reported again.
+  date = "{snapshot.version.modified}"
+  digest = match snapshot.contents {
+    :bytes(contents) => digest_of([snapshot.name, date, contents])
+    :unreadable(_) => digest_of([snapshot.name, date, "{snapshot.version.size}", ""])
+  }
+
+  Topic {
+    controller: tag_of(backups.controller_of(snapshot.name)),
+    name: tag_of(snapshot.name),
+    backup: digest.first_bytes(tag_size),
+    digest,
+  }
+}
+
+pub fn Topic.of_obstacle(snapshot: Snapshot, reason: Str) -> Topic {
+  version = snapshot.version
+  digest = digest_of([snapshot.name, "{version.modified}", "{version.size}", reason])
+  Topic { ..Topic.of(snapshot), digest }
+}
+
+// Each controller's summaries are numbered from 1 as they're reported, since clocks can go back.
+pub data Entry { number: Int, topic: Topic }
+
+pub fn Entry.id(self) -> Text {
+  "{@number}-{@topic.digest}.{@topic.controller}.{@topic.name}.{@topic.backup}"
+}
+
+pub fn Entry.from_id(id: Str) -> Entry? {
+  (number, some(rest)) = id.cut('-') else return none
+  hashes = rest.split('.').list()
+  [digest, controller, name, backup] = hashes else return none
+  if hashes.any(hash => codec.from_hex(hash) is none) { return none }
+  Entry { number: try number.to_int(), topic: Topic { controller, name, backup, digest } }
+}
+
+// A whole id is too long for a Message-ID, and its number and digest are enough to set it apart.
+pub fn message_id(id: Str) -> Str { id.cut('.').0 }
+
+pub data Latest { backup: Text, digests: Set<Text> }
+
+pub type Ledger {
+  // The highest number of each controller.
+  pub readonly numbers: Map<Text, Int> = Map(),
+  // The last backup that was reported under each name.
+  pub readonly latest: Map<Text, Latest> = Map(),
+  // The first release's ids were bare digests. These are the last that it saved under each name.
+  pub readonly inherited: Set<Text>,
+  // A save that failed, but may have left its summary in the outbox all the same.
+  pub in_doubt: Entry? = none,
+}
+
+pub fn Ledger.new(entries: [Entry], take inherited: Set<Text>) -> Ledger {
+  var ledger = Ledger { inherited }
+  for entry in entries.sorted_by(entry => entry.number) { ledger.record(entry) }
+  ledger
+}
+
+pub fn Ledger.next_entry(self, topic: Topic) -> Entry {
+  claim result.topic == topic and result.number > (@numbers.get(topic.controller) else 0)
+
+  Entry { number: (@numbers.get(topic.controller) else 0) + 1, topic }
+}
+
+pub fn Ledger.record(edit self, entry: Entry) {
+  claim @numbers.get(entry.topic.controller) == entry.number
+  claim @has(entry.topic)
+
+  // No other backup of that name counts as reported any more, whenever it was.
+  claim every other: Topic {
+    if other.name != entry.topic.name {
+      @has(other) == (old self).has(other)
+    } else if other.backup != entry.topic.backup {
+      not @has(other)
+    }
+  }
+
+  @numbers[entry.topic.controller] = entry.number
+  @make_latest(entry.topic)
+}
+
+fn Ledger.make_latest(edit self, topic: Topic) {
+  if edit @latest.get(topic.name) is some(latest) and latest.backup == topic.backup {
+    latest.digests.add(topic.digest)
+  } else {
+    @latest[topic.name] = Latest { backup: topic.backup, digests: Set.of([topic.digest]) }
+  }
+}
+
+pub fn Ledger.has(self, topic: Topic) -> Bool {
+  latest = @latest.get(topic.name) else return @inherited.has(topic.digest)
+  latest.backup == topic.backup and latest.digests.has(topic.digest)
+}
+
+// An inherited digest may fit several backups, so it's taken to be about the first that it fits.
+pub fn Ledger.is_repeat(edit self, topic: Topic) -> Bool {
+  claim result == (old self).has(topic)
+
+  if not @has(topic) { return false }
+  @make_latest(topic)
+  true
+}

@@ -1,0 +1,21 @@
+import system { FileTime }
+import ./settling { Version }
+
+fn topic_of(name: Str, contents: Str) -> Topic {
+  version = Version { size: contents.size, modified: FileTime.from_seconds(0) }
+  Topic.of(Snapshot { name, version, contents: :bytes(contents.bytes) })
+}
+
+test "an entry is read back from its id, whatever the backup is called" (name: Text, number: u32) {
+  entry = Entry { number, topic: topic_of(name, "") }
+  expect Entry.from_id(entry.id()) == entry and message_id(entry.id()).size <= 60
+  expect Entry.from_id(each(".{entry.id()}", "{entry.id()}~", entry.topic.digest)) is none
+}
+
+test "entries count by their numbers, and not as they're listed" {
+  (flip, clean) = (topic_of("mill/latest", "flip"), topic_of("mill/latest", "clean"))
+  ledger = Ledger([Entry { number: 10, topic: clean }, Entry { number: 9, topic: flip }], Set())
+  expect ledger.has(clean) and not ledger.has(flip)
+  expect ledger.next_entry(topic_of("mill/other", "")).number == 11
+  expect ledger.next_entry(topic_of("lathe/latest", "")).number == 1
+}
