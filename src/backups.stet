@@ -1,7 +1,10 @@
 // The shared folder, which has a subfolder for each controller. Others fill it, so no link in it is
 // followed. It's opened afresh for each call, in case the share has been mounted again.
 import bytes { Bytes }
+import file_details
 import io
+import system { FileTime }
+import unix
 import ./offsets
 import ./settling { Version }
 
@@ -10,7 +13,15 @@ const tail_bytes = 4096
 // A backup's name is its path below the top, such as mill-3/night.txt.
 pub data Backups { top: Path }
 
-pub data Listing { files: Map<Text, Version> = Map(), warnings: List<Text> = [] }
+// `touched` is the file system's own date for the file's last change of any kind. It shows that a
+// controller with no clock has saved again, even if the size is the same.
+pub data Sighting { version: Version, touched: FileTime }
+
+fn Sighting.of(file: unix.Metadata) -> Sighting {
+  Sighting { version: Version { size: file.size, modified: file.modified }, touched: file.changed }
+}
+
+pub data Listing { files: Map<Text, Sighting> = Map(), warnings: List<Text> = [] }
 
 // A backup as the watcher found it, which lasts even if the controller then saves over the file.
 pub data Snapshot { name: Text, version: Version, contents: Contents }
@@ -36,10 +47,10 @@ fn Listing.add_tree(edit self, top: io.Folder, root: Str) {
   while names.pop() is some(name) {
     if is_hidden(name) { continue }
     {
-      stat = top.stat(name) else continue
-      match stat.kind {
+      found = file_details.metadata_in(top, name) else continue
+      match found.kind {
         :folder => for entry in reverse top.list_names(name) { names.push("{name}/{entry}") }
-        :file if is_backup_name(name) => @files[name] = Version.of(stat)
+        :file if is_backup_name(name) => @files[name] = Sighting.of(found)
         :file => @warnings.push("ignoring {name}, which isn't in a controller's folder")
         else => @warnings.push("ignoring {name}, which isn't a regular file")
       }
@@ -65,10 +76,10 @@ pub fn Backups.list(self) -> Listing {
 }
 
 // Returns none if there's no backup of that name.
-pub fn Backups.version_of(self, name: Str) -> Version? {
+pub fn Backups.look_up(self, name: Str) -> Sighting? {
   if not is_backup_name(name) { return none }
-  stat = try io.Folder.open_to_read(@top).stat(name)
-  if stat.kind is :file { Version.of(stat) } else { none }
+  found = try file_details.metadata_in(io.Folder.open_to_read(@top), name)
+  if found.kind is :file { Sighting.of(found) } else { none }
 }
 
 // Returns none if the file's end shows that it has no trailer, so that a stray disk image isn't

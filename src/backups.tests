@@ -8,7 +8,9 @@ fn share(files: [(Str, Str)]) -> Backups {
   Backups { top: "share" }
 }
 
-fn Backups.current(self, name: Str) -> Version { @version_of(name) else panic("it's missing") }
+fn Backups.current(self, name: Str) -> Version {
+  @look_up(name)?.version else panic("it's missing")
+}
 
 test "a backup is a visible file, at any depth in a controller's folder" {
   backups = share([
@@ -26,8 +28,8 @@ test "a backup is a visible file, at any depth in a controller's folder" {
     "ignoring mill/link, which isn't a regular file",
     "ignoring stray, which isn't in a controller's folder",
   ]
-  expect backups.version_of("mill/a") == listing.files["mill/a"]
-  expect backups.version_of(each("mill/.part", "stray", "mill/link", "mill/2027", "mill/x")) is none
+  expect backups.look_up("mill/a") == listing.files["mill/a"]
+  expect backups.look_up(each("mill/.part", "stray", "mill/link", "mill/2027", "mill/x")) is none
   expect controller_of("mill/2027/b") == "mill"
 }
 

@@ -63,7 +63,7 @@ pub fn Checker.check(edit self, name: Str, version: Version) -> Outcome {
 // Deals with the snapshots that no `check` may come back for, since their backups may be gone.
 pub fn Checker.catch_up(edit self) {
   for name in @refusals.keys() {
-    if (@backups.version_of(name) catch _ { none }) is none { @refusals.swap_remove(name) }
+    if (@backups.look_up(name) catch _ { none }) is none { @refusals.swap_remove(name) }
   }
 
   for name in @unsaved.keys() {

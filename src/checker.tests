@@ -38,7 +38,8 @@ fn checker_with_backup() -> Checker {
 fn Checker.look_for(edit self, minutes: Int) {
   for _ in 0..minutes {
     @catch_up()
-    if @check(name, @backups.version_of(name) else panic("it's there")) is :done { return }
+    found = @backups.look_up(name) else panic("it's there")
+    if @check(name, found.version) is :done { return }
     _ = tasks.sleep(1m)
   }
 }

@@ -1,10 +1,10 @@
 // The loop that notices backups, and hands each to the checker once it has stopped growing.
 import file_watch
 import io
-import system
+import system { FileTime }
 import tasks
 import unix
-import ./backups { Backups }
+import ./backups { Backups, Sighting }
 import ./checker { Checker }
 import ./settling { Settling }
 
@@ -15,6 +15,8 @@ const scan_interval = 1m
 type Watcher {
   checker: Checker,
   files: Settling,
+  // When each file had last been touched, as of the last look at it.
+  touched: Map<Text, FileTime> = Map(),
   next_scan: MonotonicTime,
   // This is none while the folders can't be watched, and the scans then find each backup.
   tree: file_watch.TreeWatch? = none,
@@ -108,8 +110,11 @@ fn Watcher.handle(edit self, changes: [unix.Change]) {
 
   for name in written {
     // If the file can't be looked up, the next scan either finds it or says why not.
-    match @checker.backups.version_of(name) catch _ { none } {
-      some(version) => @files.note_change(name, version, Clock.monotonic())
+    match @checker.backups.look_up(name) catch _ { none } {
+      some(found) => {
+        @touched[name] = found.touched
+        @files.note_change(name, found.version, Clock.monotonic())
+      }
       none => @files.forget(name)
     }
   }
@@ -127,13 +132,22 @@ fn Watcher.scan(edit self) {
     if not listing.files.has(name) { @files.forget(name) }
   }
 
-  for name, version in listing.files { @files.observe(name, version, now) }
+  @touched.retain((name, _) => listing.files.has(name))
+  for name, found in listing.files { @observe(name, found, now) }
   for warning in listing.warnings {
     if not @warnings.has(warning) { Log.line("{system.unquoted_line(warning)}") }
   }
 
   @warnings = Set.of(listing.warnings)
   @next_scan = now + scan_interval
+}
+
+// A file that has been touched since its check is checked again. A touch may be only a chmod, so it
+// doesn't put off a check that's still to come.
+fn Watcher.observe(edit self, name: Str, found: Sighting, now: MonotonicTime) {
+  if @touched.get(name) != found.touched and not @files.waiting.has(name) { @files.forget(name) }
+  @touched[name] = found.touched
+  @files.observe(name, found.version, now)
 }
 
 fn Watcher.check_settled(edit self) {
