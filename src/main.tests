@@ -967,3 +967,28 @@ test "a backup that an old state folder has as not checked is only mailed once i
     expect mailed_subjects(since).last() == flip_subject
   })
 }
+
+// The backups that these lines name, without their controller's folder.
+fn names_in(lines: [Str]) -> List<Text> {
+  lines.filter_map(line => line.strip_prefix("Backup: mill/")).map(name => copy name)
+}
+
+fn printed_names(process: HostProcess) -> List<Text> { names_in(process.stdout().lines()) }
+
+fn mailed_names(since: Checkpoint) -> List<Text> {
+  mails(since).flat_map(mail => names_in(mail.body.lines()))
+}
+
+test "the backups that are there at the start are reported oldest first, and then by name" {
+  in_shop(() => {
+    since = checkpoint()
+    for (name, day) in [("mon-b", 3), ("mon", 3), ("sun", 2), ("sat", 1), ("fri", 0)] {
+      save_dated(name, approved, no_clock + day * 86_400)
+    }
+
+    process = start_watcher()
+    wait(15s)
+    expect printed_names(process) == ["fri", "sat", "sun", "mon", "mon-b"]
+    expect mailed_names(since) == ["fri", "sat", "sun", "mon", "mon-b"]
+  })
+}
