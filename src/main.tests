@@ -789,7 +789,7 @@ fn save_dated(name: Str, contents: Str, seconds: Int = no_clock) {
   main_host().run_function(() => {
     date = FileTime.from_seconds(seconds)
     file_details.set_times("share/mill/.part", date, date)
-    io.rename("share/mill/.part", "share/mill/{name}")
+    io.Folder.open_to_edit("share/mill").rename(".part", name)
   })
 }
 
@@ -990,5 +990,105 @@ test "the backups that are there at the start are reported oldest first, and the
     wait(15s)
     expect printed_names(process) == ["fri", "sat", "sun", "mon", "mon-b"]
     expect mailed_names(since) == ["fri", "sat", "sun", "mon", "mon-b"]
+  })
+}
+
+type Day = Int where 0 <= it <= 3
+type Days = List<Day> where it.size <= 6
+
+// The ways in which several backups can become ready together.
+type Together = at_start | after_full_disk | after_hold | moved_in
+
+// Saves backups that are named by their places in the list, and expects them in order of date.
+fn check_order(days: [Day], way: Together) {
+  in_shop(() => {
+    since = checkpoint()
+    folder = if way is :moved_in { ".week" } else { "week" }
+    main_host().run_function(() => io.make_folders("share/mill/{folder}"))
+    for at, day in days {
+      save_dated("{folder}/{at}", flipped, no_clock + day * 86_400)
+    }
+
+    if way is :after_hold { remove_file("approved/mill.txt") }
+    process = start_watcher()
+    match way {
+      :at_start => {}
+      :after_full_disk => {
+        set_disk_fault(:full, optional: true)
+        wait(30s)
+        set_disk_fault(:ok)
+      }
+      :after_hold => {
+        wait(30s)
+        main_host().run_function(() => io.remove_tree("share/mill/week"))
+        write_file("approved/mill.txt", approved)
+      }
+      :moved_in => main_host().run_function(() => io.rename("share/mill/.week", "share/mill/week"))
+    }
+
+    wait(3m)
+    var expected = List<Text>()
+    for day in 0..=3 {
+      for at, dated in days {
+        if dated == day { expected.push("week/{at}") }
+      }
+    }
+
+    expect printed_names(process) == expected and mailed_names(since) == expected
+  })
+}
+
+test "backups that are ready together go by date and name" (days: Days, way: Together) {
+  check_order(days, way)
+}
+
+test "backups go by date and name, however they come to be ready together" {
+  check_order([3, 0, 2, 0, 1, 3], each(Together.all))
+}
+
+test "a backup doesn't pass one that has waited for a full disk" {
+  in_shop(() => {
+    process = start_watcher()
+    set_disk_fault(:full)
+    write_file("share/mill/day", approved)
+    wait(15s)
+    set_disk_fault(:ok)
+    write_file("share/mill/night", flipped)
+    wait(3m)
+    expect printed_names(process) == ["day", "night"]
+  })
+}
+
+test "a backup doesn't pass one that was given its date after it was written" {
+  in_shop(() => {
+    process = start_watcher()
+    write_file("share/mill/day", approved)
+    wait(1s)
+    date = FileTime.from_seconds(no_clock)
+    main_host().run_function(() => file_details.set_times("share/mill/day", date, date))
+    wait(15s)
+    write_file("share/mill/night", flipped)
+    wait(3m)
+    expect printed_names(process) == ["day", "night"]
+  })
+}
+
+test "a held copy that can't be read only holds up the backups of its own name" {
+  in_shop(() => {
+    remove_file("approved/mill.txt")
+    process = start_watcher()
+    meet_obstacle(process)
+    held: Path = "state/held/{files_in("state/held")[0]}"
+    main_host().run_function(() => file_details.chmod(held, 0))
+    write_file("approved/mill.txt", approved)
+    for name in ["latest", "night"] {
+      write_file("share/mill/{name}", swapped)
+      wait(15s)
+    }
+
+    expect printed_names(process) == ["night"]
+    main_host().run_function(() => file_details.chmod(held, 0o644))
+    wait(3m)
+    expect subjects(process) == [swap_subject, flip_subject, swap_subject]
   })
 }
