@@ -31,6 +31,7 @@
 - So is a backup that can't be read, or whose baseline is missing or damaged, if that's still so at the next look, or when it has been saved over. By default that look comes 10 to 70 seconds later, or within two minutes if the backup is gone. Until then the watcher holds a copy, so it's compared or reported even if it's gone from the share. One that's still there is compared whenever the fault is put right.
 - A backup that the share refuses as busy is taken to be still in its writer's hands, and is logged. Once it has gone 10 minutes without a change, it counts as one that can't be read. So does one that's listed, but always turns out to be missing or shorter.
 - A file of more than 16 MiB counts as one that can't be read, unless its last 4 KB show that it has no trailer.
+- Backups that wait for a full state disk are reported in the order in which they settled.
 - A controller's backups may be at any depth in its folder. Names that begin with a dot are ignored. Links, files outside any controller's folder, and folders that can't be listed are logged and passed over.
 - The domain of `--from` has to be a host name, since the relay is greeted with it.
 - A mail that fails is tried again without end, after a delay that grows from 10 seconds to 5 minutes. If the relay answers that it's too large (552, 5.3.4 or 5.2.3), its first 50 lines are sent, with the place to find the rest.

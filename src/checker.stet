@@ -1,6 +1,6 @@
 // Checks the backups that have stopped growing, and sees that each one gets its summary.
 import io
-import system
+import system { FileTime }
 import tasks
 import ./backups { Backups, Snapshot }
 import ./baselines { Baselines, NoBaseline }
@@ -24,7 +24,7 @@ pub data Checker {
   reported: Ledger,
   // The ids of the snapshots that were already held at the last `catch_up`.
   overdue: Set<Text> = Set(),
-  // The snapshots that a full or failing disk has kept waiting, by name and oldest first.
+  // The snapshots that a full or failing disk has kept waiting, by controller and in order.
   unsaved: Map<Text, List<Snapshot>> = Map(),
   // The backups that the share has refused at each try, as busy, changed or missing.
   refusals: Map<Text, Refusal> = Map(),
@@ -33,12 +33,16 @@ pub data Checker {
 // A backup is `done` if there's nothing more to do until it changes.
 pub type Outcome = done | look_again
 
+// Backups that are ready together are reported in the order of this key.
+pub fn turn_of(name: Str, version: Version) -> (FileTime, Text) { (version.modified, name) }
+
 pub fn Checker.check(edit self, name: Str, version: Version) -> Outcome {
-  claim Checker.examine_unsaved(_, name) called
+  claim Checker.examine_unsaved called
     or Backups.snapshot(_, name, version) returned none
     or Backups.snapshot(_, name, version) failed _
-  claim before Checker.examine_unsaved(checker, _) {
-    last Backups.snapshot returned some(taken) and (checker.unsaved.get(name) else []).has(taken)
+  claim before Checker.examine_unsaved(checker, controller) {
+    last Backups.snapshot returned some(taken)
+      and (checker.unsaved.get(controller) else []).has(taken)
   }
 
   now = Clock.monotonic()
@@ -55,9 +59,10 @@ pub fn Checker.check(edit self, name: Str, version: Version) -> Outcome {
     return :done
   }
 
-  edit waiting = @unsaved.get_or_insert(name, [])
-  if waiting.last() != snapshot { waiting.push(snapshot) }
-  @examine_unsaved(name)
+  controller = backups.controller_of(name)
+  edit waiting = @unsaved.get_or_insert(controller, [])
+  if waiting.last_where(other => other.name == name) != snapshot { waiting.push(snapshot) }
+  @examine_unsaved(controller)[name]
 }
 
 // Deals with the snapshots that no `check` may come back for, since their backups may be gone.
@@ -66,12 +71,12 @@ pub fn Checker.catch_up(edit self) {
     if (@backups.look_up(name) catch _ { none }) is none { @refusals.swap_remove(name) }
   }
 
-  for name in @unsaved.keys() {
+  for controller in @unsaved.keys() {
     if not tasks.yield_now() { return }
-    _ = @examine_unsaved(name)
+    _ = @examine_unsaved(controller)
   }
 
-  for id in @overdue.keys() {
+  for id in @overdue_in_order() {
     if not tasks.yield_now() { return }
     @conclude(id) catch e { log_delay("held/{id}", e) }
   }
@@ -79,24 +84,50 @@ pub fn Checker.catch_up(edit self) {
   @overdue = Set.of(@outbox.held_ids() catch e { return log_delay("the held backups", e) })
 }
 
-fn Checker.examine_unsaved(edit self, name: Str) -> Outcome {
-  // None is dropped unexamined.
-  claim every snapshot in (old @unsaved).get(name) else [] {
-    Checker.examine(_, snapshot) returned _ or (@unsaved.get(name) else []).has(snapshot)
+fn Checker.overdue_in_order(self) -> List<Text> {
+  var turns = Map<Text, (FileTime, Text)>()
+  for id in @overdue {
+    held = @outbox.held(id) catch _ { none }
+    if held is some(snapshot) { turns[id] = turn_of(snapshot.name, snapshot.version) }
   }
 
-  var snapshots = @unsaved.swap_remove(name) else [], outcome = Outcome.done
-  while snapshots.first() is some(oldest) {
-    outcome = @examine(oldest) catch e {
-      log_delay(name, e)
-      @unsaved[name] = snapshots
-      return :look_again
+  // The rest are gone or can't be read, which `conclude` deals with.
+  turns.keys().sorted_by(id => turns[id]) + @overdue.keys().filter(id => not turns.has(id))
+}
+
+// Returns the outcome for each name that was waiting.
+fn Checker.examine_unsaved(edit self, controller: Str) -> Map<Text, Outcome> {
+  // None is dropped unexamined.
+  claim every snapshot in (old @unsaved).get(controller) else [] {
+    Checker.examine(_, snapshot) returned _ or (@unsaved.get(controller) else []).has(snapshot)
+  }
+
+  var outcomes = Map<Text, Outcome>(), kept = List<Snapshot>(), is_stuck = false
+  snapshots = @unsaved.swap_remove(controller) else []
+  for snapshot in take snapshots {
+    outcomes[snapshot.name] = :look_again
+    if is_stuck or kept.any(earlier => earlier.name == snapshot.name) {
+      kept.push(snapshot)
+      continue
     }
 
-    snapshots.remove(0)
+    outcomes[snapshot.name] = @examine(snapshot) catch e {
+      log_delay(snapshot.name, e)
+
+      // The rest wait their turn, unless the trouble is a held copy that only this name needs.
+      is_stuck = @can_read_held(snapshot)
+      kept.push(snapshot)
+      continue
+    }
   }
 
-  outcome
+  if not kept.is_empty() { @unsaved[controller] = kept }
+  outcomes
+}
+
+fn Checker.can_read_held(self, snapshot: Snapshot) -> Bool {
+  _ = @outbox.held(held_id_of(snapshot)) catch _ { return false }
+  true
 }
 
 // An obstacle isn't mailed at once, so that a hiccup or a baseline in mid-edit raises no alarm. The
@@ -110,7 +141,7 @@ fn Checker.examine(edit self, snapshot: Snapshot) -> Outcome {
       and (obstacle is none or Outbox.hold returned _ or last Outbox.has returned true)
   }
 
-  held_id = ledger.digest_of([snapshot.name])
+  held_id = held_id_of(snapshot)
   @conclude(held_id)
 
   reason = @report_unless_obstructed(snapshot) else return :done
@@ -214,6 +245,8 @@ fn Checker.report(edit self, topic: Topic, summary: Summary) {
   @outbox.add(edit @reported, topic, summary)
   Console.print(summary.text())
 }
+
+fn held_id_of(snapshot: Snapshot) -> Text { ledger.digest_of([snapshot.name]) }
 
 fn leave_for_later(name: Str) {
   Log.line("{name} has no trailer yet, so it's left for later")

@@ -92,11 +92,13 @@ fn Watcher.handle(edit self, changes: [unix.Change]) {
     any change in changes { change.kind is :watch_ended }
   }
 
-  var written = Set<Text>()
+  var written = Set<Text>(), retouched = Set<Text>()
   for change in changes {
     match change.kind {
       :created | :written | :closed_after_write | :moved_here =>
         written.add(system.decode_file_name(change.name))
+      // A copying tool sets the date last.
+      :metadata_changed => retouched.add(system.decode_file_name(change.name))
       :events_lost => {
         // Any file may have been written to, even one whose size and date are as they were.
         @files = Settling(@files.quiet_time)
@@ -104,16 +106,18 @@ fn Watcher.handle(edit self, changes: [unix.Change]) {
       }
       :watch_ended => fail io.error(@checker.backups.top, :missing)
       // The next scan deals with these.
-      :removed | :moved_away | :metadata_changed | :unreadable => {}
+      :removed | :moved_away | :unreadable => {}
     }
   }
 
-  for name in written {
+  // Files that arrive together get the same time, so that they settle together.
+  now = Clock.monotonic()
+  for name in written.union(retouched) {
     // If the file can't be looked up, the next scan either finds it or says why not.
     match @checker.backups.look_up(name) catch _ { none } {
       some(found) => {
-        @touched[name] = found.touched
-        @files.note_change(name, found.version, Clock.monotonic())
+        @observe(name, found, now)
+        if written.has(name) { @files.note_change(name, found.version, now) }
       }
       none => @files.forget(name)
     }
@@ -151,8 +155,9 @@ fn Watcher.observe(edit self, name: Str, found: Sighting, now: MonotonicTime) {
 }
 
 fn Watcher.check_settled(edit self) {
-  for name, version in @files.take_settled(Clock.monotonic()) {
+  settled = @files.take_settled(Clock.monotonic())
+  for name in settled.keys().sorted_by(name => checker.turn_of(name, settled[name])) {
     if not tasks.yield_now() { return }
-    if @checker.check(name, version) is :look_again { @files.forget(name) }
+    if @checker.check(name, settled[name]) is :look_again { @files.forget(name) }
   }
 }
