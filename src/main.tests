@@ -1092,3 +1092,19 @@ test "a held copy that can't be read only holds up the backups of its own name" 
     expect subjects(process) == [swap_subject, flip_subject, swap_subject]
   })
 }
+
+test "mails that have waited for the relay arrive in order" {
+  in_shop(() => {
+    since = checkpoint()
+    var process = start_watcher()
+    set_peer("relay", :down)
+    write_file("share/mill/day", approved)
+    wait(35s)
+    write_file("share/mill/night", flipped)
+    wait_for(15s, () => subjects(process).size == 2)
+    if each(false, true) { restart(edit process) }
+    set_peer("relay", :ok)
+    wait(3m)
+    expect mailed_subjects(since) == [clean_subject, flip_subject]
+  })
+}
