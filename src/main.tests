@@ -3,8 +3,8 @@ import file_details
 import file_trees
 import server/scenarios {
   Checkpoint, HostProcess, OutgoingCall, PeerResponse, checkpoint, mail_relay_address, main_host,
-  power_loss, read_file, remove_file, run_command, set_certificate_problem, set_disk_fault,
-  set_peer, start_command, wait, wait_for, write_file,
+  move_clock, power_loss, read_file, remove_file, run_command, set_certificate_problem,
+  set_disk_fault, set_peer, start_command, wait, wait_for, write_file,
 }
 import system { FileTime }
 import time
@@ -1106,5 +1106,131 @@ test "mails that have waited for the relay arrive in order" {
     set_peer("relay", :ok)
     wait(3m)
     expect mailed_subjects(since) == [clean_subject, flip_subject]
+  })
+}
+
+type Controller = mill | lathe
+
+type Event = backup(Controller) | outage(is_over: Bool) | power_cut | kill | clock_goes_back | lull
+
+type Events = List<Event> where it.size <= 12
+
+test "each controller's mails arrive in the order of its backups" (events: Events) {
+  in_shop(() => {
+    since = checkpoint()
+    write_file("approved/lathe.txt", approved)
+    var process = start_watcher(), saved = List<Text>()
+    set_peer("relay", :down, optional: true)
+    for at, event in events {
+      match event {
+        :backup(controller) => {
+          // The names sort the other way.
+          write_file("share/{controller}/{99 - at}", flipped)
+          saved.push("Backup: {controller}/{99 - at}")
+          wait(14s)
+        }
+        :outage(is_over) => set_peer("relay", if is_over { :ok } else { :down }, optional: true)
+        :power_cut => {
+          power_loss()
+          process = start_watcher()
+        }
+        :kill => restart(edit process)
+        :clock_goes_back => move_clock(0s - 1h)
+        :lull => wait(25s)
+      }
+    }
+
+    set_peer("relay", :ok, optional: true)
+    wait(6m)
+    mailed = mails(since).map(mail => copy mail.body.lines()[0])
+    for controller in Controller.all {
+      expect mailed.filter(line => line.contains("{controller}/"))
+        == saved.filter(line => line.contains("{controller}/"))
+    }
+  })
+}
+
+test "mails go in the order of their reports, whatever dates their files have" {
+  in_shop(() => {
+    since = checkpoint()
+    leave_old_summary("outbox/{old_clean_day}", "day", clean_subject)
+    leave_old_summary("outbox/{old_flipped_night}", "night", flip_subject)
+    _ = start_watcher()
+    set_peer("relay", :down)
+    names = List.filled_by(11, at => "{at}")
+    for at, name in names {
+      before = files_in("state/outbox")
+      save_dated(name, flipped)
+      wait(11s)
+      id = files_in("state/outbox").first_where(id => not before.has(id)) else panic("it's new")
+      date = FileTime.from_seconds(no_clock - at)
+      main_host().run_function(() => file_details.set_times("state/outbox/{id}", date, date))
+    }
+
+    set_peer("relay", :ok)
+    wait(6m)
+    expect mailed_names(since) == ["day", "night"] + names
+  })
+}
+
+test "a mail that can't be moved to sent/ holds up no later one, and isn't repeated after it" {
+  in_shop(() => {
+    since = checkpoint()
+    var process = start_watcher()
+    main_host().run_function(() => file_details.chmod("state/sent", 0o500))
+    for (name, contents) in [("day", approved), ("night", flipped)] {
+      write_file("share/mill/{name}", contents)
+      wait(15s)
+    }
+
+    expect mailed_names(since) == ["day", "night"]
+    main_host().run_function(() => file_details.chmod("state/sent", 0o700))
+    wait(each(0s, 5s, 10s, 20s))
+    restart(edit process)
+    wait(1m)
+    expect mailed_names(since).last() == "night" and files_in("state/outbox").is_empty()
+  })
+}
+
+test "a damaged summary holds up no later mail" {
+  in_shop(() => {
+    since = checkpoint()
+    _ = start_watcher()
+    set_peer("relay", :down)
+    write_file("share/mill/day", approved)
+    wait(15s)
+    junk: List<u8> = each("junk".bytes, "a\tb\u{1}\n\nc".bytes, [0xff])
+    write_file("state/outbox/{files_in("state/outbox")[0]}", junk)
+    write_file("state/outbox/{old_clean_day}", junk)
+    set_peer("relay", :ok)
+    write_file("share/mill/night", flipped)
+    wait(1m)
+    expect mailed_subjects(since) == [flip_subject]
+  })
+}
+
+test "whatever the disk does, and whenever it's killed, the latest backup's mail comes last" {
+  in_shop(() => {
+    since = checkpoint()
+    first = start_watcher()
+    set_peer("relay", :down)
+    for (name, contents) in [("day", approved), ("night", flipped)] {
+      write_file("share/mill/{name}", contents)
+      wait(15s)
+    }
+
+    first.signal(:kill)
+    set_peer("relay", :ok)
+
+    // A connection that breaks may let the later mail pass, so test/failures.py has those.
+    simulate(only: [:error, :crash, :power_loss], () => {
+      process = start_watcher()
+      wait(5s)
+      process.signal(:kill)
+    })
+
+    _ = start_watcher()
+    wait(15s)
+    expect mailed_names(since).first() == "day" and mailed_names(since).last() == "night"
   })
 }

@@ -24,9 +24,15 @@ class Session(socketserver.StreamRequestHandler):
     def say(self, reply):
         self.connection.sendall(reply.encode() + b"\r\n")
 
+    def breaks_off(self, line):
+        """A subclass may end the session here, before the greeting or the answer to a command."""
+        return False
+
     def handle(self):
+        if self.breaks_off(b"greeting"):
+            return
         self.say("220 relay")
-        while line := self.rfile.readline():
+        while (line := self.rfile.readline()) and not self.breaks_off(line):
             verb = line.split()[0]
             if verb == b"EHLO":
                 self.say("250-relay\r\n250 STARTTLS" if self.server.tls else "250 relay")
@@ -60,6 +66,9 @@ class Session(socketserver.StreamRequestHandler):
         if refusal:
             return refusal
         mail = email.message_from_bytes(data, policy=email.policy.default)
+        return self.take(mail)
+
+    def take(self, mail):
         if mail["Subject"].startswith("spam"):
             return "554 no thanks"
         self.server.mails.append(mail)
@@ -112,9 +121,9 @@ def shop(folder, *flags, tls=None, session=Session):
         os.chdir("..")
 
 
-def save(controller, backup=FLIPPED, baseline=APPROVED):
+def save(controller, backup=FLIPPED, baseline=APPROVED, name="night"):
     write(f"approved/{controller}.txt", baseline)
-    write(f"share/{controller}/night", backup)
+    write(f"share/{controller}/{name}", backup)
 
 
 def tool_table(tools, sign):
