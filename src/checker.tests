@@ -44,7 +44,9 @@ fn Checker.look_for(edit self, minutes: Int) {
   }
 }
 
-fn Checker.subjects(self) -> List<Text> { @outbox.waiting().map(id => @outbox.read(id).subject) }
+fn Checker.subjects(self) -> List<Text> {
+  @outbox.queues().flat_map(ids => ids.map(id => @outbox.read(id).subject))
+}
 
 test "a backup whose reads keep failing in any way is reported once, and checked when they work" {
   var checker = checker_with_backup()

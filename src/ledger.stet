@@ -26,6 +26,8 @@ fn tag_of(name: Str) -> Text { digest_of([name]).first_bytes(tag_size) }
 // have several summaries, each with its own `digest`: one for each obstacle, and its comparison.
 pub data Topic { controller: Text, name: Text, backup: Text, digest: Text }
 
+pub fn controller_tag(name: Str) -> Text { tag_of(backups.controller_of(name)) }
+
 pub fn Topic.of(snapshot: Snapshot) -> Topic {
   // The date counts, so that a fault that's saved again next shift is reported again.
   date = "{snapshot.version.modified}"
@@ -35,7 +37,7 @@ pub fn Topic.of(snapshot: Snapshot) -> Topic {
   }
 
   Topic {
-    controller: tag_of(backups.controller_of(snapshot.name)),
+    controller: controller_tag(snapshot.name),
     name: tag_of(snapshot.name),
     backup: digest.first_bytes(tag_size),
     digest,

@@ -1,21 +1,25 @@
 // The loop that empties the outbox. It runs beside the watcher, so a slow relay delays no check.
 import backoff
+import error
+import io
 import system
 import tasks
 import ./outbox { Outbox }
-import ./relay { Relay, TooLarge }
+import ./relay { Rejected, Relay, TooLarge }
 
 const poll_interval = 2s
 const attempt_limit = 15m
 const first_retry_delay = 10s
 const longest_retry_delay = 5m
 
-data Retry { failures: Int, due: MonotonicTime }
+data Retry { due: MonotonicTime, failures: Int = 0, was_unreadable: Bool = false }
+
+// Whether a controller's later mails may go ahead, after a try at an earlier one.
+type Turn = go_on | wait_until(MonotonicTime)
 
 type Mailer {
   outbox: Outbox,
   relay: Relay,
-  // Each mail has its own schedule, so one that the relay refuses holds up no other.
   retries: Map<Text, Retry> = Map(),
   // The mails that the relay has accepted, but that a failing disk has kept in the outbox.
   accepted: Set<Text> = Set(),
@@ -25,10 +29,7 @@ type Mailer {
 pub fn run(outbox: Outbox, relay: Relay) {
   var mailer = Mailer { outbox, relay }
   while tasks.sleep(poll_interval) is :woke {
-    for id in outbox.waiting() {
-      if tasks.is_canceled() { return }
-      mailer.attempt_if_due(id)
-    }
+    for queue in outbox.queues() { mailer.send_in_order(queue) }
   }
 }
 
@@ -38,22 +39,52 @@ fn retry_delay(failures: Int) -> Duration {
   backoff.delay_after(failures, first_retry_delay, longest_retry_delay)
 }
 
-fn Mailer.attempt_if_due(edit self, id: Str) {
-  if @retries.get(id) is some(retry) and Clock.monotonic() < retry.due { return }
+fn Mailer.is_due(self, id: Str) -> Bool {
+  retry = @retries.get(id) else return true
+  Clock.monotonic() >= retry.due
+}
 
+// Tries one controller's mails. Those ahead of one that's due are tried too, due or not, so that a
+// mail is never passed on the strength of an old failure.
+fn Mailer.send_in_order(edit self, queue: [Text]) {
+  last_due = queue.find_last_where(id => @is_due(id)) else return
+  var may_move = true
+  for at, id in queue[..last_due + 1] {
+    if tasks.is_canceled() { return }
+    if @take_turn(id, may_move) is :wait_until(due) {
+      for later in queue[at + 1..] { @retries.get_or_insert(later, Retry { due }).due = due }
+      return
+    }
+
+    // A restart would send this one again, so the later ones have to stay and follow it.
+    if @accepted.has(id) { may_move = false }
+  }
+}
+
+fn Mailer.take_turn(edit self, id: Str, may_move: Bool) -> Turn {
   // A signal lets the attempt finish, or the next run would send the same mail again.
-  tasks.uncanceled(attempt_limit, () => @attempt(id)) catch e {
-    failures = (@retries.get(id)?.failures else 0) + 1
+  tasks.uncanceled(attempt_limit, () => @attempt(id, may_move)) catch e {
+    earlier = @retries.get(id)
+    is_its_own_fault = match e {
+      Rejected(_) | TooLarge(_) => true
+      // A summary that stays unreadable would otherwise silence its controller for good.
+      io.Error(_) => earlier?.was_unreadable else false
+      error.Error(_) => false
+    }
+
+    failures = (earlier?.failures else 0) + 1
     delay = retry_delay(failures)
-    @retries[id] = Retry { failures, due: Clock.monotonic() + delay }
-    Log.line("summary {id} stays in the outbox for another {delay}: {e}")
-    return
+    due = Clock.monotonic() + delay
+    @retries[id] = Retry { due, failures, was_unreadable: e is io.Error(_) }
+    Log.line("summary {system.unquoted_line(id)} stays in the outbox for another {delay}: {e}")
+    return if is_its_own_fault or @accepted.has(id) { :go_on } else { :wait_until(due) }
   }
 
   @retries.swap_remove(id)
+  :go_on
 }
 
-fn Mailer.attempt(edit self, id: Str) {
+fn Mailer.attempt(edit self, id: Str, may_move: Bool) {
   claim before Relay.send(_, sent_id, summary) {
     sent_id == id
       and any Outbox.read(_, read_id) returned saved {
@@ -67,6 +98,10 @@ fn Mailer.attempt(edit self, id: Str) {
     @relay.send(id, summary) catch TooLarge(_) { @relay.send(id, summary.shortened(id)) }
     @accepted.add(id)
     Log.line("mailed {system.unquoted_line(summary.subject)}")
+  }
+
+  if not may_move {
+    fail error.other("an earlier one has to be moved to sent/ first")
   }
 
   @outbox.mark_sent(id)

@@ -3,11 +3,12 @@
 // backup that can't be checked yet is kept in held/ until it has a summary.
 import bytes
 import io
+import system { FileTime }
 import ./backups { Snapshot }
 import ./ledger { Entry, Ledger, Topic }
-import ./summary { Summary }
+import ./summary { Heading, Summary }
 
-// Enough of a summary for its subject and its backup's name.
+// Enough of a summary for its subject and its heading.
 const heading_bytes = 16 << 10
 
 pub type Outbox { top: Path }
@@ -28,41 +29,41 @@ fn Outbox.held_file(self, id: Str) -> Path { "{@top}/held/{id}" }
 
 // Reads what has been reported. It has to be called before the mailer starts to move files.
 pub fn Outbox.read_ledger(self) -> Ledger {
-  var entries = List<Entry>(), inherited = Set<Text>(), named = List<(Text, io.Entry)>()
+  var entries = List<Entry>(), old_files = List<OldFile>()
   for folder in ["outbox", "sent"] {
     for file in io.list("{@top}/{folder}") {
-      if Entry.from_id(file.name) is some(entry) {
-        entries.push(entry)
-      } else if ledger.is_digest(file.name) {
-        match backup_named_in("{@top}/{folder}/{file.name}") {
-          some(name) => named.push((name, file))
-          none => inherited.add(file.name)
-        }
-      }
+      if Entry.from_id(file.name) is some(entry) { entries.push(entry) }
+      if ledger.is_digest(file.name) { old_files.push(@old_file(folder, file)) }
     }
   }
 
-  // Only their files' dates show the order of the first release's summaries.
-  for _, files in named.group_by(((name, _)) => copy name) {
-    newest = files.map(((_, file)) => file.stat.modified).max()
-    for (_, file) in files {
-      if file.stat.modified == newest { inherited.add(file.name) }
+  var inherited = Set<Text>()
+  for _, files in old_files.group_by(file => copy file.name) {
+    last = files.map(file => file.turn).max()
+    for file in files {
+      if file.turn == last { inherited.add(file.id) }
     }
   }
 
   Ledger(entries, inherited)
 }
 
-// Returns none if the summary is damaged or can't be read.
-fn backup_named_in(path: Path) -> Text? {
-  heading = {
-    file = io.open(path)
+// A summary from the first release, whose id is a bare digest. Only its text says which backup it's
+// about, and only its file's date, or else the backup's, says when it was reported.
+data OldFile { id: Text, name: Text, turn: (FileTime, Text) }
+
+fn Outbox.old_file(self, folder: Str, listed: io.Entry) -> OldFile {
+  start = {
+    file = io.open("{@top}/{folder}/{listed.name}")
     file.read_exact(0, min(file.size(), heading_bytes))
   } catch _ {
     none
   }
 
-  Summary.from_text((try heading).utf8_lossy())?.backup_name()
+  // One that's damaged or can't be read stands alone, under its id.
+  heading = Summary.from_text((start else []).utf8_lossy())?.heading()
+    else Heading { name: listed.name, saved_at: "" }
+  OldFile { id: listed.name, name: heading.name, turn: (listed.stat.modified, heading.saved_at) }
 }
 
 fn Outbox.resolve_doubt(self, edit reported: Ledger) {
@@ -99,13 +100,25 @@ pub fn Outbox.add(self, edit reported: Ledger, topic: Topic, summary: Summary) {
   reported.record(entry)
 }
 
-fn is_id(name: Str) -> Bool { Entry.from_id(name) is not none or ledger.is_digest(name) }
+// Returns the ids of the summaries that haven't been sent, in a list for each controller and in the
+// order of their reports. A save that was cut short leaves a file with another kind of name.
+pub fn Outbox.queues(self) -> List<List<Text>> {
+  var entries = List<(Entry, Text)>(), old_files = List<OldFile>()
+  for file in io.list("{@top}/outbox") {
+    if Entry.from_id(file.name) is some(entry) { entries.push((entry, file.name)) }
+    if ledger.is_digest(file.name) { old_files.push(@old_file("outbox", file)) }
+  }
 
-// Returns the ids of the summaries that haven't been sent, oldest first. A save that was cut short
-// leaves a file with another kind of name.
-pub fn Outbox.waiting(self) -> List<Text> {
-  entries = io.list("{@top}/outbox").filter(entry => is_id(entry.name))
-  entries.sorted_by(entry => entry.stat.modified).map(entry => entry.name)
+  var queues = Map<Text, List<Text>>()
+  for file in old_files.sorted_by(file => (file.turn, file.name)) {
+    queues.get_or_insert(ledger.controller_tag(file.name), []).push(file.id)
+  }
+
+  for (entry, id) in entries.sorted_by(((entry, _)) => entry.number) {
+    queues.get_or_insert(entry.topic.controller, []).push(id)
+  }
+
+  queues.values()
 }
 
 pub fn Outbox.read(self, id: Str) -> Summary {

@@ -20,6 +20,13 @@ TooLarge is Shown {
   fn text(self) -> LogLine { "the relay answered {@code} {@reply}" }
 }
 
+// A failure that may be down to the mail's text, so that another mail could still get through.
+pub data Rejected { cause: error.Error }
+
+Rejected is Shown {
+  fn text(self) -> LogLine { "{@cause}" }
+}
+
 // RFC 1870 has 552 for this, but some relays only say it by one of RFC 3463's codes.
 fn is_size_refusal(code: Int, reply: Str) -> Bool {
   code == 552 or (code >= 500 and reply.words().first() is some("5.3.4" | "5.2.3"))
@@ -50,10 +57,14 @@ pub fn Relay.send(self, id: Str, summary: Summary) {
 
   var message = ""
   mail.write(Clock.now(), ledger.message_id(id), edit message) catch e {
-    fail error.other("it isn't a valid mail: {e}")
+    fail Rejected { cause: error.other("it isn't a valid mail: {e}") }
   }
 
-  @deliver(message)
+  var has_sent_body = false
+  @deliver(message, edit has_sent_body) catch error.Error(cause) {
+    if has_sent_body { fail Rejected { cause } }
+    fail cause
+  }
 }
 
 // The relay is greeted with the sender's domain, so that has to be a host name.
@@ -66,7 +77,7 @@ fn new_client(sender: smtp.Address, to: smtp.Address, options: smtp.Options) -> 
   smtp.Client.new(try sender.as_str().cut_last('@').1, sender, [to], options)
 }
 
-fn Relay.deliver(self, message: Str) {
+fn Relay.deliver(self, message: Str, edit has_sent_body: Bool) {
   claim if succeeds {
     smtp.Client.read returned :sent
       or smtp.Client.end_data returned :sent
@@ -76,7 +87,7 @@ fn Relay.deliver(self, message: Str) {
   options = smtp.Options { start_tls: @start_tls, size: message.size }
   var client = new_client(@sender, @shift_lead, options)
     else fail error.other("the sender's domain isn't a host name")
-  var out = List<u8>(), has_sent_body = false
+  var out = List<u8>()
   connection = net.connect(@peer.host, @peer.port)
   var step: smtp.Step = :need_input
   loop {

@@ -201,8 +201,14 @@ pub fn Summary.shortened(self, id: Str) -> Summary {
   Summary { subject: @subject, body: "{beginning}\n\n{ending}\n" }
 }
 
-// Returns the backup's name as it's printed, or none if this isn't a summary that was made here.
-pub fn Summary.backup_name(self) -> Text? { try @body.cut('\n').0.strip_prefix("Backup: ") }
+// A backup's name and date, as a summary prints them. The dates sort as text.
+pub data Heading { name: Text, saved_at: Text }
+
+// Returns none if this isn't a summary that was made here.
+pub fn Summary.heading(self) -> Heading? {
+  [backup, saved, ..] = @body.lines() else return none
+  Heading { name: try backup.strip_prefix("Backup: "), saved_at: try saved.strip_prefix("Saved: ") }
+}
 
 pub fn Summary.text(self) -> Text { "{@subject}\n\n{@body}" }
 
