@@ -25,11 +25,22 @@ type Mailer {
   accepted: Set<Text> = Set(),
 }
 
+// For main's claim that a summary is only moved to sent/ once the relay has accepted it.
+spec fn was_accepted(id: Str, at_entry: Set<Text>) -> Bool {
+  at_entry.has(id) or Relay.send(_, id, _) returned _
+}
+
 // Runs until the task is canceled, or fails if the outbox can't be listed.
 pub fn run(outbox: Outbox, relay: Relay) {
   var mailer = Mailer { outbox, relay }
   while tasks.sleep(poll_interval) is :woke {
-    for queue in outbox.queues() { mailer.send_in_order(queue) }
+    invariant every id in mailer.accepted { Relay.send(_, id, _) returned _ }
+
+    for queue in outbox.queues() {
+      invariant every id in mailer.accepted { Relay.send(_, id, _) returned _ }
+
+      mailer.send_in_order(queue)
+    }
   }
 }
 
@@ -47,9 +58,19 @@ fn Mailer.is_due(self, id: Str) -> Bool {
 // Tries one controller's mails. Those ahead of one that's due are tried too, due or not, so that a
 // mail is never passed on the strength of an old failure.
 fn Mailer.send_in_order(edit self, queue: [Text]) {
+  claim every known in @accepted { was_accepted(known, old @accepted) }
+  claim before Outbox.mark_sent(_, moved) { was_accepted(moved, old @accepted) }
+
+  // They're tried from the front, none is skipped, and none is tried once one has to be waited for.
+  claim before Mailer.take_turn(_, id, _) {
+    queue.get(Mailer.take_turn.calls.size) == id and not Mailer.take_turn returned :wait_until(_)
+  }
+
   last_due = queue.find_last_where(id => @is_due(id)) else return
   var may_move = true
   for at, id in queue[..last_due + 1] {
+    invariant every known in @accepted { was_accepted(known, old @accepted) }
+
     if tasks.is_canceled() { return }
     if @take_turn(id, may_move) is :wait_until(due) {
       for later in queue[at + 1..] { @retries.get_or_insert(later, Retry { due }).due = due }
@@ -62,6 +83,21 @@ fn Mailer.send_in_order(edit self, queue: [Text]) {
 }
 
 fn Mailer.take_turn(edit self, id: Str, may_move: Bool) -> Turn {
+  claim every known in @accepted { was_accepted(known, old @accepted) }
+  claim before Outbox.mark_sent(_, moved) { was_accepted(moved, old @accepted) }
+
+  // Trouble with the relay as a whole lets no later mail pass.
+  claim if result is :go_on {
+    Mailer.attempt returned _
+      or @accepted.has(id)
+      or Mailer.attempt failed Rejected
+      or Mailer.attempt failed TooLarge
+      or Mailer.attempt failed io.Error
+  }
+
+  // A mail that the relay won't take never keeps the later ones back.
+  claim result is :go_on or not (Mailer.attempt failed Rejected or Mailer.attempt failed TooLarge)
+
   // A signal lets the attempt finish, or the next run would send the same mail again.
   tasks.uncanceled(attempt_limit, () => @attempt(id, may_move)) catch e {
     earlier = @retries.get(id)
