@@ -36,11 +36,7 @@ pub fn run(outbox: Outbox, relay: Relay) {
   while tasks.sleep(poll_interval) is :woke {
     invariant every id in mailer.accepted { Relay.send(_, id, _) returned _ }
 
-    for queue in outbox.queues() {
-      invariant every id in mailer.accepted { Relay.send(_, id, _) returned _ }
-
-      mailer.send_in_order(queue)
-    }
+    for queue in outbox.queues() { mailer.send_in_order(queue) }
   }
 }
 
