@@ -1,7 +1,8 @@
 # Notes
 
 ## Open questions
-- **Should a mail be passed if the relay keeps refusing it before its text, and doesn't say that it's too large?** Assumed not. A relay might answer 452 to a large mail's declared size for as long as its disk is nearly full. That looks like trouble with the relay as a whole, so the controller's later mails wait until it's over. The alternative is to let them pass after a set time.
+- **With `--report-at`, should the watcher still exit when it loses the share?** Assumed not, since the report has to say so and still go. It logs the loss and keeps looking, also after a restart. A share or baselines that can't be opened still stop the first start with the option, where that's likely a typing mistake, and any start without it. The last report then waits for a start that works.
+- **Does a flip, swap or NOT CHECKED from before the option was turned on earn the next summary its own mail?** Assumed so. Only reports ignore those summaries, and otherwise the controller's last mail would stay an alarm.
 
 ## Rules that must always hold
 1. An offset within tolerance of its baseline is never flagged.
@@ -11,18 +12,22 @@
 5. A backup that lacks its trailer line, or is still growing, is left for later.
 6. The watcher never writes to the baselines.
 7. The shift lead hears about every finished backup, even if the relay is down or the watcher restarts. Once the watcher has found it, that holds even if it can't be checked yet and is then saved over or removed. The two exceptions are a state disk that stays full, and a file in held/ that can't be read.
-8. A finished backup that differs from the last one reported under its name, in its date or its contents, is always mailed, with a Message-ID of its own. Any other is a repeat, so a restart, or copying the same file in again with its date, mails nothing.
+8. A finished backup that differs from the last one reported under its name, in its date or its contents, always gets a summary. Any other is a repeat, so a restart, or copying the same file in again with its date, adds nothing. Each summary is mailed with a Message-ID of its own, unless `--report-at` leaves it to a report.
 9. A controller's mails arrive in the order of its backups, apart from the limits that README.md gives. Backups that are ready together are reported oldest date first, and then by name. Mails reach the relay in the order of their reports, also across an outage, a restart or a kill.
 10. A mail that the relay won't take never keeps another from arriving, and never counts as sent. A failed mail holds up no other controller's.
+11. Every summary made with `--report-at` is in exactly one report, even across kills, outages and a disk that was full.
+12. Each finding is named in a report when it appears or its values change. None is called cleared until a compared backup lacks it.
+13. A probable flip or swap never waits for a report.
+14. Reports arrive in their own order, as one controller's mails do. They neither wait for a controller's mails nor hold them up.
 
 ## Other rules
 - Backups have the format that README.md gives, and may have up to 16 MiB.
 - A controller is taken to empty its file before it saves again. If it writes over the old bytes and stalls for longer than `--settle`, the mixture is mailed, and so is the finished file.
 - There's one tolerance for the whole shop, and a difference of exactly that is within it.
 - No swap is named if either axis is within tolerance of its own baseline. The other is then named as a drift.
-- Each backup gets its own mail, even a clean one.
+- Without `--report-at`, each backup gets its own mail, even a clean one. With it, a summary only does if it has a probable flip or swap, is NOT CHECKED, or is its controller's next after such a one. If the one before it can't be read, it's mailed to be safe.
 - A backup that's gone before it can be kept needn't be reported. That's one that's saved over or removed before it has settled and been read. It's also one that waits in memory for a full state disk, if it's gone from the share and the watcher then stops.
-- For now, no mail is sent for a silent controller, or for a watcher that's held up.
+- A silent controller is only named in a report. No mail is sent for a watcher that's held up.
 - Every explanation that fits is named. A flipped or swapped axis is also listed as beyond tolerance.
 - A swap is between two axes of the same offset. A tool's length and radius count as axes.
 - A value that's missing from the backup, or isn't in the baseline, is named too.
@@ -36,7 +41,15 @@
 - A controller's backups may be at any depth in its folder. Names that begin with a dot are ignored. Links, files outside any controller's folder, and folders that can't be listed are logged and passed over.
 - The domain of `--from` has to be a host name, since the relay is greeted with it.
 - A mail that fails is tried again without end, after a delay that grows from 10 seconds to 5 minutes. It's also tried at once when its controller has a new mail, which only goes first if that try fails for the earlier one's own sake. If the relay answers that it's too large (552, 5.3.4 or 5.2.3), its first 50 lines are sent, with the place to find the rest.
+- A refusal before a mail's text, and not for its size, keeps the later ones in its queue waiting for as long as it lasts. A summary that's damaged or can't be read is passed.
 - A crash or a lost reply can send a mail twice. Both copies have the same Message-ID. If a mail can't be moved to sent/, its controller's later ones are sent but stay in the outbox too, so that a restart repeats them in order. A signal gives a mail that's under way 15 seconds to finish.
 - While the state folder's disk is full, new backups wait in memory, with no limit. When there's room, each controller's are reported in the order in which they settled. A file in held/ that can't be read does the same to later backups of its name. Both are logged.
 - A state folder from the first release still works. Its waiting mails go first, and keep their Message-IDs. Which of its summaries was the last under a name goes by their files' dates. If those are lost, or two names only differ in characters that can't be printed, a backup may be mailed once more.
 - Only one watcher can use a state folder at a time.
+- A report names each standing flip and swap under "Standing", even one that it has just named as new. A finding whose baseline value has changed is new.
+- A report that's on time doesn't wait for a backup that's still settling. One that's over 3 seconds late, or is due just after a start, waits for the backups that are there, and for the second try of any that can't be checked yet. It doesn't wait for one that keeps growing or is busy.
+- Times that are due at the same moment, as when daylight saving skips two, get one report, under the latest. If `--report-at` is changed, a new time that has passed since the last report counts as missed.
+- If the clock is set back by up to 3 hours, no report is repeated. If it's set back by more, reports go by the new time, so a clock that was far ahead doesn't silence them.
+- The time zone is read at the start, and one that the machine doesn't have stops a start with `--report-at`. A backup's date stays in UTC.
+- A report that can't be saved is tried again each minute. If the share or the baselines can't be listed, it also lists the controllers that the last report did. Otherwise a controller with no baseline, folder or covered summary is left out, along with its standing flips.
+- If a summary's note in shift/ is damaged, or can't be read at two tries, the report gives the summary's file name in place of its lines. If shift/book is damaged, that's logged, and findings begin afresh.
