@@ -5,13 +5,20 @@ import ./drift { Finding, Problem, Reading, Tolerance }
 
 const shortened_lines = 50
 
+pub const not_checked = "offsets NOT CHECKED"
+
 // Identifies a backup to the reader. `name` is its path below the backups folder.
 pub data Origin { controller: Text, name: Text, saved_at: Moment }
+
+pub fn Origin.date(self) -> Text {
+  saved_at = Moment.from_seconds(@saved_at.seconds())
+  "{time.date(saved_at)} {time.time_of_day(saved_at)} UTC"
+}
 
 pub data Summary { subject: Text, body: Text }
 
 // The likeliest causes of scrap come first.
-table Section | heading: Str              | singular: Str         | plural: Str {
+pub table Section | heading: Str              | singular: Str         | plural: Str {
   sign_flips  | "Probable sign flips"     | "probable sign flip"  | "probable sign flips"
   swaps       | "Probable swaps"          | "probable swap"       | "probable swaps"
   drifts      | "Beyond tolerance"        | "beyond tolerance"    | "beyond tolerance"
@@ -19,7 +26,7 @@ table Section | heading: Str              | singular: Str         | plural: Str 
   unapproved  | "Not in the baseline"     | "not in the baseline" | "not in the baseline"
 }
 
-table section_of(problem: Problem) -> Section {
+pub table section_of(problem: Problem) -> Section {
   :sign_flip(_)     => :sign_flips
   :swap(_, _)       => :swaps
   :drift(_)         => :drifts
@@ -78,7 +85,7 @@ spec fn counts_for(sections: [Section], findings: [Finding]) -> List<List<u8>> {
 
 fn values(reading: Reading) -> Text { "saved {reading.saved}, baseline {reading.baseline}" }
 
-fn describe(problem: Problem) -> Text {
+pub fn describe(problem: Problem) -> Text {
   claim result == problem_words(problem)
 
   match problem {
@@ -99,16 +106,22 @@ fn describe(problem: Problem) -> Text {
 fn Summary.new(origin: Origin, verdict: Str, details: Str) -> Summary {
   claim result.body.ends_with(details) and not result.subject.has('\n')
 
-  saved_at = Moment.from_seconds(origin.saved_at.seconds())
   Summary {
     subject: printf.replace_control_chars("{origin.controller}: {verdict}"),
     body: "Backup: {printf.replace_control_chars(origin.name)}\n"
-      + "Saved: {time.date(saved_at)} {time.time_of_day(saved_at)} UTC\n{details}",
+      + "Saved: {origin.date()}\n{details}",
   }
 }
 
 fn Section.select(self, findings: [Finding]) -> List<Finding> {
   findings.filter(finding => section_of(finding.problem) == self)
+}
+
+// Puts findings in the order in which a summary lists them.
+pub fn in_order(findings: [Finding]) -> List<Finding> {
+  claim every finding: Finding { result.has(finding) == findings.has(finding) }
+
+  Section.all.flat_map(section => section.select(findings))
 }
 
 fn Section.text(self, findings: [Finding]) -> Text {
@@ -158,7 +171,7 @@ fn listing(findings: [Finding]) -> Text {
   text
 }
 
-fn verdict(findings: [Finding]) -> Text {
+pub fn verdict(findings: [Finding]) -> Text {
   claim (result == "all offsets within tolerance") == findings.is_empty()
   claim if findings.size > 0 { result == counts_for(Section.all, findings).join(", ") }
 
@@ -191,7 +204,7 @@ pub fn Summary.of_findings(origin: Origin, findings: [Finding], tolerance: Toler
 // For a finished backup that couldn't be compared.
 pub fn Summary.of_failure(origin: Origin, reason: Str) -> Summary {
   details = "\nThis backup wasn't checked, because {printf.replace_control_chars(reason)}.\n"
-  Summary(origin, "offsets NOT CHECKED", details)
+  Summary(origin, not_checked, details)
 }
 
 // For a relay that refuses the whole summary as too large. The subject still has every count.

@@ -1,0 +1,133 @@
+// The words of the shift report: what has changed since the last one, and who was silent.
+import printf
+import zone { LocalTime }
+import ./drift { Finding, Problem }
+import ./summary { Origin, Section, Summary }
+
+// What a report needs to know of a summary. One that's NOT CHECKED has none for its findings.
+pub data Note { origin: Origin, findings: List<Finding>? }
+
+pub fn is_flip_or_swap(finding: Finding) -> Bool { finding.problem is :sign_flip(_) | :swap(_, _) }
+
+// A finding without its values.
+data Place { section: Section, offset: Text, axis: Text, other_axis: Text? }
+
+fn Place.of(finding: Finding) -> Place {
+  (section, offset) = (summary.section_of(finding.problem), finding.offset)
+  match finding.problem {
+    :drift(reading) | :sign_flip(reading) => Place {
+      section,
+      offset,
+      axis: reading.axis,
+      other_axis: none,
+    }
+    :swap(first, second) => Place { section, offset, axis: first.axis, other_axis: second.axis }
+    :missing(axis, _) | :unapproved(axis, _) => Place { section, offset, axis, other_axis: none }
+  }
+}
+
+fn new_findings(before: [Finding], now: [Finding]) -> List<Finding> {
+  known = Set.of(before)
+  summary.in_order(now.filter(finding => not known.has(finding)))
+}
+
+fn cleared_findings(before: [Finding], now: [Finding]) -> List<Finding> {
+  remaining = Set.of(now.map(finding => Place.of(finding)))
+  summary.in_order(before.filter(finding => not remaining.has(Place.of(finding))))
+}
+
+fn finding_line(status: Str, finding: Finding) -> Text {
+  kind = summary.section_of(finding.problem).singular
+  "    {status}, {kind}: {finding.offset} {summary.describe(finding.problem)}\n"
+}
+
+fn cleared_line(finding: Finding) -> Text {
+  place = Place.of(finding)
+  axes = if place.other_axis is some(other) { "{place.axis} and {other}" } else { place.axis }
+  "    Cleared, {place.section.singular}: {place.offset} {axes}\n"
+}
+
+fn backup_line(origin: Origin, verdict: Str) -> Text {
+  "  {printf.replace_control_chars(origin.name)}, saved {origin.date()}: {verdict}\n"
+}
+
+// A report that's being put together.
+pub type Report {
+  // The findings of each controller's last compared backup.
+  pub readonly standing: Map<Text, List<Finding>>,
+  // The lines about each controller's covered summaries.
+  covered: Map<Text, Text> = Map(),
+  new_count: Int = 0,
+  cleared_count: Int = 0,
+  not_checked_count: Int = 0,
+}
+
+pub fn Report.new(take standing: Map<Text, List<Finding>>) -> Report { Report { standing } }
+
+// Adds a summary. They have to come in the order in which they were reported.
+pub fn Report.cover(edit self, take note: Note) {
+  controller = note.origin.controller
+  edit lines = @covered.get_or_insert(controller, "")
+  findings = take note.findings else {
+    lines.add(backup_line(note.origin, summary.not_checked))
+    @not_checked_count += 1
+    return
+  }
+
+  before = @standing.get(controller) else []
+  (added, cleared) = (new_findings(before, findings), cleared_findings(before, findings))
+  lines.add(backup_line(note.origin, summary.verdict(findings)))
+  for finding in added { lines.add(finding_line("New", finding)) }
+  for finding in cleared { lines.add(cleared_line(finding)) }
+  @new_count += added.size
+  @cleared_count += cleared.size
+  @standing[controller] = findings
+}
+
+// Returns the controllers that the report lists: these, and those with a covered summary.
+pub fn Report.controllers(self, known: [Text]) -> List<Text> {
+  Set.of(known + @covered.keys()).keys().sorted()
+}
+
+fn Report.flips_and_swaps(self, controller: Str) -> List<Finding> {
+  findings = @standing.get(controller) else return []
+  summary.in_order(findings.filter(finding => is_flip_or_swap(finding)))
+}
+
+fn Report.paragraph(self, controller: Str) -> Text {
+  name = printf.replace_control_chars(controller)
+  var text = match @covered.get(controller) {
+    some(lines) => "{name}:\n{lines}"
+    none => "{name}: SILENT\n"
+  }
+
+  findings = @standing.get(controller) else return text + "  Standing: nothing compared yet\n"
+  text.add("  Standing: {summary.verdict(findings)}\n")
+  for finding in @flips_and_swaps(controller) { text.add(finding_line("Still", finding)) }
+  text
+}
+
+fn Report.counts(self, controllers: [Text]) -> Text {
+  counts: List<(Int, Str)> = [
+    (controllers.sum(controller => @flips_and_swaps(controller).size), "flipped or swapped"),
+    (@new_count, "new"),
+    (@cleared_count, "cleared"),
+    (@not_checked_count, "not checked"),
+    (controllers.count(controller => not @covered.has(controller)), "silent"),
+  ]
+  named = counts.filter(((count, _)) => count > 0)
+  if named.is_empty() { return "nothing new" }
+  named.map(((count, words)) => "{count.with_commas()} {words}").join(", ")
+}
+
+// Each warning is a line. They come first, so that a shortened mail has them too.
+pub fn Report.summary(self, time: LocalTime, known: [Text], warnings: [Text]) -> Summary {
+  controllers = @controllers(known)
+  minute = "{time.time.hour.zero_pad(2)}:{time.time.minute.zero_pad(2)}"
+  paragraphs =
+    warnings.map(warning => "{warning}\n") + controllers.map(controller => @paragraph(controller))
+  Summary {
+    subject: "Shift report {time.date} {minute}: {@counts(controllers)}",
+    body: paragraphs.join("\n"),
+  }
+}
