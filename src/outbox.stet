@@ -11,6 +11,9 @@ import ./summary { Heading, Summary }
 // Enough of a summary for its subject and its heading.
 const heading_bytes = 16 << 10
 
+// These are in the order that a file moves, so that a search can't miss one on its way.
+const summary_folders: List<Text> = ["outbox", "sent"]
+
 pub type Outbox { top: Path }
 
 pub fn Outbox.create(top: Path) -> Outbox {
@@ -30,7 +33,7 @@ fn Outbox.held_file(self, id: Str) -> Path { "{@top}/held/{id}" }
 // Reads what has been reported. It has to be called before the mailer starts to move files.
 pub fn Outbox.read_ledger(self) -> Ledger {
   var entries = List<Entry>(), old_files = List<OldFile>()
-  for folder in ["outbox", "sent"] {
+  for folder in summary_folders {
     for file in io.list("{@top}/{folder}") {
       if Entry.from_id(file.name) is some(entry) { entries.push(entry) }
       if ledger.is_digest(file.name) { old_files.push(@old_file(folder, file)) }
@@ -66,14 +69,17 @@ fn Outbox.old_file(self, folder: Str, listed: io.Entry) -> OldFile {
   OldFile { id: listed.name, name: heading.name, turn: (listed.stat.modified, heading.saved_at) }
 }
 
-fn Outbox.resolve_doubt(self, edit reported: Ledger) {
-  entry = reported.in_doubt else return
-
-  // Looks in the order that a file moves, so that it can't be missed on its way.
-  if io.exists(@waiting_file(entry.id())) or io.exists(@sent_file(entry.id())) {
-    reported.record(entry)
+pub fn Outbox.folder_of(self, id: Str) -> Text? {
+  for folder in summary_folders {
+    if io.exists("{@top}/{folder}/{id}") { return folder }
   }
 
+  none
+}
+
+fn Outbox.resolve_doubt(self, edit reported: Ledger) {
+  entry = reported.in_doubt else return
+  if @folder_of(entry.id()) is not none { reported.record(entry) }
   reported.in_doubt = none
 }
 
@@ -81,6 +87,19 @@ fn Outbox.resolve_doubt(self, edit reported: Ledger) {
 pub fn Outbox.has(self, edit reported: Ledger, topic: Topic) -> Bool {
   @resolve_doubt(edit reported)
   reported.is_repeat(topic)
+}
+
+// Returns the id that `add` would now give to this summary.
+pub fn Outbox.next_id(self, edit reported: Ledger, topic: Topic) -> Text {
+  @resolve_doubt(edit reported)
+  reported.next_entry(topic).id()
+}
+
+// A save that failed or was killed may have left a summary that only this makes durable.
+pub fn Outbox.sync(self) {
+  for folder in summary_folders {
+    io.sync("{@top}/{folder}") catch io.Error { reason: :missing, .. } {}
+  }
 }
 
 pub fn Outbox.add(self, edit reported: Ledger, topic: Topic, summary: Summary) {

@@ -1,4 +1,5 @@
 // The words of the shift report: what has changed since the last one, and who was silent.
+import bytes { Bytes }
 import printf
 import zone { LocalTime }
 import ./drift { Finding, Problem }
@@ -6,6 +7,8 @@ import ./summary { Origin, Section, Summary }
 
 // What a report needs to know of a summary. One that's NOT CHECKED has none for its findings.
 pub data Note { origin: Origin, findings: List<Finding>? }
+
+pub Note is Bytes { is_saved = true }
 
 pub fn is_flip_or_swap(finding: Finding) -> Bool { finding.problem is :sign_flip(_) | :swap(_, _) }
 

@@ -1,0 +1,125 @@
+import file_details
+import sim
+import system { FakeDisk, FakeLog, FakeStdout, FileTime }
+import tasks
+import zone { Zone }
+import ./backups { Snapshot }
+import ./settling { Version }
+import ./summary { Origin }
+
+with Fs, Disk, FileInfo, FileControl = FakeDisk.new()
+with Stdout, Console = FakeStdout.new()
+with Log = FakeLog.new()
+
+// What a run of the watcher has in memory.
+data Run { journal: Journal, reported: Ledger }
+
+fn Run.new() -> Run {
+  outbox = Outbox.create("state")
+  var journal = Journal.open("state", outbox)
+  journal.begin(Clock.now())
+  Run { journal, reported: outbox.read_ledger() }
+}
+
+// Does what the checker does with a clean backup.
+fn Run.check(edit self, name: Str, saved_at: Moment = Moment.epoch()) {
+  version = Version { size: 0, modified: FileTime.from_seconds(0) }
+  topic = Topic.of(Snapshot { name: "mill/{name}", version, contents: :bytes([]) })
+  outbox = copy @journal.outbox
+  if outbox.has(edit @reported, topic) { return }
+  origin = Origin { controller: "mill", name: "mill/{name}", saved_at }
+  @journal.add_draft(outbox.next_id(edit @reported, topic), Note { origin, findings: [] })
+  outbox.add(edit @reported, topic, Summary.of_findings(origin, [], 10))
+  @journal.settle_draft()
+}
+
+fn Run.report(edit self) {
+  _ = tasks.sleep(1m)
+  @journal.make_report(edit @reported, Zone.new_utc().to_local(Clock.now()), Clock.now(), [])
+}
+
+fn reports() -> List<Text> {
+  outbox = Outbox.create("state")
+  texts = outbox.queues().flat_map(ids => ids.map(id => outbox.read(id).text()))
+  texts.filter(text => text.starts_with("Shift report"))
+}
+
+fn covered_names() -> List<Text> {
+  lines = reports().flat_map(text => text.lines().map(line => copy line))
+  lines.filter_map(line => copy (try line.strip_prefix("  mill/")).cut(',').0)
+}
+
+fn Run.two_shifts(edit self) {
+  @check("a")
+  @report()
+  @check("b")
+  @report()
+}
+
+test "each summary is in one report, whichever change to the disk fails" {
+  var run = Run()
+  Fs.failing_changes = [Fs.changes_tried + each(0..120)]
+  run.two_shifts() catch _ {}
+  Fs.failing_changes = []
+  if each(false, true) { run = Run() }
+  run.two_shifts()
+  expect covered_names() == ["a", "b"]
+  expect io.list_names("state/shift").filter(name => not name.starts_with(".")) == ["book"]
+}
+
+test "each summary is in one report, whenever it crashes" {
+  simulate(() => sim.with_crashes(() => {
+    {
+      var run = Run()
+      run.two_shifts()
+    } catch _ {}
+  }))
+
+  Disk.restart(Sim.below(9))
+  var run = Run()
+  run.two_shifts()
+  expect covered_names() == ["a", "b"]
+}
+
+test "notes go by their numbers, and outlast their summaries" {
+  var run = Run()
+  names = List.filled_by(12, at => "{20 - at}")
+  for name in names { run.check(name) }
+  io.remove_tree("state/outbox")
+  run = Run()
+  run.report()
+  expect covered_names() == names
+}
+
+test "a note keeps any date that a disk can hold" {
+  var run = Run()
+  run.check("a", FileTime.from_seconds(each(Int.min_value(), -1, Int.max_value())).moment())
+  run.report()
+  expect covered_names() == ["a"]
+}
+
+test "a note that's damaged, or can't be read twice, is named and holds up no report" {
+  var run = Run()
+  run.check("a")
+  run.check("b")
+  name = copy run.journal.notes()[0]
+  if each(true, false) {
+    io.save("state/shift/{name.file()}", "junk")
+  } else {
+    file_details.chmod("state/shift/{name.file()}", 0)
+    expect run.report() fails io.Error { reason: :denied, .. }
+  }
+
+  run.report()
+  expect covered_names() == ["b"] and reports()[0].contains(name.id)
+}
+
+test "a damaged book loses no summary that awaits a report" {
+  var run = Run()
+  run.two_shifts()
+  run.check("c")
+  io.save("state/shift/book", "junk")
+  run = Run()
+  run.report()
+  expect covered_names() == ["a", "b", "c"] and Log.lines.any(line => line.contains("damaged"))
+}
