@@ -75,6 +75,17 @@ pub fn Backups.list(self) -> Listing {
   listing
 }
 
+// Returns the controllers that have a folder. A name that can't be looked up may be a stale mount.
+pub fn Backups.controllers(self) -> List<Text> {
+  top = io.Folder.open_to_read(@top)
+  top.list_names().filter(name => not is_hidden(name) and may_be_folder(top, name))
+}
+
+fn may_be_folder(top: io.Folder, name: Str) -> Bool {
+  found = file_details.metadata_in(top, name) catch _ { return true }
+  found?.kind is some(:folder)
+}
+
 // Returns none if there's no backup of that name.
 pub fn Backups.look_up(self, name: Str) -> Sighting? {
   if not is_backup_name(name) { return none }

@@ -5,9 +5,12 @@ import tasks
 import ./backups { Backups, Snapshot }
 import ./baselines { Baselines, NoBaseline }
 import ./drift { Tolerance }
+import ./journal { Journal }
 import ./ledger { Ledger, Topic }
 import ./offsets { ParseError }
 import ./outbox { Outbox }
+import ./report { Note }
+import ./schedule { Schedule }
 import ./settling { Version }
 import ./summary { Origin, Summary }
 
@@ -22,6 +25,9 @@ pub data Checker {
   tolerance: Tolerance,
   outbox: Outbox,
   reported: Ledger,
+  journal: Journal,
+  // This is none without --report-at, and summaries then get no notes.
+  schedule: Schedule? = none,
   // The ids of the snapshots that were already held at the last `catch_up`.
   overdue: Set<Text> = Set(),
   // The snapshots that a full or failing disk has kept waiting, by controller and in order.
@@ -169,7 +175,7 @@ fn Checker.conclude(edit self, held_id: Str) {
     if @reread(held) is some(snapshot) and @report_unless_obstructed(snapshot) is some(reason) {
       topic = Topic.of_obstacle(snapshot, reason)
       if not @outbox.has(edit @reported, topic) {
-        @report(topic, Summary.of_failure(origin_of(snapshot), reason))
+        @report_failure(topic, origin_of(snapshot), reason)
       }
     }
 
@@ -229,7 +235,7 @@ fn Checker.report_unless_obstructed(edit self, snapshot: Snapshot) -> Text? {
   saved = offsets.parse(contents) catch e {
     match e {
       :unfinished => leave_for_later(snapshot.name)
-      :damaged(_, _) => @report(topic, Summary.of_failure(origin, "it's damaged ({e})"))
+      :damaged(_, _) => @report_failure(topic, origin, "it's damaged ({e})")
     }
 
     return none
@@ -237,13 +243,25 @@ fn Checker.report_unless_obstructed(edit self, snapshot: Snapshot) -> Text? {
 
   baseline = @baselines.read(origin.controller) catch NoBaseline(e) { return e.reason }
   findings = drift.compare(baseline, saved, @tolerance)
-  @report(topic, Summary.of_findings(origin, findings, @tolerance))
+  summary = Summary.of_findings(origin, findings, @tolerance)
+  @report(topic, summary, Note { origin, findings })
   none
 }
 
-fn Checker.report(edit self, topic: Topic, summary: Summary) {
+fn Checker.report_failure(edit self, topic: Topic, origin: Origin, reason: Str) {
+  @report(topic, Summary.of_failure(origin, reason), Note { origin, findings: none })
+}
+
+fn Checker.report(edit self, topic: Topic, summary: Summary, note: Note) {
+  if @schedule is not none {
+    @journal.add_draft(@outbox.next_id(edit @reported, topic), note)
+  }
+
   @outbox.add(edit @reported, topic, summary)
   Console.print(summary.text())
+
+  // If this fails, the next summary or report does it first.
+  @journal.settle_draft() catch _ {}
 }
 
 fn held_id_of(snapshot: Snapshot) -> Text { ledger.digest_of([snapshot.name]) }

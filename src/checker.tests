@@ -31,6 +31,7 @@ fn checker_with_backup() -> Checker {
     tolerance: 10,
     outbox: Outbox.create("state"),
     reported: Ledger([], Set()),
+    journal: Journal.open("state", Outbox.create("state")),
   }
 }
 

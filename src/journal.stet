@@ -13,6 +13,9 @@ import ./outbox { Outbox }
 import ./report { Note, Report }
 import ./summary { Summary }
 
+// A clock that's set back by more than this was wrong, so the reports don't wait for it to return.
+const largest_adjustment = 3h
+
 const book_name = "book"
 const draft_suffix = ".draft"
 
@@ -103,11 +106,12 @@ pub fn Journal.sync(self) {
 
 fn Journal.save_book(self, book: Book) { @save(book_name, bytes.encode(book)) }
 
-// Has the reports begin now, unless they have already begun.
-pub fn Journal.begin(edit self, now: Moment) {
-  if @book.since is not none { return }
+// Returns the moment after which a time calls for a report. At first, nothing has been missed.
+pub fn Journal.start_of_shift(edit self, now: Moment) -> Moment {
+  if @book.since is some(since) and since - now <= largest_adjustment { return since }
   @book.since = now
   @is_behind = true
+  now
 }
 
 // Saves the note for a summary that's about to be saved under this id.

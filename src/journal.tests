@@ -17,7 +17,7 @@ data Run { journal: Journal, reported: Ledger }
 fn Run.new() -> Run {
   outbox = Outbox.create("state")
   var journal = Journal.open("state", outbox)
-  journal.begin(Clock.now())
+  _ = journal.start_of_shift(Clock.now())
   Run { journal, reported: outbox.read_ledger() }
 }
 

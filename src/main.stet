@@ -5,19 +5,23 @@ import io
 import settings
 import smtp
 import sockets
+import system
 import tasks
+import zone
 import ./backups { Backups }
 import ./baselines { Baselines }
 import ./checker { Checker }
 import ./drift { Tolerance }
+import ./journal { Journal }
 import ./mailer
 import ./outbox { Outbox }
 import ./relay { Relay }
+import ./schedule { Schedule }
 import ./settling { Settling }
 import ./summary { Summary }
 import ./watcher
 
-// Nothing but the outbox writes to a file, and package.stet keeps that inside the state folder.
+// Only the outbox and the journal write to files, and package.stet keeps that in the state folder.
 claim never uses files except [
   files.read,
   Outbox.create,
@@ -26,6 +30,11 @@ claim never uses files except [
   Outbox.mark_sent,
   Outbox.hold,
   Outbox.release,
+  Outbox.sync,
+  Journal.save,
+  Journal.rename,
+  Journal.remove,
+  Journal.sync,
 ]
 
 // Every comparison, and every wait for a file to settle, goes by what the operator asked for.
@@ -58,6 +67,7 @@ data Options {
   shift_lead: Address,      // who the mail is for
   no_tls: Bool,             // for a relay that doesn't offer STARTTLS
   settle: QuietTime = 10s,  // how long a backup has to go unchanged
+  report_at: Times?,        // when to mail a shift report, in local time
 }
 
 Options is cli.Cli {
@@ -69,11 +79,13 @@ Options is cli.Cli {
   sender as "--from ADDRESS"
   shift_lead as "--to ADDRESS"
   settle as "--settle DURATION"
+  report_at as "--report-at HH:MM,..."
 }
 
 type QuietTime = Duration where it > 0s, "must be more than 0s"
 type Address = Text where smtp.Address.parse(it) is not none, "isn't a mail address"
 type Sender = Text where relay.can_send_from(it), "isn't a mail address at a host name"
+type Times = Text where schedule.parse_times(it) is not none, "must be HH:MM times, with no repeat"
 
 fn Options.mail_relay(self) -> Relay {
   Relay {
@@ -82,6 +94,11 @@ fn Options.mail_relay(self) -> Relay {
     sender: smtp.Address.parse(@sender) else panic("its type has checked it"),
     shift_lead: smtp.Address.parse(@shift_lead) else panic("its type has checked it"),
   }
+}
+
+fn Options.report_schedule(self) -> Schedule? {
+  times = schedule.parse_times(try @report_at) else panic("its type has checked it")
+  Schedule { times, zone: zone.local(system.time_zone()) }
 }
 
 // The state folder is the only one that's written to, so this keeps the baselines safe. It also
@@ -97,6 +114,7 @@ fn check_apart(folders: [Path]) {
 }
 
 fn serve(options: Options) {
+  report_schedule = options.report_schedule()
   backups = Backups { top: options.backups.path() }
   baselines = Baselines { folder: options.baselines.path() }
   _ = io.Folder.open_to_read(baselines.folder)  // A mistyped path shows at once.
@@ -108,7 +126,16 @@ fn serve(options: Options) {
   }
 
   reported = outbox.read_ledger()
-  checker = Checker { backups, baselines, tolerance: options.tolerance, outbox, reported }
+  checker = Checker {
+    backups,
+    baselines,
+    tolerance: options.tolerance,
+    outbox,
+    reported,
+    journal: Journal.open(options.state.path(), outbox),
+    schedule: report_schedule,
+  }
+
   _ = tasks.all(
     () => watcher.run(checker, options.settle),
     () => mailer.run(outbox, options.mail_relay()),

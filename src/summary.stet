@@ -19,11 +19,11 @@ pub data Summary { subject: Text, body: Text }
 
 // The likeliest causes of scrap come first.
 pub table Section | heading: Str              | singular: Str         | plural: Str {
-  sign_flips  | "Probable sign flips"     | "probable sign flip"  | "probable sign flips"
-  swaps       | "Probable swaps"          | "probable swap"       | "probable swaps"
-  drifts      | "Beyond tolerance"        | "beyond tolerance"    | "beyond tolerance"
-  missing     | "Missing from the backup" | "missing"             | "missing"
-  unapproved  | "Not in the baseline"     | "not in the baseline" | "not in the baseline"
+  sign_flips      | "Probable sign flips"     | "probable sign flip"  | "probable sign flips"
+  swaps           | "Probable swaps"          | "probable swap"       | "probable swaps"
+  drifts          | "Beyond tolerance"        | "beyond tolerance"    | "beyond tolerance"
+  missing         | "Missing from the backup" | "missing"             | "missing"
+  unapproved      | "Not in the baseline"     | "not in the baseline" | "not in the baseline"
 }
 
 pub table section_of(problem: Problem) -> Section {

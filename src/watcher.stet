@@ -6,6 +6,7 @@ import tasks
 import unix
 import ./backups { Backups, Sighting }
 import ./checker { Checker }
+import ./reporter { Reporter }
 import ./settling { Settling }
 
 // Linux reports nothing when another machine writes to an NFS or SMB mount, so the folders are
@@ -14,6 +15,7 @@ const scan_interval = 1m
 
 type Watcher {
   checker: Checker,
+  reporter: Reporter,
   files: Settling,
   // When each file had last been touched, as of the last look at it.
   touched: Map<Text, FileTime> = Map(),
@@ -40,10 +42,17 @@ pub fn run(checker: Checker, quiet_time: Duration) {
       }
   }
 
-  var watcher = Watcher { checker, files: Settling(quiet_time), next_scan: Clock.monotonic() }
+  var watcher = Watcher {
+    checker,
+    reporter: Reporter(),
+    files: Settling(quiet_time),
+    next_scan: Clock.monotonic(),
+  }
+
   while not tasks.is_canceled() {
     if Clock.monotonic() >= watcher.next_scan { watcher.scan() }
     watcher.check_settled()
+    watcher.reporter.look(edit watcher.checker)
     changes = watcher.wait_for_changes() else continue
     watcher.handle(changes)
   }
@@ -84,7 +93,8 @@ fn Watcher.wait_for_changes(edit self) -> List<unix.Change>? {
 
 fn Watcher.idle_time(self) -> Duration {
   now = Clock.monotonic()
-  max(min(@next_scan - now, @files.time_to_next(now) else forever), 0s)
+  to_next_check = min(@next_scan - now, @files.time_to_next(now) else forever)
+  max(min(to_next_check, @reporter.time_to_next_look(now)), 0s)
 }
 
 fn Watcher.handle(edit self, changes: [unix.Change]) {

@@ -1,0 +1,262 @@
+// These tests run the real main with --report-at, on a simulated machine.
+import server/scenarios {
+  Checkpoint, HostProcess, OutgoingCall, checkpoint, mail_relay_address, move_clock, run_command,
+  set_peer, start_command, wait, write_file,
+}
+import time
+import ./main
+
+with scenarios
+
+const approved = "G54 X=-125400 Y=88250\nT1 L=100000\nT2 L=150000\n%END\n"
+const shifts = "--report-at 06:15,14:15,22:15"
+
+fn arguments(option: Str = shifts) -> Text {
+  "--backups share --baselines approved --state state --tolerance 10 {option} "
+    + "--relay {mail_relay_address("relay")} --from cnc@shop.example --to lead@shop.example"
+}
+
+// Sets the clock to a time in UTC.
+fn set_clock(clock: Str, date: Str = "2027-01-07") {
+  moment = time.parse("{date}T{clock}Z") else panic("it's valid")
+  move_clock(moment - Moment.from_ms(checkpoint().at))
+}
+
+// Skips to just before a minute, and lets it pass.
+fn pass(clock: Str, date: Str = "2027-01-07") {
+  set_clock("{clock}:00", date)
+  move_clock(0s - 2s)
+  wait(8s)
+}
+
+// The scene begins at 05:00 on 2027-01-07, and is given a checkpoint from then.
+fn in_shop(scene: fn(Checkpoint), zone: Str = "UTC") {
+  files: [(Str, [u8])] = [
+    ("approved/lathe-1.txt", approved),
+    ("approved/mill-3.txt", approved),
+    ("share/mill-3/.keep", ""),
+  ]
+  scenarios.run(main.main, autostart: false, settings: ["TZ={zone}"], files: files, () => {
+    set_clock("05:00:00")
+    scene(checkpoint())
+  })
+}
+
+fn start_watcher(option: Str = shifts) -> HostProcess {
+  process = start_command(arguments(option))
+  wait(1s)
+  process
+}
+
+fn restart(edit process: HostProcess, option: Str = shifts) {
+  process.signal(:kill)
+  process = start_watcher(option)
+}
+
+// The approved values, with changes such as T1=100400 or X=125400.
+fn values(changes: Str) -> Text {
+  var given: Map<Text, Text> =
+    Map.of_pairs([("X", "-125400"), ("Y", "88250"), ("T1", "100000"), ("T2", "150000")])
+  for change in changes.words() {
+    (name, some(value)) = change.cut('=') else panic("it has a value")
+    given[name] = value
+  }
+
+  "G54 X={given["X"]} Y={given["Y"]}\nT1 L={given["T1"]}\nT2 L={given["T2"]}\n%END\n"
+}
+
+fn save(name: Str, changes: Str = "") {
+  path: Text = "share/{name}"
+  write_file(path, values(changes))
+}
+
+// Saves a backup at this minute, and gives it time to be checked and mailed.
+fn save_at(clock: Str, name: Str, changes: Str = "", date: Str = "2027-01-07") {
+  set_clock("{clock}:00.100", date)  // A file's date lags the clock a little.
+  save(name, changes)
+  wait(15s)
+}
+
+fn mails(since: Checkpoint) -> List<OutgoingCall> { since.outgoing_calls("MAIL lead@shop.example") }
+fn subjects(since: Checkpoint) -> List<Text> { mails(since).map(mail => mail.header("subject")) }
+
+// The reports that were mailed, as they're printed.
+fn reports(since: Checkpoint) -> List<Text> {
+  texts = mails(since).map(mail => "{mail.header("subject")}\n\n{mail.body.replace("\r\n", "\n")}")
+  texts.filter(text => text.starts_with("Shift report"))
+}
+
+fn report_subjects(since: Checkpoint) -> List<Text> {
+  subjects(since).filter_map(subject => copy try subject.strip_prefix("Shift report "))
+}
+
+const first_report = """
+  Shift report 2027-01-07 06:15: 1 new, 1 silent
+
+  lathe-1: SILENT
+    Standing: nothing compared yet
+
+  mill-3:
+    mill-3/a, saved 2027-01-07 06:00:00 UTC: 1 beyond tolerance
+      New, beyond tolerance: T1 L: saved 100400, baseline 100000, off by +400
+    Standing: 1 beyond tolerance
+
+  """
+
+const second_report = """
+  Shift report 2027-01-07 14:15: 1 new
+
+  lathe-1:
+    lathe-1/a, saved 2027-01-07 14:00:00 UTC: all offsets within tolerance
+    Standing: all offsets within tolerance
+
+  mill-3:
+    mill-3/b, saved 2027-01-07 14:00:00 UTC: 2 beyond tolerance
+      New, beyond tolerance: T2 L: saved 149700, baseline 150000, off by -300
+    Standing: 2 beyond tolerance
+
+  """
+
+const third_report = """
+  Shift report 2027-01-07 22:15: 3 new, 3 cleared, 1 silent
+
+  lathe-1: SILENT
+    Standing: all offsets within tolerance
+
+  mill-3:
+    mill-3/c, saved 2027-01-07 15:00:00 UTC: 1 probable sign flip, 3 beyond tolerance
+      New, probable sign flip: G54 X: saved 125400, baseline -125400
+      New, beyond tolerance: G54 X: saved 125400, baseline -125400, off by +250800
+    mill-3/d, saved 2027-01-07 22:00:00 UTC: 1 beyond tolerance
+      New, beyond tolerance: T2 L: saved 149701, baseline 150000, off by -299
+      Cleared, probable sign flip: G54 X
+      Cleared, beyond tolerance: G54 X
+      Cleared, beyond tolerance: T1 L
+    Standing: 1 beyond tolerance
+
+  """
+
+const fifth_report = """
+  Shift report 2027-01-08 14:15: 1 flipped or swapped, 2 silent
+
+  lathe-1: SILENT
+    Standing: 1 probable swap, 2 beyond tolerance
+      Still, probable swap: G54 X and Y: saved 88250 and -125400, baseline -125400 and 88250
+
+  mill-3: SILENT
+    Standing: 1 beyond tolerance
+
+  """
+
+fn save_first_shift() { save_at("06:00", "mill-3/a", "T1=100400") }
+
+fn save_second_shift() {
+  save_at("14:00", "lathe-1/a")
+  save_at("14:00", "mill-3/b", "T1=100400 T2=149700")
+}
+
+test "each shift's report says what changed and who was silent" {
+  in_shop(since => {
+    var process = start_watcher()
+    save_first_shift()
+    expect process.stdout().starts_with("mill-3: 1 beyond tolerance\n") and reports(since) == []
+    pass("06:15")
+    expect reports(since) == [first_report] and process.stdout().contains(first_report)
+
+    save_second_shift()
+    pass("14:15")
+    expect reports(since) == [first_report, second_report]
+
+    save_at("15:00", "mill-3/c", "T1=100400 T2=149700 X=125400")
+    save_at("22:00", "mill-3/d", "T2=149701")
+    write_file("share/lathe-1/x", approved.replace("%END\n", ""))
+    wait(15s)
+    pass("22:15")
+    expect reports(since)[2..] == [third_report]
+
+    save_at("06:00", "lathe-1/b", "X=88250 Y=-125400", "2027-01-08")
+    save_at("06:05", "lathe-1/c", "T1=abc", "2027-01-08")
+    pass("06:15", "2027-01-08")
+    expect report_subjects(since)[3..]
+      == ["2027-01-08 06:15: 1 flipped or swapped, 3 new, 1 not checked, 1 silent"]
+    expect reports(since)[3]
+      .contains("lathe-1/c, saved 2027-01-08 06:05:00 UTC: offsets NOT CHECKED\n")
+
+    pass("10:00", "2027-01-08")
+    restart(edit process)
+    wait(20s)
+    pass("14:15", "2027-01-08")
+    expect reports(since)[4..] == [fifth_report]
+  })
+}
+
+test "reports outlast a relay that's down and a kill, and arrive in order" {
+  in_shop(since => {
+    var process = start_watcher()
+    set_peer("relay", :down)
+    save_first_shift()
+    pass("06:15")
+    pass("10:00")
+    restart(edit process)
+    save_second_shift()
+    pass("14:15")
+    pass("15:00")
+    set_peer("relay", :ok)
+    wait(2m)
+    expect reports(since) == [first_report, second_report]
+    expect Set.of(mails(since).map(mail => mail.header("message-id"))).size == mails(since).size
+  })
+}
+
+test "a time that daylight saving skips or repeats gets one report" {
+  // That's 03:00 in March, and the first 02:30 in October.
+  (date, due) = each(("2027-03-28", "01:00"), ("2027-10-31", "00:30"))
+  in_shop(zone: "CET-1CEST,M3.5.0,M10.5.0/3", scene: since => {
+    set_clock("{due}:00", date)
+    move_clock(0s - 1m)
+    _ = start_watcher("--report-at 02:30")
+    wait(58s)
+    expect reports(since) == []
+    wait(5s)
+    expect report_subjects(since) == ["{date} 02:30: 2 silent"]
+    for clock in ["01:30", "02:30"] { pass(clock, date) }
+    expect reports(since).size == 1
+  })
+}
+
+test "a wrong time stops the start" {
+  in_shop(_ => {
+    ended = run_command(arguments("--report-at {each("24:00", "6", "06:15,06:15")}"))
+    expect ended.exit_code == 2 and ended.stderr.contains("--report-at")
+  })
+}
+
+test "a clock that's set back repeats no report, and one that was far ahead silences none" {
+  in_shop(since => {
+    var process = start_watcher()
+    for clock in ["06:15", "04:00", "06:15"] { pass(clock) }
+    expect report_subjects(since) == ["2027-01-07 06:15: 2 silent"]
+
+    pass("07:00", "2099-01-01")
+    pass("10:00")
+    if each(false, true) { restart(edit process) }
+    pass("14:15")
+    expect report_subjects(since)[1..]
+      == ["2099-01-01 06:15: 2 silent", "2027-01-07 14:15: 2 silent"]
+  })
+}
+
+test "a report lists each controller that has a baseline or a folder, and nothing else" {
+  in_shop(since => {
+    _ = start_watcher()
+    strays = [
+      "approved/README", "approved/.mill-3.txt", "approved/old.txt/a", "share/notes",
+      "share/.trash/a",
+    ]
+    for path in strays { write_file(path, "") }
+    write_file("share/drill/.keep", "")
+    pass("06:15")
+    expect reports(since)[0].lines().filter(line => line.ends_with("SILENT"))
+      == ["drill: SILENT", "lathe-1: SILENT", "mill-3: SILENT"]
+  })
+}
