@@ -26,7 +26,7 @@ pub data Checker {
   outbox: Outbox,
   reported: Ledger,
   journal: Journal,
-  // This is none without --report-at, and summaries then get no notes.
+  // This is none without --report-at, and each summary then gets a mail and no note.
   schedule: Schedule? = none,
   // The ids of the snapshots that were already held at the last `catch_up`.
   overdue: Set<Text> = Set(),
@@ -213,7 +213,7 @@ fn Checker.report_unless_obstructed(edit self, snapshot: Snapshot) -> Text? {
   }
 
   // They're saved as they were worded, and only a damaged backup gets any other summary.
-  claim before Outbox.add(_, _, _, summary) {
+  claim before Outbox.add(_, _, _, summary, _) {
     (any Summary.of_findings(_, _, _) returned worded { summary == worded })
       or offsets.parse failed ParseError.damaged(_, _)
   }
@@ -257,7 +257,8 @@ fn Checker.report(edit self, topic: Topic, summary: Summary, note: Note) {
     @journal.add_draft(@outbox.next_id(edit @reported, topic), note)
   }
 
-  @outbox.add(edit @reported, topic, summary)
+  is_mailed = @schedule is none or note.is_alarm() or @outbox.follows_alarm(edit @reported, topic)
+  @outbox.add(edit @reported, topic, summary, is_mailed)
   Console.print(summary.text())
 
   // If this fails, the next summary or report does it first.

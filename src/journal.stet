@@ -187,7 +187,7 @@ pub fn Journal.catch_up(edit self, edit reported: Ledger) {
     text = unqueued.summary.text()
     topic = Topic.of_report(unqueued.made_at, text)
     if not @outbox.has(edit reported, topic) {
-      @outbox.add(edit reported, topic, unqueued.summary)
+      @outbox.add(edit reported, topic, unqueued.summary, is_mailed: true)
       Console.print(text)
     }
 

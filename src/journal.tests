@@ -29,7 +29,7 @@ fn Run.check(edit self, name: Str, saved_at: Moment = Moment.epoch()) {
   if outbox.has(edit @reported, topic) { return }
   origin = Origin { controller: "mill", name: "mill/{name}", saved_at }
   @journal.add_draft(outbox.next_id(edit @reported, topic), Note { origin, findings: [] })
-  outbox.add(edit @reported, topic, Summary.of_findings(origin, [], 10))
+  outbox.add(edit @reported, topic, Summary.of_findings(origin, [], 10), is_mailed: name == "a")
   @journal.settle_draft()
 }
 
@@ -85,7 +85,7 @@ test "notes go by their numbers, and outlast their summaries" {
   var run = Run()
   names = List.filled_by(12, at => "{20 - at}")
   for name in names { run.check(name) }
-  io.remove_tree("state/outbox")
+  io.remove_tree("state/kept")
   run = Run()
   run.report()
   expect covered_names() == names

@@ -79,6 +79,8 @@ pub data Latest { backup: Text, digests: Set<Text> }
 pub type Ledger {
   // The highest number of each controller.
   pub readonly numbers: Map<Text, Int> = Map(),
+  // The id of each controller's last summary.
+  pub readonly last_ids: Map<Text, Text>,
   // The last backup that was reported under each name.
   pub readonly latest: Map<Text, Latest> = Map(),
   // The first release's ids were bare digests. These are the last that it saved under each name.
@@ -87,8 +89,12 @@ pub type Ledger {
   pub in_doubt: Entry? = none,
 }
 
-pub fn Ledger.new(entries: [Entry], take inherited: Set<Text>) -> Ledger {
-  var ledger = Ledger { inherited }
+pub fn Ledger.new(
+  entries: [Entry],
+  take inherited: Set<Text>,
+  take last_ids: Map<Text, Text> = Map(),
+) -> Ledger {
+  var ledger = Ledger { inherited, last_ids }
   for entry in entries.sorted_by(entry => entry.number) { ledger.record(entry) }
   ledger
 }
@@ -113,6 +119,7 @@ pub fn Ledger.record(edit self, entry: Entry) {
   }
 
   @numbers[entry.topic.controller] = entry.number
+  @last_ids[entry.topic.controller] = entry.id()
   @make_latest(entry.topic)
 }
 

@@ -1,6 +1,7 @@
 // All that the watcher saves. Each summary is a file, which starts in outbox/ and is moved to
 // sent/. So one atomic save both queues a mail and, by the file's name, records its report. A
-// backup that can't be checked yet is kept in held/ until it has a summary.
+// summary that's left to a shift report is saved in kept/ instead. A backup that can't be checked
+// yet is kept in held/ until it has a summary.
 import bytes
 import io
 import system { FileTime }
@@ -12,7 +13,7 @@ import ./summary { Heading, Summary }
 const heading_bytes = 16 << 10
 
 // These are in the order that a file moves, so that a search can't miss one on its way.
-const summary_folders: List<Text> = ["outbox", "sent"]
+const summary_folders: List<Text> = ["outbox", "sent", "kept"]
 
 pub type Outbox { top: Path }
 
@@ -28,13 +29,15 @@ pub fn Outbox.lock(self) -> io.Lock { io.lock("{@top}/lock", 0s) }
 
 fn Outbox.waiting_file(self, id: Str) -> Path { "{@top}/outbox/{id}" }
 fn Outbox.sent_file(self, id: Str) -> Path { "{@top}/sent/{id}" }
+fn Outbox.kept_file(self, id: Str) -> Path { "{@top}/kept/{id}" }
 fn Outbox.held_file(self, id: Str) -> Path { "{@top}/held/{id}" }
 
 // Reads what has been reported. It has to be called before the mailer starts to move files.
 pub fn Outbox.read_ledger(self) -> Ledger {
   var entries = List<Entry>(), old_files = List<OldFile>()
   for folder in summary_folders {
-    for file in io.list("{@top}/{folder}") {
+    files = io.list("{@top}/{folder}") catch io.Error { reason: :missing, .. } { continue }
+    for file in files {
       if Entry.from_id(file.name) is some(entry) { entries.push(entry) }
       if ledger.is_digest(file.name) { old_files.push(@old_file(folder, file)) }
     }
@@ -48,23 +51,29 @@ pub fn Outbox.read_ledger(self) -> Ledger {
     }
   }
 
-  Ledger(entries, inherited)
+  in_turn = old_files.sorted_by(file => (file.turn, file.name))
+  Ledger(entries, inherited, Map.of(in_turn, file => (ledger.controller_tag(file.name), file.id)))
 }
 
 // A summary from the first release, whose id is a bare digest. Only its text says which backup it's
 // about, and only its file's date, or else the backup's, says when it was reported.
 data OldFile { id: Text, name: Text, turn: (FileTime, Text) }
 
-fn Outbox.old_file(self, folder: Str, listed: io.Entry) -> OldFile {
+// Returns the beginning of a summary, or none if it's missing or damaged, or can't be read.
+fn Outbox.start_of(self, folder: Str, id: Str) -> Summary? {
   start = {
-    file = io.open("{@top}/{folder}/{listed.name}")
+    file = io.open("{@top}/{folder}/{id}")
     file.read_exact(0, min(file.size(), heading_bytes))
   } catch _ {
     none
   }
 
+  Summary.from_text((try start).utf8_lossy())
+}
+
+fn Outbox.old_file(self, folder: Str, listed: io.Entry) -> OldFile {
   // One that's damaged or can't be read stands alone, under its id.
-  heading = Summary.from_text((start else []).utf8_lossy())?.heading()
+  heading = @start_of(folder, listed.name)?.heading()
     else Heading { name: listed.name, saved_at: "" }
   OldFile { id: listed.name, name: heading.name, turn: (listed.stat.modified, heading.saved_at) }
 }
@@ -102,7 +111,18 @@ pub fn Outbox.sync(self) {
   }
 }
 
-pub fn Outbox.add(self, edit reported: Ledger, topic: Topic, summary: Summary) {
+// Returns true if this controller's last summary was an alarm, or may have been.
+pub fn Outbox.follows_alarm(self, edit reported: Ledger, topic: Topic) -> Bool {
+  @resolve_doubt(edit reported)
+  id = reported.last_ids.get(topic.controller) else return false
+  for folder in summary_folders {
+    if @start_of(folder, id) is some(last) { return last.is_alarm() }
+  }
+
+  true
+}
+
+pub fn Outbox.add(self, edit reported: Ledger, topic: Topic, summary: Summary, is_mailed: Bool) {
   claim if succeeds {
     any io.save(_, saved, _) returned _ { saved == summary.text().bytes }
   }
@@ -111,7 +131,9 @@ pub fn Outbox.add(self, edit reported: Ledger, topic: Topic, summary: Summary) {
 
   @resolve_doubt(edit reported)
   entry = reported.next_entry(topic)
-  io.save(@waiting_file(entry.id()), summary.text()) catch e {
+  if not is_mailed { io.make_folders("{@top}/kept") }
+  file = if is_mailed { @waiting_file(entry.id()) } else { @kept_file(entry.id()) }
+  io.save(file, summary.text()) catch e {
     reported.in_doubt = entry
     fail e
   }

@@ -12,6 +12,12 @@ pub Note is Bytes { is_saved = true }
 
 pub fn is_flip_or_swap(finding: Finding) -> Bool { finding.problem is :sign_flip(_) | :swap(_, _) }
 
+// An alarm can't wait for a report.
+pub fn Note.is_alarm(self) -> Bool {
+  findings = @findings else return true
+  findings.any(finding => is_flip_or_swap(finding))
+}
+
 // A finding without its values.
 data Place { section: Section, offset: Text, axis: Text, other_axis: Text? }
 

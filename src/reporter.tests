@@ -1,7 +1,8 @@
 // These tests run the real main with --report-at, on a simulated machine.
+import io
 import server/scenarios {
-  Checkpoint, HostProcess, OutgoingCall, checkpoint, mail_relay_address, move_clock, run_command,
-  set_peer, start_command, wait, write_file,
+  Checkpoint, HostProcess, OutgoingCall, checkpoint, mail_relay_address, main_host, move_clock,
+  run_command, set_peer, start_command, wait, write_file,
 }
 import time
 import ./main
@@ -77,6 +78,8 @@ fn save_at(clock: Str, name: Str, changes: Str = "", date: Str = "2027-01-07") {
   wait(15s)
 }
 
+fn files_in(folder: Path) -> List<Text> { main_host().run_function(() => io.list_names(folder)) }
+
 fn mails(since: Checkpoint) -> List<OutgoingCall> { since.outgoing_calls("MAIL lead@shop.example") }
 fn subjects(since: Checkpoint) -> List<Text> { mails(since).map(mail => mail.header("subject")) }
 
@@ -84,6 +87,10 @@ fn subjects(since: Checkpoint) -> List<Text> { mails(since).map(mail => mail.hea
 fn reports(since: Checkpoint) -> List<Text> {
   texts = mails(since).map(mail => "{mail.header("subject")}\n\n{mail.body.replace("\r\n", "\n")}")
   texts.filter(text => text.starts_with("Shift report"))
+}
+
+fn own_mails(since: Checkpoint) -> List<Text> {
+  subjects(since).filter(subject => not subject.starts_with("Shift report"))
 }
 
 fn report_subjects(since: Checkpoint) -> List<Text> {
@@ -159,16 +166,18 @@ test "each shift's report says what changed and who was silent" {
   in_shop(since => {
     var process = start_watcher()
     save_first_shift()
-    expect process.stdout().starts_with("mill-3: 1 beyond tolerance\n") and reports(since) == []
+    expect process.stdout().starts_with("mill-3: 1 beyond tolerance\n") and subjects(since) == []
     pass("06:15")
     expect reports(since) == [first_report] and process.stdout().contains(first_report)
 
     save_second_shift()
     pass("14:15")
-    expect reports(since) == [first_report, second_report]
+    expect reports(since) == [first_report, second_report] and own_mails(since) == []
 
     save_at("15:00", "mill-3/c", "T1=100400 T2=149700 X=125400")
+    expect own_mails(since) == ["mill-3: 1 probable sign flip, 3 beyond tolerance"]
     save_at("22:00", "mill-3/d", "T2=149701")
+    expect own_mails(since)[1..] == ["mill-3: 1 beyond tolerance"]
     write_file("share/lathe-1/x", approved.replace("%END\n", ""))
     wait(15s)
     pass("22:15")
@@ -176,6 +185,8 @@ test "each shift's report says what changed and who was silent" {
 
     save_at("06:00", "lathe-1/b", "X=88250 Y=-125400", "2027-01-08")
     save_at("06:05", "lathe-1/c", "T1=abc", "2027-01-08")
+    expect own_mails(since)[2..]
+      == ["lathe-1: 1 probable swap, 2 beyond tolerance", "lathe-1: offsets NOT CHECKED"]
     pass("06:15", "2027-01-08")
     expect report_subjects(since)[3..]
       == ["2027-01-08 06:15: 1 flipped or swapped, 3 new, 1 not checked, 1 silent"]
@@ -186,7 +197,7 @@ test "each shift's report says what changed and who was silent" {
     restart(edit process)
     wait(20s)
     pass("14:15", "2027-01-08")
-    expect reports(since)[4..] == [fifth_report]
+    expect reports(since)[4..] == [fifth_report] and own_mails(since).size == 4
   })
 }
 
@@ -204,7 +215,7 @@ test "reports outlast a relay that's down and a kill, and arrive in order" {
     set_peer("relay", :ok)
     wait(2m)
     expect reports(since) == [first_report, second_report]
-    expect Set.of(mails(since).map(mail => mail.header("message-id"))).size == mails(since).size
+    expect Set.of(mails(since).map(mail => mail.header("message-id"))).size == 2
   })
 }
 
@@ -258,5 +269,38 @@ test "a report lists each controller that has a baseline or a folder, and nothin
     pass("06:15")
     expect reports(since)[0].lines().filter(line => line.ends_with("SILENT"))
       == ["drill: SILENT", "lathe-1: SILENT", "mill-3: SILENT"]
+  })
+}
+
+test "only the next summary after an alarm is mailed, whichever way the watcher then ran" {
+  in_shop(since => {
+    var process = start_watcher(each(shifts, ""))
+    save_at("05:10", "mill-3/a", each("X=125400", "X=88250 Y=-125400", "T1=abc"))
+    for name in ["lathe-1/a", "mill-3/b", "mill-3/c"] {
+      restart(edit process)
+      save_at("05:20", name, "T1=100400")
+    }
+
+    wait(20s)
+    expect own_mails(since)[1..] == ["mill-3: 1 beyond tolerance"]
+    expect mails(since)[1].body.starts_with("Backup: mill-3/b")
+    expect files_in("state/kept").size == 2
+  })
+}
+
+test "the first release's last summary counts as the one before" {
+  in_shop(since => {
+    was_flip = each(false, true)
+    for at, is_flip in [not was_flip, was_flip] {
+      verdict = if is_flip { "1 probable sign flip" } else { "all offsets within tolerance" }
+      heading = "Backup: mill-3/{at}\nSaved: 1980-01-01 00:00:00 UTC\n"
+      write_file("state/sent/{"{9 - at}".repeat(40)}", "mill-3: {verdict}\n\n{heading}")
+      wait(1s)
+    }
+
+    _ = start_watcher()
+    save_first_shift()
+    pass("06:15")
+    expect own_mails(since).size == Int(was_flip) and reports(since) == [first_report]
   })
 }

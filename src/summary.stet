@@ -223,6 +223,14 @@ pub fn Summary.heading(self) -> Heading? {
   Heading { name: try backup.strip_prefix("Backup: "), saved_at: try saved.strip_prefix("Saved: ") }
 }
 
+// Goes by the subject, so that it also works for a summary that was saved without a note.
+pub fn Summary.is_alarm(self) -> Bool {
+  said = @subject.cut_last(':').1 else return true
+  [not_checked, Section.sign_flips.singular, Section.swaps.singular].any(
+    words => said.contains(words)
+  )
+}
+
 pub fn Summary.text(self) -> Text { "{@subject}\n\n{@body}" }
 
 pub fn Summary.from_text(text: Str) -> Summary? {

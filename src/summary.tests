@@ -84,3 +84,11 @@ test "a shortened summary has the whole subject, the first 50 lines and the plac
     == lines.first_items(50).join("")
       + "\nThe relay refused the whole summary for its size. It's sent/a1 in the state folder.\n"
 }
+
+test "only a flip, a swap or NOT CHECKED is an alarm, whatever the controller is called" {
+  expect summarize("G54 X=100 Y=200", each("G54 X=-100", "G54 X=-100 Y=-200", "G54 X=200 Y=100"))
+    .is_alarm()
+  expect not summarize("G54 X=100 Y=200", each("G54 X=100 Y=200", "G54 X=500 Z=1")).is_alarm()
+  expect Summary.of_failure(origin("a: b"), "why").is_alarm()
+  expect not Summary.of_findings(origin("a: 1 probable swap"), [], 10).is_alarm()
+}
