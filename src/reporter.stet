@@ -1,13 +1,25 @@
 // Has each shift report made when it's due. It takes turns with the checks, in the watcher's loop.
 import ./checker { Checker }
+import ./settling { Settling }
+import ./watcher { scan_interval }
 
 // The clock can be set, so it's read again this often.
 const look_interval = 1s
 const retry_delay = 1m
 
+// A time that's noticed later than this has passed while the watcher was stopped or held up.
+const punctuality = 3s
+
+// Events from before a scan can still arrive after it, and start their files' quiet time again.
+const event_lag = 5s
+
 pub type Reporter {
   // This is none once no more reports can come.
   next_look: MonotonicTime?,
+  // When the share was first scanned after the last start or hold-up, or none until it has been.
+  resumed_at: MonotonicTime? = none,
+  // When the report that's waiting for the checks came due.
+  waiting_since: Moment? = none,
 }
 
 pub fn Reporter.new() -> Reporter { Reporter { next_look: Clock.monotonic() } }
@@ -16,15 +28,35 @@ pub fn Reporter.time_to_next_look(self, now: MonotonicTime) -> Duration {
   if @next_look is some(next) { next - now } else { forever }
 }
 
-pub fn Reporter.look(edit self, edit checker: Checker) {
+// Has any report wait for another scan, and for the checks of what that finds.
+pub fn Reporter.fall_behind(edit self) { @resumed_at = none }
+
+pub fn Reporter.needs_scan(self) -> Bool { @resumed_at is none }
+
+pub fn Reporter.note_scan(edit self, now: MonotonicTime) {
+  if @resumed_at is none { @resumed_at = now }
+}
+
+// A file that changes later on wasn't finished, so one that keeps growing holds up no report.
+fn Reporter.has_caught_up(self, checker: Checker, files: Settling) -> Bool {
+  found_by = (@resumed_at else return false) + event_lag
+  if files.waiting.any((_, changed_at) => changed_at <= found_by) { return false }
+
+  // A backup that couldn't be checked gets its second try when it has settled after the next scan.
+  second_tries_end = found_by + files.quiet_time + scan_interval + files.quiet_time
+  Clock.monotonic() >= second_tries_end or (checker.outbox.held_ids() catch _ { [] }).is_empty()
+}
+
+pub fn Reporter.look(edit self, edit checker: Checker, files: Settling) {
   if @time_to_next_look(Clock.monotonic()) > 0s { return }
-  @report_if_due(edit checker) catch e {
+  @report_if_due(edit checker, files) catch e {
     if e.reason is not :canceled { Log.line("can't save the shift report yet: {e}") }
     @next_look = Clock.monotonic() + retry_delay
+    @waiting_since = none
   }
 }
 
-fn Reporter.report_if_due(edit self, edit checker: Checker) {
+fn Reporter.report_if_due(edit self, edit checker: Checker, files: Settling) {
   schedule = checker.schedule else {
     @next_look = none
     return
@@ -36,6 +68,10 @@ fn Reporter.report_if_due(edit self, edit checker: Checker) {
   checker.journal.catch_up(edit checker.reported)
   slot = schedule.latest(now) else return
   if slot.due <= since { return }
+
+  if @waiting_since != slot.due and now - slot.due > punctuality { @fall_behind() }
+  @waiting_since = slot.due
+  if not @has_caught_up(checker, files) { return }
 
   controllers = checker.backups.controllers() + checker.baselines.controllers()
   checker.journal.make_report(edit checker.reported, slot.local, now, controllers)

@@ -2,7 +2,7 @@
 import io
 import server/scenarios {
   Checkpoint, HostProcess, OutgoingCall, checkpoint, mail_relay_address, main_host, move_clock,
-  run_command, set_peer, start_command, wait, write_file,
+  remove_file, run_command, set_disk_fault, set_peer, start_command, wait, write_file,
 }
 import time
 import ./main
@@ -95,6 +95,12 @@ fn own_mails(since: Checkpoint) -> List<Text> {
 
 fn report_subjects(since: Checkpoint) -> List<Text> {
   subjects(since).filter_map(subject => copy try subject.strip_prefix("Shift report "))
+}
+
+// The backups that the reports have lines for.
+fn covered_names(since: Checkpoint) -> List<Text> {
+  lines = reports(since).flat_map(text => text.lines().map(line => copy line))
+  lines.filter(line => line.contains(", saved 20")).map(line => copy line.trim().cut(',').0)
 }
 
 const first_report = """
@@ -302,5 +308,112 @@ test "the first release's last summary counts as the one before" {
     save_first_shift()
     pass("06:15")
     expect own_mails(since).size == Int(was_flip) and reports(since) == [first_report]
+  })
+}
+
+test "one report makes up for the times that pass while the watcher is stopped" {
+  in_shop(since => {
+    var process = start_watcher()
+    save_first_shift()
+    pass("06:10")
+    process.signal(:kill)
+    save_second_shift()
+    pass("15:00")
+    process = start_watcher()
+    wait(20s)
+    expect subjects(since) == ["Shift report 2027-01-07 14:15: 2 new"]
+    expect covered_names(since) == ["lathe-1/a", "mill-3/a", "mill-3/b"]
+
+    pass("15:30")
+    restart(edit process)
+    wait(2m)
+    expect mails(since).size == 1
+  })
+}
+
+test "the first start has missed nothing, and the next one has missed what came since" {
+  in_shop(since => {
+    pass("06:16")
+    var process = start_watcher()
+    wait(2m)
+    expect mails(since).is_empty()
+    process.signal(:kill)
+    pass("07:00", "2027-01-20")
+    process = start_watcher()
+    wait(10s)
+    expect report_subjects(since) == ["2027-01-20 06:15: 2 silent"]
+  })
+}
+
+test "a report that was held up waits for the backups in the share, even those not yet noticed" {
+  in_shop(since => {
+    _ = start_watcher()
+    wait(20s)
+    if each(true, false) {
+      save("mill-3/a")
+    } else {
+      main_host().edit_disk(disk => disk.files["share/mill-3/a"] = approved.bytes)
+    }
+
+    set_clock("15:00:00")
+    wait(20s)
+    expect report_subjects(since) == ["2027-01-07 14:15: 1 silent"]
+  })
+}
+
+test "a report that's due just after a start waits for the backups in the share" {
+  in_shop(since => {
+    save_first_shift()
+    set_clock("06:14:55")
+    _ = start_watcher()
+    wait(15s)
+    expect reports(since) == [first_report]
+  })
+}
+
+test "a late report waits for a backup's second try, but not for one that keeps growing" {
+  in_shop(since => {
+    start_watcher().signal(:kill)
+    save_at("06:00", "drill/a")
+    pass("07:00")
+    _ = start_watcher()
+    for lines in 0..30 {
+      write_file("share/mill-3/a", "#\n".repeat(lines) + approved)
+      wait(3s)
+    }
+
+    expect report_subjects(since) == ["2027-01-07 06:15: 1 not checked, 2 silent"]
+  })
+}
+
+test "a report that's on time leaves a backup that's still settling to the next" {
+  in_shop(since => {
+    _ = start_watcher()
+    wait(20s)
+    set_clock("06:14:58")
+    save("mill-3/a")
+    wait(6s)
+    expect report_subjects(since) == ["2027-01-07 06:15: 2 silent"]
+    wait(10s)
+    pass("14:15")
+    expect covered_names(since) == ["mill-3/a"]
+  })
+}
+
+test "one report makes up for the times when the disk was full, with the backups that waited" {
+  in_shop(since => {
+    _ = start_watcher()
+    save_first_shift()
+    set_disk_fault(:full)
+    pass("06:15")
+    save_second_shift()
+    remove_file("share/mill-3/b")
+    pass("14:15")
+    wait(2m)
+    expect mails(since).is_empty()
+    set_disk_fault(:ok)
+    wait(2m)
+    expect subjects(since) == ["Shift report 2027-01-07 14:15: 2 new"]
+    expect covered_names(since) == ["lathe-1/a", "mill-3/a", "mill-3/b"]
   })
 }

@@ -11,7 +11,7 @@ import ./settling { Settling }
 
 // Linux reports nothing when another machine writes to an NFS or SMB mount, so the folders are
 // also listed this often.
-const scan_interval = 1m
+pub const scan_interval = 1m
 
 type Watcher {
   checker: Checker,
@@ -50,9 +50,9 @@ pub fn run(checker: Checker, quiet_time: Duration) {
   }
 
   while not tasks.is_canceled() {
-    if Clock.monotonic() >= watcher.next_scan { watcher.scan() }
+    if Clock.monotonic() >= watcher.next_scan or watcher.reporter.needs_scan() { watcher.scan() }
     watcher.check_settled()
-    watcher.reporter.look(edit watcher.checker)
+    watcher.reporter.look(edit watcher.checker, watcher.files)
     changes = watcher.wait_for_changes() else continue
     watcher.handle(changes)
   }
@@ -113,6 +113,7 @@ fn Watcher.handle(edit self, changes: [unix.Change]) {
         // Any file may have been written to, even one whose size and date are as they were.
         @files = Settling(@files.quiet_time)
         @next_scan = Clock.monotonic()
+        @reporter.fall_behind()
       }
       :watch_ended => fail io.error(@checker.backups.top, :missing)
       // The next scan deals with these.
@@ -154,6 +155,7 @@ fn Watcher.scan(edit self) {
 
   @warnings = Set.of(listing.warnings)
   @next_scan = now + scan_interval
+  @reporter.note_scan(now)
 }
 
 // A file that has been touched since its check is checked again. A touch may be only a chmod, so it
