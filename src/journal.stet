@@ -20,7 +20,7 @@ const book_name = "book"
 const draft_suffix = ".draft"
 
 pub data Book {
-  // Only a time after this one calls for a report.
+  // Only a time after this one calls for a report. It's none if the reports have ended.
   since: Moment? = none,
   // The number of the last note that's in a report.
   covered: Int = 0,
@@ -90,6 +90,8 @@ fn Journal.notes(self) -> List<NoteName> {
   @files().filter_map(file => NoteName.from_file(file)).sorted_by(name => name.number)
 }
 
+fn Journal.awaiting(self) -> List<NoteName> { @notes().filter(name => name.number > @book.covered) }
+
 // Only these four write to the disk.
 pub fn Journal.save(self, file: Str, contents: [u8]) {
   io.make_folders(@folder)
@@ -156,13 +158,13 @@ pub fn Journal.make_report(
   time: LocalTime,
   now: Moment,
   controllers: [Text],
+  is_last: Bool = false,
 ) {
   @catch_up(edit reported)
   @settle_draft()
 
   var report = Report(@book.standing), warnings = List<Text>()
-  for name in @notes() {
-    if name.number <= @book.covered { continue }
+  for name in @awaiting() {
     match @read_note(name) {
       some(note) => report.cover(note)
       none => warnings.push("The note on the summary {name.id} can't be read, so it's left out.")
@@ -170,11 +172,28 @@ pub fn Journal.make_report(
   }
 
   unqueued = Unqueued { made_at: now, summary: report.summary(time, controllers, warnings) }
-  book = Book { since: now, covered: @last_number, standing: report.standing, unqueued }
+  var book = Book { covered: @last_number, unqueued }
+  if not is_last {
+    book = Book { ..book, since: now, standing: report.standing }
+  }
+
   @save_book(book)
   @book = book
   @is_behind = true
   @catch_up(edit reported)
+}
+
+// Ends the reports, so that any later ones begin afresh. Returns false if a summary awaits one.
+pub fn Journal.try_to_end(edit self, edit reported: Ledger) -> Bool {
+  @settle_draft()
+  if not @awaiting().is_empty() { return false }
+  if @book.since is not none {
+    @book = Book { covered: @book.covered, unqueued: @book.unqueued }
+    @is_behind = true
+  }
+
+  @catch_up(edit reported)
+  true
 }
 
 // Finishes what a change to the book has begun. It can be repeated after a failure or a crash.
@@ -195,10 +214,10 @@ pub fn Journal.catch_up(edit self, edit reported: Ledger) {
     @book.unqueued = none
   }
 
-  @save_book(@book)
   for name in @notes() {
     if name.number <= @book.covered { @remove(name.file()) }
   }
 
+  if @book.since is none { @remove(book_name) } else { @save_book(@book) }
   @is_behind = false
 }

@@ -33,9 +33,21 @@ fn Run.check(edit self, name: Str, saved_at: Moment = Moment.epoch()) {
   @journal.settle_draft()
 }
 
-fn Run.report(edit self) {
+fn Run.report(edit self, is_last: Bool = false) {
   _ = tasks.sleep(1m)
-  @journal.make_report(edit @reported, Zone.new_utc().to_local(Clock.now()), Clock.now(), [])
+  @journal.make_report(
+    edit @reported,
+    Zone.new_utc().to_local(Clock.now()),
+    Clock.now(),
+    [],
+    is_last,
+  )
+}
+
+fn end_reports() {
+  outbox = Outbox.create("state")
+  var run = Run { journal: Journal.open("state", outbox), reported: outbox.read_ledger() }
+  if not run.journal.try_to_end(edit run.reported) { run.report(is_last: true) }
 }
 
 fn reports() -> List<Text> {
@@ -79,6 +91,19 @@ test "each summary is in one report, whenever it crashes" {
   var run = Run()
   run.two_shifts()
   expect covered_names() == ["a", "b"]
+}
+
+test "there's one last report, whenever it crashes" {
+  var first = Run()
+  first.check("a")
+  first.check("b")
+  simulate(() => sim.with_crashes(() => {
+    end_reports() catch _ {}
+  }))
+
+  Disk.restart(Sim.below(9))
+  end_reports()
+  expect covered_names() == ["a", "b"] and reports().size == 1
 }
 
 test "notes go by their numbers, and outlast their summaries" {

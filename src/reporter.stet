@@ -1,4 +1,6 @@
 // Has each shift report made when it's due. It takes turns with the checks, in the watcher's loop.
+import system
+import zone { Zone }
 import ./checker { Checker }
 import ./settling { Settling }
 import ./watcher { scan_interval }
@@ -58,6 +60,7 @@ pub fn Reporter.look(edit self, edit checker: Checker, files: Settling) {
 
 fn Reporter.report_if_due(edit self, edit checker: Checker, files: Settling) {
   schedule = checker.schedule else {
+    end_reports(edit checker)
     @next_look = none
     return
   }
@@ -73,6 +76,22 @@ fn Reporter.report_if_due(edit self, edit checker: Checker, files: Settling) {
   @waiting_since = slot.due
   if not @has_caught_up(checker, files) { return }
 
-  controllers = checker.backups.controllers() + checker.baselines.controllers()
-  checker.journal.make_report(edit checker.reported, slot.local, now, controllers)
+  checker.journal.make_report(edit checker.reported, slot.local, now, controllers_of(checker))
+}
+
+// After a start without --report-at, makes one last report if any summary awaits one.
+fn end_reports(edit checker: Checker) {
+  if checker.journal.try_to_end(edit checker.reported) { return }
+  local_zone = zone.local(system.time_zone()) catch e {
+    Log.line("the last shift report's time is in UTC: {e}")
+    Zone.new_utc()
+  }
+
+  (now, controllers) = (Clock.now(), controllers_of(checker))
+  time = local_zone.to_local(now)
+  checker.journal.make_report(edit checker.reported, time, now, controllers, is_last: true)
+}
+
+fn controllers_of(checker: Checker) -> List<Text> {
+  checker.backups.controllers() + checker.baselines.controllers()
 }

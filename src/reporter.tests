@@ -241,10 +241,12 @@ test "a time that daylight saving skips or repeats gets one report" {
   })
 }
 
-test "a wrong time stops the start" {
+test "a wrong time or an unknown zone stops the start" {
   in_shop(_ => {
     ended = run_command(arguments("--report-at {each("24:00", "6", "06:15,06:15")}"))
     expect ended.exit_code == 2 and ended.stderr.contains("--report-at")
+    lost = run_command("TZ=Nowhere/Else {arguments()}")
+    expect lost.exit_code == 1 and lost.stderr.contains("Nowhere/Else")
   })
 }
 
@@ -415,5 +417,65 @@ test "one report makes up for the times when the disk was full, with the backups
     wait(2m)
     expect subjects(since) == ["Shift report 2027-01-07 14:15: 2 new"]
     expect covered_names(since) == ["lathe-1/a", "mill-3/a", "mill-3/b"]
+  })
+}
+
+test "a start without the option sends one last report, and then all is as before" {
+  in_shop(since => {
+    var process = start_watcher()
+    save_first_shift()
+    set_clock("06:10:00")
+    restart(edit process, option: "")
+    wait(3s)
+    expect reports(since) == [first_report.replace("06:15", "06:10")]
+
+    pass("06:15")
+    save_at("14:00", "mill-3/b", "T1=100400 T2=149700")
+    pass("14:15")
+    restart(edit process, option: "")
+    wait(20s)
+    expect subjects(since)[1..] == ["mill-3: 2 beyond tolerance"]
+  })
+}
+
+test "reports begin afresh after a run without the option, and ignore its summaries" {
+  in_shop(since => {
+    var process = start_watcher()
+    save_at("05:30", "mill-3/early", "T1=100400")
+    save_at("05:30", "lathe-1/early", "X=125400")
+    pass(each("05:40", "06:15"))
+    restart(edit process, option: "")
+    save_at("07:00", "mill-3/between", "T1=100400")
+    expect reports(since).size == 1 and files_in("state/shift") == []
+
+    later = checkpoint()
+    pass("05:00", "2027-01-08")
+    restart(edit process)
+    save_at("06:00", "mill-3/a", "T1=100400", "2027-01-08")
+    pass("06:15", "2027-01-08")
+    expect reports(later) == [first_report.replace("01-07", "01-08")] and own_mails(later) == []
+  })
+}
+
+test "without the option, nothing is kept for reports" {
+  in_shop(since => {
+    _ = start_watcher(option: "")
+    save_first_shift()
+    pass("06:15")
+    expect subjects(since) == ["mill-3: 1 beyond tolerance"]
+    expect files_in("state") == ["held", "lock", "outbox", "sent"]
+  })
+}
+
+test "the last report goes under the local time, or else under UTC" {
+  (zone, time) = each(("JST-9", "15:10"), ("Nowhere/Else", "06:10"))
+  in_shop(since => {
+    process = start_watcher()
+    save_first_shift()
+    set_clock("06:10:00")
+    process.signal(:kill)
+    _ = start_command("TZ={zone} {arguments(option: "")}")
+    wait(4s)
+    expect report_subjects(since) == ["2027-01-07 {time}: 1 new, 1 silent"]
   })
 }
