@@ -25,6 +25,8 @@ pub data Book {
   // The number of the last note that's in a report.
   covered: Int = 0,
   standing: Map<Text, List<Finding>> = Map(),
+  // Those that the last report listed, in case the next can't find out.
+  controllers: List<Text> = [],
   // A report that may not be in the outbox yet.
   unqueued: Unqueued? = none,
 }
@@ -32,6 +34,19 @@ pub data Book {
 pub data Unqueued { made_at: Moment, summary: Summary }
 
 pub Book is Bytes { is_saved = true }
+
+// The controllers that have a folder or a baseline, and any trouble in finding them.
+pub data Roll { controllers: List<Text> = [], warnings: List<Text> = [] }
+
+pub fn Roll.add(edit self, source: Str, list: fn() -> List<Text> fails io.Error) {
+  found = list() catch e {
+    if e.reason is :canceled { fail e }
+    @warnings.push("The {source} can't be listed ({e.reason}), so controllers may be left out.")
+    return
+  }
+
+  @controllers.append(found)
+}
 
 // A note's name is its number and its summary's id.
 data NoteName { number: Int, id: Text }
@@ -57,6 +72,9 @@ pub type Journal {
   // The notes that have already failed to be read.
   unreadable: Set<Int> = Set(),
 }
+
+// Returns true if an earlier run has begun the reports in this state folder.
+pub fn has_begun(state: Path) -> Bool { io.exists("{state}/shift/{book_name}") }
 
 pub fn Journal.open(state: Path, outbox: Outbox) -> Journal {
   var journal = Journal { folder: "{state}/shift", outbox }
@@ -157,13 +175,13 @@ pub fn Journal.make_report(
   edit reported: Ledger,
   time: LocalTime,
   now: Moment,
-  controllers: [Text],
+  roll: Roll,
   is_last: Bool = false,
 ) {
   @catch_up(edit reported)
   @settle_draft()
 
-  var report = Report(@book.standing), warnings = List<Text>()
+  var report = Report(@book.standing), warnings = roll.warnings
   for name in @awaiting() {
     match @read_note(name) {
       some(note) => report.cover(note)
@@ -171,10 +189,11 @@ pub fn Journal.make_report(
     }
   }
 
-  unqueued = Unqueued { made_at: now, summary: report.summary(time, controllers, warnings) }
+  unqueued = Unqueued { made_at: now, summary: report.summary(time, roll.controllers, warnings) }
   var book = Book { covered: @last_number, unqueued }
   if not is_last {
-    book = Book { ..book, since: now, standing: report.standing }
+    controllers = report.controllers(roll.controllers)
+    book = Book { ..book, since: now, controllers, standing: report.standing }
   }
 
   @save_book(book)

@@ -39,7 +39,7 @@ fn Run.report(edit self, is_last: Bool = false) {
     edit @reported,
     Zone.new_utc().to_local(Clock.now()),
     Clock.now(),
-    [],
+    Roll {},
     is_last,
   )
 }

@@ -103,10 +103,15 @@ fn Options.report_schedule(self) -> Schedule? {
 
 // The state folder is the only one that's written to, so this keeps the baselines safe. It also
 // keeps baselines and summaries from being taken for backups.
-fn check_apart(folders: [Path]) {
+fn check_apart(folders: [Path], may_be_lost: Bool) {
   for at, outer in folders {
     for other, inner in folders {
-      if at != other and io.is_within(inner, outer) {
+      if at == other { continue }
+      is_within = io.is_within(inner, outer) catch e {
+        if may_be_lost { false } else { fail e }
+      }
+
+      if is_within {
         fail error.other("{inner.display()} has to be outside {outer.display()}")
       }
     }
@@ -117,8 +122,15 @@ fn serve(options: Options) {
   report_schedule = options.report_schedule()
   backups = Backups { top: options.backups.path() }
   baselines = Baselines { folder: options.baselines.path() }
-  _ = io.Folder.open_to_read(baselines.folder)  // A mistyped path shows at once.
-  check_apart([backups.top, baselines.folder, options.state.path()])
+
+  // A mistyped path shows at once. But once the reports have begun, they tell of a lost folder.
+  may_be_lost = report_schedule is not none and journal.has_begun(options.state.path())
+  if not may_be_lost {
+    _ = io.Folder.open_to_read(baselines.folder)
+    _ = io.Folder.open_to_read(backups.top)
+  }
+
+  check_apart([backups.top, baselines.folder, options.state.path()], may_be_lost)
 
   outbox = Outbox.create(options.state.path())
   _lock = outbox.lock() catch io.Error { reason: :busy, .. } {

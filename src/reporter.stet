@@ -2,6 +2,7 @@
 import system
 import zone { Zone }
 import ./checker { Checker }
+import ./journal { Roll }
 import ./settling { Settling }
 import ./watcher { scan_interval }
 
@@ -76,7 +77,7 @@ fn Reporter.report_if_due(edit self, edit checker: Checker, files: Settling) {
   @waiting_since = slot.due
   if not @has_caught_up(checker, files) { return }
 
-  checker.journal.make_report(edit checker.reported, slot.local, now, controllers_of(checker))
+  checker.journal.make_report(edit checker.reported, slot.local, now, call_roll(checker))
 }
 
 // After a start without --report-at, makes one last report if any summary awaits one.
@@ -87,11 +88,17 @@ fn end_reports(edit checker: Checker) {
     Zone.new_utc()
   }
 
-  (now, controllers) = (Clock.now(), controllers_of(checker))
+  (now, roll) = (Clock.now(), call_roll(checker))
   time = local_zone.to_local(now)
-  checker.journal.make_report(edit checker.reported, time, now, controllers, is_last: true)
+  checker.journal.make_report(edit checker.reported, time, now, roll, is_last: true)
 }
 
-fn controllers_of(checker: Checker) -> List<Text> {
-  checker.backups.controllers() + checker.baselines.controllers()
+fn call_roll(checker: Checker) -> Roll {
+  var roll = Roll {}
+  roll.add("share", () => checker.backups.controllers())
+  roll.add("baselines", () => checker.baselines.controllers())
+
+  // A standing flip mustn't drop out of the report along with its folder.
+  if not roll.warnings.is_empty() { roll.controllers.extend(checker.journal.book.controllers) }
+  roll
 }

@@ -1,4 +1,5 @@
 // These tests run the real main with --report-at, on a simulated machine.
+import file_details
 import io
 import server/scenarios {
   Checkpoint, HostProcess, OutgoingCall, checkpoint, mail_relay_address, main_host, move_clock,
@@ -477,5 +478,59 @@ test "the last report goes under the local time, or else under UTC" {
     _ = start_command("TZ={zone} {arguments(option: "")}")
     wait(4s)
     expect report_subjects(since) == ["2027-01-07 {time}: 1 new, 1 silent"]
+  })
+}
+
+fn chmod(path: Path, mode: Int) {
+  main_host().run_function(() => file_details.chmod(path, mode))
+}
+
+fn rename(from: Path, to: Path) { main_host().run_function(() => io.rename(from, to)) }
+
+test "a report says that the share or the baselines can't be listed, and still names a flip" {
+  in_shop(since => {
+    var process = start_watcher()
+    save_at("06:00", "mill-3/a", "X=125400")
+    pass("06:15")
+    lost: List<Text> = each(["share"], ["approved"], ["share", "approved"])
+    is_gone = each(true, false)
+    for folder in lost {
+      if is_gone { rename("./{folder}", "./{folder}.away") } else { chmod("./{folder}", 0) }
+    }
+
+    wait(70s)
+    if each(false, true) { restart(edit process) }
+    pass("14:15")
+    wait(10s)
+    expect report_subjects(since)[1..] == ["2027-01-07 14:15: 1 flipped or swapped, 2 silent"]
+    expect reports(since)[1].contains("The share can't be listed") == lost.has("share")
+    expect reports(since)[1].contains("The baselines can't be listed") == lost.has("approved")
+
+    // When they're back, the checks go on, and nothing is reported twice.
+    for folder in lost {
+      if is_gone { rename("./{folder}.away", "./{folder}") } else { chmod("./{folder}", 0o755) }
+    }
+
+    save("mill-3/b")
+    wait(80s)
+    pass("22:15")
+    expect covered_names(since) == ["mill-3/a", "mill-3/b"]
+    expect not reports(since)[2].contains("can't be listed")
+  })
+}
+
+test "a mistyped folder still stops the first start with the option, each time" {
+  in_shop(_ => {
+    mistyped = arguments().replace(each("share", "approved"), "typo")
+    for _ in 0..2 { expect run_command(mistyped).exit_code == 1 }
+  })
+}
+
+test "the state folder can't be in the baselines, even once the reports have begun" {
+  in_shop(_ => {
+    start_watcher().signal(:kill)
+    rename("state", "approved/state")
+    ended = run_command(arguments().replace("--state state", "--state approved/state"))
+    expect ended.exit_code == 1 and ended.stderr.contains("has to be outside")
   })
 }

@@ -4,7 +4,7 @@ import io
 import system { FileTime }
 import tasks
 import unix
-import ./backups { Backups, Sighting }
+import ./backups { Backups, Listing, Sighting }
 import ./checker { Checker }
 import ./reporter { Reporter }
 import ./settling { Settling }
@@ -28,7 +28,8 @@ type Watcher {
 
 fn skips(name: [u8], _is_folder: Bool) -> Bool { backups.is_hidden(system.decode_file_name(name)) }
 
-// Runs until the task is canceled, or fails if the backups folder is gone or can't be listed.
+// Runs until the task is canceled. It fails if the backups folder is gone or can't be listed,
+// unless there are shift reports to say so.
 pub fn run(checker: Checker, quiet_time: Duration) {
   claim before Checker.check(_, name, version) {
     last Settling.take_settled returned settled and settled.get(name) == version
@@ -115,7 +116,10 @@ fn Watcher.handle(edit self, changes: [unix.Change]) {
         @next_scan = Clock.monotonic()
         @reporter.fall_behind()
       }
-      :watch_ended => fail io.error(@checker.backups.top, :missing)
+      :watch_ended => {
+        if @checker.schedule is none { fail io.error(@checker.backups.top, :missing) }
+        @tree = none
+      }
       // The next scan deals with these.
       :removed | :moved_away | :unreadable => {}
     }
@@ -140,7 +144,11 @@ fn Watcher.scan(edit self) {
 
   // The watch begins before the listing, so that no file can arrive unseen between the two.
   watch_warning = @ensure_watch()
-  var listing = @checker.backups.list()
+  var listing = @checker.backups.list() catch e {
+    if @checker.schedule is none or e.reason is :canceled { fail e }
+    Listing { warnings: ["can't list {@checker.backups.top.display()}: {e.reason}"] }
+  }
+
   if watch_warning is some(warning) { listing.warnings.push(warning) }
   now = Clock.monotonic()
   for name in @files.latest.keys() {
