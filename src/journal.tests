@@ -52,8 +52,7 @@ fn end_reports() {
 
 fn reports() -> List<Text> {
   outbox = Outbox.create("state")
-  texts = outbox.queues().flat_map(ids => ids.map(id => outbox.read(id).text()))
-  texts.filter(text => text.starts_with("Shift report"))
+  outbox.report_queue().map(id => outbox.read(id).text())
 }
 
 fn covered_names() -> List<Text> {

@@ -51,10 +51,14 @@ pub fn Topic.of_obstacle(snapshot: Snapshot, reason: Str) -> Topic {
 }
 
 // Shift reports are numbered and queued as if they had a controller, whose name no folder can have.
+const reports_tag: Text = tag_of("/")
+
 pub fn Topic.of_report(made_at: Moment, text: Str) -> Topic {
   digest = digest_of(["{made_at.micros()}", text])
-  Topic { controller: tag_of("/"), name: tag_of("/"), backup: digest.first_bytes(tag_size), digest }
+  Topic { controller: reports_tag, name: reports_tag, backup: digest.first_bytes(tag_size), digest }
 }
+
+pub fn Topic.is_report(self) -> Bool { @controller == reports_tag }
 
 // Each controller's summaries are numbered from 1 as they're reported, since clocks can go back.
 pub data Entry { number: Int, topic: Topic }

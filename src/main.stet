@@ -150,7 +150,8 @@ fn serve(options: Options) {
 
   _ = tasks.all(
     () => watcher.run(checker, options.settle),
-    () => mailer.run(outbox, options.mail_relay()),
+    () => mailer.run(outbox, options.mail_relay(), :summaries),
+    () => mailer.run(outbox, options.mail_relay(), :reports),
   )
 }
 

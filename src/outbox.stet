@@ -146,7 +146,10 @@ pub fn Outbox.add(self, edit reported: Ledger, topic: Topic, summary: Summary, i
 pub fn Outbox.queues(self) -> List<List<Text>> {
   var entries = List<(Entry, Text)>(), old_files = List<OldFile>()
   for file in io.list("{@top}/outbox") {
-    if Entry.from_id(file.name) is some(entry) { entries.push((entry, file.name)) }
+    if Entry.from_id(file.name) is some(entry) and not entry.topic.is_report() {
+      entries.push((entry, file.name))
+    }
+
     if ledger.is_digest(file.name) { old_files.push(@old_file("outbox", file)) }
   }
 
@@ -160,6 +163,13 @@ pub fn Outbox.queues(self) -> List<List<Text>> {
   }
 
   queues.values()
+}
+
+// Returns the ids of the shift reports that haven't been sent, in their order.
+pub fn Outbox.report_queue(self) -> List<Text> {
+  entries = io.list_names("{@top}/outbox").filter_map(name => Entry.from_id(name))
+  reports = entries.filter(entry => entry.topic.is_report())
+  reports.sorted_by(entry => entry.number).map(entry => entry.id())
 }
 
 pub fn Outbox.read(self, id: Str) -> Summary {

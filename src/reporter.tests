@@ -534,3 +534,37 @@ test "the state folder can't be in the baselines, even once the reports have beg
     expect ended.exit_code == 1 and ended.stderr.contains("has to be outside")
   })
 }
+
+test "a report and an alarm don't wait for each other, though the relay has stalled on the first" {
+  in_shop(_ => {
+    _ = start_watcher()
+    set_peer("relay", :stall)
+    is_report_first = each(true, false)
+    if is_report_first { pass("06:15") } else { save_at("06:14", "mill-3/a", "X=125400") }
+
+    since = checkpoint()
+    set_peer("relay", :ok)
+    if is_report_first { save_at("06:16", "mill-3/a", "X=125400") } else { pass("06:15") }
+    expect mails(since).size == 1 and reports(since).is_empty() == is_report_first
+    expect files_in("state/outbox").size == 1
+  })
+}
+
+test "many reports that have waited for the relay arrive in order" {
+  in_shop(since => {
+    var process = start_watcher(), expected = List<Text>()
+    set_peer("relay", :down)
+    for day in 7..11 {
+      for clock in ["06:15", "14:15", "22:15"] {
+        pass(clock, "2027-01-{day.zero_pad(2)}")
+        expected.push("2027-01-{day.zero_pad(2)} {clock}: 2 silent")
+      }
+
+      restart(edit process)
+    }
+
+    set_peer("relay", :ok)
+    wait(20s)
+    expect report_subjects(since) == expected
+  })
+}
