@@ -3,7 +3,8 @@ import file_details
 import io
 import server/scenarios {
   Checkpoint, HostProcess, OutgoingCall, checkpoint, mail_relay_address, main_host, move_clock,
-  remove_file, run_command, set_disk_fault, set_peer, start_command, wait, write_file,
+  power_loss, remove_file, run_command, set_disk_fault, set_peer, start_command, wait, wait_for,
+  write_file,
 }
 import time
 import ./main
@@ -566,5 +567,148 @@ test "many reports that have waited for the relay arrive in order" {
     set_peer("relay", :ok)
     wait(20s)
     expect report_subjects(since) == expected
+  })
+}
+
+test "whatever fails around a report, each summary is in one, and a flip has its own mail" {
+  in_shop(since => {
+    first = start_watcher()
+    save_first_shift()
+    first.signal(:kill)
+    save("lathe-1/a", "X=125400")
+    pass("06:20")
+    simulate(() => {
+      process = start_watcher()
+      wait(15s)
+      process.signal(:kill)
+    })
+
+    // This run makes a last report of what's left.
+    _ = start_watcher(option: "")
+    wait(15s)
+
+    // A mail may arrive twice, but only with the same Message-ID and text.
+    copies = mails(since).group_by(mail => mail.header("message-id")).values()
+    expect copies.all(same => same.all(mail => mail.body == same[0].body))
+    bodies = copies.map(same => copy same[0].body).join("")
+    expect bodies.count("mill-3/a, saved") == 1 and bodies.count("New, beyond tolerance: T1 L") == 1
+    expect bodies.count("New, probable sign flip") <= 1
+    expect own_mails(since).has("lathe-1: 1 probable sign flip, 1 beyond tolerance")
+  })
+}
+
+table Machine | folder: Str {
+  lathe       | "lathe-1"
+  mill        | "mill-3"
+}
+
+table Values | changes: Str         | is_alarm: Bool {
+  clean      | ""                   | false
+  worn       | "T1=100400"          | false
+  more_worn  | "T1=100500"          | false
+  flipped    | "X=125400 T1=100400" | true
+  moved      | "X=0"                | false
+  damaged    | "T1=abc"             | true
+}
+
+// The findings of a backup that can be compared, as their places and their values.
+fn Values.findings(self) -> List<(Str, Str)> {
+  worn: (Str, Str) = ("beyond tolerance: T1 L", "saved 100400, baseline 100000, off by +400")
+  match self {
+    :clean | :damaged => []
+    :worn => [worn]
+    :more_worn => [(worn.0, "saved 100500, baseline 100000, off by +500")]
+    :flipped => [
+      ("probable sign flip: G54 X", "saved 125400, baseline -125400"),
+      ("beyond tolerance: G54 X", "saved 125400, baseline -125400, off by +250800"),
+      worn,
+    ]
+    :moved => [("beyond tolerance: G54 X", "saved 0, baseline -125400, off by +125400")]
+  }
+}
+
+type Event = backup(Machine, Values) | shift_ends | kill | power_cut | outage(is_over: Bool)
+type Events = List<Event> where it.size <= 12
+
+// What the shift lead should get about one controller, worked out in the plainest way.
+data Model {
+  compared: Values = :clean,
+  was_alarm: Bool = false,
+  lines: List<Text> = [],
+  mailed: List<Text> = [],
+}
+
+fn Model.save(edit self, name: Str, saved: Values) {
+  if saved.is_alarm or @was_alarm { @mailed.push("Backup: {name}") }
+  @was_alarm = saved.is_alarm
+  @lines.push(name)
+  if saved is :damaged { return }
+  for finding in saved.findings() {
+    if not @compared.findings().has(finding) { @lines.push("New, {finding.0}: {finding.1}") }
+  }
+
+  for (place, _) in @compared.findings() {
+    if not saved.findings().any(finding => finding.0 == place) { @lines.push("Cleared, {place}") }
+  }
+
+  @compared = saved
+}
+
+fn Model.end_shift(edit self) {
+  @lines.push("Standing")
+  if @compared is :flipped {
+    @lines.push("Still, probable sign flip: G54 X: saved 125400, baseline -125400")
+  }
+}
+
+// A controller's lines in all the reports, without their dates and verdicts.
+fn lines_about(machine: Machine, since: Checkpoint) -> List<Text> {
+  var lines = List<Text>()
+  for report in reports(since) {
+    for paragraph in report.split_text("\n\n") {
+      if not paragraph.starts_with(machine.folder) { continue }
+      for line in paragraph.lines()[1..] {
+        is_finding = line.starts_with("    ")
+        lines.push(if is_finding { line.trim() } else { line.trim().cut(',').0.cut(':').0 })
+      }
+    }
+  }
+
+  lines
+}
+
+test "the reports and the mails match a model, whatever the shop does next" (events: Events) {
+  in_shop(since => {
+    var process = start_watcher(), models = Map.of(Machine.all, machine => (machine, Model {}))
+    for at, event in events + [:shift_ends] {
+      match event {
+        :backup(machine, saved) => {
+          name = "{machine.folder}/{99 - at}"
+          save(name, saved.changes)
+          wait(14s)
+          models[machine].save(name, saved)
+        }
+        :shift_ends => {
+          move_clock(8h)
+          wait(14s)
+          for machine in Machine.all { models[machine].end_shift() }
+        }
+        :kill => restart(edit process)
+        :power_cut => {
+          power_loss()
+          process = start_watcher()
+        }
+        :outage(is_over) => set_peer("relay", if is_over { :ok } else { :down }, optional: true)
+      }
+    }
+
+    set_peer("relay", :ok, optional: true)
+    wait_for(6m, () => files_in("state/outbox").is_empty())
+    first_lines = mails(since).map(mail => copy mail.body.lines()[0])
+    for machine, model in models {
+      expect lines_about(machine, since) == model.lines
+      expect first_lines.filter(line => line.starts_with("Backup: {machine.folder}"))
+        == model.mailed
+    }
   })
 }
