@@ -43,6 +43,8 @@ pub type Outcome = done | look_again
 pub fn turn_of(name: Str, version: Version) -> (FileTime, Text) { (version.modified, name) }
 
 pub fn Checker.check(edit self, name: Str, version: Version) -> Outcome {
+  claim before drift.compare(_, _, tolerance) { tolerance == old @tolerance }
+  claim before Summary.of_findings(_, _, tolerance) { tolerance == old @tolerance }
   claim Checker.examine_unsaved called
     or Backups.snapshot(_, name, version) returned none
     or Backups.snapshot(_, name, version) failed _
@@ -73,6 +75,9 @@ pub fn Checker.check(edit self, name: Str, version: Version) -> Outcome {
 
 // Deals with the snapshots that no `check` may come back for, since their backups may be gone.
 pub fn Checker.catch_up(edit self) {
+  claim before drift.compare(_, _, tolerance) { tolerance == old @tolerance }
+  claim before Summary.of_findings(_, _, tolerance) { tolerance == old @tolerance }
+
   for name in @refusals.keys() {
     if (@backups.look_up(name) catch _ { none }) is none { @refusals.swap_remove(name) }
   }
@@ -218,6 +223,15 @@ fn Checker.report_unless_obstructed(edit self, snapshot: Snapshot) -> Text? {
       or offsets.parse failed ParseError.damaged(_, _)
   }
 
+  // The report is told of the same findings as the summary.
+  claim before Checker.report(_, _, _, note) {
+    if note.findings is some(noted) {
+      Summary.of_findings(note.origin, noted, _) returned _
+    } else {
+      offsets.parse failed ParseError.damaged(_, _)
+    }
+  }
+
   // A finished backup has a summary, unless the caller is told why not.
   claim if succeeds and result is none {
     Outbox.has returned true or Outbox.add returned _ or not snapshot.may_be_finished()
@@ -253,6 +267,21 @@ fn Checker.report_failure(edit self, topic: Topic, origin: Origin, reason: Str) 
 }
 
 fn Checker.report(edit self, topic: Topic, summary: Summary, note: Note) {
+  // No alarm waits for a report, and nothing does without --report-at.
+  claim before Outbox.add(_, _, _, _, is_mailed) {
+    is_mailed
+      or (old @schedule is not none
+        and note.findings is some(findings)
+        and every finding in findings {
+          finding.problem is :drift(_) | :missing(_, _) | :unapproved(_, _)
+        })
+  }
+
+  // With it, no summary is saved before its note is.
+  claim before Outbox.add(_, _, _, _, _) {
+    old @schedule is none or Journal.add_draft(_, _, note) returned _
+  }
+
   if @schedule is not none {
     @journal.add_draft(@outbox.next_id(edit @reported, topic), note)
   }

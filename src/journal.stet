@@ -72,6 +72,7 @@ pub type Journal {
   // The notes that have already failed to be read.
   unreadable: Set<Int> = Set(),
 }
+  claim @is_behind or @book.unqueued is none
 
 // Returns true if an earlier run has begun the reports in this state folder.
 pub fn has_begun(state: Path) -> Bool { io.exists("{state}/shift/{book_name}") }
@@ -178,6 +179,9 @@ pub fn Journal.make_report(
   roll: Roll,
   is_last: Bool = false,
 ) {
+  // A book is never saved over one whose report may not be in the outbox yet.
+  claim before Journal.commit(journal, _) { journal.book.unqueued is none }
+
   @catch_up(edit reported)
   @settle_draft()
 
@@ -196,10 +200,17 @@ pub fn Journal.make_report(
     book = Book { ..book, since: now, controllers, standing: report.standing }
   }
 
+  @commit(book)
+  @catch_up(edit reported)
+}
+
+fn Journal.commit(edit self, take book: Book) {
+  // Notes only count as covered once the book that has their report is on the disk.
+  claim if fails { identical(@book, old @book) }
+
   @save_book(book)
   @book = book
   @is_behind = true
-  @catch_up(edit reported)
 }
 
 // Ends the reports, so that any later ones begin afresh. Returns false if a summary awaits one.
@@ -215,8 +226,18 @@ pub fn Journal.try_to_end(edit self, edit reported: Ledger) -> Bool {
   true
 }
 
+spec fn is_queued(book: Book) -> Bool {
+  book.unqueued is none or Outbox.add returned _ or Outbox.has returned true
+}
+
 // Finishes what a change to the book has begun. It can be repeated after a failure or a crash.
 pub fn Journal.catch_up(edit self, edit reported: Ledger) {
+  claim if succeeds { @book.unqueued is none }
+
+  // A report is only let go, and its notes removed, once it's in the outbox.
+  claim @book.unqueued is not none or is_queued(old @book)
+  claim before Journal.remove(_, _) { is_queued(old @book) }
+
   if not @is_behind { return }
 
   // The book may have been saved by a run that was killed before its sync.

@@ -35,14 +35,46 @@ fn Place.of(finding: Finding) -> Place {
   }
 }
 
+// Whether two findings are of one kind, for the same offset and axes. This is for the claims.
+spec fn are_alike(a: Finding, b: Finding) -> Bool {
+  a.offset == b.offset and match a.problem {
+    :drift(one) => b.problem is :drift(other) and one.axis == other.axis
+    :sign_flip(one) => b.problem is :sign_flip(other) and one.axis == other.axis
+    :swap(first, second) =>
+      b.problem is :swap(third, fourth) and first.axis == third.axis and second.axis == fourth.axis
+    :missing(axis, _) => b.problem is :missing(other, _) and axis == other
+    :unapproved(axis, _) => b.problem is :unapproved(other, _) and axis == other
+  }
+}
+
 fn new_findings(before: [Finding], now: [Finding]) -> List<Finding> {
+  claim every finding: Finding {
+    result.has(finding) == (now.has(finding) and not before.has(finding))
+  }
+
   known = Set.of(before)
   summary.in_order(now.filter(finding => not known.has(finding)))
 }
 
 fn cleared_findings(before: [Finding], now: [Finding]) -> List<Finding> {
+  claim every finding: Finding {
+    result.has(finding)
+      == (before.has(finding) and every other in now { not are_alike(finding, other) })
+  }
+
   remaining = Set.of(now.map(finding => Place.of(finding)))
   summary.in_order(before.filter(finding => not remaining.has(Place.of(finding))))
+}
+
+// A reader who takes a finding to stand until a report says otherwise is never misled.
+pub proof fn no_change_goes_unnamed(before: [Finding], now: [Finding]) {
+  claim every finding in cleared_findings(before, now) { not now.has(finding) }
+  claim every finding in before {
+    now.has(finding)
+      or cleared_findings(before, now).has(finding)
+      or any other in new_findings(before, now) { are_alike(finding, other) }
+      or any other in before { other != finding and are_alike(finding, other) }
+  }
 }
 
 fn finding_line(status: Str, finding: Finding) -> Text {
@@ -74,10 +106,37 @@ pub type Report {
 pub fn Report.new(take standing: Map<Text, List<Finding>>) -> Report { Report { standing } }
 
 // Adds a summary. They have to come in the order in which they were reported.
-pub fn Report.cover(edit self, take note: Note) {
+pub fn Report.cover(edit self, note: Note) {
+  spec who = note.origin.controller
+  spec earlier = (old @standing).get(who) else []
+
+  // NOT CHECKED adds and clears nothing, and no controller's summary affects another's findings.
+  claim every other: Text {
+    @standing.get(other)
+      == if other == who and note.findings is some(found) {
+        some(found)
+      } else {
+        (old @standing).get(other)
+      }
+  }
+
+  claim @covered.has(who)
+  claim if note.findings is some(found) {
+    every finding in found {
+      earlier.has(finding) or @covered[who].contains(finding_line("New", finding))
+    }
+  }
+
+  claim if note.findings is some(found) {
+    @new_count == old @new_count + new_findings(earlier, found).size
+      and @cleared_count == old @cleared_count + cleared_findings(earlier, found).size
+  } else {
+    @new_count == old @new_count and @cleared_count == old @cleared_count
+  }
+
   controller = note.origin.controller
   edit lines = @covered.get_or_insert(controller, "")
-  findings = take note.findings else {
+  findings = note.findings else {
     lines.add(backup_line(note.origin, summary.not_checked))
     @not_checked_count += 1
     return
@@ -86,8 +145,13 @@ pub fn Report.cover(edit self, take note: Note) {
   before = @standing.get(controller) else []
   (added, cleared) = (new_findings(before, findings), cleared_findings(before, findings))
   lines.add(backup_line(note.origin, summary.verdict(findings)))
-  for finding in added { lines.add(finding_line("New", finding)) }
-  for finding in cleared { lines.add(cleared_line(finding)) }
+  for at, finding in added {
+    invariant every done in added[..at] { lines.contains(finding_line("New", done)) }
+
+    lines.add(finding_line("New", finding))
+  }
+
+  lines.add(cleared.map(finding => cleared_line(finding)).join(""))
   @new_count += added.size
   @cleared_count += cleared.size
   @standing[controller] = findings

@@ -6,8 +6,10 @@ import tasks
 import unix
 import ./backups { Backups, Listing, Sighting }
 import ./checker { Checker }
+import ./drift
 import ./reporter { Reporter }
 import ./settling { Settling }
+import ./summary { Summary }
 
 // Linux reports nothing when another machine writes to an NFS or SMB mount, so the folders are
 // also listed this often.
@@ -31,6 +33,8 @@ fn skips(name: [u8], _is_folder: Bool) -> Bool { backups.is_hidden(system.decode
 // Runs until the task is canceled. It fails if the backups folder is gone or can't be listed,
 // unless there are shift reports to say so.
 pub fn run(checker: Checker, quiet_time: Duration) {
+  claim before drift.compare(_, _, tolerance) { tolerance == checker.tolerance }
+  claim before Summary.of_findings(_, _, tolerance) { tolerance == checker.tolerance }
   claim before Checker.check(_, name, version) {
     last Settling.take_settled returned settled and settled.get(name) == version
   }
