@@ -47,7 +47,7 @@
 - A state folder from the first release still works. Its waiting mails go first, and keep their Message-IDs. Which of its summaries was the last under a name goes by their files' dates. If those are lost, or two names only differ in characters that can't be printed, a backup may be mailed once more.
 - Only one watcher can use a state folder at a time.
 - A report names each standing flip and swap under "Standing", even one that it has just named as new. A finding whose baseline value has changed is new.
-- A report that's on time doesn't wait for a backup that's still settling. One that's over 3 seconds late, or is due just after a start, waits for the backups that are there, and for the second try of any that can't be checked yet. It doesn't wait for one that keeps growing or is busy.
+- A report that's on time doesn't wait for a backup that's still settling. One that's over 3 seconds late, or is due just after a start or the share's return, waits for the backups that are there, and for the second try of any that can't be checked yet. It doesn't wait for one that keeps growing or is busy.
 - Times that are due at the same moment, as when daylight saving skips two, get one report, under the latest. If `--report-at` is changed, a new time that has passed since the last report counts as missed.
 - If the clock is set back by up to 3 hours, no report is repeated. If it's set back by more, reports go by the new time, so a clock that was far ahead doesn't silence them.
 - The time zone is read at the start, and one that the machine doesn't have stops a start with `--report-at`. A backup's date stays in UTC.

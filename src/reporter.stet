@@ -21,6 +21,8 @@ pub type Reporter {
   next_look: MonotonicTime?,
   // When the share was first scanned after the last start or hold-up, or none until it has been.
   resumed_at: MonotonicTime? = none,
+  // Whether the last scan couldn't list the share, which may have come back since.
+  was_share_lost: Bool = false,
   // When the report that's waiting for the checks came due.
   waiting_since: Moment? = none,
 }
@@ -36,8 +38,9 @@ pub fn Reporter.fall_behind(edit self) { @resumed_at = none }
 
 pub fn Reporter.needs_scan(self) -> Bool { @resumed_at is none }
 
-pub fn Reporter.note_scan(edit self, now: MonotonicTime) {
-  if @resumed_at is none { @resumed_at = now }
+pub fn Reporter.note_scan(edit self, now: MonotonicTime, is_share_lost: Bool) {
+  if @resumed_at is none or (@was_share_lost and not is_share_lost) { @resumed_at = now }
+  @was_share_lost = is_share_lost
 }
 
 // A file that changes later on wasn't finished, so one that keeps growing holds up no report.
@@ -73,7 +76,8 @@ fn Reporter.report_if_due(edit self, edit checker: Checker, files: Settling) {
   slot = schedule.latest(now) else return
   if slot.due <= since { return }
 
-  if @waiting_since != slot.due and now - slot.due > punctuality { @fall_behind() }
+  is_behind = now - slot.due > punctuality or @was_share_lost
+  if is_behind and @waiting_since != slot.due { @fall_behind() }
   @waiting_since = slot.due
   if not @has_caught_up(checker, files) { return }
 

@@ -712,3 +712,17 @@ test "the reports and the mails match a model, whatever the shop does next" (eve
     }
   })
 }
+
+test "a report waits for the backups in a share that has only just come back" {
+  in_shop(since => {
+    _ = start_watcher()
+    rename("share", "away")
+    wait(each(5s, 50s))
+    set_clock("06:00:00.100")
+    write_file("away/mill-3/a", values("T1=100400"))
+    rename("away", "share")
+    set_clock("06:14:48")
+    wait(30s)
+    expect reports(since) == [first_report]
+  })
+}

@@ -123,6 +123,7 @@ fn Watcher.handle(edit self, changes: [unix.Change]) {
       :watch_ended => {
         if @checker.schedule is none { fail io.error(@checker.backups.top, :missing) }
         @tree = none
+        @reporter.fall_behind()
       }
       // The next scan deals with these.
       :removed | :moved_away | :unreadable => {}
@@ -148,8 +149,10 @@ fn Watcher.scan(edit self) {
 
   // The watch begins before the listing, so that no file can arrive unseen between the two.
   watch_warning = @ensure_watch()
+  var is_share_lost = false
   var listing = @checker.backups.list() catch e {
     if @checker.schedule is none or e.reason is :canceled { fail e }
+    is_share_lost = true
     Listing { warnings: ["can't list {@checker.backups.top.display()}: {e.reason}"] }
   }
 
@@ -167,7 +170,7 @@ fn Watcher.scan(edit self) {
 
   @warnings = Set.of(listing.warnings)
   @next_scan = now + scan_interval
-  @reporter.note_scan(now)
+  @reporter.note_scan(now, is_share_lost)
 }
 
 // A file that has been touched since its check is checked again. A touch may be only a chmod, so it
