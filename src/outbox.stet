@@ -1,5 +1,5 @@
-// All that the watcher saves. Each summary is a file, which starts in outbox/ and is moved to
-// sent/. So one atomic save both queues a mail and, by the file's name, records its report. A
+// The summaries and the held backups. Each summary is a file, which starts in outbox/ and is moved
+// to sent/. So one atomic save both queues a mail and, by the file's name, records its report. A
 // summary that's left to a shift report is saved in kept/ instead. A backup that can't be checked
 // yet is kept in held/ until it has a summary.
 import bytes
