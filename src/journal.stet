@@ -157,8 +157,7 @@ pub fn Journal.settle_draft(edit self) {
   @draft = none
 }
 
-// Returns none if the note is damaged, or has now failed twice. It would otherwise stop all
-// reports.
+// Returns none if the note is damaged or has now failed twice, so that it can't stop all reports.
 fn Journal.read_note(edit self, name: NoteName) -> Note? {
   saved = io.read(@path_of(name.file())) catch e {
     if e.reason is not :canceled and @unreadable.has(name.number) { return none }
@@ -215,6 +214,8 @@ fn Journal.commit(edit self, take book: Book) {
 
 // Ends the reports, so that any later ones begin afresh. Returns false if a summary awaits one.
 pub fn Journal.try_to_end(edit self, edit reported: Ledger) -> Bool {
+  claim @book.unqueued is not none or is_queued(old @book)
+
   @settle_draft()
   if not @awaiting().is_empty() { return false }
   if @book.since is not none {

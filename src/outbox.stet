@@ -129,6 +129,9 @@ pub fn Outbox.add(self, edit reported: Ledger, topic: Topic, summary: Summary, i
 
   claim if succeeds { reported.has(topic) }
 
+  // One that's to be mailed goes where the mailer looks.
+  claim before io.save(file, _, _) { not is_mailed or Outbox.waiting_file returned file }
+
   @resolve_doubt(edit reported)
   entry = reported.next_entry(topic)
   if not is_mailed { io.make_folders("{@top}/kept") }
