@@ -1,6 +1,7 @@
 #!/usr/bin/env -S python3 -B
 """Runs the built program, $PROGRAM, with --report-at, by the real clock."""
 import datetime
+import multiprocessing
 import os
 import pathlib
 import shutil
@@ -20,26 +21,38 @@ def reports(mails):
     return [mail for mail in mails if mail["Subject"].startswith("Shift report")]
 
 
-# A report goes though the share is gone.
-with shop("lost", *report_in(15)) as mails:
-    save("mill")
-    wait_for(lambda: mails)
-    shutil.rmtree("share")
-    wait_for(lambda: reports(mails))
-    assert mails[1]["Subject"].endswith(" 06:15: 1 flipped or swapped, 2 new"), mails[1]["Subject"]
-    assert mails[1].get_content().startswith("The share can't be listed")
+def lost_share():
+    """A report goes though the share is gone."""
+    with shop("lost", *report_in(15)) as mails:
+        save("mill")
+        wait_for(lambda: mails)
+        shutil.rmtree("share")
+        wait_for(lambda: reports(mails))
+        assert mails[1]["Subject"].endswith(" 06:15: 1 flipped or swapped, 2 new"), log()
+        assert mails[1].get_content().startswith("The share can't be listed")
 
-# A report goes even with nothing in it.
-with shop("empty", *report_in(10)) as mails:
-    wait_for(lambda: mails)
-    assert mails[0]["Subject"].endswith(" 06:15: nothing new")
 
-# A summary that's left to a report is kept, and a report that's too large is shortened.
-with shop("large", *report_in(20)) as mails:
-    save("mill", tool_table(100_000, 3), tool_table(100_000, 1))
-    wait_for(lambda: os.listdir("state/sent"))
-    assert [mail["Subject"].split(": ")[1] for mail in mails] == ["100,000 new"], log()
-    [report], [summary] = pathlib.Path("state/sent").iterdir(), pathlib.Path("state/kept").iterdir()
-    assert f"sent/{report.name}" in mails[0].get_content()
-    for kept in report, summary:
-        assert "T99999 L: saved 599997, baseline 199999" in kept.read_text()
+def empty_shop():
+    """A report goes even with nothing in it."""
+    with shop("empty", *report_in(10)) as mails:
+        wait_for(lambda: mails)
+        assert mails[0]["Subject"].endswith(" 06:15: nothing new")
+
+
+def large_report():
+    """A summary that's left to a report is kept, and a report that's too large is shortened."""
+    with shop("large", *report_in(20)) as mails:
+        save("mill", tool_table(100_000, 3), tool_table(100_000, 1))
+        wait_for(lambda: os.listdir("state/sent"))
+        assert [mail["Subject"].split(": ")[1] for mail in mails] == ["100,000 new"], log()
+        [report] = pathlib.Path("state/sent").iterdir()
+        [summary] = pathlib.Path("state/kept").iterdir()
+        assert f"sent/{report.name}" in mails[0].get_content()
+        for kept in report, summary:
+            assert "T99999 L: saved 599997, baseline 199999" in kept.read_text()
+
+
+# The scenes spend their time waiting for the clock, so they run side by side.
+with multiprocessing.get_context("fork").Pool(3) as pool:
+    for result in [pool.apply_async(scene) for scene in [lost_share, empty_shop, large_report]]:
+        result.get()
