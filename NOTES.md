@@ -1,8 +1,7 @@
 # Notes
 
 ## Open questions
-- **With `--report-at`, should the watcher still exit when it loses the share?** Assumed not, since the report has to say so and still go. It logs the loss and keeps looking, also after a restart. A share or baselines that can't be opened still stop the first start with the option, where that's likely a typing mistake, and any start without it. The last report then waits for a start that works.
-- **Does a flip, swap or NOT CHECKED from before the option was turned on earn the next summary its own mail?** Assumed so. Only reports ignore those summaries, and otherwise the controller's last mail would stay an alarm.
+- **Should a parked controller that does save a backup still be left out of the report?** Assumed not, though the ticket gives it no paragraph. A backup that has only drifted gets no mail of its own, so nobody would hear of it, against rules 7, 11 and 12. So a report that covers a parked controller's summary has its usual paragraph. It still adds nothing to the subject, which can then say "nothing new" above a new finding.
 
 ## Rules that must always hold
 1. An offset within tolerance of its baseline is never flagged.
@@ -19,15 +18,17 @@
 12. Each finding is named in a report when it appears or its values change. None is called cleared until a compared backup lacks it.
 13. A probable flip or swap never waits for a report.
 14. Reports arrive in their own order, as one controller's mails do. They neither wait for a controller's mails nor hold them up.
+15. Parking a controller changes nothing in any other controller's paragraph.
+16. Parking never makes the watcher forget a standing finding.
 
 ## Other rules
 - Backups have the format that README.md gives, and may have up to 16 MiB.
 - A controller is taken to empty its file before it saves again. If it writes over the old bytes and stalls for longer than `--settle`, the mixture is mailed, and so is the finished file.
 - There's one tolerance for the whole shop, and a difference of exactly that is within it.
 - No swap is named if either axis is within tolerance of its own baseline. The other is then named as a drift.
-- Without `--report-at`, each backup gets its own mail, even a clean one. With it, a summary only does if it has a probable flip or swap, is NOT CHECKED, or is its controller's next after such a one. If the one before it can't be read, it's mailed to be safe.
+- Without `--report-at`, each backup gets its own mail, even a clean one. With it, a summary only does if it has a probable flip or swap, is NOT CHECKED, or is its controller's next after such a one. That goes for a parked controller too, and for an alarm from before the option was turned on. If the one before it can't be read, it's mailed to be safe.
 - A backup that's gone before it can be kept needn't be reported. That's one that's saved over or removed before it has settled and been read. It's also one that waits in memory for a full state disk, if it's gone from the share and the watcher then stops.
-- A silent controller is only named in a report. No mail is sent for a watcher that's held up.
+- A silent controller is only named in a report, and isn't called silent while it's parked. No mail is sent for a watcher that's held up.
 - Every explanation that fits is named. A flipped or swapped axis is also listed as beyond tolerance.
 - A swap is between two axes of the same offset. A tool's length and radius count as axes.
 - A value that's missing from the backup, or isn't in the baseline, is named too.
@@ -46,10 +47,12 @@
 - While the state folder's disk is full, new backups wait in memory, with no limit. When there's room, each controller's are reported in the order in which they settled. A file in held/ that can't be read does the same to later backups of its name. Both are logged.
 - A state folder from the first release still works. Its waiting mails go first, and keep their Message-IDs. Which of its summaries was the last under a name goes by their files' dates. If those are lost, or two names only differ in characters that can't be printed, a backup may be mailed once more.
 - Only one watcher can use a state folder at a time.
-- A report names each standing flip and swap under "Standing", even one that it has just named as new. A finding whose baseline value has changed is new.
+- A paragraph names each standing flip and swap under "Standing", even one that it has just named as new. A finding whose baseline value has changed is new.
 - A report that's on time doesn't wait for a backup that's still settling. One that's over 3 seconds late, or is due just after a start or the share's return, waits for the backups that are there, and for the second try of any that can't be checked yet. It doesn't wait for one that keeps growing or is busy.
 - Times that are due at the same moment, as when daylight saving skips two, get one report, under the latest. If `--report-at` is changed, a new time that has passed since the last report counts as missed.
 - If the clock is set back by up to 3 hours, no report is repeated. If it's set back by more, reports go by the new time, so a clock that was far ahead doesn't silence them.
 - The time zone is read at the start, and one that the machine doesn't have stops a start with `--report-at`. A backup's date stays in UTC.
-- A report that can't be saved is tried again each minute. If the share or the baselines can't be listed, it also lists the controllers that the last report did. Otherwise a controller with no baseline, folder or covered summary is left out, along with its standing flips.
+- Once the reports have begun, a watcher with `--report-at` logs the loss of the share and keeps looking, also after a restart. A share or baselines that can't be opened still stop the first start with the option, and any start without it. The last report then waits for a start that works.
+- A report that can't be saved is tried again each minute. If the share or the baselines can't be listed, it also lists the controllers that the last report did, or would have but for `--parked`. Otherwise a controller with no baseline, folder or covered summary is left out, along with its standing flips.
 - If a summary's note in shift/ is damaged, or can't be read at two tries, the report gives the summary's file name in place of its lines. If shift/book is damaged, that's logged, and findings begin afresh.
+- A name in `--parked` is taken exactly as it's given, spaces included, and can't have a comma. A report that's shortened for the relay may lose its "Parked" line.
