@@ -28,6 +28,8 @@ pub data Checker {
   journal: Journal,
   // This is none without --report-at, and each summary then gets a mail and no note.
   schedule: Schedule? = none,
+  // The controllers in --parked, which only matter to the reports.
+  parked: Set<Text> = Set(),
   // The ids of the snapshots that were already held at the last `catch_up`.
   overdue: Set<Text> = Set(),
   // The snapshots that a full or failing disk has kept waiting, by controller and in order.

@@ -25,7 +25,7 @@ pub data Book {
   // The number of the last note that's in a report.
   covered: Int = 0,
   standing: Map<Text, List<Finding>> = Map(),
-  // Those that the last report listed, in case the next can't find out.
+  // Those that the last report knew of, parked or not, in case the next can't find out.
   controllers: List<Text> = [],
   // A report that may not be in the outbox yet.
   unqueued: Unqueued? = none,
@@ -35,8 +35,8 @@ pub data Unqueued { made_at: Moment, summary: Summary }
 
 pub Book is Bytes { is_saved = true }
 
-// The controllers that have a folder or a baseline, and any trouble in finding them.
-pub data Roll { controllers: List<Text> = [], warnings: List<Text> = [] }
+// The controllers that have a folder or a baseline, any trouble in finding them, and --parked.
+pub data Roll { controllers: List<Text> = [], warnings: List<Text> = [], parked: Set<Text> = Set() }
 
 pub fn Roll.add(edit self, source: Str, list: fn() -> List<Text> fails io.Error) {
   found = list() catch e {
@@ -184,7 +184,7 @@ pub fn Journal.make_report(
   @catch_up(edit reported)
   @settle_draft()
 
-  var report = Report(@book.standing), warnings = roll.warnings
+  var report = Report(@book.standing, roll.parked), warnings = roll.warnings
   for name in @awaiting() {
     match @read_note(name) {
       some(note) => report.cover(note)

@@ -16,6 +16,7 @@ import ./journal { Journal }
 import ./mailer
 import ./outbox { Outbox }
 import ./relay { Relay }
+import ./report
 import ./schedule { Schedule }
 import ./settling { Settling }
 import ./summary { Summary }
@@ -68,6 +69,7 @@ data Options {
   no_tls: Bool,             // for a relay that doesn't offer STARTTLS
   settle: QuietTime = 10s,  // how long a backup has to go unchanged
   report_at: Times?,        // when to mail a shift report, in local time
+  parked: Names?,           // the controllers that a report doesn't count or call silent
 }
 
 Options is cli.Cli {
@@ -80,12 +82,14 @@ Options is cli.Cli {
   shift_lead as "--to ADDRESS"
   settle as "--settle DURATION"
   report_at as "--report-at HH:MM,..."
+  parked as "--parked NAME,..."
 }
 
 type QuietTime = Duration where it > 0s, "must be more than 0s"
 type Address = Text where smtp.Address.parse(it) is not none, "isn't a mail address"
 type Sender = Text where relay.can_send_from(it), "isn't a mail address at a host name"
 type Times = Text where schedule.parse_times(it) is not none, "must be HH:MM times, with no repeat"
+type Names = Text where report.parse_names(it) is not none, "can't have an empty or repeated name"
 
 fn Options.mail_relay(self) -> Relay {
   Relay {
@@ -99,6 +103,11 @@ fn Options.mail_relay(self) -> Relay {
 fn Options.report_schedule(self) -> Schedule? {
   times = schedule.parse_times(try @report_at) else panic("its type has checked it")
   Schedule { times, zone: zone.local(system.time_zone()) }
+}
+
+fn Options.parked_controllers(self) -> Set<Text> {
+  names = @parked else return Set()
+  report.parse_names(names) else panic("its type has checked it")
 }
 
 // The state folder is the only one that's written to, so this keeps the baselines safe. It also
@@ -146,6 +155,7 @@ fn serve(options: Options) {
     reported,
     journal: Journal.open(options.state.path(), outbox),
     schedule: report_schedule,
+    parked: options.parked_controllers(),
   }
 
   _ = tasks.all(

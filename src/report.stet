@@ -92,10 +92,23 @@ fn backup_line(origin: Origin, verdict: Str) -> Text {
   "  {printf.replace_control_chars(origin.name)}, saved {origin.date()}: {verdict}\n"
 }
 
+// Reads a list such as lathe-1,mill-7, and returns none if a name is empty or repeated.
+pub fn parse_names(text: Str) -> Set<Text>? {
+  var names = Set<Text>()
+  for name in text.split(',') {
+    if name.is_empty() or names.has(name) { return none }
+    names.add(name)
+  }
+
+  names
+}
+
 // A report that's being put together.
 pub type Report {
   // The findings of each controller's last compared backup.
   pub readonly standing: Map<Text, List<Finding>>,
+  // These add nothing to the subject's counts.
+  parked: Set<Text>,
   // The lines about each controller's covered summaries.
   covered: Map<Text, Text> = Map(),
   new_count: Int = 0,
@@ -103,7 +116,9 @@ pub type Report {
   not_checked_count: Int = 0,
 }
 
-pub fn Report.new(take standing: Map<Text, List<Finding>>) -> Report { Report { standing } }
+pub fn Report.new(take standing: Map<Text, List<Finding>>, take parked: Set<Text>) -> Report {
+  Report { standing, parked }
+}
 
 // Adds a summary. They have to come in the order in which they were reported.
 pub fn Report.cover(edit self, note: Note) {
@@ -127,7 +142,7 @@ pub fn Report.cover(edit self, note: Note) {
     }
   }
 
-  claim if note.findings is some(found) {
+  claim if not @parked.has(who) and note.findings is some(found) {
     @new_count == old @new_count + new_findings(earlier, found).size
       and @cleared_count == old @cleared_count + cleared_findings(earlier, found).size
   } else {
@@ -135,10 +150,11 @@ pub fn Report.cover(edit self, note: Note) {
   }
 
   controller = note.origin.controller
+  is_counted = not @parked.has(controller)
   edit lines = @covered.get_or_insert(controller, "")
   findings = note.findings else {
     lines.add(backup_line(note.origin, summary.not_checked))
-    @not_checked_count += 1
+    if is_counted { @not_checked_count += 1 }
     return
   }
 
@@ -152,14 +168,22 @@ pub fn Report.cover(edit self, note: Note) {
   }
 
   lines.add(cleared.map(finding => cleared_line(finding)).join(""))
-  @new_count += added.size
-  @cleared_count += cleared.size
+  if is_counted {
+    @new_count += added.size
+    @cleared_count += cleared.size
+  }
+
   @standing[controller] = findings
 }
 
-// Returns the controllers that the report lists: these, and those with a covered summary.
+// Returns the controllers that the report knows of: these, and those with a covered summary.
 pub fn Report.controllers(self, known: [Text]) -> List<Text> {
   Set.of(known + @covered.keys()).keys().sorted()
+}
+
+// A parked controller still has a paragraph for its summaries, which may get no mail of their own.
+fn Report.listed(self, known: [Text]) -> List<Text> {
+  @controllers(known.filter(controller => not @parked.has(controller)))
 }
 
 fn Report.flips_and_swaps(self, controller: Str) -> List<Finding> {
@@ -180,7 +204,8 @@ fn Report.paragraph(self, controller: Str) -> Text {
   text
 }
 
-fn Report.counts(self, controllers: [Text]) -> Text {
+fn Report.counts(self, listed: [Text]) -> Text {
+  controllers = listed.filter(controller => not @parked.has(controller))
   counts: List<(Int, Str)> = [
     (controllers.sum(controller => @flips_and_swaps(controller).size), "flipped or swapped"),
     (@new_count, "new"),
@@ -193,12 +218,17 @@ fn Report.counts(self, controllers: [Text]) -> Text {
   named.map(((count, words)) => "{count.with_commas()} {words}").join(", ")
 }
 
+fn Report.parked_line(self) -> Text {
+  "Parked: {printf.replace_control_chars(@parked.keys().sorted().join(", "))}\n"
+}
+
 // Each warning is a line. They come first, so that a shortened mail has them too.
 pub fn Report.summary(self, time: LocalTime, known: [Text], warnings: [Text]) -> Summary {
-  controllers = @controllers(known)
+  controllers = @listed(known)
   minute = "{time.time.hour.zero_pad(2)}:{time.time.minute.zero_pad(2)}"
-  paragraphs =
+  var paragraphs =
     warnings.map(warning => "{warning}\n") + controllers.map(controller => @paragraph(controller))
+  if not @parked.is_empty() { paragraphs.push(@parked_line()) }
   Summary {
     subject: "Shift report {time.date} {minute}: {@counts(controllers)}",
     body: paragraphs.join("\n"),

@@ -13,10 +13,15 @@ fn note_of(backup: Str?, controller: Str = "mill", approved: Str = baseline) -> 
 }
 
 // Returns the report on `notes`, after an earlier report has covered `earlier`.
-fn report_on(earlier: [Note], notes: [Note], known: [Text] = ["mill"]) -> Summary {
-  var first = Report(Map())
+fn report_on(
+  earlier: [Note],
+  notes: [Note],
+  known: [Text] = ["mill"],
+  parked: [Text] = [],
+) -> Summary {
+  var first = Report(Map(), Set.of(parked))
   for note in earlier { first.cover(note) }
-  var second = Report(first.standing)
+  var second = Report(first.standing, Set.of(parked))
   for note in notes { second.cover(note) }
   second.summary(Zone.new_utc().to_local(morning + 15m), known, [])
 }
@@ -85,4 +90,28 @@ test "controllers are listed by name, and one that's gone only while it has a su
 test "a folder's name can't add a line" (name: Text) {
   report = report_on([], [note_of(none, controller: "\n{name}")], known: [])
   expect report.body.lines().size == 3 and Summary.from_text(report.text()) == report
+}
+
+test "nor can a parked name" (name: Text) {
+  report = report_on([], [], known: [], parked: ["\n{name}"])
+  expect report.body.lines().size == 1 and Summary.from_text(report.text()) == report
+}
+
+test "parked names are sorted as the paragraphs are" {
+  names: List<Text> = ["mill-7", "mill-10", "Saw", "lathe"]
+  expect report_on([], [], known: names).body
+      .lines()
+      .filter_map(line => line.strip_suffix(": SILENT"))
+    == ["Saw", "lathe", "mill-10", "mill-7"]
+  expect report_on([], [], known: names, parked: names).body
+    == "Parked: Saw, lathe, mill-10, mill-7\n"
+}
+
+test "a parked controller's summaries have their usual paragraph, but aren't counted" {
+  earlier = [note_of(baseline.replace("100000", "100400"))]
+  notes = [note_of(baseline.replace("-125400", "125400")), note_of(none)]
+  usual = report_on(earlier, notes)
+  expect usual.subject.ends_with(": 1 flipped or swapped, 2 new, 1 cleared, 1 not checked")
+  expect report_on(earlier, notes, parked: ["mill"]).text()
+    == "Shift report 2027-01-07 06:15: nothing new\n\n{usual.body}\nParked: mill\n"
 }

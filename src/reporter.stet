@@ -98,7 +98,7 @@ fn end_reports(edit checker: Checker) {
 }
 
 fn call_roll(checker: Checker) -> Roll {
-  var roll = Roll {}
+  var roll = Roll { parked: checker.parked }
   roll.add("share", () => checker.backups.controllers())
   roll.add("baselines", () => checker.baselines.controllers())
 

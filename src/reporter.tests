@@ -726,3 +726,178 @@ test "a report waits for the backups in a share that has only just come back" {
     expect reports(since) == [first_report]
   })
 }
+
+const short_table = "G54 X=-125400 Y=88250\nT1 L=100000\n%END\n"
+
+// As `in_shop`, but with three controllers that each have the short table for a baseline.
+fn in_larger_shop(scene: fn(Checkpoint)) {
+  in_shop(since => {
+    for controller in ["lathe-1", "mill-3", "mill-7"] {
+      path: Text = "approved/{controller}.txt"
+      write_file(path, short_table)
+    }
+
+    scene(since)
+  })
+}
+
+// Saves the short table, with one value changed.
+fn save_changed(clock: Str, name: Str, from: Str, to: Str) {
+  set_clock("{clock}:00.100")
+  path: Text = "share/{name}"
+  write_file(path, short_table.replace(from, to))
+  wait(15s)
+}
+
+fn parking(names: Str) -> Text { "{shifts} --parked {names}" }
+
+const parked_report = """
+  Shift report 2027-01-07 06:15: 1 new
+
+  mill-3:
+    mill-3/a, saved 2027-01-07 06:00:00 UTC: 1 beyond tolerance
+      New, beyond tolerance: T1 L: saved 100400, baseline 100000, off by +400
+    Standing: 1 beyond tolerance
+
+  Parked: lathe-1, mill-7
+
+  """
+
+test "parked controllers are only named in the last line, and a working one is still silent" {
+  in_larger_shop(since => {
+    process = start_watcher(parking("mill-7,lathe-1"))
+    save_changed("06:00", "mill-3/a", "100000", "100400")
+    pass("06:15")
+    expect reports(since) == [parked_report] and process.stdout().contains(parked_report)
+
+    pass("14:15")
+    expect reports(since)[1] == """
+      Shift report 2027-01-07 14:15: 1 silent
+
+      mill-3: SILENT
+        Standing: 1 beyond tolerance
+
+      Parked: lathe-1, mill-7
+
+      """
+  })
+}
+
+test "a flip isn't counted while its controller is parked, and still stands afterwards" {
+  in_larger_shop(since => {
+    var process = start_watcher()
+    save_changed("06:00", "lathe-1/a", "-125400", "125400")
+    expect own_mails(since) == ["lathe-1: 1 probable sign flip, 1 beyond tolerance"]
+    pass("06:15")
+    expect report_subjects(since) == ["2027-01-07 06:15: 1 flipped or swapped, 2 new, 2 silent"]
+    expect not reports(since)[0].contains("Parked")
+
+    pass("10:00")
+    restart(edit process, parking("lathe-1"))
+    wait(20s)
+    pass("14:15")
+    expect reports(since)[1] == """
+      Shift report 2027-01-07 14:15: 2 silent
+
+      mill-3: SILENT
+        Standing: nothing compared yet
+
+      mill-7: SILENT
+        Standing: nothing compared yet
+
+      Parked: lathe-1
+
+      """
+
+    pass("15:00")
+    restart(edit process)
+    wait(20s)
+
+    // The next report may only know of it from the one in which it was parked.
+    if each(false, true) {
+      for folder in ["share", "approved"] { rename("./{folder}", "./{folder}.away") }
+    }
+
+    pass("22:15")
+    wait(10s)
+    expect report_subjects(since)[2] == "2027-01-07 22:15: 1 flipped or swapped, 3 silent"
+    expect not reports(since)[2].contains("Parked")
+    expect reports(since)[2].split_text("\n\n").first_where(part => part.contains("SILENT")) == """
+      lathe-1: SILENT
+        Standing: 1 probable sign flip, 1 beyond tolerance
+          Still, probable sign flip: G54 X: saved 125400, baseline -125400
+      """
+  })
+}
+
+test "a report goes even if every controller is parked" {
+  in_larger_shop(since => {
+    _ = start_watcher(parking("mill-3,mill-7,lathe-1"))
+    pass("06:15")
+    expect reports(since)
+      == ["Shift report 2027-01-07 06:15: nothing new\n\nParked: lathe-1, mill-3, mill-7\n"]
+  })
+}
+
+test "a parked name's case matters, and it needn't be a controller's" {
+  in_larger_shop(since => {
+    _ = start_watcher(parking("Lathe-1"))
+    pass("06:15")
+    expect report_subjects(since) == ["2027-01-07 06:15: 3 silent"]
+    expect reports(since)[0].ends_with("\n\nParked: Lathe-1\n")
+  })
+}
+
+test "an empty or repeated parked name stops the start" {
+  in_larger_shop(_ => {
+    names = each(`""`, "lathe-1,", ",lathe-1", "mill-7,mill-7", "mill-7,lathe-1,mill-7")
+    ended = run_command(arguments("{each(shifts, "")} --parked {names}"))
+    expect ended.exit_code == 2 and ended.stderr.contains("empty or repeated name")
+  })
+}
+
+test "a report that's waiting for the relay keeps the parked list that it was made with" {
+  in_larger_shop(since => {
+    var process = start_watcher(parking("mill-7,lathe-1"))
+    pass("05:30")
+    set_peer("relay", :down)
+    save_changed("06:00", "mill-3/a", "100000", "100400")
+    pass("06:15")
+    pass("10:00")
+    restart(edit process)
+    pass("11:00")
+    expect mails(since).is_empty()
+    set_peer("relay", :ok)
+    wait(2m)
+    expect reports(since) == [parked_report]
+  })
+}
+
+test "without --report-at, parking only affects the last report" {
+  in_larger_shop(since => {
+    var process = start_watcher()
+    save_changed("06:00", "mill-3/a", "100000", "100400")
+    set_clock("06:10:00")
+    restart(edit process, "--parked lathe-1,mill-7")
+    save_changed("07:00", "lathe-1/a", "100000", "100400")
+    pass("14:15")
+    expect reports(since) == [parked_report.replace("06:15", "06:10")]
+    expect own_mails(since) == ["lathe-1: 1 beyond tolerance"]
+  })
+}
+
+test "the shift lead hears of a parked controller's drift, in one report" {
+  in_larger_shop(since => {
+    option = parking("mill-3,mill-7,lathe-1")
+    var process = start_watcher(each(option, shifts))
+    save_changed("06:00", "mill-3/a", "100000", "100400")
+    is_last = each(false, true)
+    restart(edit process, if is_last { option.replace(shifts, "") } else { option })
+    wait(20s)
+    pass("06:15")
+    pass("14:15")
+    expected = parked_report.replace("1 new", "nothing new").replace("-1, ", "-1, mill-3, ")
+    expect reports(since)[0] == expected.replace("06:15", if is_last { "06:00" } else { "06:15" })
+    expect covered_names(since) == ["mill-3/a"] and own_mails(since) == []
+  })
+}
