@@ -627,7 +627,14 @@ fn Values.findings(self) -> List<(Str, Str)> {
   }
 }
 
-type Event = backup(Machine, Values) | shift_ends | kill | power_cut | outage(is_over: Bool)
+type Event =
+  | backup(Machine, Values)
+  | shift_ends
+  | kill
+  | power_cut
+  | outage(is_over: Bool)
+  | park_or_unpark(Machine)
+
 type Events = List<Event> where it.size <= 12
 
 // What the shift lead should get about one controller, worked out in the plainest way.
@@ -636,29 +643,64 @@ data Model {
   was_alarm: Bool = false,
   lines: List<Text> = [],
   mailed: List<Text> = [],
+  is_parked: Bool = false,
+  // The subject's words for each thing that this shift's summaries add to its counts.
+  counted: List<Text> = [],
+  is_silent: Bool = true,
 }
 
 fn Model.save(edit self, name: Str, saved: Values) {
   if saved.is_alarm or @was_alarm { @mailed.push("Backup: {name}") }
   @was_alarm = saved.is_alarm
   @lines.push(name)
-  if saved is :damaged { return }
+  @is_silent = false
+  if saved is :damaged {
+    @counted.push("not checked")
+    return
+  }
+
   for finding in saved.findings() {
-    if not @compared.findings().has(finding) { @lines.push("New, {finding.0}: {finding.1}") }
+    if @compared.findings().has(finding) { continue }
+    @lines.push("New, {finding.0}: {finding.1}")
+    @counted.push("new")
   }
 
   for (place, _) in @compared.findings() {
-    if not saved.findings().any(finding => finding.0 == place) { @lines.push("Cleared, {place}") }
+    if saved.findings().any(finding => finding.0 == place) { continue }
+    @lines.push("Cleared, {place}")
+    @counted.push("cleared")
   }
 
   @compared = saved
 }
 
-fn Model.end_shift(edit self) {
+// Returns what the controller adds to the subject's counts.
+fn Model.end_shift(edit self) -> List<Text> {
+  var counted = replace(edit @counted, [])
+  if replace(edit @is_silent, true) {
+    if @is_parked { return [] }
+    counted.push("silent")
+  }
+
   @lines.push("Standing")
   if @compared is :flipped {
     @lines.push("Still, probable sign flip: G54 X: saved 125400, baseline -125400")
+    counted.push("flipped or swapped")
   }
+
+  if @is_parked { [] } else { counted }
+}
+
+fn counts_of(counted: [Text]) -> Text {
+  if counted.is_empty() { return "nothing new" }
+  kinds: List<Text> = ["flipped or swapped", "new", "cleared", "not checked", "silent"]
+  named = kinds.filter(kind => counted.has(kind))
+  named.map(kind => "{counted.count(other => other == kind)} {kind}").join(", ")
+}
+
+fn option_for(models: Map<Machine, Model>) -> Text {
+  parked = Machine.all.filter(machine => models[machine].is_parked)
+  if parked.is_empty() { shifts } else { parking(parked.map(machine => machine.folder).join(",")) }
 }
 
 // A controller's lines in all the reports, without their dates and verdicts.
@@ -680,6 +722,7 @@ fn lines_about(machine: Machine, since: Checkpoint) -> List<Text> {
 test "the reports and the mails match a model, whatever the shop does next" (events: Events) {
   in_shop(since => {
     var process = start_watcher(), models = Map.of(Machine.all, machine => (machine, Model {}))
+    var counts = List<Text>()
     for at, event in events + [:shift_ends] {
       match event {
         :backup(machine, saved) => {
@@ -691,19 +734,24 @@ test "the reports and the mails match a model, whatever the shop does next" (eve
         :shift_ends => {
           move_clock(8h)
           wait(14s)
-          for machine in Machine.all { models[machine].end_shift() }
+          counts.push(counts_of(models[:lathe].end_shift() + models[:mill].end_shift()))
         }
-        :kill => restart(edit process)
+        :kill => restart(edit process, option_for(models))
         :power_cut => {
           power_loss()
-          process = start_watcher()
+          process = start_watcher(option_for(models))
         }
         :outage(is_over) => set_peer("relay", if is_over { :ok } else { :down }, optional: true)
+        :park_or_unpark(machine) => {
+          models[machine].is_parked = not models[machine].is_parked
+          restart(edit process, option_for(models))
+        }
       }
     }
 
     set_peer("relay", :ok, optional: true)
     wait_for(6m, () => files_in("state/outbox").is_empty())
+    expect report_subjects(since).map(subject => copy subject.split_text(": ").list()[1]) == counts
     first_lines = mails(since).map(mail => copy mail.body.lines()[0])
     for machine, model in models {
       expect lines_about(machine, since) == model.lines

@@ -7,7 +7,7 @@ import pathlib
 import shutil
 import time
 
-from shop import log, save, shop, tool_table, wait_for
+from shop import APPROVED, log, save, shop, tool_table, wait_for, write
 
 
 def report_in(seconds):
@@ -52,7 +52,19 @@ def large_report():
             assert "T99999 L: saved 599997, baseline 199999" in kept.read_text()
 
 
+def many_parked():
+    """The last line arrives whole, though it's far longer than a mail's lines may be."""
+    names = ["mill", *(f"m{number}" for number in range(10_000))]
+    with shop("parked", *report_in(15), "--parked", ",".join(names)) as mails:
+        write("approved/mill.txt", APPROVED)
+        write("approved/saw.txt", APPROVED)
+        wait_for(lambda: mails)
+        assert mails[0]["Subject"].endswith(" 06:15: 1 silent"), log()
+        assert mails[0].get_content().splitlines()[-1] == "Parked: " + ", ".join(sorted(names))
+
+
 # The scenes spend their time waiting for the clock, so they run side by side.
-with multiprocessing.get_context("fork").Pool(3) as pool:
-    for result in [pool.apply_async(scene) for scene in [lost_share, empty_shop, large_report]]:
+scenes = [lost_share, empty_shop, large_report, many_parked]
+with multiprocessing.get_context("fork").Pool(len(scenes)) as pool:
+    for result in [pool.apply_async(scene) for scene in scenes]:
         result.get()
