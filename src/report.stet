@@ -126,6 +126,7 @@ pub fn Report.cover(edit self, note: Note) {
   spec earlier = (old @standing).get(who) else []
 
   // NOT CHECKED adds and clears nothing, and no controller's summary affects another's findings.
+  // Parking makes no difference to that.
   claim every other: Text {
     @standing.get(other)
       == if other == who and note.findings is some(found) {
@@ -136,6 +137,10 @@ pub fn Report.cover(edit self, note: Note) {
   }
 
   claim @covered.has(who)
+  claim every other: Text {
+    other == who or @covered.get(other) == (old @covered).get(other)
+  }
+
   claim if note.findings is some(found) {
     every finding in found {
       earlier.has(finding) or @covered[who].contains(finding_line("New", finding))
@@ -148,6 +153,9 @@ pub fn Report.cover(edit self, note: Note) {
   } else {
     @new_count == old @new_count and @cleared_count == old @cleared_count
   }
+
+  claim @not_checked_count
+    == old @not_checked_count + Int(note.findings is none and not @parked.has(who))
 
   controller = note.origin.controller
   is_counted = not @parked.has(controller)
@@ -183,6 +191,11 @@ pub fn Report.controllers(self, known: [Text]) -> List<Text> {
 
 // A parked controller still has a paragraph for its summaries, which may get no mail of their own.
 fn Report.listed(self, known: [Text]) -> List<Text> {
+  claim every controller: Text {
+    result.has(controller)
+      == (@covered.has(controller) or (known.has(controller) and not @parked.has(controller)))
+  }
+
   @controllers(known.filter(controller => not @parked.has(controller)))
 }
 
@@ -192,6 +205,8 @@ fn Report.flips_and_swaps(self, controller: Str) -> List<Finding> {
 }
 
 fn Report.paragraph(self, controller: Str) -> Text {
+  claim if @covered.get(controller) is some(lines) { result.contains(lines) }
+
   name = printf.replace_control_chars(controller)
   var text = match @covered.get(controller) {
     some(lines) => "{name}:\n{lines}"
@@ -224,6 +239,12 @@ fn Report.parked_line(self) -> Text {
 
 // Each warning is a line. They come first, so that a shortened mail has them too.
 pub fn Report.summary(self, time: LocalTime, known: [Text], warnings: [Text]) -> Summary {
+  // Whoever is parked, no summary goes unmentioned, and nor does a working machine's silence.
+  claim every _, lines in @covered { result.body.contains(lines) }
+  claim every controller in known {
+    @parked.has(controller) or result.body.contains(@paragraph(controller))
+  }
+
   controllers = @listed(known)
   minute = "{time.time.hour.zero_pad(2)}:{time.time.minute.zero_pad(2)}"
   var paragraphs =
