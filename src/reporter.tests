@@ -6,6 +6,7 @@ import server/scenarios {
   power_loss, remove_file, run_command, set_disk_fault, set_peer, start_command, wait, wait_for,
   write_file,
 }
+import system { FileTime }
 import time
 import ./main
 
@@ -947,5 +948,121 @@ test "the shift lead hears of a parked controller's drift, in one report" {
     expected = parked_report.replace("1 new", "nothing new").replace("-1, ", "-1, mill-3, ")
     expect reports(since)[0] == expected.replace("06:15", if is_last { "06:00" } else { "06:15" })
     expect covered_names(since) == ["mill-3/a"] and own_mails(since) == []
+  })
+}
+
+// As `in_shop`, but mill-3 is the only controller.
+fn in_small_shop(scene: fn(Checkpoint)) {
+  in_shop(since => {
+    remove_file("approved/lathe-1.txt")
+    scene(since)
+  })
+}
+
+const flip = "X=125400"
+const flip_verdict = "1 probable sign flip, 1 beyond tolerance"
+const clean_verdict = "all offsets within tolerance"
+
+// A controller with no clock gives this date to every file.
+const no_clock = "1980-01-01T00:00:00Z"
+
+// Puts one of mill-3's backups in place with this date, as a copying tool does.
+fn save_dated(name: Str, changes: Str, date: Str) {
+  write_file("share/mill-3/.part", values(changes))
+  file_time = FileTime.of(time.parse(date) else panic("it's valid"))
+  main_host().run_function(() => file_details.set_times("share/mill-3/.part", file_time, file_time))
+  move_backup(".part", name)
+}
+
+fn move_backup(from: Str, to: Str) {
+  main_host().run_function(() => {
+    io.make_folders("share/mill-3/old")
+    io.Folder.open_to_edit("share/mill-3").rename(from, to)
+  })
+}
+
+fn printed_subjects(process: HostProcess) -> List<Text> {
+  lines = process.stdout().lines()
+  lines.filter(line => line.starts_with("mill-3") and line.contains(": ")).map(line => copy line)
+}
+
+fn save_monday_and_tuesday() {
+  save_dated("mon", "", "2027-01-04T22:00:00Z")
+  save_dated("tue", flip, "2027-01-05T22:00:00Z")
+}
+
+test "an older backup clears no flip, and the mail that's owed goes to the next" {
+  in_small_shop(since => {
+    save_monday_and_tuesday()
+    var process = start_watcher()
+    wait(15s)
+    pass("06:15")
+    expect subjects(since)
+      == ["mill-3: {flip_verdict}", "Shift report 2027-01-07 06:15: 1 flipped or swapped, 2 new"]
+
+    restart_time = each("never", "09:00", "11:00")
+    pass("09:00")
+    if restart_time == "09:00" { restart(edit process) }
+    pass("10:00")
+    move_backup("mon", "old/mon")
+    wait(15s)
+    expect printed_subjects(process).last() == "mill-3, older backup: {clean_verdict}"
+    pass("11:00")
+    if restart_time == "11:00" { restart(edit process) }
+    wait(20s)
+    pass("14:15")
+    expect mails(since).size == 3 and reports(since)[1] == """
+      Shift report 2027-01-07 14:15: 1 flipped or swapped
+
+      mill-3:
+        mill-3/old/mon, saved 2027-01-04 22:00:00 UTC, older backup: all offsets within tolerance
+        Standing: 1 probable sign flip, 1 beyond tolerance
+          Still, probable sign flip: G54 X: saved 125400, baseline -125400
+
+      """
+
+    save_at("15:00", "mill-3/thu")
+    pass("22:15")
+    expect subjects(since)[3..]
+      == ["mill-3: {clean_verdict}", "Shift report 2027-01-07 22:15: 2 cleared"]
+  })
+}
+
+test "without the option, an older backup is mailed, and marked as one" {
+  in_small_shop(since => {
+    save_monday_and_tuesday()
+    var process = start_watcher(option: "")
+    wait(15s)
+    if each(false, true) { restart(edit process, option: "") }
+    move_backup("mon", "old/mon")
+    wait(15s)
+    expect subjects(since) == [
+      "mill-3: {clean_verdict}",
+      "mill-3: {flip_verdict}",
+      "mill-3, older backup: {clean_verdict}",
+    ]
+  })
+}
+
+test "a flip is mailed at once whatever its date, and only stands if the later backup is gone" {
+  in_small_shop(since => {
+    save_dated("tue", "", "2027-01-05T22:00:00Z")
+    var process = start_watcher()
+    wait(15s)
+    if each(false, true) { restart(edit process) }
+    pass("06:00")
+    fate = each("kept", "saved over", "removed")
+    if fate == "removed" { remove_file("share/mill-3/tue") }
+    save_dated(if fate == "saved over" { "tue" } else { "reset" }, flip, no_clock)
+    wait(15s)
+    is_older = fate == "kept"
+    expect subjects(since)
+      == ["mill-3{if is_older { ", older backup" } else { "" }}: {flip_verdict}"]
+
+    pass("06:15")
+    counts = if is_older { "2 new" } else { "1 flipped or swapped, 2 new" }
+    expect report_subjects(since) == ["2027-01-07 06:15: {counts}"]
+    expect reports(since)[0]
+      .contains("Standing: {if is_older { clean_verdict } else { flip_verdict }}\n")
   })
 }
