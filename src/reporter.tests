@@ -650,9 +650,9 @@ data Model {
   is_silent: Bool = true,
 }
 
-fn Model.save(edit self, name: Str, saved: Values) {
-  if saved.is_alarm or @was_alarm { @mailed.push("Backup: {name}") }
-  @was_alarm = saved.is_alarm
+fn Model.save(edit self, name: Str, saved: Values, is_older: Bool = false) {
+  if saved.is_alarm or (@was_alarm and not is_older) { @mailed.push("Backup: {name}") }
+  @was_alarm = saved.is_alarm or (@was_alarm and is_older)
   @lines.push(name)
   @is_silent = false
   if saved is :damaged {
@@ -666,6 +666,7 @@ fn Model.save(edit self, name: Str, saved: Values) {
     @counted.push("new")
   }
 
+  if is_older { return }
   for (place, _) in @compared.findings() {
     if saved.findings().any(finding => finding.0 == place) { continue }
     @lines.push("Cleared, {place}")
@@ -1064,5 +1065,166 @@ test "a flip is mailed at once whatever its date, and only stands if the later b
     expect report_subjects(since) == ["2027-01-07 06:15: {counts}"]
     expect reports(since)[0]
       .contains("Standing: {if is_older { clean_verdict } else { flip_verdict }}\n")
+  })
+}
+
+table File | path: Str {
+  day      | "day"
+  night    | "night"
+  tidied   | "old/day"
+}
+
+type Day = Int where 1 <= it <= 3
+data Backup { values: Values, day: Day }
+
+// What a controller, or someone who tidies up after it, may do in its folder.
+type Chore =
+  | save(File, Backup)
+  | move(from: File, to: File)
+  | remove(File)
+  | change_permissions(File)
+  | restart(loses_power: Bool)
+  | end_shift
+
+type Chores = List<Chore> where it.size <= 10
+
+// Which of one controller's backups should get a summary, and which of those are older.
+data FolderModel {
+  files: Map<File, Backup> = Map(),
+  reported: Map<File, Backup> = Map(),
+  current: (File, Day)? = none,
+  // For each summary, whether it should be marked as older.
+  marks: List<Bool> = [],
+  lead: Model = Model {},
+}
+
+fn FolderModel.save(edit self, file: File, backup: Backup) {
+  @files[file] = backup
+  if @reported.get(file) == backup { return }
+  @reported[file] = backup
+
+  is_compared = backup.values is not :damaged
+  is_older = is_compared
+    and @current is some((name, day))
+    and day > backup.day
+    and @files.get(name)?.day == day
+  if is_compared and not is_older { @current = (file, backup.day) }
+  @marks.push(is_older)
+  @lead.save("mill-3/{file.path}", backup.values, is_older)
+}
+
+fn check_chores(chores: [Chore]) {
+  in_small_shop(since => {
+    var process = start_watcher(), model = FolderModel {}
+    var printed = List<Text>(), counts = List<Text>()
+    for at, chore in chores + [:end_shift] {
+      match chore {
+        :save(file, backup) => {
+          save_dated(file.path, backup.values.changes, "1980-01-0{backup.day}T00:00:00Z")
+          model.save(file, backup)
+        }
+        :move(from, to) => if from != to and model.files.swap_remove(from) is some(backup) {
+          move_backup(from.path, to.path)
+          model.save(to, backup)
+        }
+        :remove(file) => if model.files.swap_remove(file) is not none {
+          main_host().run_function(() => io.Folder.open_to_edit("share/mill-3").remove(file.path))
+        }
+        :change_permissions(file) => if model.files.has(file) {
+          folder: Path = "share/mill-3"
+          chmod(folder.inside(file.path) else panic("it's below"), 0o600 + at)
+        }
+        :restart(loses_power) => {
+          printed.append(printed_subjects(process))
+          if loses_power { power_loss() } else { process.signal(:kill) }
+          process = start_watcher()
+        }
+        :end_shift => {
+          move_clock(8h)
+          counts.push(counts_of(model.lead.end_shift()))
+        }
+      }
+
+      wait(14s)
+    }
+
+    printed.append(printed_subjects(process))
+    summaries = printed.filter(subject => subject != "mill-3: SILENT")
+    expect summaries.map(subject => subject.contains("older backup")) == model.marks
+    lines = reports(since).flat_map(text => text.lines().map(line => copy line))
+    expect lines.filter(line => line.contains(", saved 19")).map(line => line.contains("older"))
+      == model.marks
+    expect lines_about(:mill, since) == model.lead.lines
+    expect report_subjects(since).map(subject => copy subject.split_text(": ").list()[1]) == counts
+    first_lines = mails(since).map(mail => copy mail.body.lines()[0])
+    expect first_lines.filter(line => line.starts_with("Backup: ")) == model.lead.mailed
+  })
+}
+
+test "the mails and the reports go by the current backup, whatever its folder sees" (
+  chores: Chores,
+) {
+  check_chores(chores)
+}
+
+fn saves(file: File, values: Values, day: Day) -> Chore { :save(file, Backup { values, day }) }
+
+test "any two backups that follow a flip go by the current one" {
+  check_chores([
+    saves(:day, :flipped, 2),
+    saves(:night, each(Values.clean, :flipped, :damaged), each(1, 2, 3)),
+    each(Chore.restart(false), :remove(:day)),
+    saves(:tidied, :worn, each(1, 2)),
+  ])
+}
+
+test "a backup that's only compared late, after a later one, is older" {
+  in_small_shop(since => {
+    var process = start_watcher()
+    write_file("approved/mill-3.txt", "G54 X=-12")
+    save_dated("mon", "", "2027-01-04T22:00:00Z")
+    wait(12s)
+    write_file("approved/mill-3.txt", approved)
+    save_dated("tue", flip, "2027-01-05T22:00:00Z")
+    wait(15s)
+    if each(false, true) { restart(edit process) }
+    wait(3m)
+    pass("06:15")
+    expect covered_names(since) == ["mill-3/tue", "mill-3/mon"]
+    expect subjects(since)
+      == ["mill-3: {flip_verdict}", "Shift report 2027-01-07 06:15: 1 flipped or swapped, 2 new"]
+  })
+}
+
+test "whatever fails, and whatever the current backup is called, an older one is no all-clear" {
+  in_small_shop(since => {
+    save_dated("tue\nnight", flip, "2027-01-05T22:00:00Z")
+    first = start_watcher(option: "")
+    wait(15s)
+    first.signal(:kill)
+    save_dated("old/mon", "", "2027-01-04T22:00:00Z")
+    simulate(() => {
+      process = start_watcher(option: "")
+      wait(15s)
+      process.signal(:kill)
+    })
+
+    _ = start_watcher(option: "")
+    wait(15s)
+    expect subjects(since).has("mill-3, older backup: {clean_verdict}")
+    expect not subjects(since).has("mill-3: {clean_verdict}")
+  })
+}
+
+test "a current backup that can't be looked up is taken to be still there" {
+  in_small_shop(since => {
+    save_dated("old/tue", flip, "2027-01-05T22:00:00Z")
+    var process = start_watcher(option: "")
+    wait(15s)
+    chmod("share/mill-3/old", 0)
+    if each(false, true) { restart(edit process, option: "") }
+    save_dated("mon", "", "2027-01-04T22:00:00Z")
+    wait(15s)
+    expect subjects(since) == ["mill-3: {flip_verdict}", "mill-3, older backup: {clean_verdict}"]
   })
 }
