@@ -15,18 +15,20 @@
 9. A controller's mails arrive in the order of its backups, apart from the limits that README.md gives. Backups that are ready together are reported oldest date first, and then by name. Mails reach the relay in the order of their reports, also across an outage, a restart or a kill.
 10. A mail that the relay won't take never keeps another from arriving, and never counts as sent. A failed mail holds up no other controller's.
 11. Every summary made with `--report-at` is in exactly one report, even across kills, outages and a disk that was full.
-12. Each finding is named in a report when it appears or its values change. None is called cleared until a compared backup lacks it.
-13. A probable flip or swap never waits for a report.
+12. Each finding is named in a report when it appears or its values change. None is called cleared until a compared backup that isn't older lacks it.
+13. A probable flip or swap never waits for a report, whatever its backup's date.
 14. Reports arrive in their own order, as one controller's mails do. They neither wait for a controller's mails nor hold them up.
 15. Parking a controller changes nothing in any other controller's paragraph.
 16. Parking never makes the watcher forget a standing finding.
+17. An older backup never clears a finding, or passes for an all-clear.
 
 ## Other rules
 - Backups have the format that README.md gives, and may have up to 16 MiB.
 - A controller is taken to empty its file before it saves again. If it writes over the old bytes and stalls for longer than `--settle`, the mixture is mailed, and so is the finished file.
 - There's one tolerance for the whole shop, and a difference of exactly that is within it.
 - No swap is named if either axis is within tolerance of its own baseline. The other is then named as a drift.
-- Without `--report-at`, each backup gets its own mail, even a clean one. With it, a summary only does if it has a probable flip or swap, is NOT CHECKED, or is its controller's next after such a one. That goes for a parked controller too, and for an alarm from before the option was turned on. If the one before it can't be read, it's mailed to be safe.
+- Without `--report-at`, each backup gets its own mail, even a clean one. With it, a summary only does if it has a probable flip or swap, is NOT CHECKED, or is its controller's next after such a one that isn't older. That goes for a parked controller too, for an alarm on an older backup, and for one from before the option was turned on. If the one before it can't be read, it's mailed to be safe.
+- Whether a backup is older is settled when its summary is saved, by the files' full dates, with their fractions of a second. NOT CHECKED is never marked as older. An older backup's summary keeps its controller from being called silent.
 - A backup that's gone before it can be kept needn't be reported. That's one that's saved over or removed before it has settled and been read. It's also one that waits in memory for a full state disk, if it's gone from the share and the watcher then stops.
 - A silent controller is only named in a report, and isn't called silent while it's parked. No mail is sent for a watcher that's held up.
 - Every explanation that fits is named. A flipped or swapped axis is also listed as beyond tolerance.

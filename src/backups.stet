@@ -21,7 +21,12 @@ fn Sighting.of(file: unix.Metadata) -> Sighting {
   Sighting { version: Version { size: file.size, modified: file.modified }, touched: file.changed }
 }
 
-pub data Listing { files: Map<Text, Sighting> = Map(), warnings: List<Text> = [] }
+pub data Listing {
+  files: Map<Text, Sighting> = Map(),
+  warnings: List<Text> = [],
+  // Whether something couldn't be looked at, so that there may be more files.
+  is_partial: Bool = false,
+}
 
 // A backup as the watcher found it, which lasts even if the controller then saves over the file.
 pub data Snapshot { name: Text, version: Version, contents: Contents }
@@ -56,7 +61,9 @@ fn Listing.add_tree(edit self, top: io.Folder, root: Str) {
       }
     } catch e {
       if e.reason is :canceled { fail e }
-      if e.reason is not :missing { @warnings.push("can't look at {name}: {e.reason}") }
+      if e.reason is :missing { continue }
+      @warnings.push("can't look at {name}: {e.reason}")
+      @is_partial = true
     }
   }
 }
@@ -72,6 +79,12 @@ pub fn Backups.list(self) -> Listing {
   var listing = Listing {}
   top = io.Folder.open_to_read(@top)
   for name in top.list_names() { listing.add_tree(top, name) }
+  listing
+}
+
+pub fn Backups.list_folder(self, controller: Str) -> Listing {
+  var listing = Listing {}
+  listing.add_tree(io.Folder.open_to_read(@top), controller)
   listing
 }
 

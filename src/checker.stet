@@ -6,7 +6,7 @@ import ./backups { Backups, Snapshot }
 import ./baselines { Baselines, NoBaseline }
 import ./drift { Tolerance }
 import ./journal { Journal }
-import ./ledger { Ledger, Topic }
+import ./ledger { Current, Ledger, Role, Topic }
 import ./offsets { ParseError }
 import ./outbox { Outbox }
 import ./report { Note }
@@ -36,6 +36,8 @@ pub data Checker {
   unsaved: Map<Text, List<Snapshot>> = Map(),
   // The backups that the share has refused at each try, as busy, changed or missing.
   refusals: Map<Text, Refusal> = Map(),
+  // The names of the controllers' current backups, where they're known. The ledger only has hashes.
+  current_names: Map<Text, Text> = Map(),
 }
 
 // A backup is `done` if there's nothing more to do until it changes.
@@ -219,6 +221,21 @@ fn Checker.report_unless_obstructed(edit self, snapshot: Snapshot) -> Text? {
       }
   }
 
+  claim before Summary.of_findings(origin, _, _) {
+    last Checker.is_older(_, asked) returned is_older
+      and asked == snapshot
+      and origin.is_older == is_older
+  }
+
+  // Exactly the compared backups that aren't older become current.
+  claim before Checker.report(_, topic, _, note) {
+    if note.findings is none or note.origin.is_older {
+      topic.role is not :current(_)
+    } else {
+      topic.role == :current(snapshot.version.modified)
+    }
+  }
+
   // They're saved as they were worded, and only a damaged backup gets any other summary.
   claim before Outbox.add(_, _, _, summary, _) {
     (any Summary.of_findings(_, _, _) returned worded { summary == worded })
@@ -247,7 +264,7 @@ fn Checker.report_unless_obstructed(edit self, snapshot: Snapshot) -> Text? {
   topic = Topic.of(snapshot)
   if @outbox.has(edit @reported, topic) { return none }
 
-  origin = origin_of(snapshot)
+  var origin = origin_of(snapshot)
   saved = offsets.parse(contents) catch e {
     match e {
       :unfinished => leave_for_later(snapshot.name)
@@ -259,9 +276,54 @@ fn Checker.report_unless_obstructed(edit self, snapshot: Snapshot) -> Text? {
 
   baseline = @baselines.read(origin.controller) catch NoBaseline(e) { return e.reason }
   findings = drift.compare(baseline, saved, @tolerance)
+  origin.is_older = @is_older(snapshot)
   summary = Summary.of_findings(origin, findings, @tolerance)
-  @report(topic, summary, Note { origin, findings })
+  note = Note { origin, findings }
+  @report(Topic { ..topic, role: role_of(note, snapshot.version.modified) }, summary, note)
+  if not origin.is_older { @current_names[origin.controller] = snapshot.name }
   none
+}
+
+fn role_of(compared: Note, date: FileTime) -> Role {
+  if not compared.origin.is_older { return :current(date) }
+  if compared.is_alarm() { :plain } else { :aside }
+}
+
+// Dates can go back, so a later one only counts for as long as its backup is in the share.
+fn Checker.is_older(edit self, snapshot: Snapshot) -> Bool {
+  // A backup only passes for the machine's state if no later one is current, or that one is gone.
+  claim if succeeds and not result {
+    last Outbox.current(_, _, name) returned found
+      and name == snapshot.name
+      and if found is some(current) and current.date > snapshot.version.modified {
+        Checker.may_be_in_share(_, _, current) returned false
+          or Checker.may_be_in_share(_, _, current) failed io.Error {
+            reason: :not_folder | :link,
+            ..,
+          }
+      }
+  }
+
+  current = @outbox.current(edit @reported, snapshot.name) else return false
+  if current.date <= snapshot.version.modified { return false }
+  @may_be_in_share(backups.controller_of(snapshot.name), current) catch e {
+    if e.reason is :canceled { fail e }
+
+    // Only these show that its folder is gone. Other trouble mustn't make for an all-clear.
+    e.reason is not :not_folder | :link
+  }
+}
+
+fn Checker.may_be_in_share(edit self, controller: Str, current: Current) -> Bool {
+  if @current_names.get(controller) is some(name) and current.is_called(name) {
+    return @backups.look_up(name)?.version.modified == current.date
+  }
+
+  listing = @backups.list_folder(controller)
+  name =
+    listing.files.keys().first_where(name => current.is_called(name)) else return listing.is_partial
+  @current_names[controller] = name
+  listing.files[name].version.modified == current.date
 }
 
 fn Checker.report_failure(edit self, topic: Topic, origin: Origin, reason: Str) {
@@ -288,7 +350,9 @@ fn Checker.report(edit self, topic: Topic, summary: Summary, note: Note) {
     @journal.add_draft(@outbox.next_id(edit @reported, topic), note)
   }
 
-  is_mailed = @schedule is none or note.is_alarm() or @outbox.follows_alarm(edit @reported, topic)
+  is_mailed = @schedule is none
+    or note.is_alarm()
+    or (not note.origin.is_older and @outbox.follows_alarm(edit @reported, topic))
   @outbox.add(edit @reported, topic, summary, is_mailed)
   Console.print(summary.text())
 

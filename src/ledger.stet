@@ -2,6 +2,7 @@
 // names of their files, so it's saved together with each summary.
 import codec
 import sha256
+import system { FileTime }
 import ./backups { Snapshot }
 
 const digest_bytes = 20
@@ -24,7 +25,11 @@ fn tag_of(name: Str) -> Text { digest_of([name]).first_bytes(tag_size) }
 
 // What a summary is about, as hashes. `backup` stands for the date and the contents. One backup can
 // have several summaries, each with its own `digest`: one for each obstacle, and its comparison.
-pub data Topic { controller: Text, name: Text, backup: Text, digest: Text }
+pub data Topic { controller: Text, name: Text, backup: Text, digest: Text, role: Role = :plain }
+
+// A `current` summary makes its backup the controller's current one. An `aside` is on an older
+// backup with no flip or swap, and leaves the mail that's owed after an alarm to the next summary.
+pub type Role = plain | current(date: FileTime) | aside
 
 pub fn controller_tag(name: Str) -> Text { tag_of(backups.controller_of(name)) }
 
@@ -64,15 +69,30 @@ pub fn Topic.is_report(self) -> Bool { @controller == reports_tag }
 pub data Entry { number: Int, topic: Topic }
 
 pub fn Entry.id(self) -> Text {
-  "{@number}-{@topic.digest}.{@topic.controller}.{@topic.name}.{@topic.backup}"
+  "{@number}-{@topic.digest}.{@topic.controller}.{@topic.name}.{@topic.backup}{@topic.marks()}"
+}
+
+fn Topic.marks(self) -> Text {
+  match @role {
+    :plain => ""
+    :current(date) => ".current_{date}"
+    :aside => ".aside"
+  }
+}
+
+fn Topic.with_mark(self, mark: Str) -> Topic? {
+  if mark == "aside" { return Topic { ..self, role: :aside } }
+  Topic { ..self, role: :current(try FileTime.read(try mark.strip_prefix("current_"))) }
 }
 
 pub fn Entry.from_id(id: Str) -> Entry? {
   (number, some(rest)) = id.cut('-') else return none
-  hashes = rest.split('.').list()
-  [digest, controller, name, backup] = hashes else return none
-  if hashes.any(hash => codec.from_hex(hash) is none) { return none }
-  Entry { number: try number.to_int(), topic: Topic { controller, name, backup, digest } }
+  parts = rest.split('.').list()
+  [digest, controller, name, backup, ..] = parts else return none
+  if parts[..4].any(hash => codec.from_hex(hash) is none) { return none }
+  var topic = Topic { controller, name, backup, digest }
+  for mark in parts[4..] { topic = try topic.with_mark(mark) }
+  Entry { number: try number.to_int(), topic }
 }
 
 // A whole id is too long for a Message-ID, and its number and digest are enough to set it apart.
@@ -80,11 +100,17 @@ pub fn message_id(id: Str) -> Str { id.cut('.').0 }
 
 pub data Latest { backup: Text, digests: Set<Text> }
 
+// A controller's last compared backup that wasn't older. `name` is a hash, as in a topic.
+pub data Current { name: Text, date: FileTime }
+
+pub fn Current.is_called(self, name: Str) -> Bool { @name == tag_of(name) }
+
 pub type Ledger {
   // The highest number of each controller.
   pub readonly numbers: Map<Text, Int> = Map(),
-  // The id of each controller's last summary.
+  // The id of each controller's last summary that wasn't an aside.
   pub readonly last_ids: Map<Text, Text>,
+  pub readonly current: Map<Text, Current> = Map(),
   // The last backup that was reported under each name.
   pub readonly latest: Map<Text, Latest> = Map(),
   // The first release's ids were bare digests. These are the last that it saved under each name.
@@ -122,9 +148,24 @@ pub fn Ledger.record(edit self, entry: Entry) {
     }
   }
 
-  @numbers[entry.topic.controller] = entry.number
-  @last_ids[entry.topic.controller] = entry.id()
-  @make_latest(entry.topic)
+  // Only a summary that says so changes a current backup, and only its own controller's.
+  claim every controller: Text {
+    @current.get(controller)
+      == if controller == entry.topic.controller and entry.topic.role is :current(date) {
+        some(Current { name: entry.topic.name, date })
+      } else {
+        (old @current).get(controller)
+      }
+  }
+
+  topic = entry.topic
+  @numbers[topic.controller] = entry.number
+  if topic.role is not :aside { @last_ids[topic.controller] = entry.id() }
+  if topic.role is :current(date) {
+    @current[topic.controller] = Current { name: topic.name, date }
+  }
+
+  @make_latest(topic)
 }
 
 fn Ledger.make_latest(edit self, topic: Topic) {

@@ -12,6 +12,14 @@ test "an entry is read back from its id, whatever the backup is called" (name: T
   expect Entry.from_id(each(".{entry.id()}", "{entry.id()}~", entry.topic.digest)) is none
 }
 
+test "so is its role, with any date that a disk can hold" {
+  seconds = each(Int.min_value(), -1, 0, 1_799_301_600, Int.max_value())
+  role = each(Role.aside, :current(FileTime.from_seconds(seconds, each(0, 999_999_999))))
+  entry = Entry { number: 1, topic: Topic { ..topic_of("mill/a", ""), role } }
+  expect Entry.from_id(entry.id()) == entry
+  expect Entry.from_id(each("{entry.id()}~", "{entry.id()}.draft")) is none
+}
+
 test "entries count by their numbers, and not as they're listed" {
   (flip, clean) = (topic_of("mill/latest", "flip"), topic_of("mill/latest", "clean"))
   ledger = Ledger([Entry { number: 10, topic: clean }, Entry { number: 9, topic: flip }], Set())

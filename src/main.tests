@@ -39,8 +39,13 @@ fn start_watcher() -> HostProcess {
 fn files_in(folder: Path) -> List<Text> { main_host().run_function(() => io.list_names(folder)) }
 
 fn subjects(process: HostProcess) -> List<Text> {
-  process.stdout().lines().filter(line => line.starts_with("mill: ")).map(line => copy line)
+  lines = process.stdout().lines()
+  lines
+    .filter(line => line.starts_with("mill: ") or line.starts_with("mill, "))
+    .map(line => copy line)
 }
+
+fn older(subject: Str) -> Text { subject.replace("mill:", "mill, older backup:") }
 
 test "a backup is checked once it has been quiet, whether it came before the start or after" {
   in_shop(() => {
@@ -445,12 +450,20 @@ test "whatever fails, each backup is mailed, any copy has the same id, and the b
 
     _ = start_watcher()
     wait(15s)
-    for subject in [flip_subject, swap_subject] {
-      copies = mails(since).filter(mail => mail.header("subject") == subject)
+
+    // A fault can put off the check of day until after night's, and it's then an older backup.
+    for name in ["day", "night"] {
+      copies = mails(since).filter(mail => mail.body.starts_with("Backup: mill/{name}"))
       expect Set.of(copies.map(mail => mail.header("message-id"))).size == 1
+      subject = copies[0].header("subject")
+      expect if name == "day" {
+        subject == flip_subject or subject == older(flip_subject)
+      } else {
+        subject == swap_subject
+      }
     }
 
-    expect mailed_subjects(since).all(subject => subject == flip_subject or subject == swap_subject)
+    expect message_ids(since).size == 2
     expect files_in("approved") == ["mill.txt"] and read_file("approved/mill.txt") == approved
   })
 }
@@ -835,29 +848,55 @@ type Trouble = no_trouble | no_baseline | full_disk | no_events
 data Save { slot: Slot, values: Values, is_a_day_later: Bool, then_restarts: Bool }
 type Saves = List<Save> where it.size <= 6
 
-// Expects a mail for each save that differs from the one before it under its name, and no other.
+fn Save.day(self) -> Int {
+  if @is_a_day_later { 2 } else { 1 }
+}
+
+// There's a mail for each save that differs from the one before it under its name, and no other.
+fn expected_mails(saves: [Save], trouble: Trouble) -> List<Text> {
+  var last = Map<Slot, (Values, Int)>(), current: Save? = none, expected = List<Text>()
+  for at, save in saves {
+    if last.get(save.slot) == (save.values, save.day()) { continue }
+    last[save.slot] = (save.values, save.day())
+
+    // What waits for a full disk is only compared after the last save.
+    made = if trouble is :full_disk { saves } else { saves[..at + 1] }
+    is_older = current is some(later)
+      and later.day() > save.day()
+      and made.last_where(other => other.slot == later.slot)?.day() == later.day()
+    var subject: Text = save.values.subject
+    if trouble is :no_baseline {
+      subject = unchecked_subject
+    } else if is_older {
+      subject = older(subject)
+    } else {
+      current = save
+    }
+
+    expected.push("Backup: mill/{save.slot}, Saved: 1980-01-0{save.day()} 00:00:00 UTC, {subject}")
+  }
+
+  expected
+}
+
 fn check_repeats(saves: [Save], trouble: Trouble) {
   in_shop(() => {
     since = checkpoint()
     if trouble is :no_baseline { remove_file("approved/mill.txt") }
     if trouble is :no_events { main_host().edit_disk(disk => disk.max_watches = 0) }
-    var process = start_watcher(), last = Map<Slot, (Values, Bool)>(), expected = List<Text>()
+    var process = start_watcher()
     if trouble is :full_disk { set_disk_fault(:full, optional: true) }
     for save in saves {
-      day = if save.is_a_day_later { 2 } else { 1 }
-      save_dated("{save.slot}", save.values.contents, no_clock + (day - 1) * 86_400)
+      save_dated("{save.slot}", save.values.contents, no_clock + (save.day() - 1) * 86_400)
       wait(75s)
 
       // What waits for a full disk is only in memory.
       if save.then_restarts and trouble is not :full_disk { restart(edit process) }
-      if last.get(save.slot) == (save.values, save.is_a_day_later) { continue }
-      last[save.slot] = (save.values, save.is_a_day_later)
-      subject = if trouble is :no_baseline { unchecked_subject } else { save.values.subject }
-      expected.push("Backup: mill/{save.slot}, Saved: 1980-01-0{day} 00:00:00 UTC, {subject}")
     }
 
     set_disk_fault(:ok)
     wait(3m)
+    expected = expected_mails(saves, trouble)
     mailed =
       mails(since).map(mail => "{mail.body.lines()[..2].join(", ")}, {mail.header("subject")}")
     for slot in Slot.all {
@@ -1089,7 +1128,7 @@ test "a held copy that can't be read only holds up the backups of its own name" 
     expect printed_names(process) == ["night"]
     main_host().run_function(() => file_details.chmod(held, 0o644))
     wait(3m)
-    expect subjects(process) == [swap_subject, flip_subject, swap_subject]
+    expect subjects(process) == [swap_subject, older(flip_subject), older(swap_subject)]
   })
 }
 

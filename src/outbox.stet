@@ -6,7 +6,7 @@ import bytes
 import io
 import system { FileTime }
 import ./backups { Snapshot }
-import ./ledger { Entry, Ledger, Topic }
+import ./ledger { Current, Entry, Ledger, Topic }
 import ./summary { Heading, Summary }
 
 // Enough of a summary for its subject and its heading.
@@ -98,6 +98,12 @@ pub fn Outbox.has(self, edit reported: Ledger, topic: Topic) -> Bool {
   reported.is_repeat(topic)
 }
 
+// Returns the current backup of the controller that has a backup of this name.
+pub fn Outbox.current(self, edit reported: Ledger, name: Str) -> Current? {
+  @resolve_doubt(edit reported)
+  reported.current.get(ledger.controller_tag(name))
+}
+
 // Returns the id that `add` would now give to this summary.
 pub fn Outbox.next_id(self, edit reported: Ledger, topic: Topic) -> Text {
   @resolve_doubt(edit reported)
@@ -111,7 +117,7 @@ pub fn Outbox.sync(self) {
   }
 }
 
-// Returns true if this controller's last summary was an alarm, or may have been.
+// Returns true if this controller's last summary, apart from asides, was an alarm or may have been.
 pub fn Outbox.follows_alarm(self, edit reported: Ledger, topic: Topic) -> Bool {
   @resolve_doubt(edit reported)
   id = reported.last_ids.get(topic.controller) else return false

@@ -89,7 +89,7 @@ fn cleared_line(finding: Finding) -> Text {
 }
 
 fn backup_line(origin: Origin, verdict: Str) -> Text {
-  "  {printf.replace_control_chars(origin.name)}, saved {origin.date()}: {verdict}\n"
+  "  {printf.replace_control_chars(origin.name)}, saved {origin.date()}{origin.mark()}: {verdict}\n"
 }
 
 // Reads a list such as lathe-1,mill-7, and returns none if a name is empty or repeated.
@@ -105,7 +105,7 @@ pub fn parse_names(text: Str) -> Set<Text>? {
 
 // A report that's being put together.
 pub type Report {
-  // The findings of each controller's last compared backup.
+  // The findings of each controller's current backup.
   pub readonly standing: Map<Text, List<Finding>>,
   // These add nothing to the subject's counts.
   parked: Set<Text>,
@@ -125,11 +125,11 @@ pub fn Report.cover(edit self, note: Note) {
   spec who = note.origin.controller
   spec earlier = (old @standing).get(who) else []
 
-  // NOT CHECKED adds and clears nothing, and no controller's summary affects another's findings.
-  // Parking makes no difference to that.
+  // NOT CHECKED and older backups leave the standing findings alone, and no controller's summary
+  // affects another's. Parking makes no difference to that.
   claim every other: Text {
     @standing.get(other)
-      == if other == who and note.findings is some(found) {
+      == if other == who and not note.origin.is_older and note.findings is some(found) {
         some(found)
       } else {
         (old @standing).get(other)
@@ -149,7 +149,9 @@ pub fn Report.cover(edit self, note: Note) {
 
   claim if not @parked.has(who) and note.findings is some(found) {
     @new_count == old @new_count + new_findings(earlier, found).size
-      and @cleared_count == old @cleared_count + cleared_findings(earlier, found).size
+      and @cleared_count
+        == old @cleared_count
+          + if note.origin.is_older { 0 } else { cleared_findings(earlier, found).size }
   } else {
     @new_count == old @new_count and @cleared_count == old @cleared_count
   }
@@ -167,7 +169,7 @@ pub fn Report.cover(edit self, note: Note) {
   }
 
   before = @standing.get(controller) else []
-  (added, cleared) = (new_findings(before, findings), cleared_findings(before, findings))
+  added = new_findings(before, findings)
   lines.add(backup_line(note.origin, summary.verdict(findings)))
   for at, finding in added {
     invariant every done in added[..at] { lines.contains(finding_line("New", done)) }
@@ -175,12 +177,12 @@ pub fn Report.cover(edit self, note: Note) {
     lines.add(finding_line("New", finding))
   }
 
-  lines.add(cleared.map(finding => cleared_line(finding)).join(""))
-  if is_counted {
-    @new_count += added.size
-    @cleared_count += cleared.size
-  }
+  if is_counted { @new_count += added.size }
+  if note.origin.is_older { return }
 
+  cleared = cleared_findings(before, findings)
+  lines.add(cleared.map(finding => cleared_line(finding)).join(""))
+  if is_counted { @cleared_count += cleared.size }
   @standing[controller] = findings
 }
 

@@ -1228,3 +1228,23 @@ test "a current backup that can't be looked up is taken to be still there" {
     expect subjects(since) == ["mill-3: {flip_verdict}", "mill-3, older backup: {clean_verdict}"]
   })
 }
+
+test "a current backup is gone once a file or a link has taken its folder's place" {
+  in_small_shop(since => {
+    save_dated("old/tue", "", "2027-01-05T22:00:00Z")
+    var process = start_watcher(option: "")
+    wait(15s)
+    rename("share/mill-3/old", "share/mill-3/.old")
+    save_dated("reset", flip, no_clock)
+    main_host().run_function(() => io.remove("share/mill-3/old"))
+    if each(true, false) {
+      write_file("share/mill-3/old", "")
+    } else {
+      main_host().run_function(() => file_details.make_symlink(".old", "share/mill-3/old"))
+    }
+
+    if each(false, true) { restart(edit process, option: "") }
+    wait(15s)
+    expect subjects(since) == ["mill-3: {clean_verdict}", "mill-3: {flip_verdict}"]
+  })
+}

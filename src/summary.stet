@@ -8,7 +8,17 @@ const shortened_lines = 50
 pub const not_checked = "offsets NOT CHECKED"
 
 // Identifies a backup to the reader. `name` is its path below the backups folder.
-pub data Origin { controller: Text, name: Text, saved_at: Moment }
+pub data Origin {
+  controller: Text,
+  name: Text,
+  saved_at: Moment,
+  // An older backup was compared while a later one was current, so it isn't the machine's state.
+  is_older: Bool = false,
+}
+
+pub fn Origin.mark(self) -> Text {
+  if @is_older { ", older backup" } else { "" }
+}
 
 pub fn Origin.date(self) -> Text {
   saved_at = Moment.from_seconds(@saved_at.seconds())
@@ -107,7 +117,7 @@ fn Summary.new(origin: Origin, verdict: Str, details: Str) -> Summary {
   claim result.body.ends_with(details) and not result.subject.has('\n')
 
   Summary {
-    subject: printf.replace_control_chars("{origin.controller}: {verdict}"),
+    subject: printf.replace_control_chars("{origin.controller}{origin.mark()}: {verdict}"),
     body: "Backup: {printf.replace_control_chars(origin.name)}\n"
       + "Saved: {origin.date()}\n{details}",
   }
@@ -195,7 +205,13 @@ pub fn Summary.of_findings(origin: Origin, findings: [Finding], tolerance: Toler
   claim result.body.ends_with(
     "Tolerance: {tolerance} (all values are in micrometres)\n{listing(findings)}"
   )
-  claim result.subject == printf.replace_control_chars("{origin.controller}: {verdict(findings)}")
+  claim result.subject == printf.replace_control_chars(
+    if origin.is_older {
+      "{origin.controller}, older backup: {verdict(findings)}"
+    } else {
+      "{origin.controller}: {verdict(findings)}"
+    }
+  )
 
   details = "Tolerance: {tolerance} (all values are in micrometres)\n{listing(findings)}"
   Summary(origin, verdict(findings), details)
