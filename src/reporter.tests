@@ -103,7 +103,7 @@ fn report_subjects(since: Checkpoint) -> List<Text> {
 // The backups that the reports have lines for.
 fn covered_names(since: Checkpoint) -> List<Text> {
   lines = reports(since).flat_map(text => text.lines().map(line => copy line))
-  lines.filter(line => line.contains(", saved 20")).map(line => copy line.trim().cut(',').0)
+  lines.filter(line => line.contains(" UTC")).map(line => copy line.trim().cut(',').0)
 }
 
 const first_report = """
@@ -1246,5 +1246,40 @@ test "a current backup is gone once a file or a link has taken its folder's plac
     if each(false, true) { restart(edit process, option: "") }
     wait(15s)
     expect subjects(since) == ["mill-3: {clean_verdict}", "mill-3: {flip_verdict}"]
+  })
+}
+
+test "a flip that's made again under its old name is mailed again, though nothing has a date" {
+  in_small_shop(since => {
+    var process = start_watcher()
+    for (clock, name, changes) in [("05:10", "day", flip), ("05:20", "night", "")] {
+      pass(clock)
+      save_dated(name, changes, no_clock)
+      wait(15s)
+    }
+
+    pass("05:25")
+    if each(false, true) { restart(edit process) }
+    wait(15s)
+    pass("05:30")
+    save_dated("day", flip, no_clock)
+    wait(15s)
+    expect subjects(since)
+      == ["mill-3: {flip_verdict}", "mill-3: {clean_verdict}", "mill-3: {flip_verdict}"]
+    expect Set.of(mails(since).map(mail => mail.header("message-id"))).size == 3
+
+    pass("05:40")
+    save_dated("day", flip, no_clock)
+    wait(15s)
+    pass("05:50")
+    chmod("share/mill-3/night", 0o600)
+    wait(15s)
+    pass("06:00")
+    restart(edit process)
+    wait(15s)
+    pass("06:15")
+    expect subjects(since)[3..]
+      == ["Shift report 2027-01-07 06:15: 1 flipped or swapped, 4 new, 2 cleared"]
+    expect covered_names(since) == ["mill-3/day", "mill-3/night", "mill-3/day"]
   })
 }
