@@ -852,11 +852,16 @@ fn Save.day(self) -> Int {
   if @is_a_day_later { 2 } else { 1 }
 }
 
-// There's a mail for each save that differs from the one before it under its name, and no other.
+// There's a mail for each save that differs from the one before it under its name, or that's seen
+// to follow a current backup with another name and the same date, and for no other.
 fn expected_mails(saves: [Save], trouble: Trouble) -> List<Text> {
   var last = Map<Slot, (Values, Int)>(), current: Save? = none, expected = List<Text>()
   for at, save in saves {
-    if last.get(save.slot) == (save.values, save.day()) { continue }
+    has_rival = trouble is not :no_events
+      and current is some(rival)
+      and rival.slot != save.slot
+      and rival.day() == save.day()
+    if last.get(save.slot) == (save.values, save.day()) and not has_rival { continue }
     last[save.slot] = (save.values, save.day())
 
     // What waits for a full disk is only compared after the last save.
@@ -908,7 +913,7 @@ fn check_repeats(saves: [Save], trouble: Trouble) {
   })
 }
 
-test "a backup is mailed unless it repeats the last of its name" (saves: Saves, trouble: Trouble) {
+test "a backup is mailed unless it's a repeat" (saves: Saves, trouble: Trouble) {
   check_repeats(saves, trouble)
 }
 
@@ -921,6 +926,97 @@ test "backups that differ only in their contents are each mailed, whatever delay
   })
 
   check_repeats(saves, each(Trouble.all))
+}
+
+test "a controller with no clock can take turns between two names, whatever delays it" {
+  day = Save { slot: :day, values: :flip, is_a_day_later: false, then_restarts: each(false, true) }
+  night = Save { ..day, slot: :night, values: :clean }
+  check_repeats([day, night, day, day, night, day], each(Trouble.all))
+}
+
+// Leaves a watcher running that has mailed a flipped day and then a clean night, with the same
+// date.
+fn flip_and_correct() -> HostProcess {
+  process = start_watcher()
+  for (name, contents) in [("day", flipped), ("night", approved)] {
+    save_dated(name, contents)
+    wait(15s)
+  }
+
+  process
+}
+
+test "a flip that's written again in place is no repeat, even if it stalls halfway" {
+  in_shop(() => {
+    process = flip_and_correct()
+    write_file("share/mill/day", "G54 X=12")
+    wait(each(0s, 2m))
+    write_file("share/mill/day", flipped)
+    date = FileTime.from_seconds(no_clock)
+    main_host().run_function(() => file_details.set_times("share/mill/day", date, date))
+    wait(3m)
+    expect subjects(process) == [flip_subject, clean_subject, flip_subject]
+  })
+}
+
+test "a flip that's made again is no repeat, even if it meets an obstacle and a restart" {
+  in_shop(() => {
+    since = checkpoint()
+    var process = flip_and_correct()
+    save_dated("day", flipped)
+    blocked: Path = if each(true, false) { "approved/mill.txt" } else { "share/mill/day" }
+    main_host().run_function(() => file_details.chmod(blocked, 0))
+    lasts = each(false, true)
+    wait(if lasts { 3m } else { 13s })
+    main_host().run_function(() => file_details.chmod(blocked, 0o644))
+    if each(false, true) { restart(edit process) }
+    wait(3m)
+    restart(edit process)
+    wait(3m)
+    expected: List<Text> = if lasts { [unchecked_subject, flip_subject] } else { [flip_subject] }
+    expect mailed_subjects(since)[2..] == expected
+  })
+}
+
+test "a file that nobody has saved is still a repeat, whatever else happens to it" {
+  in_shop(() => {
+    process = flip_and_correct()
+    main_host().run_function(() => match each("chmod", "open", "hide", "lock") {
+      "chmod" => file_details.chmod("share/mill/day", each(0o600, 0o644))
+      "open" => _ = io.open_to_write("share/mill/day")
+      "hide" => {
+        io.rename("share/mill", "share/.mill")
+        io.rename("share/.mill", "share/mill")
+      }
+      else => for mode in [0, 0o755] {
+        file_details.chmod("share/mill", mode)
+        _ = tasks.sleep(2m)
+      }
+    })
+
+    wait(3m)
+    expect subjects(process) == [flip_subject, clean_subject]
+  })
+}
+
+test "whatever fails, a damaged backup that's saved again gets one more summary" {
+  in_shop(() => {
+    first = start_watcher()
+    for (name, contents) in [("day", "G54 X=1.5\n%END\n"), ("night", approved)] {
+      save_dated(name, contents)
+      wait(15s)
+    }
+
+    since = checkpoint()
+    save_dated("day", "G54 X=1.5\n%END\n")
+    wait(1s)
+    simulate(only: [:error], () => wait(10s))
+    wait(3m)
+    first.signal(:kill)
+    _ = start_watcher()
+    wait(15s)
+    expect message_ids(since).size == 1 and mailed_subjects(since)[0] == unchecked_subject
+  })
 }
 
 test "a backup is only mailed once for each obstacle, even one that comes back" {

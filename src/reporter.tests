@@ -1077,9 +1077,14 @@ table File | path: Str {
 type Day = Int where 1 <= it <= 3
 data Backup { values: Values, day: Day }
 
+fn Backup.save_as(self, file: File) {
+  save_dated(file.path, @values.changes, "1980-01-0{@day}T00:00:00Z")
+}
+
 // What a controller, or someone who tidies up after it, may do in its folder.
 type Chore =
   | save(File, Backup)
+  | save_again(File)
   | move(from: File, to: File)
   | remove(File)
   | change_permissions(File)
@@ -1100,7 +1105,8 @@ data FolderModel {
 
 fn FolderModel.save(edit self, file: File, backup: Backup) {
   @files[file] = backup
-  if @reported.get(file) == backup { return }
+  has_rival = @current is some((other, its_day)) and other != file and its_day == backup.day
+  if @reported.get(file) == backup and not has_rival { return }
   @reported[file] = backup
 
   is_compared = backup.values is not :damaged
@@ -1120,7 +1126,11 @@ fn check_chores(chores: [Chore]) {
     for at, chore in chores + [:end_shift] {
       match chore {
         :save(file, backup) => {
-          save_dated(file.path, backup.values.changes, "1980-01-0{backup.day}T00:00:00Z")
+          backup.save_as(file)
+          model.save(file, backup)
+        }
+        :save_again(file) => if model.reported.get(file) is some(backup) {
+          backup.save_as(file)
           model.save(file, backup)
         }
         :move(from, to) => if from != to and model.files.swap_remove(from) is some(backup) {
@@ -1169,12 +1179,30 @@ test "the mails and the reports go by the current backup, whatever its folder se
 
 fn saves(file: File, values: Values, day: Day) -> Chore { :save(file, Backup { values, day }) }
 
+test "so they do after two backups with the same date" (
+  first: Backup,
+  second: Values,
+  chores: Chores,
+) {
+  check_chores([Chore.save(:day, first), saves(:night, second, first.day)] + chores)
+}
+
 test "any two backups that follow a flip go by the current one" {
   check_chores([
     saves(:day, :flipped, 2),
     saves(:night, each(Values.clean, :flipped, :damaged), each(1, 2, 3)),
     each(Chore.restart(false), :remove(:day)),
     saves(:tidied, :worn, each(1, 2)),
+  ])
+}
+
+test "only a save that follows another name's backup of the same date is no repeat" {
+  check_chores([
+    saves(:day, each(Values.flipped, :damaged), 2),
+    saves(:night, :clean, each(1, 2, 3)),
+    each(Chore.restart(false), :change_permissions(:day), :remove(:night)),
+    :save_again(:day),
+    :save_again(:night),
   ])
 }
 
