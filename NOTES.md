@@ -1,6 +1,7 @@
 # Notes
 
 ## Open questions
+- **Does a controller with no clock save under several names to an NFS or SMB mount?** Assumed not. There the watcher can't tell a save of the same bytes from a change of permissions, and a wrong guess could mail a false all-clear. So it takes neither for a save, and a flip that's made again that way still goes unmailed. Running the watcher on the file server avoids that.
 - **Should a parked controller that does save a backup still be left out of the report?** Assumed not, though the ticket gives it no paragraph. A backup that has only drifted gets no mail of its own, so nobody would hear of it, against rules 7, 11 and 12. So a report that covers a parked controller's summary has its usual paragraph. It still adds nothing to the subject, which can then say "nothing new" above a new finding.
 
 ## Rules that must always hold
@@ -11,7 +12,7 @@
 5. A backup that lacks its trailer line, or is still growing, is left for later.
 6. The watcher never writes to the baselines.
 7. The shift lead hears about every finished backup, even if the relay is down or the watcher restarts. Once the watcher has found it, that holds even if it can't be checked yet and is then saved over or removed. The two exceptions are a state disk that stays full, and a file in held/ that can't be read.
-8. A finished backup that differs from the last one reported under its name, in its date or its contents, always gets a summary. Any other is a repeat, so a restart, or copying the same file in again with its date, adds nothing. Each summary is mailed with a Message-ID of its own, unless `--report-at` leaves it to a report.
+8. A finished backup that differs from the last one reported under its name, in its date or its contents, always gets a summary. So does one that's seen being saved again while its controller's current backup has another name and the same date. Any other is a repeat, so a restart or a change of permissions adds nothing. Each summary is mailed with a Message-ID of its own, unless `--report-at` leaves it to a report.
 9. A controller's mails arrive in the order of its backups, apart from the limits that README.md gives. Backups that are ready together are reported oldest date first, and then by name. Mails reach the relay in the order of their reports, also across an outage, a restart or a kill.
 10. A mail that the relay won't take never keeps another from arriving, and never counts as sent. A failed mail holds up no other controller's.
 11. Every summary made with `--report-at` is in exactly one report, even across kills, outages and a disk that was full.
@@ -35,6 +36,7 @@
 - A swap is between two axes of the same offset. A tool's length and radius count as axes.
 - A value that's missing from the backup, or isn't in the baseline, is named too.
 - A backup that's saved again with a new date is reported again, even with the same values, and so is one that's renamed. A new baseline doesn't reopen backups that were already compared.
+- Writing to a file, or creating or renaming one under its name, counts as saving it again. Opening it without writing, or moving its folder, doesn't. A save that's no repeat gets a NOT CHECKED summary of its own, if it can't be compared.
 - A backup that never gets its trailer (even for a stray Ctrl-Z after it) is logged, and never mailed.
 - A finished backup with a line that can't be understood is mailed as NOT CHECKED, with the line's number.
 - So is a backup that can't be read, or whose baseline is missing or damaged, if that's still so at the next look, or when it has been saved over. By default that look comes 10 to 70 seconds later, or within two minutes if the backup is gone. Until then the watcher holds a copy, so it's compared or reported even if it's gone from the share. One that's still there is compared whenever the fault is put right.

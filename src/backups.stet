@@ -29,7 +29,14 @@ pub data Listing {
 }
 
 // A backup as the watcher found it, which lasts even if the controller then saves over the file.
-pub data Snapshot { name: Text, version: Version, contents: Contents }
+pub data Snapshot {
+  name: Text,
+  version: Version,
+  contents: Contents,
+  // When the watcher saw it being saved, if it did. That tells two saves of the same file apart.
+  seen_saved_at: Moment? = none,
+}
+
 pub type Contents = bytes(List<u8>) | unreadable(reason: Text)
 
 pub Snapshot is Bytes { is_saved = true }
@@ -148,7 +155,13 @@ fn Backups.read(self, name: Str, version: Version) -> List<u8>? {
 
 // Returns none if the backup has no trailer. It fails if the backup may still be being written,
 // unless that has been waited for long enough.
-pub fn Backups.snapshot(self, name: Str, version: Version, can_wait: Bool = true) -> Snapshot? {
+pub fn Backups.snapshot(
+  self,
+  name: Str,
+  version: Version,
+  seen_saved_at: Moment?,
+  can_wait: Bool = true,
+) -> Snapshot? {
   claim if fails io.Error { reason, .. } { can_wait or reason is :canceled }
   claim if succeeds {
     match result {
@@ -172,8 +185,8 @@ pub fn Backups.snapshot(self, name: Str, version: Version, can_wait: Bool = true
   found = @read(name, version) catch e {
     // A share refuses a file as busy while its writer has it open.
     if e.reason is :canceled or (can_wait and e.reason is :changed | :missing | :busy) { fail e }
-    return Snapshot { name, version, contents: :unreadable("{e.reason}") }
+    return Snapshot { name, version, contents: :unreadable("{e.reason}"), seen_saved_at }
   }
 
-  Snapshot { name, version, contents: :bytes(try found) }
+  Snapshot { name, version, contents: :bytes(try found), seen_saved_at }
 }

@@ -36,6 +36,8 @@ pub data Checker {
   unsaved: Map<Text, List<Snapshot>> = Map(),
   // The backups that the share has refused at each try, as busy, changed or missing.
   refusals: Map<Text, Refusal> = Map(),
+  // When each backup was seen being saved, until that save has been examined.
+  saves: Map<Text, Moment> = Map(),
   // The names of the controllers' current backups, where they're known. The ledger only has hashes.
   current_names: Map<Text, Text> = Map(),
 }
@@ -45,6 +47,8 @@ pub type Outcome = done | look_again
 
 // Backups that are ready together are reported in the order of this key.
 pub fn turn_of(name: Str, version: Version) -> (FileTime, Text) { (version.modified, name) }
+
+pub fn Checker.note_save(edit self, name: Str) { @saves[name] = Clock.now() }
 
 pub fn Checker.check(edit self, name: Str, version: Version) -> Outcome {
   claim before drift.compare(_, _, tolerance) { tolerance == old @tolerance }
@@ -60,7 +64,8 @@ pub fn Checker.check(edit self, name: Str, version: Version) -> Outcome {
   now = Clock.monotonic()
   earlier = @refusals.swap_remove(name)
   since = if earlier is some(refusal) and refusal.version == version { refusal.since } else { now }
-  found = @backups.snapshot(name, version, can_wait: now - since < patience) catch e {
+  can_wait = now - since < patience
+  found = @backups.snapshot(name, version, @saves.get(name), can_wait) catch e {
     if e.reason is :busy and since == now { Log.line("{name} is in use, so it's left for later") }
     @refusals[name] = Refusal { version, since }
     return :look_again
@@ -84,6 +89,10 @@ pub fn Checker.catch_up(edit self) {
 
   for name in @refusals.keys() {
     if (@backups.look_up(name) catch _ { none }) is none { @refusals.swap_remove(name) }
+  }
+
+  for name in @saves.keys() {
+    if (@backups.look_up(name) catch _ { continue }) is none { @saves.swap_remove(name) }
   }
 
   for controller in @unsaved.keys() {
@@ -134,6 +143,8 @@ fn Checker.examine_unsaved(edit self, controller: Str) -> Map<Text, Outcome> {
       kept.push(snapshot)
       continue
     }
+
+    if @saves.get(snapshot.name) == snapshot.seen_saved_at { @saves.swap_remove(snapshot.name) }
   }
 
   if not kept.is_empty() { @unsaved[controller] = kept }
@@ -160,7 +171,8 @@ fn Checker.examine(edit self, snapshot: Snapshot) -> Outcome {
   @conclude(held_id)
 
   reason = @report_unless_obstructed(snapshot) else return :done
-  if not @outbox.has(edit @reported, Topic.of_obstacle(snapshot, reason)) {
+  topic = @about_save(Topic.of_obstacle(snapshot, reason), snapshot)
+  if not @outbox.has(edit @reported, topic) {
     @outbox.hold(held_id, snapshot)
     Log.line("{snapshot.name} can't be checked yet, because {system.unquoted_line(reason)}")
   }
@@ -182,7 +194,7 @@ fn Checker.conclude(edit self, held_id: Str) {
 
   if @outbox.held(held_id) is some(held) {
     if @reread(held) is some(snapshot) and @report_unless_obstructed(snapshot) is some(reason) {
-      topic = Topic.of_obstacle(snapshot, reason)
+      topic = @about_save(Topic.of_obstacle(snapshot, reason), snapshot)
       if not @outbox.has(edit @reported, topic) {
         @report_failure(topic, origin_of(snapshot), reason)
       }
@@ -202,7 +214,7 @@ fn Checker.reread(self, held: Snapshot) -> Snapshot? {
   }
 
   if held.contents is :bytes(_) { return held }
-  @backups.snapshot(held.name, held.version) catch e {
+  @backups.snapshot(held.name, held.version, held.seen_saved_at) catch e {
     if e.reason is :canceled { fail e }
     held
   }
@@ -261,7 +273,7 @@ fn Checker.report_unless_obstructed(edit self, snapshot: Snapshot) -> Text? {
     :unreadable(reason) => return "it can't be read ({reason})"
   }
 
-  topic = Topic.of(snapshot)
+  topic = @about_save(Topic.of(snapshot), snapshot)
   if @outbox.has(edit @reported, topic) { return none }
 
   var origin = origin_of(snapshot)
@@ -282,6 +294,14 @@ fn Checker.report_unless_obstructed(edit self, snapshot: Snapshot) -> Text? {
   @report(Topic { ..topic, role: role_of(note, snapshot.version.modified) }, summary, note)
   if not origin.is_older { @current_names[origin.controller] = snapshot.name }
   none
+}
+
+// If the current backup has another name and the same date, only the order of the saves says which
+// is the machine's state. So a save that was seen is then no repeat of an earlier one.
+fn Checker.about_save(edit self, topic: Topic, snapshot: Snapshot) -> Topic {
+  current = @outbox.current(edit @reported, snapshot.name) else return topic
+  if current.date != snapshot.version.modified or current.is_called(snapshot.name) { return topic }
+  Topic { ..topic, save: snapshot.seen_saved_at?.micros() }
 }
 
 fn role_of(compared: Note, date: FileTime) -> Role {

@@ -25,7 +25,15 @@ fn tag_of(name: Str) -> Text { digest_of([name]).first_bytes(tag_size) }
 
 // What a summary is about, as hashes. `backup` stands for the date and the contents. One backup can
 // have several summaries, each with its own `digest`: one for each obstacle, and its comparison.
-pub data Topic { controller: Text, name: Text, backup: Text, digest: Text, role: Role = :plain }
+pub data Topic {
+  controller: Text,
+  name: Text,
+  backup: Text,
+  digest: Text,
+  role: Role = :plain,
+  // Identifies one save of the backup, if the summaries of its earlier saves don't count for it.
+  save: Int? = none,
+}
 
 // A `current` summary makes its backup the controller's current one. An `aside` is on an older
 // backup with no flip or swap, and leaves the mail that's owed after an alarm to the next summary.
@@ -73,16 +81,22 @@ pub fn Entry.id(self) -> Text {
 }
 
 fn Topic.marks(self) -> Text {
-  match @role {
+  role: Text = match @role {
     :plain => ""
     :current(date) => ".current_{date}"
     :aside => ".aside"
   }
+
+  if @save is some(save) { "{role}.save_{save}" } else { role }
 }
 
 fn Topic.with_mark(self, mark: Str) -> Topic? {
-  if mark == "aside" { return Topic { ..self, role: :aside } }
-  Topic { ..self, role: :current(try FileTime.read(try mark.strip_prefix("current_"))) }
+  match mark.cut('_') {
+    ("current", some(date)) => Topic { ..self, role: :current(try FileTime.read(date)) }
+    ("aside", none) => Topic { ..self, role: :aside }
+    ("save", some(save)) => Topic { ..self, save: try save.to_int() }
+    else => none
+  }
 }
 
 pub fn Entry.from_id(id: Str) -> Entry? {
@@ -98,7 +112,11 @@ pub fn Entry.from_id(id: Str) -> Entry? {
 // A whole id is too long for a Message-ID, and its number and digest are enough to set it apart.
 pub fn message_id(id: Str) -> Str { id.cut('.').0 }
 
-pub data Latest { backup: Text, digests: Set<Text> }
+pub data Latest { backup: Text, save: Int?, digests: Set<Text> }
+
+fn Latest.is_about(self, topic: Topic) -> Bool {
+  @backup == topic.backup and (topic.save is none or topic.save == @save)
+}
 
 // A controller's last compared backup that wasn't older. `name` is a hash, as in a topic.
 pub data Current { name: Text, date: FileTime }
@@ -169,16 +187,20 @@ pub fn Ledger.record(edit self, entry: Entry) {
 }
 
 fn Ledger.make_latest(edit self, topic: Topic) {
-  if edit @latest.get(topic.name) is some(latest) and latest.backup == topic.backup {
+  if edit @latest.get(topic.name) is some(latest) and latest.is_about(topic) {
     latest.digests.add(topic.digest)
   } else {
-    @latest[topic.name] = Latest { backup: topic.backup, digests: Set.of([topic.digest]) }
+    @latest[topic.name] = Latest {
+      backup: topic.backup,
+      save: topic.save,
+      digests: Set.of([topic.digest]),
+    }
   }
 }
 
 pub fn Ledger.has(self, topic: Topic) -> Bool {
-  latest = @latest.get(topic.name) else return @inherited.has(topic.digest)
-  latest.backup == topic.backup and latest.digests.has(topic.digest)
+  latest = @latest.get(topic.name) else return topic.save is none and @inherited.has(topic.digest)
+  latest.is_about(topic) and latest.digests.has(topic.digest)
 }
 
 // An inherited digest may fit several backups, so it's taken to be about the first that it fits.

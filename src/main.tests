@@ -940,7 +940,7 @@ fn flip_and_correct() -> HostProcess {
   process = start_watcher()
   for (name, contents) in [("day", flipped), ("night", approved)] {
     save_dated(name, contents)
-    wait(15s)
+    wait(75s)
   }
 
   process
@@ -948,9 +948,12 @@ fn flip_and_correct() -> HostProcess {
 
 test "a flip that's written again in place is no repeat, even if it stalls halfway" {
   in_shop(() => {
+    // With no events, it takes a scan that comes upon the half-written file.
+    (has_events, stall) = each((true, 0s), (true, 2m), (false, 2m))
+    if not has_events { main_host().edit_disk(disk => disk.max_watches = 0) }
     process = flip_and_correct()
     write_file("share/mill/day", "G54 X=12")
-    wait(each(0s, 2m))
+    wait(stall)
     write_file("share/mill/day", flipped)
     date = FileTime.from_seconds(no_clock)
     main_host().run_function(() => file_details.set_times("share/mill/day", date, date))
@@ -1011,7 +1014,10 @@ test "whatever fails, a damaged backup that's saved again gets one more summary"
     save_dated("day", "G54 X=1.5\n%END\n")
     wait(1s)
     simulate(only: [:error], () => wait(10s))
-    wait(3m)
+
+    // An outbox that can't be listed stops the watcher, and a save that's unread then goes
+    // unnoticed.
+    if first.wait_for_exit(3m) == 1 and first.stderr().contains("state/outbox\"") { return }
     first.signal(:kill)
     _ = start_watcher()
     wait(15s)

@@ -107,11 +107,16 @@ fn Watcher.handle(edit self, changes: [unix.Change]) {
     any change in changes { change.kind is :watch_ended }
   }
 
-  var written = Set<Text>(), retouched = Set<Text>()
+  var written = Set<Text>(), retouched = Set<Text>(), saved = Set<Text>()
   for change in changes {
     match change.kind {
-      :created | :written | :closed_after_write | :moved_here =>
-        written.add(system.decode_file_name(change.name))
+      :created | :written | :closed_after_write | :moved_here => {
+        name = system.decode_file_name(change.name)
+        written.add(name)
+
+        // Nobody need have written to a file that was only closed, or whose folder has appeared.
+        if change.kind is not :closed_after_write and not change.was_listed { saved.add(name) }
+      }
       // A copying tool sets the date last.
       :metadata_changed => retouched.add(system.decode_file_name(change.name))
       :events_lost => {
@@ -138,6 +143,7 @@ fn Watcher.handle(edit self, changes: [unix.Change]) {
       some(found) => {
         @observe(name, found, now)
         if written.has(name) { @files.note_change(name, found.version, now) }
+        if saved.has(name) { @checker.note_save(name) }
       }
       none => @files.forget(name)
     }
@@ -174,8 +180,9 @@ fn Watcher.scan(edit self) {
 }
 
 // A file that has been touched since its check is checked again. A touch may be only a chmod, so it
-// doesn't put off a check that's still to come.
+// doesn't put off a check that's still to come, or count as a save.
 fn Watcher.observe(edit self, name: Str, found: Sighting, now: MonotonicTime) {
+  if @files.latest.get(name) is some(last) and last != found.version { @checker.note_save(name) }
   if @touched.get(name) != found.touched and not @files.waiting.has(name) { @files.forget(name) }
   @touched[name] = found.touched
   @files.observe(name, found.version, now)
