@@ -81,3 +81,82 @@ test "a mail that's always told to try later is overtaken in two minutes, and ar
     expect arrivals(play_relay(6m, (_, _) => 250)) == [1]
   })
 }
+
+// How the relay treats one mail's text: it has this answer until that long after the first offer.
+table Welcome | code: Int | lasts: Duration {
+  taken       | 250       | 0s
+  deferred    | 451       | 1s
+  shutting    | 421       | 25s
+  greylisted  | 450       | 50s
+  full        | 452       | 4m
+  refused     | 554       | 45s
+}
+
+type Welcomes = List<Welcome> where 2 <= it.size <= 5
+
+// Queues a mail for each welcome while the relay is down, and then checks what the relay is sent.
+fn check_episode(lane: Lane, welcomes: [Welcome], earlier_mails: Int, outage: Duration) {
+  for at, _ in welcomes {
+    if lane is :reports { move_clock(8h) } else { save("{earlier_mails + at}", flipped) }
+    wait(14s)
+  }
+
+  wait(outage)
+  offers = play_relay(15m, (mail, earlier) => {
+    welcome = welcomes[mail - earlier_mails - 1]
+    first = earlier.first_where(offer => offer.mail == mail)?.at else now()
+    if now() - first < welcome.lasts { welcome.code } else { 250 }
+  })
+
+  expect arrivals(offers).sorted() == List.filled_by(welcomes.size, at => earlier_mails + at + 1)
+  first_deferral = offers.first_where(offer => offer.code is 400..=499)?.at
+  for at, offer in offers {
+    // Nothing passes a mail that was told to try later, until that has gone on for a minute.
+    for ahead in earlier_mails + 1..offer.mail {
+      last = offers[..at].last_where(other => other.mail == ahead) else panic("it was skipped")
+      expect last.code is not 400..=499
+        or (first_deferral is some(first) and last.at - first >= 59s)
+    }
+  }
+
+  // However many are refused, none waits over two minutes for its first try.
+  last_mail = offers.first_where(offer => offer.mail == earlier_mails + welcomes.size)
+  expect last_mail is some(offer) and offer.at - offers[0].at <= 2m
+}
+
+test "mails keep their order for a minute of temporary refusals, and none waits for two" (
+  lane: Lane,
+  first: Welcomes,
+  later: Welcomes,
+  follows_long_outage: Bool,
+) {
+  in_shop(lane, () => {
+    check_episode(lane, first, 0, if follows_long_outage { 9m } else { 0s })
+    check_episode(lane, later, first.size, 0s)
+  })
+}
+
+test "the minute is for a whole queue, whatever came before, and begins again at later trouble" {
+  lane = each(Lane.all)
+  in_shop(lane, () => {
+    welcome = each(Welcome.greylisted, :full)
+    check_episode(lane, [welcome, welcome, welcome, :taken], 0, each(0s, 9m))
+    check_episode(lane, [:deferred, :taken], 4, 0s)
+  })
+}
+
+test "a mail that's now refused for good doesn't keep the minute running" {
+  in_shop(:summaries, () => {
+    save("a", approved)
+    _ = play_relay(3m, (_, offers) => if offers.is_empty() { 451 } else { 554 })
+    save("b", approved)
+    save("c", flipped)
+    offers = play_relay(1m, (mail, earlier) => match mail {
+      1 => 554
+      2 if not earlier.any(offer => offer.mail == 2) => 451
+      else => 250
+    })
+
+    expect arrivals(offers) == [2, 3]
+  })
+}

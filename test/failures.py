@@ -118,7 +118,8 @@ scenes = [(cut_short, reply) for reply in ["250 ok", "251 ok", "451-wait\r\n250 
 scenes += [(refused_text, False), (refused_text, True), (no_room,), (fails_once, "day")]
 for stage in ["greeting", "EHLO", "MAIL", "RCPT", "DATA", "text"]:
     first = "night" if stage == "text" else "day"
-    scenes += [(fails_once, first, stage + reply) for reply in ["", " 421", " 451", " 554"]]
+    scenes += [(fails_once, first, stage + reply) for reply in ["", " 554"]]
+    scenes += [(fails_once, "day", stage + reply) for reply in [" 421", " 451"]]
 
 # A mail that's too large is shortened, and what counts is how that try ends.
 scenes += [
@@ -126,6 +127,7 @@ scenes += [
     (fails_once, "night", "text 552", "text 552"),
     (fails_once, "night", "MAIL 552", "text 554"),
     (fails_once, "day", "text 552", "greeting 421"),
+    (fails_once, "day", "text 552", "text 451"),
 ]
 with multiprocessing.get_context("fork").Pool(len(scenes)) as pool:
     results = [pool.apply_async(scene, arguments) for scene, *arguments in scenes]
