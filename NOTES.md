@@ -14,7 +14,7 @@
 7. The shift lead hears about every finished backup, even if the relay is down or the watcher restarts. Once the watcher has found it, that holds even if it can't be checked yet and is then saved over or removed. The two exceptions are a state disk that stays full, and a file in held/ that can't be read.
 8. A finished backup that differs from the last one reported under its name, in its date or its contents, always gets a summary. So does one that's seen being saved again while its controller's current backup has another name and the same date. Any other is a repeat, so a restart or a change of permissions adds nothing. Each summary is mailed with a Message-ID of its own, unless `--report-at` leaves it to a report.
 9. A controller's mails arrive in the order of its backups, apart from the limits that README.md gives. Backups that are ready together are reported oldest date first, and then by name. Mails reach the relay in the order of their reports, also across an outage, a restart or a kill.
-10. A mail that the relay won't take never keeps another from arriving, and never counts as sent. A failed mail holds up no other controller's.
+10. A mail that the relay won't take never keeps another from arriving in the end, and never counts as sent. A failed mail holds up no other controller's.
 11. Every summary made with `--report-at` is in exactly one report, even across kills, outages and a disk that was full.
 12. Each finding is named in a report when it appears or its values change. None is called cleared until a compared backup that isn't older lacks it.
 13. A probable flip or swap never waits for a report, whatever its backup's date.
@@ -46,6 +46,7 @@
 - A controller's backups may be at any depth in its folder. Names that begin with a dot are ignored. Links, files outside any controller's folder, and folders that can't be listed are logged and passed over.
 - The domain of `--from` has to be a host name, since the relay is greeted with it.
 - A mail that fails is tried again without end, after a delay that grows from 10 seconds to 5 minutes. It's also tried at once when its controller has a new mail, which only goes first if that try fails for the earlier one's own sake. If the relay answers that it's too large (552, 5.3.4 or 5.2.3), its first 50 lines are sent, with the place to find the rest.
+- A queue's minute of temporary refusals begins at the first, and goes on from one mail to the next, and through an outage. It's over once no mail in the queue has a 4xx as the relay's last word on its text. A refused mail that others are waiting for is tried again when the minute is up, however long its own delay.
 - A refusal before a mail's text, and not for its size, keeps the later ones in its queue waiting for as long as it lasts. A summary that's damaged or can't be read is passed.
 - A crash or a lost reply can send a mail twice. Both copies have the same Message-ID. If a mail can't be moved to sent/, its controller's later ones are sent but stay in the outbox too, so that a restart repeats them in order. A signal gives a mail that's under way 15 seconds to finish.
 - While the state folder's disk is full, new backups wait in memory, with no limit. When there's room, each controller's are reported in the order in which they settled. A file in held/ that can't be read does the same to later backups of its name. Both are logged.

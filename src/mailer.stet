@@ -5,14 +5,23 @@ import io
 import system
 import tasks
 import ./outbox { Outbox }
-import ./relay { Rejected, Relay, TooLarge }
+import ./relay { Deferred, Rejected, Relay, TooLarge }
 
 const poll_interval = 2s
 const attempt_limit = 15m
 const first_retry_delay = 10s
 const longest_retry_delay = 5m
 
-data Retry { due: MonotonicTime, failures: Int = 0, was_unreadable: Bool = false }
+// How long a queue waits for mails that the relay says to try later, before they're overtaken.
+const patience = 1m
+
+data Retry {
+  due: MonotonicTime,
+  failures: Int = 0,
+  was_unreadable: Bool = false,
+  // If the relay's last word on its text was to try later, when such refusals began in its queue.
+  deferred_since: MonotonicTime? = none,
+}
 
 // Whether a controller's later mails may go ahead, after a try at an earlier one.
 type Turn = go_on | wait_until(MonotonicTime)
@@ -66,17 +75,18 @@ fn Mailer.send_in_order(edit self, queue: [Text]) {
   claim before Outbox.mark_sent(_, moved) { was_accepted(moved, old @accepted) }
 
   // They're tried from the front, none is skipped, and none is tried once one has to be waited for.
-  claim before Mailer.take_turn(_, id, _) {
+  claim before Mailer.take_turn(_, id, _, _) {
     queue.get(Mailer.take_turn.calls.size) == id and not Mailer.take_turn returned :wait_until(_)
   }
 
   last_due = queue.find_last_where(id => @is_due(id)) else return
+  deferred_since = queue.filter_map(id => @retries.get(id)?.deferred_since).min()
   var may_move = true
   for at, id in queue[..last_due + 1] {
     invariant every known in @accepted { was_accepted(known, old @accepted) }
 
     if tasks.is_canceled() { return }
-    if @take_turn(id, may_move) is :wait_until(due) {
+    if @take_turn(id, may_move, deferred_since) is :wait_until(due) {
       for later in queue[at + 1..] { @retries.get_or_insert(later, Retry { due }).due = due }
       return
     }
@@ -86,17 +96,21 @@ fn Mailer.send_in_order(edit self, queue: [Text]) {
   }
 }
 
-fn Mailer.take_turn(edit self, id: Str, may_move: Bool) -> Turn {
+fn Mailer.take_turn(edit self, id: Str, may_move: Bool, deferred_since: MonotonicTime?) -> Turn {
   claim every known in @accepted { was_accepted(known, old @accepted) }
   claim before Outbox.mark_sent(_, moved) { was_accepted(moved, old @accepted) }
 
-  // Trouble with the relay as a whole lets no later mail pass.
+  // Trouble with the relay as a whole lets no later mail pass, and nor does a first "try later".
   claim if result is :go_on {
     Mailer.attempt returned _
       or @accepted.has(id)
       or Mailer.attempt failed Rejected
       or Mailer.attempt failed TooLarge
       or Mailer.attempt failed io.Error
+      or (Mailer.attempt failed Deferred
+        and deferred_since is some(since)
+        and last Clock.monotonic returned now
+        and now - since >= 1m)
   }
 
   // A mail that the relay won't take never keeps the later ones back.
@@ -104,20 +118,29 @@ fn Mailer.take_turn(edit self, id: Str, may_move: Bool) -> Turn {
 
   // A signal lets the attempt finish, or the next run would send the same mail again.
   tasks.uncanceled(attempt_limit, () => @attempt(id, may_move)) catch e {
-    earlier = @retries.get(id)
-    is_its_own_fault = match e {
-      Rejected(_) | TooLarge(_) => true
-      // A summary that stays unreadable would otherwise silence its controller for good.
-      io.Error(_) => earlier?.was_unreadable else false
-      error.Error(_) => false
-    }
-
+    (earlier, now) = (@retries.get(id), Clock.monotonic())
     failures = (earlier?.failures else 0) + 1
     delay = retry_delay(failures)
-    due = Clock.monotonic() + delay
-    @retries[id] = Retry { due, failures, was_unreadable: e is io.Error(_) }
+    var retry = Retry { due: now + delay, failures, was_unreadable: e is io.Error(_) }
+    turn: Turn = match e {
+      _ if @accepted.has(id) => :go_on
+      Rejected(_) | TooLarge(_) => :go_on
+      Deferred(_) => {
+        since = deferred_since else now
+        retry.deferred_since = since
+        if now - since >= patience { :go_on } else { :wait_until(min(retry.due, since + patience)) }
+      }
+      // A summary that stays unreadable would otherwise silence its controller for good.
+      io.Error(_) if earlier?.was_unreadable == true => :go_on
+      io.Error(_) | error.Error(_) => {
+        retry.deferred_since = earlier?.deferred_since
+        :wait_until(retry.due)
+      }
+    }
+
+    @retries[id] = retry
     Log.line("summary {system.unquoted_line(id)} stays in the outbox for another {delay}: {e}")
-    return if is_its_own_fault or @accepted.has(id) { :go_on } else { :wait_until(due) }
+    return turn
   }
 
   @retries.swap_remove(id)

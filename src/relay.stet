@@ -20,7 +20,15 @@ TooLarge is Shown {
   fn text(self) -> LogLine { "the relay answered {@code} {@reply}" }
 }
 
-// A failure that may be down to the mail's text, so that another mail could still get through.
+// The relay's temporary refusal of a message's text.
+pub data Deferred { code: Int, reply: Text }
+
+Deferred is Shown {
+  fn text(self) -> LogLine { "the relay answered {@code} {@reply}" }
+}
+
+// Any other failure that may be down to the mail's text, so that another mail could still get
+// through.
 pub data Rejected { cause: error.Error }
 
 Rejected is Shown {
@@ -116,6 +124,10 @@ fn Relay.deliver(self, message: Str, edit has_sent_body: Bool) {
         return
       }
       :failed(:refused) if is_size_refusal(client.code, client.last_reply_text) => fail TooLarge {
+        code: client.code,
+        reply: client.last_reply_text,
+      }
+      :failed(:refused) if has_sent_body and client.code is 400..=499 => fail Deferred {
         code: client.code,
         reply: client.last_reply_text,
       }
