@@ -1311,3 +1311,69 @@ test "a flip that's made again under its old name is mailed again, though nothin
     expect covered_names(since) == ["mill-3/day", "mill-3/night", "mill-3/day"]
   })
 }
+
+test "the subject counts a parked controller's new drift" {
+  in_small_shop(since => {
+    _ = start_watcher(parking("mill-3"))
+    save_at("06:00", "mill-3/a", "X=-125000")
+    for clock in ["06:15", "14:15"] { pass(clock) }
+    expect own_mails(since) == [] and reports(since)[0] == """
+      Shift report 2027-01-07 06:15: 1 new
+
+      mill-3:
+        mill-3/a, saved 2027-01-07 06:00:00 UTC: 1 beyond tolerance
+          New, beyond tolerance: G54 X: saved -125000, baseline -125400, off by +400
+        Standing: 1 beyond tolerance
+
+      Parked: mill-3
+
+      """
+    expect reports(since)[1..] == ["Shift report 2027-01-07 14:15: nothing new\n\nParked: mill-3\n"]
+  })
+}
+
+const empty_shop_report = """
+  Shift report 2027-01-07 14:15: CHECK THE FOLDERS, 1 flipped or swapped, 1 silent
+
+  The share and the baselines have no controllers.
+
+  mill-3: SILENT
+    Standing: 1 probable sign flip, 1 beyond tolerance
+      Still, probable sign flip: G54 X: saved 125400, baseline -125400
+
+  """
+
+test "a report says that the share and the baselines are both empty, and still names a flip" {
+  in_small_shop(since => {
+    var process = start_watcher()
+    save_at("06:00", "mill-3/a", flip)
+    for clock in ["06:15", "10:00"] { pass(clock) }
+    main_host().run_function(() => io.remove_tree("share/mill-3"))
+    remove_file("approved/mill-3.txt")
+    if each(false, true) { restart(edit process) }
+    for clock in ["14:15", "22:15"] { pass(clock) }
+    expect reports(since)[1..] == [empty_shop_report, empty_shop_report.replace("14:15", "22:15")]
+  })
+}
+
+test "a report on a share that can't be listed says so in its subject" {
+  in_small_shop(since => {
+    _ = start_watcher()
+    save_at("06:00", "mill-3/a")
+    pass("06:10")
+    chmod("share", 0)
+    pass("06:15")
+    expect reports(since) == [
+      """
+        Shift report 2027-01-07 06:15: CHECK THE FOLDERS
+
+        The share can't be listed (access is denied), so controllers may be left out.
+
+        mill-3:
+          mill-3/a, saved 2027-01-07 06:00:00 UTC: all offsets within tolerance
+          Standing: all offsets within tolerance
+
+        """,
+    ]
+  })
+}
