@@ -690,7 +690,7 @@ fn Model.end_shift(edit self) -> List<Text> {
     counted.push("flipped or swapped")
   }
 
-  if @is_parked { [] } else { counted }
+  counted
 }
 
 fn counts_of(counted: [Text]) -> Text {
@@ -1375,5 +1375,64 @@ test "a report on a share that can't be listed says so in its subject" {
 
         """,
     ]
+  })
+}
+
+type Condition = as_usual | emptied | locked | gone
+
+fn Condition.impose(self, folder: Path) {
+  match self {
+    :as_usual => {}
+    :emptied => main_host().run_function(() => {
+      io.remove_tree(folder)
+      io.make_folders(folder)
+    })
+    :locked => chmod(folder, 0)
+    :gone => main_host().run_function(() => io.remove_tree(folder))
+  }
+}
+
+// What a reader would count in a report's text.
+fn counted_in(report: Str) -> List<Text> {
+  signs: List<(Str, Text)> = [
+    ("    Still, ", "flipped or swapped"),
+    ("    New, ", "new"),
+    ("    Cleared, ", "cleared"),
+    (": offsets NOT CHECKED", "not checked"),
+    (": SILENT", "silent"),
+  ]
+  signs.flat_map(((sign, words)) => List.filled(report.count(sign), words))
+}
+
+test "a subject counts all that's in the text, and says when the shop can't be seen" (
+  earlier: Values,
+  saved: Values?,
+  is_parked: Bool,
+  share: Condition,
+  baselines: Condition,
+) {
+  in_small_shop(since => {
+    _ = start_watcher(if is_parked { parking("mill-3") } else { shifts })
+    save_at("06:00", "mill-3/a", earlier.changes)
+    pass("06:15")
+    if saved is some(later) { save_at("14:00", "mill-3/b", later.changes) }
+    share.impose("share")
+    baselines.impose("approved")
+    pass("14:15")
+    wait(20s)
+
+    report = reports(since)[1]
+    counted = counted_in(report)
+    is_blind = [share, baselines].any(folder => folder is :locked | :gone)
+      or (share is :emptied and baselines is :emptied)
+    expected: Text = match (is_blind, counted.is_empty()) {
+      (true, true) => "CHECK THE FOLDERS"
+      (true, false) => "CHECK THE FOLDERS, {counts_of(counted)}"
+      (false, _) => counts_of(counted)
+    }
+
+    expect report_subjects(since)[1..] == ["2027-01-07 14:15: {expected}"]
+    expect report.contains("have no controllers") == (share is :emptied and baselines is :emptied)
+    expect report.contains("Standing") == (saved is not none or not is_parked)
   })
 }
