@@ -2,7 +2,7 @@
 
 ## Open questions
 - **Does a controller with no clock save under several names to an NFS or SMB mount?** Assumed not. There the watcher can't tell a save of the same bytes from a change of permissions, and a wrong guess could mail a false all-clear. So it takes neither for a save, and a flip that's made again that way still goes unmailed. Running the watcher on the file server avoids that.
-- **Should a parked controller that does save a backup still be left out of the report?** Assumed not, though the ticket gives it no paragraph. A backup that has only drifted gets no mail of its own, so nobody would hear of it, against rules 7, 11 and 12. So a report that covers a parked controller's summary has its usual paragraph. It still adds nothing to the subject, which can then say "nothing new" above a new finding.
+- **Should the subject also warn of a summary whose note in shift/ can't be read?** Assumed not, since `CHECK THE FOLDERS` is for the share and the baselines. Only the report's text says that the summary is left out, so its subject can still be "nothing new".
 
 ## Rules that must always hold
 1. An offset within tolerance of its baseline is never flagged.
@@ -22,6 +22,7 @@
 15. Parking a controller changes nothing in any other controller's paragraph.
 16. Parking never makes the watcher forget a standing finding.
 17. An older backup never clears a finding, or passes for an all-clear.
+18. A report never says "nothing new" if it names a new finding, or can't see the shop.
 
 ## Other rules
 - Backups have the format that README.md gives, and may have up to 16 MiB.
@@ -58,6 +59,6 @@
 - If the clock is set back by up to 3 hours, no report is repeated. If it's set back by more, reports go by the new time, so a clock that was far ahead doesn't silence them.
 - The time zone is read at the start, and one that the machine doesn't have stops a start with `--report-at`. A backup's date stays in UTC.
 - Once the reports have begun, a watcher with `--report-at` logs the loss of the share and keeps looking, also after a restart. A share or baselines that can't be opened still stop the first start with the option, and any start without it. The last report then waits for a start that works.
-- A report that can't be saved is tried again each minute. If the share or the baselines can't be listed, it also lists the controllers that the last report did, or would have but for `--parked`. Otherwise a controller with no baseline, folder or covered summary is left out, along with its standing flips.
+- A report that can't be saved is tried again each minute. If its subject has `CHECK THE FOLDERS`, it also lists the controllers that the last report did, or would have but for `--parked`. Otherwise a controller with no baseline, folder or covered summary is left out, along with its standing flips.
 - If a summary's note in shift/ is damaged, or can't be read at two tries, the report gives the summary's file name in place of its lines. If shift/book is damaged, that's logged, and findings begin afresh.
 - A name in `--parked` is taken exactly as it's given, spaces included, and can't have a comma. A report that's shortened for the relay may lose its "Parked" line.

@@ -38,6 +38,8 @@ pub Book is Bytes { is_saved = true }
 // The controllers that have a folder or a baseline, any trouble in finding them, and --parked.
 pub data Roll { controllers: List<Text> = [], warnings: List<Text> = [], parked: Set<Text> = Set() }
 
+pub fn Roll.is_blind(self) -> Bool { not @warnings.is_empty() }
+
 pub fn Roll.add(edit self, source: Str, list: fn() -> List<Text> fails io.Error) {
   found = list() catch e {
     if e.reason is :canceled { fail e }
@@ -192,7 +194,8 @@ pub fn Journal.make_report(
     }
   }
 
-  unqueued = Unqueued { made_at: now, summary: report.summary(time, roll.controllers, warnings) }
+  summary = report.summary(time, roll.controllers, warnings, roll.is_blind())
+  unqueued = Unqueued { made_at: now, summary }
   var book = Book { covered: @last_number, unqueued }
   if not is_last {
     controllers = report.controllers(roll.controllers)

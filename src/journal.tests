@@ -136,6 +136,7 @@ test "a note that's damaged, or can't be read twice, is named and holds up no re
 
   run.report()
   expect covered_names() == ["b"] and reports()[0].contains(name.id)
+  expect not reports()[0].contains("CHECK THE FOLDERS")
 }
 
 test "a damaged book loses no summary that awaits a report" {

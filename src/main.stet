@@ -69,7 +69,7 @@ data Options {
   no_tls: Bool,             // for a relay that doesn't offer STARTTLS
   settle: QuietTime = 10s,  // how long a backup has to go unchanged
   report_at: Times?,        // when to mail a shift report, in local time
-  parked: Names?,           // the controllers that a report doesn't count or call silent
+  parked: Names?,           // the controllers that a report doesn't call silent
 }
 
 Options is cli.Cli {

@@ -107,7 +107,7 @@ pub fn parse_names(text: Str) -> Set<Text>? {
 pub type Report {
   // The findings of each controller's current backup.
   pub readonly standing: Map<Text, List<Finding>>,
-  // These add nothing to the subject's counts.
+  // These have no paragraph, unless one of their summaries is covered.
   parked: Set<Text>,
   // The lines about each controller's covered summaries.
   covered: Map<Text, Text> = Map(),
@@ -147,7 +147,7 @@ pub fn Report.cover(edit self, note: Note) {
     }
   }
 
-  claim if not @parked.has(who) and note.findings is some(found) {
+  claim if note.findings is some(found) {
     @new_count == old @new_count + new_findings(earlier, found).size
       and @cleared_count
         == old @cleared_count
@@ -156,15 +156,13 @@ pub fn Report.cover(edit self, note: Note) {
     @new_count == old @new_count and @cleared_count == old @cleared_count
   }
 
-  claim @not_checked_count
-    == old @not_checked_count + Int(note.findings is none and not @parked.has(who))
+  claim @not_checked_count == old @not_checked_count + Int(note.findings is none)
 
   controller = note.origin.controller
-  is_counted = not @parked.has(controller)
   edit lines = @covered.get_or_insert(controller, "")
   findings = note.findings else {
     lines.add(backup_line(note.origin, summary.not_checked))
-    if is_counted { @not_checked_count += 1 }
+    @not_checked_count += 1
     return
   }
 
@@ -177,12 +175,12 @@ pub fn Report.cover(edit self, note: Note) {
     lines.add(finding_line("New", finding))
   }
 
-  if is_counted { @new_count += added.size }
+  @new_count += added.size
   if note.origin.is_older { return }
 
   cleared = cleared_findings(before, findings)
   lines.add(cleared.map(finding => cleared_line(finding)).join(""))
-  if is_counted { @cleared_count += cleared.size }
+  @cleared_count += cleared.size
   @standing[controller] = findings
 }
 
@@ -221,8 +219,11 @@ fn Report.paragraph(self, controller: Str) -> Text {
   text
 }
 
-fn Report.counts(self, listed: [Text]) -> Text {
-  controllers = listed.filter(controller => not @parked.has(controller))
+// The subject, after its date and time.
+fn Report.headline(self, controllers: [Text], is_blind: Bool) -> Text {
+  claim if is_blind { result.starts_with("CHECK THE FOLDERS") }
+  claim if is_blind or @new_count > 0 { result != "nothing new" }
+
   counts: List<(Int, Str)> = [
     (controllers.sum(controller => @flips_and_swaps(controller).size), "flipped or swapped"),
     (@new_count, "new"),
@@ -231,16 +232,29 @@ fn Report.counts(self, listed: [Text]) -> Text {
     (controllers.count(controller => not @covered.has(controller)), "silent"),
   ]
   named = counts.filter(((count, _)) => count > 0)
-  if named.is_empty() { return "nothing new" }
-  named.map(((count, words)) => "{count.with_commas()} {words}").join(", ")
+  if named.is_empty() {
+    return if is_blind { "CHECK THE FOLDERS" } else { "nothing new" }
+  }
+
+  listing = named.map(((count, words)) => "{count.with_commas()} {words}").join(", ")
+  if is_blind { "CHECK THE FOLDERS, {listing}" } else { listing }
 }
 
 fn Report.parked_line(self) -> Text {
   "Parked: {printf.replace_control_chars(@parked.keys().sorted().join(", "))}\n"
 }
 
-// Each warning is a line. They come first, so that a shortened mail has them too.
-pub fn Report.summary(self, time: LocalTime, known: [Text], warnings: [Text]) -> Summary {
+// Each warning is a line. They come first, so that a shortened mail has them too. A report
+// `is_blind` if the folders don't show which controllers the shop has.
+pub fn Report.summary(
+  self,
+  time: LocalTime,
+  known: [Text],
+  warnings: [Text],
+  is_blind: Bool,
+) -> Summary {
+  claim result.subject.ends_with(@headline(@listed(known), is_blind))
+
   // Whoever is parked, no summary goes unmentioned, and nor does a working machine's silence.
   claim every _, lines in @covered { result.body.contains(lines) }
   claim every controller in known {
@@ -253,7 +267,7 @@ pub fn Report.summary(self, time: LocalTime, known: [Text], warnings: [Text]) ->
     warnings.map(warning => "{warning}\n") + controllers.map(controller => @paragraph(controller))
   if not @parked.is_empty() { paragraphs.push(@parked_line()) }
   Summary {
-    subject: "Shift report {time.date} {minute}: {@counts(controllers)}",
+    subject: "Shift report {time.date} {minute}: {@headline(controllers, is_blind)}",
     body: paragraphs.join("\n"),
   }
 }

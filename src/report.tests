@@ -23,7 +23,7 @@ fn report_on(
   for note in earlier { first.cover(note) }
   var second = Report(first.standing, Set.of(parked))
   for note in notes { second.cover(note) }
-  second.summary(Zone.new_utc().to_local(morning + 15m), known, [])
+  second.summary(Zone.new_utc().to_local(morning + 15m), known, [], is_blind: false)
 }
 
 test "each kind of finding is named as new, and then as cleared, in a summary's order" {
@@ -76,7 +76,8 @@ test "NOT CHECKED adds and clears nothing" {
 
 test "a report with nothing to count says so" {
   expect report_on([], [note_of(baseline)]).subject.ends_with("06:15: nothing new")
-  expect report_on([], [], known: []).text() == "Shift report 2027-01-07 06:15: nothing new\n\n"
+  expect report_on([], [], parked: ["mill"]).text()
+    == "Shift report 2027-01-07 06:15: nothing new\n\nParked: mill\n"
 }
 
 test "controllers are listed by name, and one that's gone only while it has a summary" {
@@ -107,11 +108,10 @@ test "parked names are sorted as the paragraphs are" {
     == "Parked: Saw, lathe, mill-10, mill-7\n"
 }
 
-test "a parked controller's summaries have their usual paragraph, but aren't counted" {
+test "a parked controller's summaries have their usual paragraph, and are counted" {
   earlier = [note_of(baseline.replace("100000", "100400"))]
   notes = [note_of(baseline.replace("-125400", "125400")), note_of(none)]
   usual = report_on(earlier, notes)
   expect usual.subject.ends_with(": 1 flipped or swapped, 2 new, 1 cleared, 1 not checked")
-  expect report_on(earlier, notes, parked: ["mill"]).text()
-    == "Shift report 2027-01-07 06:15: nothing new\n\n{usual.body}\nParked: mill\n"
+  expect report_on(earlier, notes, parked: ["mill"]).text() == "{usual.text()}\nParked: mill\n"
 }

@@ -102,7 +102,12 @@ fn call_roll(checker: Checker) -> Roll {
   roll.add("share", () => checker.backups.controllers())
   roll.add("baselines", () => checker.baselines.controllers())
 
+  // Folders that aren't mounted look like this.
+  if roll.controllers.is_empty() and roll.warnings.is_empty() {
+    roll.warnings.push("The share and the baselines have no controllers.")
+  }
+
   // A standing flip mustn't drop out of the report along with its folder.
-  if not roll.warnings.is_empty() { roll.controllers.extend(checker.journal.book.controllers) }
+  if roll.is_blind() { roll.controllers.extend(checker.journal.book.controllers) }
   roll
 }

@@ -504,7 +504,8 @@ test "a report says that the share or the baselines can't be listed, and still n
     if each(false, true) { restart(edit process) }
     pass("14:15")
     wait(10s)
-    expect report_subjects(since)[1..] == ["2027-01-07 14:15: 1 flipped or swapped, 2 silent"]
+    expect report_subjects(since)[1..]
+      == ["2027-01-07 14:15: CHECK THE FOLDERS, 1 flipped or swapped, 2 silent"]
     expect reports(since)[1].contains("The share can't be listed") == lost.has("share")
     expect reports(since)[1].contains("The baselines can't be listed") == lost.has("approved")
 
@@ -864,13 +865,15 @@ test "a flip isn't counted while its controller is parked, and still stands afte
     wait(20s)
 
     // The next report may only know of it from the one in which it was parked.
-    if each(false, true) {
+    are_folders_gone = each(false, true)
+    if are_folders_gone {
       for folder in ["share", "approved"] { rename("./{folder}", "./{folder}.away") }
     }
 
     pass("22:15")
     wait(10s)
-    expect report_subjects(since)[2] == "2027-01-07 22:15: 1 flipped or swapped, 3 silent"
+    warning = if are_folders_gone { "CHECK THE FOLDERS, " } else { "" }
+    expect report_subjects(since)[2] == "2027-01-07 22:15: {warning}1 flipped or swapped, 3 silent"
     expect not reports(since)[2].contains("Parked")
     expect reports(since)[2].split_text("\n\n").first_where(part => part.contains("SILENT")) == """
       lathe-1: SILENT
@@ -946,7 +949,7 @@ test "the shift lead hears of a parked controller's drift, in one report" {
     wait(20s)
     pass("06:15")
     pass("14:15")
-    expected = parked_report.replace("1 new", "nothing new").replace("-1, ", "-1, mill-3, ")
+    expected = parked_report.replace("-1, ", "-1, mill-3, ")
     expect reports(since)[0] == expected.replace("06:15", if is_last { "06:00" } else { "06:15" })
     expect covered_names(since) == ["mill-3/a"] and own_mails(since) == []
   })

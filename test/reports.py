@@ -28,15 +28,17 @@ def lost_share():
         wait_for(lambda: mails)
         shutil.rmtree("share")
         wait_for(lambda: reports(mails))
-        assert mails[1]["Subject"].endswith(" 06:15: 1 flipped or swapped, 2 new"), log()
+        ending = " 06:15: CHECK THE FOLDERS, 1 flipped or swapped, 2 new"
+        assert mails[1]["Subject"].endswith(ending), log()
         assert mails[1].get_content().startswith("The share can't be listed")
 
 
 def empty_shop():
-    """A report goes even with nothing in it."""
+    """A report goes even with no controller in it."""
     with shop("empty", *report_in(10)) as mails:
         wait_for(lambda: mails)
-        assert mails[0]["Subject"].endswith(" 06:15: nothing new")
+        assert mails[0]["Subject"].endswith(" 06:15: CHECK THE FOLDERS")
+        assert mails[0].get_content().strip() == "The share and the baselines have no controllers."
 
 
 def large_report():
