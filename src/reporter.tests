@@ -1439,3 +1439,30 @@ test "a subject counts all that's in the text, and says when the shop can't be s
     expect report.contains("Standing") == (saved is not none or not is_parked)
   })
 }
+
+test "a time that comes again gets its report if the clock was set back by over three hours" {
+  in_small_shop(since => {
+    _ = start_watcher()
+    for clock in ["06:15", "14:15", "17:00"] { pass(clock) }
+    is_far = each(true, false)
+    pass(if is_far { "13:00" } else { "14:05" })
+    save_at(if is_far { "14:00" } else { "14:10" }, "mill-3/a", "X=-125000")
+    for clock in ["14:15", "22:15"] { pass(clock) }
+    expected: List<Text> = if is_far {
+      ["2027-01-07 14:15: 1 new", "2027-01-07 22:15: 1 silent"]
+    } else {
+      ["2027-01-07 22:15: 1 new"]
+    }
+
+    expect report_subjects(since)[2..] == expected
+  })
+}
+
+test "so does a time from before the first start" {
+  in_small_shop(since => {
+    pass("08:00")
+    _ = start_watcher()
+    for clock in ["10:00", "06:00", "06:15"] { pass(clock) }
+    expect report_subjects(since) == ["2027-01-07 06:15: 1 silent"]
+  })
+}
