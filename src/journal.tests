@@ -148,3 +148,13 @@ test "a damaged book loses no summary that awaits a report" {
   run.report()
   expect covered_names() == ["a", "b", "c"] and Log.lines.any(line => line.contains("damaged"))
 }
+
+test "a report isn't taken for the last one, even if a clock that was set back makes them alike" {
+  var run = Run()
+  now = Clock.now()
+  for _ in 0..3 {
+    run.journal.make_report(edit run.reported, Zone.new_utc().to_local(now), now, Roll {})
+  }
+
+  expect reports().size == 3
+}

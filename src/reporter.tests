@@ -1466,3 +1466,62 @@ test "so does a time from before the first start" {
     expect report_subjects(since) == ["2027-01-07 06:15: 1 silent"]
   })
 }
+
+fn clock_now() -> Moment { Moment.from_ms(checkpoint().at) }
+
+// Skips from one report's time to the next, and then to `end`.
+fn run_until(end: Moment, times: [Moment]) {
+  for due in times.filter(due => clock_now() < due < end) {
+    move_clock(max(due - clock_now() - 2s, 0s))
+    wait(8s)
+  }
+
+  move_clock(end - clock_now())
+}
+
+// Runs for some hours, sets the clock back, and expects a report for each time that then comes,
+// unless the clock had already shown that time and went back by no more than three hours.
+fn check_set_back(start_hour: Int, hours_run: Int, steps: [Duration], then_restarts: Bool) {
+  midnight = time.parse("2027-01-07T00:00:00Z") else panic("it's valid")
+  times = List.filled_by(12, shift => midnight - 24h + 6h + 15m + 8h * shift)
+  in_small_shop(_ => {
+    move_clock(midnight + 1h * start_hour - clock_now())
+    var process = start_watcher()
+    run_until(midnight + 1h * (start_hour + hours_run) + 10s, times)
+    wait(10s)
+
+    (since, shown) = (checkpoint(), clock_now())
+    for step in steps {
+      move_clock(0s - step)
+      wait(2s)
+    }
+
+    if then_restarts { restart(edit process) }
+    run_until(shown + 8h, times)
+    total = 1us * steps.sum(step => step.micros())
+    from = if total > 3h { shown - total } else { shown }
+    expect report_subjects(since).map(subject => copy subject.first_bytes(16))
+      == times.filter(due => from < due < shown + 8h).map(due => "{due}"[..16].replace("T", " "))
+  })
+}
+
+type Hour = Int where 0 <= it < 24
+
+test "each time gets its report after a large step back, and none gets two after a small one" (
+  start: Hour,
+  hours_run: Hour,
+  hours_back: Hour,
+  is_half_more: Bool,
+  then_restarts: Bool,
+) {
+  check_set_back(start, hours_run, [1h * hours_back + 30m * Int(is_half_more)], then_restarts)
+}
+
+test "a step back is large from just over three hours, even in two parts" {
+  steps: List<Duration> = each([3h], [3h + 1s], [2h, 2h], [1h, 1h])
+  check_set_back(5, 10, steps, each(false, true))
+}
+
+test "a time that comes a moment after a large step back gets its report" {
+  check_set_back(5, 13, [3h + 45m + 20s + each(10ms, 500ms, 900ms)], then_restarts: false)
+}
