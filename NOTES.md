@@ -56,7 +56,7 @@
 - A paragraph names each standing flip and swap under "Standing", even one that it has just named as new. A finding whose baseline value has changed is new.
 - A report that's on time doesn't wait for a backup that's still settling. One that's over 3 seconds late, or is due just after a start or the share's return, waits for the backups that are there, and for the second try of any that can't be checked yet. It doesn't wait for one that keeps growing or is busy.
 - Times that are due at the same moment, as when daylight saving skips two, get one report, under the latest. If `--report-at` is changed, a new time that has passed since the last report counts as missed.
-- If the clock is set back by up to 3 hours, no report is repeated. If it's set back by more, reports go by the new time, so a clock that was far ahead doesn't silence them.
+- A step back of the clock is measured to the nearest second, from the latest time that it has reached, so small steps add up. The clock is read each second, and a time that may have come between a large step and the next reading gets a report.
 - The time zone is read at the start, and one that the machine doesn't have stops a start with `--report-at`. A backup's date stays in UTC.
 - Once the reports have begun, a watcher with `--report-at` logs the loss of the share and keeps looking, also after a restart. A share or baselines that can't be opened still stop the first start with the option, and any start without it. The last report then waits for a start that works.
 - A report that can't be saved is tried again each minute. If its subject has `CHECK THE FOLDERS`, it also lists the controllers that the last report did, or would have but for `--parked`. Otherwise a controller with no baseline, folder or covered summary is left out, along with its standing flips.

@@ -11,10 +11,8 @@ import ./drift { Finding }
 import ./ledger { Ledger, Topic }
 import ./outbox { Outbox }
 import ./report { Note, Report }
+import ./schedule { largest_adjustment }
 import ./summary { Summary }
-
-// A clock that's set back by more than this was wrong, so the reports don't wait for it to return.
-const largest_adjustment = 3h
 
 const book_name = "book"
 const draft_suffix = ".draft"
@@ -67,6 +65,8 @@ pub type Journal {
   outbox: Outbox,
   pub readonly book: Book = Book {},
   last_number: Int = 0,
+  // The moment that tells this run's last report from any other with the same text.
+  last_made_at: Moment? = none,
   // The note whose summary may or may not have been saved.
   draft: NoteName? = none,
   // Whether `catch_up` has anything to do.
@@ -131,10 +131,19 @@ fn Journal.save_book(self, book: Book) { @save(book_name, bytes.encode(book)) }
 
 // Returns the moment after which a time calls for a report. At first, nothing has been missed.
 pub fn Journal.start_of_shift(edit self, now: Moment) -> Moment {
+  // This is all that can show that the clock was set back while the watcher was stopped.
   if @book.since is some(since) and since - now <= largest_adjustment { return since }
   @book.since = now
   @is_behind = true
   now
+}
+
+// Has each time after this one call for a report, even if it has had one.
+pub fn Journal.go_back_to(edit self, time: Moment) {
+  if @book.since is some(since) and since > time {
+    @book.since = time
+    @is_behind = true
+  }
 }
 
 // Saves the note for a summary that's about to be saved under this id.
@@ -195,7 +204,10 @@ pub fn Journal.make_report(
   }
 
   summary = report.summary(time, roll.controllers, warnings, roll.is_blind())
-  unqueued = Unqueued { made_at: now, summary }
+
+  // A clock that was set back can show the same moment again, and this is still another report.
+  made_at = if now == @last_made_at { now + 1us } else { now }
+  unqueued = Unqueued { made_at, summary }
   var book = Book { covered: @last_number, unqueued }
   if not is_last {
     controllers = report.controllers(roll.controllers)
@@ -203,6 +215,7 @@ pub fn Journal.make_report(
   }
 
   @commit(book)
+  @last_made_at = made_at
   @catch_up(edit reported)
 }
 

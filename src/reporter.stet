@@ -3,6 +3,7 @@ import system
 import zone { Zone }
 import ./checker { Checker }
 import ./journal { Roll }
+import ./schedule { Timekeeper }
 import ./settling { Settling }
 import ./watcher { scan_interval }
 
@@ -19,6 +20,7 @@ const event_lag = 5s
 pub type Reporter {
   // This is none once no more reports can come.
   next_look: MonotonicTime?,
+  timekeeper: Timekeeper,
   // When the share was first scanned after the last start or hold-up, or none until it has been.
   resumed_at: MonotonicTime? = none,
   // Whether the last scan couldn't list the share, which may have come back since.
@@ -27,7 +29,10 @@ pub type Reporter {
   waiting_since: Moment? = none,
 }
 
-pub fn Reporter.new() -> Reporter { Reporter { next_look: Clock.monotonic() } }
+pub fn Reporter.new() -> Reporter {
+  now = Clock.monotonic()
+  Reporter { next_look: now, timekeeper: Timekeeper(Clock.now(), now) }
+}
 
 pub fn Reporter.time_to_next_look(self, now: MonotonicTime) -> Duration {
   if @next_look is some(next) { next - now } else { forever }
@@ -69,8 +74,13 @@ fn Reporter.report_if_due(edit self, edit checker: Checker, files: Settling) {
     return
   }
 
-  @next_look = Clock.monotonic() + look_interval
-  now = Clock.now()
+  (steady, now) = (Clock.monotonic(), Clock.now())
+  @next_look = steady + look_interval
+  if @timekeeper.step_back(now, steady) is some(time) {
+    checker.journal.go_back_to(time)
+    @waiting_since = none
+  }
+
   since = checker.journal.start_of_shift(now)
   checker.journal.catch_up(edit checker.reported)
   slot = schedule.latest(now) else return
