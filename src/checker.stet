@@ -311,6 +311,10 @@ fn role_of(compared: Note, date: FileTime) -> Role {
 
 // Dates can go back, so a later one only counts for as long as its backup is in the share.
 fn Checker.is_older(edit self, snapshot: Snapshot) -> Bool {
+  claim if succeeds and result {
+    last Outbox.current returned some(current) and current.date > snapshot.version.modified
+  }
+
   // A backup only passes for the machine's state if no later one is current, or that one is gone.
   claim if succeeds and not result {
     last Outbox.current(_, _, name) returned found

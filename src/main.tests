@@ -1375,3 +1375,27 @@ test "whatever the disk does, and whenever it's killed, the latest backup's mail
     expect mailed_names(since).first() == "day" and mailed_names(since).last() == "night"
   })
 }
+
+test "a state folder with no current backups mails nothing again, and has one from the next on" {
+  in_shop(() => {
+    save_dated("mon", approved)
+    save_dated("tue", flipped, no_clock + 86_400)
+    run_until_killed()
+
+    // That release's names ended before the marks.
+    for id in files_in("state/sent") {
+      unmarked = id.cut_text(".current").0
+      main_host().run_function(() => io.rename("state/sent/{id}", "state/sent/{unmarked}"))
+    }
+
+    since = checkpoint()
+    _ = start_watcher()
+    wait(3m)
+    for (name, day) in [("wed", 2), ("sun", -1)] {
+      save_dated(name, approved, no_clock + day * 86_400)
+      wait(15s)
+    }
+
+    expect mailed_subjects(since) == [clean_subject, older(clean_subject)]
+  })
+}

@@ -5,7 +5,7 @@ import pathlib
 import ssl
 import subprocess
 
-from shop import log, save, shop, tool_table, wait_for
+from shop import APPROVED, FLIPPED, log, save, shop, tool_table, wait_for
 
 subprocess.run(
     "openssl req -x509 -newkey ec -pkeyopt ec_paramgen_curve:P-256 -nodes -days 2 -subj /CN=relay "
@@ -93,3 +93,22 @@ with shop("busy", "--no-tls") as mails:
     wait_for(lambda: len(os.listdir("state/sent")) == 100)
     expected = [f"mill-{number}: all offsets within tolerance" for number in range(100)]
     assert sorted(mail["Subject"] for mail in mails) == sorted(expected)
+
+# Real events tell a save from a change of permissions, and real dates tell which backup is older.
+with shop("dates", "--no-tls") as mails:
+
+    def save_dated(name, backup, date=315_532_800):
+        count = len(mails)
+        save("mill", backup, name=f".{name}")
+        os.utime(f"share/mill/.{name}", (date, date))
+        os.rename(f"share/mill/.{name}", f"share/mill/{name}")
+        wait_for(lambda: len(mails) > count)
+
+    for name, backup in [("day", FLIPPED), ("night", APPROVED), ("day", FLIPPED)]:
+        save_dated(name, backup)
+    os.chmod("share/mill/night", 0o600)
+    open("share/mill/night", "a").close()
+    save_dated("early", APPROVED, date=0)
+    flip, clean = "1 probable sign flip, 1 beyond tolerance", "all offsets within tolerance"
+    expected = [f"mill: {flip}", f"mill: {clean}", f"mill: {flip}", f"mill, older backup: {clean}"]
+    assert [mail["Subject"] for mail in mails] == expected, log()
