@@ -1376,18 +1376,20 @@ test "whatever the disk does, and whenever it's killed, the latest backup's mail
   })
 }
 
+// Gives the summaries the names that they had before there were current backups.
+fn remove_marks() {
+  for id in files_in("state/sent") {
+    unmarked = id.cut_text(".current").0
+    main_host().run_function(() => io.rename("state/sent/{id}", "state/sent/{unmarked}"))
+  }
+}
+
 test "a state folder with no current backups mails nothing again, and has one from the next on" {
   in_shop(() => {
     save_dated("mon", approved)
     save_dated("tue", flipped, no_clock + 86_400)
     run_until_killed()
-
-    // That release's names ended before the marks.
-    for id in files_in("state/sent") {
-      unmarked = id.cut_text(".current").0
-      main_host().run_function(() => io.rename("state/sent/{id}", "state/sent/{unmarked}"))
-    }
-
+    remove_marks()
     since = checkpoint()
     _ = start_watcher()
     wait(3m)
@@ -1397,5 +1399,24 @@ test "a state folder with no current backups mails nothing again, and has one fr
     }
 
     expect mailed_subjects(since) == [clean_subject, older(clean_subject)]
+  })
+}
+
+test "there, a save is no repeat if the last summary compared another name with the same date" {
+  in_shop(() => {
+    (night, date) = each((approved, no_clock), (approved, no_clock + 1), ("?\n%END\n", no_clock))
+    save_dated("day", flipped)
+    save_dated("night", night, date)
+    run_until_killed()
+    remove_marks()
+    process = start_watcher()
+    wait(15s)
+    for (name, contents, seconds) in [("night", night, date), ("day", flipped, no_clock)] {
+      save_dated(name, contents, seconds)
+      wait(15s)
+    }
+
+    expected: List<Text> = if night == approved and date == no_clock { [flip_subject] } else { [] }
+    expect subjects(process) == expected
   })
 }
