@@ -14,7 +14,7 @@
 7. The shift lead hears about every finished backup, even if the relay is down or the watcher restarts. Once the watcher has found it, that holds even if it can't be checked yet and is then saved over or removed. The two exceptions are a state disk that stays full, and a file in held/ that can't be read.
 8. A finished backup that differs from the last one reported under its name, in its date or its contents, always gets a summary. So does one that's seen being saved again while its controller's current backup has another name and the same date. Any other is a repeat, so a restart or a change of permissions adds nothing. Each summary is mailed with a Message-ID of its own, unless `--report-at` leaves it to a report.
 9. A controller's mails arrive in the order of its backups, apart from the limits that README.md gives. Backups that are ready together are reported oldest date first, and then by name. Mails reach the relay in the order of their reports, also across an outage, a restart or a kill.
-10. A mail that the relay won't take never keeps another from arriving in the end, and never counts as sent. A failed mail holds up no other controller's.
+10. A mail that the relay won't take never keeps another from arriving, and never counts as sent. A failed mail holds up no other controller's.
 11. Every summary made with `--report-at` is in exactly one report, even across kills, outages and a disk that was full.
 12. Each finding is named in a report when it appears or its values change. None is called cleared until a compared backup that isn't older lacks it.
 13. A probable flip or swap never waits for a report, whatever its backup's date.

@@ -299,9 +299,15 @@ fn Checker.report_unless_obstructed(edit self, snapshot: Snapshot) -> Text? {
 // If the current backup has another name and the same date, only the order of the saves says which
 // is the machine's state. So a save that was seen is then no repeat of an earlier one.
 fn Checker.about_save(edit self, topic: Topic, snapshot: Snapshot) -> Topic {
-  current = @outbox.current(edit @reported, snapshot.name) else return topic
-  if current.date != snapshot.version.modified or current.is_called(snapshot.name) { return topic }
-  Topic { ..topic, save: snapshot.seen_saved_at?.micros() }
+  seen_saved_at = snapshot.seen_saved_at else return topic
+  has_rival = match @outbox.current(edit @reported, snapshot.name) {
+    some(current) =>
+      current.date == snapshot.version.modified and not current.is_called(snapshot.name)
+    // Earlier releases kept no current backup, and repeats alone would never make one.
+    none => @outbox.last_summary(@reported, topic)?.is_rival_of(origin_of(snapshot)) else false
+  }
+
+  if has_rival { Topic { ..topic, save: seen_saved_at.micros() } } else { topic }
 }
 
 fn role_of(compared: Note, date: FileTime) -> Role {

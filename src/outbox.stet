@@ -120,12 +120,18 @@ pub fn Outbox.sync(self) {
 // Returns true if this controller's last summary, apart from asides, was an alarm or may have been.
 pub fn Outbox.follows_alarm(self, edit reported: Ledger, topic: Topic) -> Bool {
   @resolve_doubt(edit reported)
-  id = reported.last_ids.get(topic.controller) else return false
+  if not reported.last_ids.has(topic.controller) { return false }
+  @last_summary(reported, topic)?.is_alarm() else true
+}
+
+// Returns the beginning of that summary, if there's one and it can be read.
+pub fn Outbox.last_summary(self, reported: Ledger, topic: Topic) -> Summary? {
+  id = try reported.last_ids.get(topic.controller)
   for folder in summary_folders {
-    if @start_of(folder, id) is some(last) { return last.is_alarm() }
+    if @start_of(folder, id) is some(last) { return last }
   }
 
-  true
+  none
 }
 
 pub fn Outbox.add(self, edit reported: Ledger, topic: Topic, summary: Summary, is_mailed: Bool) {

@@ -239,6 +239,14 @@ pub fn Summary.heading(self) -> Heading? {
   Heading { name: try backup.strip_prefix("Backup: "), saved_at: try saved.strip_prefix("Saved: ") }
 }
 
+// Returns true if this is the comparison of a backup with another name and the same date.
+pub fn Summary.is_rival_of(self, origin: Origin) -> Bool {
+  heading = @heading() else return false
+  not @subject.ends_with(not_checked)
+    and heading.name != printf.replace_control_chars(origin.name)
+    and heading.saved_at == origin.date()
+}
+
 // Goes by the subject, so that it also works for a summary that was saved without a note.
 pub fn Summary.is_alarm(self) -> Bool {
   said = @subject.cut_last(':').1 else return true
