@@ -361,6 +361,8 @@ fn Checker.report_failure(edit self, topic: Topic, origin: Origin, reason: Str) 
 }
 
 fn Checker.report(edit self, topic: Topic, summary: Summary, note: Note) {
+  claim before Outbox.add(_, _, added, _, _) { added == topic }
+
   // No alarm waits for a report, and nothing does without --report-at.
   claim before Outbox.add(_, _, _, _, is_mailed) {
     is_mailed

@@ -140,6 +140,9 @@ pub fn Outbox.add(self, edit reported: Ledger, topic: Topic, summary: Summary, i
   }
 
   claim if succeeds { reported.has(topic) }
+  claim if succeeds {
+    last Ledger.record(_, entry) returned _ and entry.topic == topic
+  }
 
   // One that's to be mailed goes where the mailer looks.
   claim before io.save(file, _, _) { not is_mailed or Outbox.waiting_file returned file }
