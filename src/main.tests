@@ -780,8 +780,19 @@ test "each finished backup is mailed, and no other, whatever the shop does next"
     set_peer("relay", :ok, optional: true)
     wait(6m)
     expect Set.of(mails(since).map(mail => mail.body.lines()[..2].join("\n"))) == expected
-    expect mailed_subjects(since)
-      .all(subject => subject == flip_subject or subject == unchecked_subject)
+
+    // One that has waited for its baseline can be older, if a later one was compared meanwhile.
+    var latest_compared = ""
+    for mail in mails(since) {
+      (subject, date) = (mail.header("subject"), mail.body.lines()[1])
+      if subject == flip_subject {
+        latest_compared = date
+      } else {
+        expect subject == unchecked_subject
+          or (subject == older(flip_subject) and date < latest_compared)
+      }
+    }
+
     expect files_in("state/held").is_empty() and files_in("state/outbox").is_empty()
   })
 }
