@@ -1,42 +1,31 @@
 # Notes
-
-## Open questions
-- **Does a controller with no clock save under several names to an NFS or SMB mount?** Assumed not. There the watcher can't tell a save of the same bytes from a change of permissions, and a wrong guess could mail a false all-clear. So it takes neither for a save, and a flip that's made again that way still goes unmailed. Running the watcher on the file server avoids that.
-- **Should the subject also warn of a summary whose note in shift/ can't be read?** Assumed not, since `CHECK THE FOLDERS` is for the share and the baselines. Only the report's text says that the summary is left out, so its subject can still be "nothing new".
+A **summary** is about one backup. A **report** is the shift report, which covers the whole shop.
 
 ## Rules that must always hold
-1. An offset within tolerance of its baseline is never flagged.
-2. Every offset beyond tolerance is named, and so is every probable sign flip and swap.
-3. A sign flip is named only when the saved value plus the baseline is within tolerance, and the saved value minus the baseline is not.
-4. A swap is named only when both axes match each other's baselines.
-5. A backup that lacks its trailer line, or is still growing, is left for later.
-6. The watcher never writes to the baselines.
-7. The shift lead hears about every finished backup, even if the relay is down or the watcher restarts. Once the watcher has found it, that holds even if it can't be checked yet and is then saved over or removed. The two exceptions are a state disk that stays full, and a file in held/ that can't be read.
-8. A finished backup that differs from the last one reported under its name, in its date or its contents, always gets a summary. So does one that's seen being saved again while its controller's current backup has another name and the same date. Any other is a repeat, so a restart or a change of permissions adds nothing. Each summary is mailed with a Message-ID of its own, unless `--report-at` leaves it to a report.
-9. A controller's mails arrive in the order of its backups, apart from the limits that README.md gives. Backups that are ready together are reported oldest date first, and then by name. Mails reach the relay in the order of their reports, also across an outage, a restart or a kill.
-10. A mail that the relay won't take never keeps another from arriving, and never counts as sent. A failed mail holds up no other controller's.
+1. An offset within tolerance of its baseline is never flagged. Every offset beyond tolerance is named, and so is every probable sign flip and swap.
+2. A sign flip is named only when the saved value plus the baseline is within tolerance, and the saved value minus the baseline is not.
+3. A swap is named only when both axes match each other's baselines.
+4. A backup that lacks its trailer line, or is still growing, is left for later.
+5. The watcher never writes to the baselines.
+6. The shift lead hears about every finished backup, even if the relay is down or the watcher restarts. Once the watcher has found it, that holds even if it can't be checked yet and is then saved over or removed. The two exceptions are a state disk that stays full, and a file in held/ that can't be read.
+7. A finished backup always gets a summary if its date or its contents differ from the last one summarized under its name. So does one that's seen being saved again while its controller's current backup has another name and the same date. Any other is a repeat, so a restart or a change of permissions adds nothing.
+8. Each summary is mailed with a Message-ID of its own, unless `--report-at` leaves it to a report. A probable flip or swap never waits for a report, whatever its backup's date.
+9. Mail keeps its order, apart from the limits that README.md gives. Backups that are ready together are summarized oldest date first, and then by name. Each controller's mails are one queue, and the reports are another. A queue reaches the relay in the order in which it was filled, also across an outage, a restart or a kill, and the reports neither wait for a controller's mails nor hold them up.
+10. A mail that the relay won't take never keeps another from arriving, and never counts as sent. It holds up no other controller's mail, beyond the time that its tries take.
 11. Every summary made with `--report-at` is in exactly one report, even across kills, outages and a disk that was full.
-12. Each finding is named in a report when it appears or its values change. None is called cleared until a compared backup that isn't older lacks it.
-13. A probable flip or swap never waits for a report, whatever its backup's date.
-14. Reports arrive in their own order, as one controller's mails do. They neither wait for a controller's mails nor hold them up.
-15. Parking a controller changes nothing in any other controller's paragraph.
-16. Parking never makes the watcher forget a standing finding.
-17. An older backup never clears a finding, or passes for an all-clear.
-18. A report never says "nothing new" if it names a new finding, or can't see the shop.
+12. Each finding is named in a report when it appears or its values change. None is called cleared until a compared backup that isn't older lacks it, and an older backup never passes for an all-clear.
+13. Parking a controller never changes another controller's paragraph, or makes the watcher forget a standing finding.
+14. A report never says "nothing new" if it names a new finding, or can't see the shop.
 
 ## Other rules
-- Backups have the format that README.md gives, and may have up to 16 MiB.
-- A controller is taken to empty its file before it saves again. If it writes over the old bytes and stalls for longer than `--settle`, the mixture is mailed, and so is the finished file.
-- There's one tolerance for the whole shop, and a difference of exactly that is within it.
-- No swap is named if either axis is within tolerance of its own baseline. The other is then named as a drift.
-- Without `--report-at`, each backup gets its own mail, even a clean one. With it, a summary only does if it has a probable flip or swap, is NOT CHECKED, or is its controller's next after such a one that isn't older. That goes for a parked controller too, for an alarm on an older backup, and for one from before the option was turned on. If the one before it can't be read, it's mailed to be safe.
+- If a controller writes over its old bytes and stalls for longer than `--settle`, the mixture gets a summary, and so does the finished file.
+- The summary after an alarm is mailed even if that alarm was on an older backup, or came before `--report-at` was turned on. If the summary before it can't be read, it's mailed to be safe.
 - Whether a backup is older is settled when its summary is saved, by the files' full dates, with their fractions of a second. NOT CHECKED is never marked as older. An older backup's summary keeps its controller from being called silent.
-- A backup that's gone before it can be kept needn't be reported. That's one that's saved over or removed before it has settled and been read. It's also one that waits in memory for a full state disk, if it's gone from the share and the watcher then stops.
-- A silent controller is only named in a report, and isn't called silent while it's parked. No mail is sent for a watcher that's held up.
+- A backup that waits in memory for a full state disk gets no summary if it's gone from the share and the watcher then stops.
 - Every explanation that fits is named. A flipped or swapped axis is also listed as beyond tolerance.
-- A swap is between two axes of the same offset. A tool's length and radius count as axes.
+- A swap is between two axes of the same offset. A tool's length and radius count as axes. If one of the two is within tolerance, the other is named as a drift.
 - A value that's missing from the backup, or isn't in the baseline, is named too.
-- A backup that's saved again with a new date is reported again, even with the same values, and so is one that's renamed. A new baseline doesn't reopen backups that were already compared.
+- A new baseline doesn't reopen backups that were already compared.
 - Writing to a file, or creating or renaming one under its name, counts as saving it again. Opening it without writing, or moving its folder, doesn't. A save that's no repeat gets a NOT CHECKED summary of its own, if it can't be compared.
 - A backup that never gets its trailer (even for a stray Ctrl-Z after it) is logged, and never mailed.
 - A finished backup with a line that can't be understood is mailed as NOT CHECKED, with the line's number.
@@ -50,14 +39,14 @@
 - A queue's minute of temporary refusals begins at the first, and goes on from one mail to the next, and through an outage. It's over once no mail in the queue has a 4xx as the relay's last word on its text. A refused mail that others are waiting for is tried again when the minute is up, however long its own delay.
 - A refusal before a mail's text, and not for its size, keeps the later ones in its queue waiting for as long as it lasts. A summary that's damaged or can't be read is passed.
 - A crash or a lost reply can send a mail twice. Both copies have the same Message-ID. If a mail can't be moved to sent/, its controller's later ones are sent but stay in the outbox too, so that a restart repeats them in order. A signal gives a mail that's under way 15 seconds to finish.
-- While the state folder's disk is full, new backups wait in memory, with no limit. When there's room, each controller's are reported in the order in which they settled. A file in held/ that can't be read does the same to later backups of its name. Both are logged.
-- A state folder from the first release still works. Its waiting mails go first, and keep their Message-IDs. Which of its summaries was the last under a name goes by their files' dates. If those are lost, or two names only differ in characters that can't be printed, a backup may be mailed once more.
+- While the state folder's disk is full, new backups wait in memory, with no limit. When there's room, each controller's are summarized in the order in which they settled. A file in held/ that can't be read does the same to later backups of its name. Both are logged.
+- In a state folder from the first release, the waiting mails go first, and keep their Message-IDs. Which of its summaries was the last under a name goes by their files' dates. If those are lost, or two names only differ in characters that can't be printed, a backup may be mailed once more.
 - Only one watcher can use a state folder at a time.
 - A paragraph names each standing flip and swap under "Standing", even one that it has just named as new. A finding whose baseline value has changed is new.
 - A report that's on time doesn't wait for a backup that's still settling. One that's over 3 seconds late, or is due just after a start or the share's return, waits for the backups that are there, and for the second try of any that can't be checked yet. It doesn't wait for one that keeps growing or is busy.
 - Times that are due at the same moment, as when daylight saving skips two, get one report, under the latest. If `--report-at` is changed, a new time that has passed since the last report counts as missed.
 - A step back of the clock is measured to the nearest second, from the latest time that it has reached, so small steps add up. The clock is read each second, and a time that may have come between a large step and the next reading gets a report.
-- The time zone is read at the start, and one that the machine doesn't have stops a start with `--report-at`. A backup's date stays in UTC.
+- The time zone is read at the start, and one that the machine doesn't have stops a start with `--report-at`. A backup's date is always shown in UTC.
 - Once the reports have begun, a watcher with `--report-at` logs the loss of the share and keeps looking, also after a restart. A share or baselines that can't be opened still stop the first start with the option, and any start without it. The last report then waits for a start that works.
 - A report that can't be saved is tried again each minute. If its subject has `CHECK THE FOLDERS`, it also lists the controllers that the last report did, or would have but for `--parked`. Otherwise a controller with no baseline, folder or covered summary is left out, along with its standing flips.
 - If a summary's note in shift/ is damaged, or can't be read at two tries, the report gives the summary's file name in place of its lines. If shift/book is damaged, that's logged, and findings begin afresh.
