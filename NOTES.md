@@ -50,4 +50,4 @@ A **summary** is about one backup. A **report** is the shift report, which cover
 - Once the reports have begun, a watcher with `--report-at` logs the loss of the share and keeps looking, also after a restart. A share or baselines that can't be opened still stop the first start with the option, and any start without it. The last report then waits for a start that works.
 - A report that can't be saved is tried again each minute. If its subject has `CHECK THE FOLDERS`, it also lists the controllers that the last report did, or would have but for `--parked`. Otherwise a controller with no baseline, folder or covered summary is left out, along with its standing flips.
 - If a summary's note in shift/ is damaged, or can't be read at two tries, the report gives the summary's file name in place of its lines. If shift/book is damaged, that's logged, and findings begin afresh.
-- A name in `--parked` is taken exactly as it's given, spaces included, and can't have a comma. A report that's shortened for the relay may lose its "Parked" line.
+- A name in `--parked` can't have a comma. A report that's shortened for the relay may lose its "Parked" line.
