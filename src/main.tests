@@ -1,134 +1,104 @@
 // These tests run the real main on a simulated machine.
 import file_details
 import file_trees
-import server/scenarios {
-  Checkpoint, HostProcess, OutgoingCall, PeerResponse, checkpoint, mail_relay_address, main_host,
-  move_clock, power_loss, read_file, remove_file, run_command, set_certificate_problem,
-  set_disk_fault, set_peer, start_command, wait, wait_for, write_file,
-}
-import system { FileTime }
 import time
+import server/scenarios {
+  Checkpoint, HostProcess, OutgoingCall, PeerResponse, checkpoint, main_host, move_clock,
+  power_loss, read_file, remove_file, run_command, set_certificate_problem, set_disk_fault,
+  set_peer, start_command, wait, wait_for, write_file,
+}
+import ./scenes/shop {
+  add_controller, approved, arguments, chmod, clean_subject, files_in, flip_subject, flipped,
+  in_shop, mailed_subjects, mails, message_ids, no_clock, older, printed_subjects, rename, restart,
+  run_until_killed, save, save_dated, set_date, start_watcher, swap_subject, swapped,
+  unchecked_subject,
+}
 
 with scenarios
 
-const approved = "G54 X=-125400 Y=88250\n%END\n"
-const flipped = "G54 X=125400 Y=88250\n%END\n"
-const swapped = "G54 X=88250 Y=-125400\n%END\n"
-
-const clean_subject = "mill: all offsets within tolerance"
-const flip_subject = "mill: 1 probable sign flip, 1 beyond tolerance"
-const swap_subject = "mill: 1 probable swap, 2 beyond tolerance"
-const unchecked_subject = "mill: offsets NOT CHECKED"
-
-fn arguments(tolerance: Int = 10) -> Text {
-  "--backups share --baselines approved --state state --tolerance {tolerance} "
-    + "--relay {mail_relay_address("relay")} --from cnc@shop.example --to lead@shop.example"
-}
-
-fn in_shop(scene: fn()) {
-  files: [(Str, [u8])] = [("approved/mill.txt", approved), ("share/mill/.keep", "")]
-  scenarios.run(main, autostart: false, files: files, scene)
-}
-
-fn start_watcher() -> HostProcess {
-  process = start_command(arguments())
-  wait(1s)
-  process
-}
-
-fn files_in(folder: Path) -> List<Text> { main_host().run_function(() => io.list_names(folder)) }
-
-fn subjects(process: HostProcess) -> List<Text> {
-  lines = process.stdout().lines()
-  lines
-    .filter(line => line.starts_with("mill: ") or line.starts_with("mill, "))
-    .map(line => copy line)
-}
-
-fn older(subject: Str) -> Text { subject.replace("mill:", "mill, older backup:") }
-
 test "a backup is checked once it has been quiet, whether it came before the start or after" {
-  in_shop(() => {
-    write_file("share/mill/day", approved)
+  in_shop(_ => {
+    save("mill-3/day", approved)
     process = start_watcher()
-    write_file("share/mill/night", flipped)
+    save("mill-3/night", flipped)
     wait(8s)
-    expect subjects(process) == []
+    expect printed_subjects(process) == []
     wait(3s)
-    expect subjects(process) == [clean_subject, flip_subject]
+    expect printed_subjects(process) == [clean_subject, flip_subject]
     wait(3m)
-    expect subjects(process).size == 2
+    expect printed_subjects(process).size == 2
   })
 }
 
 test "a backup with no trailer is left until it has one" {
-  in_shop(() => {
+  in_shop(_ => {
     process = start_watcher()
-    write_file("share/mill/night", "G54 X=88250 Y=-125")
+    save("mill-3/night", "G54 X=88250 Y=-125")
     wait(3m)
-    expect subjects(process) == [] and process.stderr().count("left for later") == 1
-    write_file("share/mill/night", swapped)
+    expect printed_subjects(process) == [] and process.stderr().count("left for later") == 1
+    save("mill-3/night", swapped)
     wait(11s)
-    expect subjects(process) == [swap_subject]
+    expect printed_subjects(process) == [swap_subject]
   })
 }
 
 test "a backup that keeps growing is left, though it has a trailer, and holds up no other" {
-  in_shop(() => {
+  in_shop(_ => {
     process = start_watcher()
-    write_file("share/mill/day", flipped)
+    save("mill-3/day", flipped)
     for lines in 0..10 {
-      write_file("share/mill/night", "#\n".repeat(lines) + swapped)
+      save("mill-3/night", "#\n".repeat(lines) + swapped)
       wait(9s)
     }
 
-    expect subjects(process) == [flip_subject]
+    expect printed_subjects(process) == [flip_subject]
     wait(2s)
-    expect subjects(process) == [flip_subject, swap_subject]
+    expect printed_subjects(process) == [flip_subject, swap_subject]
   })
 }
 
 test "a backup that raises no event, as on a network mount, is found by the next scan" {
-  in_shop(() => {
+  in_shop(_ => {
     process = start_watcher()
-    main_host().edit_disk(disk => disk.files["share/mill/night"] = flipped.bytes)
+    main_host().edit_disk(disk => disk.files["share/mill-3/night"] = flipped.bytes)
     wait(30s)
-    expect subjects(process) == []
+    expect printed_subjects(process) == []
     wait(45s)
-    expect subjects(process) == [flip_subject]
+    expect printed_subjects(process) == [flip_subject]
   })
 }
 
 test "backups are found by the scans while the system has too few watches for their folders" {
-  in_shop(() => {
+  in_shop(_ => {
     // It runs out at the top, at a folder that's there at the start, or at one that comes later.
     max_watches = each(0, 1, 2)
     main_host().edit_disk(disk => disk.max_watches = max_watches)
     process = start_watcher()
-    write_file("share/mill/monday/night", flipped)
+    save("mill-3/monday/night", flipped)
     wait(3m)
-    expect subjects(process) == [flip_subject] and process.stderr().count("can't watch") == 1
+    expect printed_subjects(process) == [flip_subject]
+      and process.stderr().count("can't watch") == 1
 
     main_host().edit_disk(disk => disk.max_watches = none)
     wait(1m)
-    write_file("share/mill/monday/day", swapped)
+    save("mill-3/monday/day", swapped)
     wait(11s)
-    expect subjects(process) == [flip_subject, swap_subject]
+    expect printed_subjects(process) == [flip_subject, swap_subject]
   })
 }
 
 test "a damaged backup is reported as not checked" {
-  in_shop(() => {
+  in_shop(_ => {
     process = start_watcher()
-    write_file("share/mill/night", "G54 X=12.5\n%END\n")
+    save("mill-3/night", "G54 X=12.5\n%END\n")
     wait(3m)
-    expect subjects(process) == [unchecked_subject]
+    expect printed_subjects(process) == [unchecked_subject]
     expect process.stdout().contains("it's damaged (line 1: a value isn't a whole number")
   })
 }
 
 test "a wrong option or folder stops the start" {
-  in_shop(() => {
+  in_shop(_ => {
     expect run_command(arguments(tolerance: -1)).exit_code == 2
     expect run_command("{arguments()} --settle 0s").exit_code == 2
     expect run_command(arguments().replace("lead@", "lead")).exit_code == 2
@@ -138,7 +108,7 @@ test "a wrong option or folder stops the start" {
 }
 
 test "a sender that no mail could come from stops the start" {
-  in_shop(() => {
+  in_shop(_ => {
     sender = each("cnc", "cnc@shop_floor.example", "cnc@{"a".repeat(64)}.example")
     ended = run_command(arguments().replace("cnc@shop.example", sender))
     expect ended.exit_code == 2 and ended.stderr.contains("--from")
@@ -146,119 +116,119 @@ test "a sender that no mail could come from stops the start" {
 }
 
 test "a restart reports only what's new, even if the baseline has changed" {
-  in_shop(() => {
-    write_file("share/mill/day", flipped)
+  in_shop(_ => {
+    save("mill-3/day", flipped)
     first = start_watcher()
     wait(11s)
     first.signal(:kill)
-    write_file("share/mill/night", swapped)
-    write_file("approved/mill.txt", swapped)
+    save("mill-3/night", swapped)
+    write_file("approved/mill-3.txt", swapped)
 
     second = start_watcher()
     wait(11s)
-    expect subjects(first) == [flip_subject] and subjects(second) == [clean_subject]
+    expect printed_subjects(first) == [flip_subject] and printed_subjects(second) == [clean_subject]
   })
 }
 
 test "a fault that's saved again next shift is reported again" {
-  in_shop(() => {
+  in_shop(_ => {
     process = start_watcher()
     for _ in 0..2 {
-      write_file("share/mill/latest", flipped)
+      save("mill-3/latest", flipped)
       wait(11s)
     }
 
-    expect subjects(process) == [flip_subject, flip_subject]
+    expect printed_subjects(process) == [flip_subject, flip_subject]
   })
 }
 
 test "a backup that's renamed is reported again" {
-  in_shop(() => {
+  in_shop(_ => {
     process = start_watcher()
-    write_file("share/mill/latest", flipped)
+    save("mill-3/latest", flipped)
     wait(11s)
-    main_host().run_function(() => io.rename("share/mill/latest", "share/mill/monday"))
+    rename("share/mill-3/latest", "share/mill-3/monday")
     wait(11s)
-    expect subjects(process) == [flip_subject, flip_subject]
+    expect printed_subjects(process) == [flip_subject, flip_subject]
   })
 }
 
 test "a backup with no usable baseline is reported once, and checked when it has one" {
-  in_shop(() => {
+  in_shop(_ => {
     if each(true, false) {
-      remove_file("approved/mill.txt")
+      remove_file("approved/mill-3.txt")
     } else {
-      write_file("approved/mill.txt", "G54 X=1\n")
+      write_file("approved/mill-3.txt", "G54 X=1\n")
     }
 
     process = start_watcher()
-    write_file("share/mill/night", flipped)
+    save("mill-3/night", flipped)
     wait(3m)
-    expect subjects(process) == [unchecked_subject]
-    expect process.stdout().contains("because the baseline mill.txt")
+    expect printed_subjects(process) == [unchecked_subject]
+    expect process.stdout().contains("because the baseline mill-3.txt")
 
-    write_file("approved/mill.txt", approved)
+    write_file("approved/mill-3.txt", approved)
     wait(75s)
-    expect subjects(process) == [unchecked_subject, flip_subject]
+    expect printed_subjects(process) == [unchecked_subject, flip_subject]
   })
 }
 
 test "a backup that can't be read is reported once, and checked when it can be" {
-  in_shop(() => {
-    write_file("share/mill/night", flipped)
-    main_host().run_function(() => file_details.chmod("share/mill/night", 0))
+  in_shop(_ => {
+    save("mill-3/night", flipped)
+    chmod("share/mill-3/night", 0)
     process = start_watcher()
     wait(3m)
-    expect subjects(process) == [unchecked_subject]
+    expect printed_subjects(process) == [unchecked_subject]
 
-    main_host().run_function(() => file_details.chmod("share/mill/night", 0o644))
+    chmod("share/mill-3/night", 0o644)
     wait(75s)
-    expect subjects(process) == [unchecked_subject, flip_subject]
+    expect printed_subjects(process) == [unchecked_subject, flip_subject]
   })
 }
 
 test "a backup or a baseline of 16 MiB is used, and a larger one is reported" {
-  in_shop(() => {
-    (path, contents) = each(("share/mill/night", flipped), ("approved/mill.txt", approved))
+  in_shop(_ => {
+    (path, contents) = each(("share/mill-3/night", flipped), ("approved/mill-3.txt", approved))
     excess = each(0, 1)
-    write_file("share/mill/night", flipped)
+    save("mill-3/night", flipped)
     write_file(path, contents + " ".repeat((16 << 20) + excess - contents.size))
     process = start_watcher()
     wait(90s)
-    expect subjects(process) == [if excess == 0 { flip_subject } else { unchecked_subject }]
+    expect printed_subjects(process) == [if excess == 0 { flip_subject } else { unchecked_subject }]
     expect process.stdout().contains("too large") == (excess > 0)
   })
 }
 
 test "a summary that finds the disk full is saved when there's room" {
-  in_shop(() => {
+  in_shop(_ => {
     process = start_watcher()
-    write_file("share/mill/night", flipped)
+    save("mill-3/night", flipped)
     set_disk_fault(:full)
     wait(30s)
     expect process.stderr().contains("can't save the summary")
     set_disk_fault(:ok)
     wait(75s)
-    expect subjects(process) == [flip_subject]
+    expect printed_subjects(process) == [flip_subject]
   })
 }
 
 test "backups that are saved over or removed while the disk is full are still reported" {
-  in_shop(() => {
+  in_shop(_ => {
     process = start_watcher()
     has_baseline = each(true, false)
-    if not has_baseline { remove_file("approved/mill.txt") }
+    if not has_baseline { remove_file("approved/mill-3.txt") }
     set_disk_fault(:full)
     for contents in [flipped, swapped, approved] {
-      write_file("share/mill/latest", contents)
+      save("mill-3/latest", contents)
       wait(80s)
     }
 
-    if each(true, false) { remove_file("share/mill/latest") }
-    expect subjects(process) == []
+    if each(true, false) { remove_file("share/mill-3/latest") }
+    expect printed_subjects(process) == []
     set_disk_fault(:ok)
     wait(3m)
-    expect subjects(process)
+    expect printed_subjects(process)
       == if has_baseline {
         [flip_subject, swap_subject, clean_subject]
       } else {
@@ -268,7 +238,7 @@ test "backups that are saved over or removed while the disk is full are still re
 }
 
 test "a second watcher can't share the state folder" {
-  in_shop(() => {
+  in_shop(_ => {
     _ = start_watcher()
     second = run_command(arguments())
     expect second.exit_code == 1 and second.stderr.contains("another watcher")
@@ -276,25 +246,18 @@ test "a second watcher can't share the state folder" {
 }
 
 test "the state folder can't be in the baselines or the backups, or hold them" {
-  in_shop(() => {
+  in_shop(_ => {
     state = each("approved", "approved/state", "share/state", ".")
     ended = run_command(arguments().replace("--state state", "--state {state}"))
     expect ended.exit_code == 1 and ended.stderr.contains("has to be outside")
-    expect files_in("approved") == ["mill.txt"]
+    expect files_in("approved") == ["mill-3.txt"]
   })
 }
 
-fn mails(since: Checkpoint) -> List<OutgoingCall> { since.outgoing_calls("MAIL lead@shop.example") }
-
-fn mailed_subjects(since: Checkpoint) -> List<Text> {
-  mails(since).map(mail => mail.header("subject"))
-}
-
 test "the shift lead is mailed each summary once" {
-  in_shop(() => {
-    since = checkpoint()
+  in_shop(since => {
     first = start_watcher()
-    write_file("share/mill/night", flipped)
+    save("mill-3/night", flipped)
     wait(15s)
     expect mailed_subjects(since) == [flip_subject]
     expect mails(since)[0].body.contains("G54 X: saved 125400, baseline -125400")
@@ -308,13 +271,12 @@ test "the shift lead is mailed each summary once" {
 }
 
 test "a summary outlasts a relay that's down, a power loss and its own backup" {
-  in_shop(() => {
-    since = checkpoint()
+  in_shop(since => {
     _ = start_watcher()
     set_peer("relay", :down)
-    write_file("share/mill/latest", flipped)
+    save("mill-3/latest", flipped)
     wait(20s)
-    write_file("share/mill/latest", approved)
+    save("mill-3/latest", approved)
     wait(20s)
     power_loss()
 
@@ -326,11 +288,10 @@ test "a summary outlasts a relay that's down, a power loss and its own backup" {
 }
 
 test "a signal in the middle of a mail doesn't send it twice" {
-  in_shop(() => {
-    since = checkpoint()
+  in_shop(since => {
     first = start_watcher()
     set_peer("relay", :slow(8s))
-    write_file("share/mill/night", flipped)
+    save("mill-3/night", flipped)
     wait(14s)
     first.signal(:term)
     expect first.wait_for_exit(1s) is none and first.wait_for_exit(14s) == 143
@@ -341,10 +302,10 @@ test "a signal in the middle of a mail doesn't send it twice" {
 }
 
 test "a signal gives a stalled mail 15 seconds, and the next run sends it" {
-  in_shop(() => {
+  in_shop(_ => {
     first = start_watcher()
     set_peer("relay", :stall)
-    write_file("share/mill/night", flipped)
+    save("mill-3/night", flipped)
     wait(14s)
     first.signal(:term)
     expect first.wait_for_exit(14s) is none and first.wait_for_exit(2s) == 143
@@ -358,22 +319,20 @@ test "a signal gives a stalled mail 15 seconds, and the next run sends it" {
 }
 
 test "nothing is sent to a relay whose certificate isn't trusted" {
-  in_shop(() => {
-    since = checkpoint()
+  in_shop(since => {
     process = start_watcher()
     set_certificate_problem("relay", :wrong_host)
-    write_file("share/mill/night", flipped)
+    save("mill-3/night", flipped)
     wait(15s)
     expect mails(since).is_empty() and process.stderr().contains("TLS failed")
   })
 }
 
 test "a mail that fails is tried again, less and less often" {
-  in_shop(() => {
-    since = checkpoint()
+  in_shop(since => {
     process = start_watcher()
     set_peer("relay", :down)
-    write_file("share/mill/night", flipped)
+    save("mill-3/night", flipped)
     wait(3m)
     expect process.stderr().count("stays in the outbox") == 5
 
@@ -384,11 +343,10 @@ test "a mail that fails is tried again, less and less often" {
 }
 
 test "the delay between tries of a mail doubles from 10 seconds, and then stays at 5 minutes" {
-  in_shop(() => {
-    since = checkpoint()
+  in_shop(since => {
     process = start_watcher()
     set_peer("relay", :down)
-    write_file("share/mill/night", flipped)
+    save("mill-3/night", flipped)
     wait_for(15s, () => process.stderr().contains("stays in the outbox"))
 
     // The outbox is looked at every 2 seconds. 70 doublings would overflow any number.
@@ -407,10 +365,10 @@ test "the delay between tries of a mail doubles from 10 seconds, and then stays 
 }
 
 test "a mail gets through after a relay has refused it, hung up or stalled" {
-  in_shop(() => {
+  in_shop(_ => {
     _ = start_watcher()
     set_peer("relay", each(PeerResponse.status(451), :status(554), :status(552), :drop, :stall))
-    write_file("share/mill/night", flipped)
+    save("mill-3/night", flipped)
     wait(1m)
     expect files_in("state/outbox").size == 1
 
@@ -422,26 +380,24 @@ test "a mail gets through after a relay has refused it, hung up or stalled" {
 }
 
 test "a mail that can't be moved to sent/ isn't sent again" {
-  in_shop(() => {
-    since = checkpoint()
+  in_shop(since => {
     _ = start_watcher()
-    main_host().run_function(() => file_details.chmod("state/sent", 0o500))
-    write_file("share/mill/night", flipped)
+    chmod("state/sent", 0o500)
+    save("mill-3/night", flipped)
     wait(1m)
     expect files_in("state/outbox").size == 1
 
-    main_host().run_function(() => file_details.chmod("state/sent", 0o700))
+    chmod("state/sent", 0o700)
     wait(1m)
     expect files_in("state/outbox").is_empty() and mailed_subjects(since) == [flip_subject]
   })
 }
 
 test "whatever fails, each backup is mailed, any copy has the same id, and the baseline is intact" {
-  in_shop(() => {
-    since = checkpoint()
-    write_file("share/mill/day", flipped)
-    write_file("share/mill/night", swapped)
-    write_file("share/mill/half", "G54 X=1")
+  in_shop(since => {
+    save("mill-3/day", flipped)
+    save("mill-3/night", swapped)
+    save("mill-3/half", "G54 X=1")
     simulate(() => {
       process = start_watcher()
       wait(15s)
@@ -453,7 +409,7 @@ test "whatever fails, each backup is mailed, any copy has the same id, and the b
 
     // A fault can put off the check of day until after night's, and it's then an older backup.
     for name in ["day", "night"] {
-      copies = mails(since).filter(mail => mail.body.starts_with("Backup: mill/{name}"))
+      copies = mails(since).filter(mail => mail.body.starts_with("Backup: mill-3/{name}"))
       expect Set.of(copies.map(mail => mail.header("message-id"))).size == 1
       subject = copies[0].header("subject")
       expect if name == "day" {
@@ -464,41 +420,40 @@ test "whatever fails, each backup is mailed, any copy has the same id, and the b
     }
 
     expect message_ids(since).size == 2
-    expect files_in("approved") == ["mill.txt"] and read_file("approved/mill.txt") == approved
+    expect files_in("approved") == ["mill-3.txt"] and read_file("approved/mill-3.txt") == approved
   })
 }
 
 test "a baseline that's being edited for a moment raises no alarm" {
-  in_shop(() => {
+  in_shop(_ => {
     process = start_watcher()
-    write_file("approved/mill.txt", "G54 X=-12")
-    write_file("share/mill/night", flipped)
+    write_file("approved/mill-3.txt", "G54 X=-12")
+    save("mill-3/night", flipped)
     wait(15s)
-    write_file("approved/mill.txt", approved)
+    write_file("approved/mill-3.txt", approved)
     wait(1m)
-    expect subjects(process) == [flip_subject]
+    expect printed_subjects(process) == [flip_subject]
   })
 }
 
 // Saves a flipped backup, and waits until the watcher has found that it can't check it.
 fn meet_obstacle(process: HostProcess) {
-  write_file("share/mill/latest", flipped)
+  save("mill-3/latest", flipped)
   wait(13s)
-  expect process.stderr().contains("can't be checked yet") and subjects(process) == []
+  expect process.stderr().contains("can't be checked yet") and printed_subjects(process) == []
 }
 
 test "a backup that's replaced while it waits for its baseline is still compared" {
-  in_shop(() => {
-    since = checkpoint()
-    remove_file("approved/mill.txt")
+  in_shop(since => {
+    remove_file("approved/mill-3.txt")
     meet_obstacle(start_watcher())
     if each(false, true) {
       power_loss()
       _ = start_watcher()
     }
 
-    write_file("approved/mill.txt", approved)
-    write_file("share/mill/latest", approved)
+    write_file("approved/mill-3.txt", approved)
+    save("mill-3/latest", approved)
     wait(3m)
     expect mailed_subjects(since) == [flip_subject, clean_subject]
     expect files_in("state/held").is_empty()
@@ -506,52 +461,50 @@ test "a backup that's replaced while it waits for its baseline is still compared
 }
 
 test "a backup that's removed or begun again while it waits for its baseline is still mailed" {
-  in_shop(() => {
-    since = checkpoint()
-    remove_file("approved/mill.txt")
+  in_shop(since => {
+    remove_file("approved/mill-3.txt")
     meet_obstacle(start_watcher())
     if each(true, false) {
-      remove_file("share/mill/latest")
+      remove_file("share/mill-3/latest")
     } else {
-      write_file("share/mill/latest", "G54 X=")
+      save("mill-3/latest", "G54 X=")
     }
 
     gets_baseline = each(true, false)
-    if gets_baseline { write_file("approved/mill.txt", approved) }
+    if gets_baseline { write_file("approved/mill-3.txt", approved) }
     wait(4m)
     expect mailed_subjects(since) == [if gets_baseline { flip_subject } else { unchecked_subject }]
   })
 }
 
 test "a backup that's replaced before it could be read is mailed as not checked" {
-  in_shop(() => {
-    since = checkpoint()
-    write_file("share/mill/latest", flipped)
-    main_host().run_function(() => file_details.chmod("share/mill/latest", 0))
+  in_shop(since => {
+    save("mill-3/latest", flipped)
+    chmod("share/mill-3/latest", 0)
     _ = start_watcher()
     wait(13s)
-    remove_file("share/mill/latest")
-    write_file("share/mill/latest", approved)
+    remove_file("share/mill-3/latest")
+    save("mill-3/latest", approved)
     wait(3m)
     expect mailed_subjects(since) == [unchecked_subject, clean_subject]
   })
 }
 
 test "a backup that can't be read for a moment raises no alarm" {
-  in_shop(() => {
-    write_file("share/mill/latest", flipped)
-    main_host().run_function(() => file_details.chmod("share/mill/latest", 0))
+  in_shop(_ => {
+    save("mill-3/latest", flipped)
+    chmod("share/mill-3/latest", 0)
     process = start_command("{arguments()} --settle {each("10s", "3m")}")
     wait_for(4m, () => process.stderr().contains("can't be checked yet"))
-    main_host().run_function(() => file_details.chmod("share/mill/latest", 0o644))
+    chmod("share/mill-3/latest", 0o644)
     wait(5m)
-    expect subjects(process) == [flip_subject]
+    expect printed_subjects(process) == [flip_subject]
   })
 }
 
 test "a damaged or missing held/ holds up no later backup" {
-  in_shop(() => {
-    remove_file("approved/mill.txt")
+  in_shop(_ => {
+    remove_file("approved/mill-3.txt")
     process = start_watcher()
     meet_obstacle(process)
     if each(true, false) {
@@ -561,7 +514,7 @@ test "a damaged or missing held/ holds up no later backup" {
     }
 
     wait(3m)
-    expect subjects(process) == [unchecked_subject]
+    expect printed_subjects(process) == [unchecked_subject]
   })
 }
 
@@ -571,14 +524,13 @@ fn details(mail: OutgoingCall) -> List<Text> {
 }
 
 test "the mail has the edge of each rule exactly where --tolerance puts it" {
-  in_shop(() => {
-    since = checkpoint()
+  in_shop(since => {
     edge = each(0, 1, 9, 10, 11, 250, 70_000, 5_000_000_000)
     (past, x, y) = (edge + 1, 100 * (edge + 1), 300 * (edge + 1))
     names = ["IN", "OUT", "FLIP", "NOFLIP", "SWAP", "NOSWAP"]
-    write_file("approved/mill.txt", names.map(name => "{name} X={x} Y={y}\n").join("") + "%END\n")
+    write_file("approved/mill-3.txt", names.map(name => "{name} X={x} Y={y}\n").join("") + "%END\n")
     write_file(
-      "share/mill/night",
+      "share/mill-3/night",
       """
         IN X={x + edge} Y={y - edge}
         OUT X={x + past} Y={y - past}
@@ -593,7 +545,7 @@ test "the mail has the edge of each rule exactly where --tolerance puts it" {
     wait(15s)
 
     expect mailed_subjects(since)
-      == ["mill: 2 probable sign flips, 1 probable swap, 10 beyond tolerance"]
+      == ["mill-3: 2 probable sign flips, 1 probable swap, 10 beyond tolerance"]
     expect details(mails(since)[0]) == [
       "Tolerance: {edge} (all values are in micrometres)",
       "Probable sign flips:",
@@ -617,16 +569,15 @@ test "the mail has the edge of each rule exactly where --tolerance puts it" {
 }
 
 test "the mail lists every finding, however many there are of a kind" {
-  in_shop(() => {
-    since = checkpoint()
+  in_shop(since => {
     var baseline = "", backup = ""
     for tool in 0..120 {
       baseline.add("T{tool} A=100 B=200 C=300 D=400\n")
       backup.add("T{tool} A=200 B=100 C=-300 E=500\n")
     }
 
-    write_file("approved/mill.txt", "{baseline}%END\n")
-    write_file("share/mill/night", "{backup}%END\n")
+    write_file("approved/mill-3.txt", "{baseline}%END\n")
+    save("mill-3/night", "{backup}%END\n")
     _ = start_watcher()
     wait(15s)
 
@@ -652,19 +603,18 @@ test "the mail lists every finding, however many there are of a kind" {
 
     expect details(mails(since)[0]) == expected
     expect mailed_subjects(since) == [
-      "mill: 120 probable sign flips, 120 probable swaps, 360 beyond tolerance, "
+      "mill-3: 120 probable sign flips, 120 probable swaps, 360 beyond tolerance, "
         + "120 missing, 120 not in the baseline",
     ]
   })
 }
 
 test "controllers that save at the same time are each compared with their own baseline" {
-  in_shop(() => {
-    since = checkpoint()
+  in_shop(since => {
     write_file("approved/lathe.txt", flipped)
     write_file("approved/mill-2.txt", swapped)
     _ = start_watcher()
-    for folder in ["lathe/mill", "mill", "mill-2"] { write_file("share/{folder}/night", flipped) }
+    for folder in ["lathe/mill-3", "mill-3", "mill-2"] { save("{folder}/night", flipped) }
     wait(90s)
     expect mailed_subjects(since).sorted()
       == ["lathe: all offsets within tolerance", "mill-2: 2 beyond tolerance", flip_subject]
@@ -672,40 +622,33 @@ test "controllers that save at the same time are each compared with their own ba
 }
 
 test "a backup is checked when --settle has passed since its last change, and no sooner" {
-  in_shop(() => {
+  in_shop(_ => {
     settle = each(500ms, 3s, 11s, 90s, 2h)
     process = start_command("{arguments()} --settle {settle.ms()}ms")
     wait(1s)
     for contents in [swapped, flipped] {
-      write_file("share/mill/night", contents)
+      save("mill-3/night", contents)
       wait(settle - 100ms)
-      expect subjects(process) == []
+      expect printed_subjects(process) == []
     }
 
     wait(200ms)
-    expect subjects(process) == [flip_subject]
+    expect printed_subjects(process) == [flip_subject]
   })
 }
 
 // Leaves a flipped backup in held/, with a swapped one saved over it and the baseline put right.
 fn hold_and_save_over() {
-  remove_file("approved/mill.txt")
+  remove_file("approved/mill-3.txt")
   first = start_watcher()
   meet_obstacle(first)
   first.signal(:kill)
-  write_file("approved/mill.txt", approved)
-  write_file("share/mill/latest", swapped)
-}
-
-fn run_until_killed() {
-  process = start_watcher()
-  wait(15s)
-  process.signal(:kill)
+  write_file("approved/mill-3.txt", approved)
+  save("mill-3/latest", swapped)
 }
 
 test "whatever fails, a backup that's held and then saved over is mailed" {
-  in_shop(() => {
-    since = checkpoint()
+  in_shop(since => {
     hold_and_save_over()
     simulate(run_until_killed)
     _ = start_watcher()
@@ -724,8 +667,7 @@ test "whatever fails, a backup that's held and then saved over is mailed" {
 }
 
 test "a held backup that's mailed as not checked just before a crash is then compared" {
-  in_shop(() => {
-    since = checkpoint()
+  in_shop(since => {
     hold_and_save_over()
     faults = "error(Disk.read_at_yielding, 1, failed(other)), crash(Disk.sync_yielding, 5)"
     simulate(replay: faults, run_until_killed)
@@ -749,25 +691,24 @@ type Step =
 type Steps = List<Step> where it.size <= 12
 
 test "each finished backup is mailed, and no other, whatever the shop does next" (steps: Steps) {
-  in_shop(() => {
-    since = checkpoint()
+  in_shop(since => {
     var process = start_watcher(), expected = Set<Text>()
     for step in steps {
       match step {
         :save(slot) => {
-          write_file("share/mill/{slot}", flipped)
-          expected.add(heading_of("mill/{slot}"))
+          save("mill-3/{slot}", flipped)
+          expected.add(heading_of("mill-3/{slot}"))
           wait(11s)
         }
         :save_half(slot) => {
-          write_file("share/mill/{slot}", "G54 X=125400 Y=88250\n")
+          save("mill-3/{slot}", "G54 X=125400 Y=88250\n")
           wait(11s)
         }
-        :remove(slot) => if files_in("share/mill").has("{slot}") {
-          remove_file("share/mill/{slot}")
+        :remove(slot) => if files_in("share/mill-3").has("{slot}") {
+          remove_file("share/mill-3/{slot}")
         }
         :set_baseline(is_there) =>
-          write_file("approved/mill.txt", if is_there { approved } else { "" })
+          write_file("approved/mill-3.txt", if is_there { approved } else { "" })
         :set_relay(is_up) => set_peer("relay", if is_up { :ok } else { :down }, optional: true)
         :restart(loses_power) => {
           if loses_power { power_loss() } else { process.signal(:kill) }
@@ -804,34 +745,11 @@ fn heading_of(name: Str) -> Text {
   "Backup: {name}\nSaved: {time.date(saved_at)} {time.time_of_day(saved_at)} UTC"
 }
 
-// 1980-01-01, which a controller with no clock gives to every file.
-const no_clock = 315_532_800
-
-// Puts a backup in place with this date, as a copying tool does.
-fn save_dated(name: Str, contents: Str, seconds: Int = no_clock) {
-  write_file("share/mill/.part", contents)
-  main_host().run_function(() => {
-    date = FileTime.from_seconds(seconds)
-    file_details.set_times("share/mill/.part", date, date)
-    io.Folder.open_to_edit("share/mill").rename(".part", name)
-  })
-}
-
-fn restart(edit process: HostProcess) {
-  process.signal(:kill)
-  process = start_watcher()
-}
-
-fn message_ids(since: Checkpoint) -> Set<Text> {
-  Set.of(mails(since).map(mail => mail.header("message-id")))
-}
-
 test "a mistake that's made again is mailed again, though its date is the same" {
-  in_shop(() => {
-    since = checkpoint()
+  in_shop(since => {
     var process = start_watcher()
     for contents in [flipped, approved, flipped] {
-      save_dated("latest", contents)
+      save_dated("mill-3/latest", contents)
       wait(15s)
       if each(false, true) { restart(edit process) }
     }
@@ -840,7 +758,7 @@ test "a mistake that's made again is mailed again, though its date is the same" 
     expect message_ids(since).size == 3
 
     // Neither a copy of the last one nor a restart is news.
-    save_dated("latest", flipped)
+    save_dated("mill-3/latest", flipped)
     wait(15s)
     restart(edit process)
     wait(3m)
@@ -889,21 +807,22 @@ fn expected_mails(saves: [Save], trouble: Trouble) -> List<Text> {
       current = save
     }
 
-    expected.push("Backup: mill/{save.slot}, Saved: 1980-01-0{save.day()} 00:00:00 UTC, {subject}")
+    expected.push(
+      "Backup: mill-3/{save.slot}, Saved: 1980-01-0{save.day()} 00:00:00 UTC, {subject}"
+    )
   }
 
   expected
 }
 
 fn check_repeats(saves: [Save], trouble: Trouble) {
-  in_shop(() => {
-    since = checkpoint()
-    if trouble is :no_baseline { remove_file("approved/mill.txt") }
+  in_shop(since => {
+    if trouble is :no_baseline { remove_file("approved/mill-3.txt") }
     if trouble is :no_events { main_host().edit_disk(disk => disk.max_watches = 0) }
     var process = start_watcher()
     if trouble is :full_disk { set_disk_fault(:full, optional: true) }
     for save in saves {
-      save_dated("{save.slot}", save.values.contents, no_clock + (save.day() - 1) * 86_400)
+      save_dated("mill-3/{save.slot}", save.values.contents, no_clock + 24h * (save.day() - 1))
       wait(75s)
 
       // What waits for a full disk is only in memory.
@@ -950,7 +869,7 @@ test "a controller with no clock can take turns between two names, whatever dela
 fn flip_and_correct() -> HostProcess {
   process = start_watcher()
   for (name, contents) in [("day", flipped), ("night", approved)] {
-    save_dated(name, contents)
+    save_dated("mill-3/{name}", contents)
     wait(75s)
   }
 
@@ -958,31 +877,29 @@ fn flip_and_correct() -> HostProcess {
 }
 
 test "a flip that's written again in place is no repeat, even if it stalls halfway" {
-  in_shop(() => {
+  in_shop(_ => {
     // With no events, it takes a scan that comes upon the half-written file.
     (has_events, stall) = each((true, 0s), (true, 2m), (false, 2m))
     if not has_events { main_host().edit_disk(disk => disk.max_watches = 0) }
     process = flip_and_correct()
-    write_file("share/mill/day", "G54 X=12")
+    save("mill-3/day", "G54 X=12")
     wait(stall)
-    write_file("share/mill/day", flipped)
-    date = FileTime.from_seconds(no_clock)
-    main_host().run_function(() => file_details.set_times("share/mill/day", date, date))
+    save("mill-3/day", flipped)
+    set_date("share/mill-3/day", no_clock)
     wait(3m)
-    expect subjects(process) == [flip_subject, clean_subject, flip_subject]
+    expect printed_subjects(process) == [flip_subject, clean_subject, flip_subject]
   })
 }
 
 test "a flip that's made again is no repeat, even if it meets an obstacle and a restart" {
-  in_shop(() => {
-    since = checkpoint()
+  in_shop(since => {
     var process = flip_and_correct()
-    save_dated("day", flipped)
-    blocked: Path = if each(true, false) { "approved/mill.txt" } else { "share/mill/day" }
-    main_host().run_function(() => file_details.chmod(blocked, 0))
+    save_dated("mill-3/day", flipped)
+    blocked: Path = if each(true, false) { "approved/mill-3.txt" } else { "share/mill-3/day" }
+    chmod(blocked, 0)
     lasts = each(false, true)
     wait(if lasts { 3m } else { 13s })
-    main_host().run_function(() => file_details.chmod(blocked, 0o644))
+    chmod(blocked, 0o644)
     if each(false, true) { restart(edit process) }
     wait(3m)
     restart(edit process)
@@ -993,36 +910,36 @@ test "a flip that's made again is no repeat, even if it meets an obstacle and a 
 }
 
 test "a file that nobody has saved is still a repeat, whatever else happens to it" {
-  in_shop(() => {
+  in_shop(_ => {
     process = flip_and_correct()
     main_host().run_function(() => match each("chmod", "open", "hide", "lock") {
-      "chmod" => file_details.chmod("share/mill/day", each(0o600, 0o644))
-      "open" => _ = io.open_to_write("share/mill/day")
+      "chmod" => file_details.chmod("share/mill-3/day", each(0o600, 0o644))
+      "open" => _ = io.open_to_write("share/mill-3/day")
       "hide" => {
-        io.rename("share/mill", "share/.mill")
-        io.rename("share/.mill", "share/mill")
+        io.rename("share/mill-3", "share/.mill-3")
+        io.rename("share/.mill-3", "share/mill-3")
       }
       else => for mode in [0, 0o755] {
-        file_details.chmod("share/mill", mode)
+        file_details.chmod("share/mill-3", mode)
         _ = tasks.sleep(2m)
       }
     })
 
     wait(3m)
-    expect subjects(process) == [flip_subject, clean_subject]
+    expect printed_subjects(process) == [flip_subject, clean_subject]
   })
 }
 
 test "whatever fails, a damaged backup that's saved again gets one more summary" {
-  in_shop(() => {
+  in_shop(_ => {
     first = start_watcher()
     for (name, contents) in [("day", "G54 X=1.5\n%END\n"), ("night", approved)] {
-      save_dated(name, contents)
+      save_dated("mill-3/{name}", contents)
       wait(15s)
     }
 
     since = checkpoint()
-    save_dated("day", "G54 X=1.5\n%END\n")
+    save_dated("mill-3/day", "G54 X=1.5\n%END\n")
     wait(1s)
     simulate(only: [:error], () => wait(10s))
 
@@ -1037,34 +954,33 @@ test "whatever fails, a damaged backup that's saved again gets one more summary"
 }
 
 test "a backup is only mailed once for each obstacle, even one that comes back" {
-  in_shop(() => {
+  in_shop(_ => {
     process = start_watcher()
-    save_dated("latest", flipped)
+    save_dated("mill-3/latest", flipped)
     for baseline in ["", "G54 X=1.5\n%END\n", ""] {
-      write_file("approved/mill.txt", baseline)
+      write_file("approved/mill-3.txt", baseline)
       wait(3m)
     }
 
-    expect subjects(process) == [unchecked_subject, unchecked_subject]
+    expect printed_subjects(process) == [unchecked_subject, unchecked_subject]
   })
 }
 
 // The names that the first release gave to the summaries of backups dated 1980-01-01.
-const old_clean_day = "d6ae50ebee47428622a4b5bb627caf2bc6358229"
-const old_clean_night = "64117bf8e9739d7bd226a7defc0c47764eb0cfcf"
-const old_flipped_night = "98e33b040000fc6375028f8e329e6782e23d8330"
-const old_unchecked_night = "8ee241cc52e6c1a479cab5539875d6b6475e17b7"
+const old_clean_day = "7fe2ad44c48827ddf3d091be1406c557ecd73a54"
+const old_clean_night = "40006a5cb939c52593b14a913272898db0ec12bf"
+const old_flipped_night = "83d4c7aa399ee6fb10570ddd3b3e96e6713bcab6"
+const old_unchecked_night = "fdae543fd12351a235d9398719b9f364d2f6bcd7"
 
 fn leave_old_summary(path: Str, name: Str, subject: Str) {
-  write_file("state/{path}", "{subject}\n\nBackup: mill/{name}\nSaved: 1980-01-01 00:00:00 UTC\n")
+  write_file("state/{path}", "{subject}\n\nBackup: mill-3/{name}\nSaved: 1980-01-01 00:00:00 UTC\n")
   wait(1s)
 }
 
 test "an old state folder's waiting mail is sent, and nothing that it records is mailed again" {
-  in_shop(() => {
-    since = checkpoint()
-    save_dated("day", approved)
-    save_dated("night", flipped)
+  in_shop(since => {
+    save_dated("mill-3/day", approved)
+    save_dated("mill-3/night", flipped)
     leave_old_summary("sent/{old_clean_day}", "day", clean_subject)
     if each(true, false) { write_file("state/sent/{old_clean_day}", "") }
     leave_old_summary("outbox/{old_flipped_night}", "night", flip_subject)
@@ -1078,18 +994,17 @@ test "an old state folder's waiting mail is sent, and nothing that it records is
 }
 
 test "only an old state folder's last summary under a name makes a backup a repeat" {
-  in_shop(() => {
-    since = checkpoint()
+  in_shop(since => {
     leave_old_summary("sent/{old_flipped_night}", "night", flip_subject)
     leave_old_summary("sent/{old_clean_night}", "night", clean_subject)
-    save_dated("night", approved)
+    save_dated("mill-3/night", approved)
     var process = start_watcher()
     wait(15s)
     expect mails(since).is_empty()
 
     if each(true, false) { restart(edit process) }
     for contents in [flipped, approved] {
-      save_dated("night", contents)
+      save_dated("mill-3/night", contents)
       wait(15s)
     }
 
@@ -1099,22 +1014,24 @@ test "only an old state folder's last summary under a name makes a backup a repe
 }
 
 test "a backup that an old state folder has as not checked is only mailed once it's compared" {
-  in_shop(() => {
-    since = checkpoint()
-    remove_file("approved/mill.txt")
+  in_shop(since => {
+    remove_file("approved/mill-3.txt")
     leave_old_summary("sent/{old_unchecked_night}", "night", unchecked_subject)
-    save_dated("night", flipped)
+    save_dated("mill-3/night", flipped)
     _ = start_watcher()
     wait(3m)
     expect mails(since).is_empty()
 
     // The old name doesn't depend on the contents, so it fits this backup too.
     is_saved_over = each(false, true)
-    if is_saved_over { save_dated("night", flipped.replace("125400", "125401")) }
+    if is_saved_over {
+      save_dated("mill-3/night", flipped.replace("125400", "125401"))
+    }
+
     wait(3m)
     expect mails(since).size == if is_saved_over { 1 } else { 0 }
 
-    write_file("approved/mill.txt", approved)
+    write_file("approved/mill-3.txt", approved)
     wait(3m)
     expect mailed_subjects(since).last() == flip_subject
   })
@@ -1122,7 +1039,7 @@ test "a backup that an old state folder has as not checked is only mailed once i
 
 // The backups that these lines name, without their controller's folder.
 fn names_in(lines: [Str]) -> List<Text> {
-  lines.filter_map(line => line.strip_prefix("Backup: mill/")).map(name => copy name)
+  lines.filter_map(line => line.strip_prefix("Backup: mill-3/")).map(name => copy name)
 }
 
 fn printed_names(process: HostProcess) -> List<Text> { names_in(process.stdout().lines()) }
@@ -1132,10 +1049,9 @@ fn mailed_names(since: Checkpoint) -> List<Text> {
 }
 
 test "the backups that are there at the start are reported oldest first, and then by name" {
-  in_shop(() => {
-    since = checkpoint()
+  in_shop(since => {
     for (name, day) in [("mon-b", 3), ("mon", 3), ("sun", 2), ("sat", 1), ("fri", 0)] {
-      save_dated(name, approved, no_clock + day * 86_400)
+      save_dated("mill-3/{name}", approved, no_clock + 24h * day)
     }
 
     process = start_watcher()
@@ -1153,15 +1069,14 @@ type Together = at_start | after_full_disk | after_hold | moved_in
 
 // Saves backups that are named by their places in the list, and expects them in order of date.
 fn check_order(days: [Day], way: Together) {
-  in_shop(() => {
-    since = checkpoint()
+  in_shop(since => {
     folder = if way is :moved_in { ".week" } else { "week" }
-    main_host().run_function(() => io.make_folders("share/mill/{folder}"))
+    main_host().run_function(() => io.make_folders("share/mill-3/{folder}"))
     for at, day in days {
-      save_dated("{folder}/{at}", flipped, no_clock + day * 86_400)
+      save_dated("mill-3/{folder}/{at}", flipped, no_clock + 24h * day)
     }
 
-    if way is :after_hold { remove_file("approved/mill.txt") }
+    if way is :after_hold { remove_file("approved/mill-3.txt") }
     process = start_watcher()
     match way {
       :at_start => {}
@@ -1172,10 +1087,10 @@ fn check_order(days: [Day], way: Together) {
       }
       :after_hold => {
         wait(30s)
-        main_host().run_function(() => io.remove_tree("share/mill/week"))
-        write_file("approved/mill.txt", approved)
+        main_host().run_function(() => io.remove_tree("share/mill-3/week"))
+        write_file("approved/mill-3.txt", approved)
       }
-      :moved_in => main_host().run_function(() => io.rename("share/mill/.week", "share/mill/week"))
+      :moved_in => rename("share/mill-3/.week", "share/mill-3/week")
     }
 
     wait(3m)
@@ -1199,61 +1114,59 @@ test "backups go by date and name, however they come to be ready together" {
 }
 
 test "a backup doesn't pass one that has waited for a full disk" {
-  in_shop(() => {
+  in_shop(_ => {
     process = start_watcher()
     set_disk_fault(:full)
-    write_file("share/mill/day", approved)
+    save("mill-3/day", approved)
     wait(15s)
     set_disk_fault(:ok)
-    write_file("share/mill/night", flipped)
+    save("mill-3/night", flipped)
     wait(3m)
     expect printed_names(process) == ["day", "night"]
   })
 }
 
 test "a backup doesn't pass one that was given its date after it was written" {
-  in_shop(() => {
+  in_shop(_ => {
     process = start_watcher()
-    write_file("share/mill/day", approved)
+    save("mill-3/day", approved)
     wait(1s)
-    date = FileTime.from_seconds(no_clock)
-    main_host().run_function(() => file_details.set_times("share/mill/day", date, date))
+    set_date("share/mill-3/day", no_clock)
     wait(15s)
-    write_file("share/mill/night", flipped)
+    save("mill-3/night", flipped)
     wait(3m)
     expect printed_names(process) == ["day", "night"]
   })
 }
 
 test "a held copy that can't be read only holds up the backups of its own name" {
-  in_shop(() => {
-    remove_file("approved/mill.txt")
+  in_shop(_ => {
+    remove_file("approved/mill-3.txt")
     process = start_watcher()
     meet_obstacle(process)
     held: Path = "state/held/{files_in("state/held")[0]}"
-    main_host().run_function(() => file_details.chmod(held, 0))
-    write_file("approved/mill.txt", approved)
+    chmod(held, 0)
+    write_file("approved/mill-3.txt", approved)
     for name in ["latest", "night"] {
-      write_file("share/mill/{name}", swapped)
+      save("mill-3/{name}", swapped)
       wait(15s)
     }
 
     expect printed_names(process) == ["night"]
-    main_host().run_function(() => file_details.chmod(held, 0o644))
+    chmod(held, 0o644)
     wait(3m)
-    expect subjects(process) == [swap_subject, older(flip_subject), older(swap_subject)]
+    expect printed_subjects(process) == [swap_subject, older(flip_subject), older(swap_subject)]
   })
 }
 
 test "mails that have waited for the relay arrive in order" {
-  in_shop(() => {
-    since = checkpoint()
+  in_shop(since => {
     var process = start_watcher()
     set_peer("relay", :down)
-    write_file("share/mill/day", approved)
+    save("mill-3/day", approved)
     wait(35s)
-    write_file("share/mill/night", flipped)
-    wait_for(15s, () => subjects(process).size == 2)
+    save("mill-3/night", flipped)
+    wait_for(15s, () => printed_subjects(process).size == 2)
     if each(false, true) { restart(edit process) }
     set_peer("relay", :ok)
     wait(3m)
@@ -1261,24 +1174,26 @@ test "mails that have waited for the relay arrive in order" {
   })
 }
 
-type Controller = mill | lathe
+table Machine | folder: Str {
+  lathe       | "lathe-1"
+  mill        | "mill-3"
+}
 
-type Event = backup(Controller) | outage(is_over: Bool) | power_cut | kill | clock_goes_back | lull
+type Event = backup(Machine) | outage(is_over: Bool) | power_cut | kill | clock_goes_back | lull
 
 type Events = List<Event> where it.size <= 12
 
 test "each controller's mails arrive in the order of its backups" (events: Events) {
-  in_shop(() => {
-    since = checkpoint()
-    write_file("approved/lathe.txt", approved)
+  in_shop(since => {
+    add_controller("lathe-1")
     var process = start_watcher(), saved = List<Text>()
     set_peer("relay", :down, optional: true)
     for at, event in events {
       match event {
-        :backup(controller) => {
+        :backup(machine) => {
           // The names sort the other way.
-          write_file("share/{controller}/{99 - at}", flipped)
-          saved.push("Backup: {controller}/{99 - at}")
+          save("{machine.folder}/{99 - at}", flipped)
+          saved.push("Backup: {machine.folder}/{99 - at}")
           wait(14s)
         }
         :outage(is_over) => set_peer("relay", if is_over { :ok } else { :down }, optional: true)
@@ -1295,16 +1210,15 @@ test "each controller's mails arrive in the order of its backups" (events: Event
     set_peer("relay", :ok, optional: true)
     wait(6m)
     mailed = mails(since).map(mail => copy mail.body.lines()[0])
-    for controller in Controller.all {
-      expect mailed.filter(line => line.contains("{controller}/"))
-        == saved.filter(line => line.contains("{controller}/"))
+    for machine in Machine.all {
+      expect mailed.filter(line => line.contains("{machine.folder}/"))
+        == saved.filter(line => line.contains("{machine.folder}/"))
     }
   })
 }
 
 test "mails go in the order of their reports, whatever dates their files have" {
-  in_shop(() => {
-    since = checkpoint()
+  in_shop(since => {
     leave_old_summary("outbox/{old_clean_day}", "day", clean_subject)
     leave_old_summary("outbox/{old_flipped_night}", "night", flip_subject)
     _ = start_watcher()
@@ -1312,11 +1226,10 @@ test "mails go in the order of their reports, whatever dates their files have" {
     names = List.filled_by(11, at => "{at}")
     for at, name in names {
       before = files_in("state/outbox")
-      save_dated(name, flipped)
+      save_dated("mill-3/{name}", flipped)
       wait(11s)
       id = files_in("state/outbox").first_where(id => not before.has(id)) else panic("it's new")
-      date = FileTime.from_seconds(no_clock - at)
-      main_host().run_function(() => file_details.set_times("state/outbox/{id}", date, date))
+      set_date("state/outbox/{id}", no_clock - 1s * at)
     }
 
     set_peer("relay", :ok)
@@ -1326,17 +1239,16 @@ test "mails go in the order of their reports, whatever dates their files have" {
 }
 
 test "a mail that can't be moved to sent/ holds up no later one, and isn't repeated after it" {
-  in_shop(() => {
-    since = checkpoint()
+  in_shop(since => {
     var process = start_watcher()
-    main_host().run_function(() => file_details.chmod("state/sent", 0o500))
+    chmod("state/sent", 0o500)
     for (name, contents) in [("day", approved), ("night", flipped)] {
-      write_file("share/mill/{name}", contents)
+      save("mill-3/{name}", contents)
       wait(15s)
     }
 
     expect mailed_names(since) == ["day", "night"]
-    main_host().run_function(() => file_details.chmod("state/sent", 0o700))
+    chmod("state/sent", 0o700)
     wait(each(0s, 5s, 10s, 20s))
     restart(edit process)
     wait(1m)
@@ -1345,29 +1257,27 @@ test "a mail that can't be moved to sent/ holds up no later one, and isn't repea
 }
 
 test "a damaged summary holds up no later mail" {
-  in_shop(() => {
-    since = checkpoint()
+  in_shop(since => {
     _ = start_watcher()
     set_peer("relay", :down)
-    write_file("share/mill/day", approved)
+    save("mill-3/day", approved)
     wait(15s)
     junk: List<u8> = each("junk".bytes, "a\tb\u{1}\n\nc".bytes, [0xff])
     write_file("state/outbox/{files_in("state/outbox")[0]}", junk)
     write_file("state/outbox/{old_clean_day}", junk)
     set_peer("relay", :ok)
-    write_file("share/mill/night", flipped)
+    save("mill-3/night", flipped)
     wait(1m)
     expect mailed_subjects(since) == [flip_subject]
   })
 }
 
 test "whatever the disk does, and whenever it's killed, the latest backup's mail comes last" {
-  in_shop(() => {
-    since = checkpoint()
+  in_shop(since => {
     first = start_watcher()
     set_peer("relay", :down)
     for (name, contents) in [("day", approved), ("night", flipped)] {
-      write_file("share/mill/{name}", contents)
+      save("mill-3/{name}", contents)
       wait(15s)
     }
 
@@ -1391,21 +1301,21 @@ test "whatever the disk does, and whenever it's killed, the latest backup's mail
 fn remove_marks() {
   for id in files_in("state/sent") {
     unmarked = id.cut_text(".current").0
-    main_host().run_function(() => io.rename("state/sent/{id}", "state/sent/{unmarked}"))
+    rename("state/sent/{id}", "state/sent/{unmarked}")
   }
 }
 
 test "a state folder with no current backups mails nothing again, and has one from the next on" {
-  in_shop(() => {
-    save_dated("mon", approved)
-    save_dated("tue", flipped, no_clock + 86_400)
+  in_shop(_ => {
+    save_dated("mill-3/mon", approved)
+    save_dated("mill-3/tue", flipped, no_clock + 24h)
     run_until_killed()
     remove_marks()
     since = checkpoint()
     _ = start_watcher()
     wait(3m)
     for (name, day) in [("wed", 2), ("sun", -1)] {
-      save_dated(name, approved, no_clock + day * 86_400)
+      save_dated("mill-3/{name}", approved, no_clock + 24h * day)
       wait(15s)
     }
 
@@ -1414,20 +1324,20 @@ test "a state folder with no current backups mails nothing again, and has one fr
 }
 
 test "there, a save is no repeat if the last summary compared another name with the same date" {
-  in_shop(() => {
-    (night, date) = each((approved, no_clock), (approved, no_clock + 1), ("?\n%END\n", no_clock))
-    save_dated("day", flipped)
-    save_dated("night", night, date)
+  in_shop(_ => {
+    (night, date) = each((approved, no_clock), (approved, no_clock + 1s), ("?\n%END\n", no_clock))
+    save_dated("mill-3/day", flipped)
+    save_dated("mill-3/night", night, date)
     run_until_killed()
     remove_marks()
     process = start_watcher()
     wait(15s)
-    for (name, contents, seconds) in [("night", night, date), ("day", flipped, no_clock)] {
-      save_dated(name, contents, seconds)
+    for (name, contents, its_date) in [("night", night, date), ("day", flipped, no_clock)] {
+      save_dated("mill-3/{name}", contents, its_date)
       wait(15s)
     }
 
     expected: List<Text> = if night == approved and date == no_clock { [flip_subject] } else { [] }
-    expect subjects(process) == expected
+    expect printed_subjects(process) == expected
   })
 }
