@@ -1,50 +1,31 @@
 // These tests run the real main, and play a relay that chooses its answer to each mail's text.
-import server/scenarios {
-  checkpoint, listen_at, move_clock, start_command, wait, write_bytes, write_file,
-}
-import ./main
+import server/scenarios { listen_at, move_clock, start_command, wait, write_bytes }
+import ./scenes/shop { approved, arguments, clock_now, flipped, in_shop, save, shifts }
 
 with scenarios
 
-const approved = "G54 X=-125400 Y=88250\n%END\n"
-const flipped = "G54 X=125400 Y=88250\n%END\n"
-
 // Starts a watcher, whose mails are all in one queue of this lane.
-fn in_shop(lane: Lane, scene: fn()) {
-  files: [(Str, [u8])] = [("approved/mill.txt", approved), ("share/mill/.keep", "")]
-  scenarios.run(main.main, autostart: false, settings: ["TZ=UTC"], files: files, () => {
-    _ = start_command(
-      "--backups share --baselines approved --state state --tolerance 10 --no-tls "
-        + "--relay 127.0.0.1:2525 --from cnc@shop.example --to lead@shop.example"
-        + if lane is :reports { " --report-at 06:15,14:15,22:15" } else { "" }
-    )
-    wait(1s)
-    scene()
-  })
+fn start_lane(lane: Lane) {
+  times = if lane is :reports { shifts } else { "" }
+  _ = start_command(arguments("--no-tls {times}", relay: "127.0.0.1:2525"))
+  wait(1s)
 }
-
-fn save(name: Str, contents: Str) {
-  path: Text = "share/mill/{name}"
-  write_file(path, contents)
-}
-
-fn now() -> Moment { Moment.from_ms(checkpoint().at) }
 
 // A text that the relay was sent. `mail` is its place in its queue, from 1.
 data Offer { mail: Int, at: Moment, code: Int }
 
 // Plays the relay for a while. `answer` is given the mail's place and the offers so far.
 fn play_relay(length: Duration, answer: fn(Int, [Offer]) -> Int) -> List<Offer> {
-  end = now() + length
+  end = clock_now() + length
   var offers = List<Offer>()
-  while now() < end {
+  while clock_now() < end {
     listen_at("relay", 2525)
-    if not say("220 relay", end - now()).starts_with("EHLO") { break }
+    if not say("220 relay", end - clock_now()).starts_with("EHLO") { break }
     for _ in ["EHLO", "MAIL", "RCPT"] { _ = say("250 ok") }
     id = say("354 go ahead").cut_text("Message-ID: <").1 else panic("it has one")
     mail = id.cut('-').0.to_int() else panic("it begins with its number")
     code = answer(mail, offers)
-    offers.push(Offer { mail, at: now(), code })
+    offers.push(Offer { mail, at: clock_now(), code })
     _ = say("{code} so be it")
   }
 
@@ -64,17 +45,19 @@ fn refuse_first(_mail: Int, offers: [Offer]) -> Int {
 }
 
 test "a mail that's told once to try later still arrives before the next" {
-  in_shop(:summaries, () => {
-    save("day", approved)
-    save("night", flipped)
+  in_shop(_ => {
+    start_lane(:summaries)
+    save("mill-3/day", approved)
+    save("mill-3/night", flipped)
     expect arrivals(play_relay(1m, refuse_first)) == [1, 2]
   })
 }
 
 test "a mail that's always told to try later is overtaken in two minutes, and arrives in the end" {
-  in_shop(:summaries, () => {
-    save("day", approved)
-    save("night", flipped)
+  in_shop(_ => {
+    start_lane(:summaries)
+    save("mill-3/day", approved)
+    save("mill-3/night", flipped)
     offers = play_relay(3m, (mail, _) => if mail == 1 { 451 } else { 250 })
     expect arrivals(offers) == [2]
     expect offers.any(offer => offer.mail == 2 and offer.at - offers[0].at <= 2m)
@@ -97,15 +80,15 @@ type Welcomes = List<Welcome> where 2 <= it.size <= 5
 // Queues a mail for each welcome while the relay is down, and then checks what the relay is sent.
 fn check_episode(lane: Lane, welcomes: [Welcome], earlier_mails: Int, outage: Duration) {
   for at, _ in welcomes {
-    if lane is :reports { move_clock(8h) } else { save("{earlier_mails + at}", flipped) }
+    if lane is :reports { move_clock(8h) } else { save("mill-3/{earlier_mails + at}", flipped) }
     wait(14s)
   }
 
   wait(outage)
   offers = play_relay(15m, (mail, earlier) => {
     welcome = welcomes[mail - earlier_mails - 1]
-    first = earlier.first_where(offer => offer.mail == mail)?.at else now()
-    if now() - first < welcome.lasts { welcome.code } else { 250 }
+    first = earlier.first_where(offer => offer.mail == mail)?.at else clock_now()
+    if clock_now() - first < welcome.lasts { welcome.code } else { 250 }
   })
 
   expect arrivals(offers).sorted() == List.filled_by(welcomes.size, at => earlier_mails + at + 1)
@@ -130,7 +113,8 @@ test "mails keep their order for a minute of temporary refusals, and none waits 
   later: Welcomes,
   follows_long_outage: Bool,
 ) {
-  in_shop(lane, () => {
+  in_shop(_ => {
+    start_lane(lane)
     check_episode(lane, first, 0, if follows_long_outage { 9m } else { 0s })
     check_episode(lane, later, first.size, 0s)
   })
@@ -138,7 +122,8 @@ test "mails keep their order for a minute of temporary refusals, and none waits 
 
 test "the minute is for a whole queue, whatever came before, and begins again at later trouble" {
   lane = each(Lane.all)
-  in_shop(lane, () => {
+  in_shop(_ => {
+    start_lane(lane)
     welcome = each(Welcome.greylisted, :full)
     check_episode(lane, [welcome, welcome, welcome, :taken], 0, each(0s, 9m))
     check_episode(lane, [:deferred, :taken], 4, 0s)
@@ -146,11 +131,12 @@ test "the minute is for a whole queue, whatever came before, and begins again at
 }
 
 test "a mail that's now refused for good doesn't keep the minute running" {
-  in_shop(:summaries, () => {
-    save("a", approved)
+  in_shop(_ => {
+    start_lane(:summaries)
+    save("mill-3/a", approved)
     _ = play_relay(3m, (_, offers) => if offers.is_empty() { 451 } else { 554 })
-    save("b", approved)
-    save("c", flipped)
+    save("mill-3/b", approved)
+    save("mill-3/c", flipped)
     offers = play_relay(1m, (mail, earlier) => match mail {
       1 => 554
       2 if not earlier.any(offer => offer.mail == 2) => 451

@@ -20,6 +20,8 @@ pub const flip_subject = "mill-3: 1 probable sign flip, 1 beyond tolerance"
 pub const swap_subject = "mill-3: 1 probable swap, 2 beyond tolerance"
 pub const unchecked_subject = "mill-3: offsets NOT CHECKED"
 
+pub const shifts = "--report-at 06:15,14:15,22:15"
+
 // 1980-01-01, which a controller with no clock gives to every file.
 pub const no_clock = Moment.from_seconds(315_532_800)
 
