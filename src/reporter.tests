@@ -2,89 +2,17 @@
 import file_details
 import io
 import server/scenarios {
-  Checkpoint, HostProcess, OutgoingCall, checkpoint, mail_relay_address, main_host, move_clock,
-  power_loss, remove_file, run_command, set_disk_fault, set_peer, start_command, wait, wait_for,
-  write_file,
+  Checkpoint, checkpoint, main_host, move_clock, power_loss, remove_file, run_command,
+  set_disk_fault, set_peer, start_command, wait, wait_for, write_file,
 }
-import system { FileTime }
-import time
-import ./main
+import ./scenes/shop {
+  add_controller, approved, arguments, chmod, clean_subject, clock_now, files_in, flip_subject,
+  flipped, in_share, in_shop, mailed_subjects, mails, move_backup, no_clock, older, pass,
+  printed_subjects, rename, restart, save, save_at, save_dated, set_clock, shifts, start_watcher,
+  swapped, utc, values,
+}
 
 with scenarios
-
-const approved = "G54 X=-125400 Y=88250\nT1 L=100000\nT2 L=150000\n%END\n"
-const shifts = "--report-at 06:15,14:15,22:15"
-
-fn arguments(option: Str = shifts) -> Text {
-  "--backups share --baselines approved --state state --tolerance 10 {option} "
-    + "--relay {mail_relay_address("relay")} --from cnc@shop.example --to lead@shop.example"
-}
-
-// Sets the clock to a time in UTC.
-fn set_clock(clock: Str, date: Str = "2027-01-07") {
-  moment = time.parse("{date}T{clock}Z") else panic("it's valid")
-  move_clock(moment - Moment.from_ms(checkpoint().at))
-}
-
-// Skips to just before a minute, and lets it pass.
-fn pass(clock: Str, date: Str = "2027-01-07") {
-  set_clock("{clock}:00", date)
-  move_clock(0s - 2s)
-  wait(8s)
-}
-
-// The scene begins at 05:00 on 2027-01-07, and is given a checkpoint from then.
-fn in_shop(scene: fn(Checkpoint), zone: Str = "UTC") {
-  files: [(Str, [u8])] = [
-    ("approved/lathe-1.txt", approved),
-    ("approved/mill-3.txt", approved),
-    ("share/mill-3/.keep", ""),
-  ]
-  scenarios.run(main.main, autostart: false, settings: ["TZ={zone}"], files: files, () => {
-    set_clock("05:00:00")
-    scene(checkpoint())
-  })
-}
-
-fn start_watcher(option: Str = shifts) -> HostProcess {
-  process = start_command(arguments(option))
-  wait(1s)
-  process
-}
-
-fn restart(edit process: HostProcess, option: Str = shifts) {
-  process.signal(:kill)
-  process = start_watcher(option)
-}
-
-// The approved values, with changes such as T1=100400 or X=125400.
-fn values(changes: Str) -> Text {
-  var given: Map<Text, Text> =
-    Map.of_pairs([("X", "-125400"), ("Y", "88250"), ("T1", "100000"), ("T2", "150000")])
-  for change in changes.words() {
-    (name, some(value)) = change.cut('=') else panic("it has a value")
-    given[name] = value
-  }
-
-  "G54 X={given["X"]} Y={given["Y"]}\nT1 L={given["T1"]}\nT2 L={given["T2"]}\n%END\n"
-}
-
-fn save(name: Str, changes: Str = "") {
-  path: Text = "share/{name}"
-  write_file(path, values(changes))
-}
-
-// Saves a backup at this minute, and gives it time to be checked and mailed.
-fn save_at(clock: Str, name: Str, changes: Str = "", date: Str = "2027-01-07") {
-  set_clock("{clock}:00.100", date)  // A file's date lags the clock a little.
-  save(name, changes)
-  wait(15s)
-}
-
-fn files_in(folder: Path) -> List<Text> { main_host().run_function(() => io.list_names(folder)) }
-
-fn mails(since: Checkpoint) -> List<OutgoingCall> { since.outgoing_calls("MAIL lead@shop.example") }
-fn subjects(since: Checkpoint) -> List<Text> { mails(since).map(mail => mail.header("subject")) }
 
 // The reports that were mailed, as they're printed.
 fn reports(since: Checkpoint) -> List<Text> {
@@ -93,11 +21,11 @@ fn reports(since: Checkpoint) -> List<Text> {
 }
 
 fn own_mails(since: Checkpoint) -> List<Text> {
-  subjects(since).filter(subject => not subject.starts_with("Shift report"))
+  mailed_subjects(since).filter(subject => not subject.starts_with("Shift report"))
 }
 
 fn report_subjects(since: Checkpoint) -> List<Text> {
-  subjects(since).filter_map(subject => copy try subject.strip_prefix("Shift report "))
+  mailed_subjects(since).filter_map(subject => copy try subject.strip_prefix("Shift report "))
 }
 
 // The backups that the reports have lines for.
@@ -164,18 +92,20 @@ const fifth_report = """
 
   """
 
-fn save_first_shift() { save_at("06:00", "mill-3/a", "T1=100400") }
+fn save_first_shift() { save_at("06:00", "mill-3/a", values("T1=100400")) }
 
 fn save_second_shift() {
-  save_at("14:00", "lathe-1/a")
-  save_at("14:00", "mill-3/b", "T1=100400 T2=149700")
+  save_at("14:00", "lathe-1/a", approved)
+  save_at("14:00", "mill-3/b", values("T1=100400 T2=149700"))
 }
 
 test "each shift's report says what changed and who was silent" {
   in_shop(since => {
-    var process = start_watcher()
+    add_controller("lathe-1")
+    var process = start_watcher(shifts)
     save_first_shift()
-    expect process.stdout().starts_with("mill-3: 1 beyond tolerance\n") and subjects(since) == []
+    expect process.stdout().starts_with("mill-3: 1 beyond tolerance\n")
+      and mailed_subjects(since) == []
     pass("06:15")
     expect reports(since) == [first_report] and process.stdout().contains(first_report)
 
@@ -183,17 +113,17 @@ test "each shift's report says what changed and who was silent" {
     pass("14:15")
     expect reports(since) == [first_report, second_report] and own_mails(since) == []
 
-    save_at("15:00", "mill-3/c", "T1=100400 T2=149700 X=125400")
+    save_at("15:00", "mill-3/c", values("T1=100400 T2=149700 X=125400"))
     expect own_mails(since) == ["mill-3: 1 probable sign flip, 3 beyond tolerance"]
-    save_at("22:00", "mill-3/d", "T2=149701")
+    save_at("22:00", "mill-3/d", values("T2=149701"))
     expect own_mails(since)[1..] == ["mill-3: 1 beyond tolerance"]
-    write_file("share/lathe-1/x", approved.replace("%END\n", ""))
+    save("lathe-1/x", approved.replace("%END\n", ""))
     wait(15s)
     pass("22:15")
     expect reports(since)[2..] == [third_report]
 
-    save_at("06:00", "lathe-1/b", "X=88250 Y=-125400", "2027-01-08")
-    save_at("06:05", "lathe-1/c", "T1=abc", "2027-01-08")
+    save_at("06:00", "lathe-1/b", swapped, "2027-01-08")
+    save_at("06:05", "lathe-1/c", values("T1=abc"), "2027-01-08")
     expect own_mails(since)[2..]
       == ["lathe-1: 1 probable swap, 2 beyond tolerance", "lathe-1: offsets NOT CHECKED"]
     pass("06:15", "2027-01-08")
@@ -203,7 +133,7 @@ test "each shift's report says what changed and who was silent" {
       .contains("lathe-1/c, saved 2027-01-08 06:05:00 UTC: offsets NOT CHECKED\n")
 
     pass("10:00", "2027-01-08")
-    restart(edit process)
+    restart(edit process, shifts)
     wait(20s)
     pass("14:15", "2027-01-08")
     expect reports(since)[4..] == [fifth_report] and own_mails(since).size == 4
@@ -212,12 +142,13 @@ test "each shift's report says what changed and who was silent" {
 
 test "reports outlast a relay that's down and a kill, and arrive in order" {
   in_shop(since => {
-    var process = start_watcher()
+    add_controller("lathe-1")
+    var process = start_watcher(shifts)
     set_peer("relay", :down)
     save_first_shift()
     pass("06:15")
     pass("10:00")
-    restart(edit process)
+    restart(edit process, shifts)
     save_second_shift()
     pass("14:15")
     pass("15:00")
@@ -232,6 +163,7 @@ test "a time that daylight saving skips or repeats gets one report" {
   // That's 03:00 in March, and the first 02:30 in October.
   (date, due) = each(("2027-03-28", "01:00"), ("2027-10-31", "00:30"))
   in_shop(zone: "CET-1CEST,M3.5.0,M10.5.0/3", scene: since => {
+    add_controller("lathe-1")
     set_clock("{due}:00", date)
     move_clock(0s - 1m)
     _ = start_watcher("--report-at 02:30")
@@ -248,20 +180,21 @@ test "a wrong time or an unknown zone stops the start" {
   in_shop(_ => {
     ended = run_command(arguments("--report-at {each("24:00", "6", "06:15,06:15")}"))
     expect ended.exit_code == 2 and ended.stderr.contains("--report-at")
-    lost = run_command("TZ=Nowhere/Else {arguments()}")
+    lost = run_command("TZ=Nowhere/Else {arguments(shifts)}")
     expect lost.exit_code == 1 and lost.stderr.contains("Nowhere/Else")
   })
 }
 
 test "a clock that's set back repeats no report, and one that was far ahead silences none" {
   in_shop(since => {
-    var process = start_watcher()
+    add_controller("lathe-1")
+    var process = start_watcher(shifts)
     for clock in ["06:15", "04:00", "06:15"] { pass(clock) }
     expect report_subjects(since) == ["2027-01-07 06:15: 2 silent"]
 
     pass("07:00", "2099-01-01")
     pass("10:00")
-    if each(false, true) { restart(edit process) }
+    if each(false, true) { restart(edit process, shifts) }
     pass("14:15")
     expect report_subjects(since)[1..]
       == ["2099-01-01 06:15: 2 silent", "2027-01-07 14:15: 2 silent"]
@@ -270,13 +203,14 @@ test "a clock that's set back repeats no report, and one that was far ahead sile
 
 test "a report lists each controller that has a baseline or a folder, and nothing else" {
   in_shop(since => {
-    _ = start_watcher()
+    add_controller("lathe-1")
+    _ = start_watcher(shifts)
     strays = [
       "approved/README", "approved/.mill-3.txt", "approved/old.txt/a", "share/notes",
       "share/.trash/a",
     ]
     for path in strays { write_file(path, "") }
-    write_file("share/drill/.keep", "")
+    save("drill/.keep", "")
     pass("06:15")
     expect reports(since)[0].lines().filter(line => line.ends_with("SILENT"))
       == ["drill: SILENT", "lathe-1: SILENT", "mill-3: SILENT"]
@@ -285,11 +219,12 @@ test "a report lists each controller that has a baseline or a folder, and nothin
 
 test "only the next summary after an alarm is mailed, whichever way the watcher then ran" {
   in_shop(since => {
+    add_controller("lathe-1")
     var process = start_watcher(each(shifts, ""))
-    save_at("05:10", "mill-3/a", each("X=125400", "X=88250 Y=-125400", "T1=abc"))
+    save_at("05:10", "mill-3/a", each(flipped, swapped, values("T1=abc")))
     for name in ["lathe-1/a", "mill-3/b", "mill-3/c"] {
-      restart(edit process)
-      save_at("05:20", name, "T1=100400")
+      restart(edit process, shifts)
+      save_at("05:20", name, values("T1=100400"))
     }
 
     wait(20s)
@@ -301,6 +236,7 @@ test "only the next summary after an alarm is mailed, whichever way the watcher 
 
 test "the first release's last summary counts as the one before" {
   in_shop(since => {
+    add_controller("lathe-1")
     was_flip = each(false, true)
     for at, is_flip in [not was_flip, was_flip] {
       verdict = if is_flip { "1 probable sign flip" } else { "all offsets within tolerance" }
@@ -309,7 +245,7 @@ test "the first release's last summary counts as the one before" {
       wait(1s)
     }
 
-    _ = start_watcher()
+    _ = start_watcher(shifts)
     save_first_shift()
     pass("06:15")
     expect own_mails(since).size == Int(was_flip) and reports(since) == [first_report]
@@ -318,19 +254,20 @@ test "the first release's last summary counts as the one before" {
 
 test "one report makes up for the times that pass while the watcher is stopped" {
   in_shop(since => {
-    var process = start_watcher()
+    add_controller("lathe-1")
+    var process = start_watcher(shifts)
     save_first_shift()
     pass("06:10")
     process.signal(:kill)
     save_second_shift()
     pass("15:00")
-    process = start_watcher()
+    process = start_watcher(shifts)
     wait(20s)
-    expect subjects(since) == ["Shift report 2027-01-07 14:15: 2 new"]
+    expect mailed_subjects(since) == ["Shift report 2027-01-07 14:15: 2 new"]
     expect covered_names(since) == ["lathe-1/a", "mill-3/a", "mill-3/b"]
 
     pass("15:30")
-    restart(edit process)
+    restart(edit process, shifts)
     wait(2m)
     expect mails(since).size == 1
   })
@@ -338,13 +275,14 @@ test "one report makes up for the times that pass while the watcher is stopped" 
 
 test "the first start has missed nothing, and the next one has missed what came since" {
   in_shop(since => {
+    add_controller("lathe-1")
     pass("06:16")
-    var process = start_watcher()
+    var process = start_watcher(shifts)
     wait(2m)
     expect mails(since).is_empty()
     process.signal(:kill)
     pass("07:00", "2027-01-20")
-    process = start_watcher()
+    process = start_watcher(shifts)
     wait(10s)
     expect report_subjects(since) == ["2027-01-20 06:15: 2 silent"]
   })
@@ -352,10 +290,11 @@ test "the first start has missed nothing, and the next one has missed what came 
 
 test "a report that was held up waits for the backups in the share, even those not yet noticed" {
   in_shop(since => {
-    _ = start_watcher()
+    add_controller("lathe-1")
+    _ = start_watcher(shifts)
     wait(20s)
     if each(true, false) {
-      save("mill-3/a")
+      save("mill-3/a", approved)
     } else {
       main_host().edit_disk(disk => disk.files["share/mill-3/a"] = approved.bytes)
     }
@@ -368,9 +307,10 @@ test "a report that was held up waits for the backups in the share, even those n
 
 test "a report that's due just after a start waits for the backups in the share" {
   in_shop(since => {
+    add_controller("lathe-1")
     save_first_shift()
     set_clock("06:14:55")
-    _ = start_watcher()
+    _ = start_watcher(shifts)
     wait(15s)
     expect reports(since) == [first_report]
   })
@@ -378,12 +318,13 @@ test "a report that's due just after a start waits for the backups in the share"
 
 test "a late report waits for a backup's second try, but not for one that keeps growing" {
   in_shop(since => {
-    start_watcher().signal(:kill)
-    save_at("06:00", "drill/a")
+    add_controller("lathe-1")
+    start_watcher(shifts).signal(:kill)
+    save_at("06:00", "drill/a", approved)
     pass("07:00")
-    _ = start_watcher()
+    _ = start_watcher(shifts)
     for lines in 0..30 {
-      write_file("share/mill-3/a", "#\n".repeat(lines) + approved)
+      save("mill-3/a", "#\n".repeat(lines) + approved)
       wait(3s)
     }
 
@@ -393,10 +334,11 @@ test "a late report waits for a backup's second try, but not for one that keeps 
 
 test "a report that's on time leaves a backup that's still settling to the next" {
   in_shop(since => {
-    _ = start_watcher()
+    add_controller("lathe-1")
+    _ = start_watcher(shifts)
     wait(20s)
     set_clock("06:14:58")
-    save("mill-3/a")
+    save("mill-3/a", approved)
     wait(6s)
     expect report_subjects(since) == ["2027-01-07 06:15: 2 silent"]
     wait(10s)
@@ -407,7 +349,8 @@ test "a report that's on time leaves a backup that's still settling to the next"
 
 test "one report makes up for the times when the disk was full, with the backups that waited" {
   in_shop(since => {
-    _ = start_watcher()
+    add_controller("lathe-1")
+    _ = start_watcher(shifts)
     save_first_shift()
     set_disk_fault(:full)
     pass("06:15")
@@ -418,43 +361,45 @@ test "one report makes up for the times when the disk was full, with the backups
     expect mails(since).is_empty()
     set_disk_fault(:ok)
     wait(2m)
-    expect subjects(since) == ["Shift report 2027-01-07 14:15: 2 new"]
+    expect mailed_subjects(since) == ["Shift report 2027-01-07 14:15: 2 new"]
     expect covered_names(since) == ["lathe-1/a", "mill-3/a", "mill-3/b"]
   })
 }
 
 test "a start without the option sends one last report, and then all is as before" {
   in_shop(since => {
-    var process = start_watcher()
+    add_controller("lathe-1")
+    var process = start_watcher(shifts)
     save_first_shift()
     set_clock("06:10:00")
-    restart(edit process, option: "")
+    restart(edit process)
     wait(3s)
     expect reports(since) == [first_report.replace("06:15", "06:10")]
 
     pass("06:15")
-    save_at("14:00", "mill-3/b", "T1=100400 T2=149700")
+    save_at("14:00", "mill-3/b", values("T1=100400 T2=149700"))
     pass("14:15")
-    restart(edit process, option: "")
+    restart(edit process)
     wait(20s)
-    expect subjects(since)[1..] == ["mill-3: 2 beyond tolerance"]
+    expect mailed_subjects(since)[1..] == ["mill-3: 2 beyond tolerance"]
   })
 }
 
 test "reports begin afresh after a run without the option, and ignore its summaries" {
   in_shop(since => {
-    var process = start_watcher()
-    save_at("05:30", "mill-3/early", "T1=100400")
-    save_at("05:30", "lathe-1/early", "X=125400")
+    add_controller("lathe-1")
+    var process = start_watcher(shifts)
+    save_at("05:30", "mill-3/early", values("T1=100400"))
+    save_at("05:30", "lathe-1/early", flipped)
     pass(each("05:40", "06:15"))
-    restart(edit process, option: "")
-    save_at("07:00", "mill-3/between", "T1=100400")
+    restart(edit process)
+    save_at("07:00", "mill-3/between", values("T1=100400"))
     expect reports(since).size == 1 and files_in("state/shift") == []
 
     later = checkpoint()
     pass("05:00", "2027-01-08")
-    restart(edit process)
-    save_at("06:00", "mill-3/a", "T1=100400", "2027-01-08")
+    restart(edit process, shifts)
+    save_at("06:00", "mill-3/a", values("T1=100400"), "2027-01-08")
     pass("06:15", "2027-01-08")
     expect reports(later) == [first_report.replace("01-07", "01-08")] and own_mails(later) == []
   })
@@ -462,10 +407,11 @@ test "reports begin afresh after a run without the option, and ignore its summar
 
 test "without the option, nothing is kept for reports" {
   in_shop(since => {
-    _ = start_watcher(option: "")
+    add_controller("lathe-1")
+    _ = start_watcher()
     save_first_shift()
     pass("06:15")
-    expect subjects(since) == ["mill-3: 1 beyond tolerance"]
+    expect mailed_subjects(since) == ["mill-3: 1 beyond tolerance"]
     expect files_in("state") == ["held", "lock", "outbox", "sent"]
   })
 }
@@ -473,26 +419,22 @@ test "without the option, nothing is kept for reports" {
 test "the last report goes under the local time, or else under UTC" {
   (zone, time) = each(("JST-9", "15:10"), ("Nowhere/Else", "06:10"))
   in_shop(since => {
-    process = start_watcher()
+    add_controller("lathe-1")
+    process = start_watcher(shifts)
     save_first_shift()
     set_clock("06:10:00")
     process.signal(:kill)
-    _ = start_command("TZ={zone} {arguments(option: "")}")
+    _ = start_command("TZ={zone} {arguments()}")
     wait(4s)
     expect report_subjects(since) == ["2027-01-07 {time}: 1 new, 1 silent"]
   })
 }
 
-fn chmod(path: Path, mode: Int) {
-  main_host().run_function(() => file_details.chmod(path, mode))
-}
-
-fn rename(from: Path, to: Path) { main_host().run_function(() => io.rename(from, to)) }
-
 test "a report says that the share or the baselines can't be listed, and still names a flip" {
   in_shop(since => {
-    var process = start_watcher()
-    save_at("06:00", "mill-3/a", "X=125400")
+    add_controller("lathe-1")
+    var process = start_watcher(shifts)
+    save_at("06:00", "mill-3/a", flipped)
     pass("06:15")
     lost: List<Text> = each(["share"], ["approved"], ["share", "approved"])
     is_gone = each(true, false)
@@ -501,7 +443,7 @@ test "a report says that the share or the baselines can't be listed, and still n
     }
 
     wait(70s)
-    if each(false, true) { restart(edit process) }
+    if each(false, true) { restart(edit process, shifts) }
     pass("14:15")
     wait(10s)
     expect report_subjects(since)[1..]
@@ -514,7 +456,7 @@ test "a report says that the share or the baselines can't be listed, and still n
       if is_gone { rename("./{folder}.away", "./{folder}") } else { chmod("./{folder}", 0o755) }
     }
 
-    save("mill-3/b")
+    save("mill-3/b", approved)
     wait(80s)
     pass("22:15")
     expect covered_names(since) == ["mill-3/a", "mill-3/b"]
@@ -524,30 +466,30 @@ test "a report says that the share or the baselines can't be listed, and still n
 
 test "a mistyped folder still stops the first start with the option, each time" {
   in_shop(_ => {
-    mistyped = arguments().replace(each("share", "approved"), "typo")
+    mistyped = arguments(shifts).replace(each("share", "approved"), "typo")
     for _ in 0..2 { expect run_command(mistyped).exit_code == 1 }
   })
 }
 
 test "the state folder can't be in the baselines, even once the reports have begun" {
   in_shop(_ => {
-    start_watcher().signal(:kill)
+    start_watcher(shifts).signal(:kill)
     rename("state", "approved/state")
-    ended = run_command(arguments().replace("--state state", "--state approved/state"))
+    ended = run_command(arguments(shifts).replace("--state state", "--state approved/state"))
     expect ended.exit_code == 1 and ended.stderr.contains("has to be outside")
   })
 }
 
 test "a report and an alarm don't wait for each other, though the relay has stalled on the first" {
   in_shop(_ => {
-    _ = start_watcher()
+    _ = start_watcher(shifts)
     set_peer("relay", :stall)
     is_report_first = each(true, false)
-    if is_report_first { pass("06:15") } else { save_at("06:14", "mill-3/a", "X=125400") }
+    if is_report_first { pass("06:15") } else { save_at("06:14", "mill-3/a", flipped) }
 
     since = checkpoint()
     set_peer("relay", :ok)
-    if is_report_first { save_at("06:16", "mill-3/a", "X=125400") } else { pass("06:15") }
+    if is_report_first { save_at("06:16", "mill-3/a", flipped) } else { pass("06:15") }
     expect mails(since).size == 1 and reports(since).is_empty() == is_report_first
     expect files_in("state/outbox").size == 1
   })
@@ -555,7 +497,8 @@ test "a report and an alarm don't wait for each other, though the relay has stal
 
 test "many reports that have waited for the relay arrive in order" {
   in_shop(since => {
-    var process = start_watcher(), expected = List<Text>()
+    add_controller("lathe-1")
+    var process = start_watcher(shifts), expected = List<Text>()
     set_peer("relay", :down)
     for day in 7..11 {
       for clock in ["06:15", "14:15", "22:15"] {
@@ -563,7 +506,7 @@ test "many reports that have waited for the relay arrive in order" {
         expected.push("2027-01-{day.zero_pad(2)} {clock}: 2 silent")
       }
 
-      restart(edit process)
+      restart(edit process, shifts)
     }
 
     set_peer("relay", :ok)
@@ -574,19 +517,20 @@ test "many reports that have waited for the relay arrive in order" {
 
 test "whatever fails around a report, each summary is in one, and a flip has its own mail" {
   in_shop(since => {
-    first = start_watcher()
+    add_controller("lathe-1")
+    first = start_watcher(shifts)
     save_first_shift()
     first.signal(:kill)
-    save("lathe-1/a", "X=125400")
+    save("lathe-1/a", flipped)
     pass("06:20")
     simulate(() => {
-      process = start_watcher()
+      process = start_watcher(shifts)
       wait(15s)
       process.signal(:kill)
     })
 
     // This run makes a last report of what's left.
-    _ = start_watcher(option: "")
+    _ = start_watcher()
     wait(15s)
 
     // A mail may arrive twice, but only with the same Message-ID and text.
@@ -724,13 +668,15 @@ fn lines_about(machine: Machine, since: Checkpoint) -> List<Text> {
 
 test "the reports and the mails match a model, whatever the shop does next" (events: Events) {
   in_shop(since => {
-    var process = start_watcher(), models = Map.of(Machine.all, machine => (machine, Model {}))
+    add_controller("lathe-1")
+    var process = start_watcher(shifts)
+    var models = Map.of(Machine.all, machine => (machine, Model {}))
     var counts = List<Text>()
     for at, event in events + [:shift_ends] {
       match event {
         :backup(machine, saved) => {
           name = "{machine.folder}/{99 - at}"
-          save(name, saved.changes)
+          save(name, values(saved.changes))
           wait(14s)
           models[machine].save(name, saved)
         }
@@ -766,7 +712,8 @@ test "the reports and the mails match a model, whatever the shop does next" (eve
 
 test "a report waits for the backups in a share that has only just come back" {
   in_shop(since => {
-    _ = start_watcher()
+    add_controller("lathe-1")
+    _ = start_watcher(shifts)
     rename("share", "away")
     wait(each(5s, 50s))
     set_clock("06:00:00.100")
@@ -776,28 +723,6 @@ test "a report waits for the backups in a share that has only just come back" {
     wait(30s)
     expect reports(since) == [first_report]
   })
-}
-
-const short_table = "G54 X=-125400 Y=88250\nT1 L=100000\n%END\n"
-
-// As `in_shop`, but with three controllers that each have the short table for a baseline.
-fn in_larger_shop(scene: fn(Checkpoint)) {
-  in_shop(since => {
-    for controller in ["lathe-1", "mill-3", "mill-7"] {
-      path: Text = "approved/{controller}.txt"
-      write_file(path, short_table)
-    }
-
-    scene(since)
-  })
-}
-
-// Saves the short table, with one value changed.
-fn save_changed(clock: Str, name: Str, from: Str, to: Str) {
-  set_clock("{clock}:00.100")
-  path: Text = "share/{name}"
-  write_file(path, short_table.replace(from, to))
-  wait(15s)
 }
 
 fn parking(names: Str) -> Text { "{shifts} --parked {names}" }
@@ -815,9 +740,10 @@ const parked_report = """
   """
 
 test "parked controllers are only named in the last line, and a working one is still silent" {
-  in_larger_shop(since => {
+  in_shop(since => {
+    for name in ["lathe-1", "mill-7"] { add_controller(name) }
     process = start_watcher(parking("mill-7,lathe-1"))
-    save_changed("06:00", "mill-3/a", "100000", "100400")
+    save_at("06:00", "mill-3/a", values("T1=100400"))
     pass("06:15")
     expect reports(since) == [parked_report] and process.stdout().contains(parked_report)
 
@@ -835,9 +761,10 @@ test "parked controllers are only named in the last line, and a working one is s
 }
 
 test "a flip isn't counted while its controller is parked, and still stands afterwards" {
-  in_larger_shop(since => {
-    var process = start_watcher()
-    save_changed("06:00", "lathe-1/a", "-125400", "125400")
+  in_shop(since => {
+    for name in ["lathe-1", "mill-7"] { add_controller(name) }
+    var process = start_watcher(shifts)
+    save_at("06:00", "lathe-1/a", flipped)
     expect own_mails(since) == ["lathe-1: 1 probable sign flip, 1 beyond tolerance"]
     pass("06:15")
     expect report_subjects(since) == ["2027-01-07 06:15: 1 flipped or swapped, 2 new, 2 silent"]
@@ -861,7 +788,7 @@ test "a flip isn't counted while its controller is parked, and still stands afte
       """
 
     pass("15:00")
-    restart(edit process)
+    restart(edit process, shifts)
     wait(20s)
 
     // The next report may only know of it from the one in which it was parked.
@@ -884,7 +811,8 @@ test "a flip isn't counted while its controller is parked, and still stands afte
 }
 
 test "a report goes even if every controller is parked" {
-  in_larger_shop(since => {
+  in_shop(since => {
+    for name in ["lathe-1", "mill-7"] { add_controller(name) }
     _ = start_watcher(parking("mill-3,mill-7,lathe-1"))
     pass("06:15")
     expect reports(since)
@@ -893,7 +821,8 @@ test "a report goes even if every controller is parked" {
 }
 
 test "a parked name's case matters, and it needn't be a controller's" {
-  in_larger_shop(since => {
+  in_shop(since => {
+    for name in ["lathe-1", "mill-7"] { add_controller(name) }
     _ = start_watcher(parking("Lathe-1"))
     pass("06:15")
     expect report_subjects(since) == ["2027-01-07 06:15: 3 silent"]
@@ -902,7 +831,7 @@ test "a parked name's case matters, and it needn't be a controller's" {
 }
 
 test "an empty or repeated parked name stops the start" {
-  in_larger_shop(_ => {
+  in_shop(_ => {
     names = each(`""`, "lathe-1,", ",lathe-1", "mill-7,mill-7", "mill-7,lathe-1,mill-7")
     ended = run_command(arguments("{each(shifts, "")} --parked {names}"))
     expect ended.exit_code == 2 and ended.stderr.contains("empty or repeated name")
@@ -910,14 +839,15 @@ test "an empty or repeated parked name stops the start" {
 }
 
 test "a report that's waiting for the relay keeps the parked list that it was made with" {
-  in_larger_shop(since => {
+  in_shop(since => {
+    for name in ["lathe-1", "mill-7"] { add_controller(name) }
     var process = start_watcher(parking("mill-7,lathe-1"))
     pass("05:30")
     set_peer("relay", :down)
-    save_changed("06:00", "mill-3/a", "100000", "100400")
+    save_at("06:00", "mill-3/a", values("T1=100400"))
     pass("06:15")
     pass("10:00")
-    restart(edit process)
+    restart(edit process, shifts)
     pass("11:00")
     expect mails(since).is_empty()
     set_peer("relay", :ok)
@@ -927,12 +857,13 @@ test "a report that's waiting for the relay keeps the parked list that it was ma
 }
 
 test "without --report-at, parking only affects the last report" {
-  in_larger_shop(since => {
-    var process = start_watcher()
-    save_changed("06:00", "mill-3/a", "100000", "100400")
+  in_shop(since => {
+    for name in ["lathe-1", "mill-7"] { add_controller(name) }
+    var process = start_watcher(shifts)
+    save_at("06:00", "mill-3/a", values("T1=100400"))
     set_clock("06:10:00")
     restart(edit process, "--parked lathe-1,mill-7")
-    save_changed("07:00", "lathe-1/a", "100000", "100400")
+    save_at("07:00", "lathe-1/a", values("T1=100400"))
     pass("14:15")
     expect reports(since) == [parked_report.replace("06:15", "06:10")]
     expect own_mails(since) == ["lathe-1: 1 beyond tolerance"]
@@ -940,10 +871,11 @@ test "without --report-at, parking only affects the last report" {
 }
 
 test "the shift lead hears of a parked controller's drift, in one report" {
-  in_larger_shop(since => {
+  in_shop(since => {
+    for name in ["lathe-1", "mill-7"] { add_controller(name) }
     option = parking("mill-3,mill-7,lathe-1")
     var process = start_watcher(each(option, shifts))
-    save_changed("06:00", "mill-3/a", "100000", "100400")
+    save_at("06:00", "mill-3/a", values("T1=100400"))
     is_last = each(false, true)
     restart(edit process, if is_last { option.replace(shifts, "") } else { option })
     wait(20s)
@@ -955,64 +887,29 @@ test "the shift lead hears of a parked controller's drift, in one report" {
   })
 }
 
-// As `in_shop`, but mill-3 is the only controller.
-fn in_small_shop(scene: fn(Checkpoint)) {
-  in_shop(since => {
-    remove_file("approved/lathe-1.txt")
-    scene(since)
-  })
-}
-
-const flip = "X=125400"
-const flip_verdict = "1 probable sign flip, 1 beyond tolerance"
-const clean_verdict = "all offsets within tolerance"
-
-// A controller with no clock gives this date to every file.
-const no_clock = "1980-01-01T00:00:00Z"
-
-// Puts one of mill-3's backups in place with this date, as a copying tool does.
-fn save_dated(name: Str, changes: Str, date: Str) {
-  write_file("share/mill-3/.part", values(changes))
-  file_time = FileTime.of(time.parse(date) else panic("it's valid"))
-  main_host().run_function(() => file_details.set_times("share/mill-3/.part", file_time, file_time))
-  move_backup(".part", name)
-}
-
-fn move_backup(from: Str, to: Str) {
-  main_host().run_function(() => {
-    io.make_folders("share/mill-3/old")
-    io.Folder.open_to_edit("share/mill-3").rename(from, to)
-  })
-}
-
-fn printed_subjects(process: HostProcess) -> List<Text> {
-  lines = process.stdout().lines()
-  lines.filter(line => line.starts_with("mill-3") and line.contains(": ")).map(line => copy line)
-}
-
 fn save_monday_and_tuesday() {
-  save_dated("mon", "", "2027-01-04T22:00:00Z")
-  save_dated("tue", flip, "2027-01-05T22:00:00Z")
+  save_dated("mill-3/mon", approved, utc("2027-01-04", "22:00:00"))
+  save_dated("mill-3/tue", flipped, utc("2027-01-05", "22:00:00"))
 }
 
 test "an older backup clears no flip, and the mail that's owed goes to the next" {
-  in_small_shop(since => {
+  in_shop(since => {
     save_monday_and_tuesday()
-    var process = start_watcher()
+    var process = start_watcher(shifts)
     wait(15s)
     pass("06:15")
-    expect subjects(since)
-      == ["mill-3: {flip_verdict}", "Shift report 2027-01-07 06:15: 1 flipped or swapped, 2 new"]
+    expect mailed_subjects(since)
+      == [flip_subject, "Shift report 2027-01-07 06:15: 1 flipped or swapped, 2 new"]
 
     restart_time = each("never", "09:00", "11:00")
     pass("09:00")
-    if restart_time == "09:00" { restart(edit process) }
+    if restart_time == "09:00" { restart(edit process, shifts) }
     pass("10:00")
-    move_backup("mon", "old/mon")
+    move_backup("mill-3/mon", "mill-3/old/mon")
     wait(15s)
-    expect printed_subjects(process).last() == "mill-3, older backup: {clean_verdict}"
+    expect printed_subjects(process).last() == older(clean_subject)
     pass("11:00")
-    if restart_time == "11:00" { restart(edit process) }
+    if restart_time == "11:00" { restart(edit process, shifts) }
     wait(20s)
     pass("14:15")
     expect mails(since).size == 3 and reports(since)[1] == """
@@ -1025,63 +922,58 @@ test "an older backup clears no flip, and the mail that's owed goes to the next"
 
       """
 
-    save_at("15:00", "mill-3/thu")
+    save_at("15:00", "mill-3/thu", approved)
     pass("22:15")
-    expect subjects(since)[3..]
-      == ["mill-3: {clean_verdict}", "Shift report 2027-01-07 22:15: 2 cleared"]
+    expect mailed_subjects(since)[3..]
+      == [clean_subject, "Shift report 2027-01-07 22:15: 2 cleared"]
   })
 }
 
 test "without the option, an older backup is mailed, and marked as one" {
-  in_small_shop(since => {
+  in_shop(since => {
     save_monday_and_tuesday()
-    var process = start_watcher(option: "")
+    var process = start_watcher()
     wait(15s)
-    if each(false, true) { restart(edit process, option: "") }
-    move_backup("mon", "old/mon")
+    if each(false, true) { restart(edit process) }
+    move_backup("mill-3/mon", "mill-3/old/mon")
     wait(15s)
-    expect subjects(since) == [
-      "mill-3: {clean_verdict}",
-      "mill-3: {flip_verdict}",
-      "mill-3, older backup: {clean_verdict}",
-    ]
+    expect mailed_subjects(since) == [clean_subject, flip_subject, older(clean_subject)]
   })
 }
 
 test "a flip is mailed at once whatever its date, and only stands if the later backup is gone" {
-  in_small_shop(since => {
-    save_dated("tue", "", "2027-01-05T22:00:00Z")
-    var process = start_watcher()
+  in_shop(since => {
+    save_dated("mill-3/tue", approved, utc("2027-01-05", "22:00:00"))
+    var process = start_watcher(shifts)
     wait(15s)
-    if each(false, true) { restart(edit process) }
+    if each(false, true) { restart(edit process, shifts) }
     pass("06:00")
     fate = each("kept", "saved over", "removed")
     if fate == "removed" { remove_file("share/mill-3/tue") }
-    save_dated(if fate == "saved over" { "tue" } else { "reset" }, flip, no_clock)
+    save_dated(if fate == "saved over" { "mill-3/tue" } else { "mill-3/reset" }, flipped, no_clock)
     wait(15s)
     is_older = fate == "kept"
-    expect subjects(since)
-      == ["mill-3{if is_older { ", older backup" } else { "" }}: {flip_verdict}"]
+    expect mailed_subjects(since) == [if is_older { older(flip_subject) } else { flip_subject }]
 
     pass("06:15")
     counts = if is_older { "2 new" } else { "1 flipped or swapped, 2 new" }
     expect report_subjects(since) == ["2027-01-07 06:15: {counts}"]
-    expect reports(since)[0]
-      .contains("Standing: {if is_older { clean_verdict } else { flip_verdict }}\n")
+    standing = if is_older { clean_subject } else { flip_subject }
+    expect reports(since)[0].contains("{standing.replace("mill-3", "Standing")}\n")
   })
 }
 
 table File | path: Str {
-  day      | "day"
-  night    | "night"
-  tidied   | "old/day"
+  day      | "mill-3/day"
+  night    | "mill-3/night"
+  tidied   | "mill-3/old/day"
 }
 
 type Day = Int where 1 <= it <= 3
 data Backup { values: Values, day: Day }
 
 fn Backup.save_as(self, file: File) {
-  save_dated(file.path, @values.changes, "1980-01-0{@day}T00:00:00Z")
+  save_dated(file.path, values(@values.changes), utc("1980-01-0{@day}", "00:00:00"))
 }
 
 // What a controller, or someone who tidies up after it, may do in its folder.
@@ -1119,12 +1011,12 @@ fn FolderModel.save(edit self, file: File, backup: Backup) {
     and @files.get(name)?.day == day
   if is_compared and not is_older { @current = (file, backup.day) }
   @marks.push(is_older)
-  @lead.save("mill-3/{file.path}", backup.values, is_older)
+  @lead.save(file.path, backup.values, is_older)
 }
 
 fn check_chores(chores: [Chore]) {
-  in_small_shop(since => {
-    var process = start_watcher(), model = FolderModel {}
+  in_shop(since => {
+    var process = start_watcher(shifts), model = FolderModel {}
     var printed = List<Text>(), counts = List<Text>()
     for at, chore in chores + [:end_shift] {
       match chore {
@@ -1141,16 +1033,15 @@ fn check_chores(chores: [Chore]) {
           model.save(to, backup)
         }
         :remove(file) => if model.files.swap_remove(file) is not none {
-          main_host().run_function(() => io.Folder.open_to_edit("share/mill-3").remove(file.path))
+          remove_file("share/{file.path}")
         }
         :change_permissions(file) => if model.files.has(file) {
-          folder: Path = "share/mill-3"
-          chmod(folder.inside(file.path) else panic("it's below"), 0o600 + at)
+          chmod(in_share(file.path), 0o600 + at)
         }
         :restart(loses_power) => {
           printed.append(printed_subjects(process))
           if loses_power { power_loss() } else { process.signal(:kill) }
-          process = start_watcher()
+          process = start_watcher(shifts)
         }
         :end_shift => {
           move_clock(8h)
@@ -1210,115 +1101,114 @@ test "only a save that follows another name's backup of the same date is no repe
 }
 
 test "a backup that's only compared late, after a later one, is older" {
-  in_small_shop(since => {
-    var process = start_watcher()
+  in_shop(since => {
+    var process = start_watcher(shifts)
     write_file("approved/mill-3.txt", "G54 X=-12")
-    save_dated("mon", "", "2027-01-04T22:00:00Z")
+    save_dated("mill-3/mon", approved, utc("2027-01-04", "22:00:00"))
     wait(12s)
     write_file("approved/mill-3.txt", approved)
-    save_dated("tue", flip, "2027-01-05T22:00:00Z")
+    save_dated("mill-3/tue", flipped, utc("2027-01-05", "22:00:00"))
     wait(15s)
-    if each(false, true) { restart(edit process) }
+    if each(false, true) { restart(edit process, shifts) }
     wait(3m)
     pass("06:15")
     expect covered_names(since) == ["mill-3/tue", "mill-3/mon"]
-    expect subjects(since)
-      == ["mill-3: {flip_verdict}", "Shift report 2027-01-07 06:15: 1 flipped or swapped, 2 new"]
+    expect mailed_subjects(since)
+      == [flip_subject, "Shift report 2027-01-07 06:15: 1 flipped or swapped, 2 new"]
   })
 }
 
 test "whatever fails, and whatever the current backup is called, an older one is no all-clear" {
-  in_small_shop(since => {
-    save_dated("tue\nnight", flip, "2027-01-05T22:00:00Z")
-    first = start_watcher(option: "")
+  in_shop(since => {
+    save_dated("mill-3/tue\nnight", flipped, utc("2027-01-05", "22:00:00"))
+    first = start_watcher()
     wait(15s)
     first.signal(:kill)
-    save_dated("old/mon", "", "2027-01-04T22:00:00Z")
+    save_dated("mill-3/old/mon", approved, utc("2027-01-04", "22:00:00"))
     simulate(() => {
-      process = start_watcher(option: "")
+      process = start_watcher()
       wait(15s)
       process.signal(:kill)
     })
 
-    _ = start_watcher(option: "")
+    _ = start_watcher()
     wait(15s)
-    expect subjects(since).has("mill-3, older backup: {clean_verdict}")
-    expect not subjects(since).has("mill-3: {clean_verdict}")
+    expect mailed_subjects(since).has(older(clean_subject))
+    expect not mailed_subjects(since).has(clean_subject)
   })
 }
 
 test "a current backup that can't be looked up is taken to be still there" {
-  in_small_shop(since => {
-    save_dated("old/tue", flip, "2027-01-05T22:00:00Z")
-    var process = start_watcher(option: "")
+  in_shop(since => {
+    save_dated("mill-3/old/tue", flipped, utc("2027-01-05", "22:00:00"))
+    var process = start_watcher()
     wait(15s)
     chmod("share/mill-3/old", 0)
-    if each(false, true) { restart(edit process, option: "") }
-    save_dated("mon", "", "2027-01-04T22:00:00Z")
+    if each(false, true) { restart(edit process) }
+    save_dated("mill-3/mon", approved, utc("2027-01-04", "22:00:00"))
     wait(15s)
-    expect subjects(since) == ["mill-3: {flip_verdict}", "mill-3, older backup: {clean_verdict}"]
+    expect mailed_subjects(since) == [flip_subject, older(clean_subject)]
   })
 }
 
 test "a current backup is gone once a file or a link has taken its folder's place" {
-  in_small_shop(since => {
-    save_dated("old/tue", "", "2027-01-05T22:00:00Z")
-    var process = start_watcher(option: "")
+  in_shop(since => {
+    save_dated("mill-3/old/tue", approved, utc("2027-01-05", "22:00:00"))
+    var process = start_watcher()
     wait(15s)
     rename("share/mill-3/old", "share/mill-3/.old")
-    save_dated("reset", flip, no_clock)
+    save_dated("mill-3/reset", flipped, no_clock)
     main_host().run_function(() => io.remove("share/mill-3/old"))
     if each(true, false) {
-      write_file("share/mill-3/old", "")
+      save("mill-3/old", "")
     } else {
       main_host().run_function(() => file_details.make_symlink(".old", "share/mill-3/old"))
     }
 
-    if each(false, true) { restart(edit process, option: "") }
+    if each(false, true) { restart(edit process) }
     wait(15s)
-    expect subjects(since) == ["mill-3: {clean_verdict}", "mill-3: {flip_verdict}"]
+    expect mailed_subjects(since) == [clean_subject, flip_subject]
   })
 }
 
 test "a flip that's made again under its old name is mailed again, though nothing has a date" {
-  in_small_shop(since => {
-    var process = start_watcher()
-    for (clock, name, changes) in [("05:10", "day", flip), ("05:20", "night", "")] {
+  in_shop(since => {
+    var process = start_watcher(shifts)
+    for (clock, name, contents) in [("05:10", "day", flipped), ("05:20", "night", approved)] {
       pass(clock)
-      save_dated(name, changes, no_clock)
+      save_dated("mill-3/{name}", contents, no_clock)
       wait(15s)
     }
 
     pass("05:25")
-    if each(false, true) { restart(edit process) }
+    if each(false, true) { restart(edit process, shifts) }
     wait(15s)
     pass("05:30")
-    save_dated("day", flip, no_clock)
+    save_dated("mill-3/day", flipped, no_clock)
     wait(15s)
-    expect subjects(since)
-      == ["mill-3: {flip_verdict}", "mill-3: {clean_verdict}", "mill-3: {flip_verdict}"]
+    expect mailed_subjects(since) == [flip_subject, clean_subject, flip_subject]
     expect Set.of(mails(since).map(mail => mail.header("message-id"))).size == 3
 
     pass("05:40")
-    save_dated("day", flip, no_clock)
+    save_dated("mill-3/day", flipped, no_clock)
     wait(15s)
     pass("05:50")
     chmod("share/mill-3/night", 0o600)
     wait(15s)
     pass("06:00")
-    restart(edit process)
+    restart(edit process, shifts)
     wait(15s)
     pass("06:15")
-    expect subjects(since)[3..]
+    expect mailed_subjects(since)[3..]
       == ["Shift report 2027-01-07 06:15: 1 flipped or swapped, 4 new, 2 cleared"]
     expect covered_names(since) == ["mill-3/day", "mill-3/night", "mill-3/day"]
   })
 }
 
 test "the subject counts a parked controller's new drift" {
-  in_small_shop(since => {
+  in_shop(since => {
     _ = start_watcher(parking("mill-3"))
-    save_at("06:00", "mill-3/a", "X=-125000")
+    save_at("06:00", "mill-3/a", values("X=-125000"))
     for clock in ["06:15", "14:15"] { pass(clock) }
     expect own_mails(since) == [] and reports(since)[0] == """
       Shift report 2027-01-07 06:15: 1 new
@@ -1347,22 +1237,22 @@ const empty_shop_report = """
   """
 
 test "a report says that the share and the baselines are both empty, and still names a flip" {
-  in_small_shop(since => {
-    var process = start_watcher()
-    save_at("06:00", "mill-3/a", flip)
+  in_shop(since => {
+    var process = start_watcher(shifts)
+    save_at("06:00", "mill-3/a", flipped)
     for clock in ["06:15", "10:00"] { pass(clock) }
     main_host().run_function(() => io.remove_tree("share/mill-3"))
     remove_file("approved/mill-3.txt")
-    if each(false, true) { restart(edit process) }
+    if each(false, true) { restart(edit process, shifts) }
     for clock in ["14:15", "22:15"] { pass(clock) }
     expect reports(since)[1..] == [empty_shop_report, empty_shop_report.replace("14:15", "22:15")]
   })
 }
 
 test "a report on a share that can't be listed says so in its subject" {
-  in_small_shop(since => {
-    _ = start_watcher()
-    save_at("06:00", "mill-3/a")
+  in_shop(since => {
+    _ = start_watcher(shifts)
+    save_at("06:00", "mill-3/a", approved)
     pass("06:10")
     chmod("share", 0)
     pass("06:15")
@@ -1414,11 +1304,11 @@ test "a subject counts all that's in the text, and says when the shop can't be s
   share: Condition,
   baselines: Condition,
 ) {
-  in_small_shop(since => {
+  in_shop(since => {
     _ = start_watcher(if is_parked { parking("mill-3") } else { shifts })
-    save_at("06:00", "mill-3/a", earlier.changes)
+    save_at("06:00", "mill-3/a", values(earlier.changes))
     pass("06:15")
-    if saved is some(later) { save_at("14:00", "mill-3/b", later.changes) }
+    if saved is some(later) { save_at("14:00", "mill-3/b", values(later.changes)) }
     share.impose("share")
     baselines.impose("approved")
     pass("14:15")
@@ -1441,12 +1331,12 @@ test "a subject counts all that's in the text, and says when the shop can't be s
 }
 
 test "a time that comes again gets its report if the clock was set back by over three hours" {
-  in_small_shop(since => {
-    _ = start_watcher()
+  in_shop(since => {
+    _ = start_watcher(shifts)
     for clock in ["06:15", "14:15", "17:00"] { pass(clock) }
     is_far = each(true, false)
     pass(if is_far { "13:00" } else { "14:05" })
-    save_at(if is_far { "14:00" } else { "14:10" }, "mill-3/a", "X=-125000")
+    save_at(if is_far { "14:00" } else { "14:10" }, "mill-3/a", values("X=-125000"))
     for clock in ["14:15", "22:15"] { pass(clock) }
     expected: List<Text> = if is_far {
       ["2027-01-07 14:15: 1 new", "2027-01-07 22:15: 1 silent"]
@@ -1459,15 +1349,13 @@ test "a time that comes again gets its report if the clock was set back by over 
 }
 
 test "so does a time from before the first start" {
-  in_small_shop(since => {
+  in_shop(since => {
     pass("08:00")
-    _ = start_watcher()
+    _ = start_watcher(shifts)
     for clock in ["10:00", "06:00", "06:15"] { pass(clock) }
     expect report_subjects(since) == ["2027-01-07 06:15: 1 silent"]
   })
 }
-
-fn clock_now() -> Moment { Moment.from_ms(checkpoint().at) }
 
 // Skips from one report's time to the next, and then to `end`.
 fn run_until(end: Moment, times: [Moment]) {
@@ -1482,11 +1370,11 @@ fn run_until(end: Moment, times: [Moment]) {
 // Runs for some hours, sets the clock back, and expects a report for each time that then comes,
 // unless the clock had already shown that time and went back by no more than three hours.
 fn check_set_back(start_hour: Int, hours_run: Int, steps: [Duration], then_restarts: Bool) {
-  midnight = time.parse("2027-01-07T00:00:00Z") else panic("it's valid")
+  midnight = utc("2027-01-07", "00:00:00")
   times = List.filled_by(12, shift => midnight - 24h + 6h + 15m + 8h * shift)
-  in_small_shop(_ => {
+  in_shop(_ => {
     move_clock(midnight + 1h * start_hour - clock_now())
-    var process = start_watcher()
+    var process = start_watcher(shifts)
     run_until(midnight + 1h * (start_hour + hours_run) + 10s, times)
     wait(10s)
 
@@ -1496,7 +1384,7 @@ fn check_set_back(start_hour: Int, hours_run: Int, steps: [Duration], then_resta
       wait(2s)
     }
 
-    if then_restarts { restart(edit process) }
+    if then_restarts { restart(edit process, shifts) }
     run_until(shown + 8h, times)
     total = 1us * steps.sum(step => step.micros())
     from = if total > 3h { shown - total } else { shown }

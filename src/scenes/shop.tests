@@ -86,8 +86,22 @@ pub fn set_clock(clock: Str, date: Str = "2027-01-07") {
   move_clock(utc(date, clock) - clock_now())
 }
 
+// Skips to just before a minute, and lets it pass.
+pub fn pass(clock: Str, date: Str = "2027-01-07") {
+  set_clock("{clock}:00", date)
+  move_clock(0s - 2s)
+  wait(8s)
+}
+
 // A backup's name is its path in the share, such as mill-3/night.
 pub fn save(name: Str, contents: Str) { write_file("share/{name}", contents) }
+
+// Saves a backup at this minute, and gives it time to be checked and mailed.
+pub fn save_at(clock: Str, name: Str, contents: Str, date: Str = "2027-01-07") {
+  set_clock("{clock}:00.100", date)  // A file's date lags the clock a little.
+  save(name, contents)
+  wait(15s)
+}
 
 // Puts a backup in place with this date, as a copying tool does.
 pub fn save_dated(name: Str, contents: Str, date: Moment = no_clock) {
