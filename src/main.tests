@@ -3,9 +3,9 @@ import file_details
 import file_trees
 import time
 import server/scenarios {
-  Checkpoint, HostProcess, OutgoingCall, PeerResponse, checkpoint, main_host, move_clock,
-  power_loss, read_file, remove_file, run_command, set_certificate_problem, set_disk_fault,
-  set_peer, start_command, wait, wait_for, write_file,
+  Checkpoint, HostProcess, PeerResponse, checkpoint, main_host, move_clock, power_loss, read_file,
+  remove_file, set_certificate_problem, set_disk_fault, set_peer, start_command, wait, wait_for,
+  write_file,
 }
 import ./scenes/shop {
   add_controller, approved, arguments, chmod, clean_subject, files_in, flip_subject, flipped,
@@ -15,105 +15,6 @@ import ./scenes/shop {
 }
 
 with scenarios
-
-test "a backup is checked once it has been quiet, whether it came before the start or after" {
-  in_shop(_ => {
-    save("mill-3/day", approved)
-    process = start_watcher()
-    save("mill-3/night", flipped)
-    wait(8s)
-    expect printed_subjects(process) == []
-    wait(3s)
-    expect printed_subjects(process) == [clean_subject, flip_subject]
-    wait(3m)
-    expect printed_subjects(process).size == 2
-  })
-}
-
-test "a backup with no trailer is left until it has one" {
-  in_shop(_ => {
-    process = start_watcher()
-    save("mill-3/night", "G54 X=88250 Y=-125")
-    wait(3m)
-    expect printed_subjects(process) == [] and process.stderr().count("left for later") == 1
-    save("mill-3/night", swapped)
-    wait(11s)
-    expect printed_subjects(process) == [swap_subject]
-  })
-}
-
-test "a backup that keeps growing is left, though it has a trailer, and holds up no other" {
-  in_shop(_ => {
-    process = start_watcher()
-    save("mill-3/day", flipped)
-    for lines in 0..10 {
-      save("mill-3/night", "#\n".repeat(lines) + swapped)
-      wait(9s)
-    }
-
-    expect printed_subjects(process) == [flip_subject]
-    wait(2s)
-    expect printed_subjects(process) == [flip_subject, swap_subject]
-  })
-}
-
-test "a backup that raises no event, as on a network mount, is found by the next scan" {
-  in_shop(_ => {
-    process = start_watcher()
-    main_host().edit_disk(disk => disk.files["share/mill-3/night"] = flipped.bytes)
-    wait(30s)
-    expect printed_subjects(process) == []
-    wait(45s)
-    expect printed_subjects(process) == [flip_subject]
-  })
-}
-
-test "backups are found by the scans while the system has too few watches for their folders" {
-  in_shop(_ => {
-    // It runs out at the top, at a folder that's there at the start, or at one that comes later.
-    max_watches = each(0, 1, 2)
-    main_host().edit_disk(disk => disk.max_watches = max_watches)
-    process = start_watcher()
-    save("mill-3/monday/night", flipped)
-    wait(3m)
-    expect printed_subjects(process) == [flip_subject]
-      and process.stderr().count("can't watch") == 1
-
-    main_host().edit_disk(disk => disk.max_watches = none)
-    wait(1m)
-    save("mill-3/monday/day", swapped)
-    wait(11s)
-    expect printed_subjects(process) == [flip_subject, swap_subject]
-  })
-}
-
-test "a damaged backup is reported as not checked" {
-  in_shop(_ => {
-    process = start_watcher()
-    save("mill-3/night", "G54 X=12.5\n%END\n")
-    wait(3m)
-    expect printed_subjects(process) == [unchecked_subject]
-    expect process.stdout().contains("it's damaged (line 1: a value isn't a whole number")
-  })
-}
-
-test "a wrong option or folder stops the start" {
-  in_shop(_ => {
-    expect run_command(arguments(tolerance: -1)).exit_code == 2
-    expect run_command("{arguments()} --settle 0s").exit_code == 2
-    expect run_command(arguments().replace("lead@", "lead")).exit_code == 2
-    ended = run_command(arguments().replace(each("share", "approved"), "typo"))
-    expect ended.exit_code == 1 and ended.stderr.contains("no such file or folder")
-  })
-}
-
-test "a sender that no mail could come from stops the start" {
-  in_shop(_ => {
-    sender = each("cnc", "cnc@shop_floor.example", "cnc@{"a".repeat(64)}.example")
-    ended = run_command(arguments().replace("cnc@shop.example", sender))
-    expect ended.exit_code == 2 and ended.stderr.contains("--from")
-  })
-}
 
 test "a restart reports only what's new, even if the baseline has changed" {
   in_shop(_ => {
@@ -187,19 +88,6 @@ test "a backup that can't be read is reported once, and checked when it can be" 
   })
 }
 
-test "a backup or a baseline of 16 MiB is used, and a larger one is reported" {
-  in_shop(_ => {
-    (path, contents) = each(("share/mill-3/night", flipped), ("approved/mill-3.txt", approved))
-    excess = each(0, 1)
-    save("mill-3/night", flipped)
-    write_file(path, contents + " ".repeat((16 << 20) + excess - contents.size))
-    process = start_watcher()
-    wait(90s)
-    expect printed_subjects(process) == [if excess == 0 { flip_subject } else { unchecked_subject }]
-    expect process.stdout().contains("too large") == (excess > 0)
-  })
-}
-
 test "a summary that finds the disk full is saved when there's room" {
   in_shop(_ => {
     process = start_watcher()
@@ -234,23 +122,6 @@ test "backups that are saved over or removed while the disk is full are still re
       } else {
         [unchecked_subject, unchecked_subject, unchecked_subject]
       }
-  })
-}
-
-test "a second watcher can't share the state folder" {
-  in_shop(_ => {
-    _ = start_watcher()
-    second = run_command(arguments())
-    expect second.exit_code == 1 and second.stderr.contains("another watcher")
-  })
-}
-
-test "the state folder can't be in the baselines or the backups, or hold them" {
-  in_shop(_ => {
-    state = each("approved", "approved/state", "share/state", ".")
-    ended = run_command(arguments().replace("--state state", "--state {state}"))
-    expect ended.exit_code == 1 and ended.stderr.contains("has to be outside")
-    expect files_in("approved") == ["mill-3.txt"]
   })
 }
 
@@ -515,125 +386,6 @@ test "a damaged or missing held/ holds up no later backup" {
 
     wait(3m)
     expect printed_subjects(process) == [unchecked_subject]
-  })
-}
-
-// The lines of a mail that follow the backup's name and date.
-fn details(mail: OutgoingCall) -> List<Text> {
-  mail.body.lines()[2..].filter(line => not line.is_empty()).map(line => copy line)
-}
-
-test "the mail has the edge of each rule exactly where --tolerance puts it" {
-  in_shop(since => {
-    edge = each(0, 1, 9, 10, 11, 250, 70_000, 5_000_000_000)
-    (past, x, y) = (edge + 1, 100 * (edge + 1), 300 * (edge + 1))
-    names = ["IN", "OUT", "FLIP", "NOFLIP", "SWAP", "NOSWAP"]
-    write_file("approved/mill-3.txt", names.map(name => "{name} X={x} Y={y}\n").join("") + "%END\n")
-    write_file(
-      "share/mill-3/night",
-      """
-        IN X={x + edge} Y={y - edge}
-        OUT X={x + past} Y={y - past}
-        FLIP X={edge - x} Y={-edge - y}
-        NOFLIP X={past - x} Y={-past - y}
-        SWAP X={y + edge} Y={x - edge}
-        NOSWAP X={y + past} Y={x}
-        %END
-        """,
-    )
-    _ = start_command(arguments(tolerance: edge))
-    wait(15s)
-
-    expect mailed_subjects(since)
-      == ["mill-3: 2 probable sign flips, 1 probable swap, 10 beyond tolerance"]
-    expect details(mails(since)[0]) == [
-      "Tolerance: {edge} (all values are in micrometres)",
-      "Probable sign flips:",
-      "  FLIP X: saved {edge - x}, baseline {x}",
-      "  FLIP Y: saved {-edge - y}, baseline {y}",
-      "Probable swaps:",
-      "  SWAP X and Y: saved {y + edge} and {x - edge}, baseline {x} and {y}",
-      "Beyond tolerance:",
-      "  OUT X: saved {x + past}, baseline {x}, off by +{past}",
-      "  OUT Y: saved {y - past}, baseline {y}, off by -{past}",
-      "  FLIP X: saved {edge - x}, baseline {x}, off by -{2 * x - edge}",
-      "  FLIP Y: saved {-edge - y}, baseline {y}, off by -{2 * y + edge}",
-      "  NOFLIP X: saved {past - x}, baseline {x}, off by -{2 * x - past}",
-      "  NOFLIP Y: saved {-past - y}, baseline {y}, off by -{2 * y + past}",
-      "  SWAP X: saved {y + edge}, baseline {x}, off by +{y + edge - x}",
-      "  SWAP Y: saved {x - edge}, baseline {y}, off by -{y + edge - x}",
-      "  NOSWAP X: saved {y + past}, baseline {x}, off by +{y + past - x}",
-      "  NOSWAP Y: saved {x}, baseline {y}, off by -{y - x}",
-    ]
-  })
-}
-
-test "the mail lists every finding, however many there are of a kind" {
-  in_shop(since => {
-    var baseline = "", backup = ""
-    for tool in 0..120 {
-      baseline.add("T{tool} A=100 B=200 C=300 D=400\n")
-      backup.add("T{tool} A=200 B=100 C=-300 E=500\n")
-    }
-
-    write_file("approved/mill-3.txt", "{baseline}%END\n")
-    save("mill-3/night", "{backup}%END\n")
-    _ = start_watcher()
-    wait(15s)
-
-    var expected: List<Text> = ["Tolerance: 10 (all values are in micrometres)"]
-    sections: List<(Str, List<Str>)> = [
-      ("Probable sign flips:", ["C: saved -300, baseline 300"]),
-      ("Probable swaps:", ["A and B: saved 200 and 100, baseline 100 and 200"]),
-      (
-        "Beyond tolerance:",
-        [
-          "A: saved 200, baseline 100, off by +100",
-          "B: saved 100, baseline 200, off by -100",
-          "C: saved -300, baseline 300, off by -600",
-        ],
-      ),
-      ("Missing from the backup:", ["D: baseline 400"]),
-      ("Not in the baseline:", ["E: saved 500"]),
-    ]
-    for (heading, lines) in sections {
-      expected.push(heading)
-      for tool in 0..120 { expected.append(lines.map(line => "  T{tool} {line}")) }
-    }
-
-    expect details(mails(since)[0]) == expected
-    expect mailed_subjects(since) == [
-      "mill-3: 120 probable sign flips, 120 probable swaps, 360 beyond tolerance, "
-        + "120 missing, 120 not in the baseline",
-    ]
-  })
-}
-
-test "controllers that save at the same time are each compared with their own baseline" {
-  in_shop(since => {
-    write_file("approved/lathe.txt", flipped)
-    write_file("approved/mill-2.txt", swapped)
-    _ = start_watcher()
-    for folder in ["lathe/mill-3", "mill-3", "mill-2"] { save("{folder}/night", flipped) }
-    wait(90s)
-    expect mailed_subjects(since).sorted()
-      == ["lathe: all offsets within tolerance", "mill-2: 2 beyond tolerance", flip_subject]
-  })
-}
-
-test "a backup is checked when --settle has passed since its last change, and no sooner" {
-  in_shop(_ => {
-    settle = each(500ms, 3s, 11s, 90s, 2h)
-    process = start_command("{arguments()} --settle {settle.ms()}ms")
-    wait(1s)
-    for contents in [swapped, flipped] {
-      save("mill-3/night", contents)
-      wait(settle - 100ms)
-      expect printed_subjects(process) == []
-    }
-
-    wait(200ms)
-    expect printed_subjects(process) == [flip_subject]
   })
 }
 

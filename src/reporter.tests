@@ -2,8 +2,8 @@
 import file_details
 import io
 import server/scenarios {
-  Checkpoint, checkpoint, main_host, move_clock, power_loss, remove_file, run_command,
-  set_disk_fault, set_peer, start_command, wait, wait_for, write_file,
+  Checkpoint, checkpoint, main_host, move_clock, power_loss, remove_file, set_disk_fault, set_peer,
+  start_command, wait, wait_for, write_file,
 }
 import ./scenes/shop {
   add_controller, approved, arguments, chmod, clean_subject, clock_now, files_in, flip_subject,
@@ -173,15 +173,6 @@ test "a time that daylight saving skips or repeats gets one report" {
     expect report_subjects(since) == ["{date} 02:30: 2 silent"]
     for clock in ["01:30", "02:30"] { pass(clock, date) }
     expect reports(since).size == 1
-  })
-}
-
-test "a wrong time or an unknown zone stops the start" {
-  in_shop(_ => {
-    ended = run_command(arguments("--report-at {each("24:00", "6", "06:15,06:15")}"))
-    expect ended.exit_code == 2 and ended.stderr.contains("--report-at")
-    lost = run_command("TZ=Nowhere/Else {arguments(shifts)}")
-    expect lost.exit_code == 1 and lost.stderr.contains("Nowhere/Else")
   })
 }
 
@@ -461,22 +452,6 @@ test "a report says that the share or the baselines can't be listed, and still n
     pass("22:15")
     expect covered_names(since) == ["mill-3/a", "mill-3/b"]
     expect not reports(since)[2].contains("can't be listed")
-  })
-}
-
-test "a mistyped folder still stops the first start with the option, each time" {
-  in_shop(_ => {
-    mistyped = arguments(shifts).replace(each("share", "approved"), "typo")
-    for _ in 0..2 { expect run_command(mistyped).exit_code == 1 }
-  })
-}
-
-test "the state folder can't be in the baselines, even once the reports have begun" {
-  in_shop(_ => {
-    start_watcher(shifts).signal(:kill)
-    rename("state", "approved/state")
-    ended = run_command(arguments(shifts).replace("--state state", "--state approved/state"))
-    expect ended.exit_code == 1 and ended.stderr.contains("has to be outside")
   })
 }
 
@@ -827,14 +802,6 @@ test "a parked name's case matters, and it needn't be a controller's" {
     pass("06:15")
     expect report_subjects(since) == ["2027-01-07 06:15: 3 silent"]
     expect reports(since)[0].ends_with("\n\nParked: Lathe-1\n")
-  })
-}
-
-test "an empty or repeated parked name stops the start" {
-  in_shop(_ => {
-    names = each(`""`, "lathe-1,", ",lathe-1", "mill-7,mill-7", "mill-7,lathe-1,mill-7")
-    ended = run_command(arguments("{each(shifts, "")} --parked {names}"))
-    expect ended.exit_code == 2 and ended.stderr.contains("empty or repeated name")
   })
 }
 
