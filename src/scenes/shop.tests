@@ -154,3 +154,14 @@ pub fn mailed_subjects(since: Checkpoint) -> List<Text> {
 pub fn message_ids(since: Checkpoint) -> Set<Text> {
   Set.of(mails(since).map(mail => mail.header("message-id")))
 }
+
+// The backups that these lines name, without their controller's folder.
+fn names_in(lines: [Str]) -> List<Text> {
+  lines.filter_map(line => line.strip_prefix("Backup: mill-3/")).map(name => copy name)
+}
+
+pub fn printed_names(process: HostProcess) -> List<Text> { names_in(process.stdout().lines()) }
+
+pub fn mailed_names(since: Checkpoint) -> List<Text> {
+  mails(since).flat_map(mail => names_in(mail.body.lines()))
+}
