@@ -1,9 +1,9 @@
-// These tests run the real main on a simulated machine.
+// Each summary reaches the relay, whatever fails on the way.
 import server/scenarios {
   PeerResponse, checkpoint, power_loss, read_file, set_certificate_problem, set_peer, wait,
   wait_for,
 }
-import ./scenes/shop {
+import ./shop {
   approved, chmod, clean_subject, files_in, flip_subject, flipped, in_shop, mailed_subjects, mails,
   message_ids, older, save, start_watcher, swap_subject, swapped,
 }

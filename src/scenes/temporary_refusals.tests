@@ -1,8 +1,11 @@
-// These tests run the real main, and play a relay that chooses its answer to each mail's text.
+// A queue's minute of temporary refusals. These tests play a relay that chooses its answer to each
+// mail's text.
 import server/scenarios { listen_at, move_clock, start_command, wait, write_bytes }
-import ./scenes/shop { approved, arguments, clock_now, flipped, in_shop, save, shifts }
+import ./shop { approved, arguments, clock_now, flipped, in_shop, save, shifts }
 
 with scenarios
+
+type Lane = summaries | reports
 
 // Starts a watcher, whose mails are all in one queue of this lane.
 fn start_lane(lane: Lane) {
