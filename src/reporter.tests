@@ -5,159 +5,15 @@ import server/scenarios {
   Checkpoint, checkpoint, main_host, move_clock, power_loss, remove_file, set_disk_fault, set_peer,
   start_command, wait, wait_for, write_file,
 }
+import ./scenes/shift_reports { first_report, save_first_shift, save_second_shift }
 import ./scenes/shop {
-  add_controller, approved, arguments, chmod, clean_subject, clock_now, files_in, flip_subject,
-  flipped, in_share, in_shop, mailed_subjects, mails, move_backup, no_clock, older, pass,
-  printed_subjects, rename, restart, save, save_at, save_dated, set_clock, shifts, start_watcher,
-  swapped, utc, values,
+  add_controller, approved, arguments, chmod, clean_subject, clock_now, covered_names, files_in,
+  flip_subject, flipped, in_share, in_shop, mailed_subjects, mails, move_backup, no_clock, older,
+  own_mails, parking, pass, printed_subjects, rename, report_subjects, reports, restart, save,
+  save_at, save_dated, set_clock, shifts, start_watcher, utc, values,
 }
 
 with scenarios
-
-// The reports that were mailed, as they're printed.
-fn reports(since: Checkpoint) -> List<Text> {
-  texts = mails(since).map(mail => "{mail.header("subject")}\n\n{mail.body.replace("\r\n", "\n")}")
-  texts.filter(text => text.starts_with("Shift report"))
-}
-
-fn own_mails(since: Checkpoint) -> List<Text> {
-  mailed_subjects(since).filter(subject => not subject.starts_with("Shift report"))
-}
-
-fn report_subjects(since: Checkpoint) -> List<Text> {
-  mailed_subjects(since).filter_map(subject => copy try subject.strip_prefix("Shift report "))
-}
-
-// The backups that the reports have lines for.
-fn covered_names(since: Checkpoint) -> List<Text> {
-  lines = reports(since).flat_map(text => text.lines().map(line => copy line))
-  lines.filter(line => line.contains(" UTC")).map(line => copy line.trim().cut(',').0)
-}
-
-const first_report = """
-  Shift report 2027-01-07 06:15: 1 new, 1 silent
-
-  lathe-1: SILENT
-    Standing: nothing compared yet
-
-  mill-3:
-    mill-3/a, saved 2027-01-07 06:00:00 UTC: 1 beyond tolerance
-      New, beyond tolerance: T1 L: saved 100400, baseline 100000, off by +400
-    Standing: 1 beyond tolerance
-
-  """
-
-const second_report = """
-  Shift report 2027-01-07 14:15: 1 new
-
-  lathe-1:
-    lathe-1/a, saved 2027-01-07 14:00:00 UTC: all offsets within tolerance
-    Standing: all offsets within tolerance
-
-  mill-3:
-    mill-3/b, saved 2027-01-07 14:00:00 UTC: 2 beyond tolerance
-      New, beyond tolerance: T2 L: saved 149700, baseline 150000, off by -300
-    Standing: 2 beyond tolerance
-
-  """
-
-const third_report = """
-  Shift report 2027-01-07 22:15: 3 new, 3 cleared, 1 silent
-
-  lathe-1: SILENT
-    Standing: all offsets within tolerance
-
-  mill-3:
-    mill-3/c, saved 2027-01-07 15:00:00 UTC: 1 probable sign flip, 3 beyond tolerance
-      New, probable sign flip: G54 X: saved 125400, baseline -125400
-      New, beyond tolerance: G54 X: saved 125400, baseline -125400, off by +250800
-    mill-3/d, saved 2027-01-07 22:00:00 UTC: 1 beyond tolerance
-      New, beyond tolerance: T2 L: saved 149701, baseline 150000, off by -299
-      Cleared, probable sign flip: G54 X
-      Cleared, beyond tolerance: G54 X
-      Cleared, beyond tolerance: T1 L
-    Standing: 1 beyond tolerance
-
-  """
-
-const fifth_report = """
-  Shift report 2027-01-08 14:15: 1 flipped or swapped, 2 silent
-
-  lathe-1: SILENT
-    Standing: 1 probable swap, 2 beyond tolerance
-      Still, probable swap: G54 X and Y: saved 88250 and -125400, baseline -125400 and 88250
-
-  mill-3: SILENT
-    Standing: 1 beyond tolerance
-
-  """
-
-fn save_first_shift() { save_at("06:00", "mill-3/a", values("T1=100400")) }
-
-fn save_second_shift() {
-  save_at("14:00", "lathe-1/a", approved)
-  save_at("14:00", "mill-3/b", values("T1=100400 T2=149700"))
-}
-
-test "each shift's report says what changed and who was silent" {
-  in_shop(since => {
-    add_controller("lathe-1")
-    var process = start_watcher(shifts)
-    save_first_shift()
-    expect process.stdout().starts_with("mill-3: 1 beyond tolerance\n")
-      and mailed_subjects(since) == []
-    pass("06:15")
-    expect reports(since) == [first_report] and process.stdout().contains(first_report)
-
-    save_second_shift()
-    pass("14:15")
-    expect reports(since) == [first_report, second_report] and own_mails(since) == []
-
-    save_at("15:00", "mill-3/c", values("T1=100400 T2=149700 X=125400"))
-    expect own_mails(since) == ["mill-3: 1 probable sign flip, 3 beyond tolerance"]
-    save_at("22:00", "mill-3/d", values("T2=149701"))
-    expect own_mails(since)[1..] == ["mill-3: 1 beyond tolerance"]
-    save("lathe-1/x", approved.replace("%END\n", ""))
-    wait(15s)
-    pass("22:15")
-    expect reports(since)[2..] == [third_report]
-
-    save_at("06:00", "lathe-1/b", swapped, "2027-01-08")
-    save_at("06:05", "lathe-1/c", values("T1=abc"), "2027-01-08")
-    expect own_mails(since)[2..]
-      == ["lathe-1: 1 probable swap, 2 beyond tolerance", "lathe-1: offsets NOT CHECKED"]
-    pass("06:15", "2027-01-08")
-    expect report_subjects(since)[3..]
-      == ["2027-01-08 06:15: 1 flipped or swapped, 3 new, 1 not checked, 1 silent"]
-    expect reports(since)[3]
-      .contains("lathe-1/c, saved 2027-01-08 06:05:00 UTC: offsets NOT CHECKED\n")
-
-    pass("10:00", "2027-01-08")
-    restart(edit process, shifts)
-    wait(20s)
-    pass("14:15", "2027-01-08")
-    expect reports(since)[4..] == [fifth_report] and own_mails(since).size == 4
-  })
-}
-
-test "reports outlast a relay that's down and a kill, and arrive in order" {
-  in_shop(since => {
-    add_controller("lathe-1")
-    var process = start_watcher(shifts)
-    set_peer("relay", :down)
-    save_first_shift()
-    pass("06:15")
-    pass("10:00")
-    restart(edit process, shifts)
-    save_second_shift()
-    pass("14:15")
-    pass("15:00")
-    set_peer("relay", :ok)
-    wait(2m)
-    expect reports(since) == [first_report, second_report]
-    expect Set.of(mails(since).map(mail => mail.header("message-id"))).size == 2
-  })
-}
 
 test "a time that daylight saving skips or repeats gets one report" {
   // That's 03:00 in March, and the first 02:30 in October.
@@ -189,57 +45,6 @@ test "a clock that's set back repeats no report, and one that was far ahead sile
     pass("14:15")
     expect report_subjects(since)[1..]
       == ["2099-01-01 06:15: 2 silent", "2027-01-07 14:15: 2 silent"]
-  })
-}
-
-test "a report lists each controller that has a baseline or a folder, and nothing else" {
-  in_shop(since => {
-    add_controller("lathe-1")
-    _ = start_watcher(shifts)
-    strays = [
-      "approved/README", "approved/.mill-3.txt", "approved/old.txt/a", "share/notes",
-      "share/.trash/a",
-    ]
-    for path in strays { write_file(path, "") }
-    save("drill/.keep", "")
-    pass("06:15")
-    expect reports(since)[0].lines().filter(line => line.ends_with("SILENT"))
-      == ["drill: SILENT", "lathe-1: SILENT", "mill-3: SILENT"]
-  })
-}
-
-test "only the next summary after an alarm is mailed, whichever way the watcher then ran" {
-  in_shop(since => {
-    add_controller("lathe-1")
-    var process = start_watcher(each(shifts, ""))
-    save_at("05:10", "mill-3/a", each(flipped, swapped, values("T1=abc")))
-    for name in ["lathe-1/a", "mill-3/b", "mill-3/c"] {
-      restart(edit process, shifts)
-      save_at("05:20", name, values("T1=100400"))
-    }
-
-    wait(20s)
-    expect own_mails(since)[1..] == ["mill-3: 1 beyond tolerance"]
-    expect mails(since)[1].body.starts_with("Backup: mill-3/b")
-    expect files_in("state/kept").size == 2
-  })
-}
-
-test "the first release's last summary counts as the one before" {
-  in_shop(since => {
-    add_controller("lathe-1")
-    was_flip = each(false, true)
-    for at, is_flip in [not was_flip, was_flip] {
-      verdict = if is_flip { "1 probable sign flip" } else { "all offsets within tolerance" }
-      heading = "Backup: mill-3/{at}\nSaved: 1980-01-01 00:00:00 UTC\n"
-      write_file("state/sent/{"{9 - at}".repeat(40)}", "mill-3: {verdict}\n\n{heading}")
-      wait(1s)
-    }
-
-    _ = start_watcher(shifts)
-    save_first_shift()
-    pass("06:15")
-    expect own_mails(since).size == Int(was_flip) and reports(since) == [first_report]
   })
 }
 
@@ -455,69 +260,6 @@ test "a report says that the share or the baselines can't be listed, and still n
   })
 }
 
-test "a report and an alarm don't wait for each other, though the relay has stalled on the first" {
-  in_shop(_ => {
-    _ = start_watcher(shifts)
-    set_peer("relay", :stall)
-    is_report_first = each(true, false)
-    if is_report_first { pass("06:15") } else { save_at("06:14", "mill-3/a", flipped) }
-
-    since = checkpoint()
-    set_peer("relay", :ok)
-    if is_report_first { save_at("06:16", "mill-3/a", flipped) } else { pass("06:15") }
-    expect mails(since).size == 1 and reports(since).is_empty() == is_report_first
-    expect files_in("state/outbox").size == 1
-  })
-}
-
-test "many reports that have waited for the relay arrive in order" {
-  in_shop(since => {
-    add_controller("lathe-1")
-    var process = start_watcher(shifts), expected = List<Text>()
-    set_peer("relay", :down)
-    for day in 7..11 {
-      for clock in ["06:15", "14:15", "22:15"] {
-        pass(clock, "2027-01-{day.zero_pad(2)}")
-        expected.push("2027-01-{day.zero_pad(2)} {clock}: 2 silent")
-      }
-
-      restart(edit process, shifts)
-    }
-
-    set_peer("relay", :ok)
-    wait(20s)
-    expect report_subjects(since) == expected
-  })
-}
-
-test "whatever fails around a report, each summary is in one, and a flip has its own mail" {
-  in_shop(since => {
-    add_controller("lathe-1")
-    first = start_watcher(shifts)
-    save_first_shift()
-    first.signal(:kill)
-    save("lathe-1/a", flipped)
-    pass("06:20")
-    simulate(() => {
-      process = start_watcher(shifts)
-      wait(15s)
-      process.signal(:kill)
-    })
-
-    // This run makes a last report of what's left.
-    _ = start_watcher()
-    wait(15s)
-
-    // A mail may arrive twice, but only with the same Message-ID and text.
-    copies = mails(since).group_by(mail => mail.header("message-id")).values()
-    expect copies.all(same => same.all(mail => mail.body == same[0].body))
-    bodies = copies.map(same => copy same[0].body).join("")
-    expect bodies.count("mill-3/a, saved") == 1 and bodies.count("New, beyond tolerance: T1 L") == 1
-    expect bodies.count("New, probable sign flip") <= 1
-    expect own_mails(since).has("lathe-1: 1 probable sign flip, 1 beyond tolerance")
-  })
-}
-
 table Machine | folder: Str {
   lathe       | "lathe-1"
   mill        | "mill-3"
@@ -699,8 +441,6 @@ test "a report waits for the backups in a share that has only just come back" {
     expect reports(since) == [first_report]
   })
 }
-
-fn parking(names: Str) -> Text { "{shifts} --parked {names}" }
 
 const parked_report = """
   Shift report 2027-01-07 06:15: 1 new
@@ -1135,40 +875,6 @@ test "a current backup is gone once a file or a link has taken its folder's plac
     if each(false, true) { restart(edit process) }
     wait(15s)
     expect mailed_subjects(since) == [clean_subject, flip_subject]
-  })
-}
-
-test "a flip that's made again under its old name is mailed again, though nothing has a date" {
-  in_shop(since => {
-    var process = start_watcher(shifts)
-    for (clock, name, contents) in [("05:10", "day", flipped), ("05:20", "night", approved)] {
-      pass(clock)
-      save_dated("mill-3/{name}", contents, no_clock)
-      wait(15s)
-    }
-
-    pass("05:25")
-    if each(false, true) { restart(edit process, shifts) }
-    wait(15s)
-    pass("05:30")
-    save_dated("mill-3/day", flipped, no_clock)
-    wait(15s)
-    expect mailed_subjects(since) == [flip_subject, clean_subject, flip_subject]
-    expect Set.of(mails(since).map(mail => mail.header("message-id"))).size == 3
-
-    pass("05:40")
-    save_dated("mill-3/day", flipped, no_clock)
-    wait(15s)
-    pass("05:50")
-    chmod("share/mill-3/night", 0o600)
-    wait(15s)
-    pass("06:00")
-    restart(edit process, shifts)
-    wait(15s)
-    pass("06:15")
-    expect mailed_subjects(since)[3..]
-      == ["Shift report 2027-01-07 06:15: 1 flipped or swapped, 4 new, 2 cleared"]
-    expect covered_names(since) == ["mill-3/day", "mill-3/night", "mill-3/day"]
   })
 }
 

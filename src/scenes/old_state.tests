@@ -1,9 +1,10 @@
 // State folders that earlier releases wrote.
 import server/scenarios { checkpoint, remove_file, wait, write_file }
+import ./shift_reports { first_report, save_first_shift }
 import ./shop {
-  approved, clean_subject, files_in, flip_subject, flipped, in_shop, mailed_subjects, mails,
-  message_ids, no_clock, older, printed_subjects, rename, restart, run_until_killed, save_dated,
-  start_watcher, unchecked_subject,
+  add_controller, approved, clean_subject, files_in, flip_subject, flipped, in_shop,
+  mailed_subjects, mails, message_ids, no_clock, older, own_mails, pass, printed_subjects, rename,
+  reports, restart, run_until_killed, save_dated, shifts, start_watcher, unchecked_subject,
 }
 
 with scenarios
@@ -121,5 +122,23 @@ test "with no current backup, a save is no repeat after another name's compariso
 
     expected: List<Text> = if night == approved and date == no_clock { [flip_subject] } else { [] }
     expect printed_subjects(process) == expected
+  })
+}
+
+test "the first release's last summary counts as the one before" {
+  in_shop(since => {
+    add_controller("lathe-1")
+    was_flip = each(false, true)
+    for at, is_flip in [not was_flip, was_flip] {
+      verdict = if is_flip { "1 probable sign flip" } else { "all offsets within tolerance" }
+      heading = "Backup: mill-3/{at}\nSaved: 1980-01-01 00:00:00 UTC\n"
+      write_file("state/sent/{"{9 - at}".repeat(40)}", "mill-3: {verdict}\n\n{heading}")
+      wait(1s)
+    }
+
+    _ = start_watcher(shifts)
+    save_first_shift()
+    pass("06:15")
+    expect own_mails(since).size == Int(was_flip) and reports(since) == [first_report]
   })
 }

@@ -6,9 +6,9 @@ import server/scenarios {
   HostProcess, checkpoint, main_host, remove_file, set_disk_fault, wait, write_file,
 }
 import ./shop {
-  approved, chmod, clean_subject, flip_subject, flipped, in_shop, mailed_subjects, mails,
-  message_ids, no_clock, older, printed_subjects, rename, restart, save, save_dated, set_date,
-  start_watcher, swap_subject, swapped, unchecked_subject,
+  approved, chmod, clean_subject, covered_names, flip_subject, flipped, in_shop, mailed_subjects,
+  mails, message_ids, no_clock, older, pass, printed_subjects, rename, restart, save, save_dated,
+  set_date, shifts, start_watcher, swap_subject, swapped, unchecked_subject,
 }
 
 with scenarios
@@ -258,5 +258,39 @@ test "whatever fails, a damaged backup that's saved again gets one more summary"
     _ = start_watcher()
     wait(15s)
     expect message_ids(since).size == 1 and mailed_subjects(since)[0] == unchecked_subject
+  })
+}
+
+test "a flip that's made again under its old name is mailed again, though nothing has a date" {
+  in_shop(since => {
+    var process = start_watcher(shifts)
+    for (clock, name, contents) in [("05:10", "day", flipped), ("05:20", "night", approved)] {
+      pass(clock)
+      save_dated("mill-3/{name}", contents, no_clock)
+      wait(15s)
+    }
+
+    pass("05:25")
+    if each(false, true) { restart(edit process, shifts) }
+    wait(15s)
+    pass("05:30")
+    save_dated("mill-3/day", flipped, no_clock)
+    wait(15s)
+    expect mailed_subjects(since) == [flip_subject, clean_subject, flip_subject]
+    expect Set.of(mails(since).map(mail => mail.header("message-id"))).size == 3
+
+    pass("05:40")
+    save_dated("mill-3/day", flipped, no_clock)
+    wait(15s)
+    pass("05:50")
+    chmod("share/mill-3/night", 0o600)
+    wait(15s)
+    pass("06:00")
+    restart(edit process, shifts)
+    wait(15s)
+    pass("06:15")
+    expect mailed_subjects(since)[3..]
+      == ["Shift report 2027-01-07 06:15: 1 flipped or swapped, 4 new, 2 cleared"]
+    expect covered_names(since) == ["mill-3/day", "mill-3/night", "mill-3/day"]
   })
 }

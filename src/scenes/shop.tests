@@ -58,6 +58,8 @@ pub fn arguments(options: Str = "", tolerance: Int = 10, relay: Text? = none) ->
     + "--from cnc@shop.example --to lead@shop.example"
 }
 
+pub fn parking(names: Str) -> Text { "{shifts} --parked {names}" }
+
 pub fn start_watcher(options: Str = "") -> HostProcess {
   process = start_command(arguments(options))
   wait(1s)
@@ -164,4 +166,25 @@ pub fn printed_names(process: HostProcess) -> List<Text> { names_in(process.stdo
 
 pub fn mailed_names(since: Checkpoint) -> List<Text> {
   mails(since).flat_map(mail => names_in(mail.body.lines()))
+}
+
+// The reports that were mailed, as they're printed.
+pub fn reports(since: Checkpoint) -> List<Text> {
+  texts = mails(since).map(mail => "{mail.header("subject")}\n\n{mail.body.replace("\r\n", "\n")}")
+  texts.filter(text => text.starts_with("Shift report"))
+}
+
+// The subjects of the summaries that were mailed.
+pub fn own_mails(since: Checkpoint) -> List<Text> {
+  mailed_subjects(since).filter(subject => not subject.starts_with("Shift report"))
+}
+
+pub fn report_subjects(since: Checkpoint) -> List<Text> {
+  mailed_subjects(since).filter_map(subject => copy try subject.strip_prefix("Shift report "))
+}
+
+// The backups that the reports have lines for.
+pub fn covered_names(since: Checkpoint) -> List<Text> {
+  lines = reports(since).flat_map(text => text.lines().map(line => copy line))
+  lines.filter(line => line.contains(" UTC")).map(line => copy line.trim().cut(',').0)
 }
