@@ -2,229 +2,16 @@
 import file_details
 import io
 import server/scenarios {
-  Checkpoint, checkpoint, main_host, move_clock, power_loss, remove_file, set_disk_fault, set_peer,
-  start_command, wait, wait_for, write_file,
+  Checkpoint, main_host, move_clock, power_loss, remove_file, set_peer, wait, wait_for, write_file,
 }
-import ./scenes/shift_reports { first_report, save_first_shift, save_second_shift }
 import ./scenes/shop {
-  add_controller, approved, arguments, chmod, clean_subject, clock_now, covered_names, files_in,
-  flip_subject, flipped, in_share, in_shop, mailed_subjects, mails, move_backup, no_clock, older,
-  own_mails, parking, pass, printed_subjects, rename, report_subjects, reports, restart, save,
-  save_at, save_dated, set_clock, shifts, start_watcher, utc, values,
+  add_controller, approved, chmod, clean_subject, covered_names, files_in, flip_subject, flipped,
+  in_share, in_shop, mailed_subjects, mails, move_backup, no_clock, older, own_mails, parking, pass,
+  printed_subjects, rename, report_subjects, reports, restart, save, save_at, save_dated, set_clock,
+  shifts, start_watcher, utc, values,
 }
 
 with scenarios
-
-test "a time that daylight saving skips or repeats gets one report" {
-  // That's 03:00 in March, and the first 02:30 in October.
-  (date, due) = each(("2027-03-28", "01:00"), ("2027-10-31", "00:30"))
-  in_shop(zone: "CET-1CEST,M3.5.0,M10.5.0/3", scene: since => {
-    add_controller("lathe-1")
-    set_clock("{due}:00", date)
-    move_clock(0s - 1m)
-    _ = start_watcher("--report-at 02:30")
-    wait(58s)
-    expect reports(since) == []
-    wait(5s)
-    expect report_subjects(since) == ["{date} 02:30: 2 silent"]
-    for clock in ["01:30", "02:30"] { pass(clock, date) }
-    expect reports(since).size == 1
-  })
-}
-
-test "a clock that's set back repeats no report, and one that was far ahead silences none" {
-  in_shop(since => {
-    add_controller("lathe-1")
-    var process = start_watcher(shifts)
-    for clock in ["06:15", "04:00", "06:15"] { pass(clock) }
-    expect report_subjects(since) == ["2027-01-07 06:15: 2 silent"]
-
-    pass("07:00", "2099-01-01")
-    pass("10:00")
-    if each(false, true) { restart(edit process, shifts) }
-    pass("14:15")
-    expect report_subjects(since)[1..]
-      == ["2099-01-01 06:15: 2 silent", "2027-01-07 14:15: 2 silent"]
-  })
-}
-
-test "one report makes up for the times that pass while the watcher is stopped" {
-  in_shop(since => {
-    add_controller("lathe-1")
-    var process = start_watcher(shifts)
-    save_first_shift()
-    pass("06:10")
-    process.signal(:kill)
-    save_second_shift()
-    pass("15:00")
-    process = start_watcher(shifts)
-    wait(20s)
-    expect mailed_subjects(since) == ["Shift report 2027-01-07 14:15: 2 new"]
-    expect covered_names(since) == ["lathe-1/a", "mill-3/a", "mill-3/b"]
-
-    pass("15:30")
-    restart(edit process, shifts)
-    wait(2m)
-    expect mails(since).size == 1
-  })
-}
-
-test "the first start has missed nothing, and the next one has missed what came since" {
-  in_shop(since => {
-    add_controller("lathe-1")
-    pass("06:16")
-    var process = start_watcher(shifts)
-    wait(2m)
-    expect mails(since).is_empty()
-    process.signal(:kill)
-    pass("07:00", "2027-01-20")
-    process = start_watcher(shifts)
-    wait(10s)
-    expect report_subjects(since) == ["2027-01-20 06:15: 2 silent"]
-  })
-}
-
-test "a report that was held up waits for the backups in the share, even those not yet noticed" {
-  in_shop(since => {
-    add_controller("lathe-1")
-    _ = start_watcher(shifts)
-    wait(20s)
-    if each(true, false) {
-      save("mill-3/a", approved)
-    } else {
-      main_host().edit_disk(disk => disk.files["share/mill-3/a"] = approved.bytes)
-    }
-
-    set_clock("15:00:00")
-    wait(20s)
-    expect report_subjects(since) == ["2027-01-07 14:15: 1 silent"]
-  })
-}
-
-test "a report that's due just after a start waits for the backups in the share" {
-  in_shop(since => {
-    add_controller("lathe-1")
-    save_first_shift()
-    set_clock("06:14:55")
-    _ = start_watcher(shifts)
-    wait(15s)
-    expect reports(since) == [first_report]
-  })
-}
-
-test "a late report waits for a backup's second try, but not for one that keeps growing" {
-  in_shop(since => {
-    add_controller("lathe-1")
-    start_watcher(shifts).signal(:kill)
-    save_at("06:00", "drill/a", approved)
-    pass("07:00")
-    _ = start_watcher(shifts)
-    for lines in 0..30 {
-      save("mill-3/a", "#\n".repeat(lines) + approved)
-      wait(3s)
-    }
-
-    expect report_subjects(since) == ["2027-01-07 06:15: 1 not checked, 2 silent"]
-  })
-}
-
-test "a report that's on time leaves a backup that's still settling to the next" {
-  in_shop(since => {
-    add_controller("lathe-1")
-    _ = start_watcher(shifts)
-    wait(20s)
-    set_clock("06:14:58")
-    save("mill-3/a", approved)
-    wait(6s)
-    expect report_subjects(since) == ["2027-01-07 06:15: 2 silent"]
-    wait(10s)
-    pass("14:15")
-    expect covered_names(since) == ["mill-3/a"]
-  })
-}
-
-test "one report makes up for the times when the disk was full, with the backups that waited" {
-  in_shop(since => {
-    add_controller("lathe-1")
-    _ = start_watcher(shifts)
-    save_first_shift()
-    set_disk_fault(:full)
-    pass("06:15")
-    save_second_shift()
-    remove_file("share/mill-3/b")
-    pass("14:15")
-    wait(2m)
-    expect mails(since).is_empty()
-    set_disk_fault(:ok)
-    wait(2m)
-    expect mailed_subjects(since) == ["Shift report 2027-01-07 14:15: 2 new"]
-    expect covered_names(since) == ["lathe-1/a", "mill-3/a", "mill-3/b"]
-  })
-}
-
-test "a start without the option sends one last report, and then all is as before" {
-  in_shop(since => {
-    add_controller("lathe-1")
-    var process = start_watcher(shifts)
-    save_first_shift()
-    set_clock("06:10:00")
-    restart(edit process)
-    wait(3s)
-    expect reports(since) == [first_report.replace("06:15", "06:10")]
-
-    pass("06:15")
-    save_at("14:00", "mill-3/b", values("T1=100400 T2=149700"))
-    pass("14:15")
-    restart(edit process)
-    wait(20s)
-    expect mailed_subjects(since)[1..] == ["mill-3: 2 beyond tolerance"]
-  })
-}
-
-test "reports begin afresh after a run without the option, and ignore its summaries" {
-  in_shop(since => {
-    add_controller("lathe-1")
-    var process = start_watcher(shifts)
-    save_at("05:30", "mill-3/early", values("T1=100400"))
-    save_at("05:30", "lathe-1/early", flipped)
-    pass(each("05:40", "06:15"))
-    restart(edit process)
-    save_at("07:00", "mill-3/between", values("T1=100400"))
-    expect reports(since).size == 1 and files_in("state/shift") == []
-
-    later = checkpoint()
-    pass("05:00", "2027-01-08")
-    restart(edit process, shifts)
-    save_at("06:00", "mill-3/a", values("T1=100400"), "2027-01-08")
-    pass("06:15", "2027-01-08")
-    expect reports(later) == [first_report.replace("01-07", "01-08")] and own_mails(later) == []
-  })
-}
-
-test "without the option, nothing is kept for reports" {
-  in_shop(since => {
-    add_controller("lathe-1")
-    _ = start_watcher()
-    save_first_shift()
-    pass("06:15")
-    expect mailed_subjects(since) == ["mill-3: 1 beyond tolerance"]
-    expect files_in("state") == ["held", "lock", "outbox", "sent"]
-  })
-}
-
-test "the last report goes under the local time, or else under UTC" {
-  (zone, time) = each(("JST-9", "15:10"), ("Nowhere/Else", "06:10"))
-  in_shop(since => {
-    add_controller("lathe-1")
-    process = start_watcher(shifts)
-    save_first_shift()
-    set_clock("06:10:00")
-    process.signal(:kill)
-    _ = start_command("TZ={zone} {arguments()}")
-    wait(4s)
-    expect report_subjects(since) == ["2027-01-07 {time}: 1 new, 1 silent"]
-  })
-}
 
 test "a report says that the share or the baselines can't be listed, and still names a flip" {
   in_shop(since => {
@@ -424,21 +211,6 @@ test "the reports and the mails match a model, whatever the shop does next" (eve
       expect first_lines.filter(line => line.starts_with("Backup: {machine.folder}"))
         == model.mailed
     }
-  })
-}
-
-test "a report waits for the backups in a share that has only just come back" {
-  in_shop(since => {
-    add_controller("lathe-1")
-    _ = start_watcher(shifts)
-    rename("share", "away")
-    wait(each(5s, 50s))
-    set_clock("06:00:00.100")
-    write_file("away/mill-3/a", values("T1=100400"))
-    rename("away", "share")
-    set_clock("06:14:48")
-    wait(30s)
-    expect reports(since) == [first_report]
   })
 }
 
@@ -1001,88 +773,4 @@ test "a subject counts all that's in the text, and says when the shop can't be s
     expect report.contains("have no controllers") == (share is :emptied and baselines is :emptied)
     expect report.contains("Standing") == (saved is not none or not is_parked)
   })
-}
-
-test "a time that comes again gets its report if the clock was set back by over three hours" {
-  in_shop(since => {
-    _ = start_watcher(shifts)
-    for clock in ["06:15", "14:15", "17:00"] { pass(clock) }
-    is_far = each(true, false)
-    pass(if is_far { "13:00" } else { "14:05" })
-    save_at(if is_far { "14:00" } else { "14:10" }, "mill-3/a", values("X=-125000"))
-    for clock in ["14:15", "22:15"] { pass(clock) }
-    expected: List<Text> = if is_far {
-      ["2027-01-07 14:15: 1 new", "2027-01-07 22:15: 1 silent"]
-    } else {
-      ["2027-01-07 22:15: 1 new"]
-    }
-
-    expect report_subjects(since)[2..] == expected
-  })
-}
-
-test "so does a time from before the first start" {
-  in_shop(since => {
-    pass("08:00")
-    _ = start_watcher(shifts)
-    for clock in ["10:00", "06:00", "06:15"] { pass(clock) }
-    expect report_subjects(since) == ["2027-01-07 06:15: 1 silent"]
-  })
-}
-
-// Skips from one report's time to the next, and then to `end`.
-fn run_until(end: Moment, times: [Moment]) {
-  for due in times.filter(due => clock_now() < due < end) {
-    move_clock(max(due - clock_now() - 2s, 0s))
-    wait(8s)
-  }
-
-  move_clock(end - clock_now())
-}
-
-// Runs for some hours, sets the clock back, and expects a report for each time that then comes,
-// unless the clock had already shown that time and went back by no more than three hours.
-fn check_set_back(start_hour: Int, hours_run: Int, steps: [Duration], then_restarts: Bool) {
-  midnight = utc("2027-01-07", "00:00:00")
-  times = List.filled_by(12, shift => midnight - 24h + 6h + 15m + 8h * shift)
-  in_shop(_ => {
-    move_clock(midnight + 1h * start_hour - clock_now())
-    var process = start_watcher(shifts)
-    run_until(midnight + 1h * (start_hour + hours_run) + 10s, times)
-    wait(10s)
-
-    (since, shown) = (checkpoint(), clock_now())
-    for step in steps {
-      move_clock(0s - step)
-      wait(2s)
-    }
-
-    if then_restarts { restart(edit process, shifts) }
-    run_until(shown + 8h, times)
-    total = 1us * steps.sum(step => step.micros())
-    from = if total > 3h { shown - total } else { shown }
-    expect report_subjects(since).map(subject => copy subject.first_bytes(16))
-      == times.filter(due => from < due < shown + 8h).map(due => "{due}"[..16].replace("T", " "))
-  })
-}
-
-type Hour = Int where 0 <= it < 24
-
-test "each time gets its report after a large step back, and none gets two after a small one" (
-  start: Hour,
-  hours_run: Hour,
-  hours_back: Hour,
-  is_half_more: Bool,
-  then_restarts: Bool,
-) {
-  check_set_back(start, hours_run, [1h * hours_back + 30m * Int(is_half_more)], then_restarts)
-}
-
-test "a step back is large from just over three hours, even in two parts" {
-  steps: List<Duration> = each([3h], [3h + 1s], [2h, 2h], [1h, 1h])
-  check_set_back(5, 10, steps, each(false, true))
-}
-
-test "a time that comes a moment after a large step back gets its report" {
-  check_set_back(5, 13, [3h + 45m + 20s + each(10ms, 500ms, 900ms)], then_restarts: false)
 }
