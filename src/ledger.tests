@@ -12,7 +12,7 @@ test "an entry is read back from its id, whatever the backup is called" (name: T
   expect Entry.from_id(each(".{entry.id()}", "{entry.id()}~", entry.topic.digest)) is none
 }
 
-test "so are its save and its role, with any date that a disk can hold" {
+test "an entry's save and role are read back from its id, with any date that a disk can hold" {
   seconds = each(Int.min_value(), -1, 0, 1_799_301_600, Int.max_value())
   save: Int? = each(none, some(-1))
   role = each(Role.plain, :aside, :current(FileTime.from_seconds(seconds, each(0, 999_999_999))))

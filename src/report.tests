@@ -93,7 +93,7 @@ test "a folder's name can't add a line" (name: Text) {
   expect report.body.lines().size == 3 and Summary.from_text(report.text()) == report
 }
 
-test "nor can a parked name" (name: Text) {
+test "a parked name can't add a line" (name: Text) {
   report = report_on([], [], known: [], parked: ["\n{name}"])
   expect report.body.lines().size == 1 and Summary.from_text(report.text()) == report
 }

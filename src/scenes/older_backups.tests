@@ -1,9 +1,9 @@
-// These tests run the real main with --report-at, on a simulated machine.
+// Which backup is current, and what an older one may not do.
 import file_details
 import io
 import server/scenarios { main_host, move_clock, power_loss, remove_file, wait, write_file }
-import ./scenes/report_model { Model, Values, counts_of, lines_about }
-import ./scenes/shop {
+import ./report_model { Model, Values, counts_of, lines_about }
+import ./shop {
   approved, chmod, clean_subject, covered_names, flip_subject, flipped, in_share, in_shop,
   mailed_subjects, mails, move_backup, no_clock, older, pass, printed_subjects, rename,
   report_subjects, reports, restart, save, save_at, save_dated, shifts, start_watcher, utc, values,
@@ -197,7 +197,7 @@ test "the mails and the reports go by the current backup, whatever its folder se
 
 fn saves(file: File, values: Values, day: Day) -> Chore { :save(file, Backup { values, day }) }
 
-test "so they do after two backups with the same date" (
+test "the mails and the reports go by the current backup, after two with the same date" (
   first: Backup,
   second: Values,
   chores: Chores,
