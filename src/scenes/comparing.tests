@@ -1,8 +1,9 @@
 // What a backup is compared with, and what its summary says.
-import server/scenarios { OutgoingCall, start_command, wait, write_file }
+import file_details
+import server/scenarios { OutgoingCall, main_host, remove_file, start_command, wait, write_file }
 import ./shop {
   approved, arguments, flip_subject, flipped, in_shop, mailed_subjects, mails, printed_subjects,
-  save, start_watcher, swapped, unchecked_subject,
+  save, shifts, start_watcher, swapped, unchecked_subject,
 }
 
 with scenarios
@@ -130,5 +131,25 @@ test "a backup or a baseline of 16 MiB is used, and a larger one is reported" {
     wait(90s)
     expect printed_subjects(process) == [if excess == 0 { flip_subject } else { unchecked_subject }]
     expect process.stdout().contains("too large") == (excess > 0)
+  })
+}
+
+test "a baseline can be a link, unless that leads out of the watcher's folders" {
+  in_shop(since => {
+    is_inside = each(true, false)
+    write_file(if is_inside { "approved/rev/3" } else { "archive/3" }, approved)
+    remove_file("approved/mill-3.txt")
+    target: Path = if is_inside { "rev/3" } else { "../archive/3" }
+    main_host().run_function(() => file_details.make_symlink(target, "approved/mill-3.txt"))
+    _ = start_watcher(shifts)
+    save("mill-3/a", flipped)
+    wait(3m)
+    if is_inside {
+      expect mailed_subjects(since) == [flip_subject]
+    } else {
+      expect mailed_subjects(since) == [unchecked_subject]
+      reason = "the baseline mill-3.txt can't be read (access is denied)"
+      expect details(mails(since)[0]) == ["This backup wasn't checked, because {reason}."]
+    }
   })
 }

@@ -3,7 +3,7 @@ import io
 import server/scenarios { main_host, remove_file, wait }
 import ./report_model { Values, counts_of }
 import ./shop {
-  add_controller, approved, chmod, covered_names, flipped, in_shop, parking, pass, rename,
+  add_controller, approved, chmod, covered_names, flipped, in_shop, mails, parking, pass, rename,
   report_subjects, reports, restart, save, save_at, shifts, start_watcher, values,
 }
 
@@ -145,5 +145,22 @@ test "a subject counts all that's in the text, and says when the shop can't be s
     expect report_subjects(since)[1..] == ["2027-01-07 14:15: {expected}"]
     expect report.contains("have no controllers") == (share is :emptied and baselines is :emptied)
     expect report.contains("Standing") == (saved is not none or not is_parked)
+  })
+}
+
+test "a parked name doesn't hide that the folders have been empty from the start" {
+  in_shop(since => {
+    Condition.emptied.impose("share")
+    Condition.emptied.impose("approved")
+    _ = start_watcher(parking("mill-3"))
+    pass("06:15")
+    expect mails(since).size == 1 and reports(since)[0] == """
+      Shift report 2027-01-07 06:15: CHECK THE FOLDERS
+
+      The share and the baselines have no controllers.
+
+      Parked: mill-3
+
+      """
   })
 }

@@ -5,8 +5,9 @@ import server/scenarios { main_host, move_clock, power_loss, remove_file, wait, 
 import ./report_model { Model, Values, counts_of, lines_about }
 import ./shop {
   approved, chmod, clean_subject, covered_names, flip_subject, flipped, in_share, in_shop,
-  mailed_subjects, mails, move_backup, no_clock, older, pass, printed_subjects, rename,
-  report_subjects, reports, restart, save, save_at, save_dated, shifts, start_watcher, utc, values,
+  mailed_names, mailed_subjects, mails, move_backup, no_clock, older, pass, printed_subjects,
+  rename, report_subjects, reports, restart, save, save_at, save_dated, shifts, start_watcher,
+  unchecked_subject, utc, values,
 }
 
 with scenarios
@@ -292,5 +293,47 @@ test "a current backup is gone once a file or a link has taken its folder's plac
     if each(false, true) { restart(edit process) }
     wait(15s)
     expect mailed_subjects(since) == [clean_subject, flip_subject]
+  })
+}
+
+test "an older backup's flip doesn't stand, but has the next summary mailed" {
+  in_shop(since => {
+    save_dated("mill-3/mon", flipped, utc("2027-01-04", "22:00:00"))
+    save_dated("mill-3/tue", approved, utc("2027-01-05", "22:00:00"))
+    _ = start_watcher(shifts)
+    wait(15s)
+    for clock in ["06:15", "10:00"] { pass(clock) }
+    move_backup("mill-3/mon", "mill-3/old/mon")
+    wait(15s)
+    pass("14:15")
+    save_at("15:00", "mill-3/a", approved)
+    save_at("16:00", "mill-3/b", approved)
+    pass("22:15")
+    expect mailed_subjects(since) == [
+      flip_subject,
+      clean_subject,
+      "Shift report 2027-01-07 06:15: 2 new, 2 cleared",
+      older(flip_subject),
+      "Shift report 2027-01-07 14:15: 2 new",
+      clean_subject,
+      "Shift report 2027-01-07 22:15: nothing new",
+    ]
+    expect mailed_names(since) == ["mon", "tue", "old/mon", "a"]
+    expect reports(since)[1].contains("Standing: all offsets within tolerance\n")
+  })
+}
+
+test "half a second makes a backup older, and NOT CHECKED is never marked as older" {
+  in_shop(since => {
+    _ = start_watcher()
+    tuesday = utc("2027-01-05", "22:00:00")
+    save_dated("mill-3/b", flipped, tuesday + 500ms)
+    wait(15s)
+    save_dated("mill-3/a", approved, tuesday)
+    wait(15s)
+    save_dated("mill-3/c", values("X=1.5"), tuesday - 24h)
+    wait(15s)
+    expect mailed_subjects(since) == [flip_subject, older(clean_subject), unchecked_subject]
+    expect mails(since)[1].body.lines()[1] == "Saved: 2027-01-05 22:00:00 UTC"
   })
 }

@@ -178,3 +178,19 @@ test "the subject counts a parked controller's new drift" {
     expect reports(since)[1..] == ["Shift report 2027-01-07 14:15: nothing new\n\nParked: mill-3\n"]
   })
 }
+
+test "a second --parked replaces the first" {
+  in_shop(since => {
+    _ = start_watcher("{parking("mill-3")} --parked saw")
+    pass("06:15")
+    expect mails(since).size == 1 and reports(since)[0] == """
+      Shift report 2027-01-07 06:15: 1 silent
+
+      mill-3: SILENT
+        Standing: nothing compared yet
+
+      Parked: saw
+
+      """
+  })
+}

@@ -294,3 +294,18 @@ test "a flip that's made again under its old name is mailed again, though nothin
     expect covered_names(since) == ["mill-3/day", "mill-3/night", "mill-3/day"]
   })
 }
+
+test "a controller whose only save in a shift is a repeat is called silent" {
+  in_shop(since => {
+    _ = start_watcher(shifts)
+    for hour in ["06", "14"] {
+      pass("{hour}:00")
+      save_dated("mill-3/latest", approved)
+      wait(15s)
+      pass("{hour}:15")
+    }
+
+    expect mailed_subjects(since)
+      == ["Shift report 2027-01-07 06:15: nothing new", "Shift report 2027-01-07 14:15: 1 silent"]
+  })
+}

@@ -1,8 +1,9 @@
 // What a shift report says, which summaries are left to it, and how it reaches the relay.
 import server/scenarios { checkpoint, set_peer, wait, write_file }
 import ./shop {
-  add_controller, approved, files_in, flipped, in_shop, mailed_subjects, mails, own_mails, pass,
-  report_subjects, reports, restart, save, save_at, shifts, start_watcher, swapped, values,
+  add_controller, approved, files_in, flip_subject, flipped, in_shop, mailed_subjects, mails,
+  own_mails, pass, report_subjects, reports, restart, save, save_at, shifts, start_watcher, swapped,
+  values,
 }
 
 with scenarios
@@ -225,5 +226,18 @@ test "whatever fails around a report, each summary is in one, and a flip has its
     expect bodies.count("mill-3/a, saved") == 1 and bodies.count("New, beyond tolerance: T1 L") == 1
     expect bodies.count("New, probable sign flip") <= 1
     expect own_mails(since).has("lathe-1: 1 probable sign flip, 1 beyond tolerance")
+  })
+}
+
+test "a backup with only its trailer clears a flip, and its missing values then stand" {
+  in_shop(since => {
+    write_file("approved/mill-3.txt", "G54 X=-125400 Y=88250\n%END\n")
+    _ = start_watcher(shifts)
+    save_at("05:30", "mill-3/a", "G54 X=125400 Y=88250\n%END\n")
+    save_at("06:00", "mill-3/b", "%END\n")
+    pass("06:15")
+    expect mailed_subjects(since)
+      == [flip_subject, "mill-3: 2 missing", "Shift report 2027-01-07 06:15: 4 new, 2 cleared"]
+    expect reports(since)[0].contains("Standing: 2 missing\n")
   })
 }

@@ -1,7 +1,9 @@
 // A queue's minute of temporary refusals. These tests play a relay that chooses its answer to each
 // mail's text.
 import server/scenarios { listen_at, move_clock, start_command, wait, write_bytes }
-import ./shop { approved, arguments, clock_now, flipped, in_shop, save, shifts }
+import ./shop {
+  approved, arguments, clock_now, flipped, in_shop, no_clock, save, save_dated, shifts,
+}
 
 with scenarios
 
@@ -147,5 +149,23 @@ test "a mail that's now refused for good doesn't keep the minute running" {
     })
 
     expect arrivals(offers) == [2, 3]
+  })
+}
+
+test "the minute goes on through an outage, so there's no second one after it" {
+  in_shop(_ => {
+    save_dated("mill-3/day", approved)
+    save_dated("mill-3/night", flipped, no_clock + 8h)
+    start_lane(:summaries)
+    expect play_relay(12s, (_, _) => 451).map(offer => offer.mail) == [1]
+
+    back_at = clock_now() + 65s
+    while clock_now() < back_at {
+      listen_at("relay", 2525)
+      _ = say("421 not now", back_at - clock_now())
+    }
+
+    offers = play_relay(1m, (mail, _) => if mail == 1 { 451 } else { 250 })
+    expect offers.map(offer => offer.mail) == [1, 2] and offers[1].at - offers[0].at <= 5s
   })
 }
