@@ -5,8 +5,9 @@ import tasks
 import ./backups { Backups, Snapshot }
 import ./baselines { Baselines, NoBaseline }
 import ./drift { Tolerance }
+import ./ids { Role, Topic }
 import ./journal { Journal }
-import ./ledger { Current, Ledger, Role, Topic }
+import ./ledger { Current, Ledger }
 import ./offsets { ParseError }
 import ./outbox { Outbox }
 import ./report { Note }
@@ -392,7 +393,7 @@ fn Checker.report(edit self, topic: Topic, summary: Summary, note: Note) {
   @journal.settle_draft() catch _ {}
 }
 
-fn held_id_of(snapshot: Snapshot) -> Text { ledger.digest_of([snapshot.name]) }
+fn held_id_of(snapshot: Snapshot) -> Text { ids.digest_of([snapshot.name]) }
 
 fn leave_for_later(name: Str) {
   Log.line("{name} has no trailer yet, so it's left for later")

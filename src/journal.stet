@@ -8,7 +8,8 @@ import bytes { Bytes }
 import io
 import zone { LocalTime }
 import ./drift { Finding }
-import ./ledger { Ledger, Topic }
+import ./ids { Entry, Topic }
+import ./ledger { Ledger }
 import ./outbox { Outbox }
 import ./report { Note, Report }
 import ./schedule { largest_adjustment }
@@ -56,7 +57,7 @@ fn NoteName.draft_file(self) -> Text { @file() + draft_suffix }
 
 fn NoteName.from_file(file: Str) -> NoteName? {
   (number, some(id)) = file.cut('-') else return none
-  _ = try ledger.Entry.from_id(id)
+  _ = try Entry.from_id(id)
   NoteName { number: try number.to_int(), id }
 }
 

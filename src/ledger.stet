@@ -1,116 +1,7 @@
 // What has been reported, and in which order. All of that is in the summaries' ids, which are the
 // names of their files, so it's saved together with each summary.
-import codec
-import sha256
 import system { FileTime }
-import ./backups { Snapshot }
-
-const digest_bytes = 20
-const tag_size = 16
-
-// Returns a name that's made from the facts that set something apart from any other.
-pub fn digest_of(facts: [[u8]]) -> Text {
-  var hash = sha256.Sha256.new()
-  for fact in facts {
-    hash.add("{fact.size}:")
-    hash.add(fact)
-  }
-
-  codec.hex(hash.digest()[..digest_bytes])
-}
-
-pub fn is_digest(text: Str) -> Bool { codec.from_hex(text)?.size == digest_bytes }
-
-fn tag_of(name: Str) -> Text { digest_of([name]).first_bytes(tag_size) }
-
-// What a summary is about, as hashes. `backup` stands for the date and the contents. One backup can
-// have several summaries, each with its own `digest`: one for each obstacle, and its comparison.
-pub data Topic {
-  controller: Text,
-  name: Text,
-  backup: Text,
-  digest: Text,
-  role: Role = :plain,
-  // Identifies one save of the backup, if the summaries of its earlier saves don't count for it.
-  save: Int? = none,
-}
-
-// A `current` summary makes its backup the controller's current one. An `aside` is on an older
-// backup with no flip or swap, and leaves the mail that's owed after an alarm to the next summary.
-pub type Role = plain | current(date: FileTime) | aside
-
-pub fn controller_tag(name: Str) -> Text { tag_of(backups.controller_of(name)) }
-
-pub fn Topic.of(snapshot: Snapshot) -> Topic {
-  // The date counts, so that a fault that's saved again next shift is reported again.
-  date = "{snapshot.version.modified}"
-  digest = match snapshot.contents {
-    :bytes(contents) => digest_of([snapshot.name, date, contents])
-    :unreadable(_) => digest_of([snapshot.name, date, "{snapshot.version.size}", ""])
-  }
-
-  Topic {
-    controller: controller_tag(snapshot.name),
-    name: tag_of(snapshot.name),
-    backup: digest.first_bytes(tag_size),
-    digest,
-  }
-}
-
-pub fn Topic.of_obstacle(snapshot: Snapshot, reason: Str) -> Topic {
-  version = snapshot.version
-  digest = digest_of([snapshot.name, "{version.modified}", "{version.size}", reason])
-  Topic { ..Topic.of(snapshot), digest }
-}
-
-// Shift reports are numbered and queued as if they had a controller, whose name no folder can have.
-const reports_tag: Text = tag_of("/")
-
-pub fn Topic.of_report(made_at: Moment, text: Str) -> Topic {
-  digest = digest_of(["{made_at.micros()}", text])
-  Topic { controller: reports_tag, name: reports_tag, backup: digest.first_bytes(tag_size), digest }
-}
-
-pub fn Topic.is_report(self) -> Bool { @controller == reports_tag }
-
-// Each controller's summaries are numbered from 1 as they're reported, since clocks can go back.
-pub data Entry { number: Int, topic: Topic }
-
-pub fn Entry.id(self) -> Text {
-  "{@number}-{@topic.digest}.{@topic.controller}.{@topic.name}.{@topic.backup}{@topic.marks()}"
-}
-
-fn Topic.marks(self) -> Text {
-  role: Text = match @role {
-    :plain => ""
-    :current(date) => ".current_{date}"
-    :aside => ".aside"
-  }
-
-  if @save is some(save) { "{role}.save_{save}" } else { role }
-}
-
-fn Topic.with_mark(self, mark: Str) -> Topic? {
-  match mark.cut('_') {
-    ("current", some(date)) => Topic { ..self, role: :current(try FileTime.read(date)) }
-    ("aside", none) => Topic { ..self, role: :aside }
-    ("save", some(save)) => Topic { ..self, save: try save.to_int() }
-    else => none
-  }
-}
-
-pub fn Entry.from_id(id: Str) -> Entry? {
-  (number, some(rest)) = id.cut('-') else return none
-  parts = rest.split('.').list()
-  [digest, controller, name, backup, ..] = parts else return none
-  if parts[..4].any(hash => codec.from_hex(hash) is none) { return none }
-  var topic = Topic { controller, name, backup, digest }
-  for mark in parts[4..] { topic = try topic.with_mark(mark) }
-  Entry { number: try number.to_int(), topic }
-}
-
-// A whole id is too long for a Message-ID, and its number and digest are enough to set it apart.
-pub fn message_id(id: Str) -> Str { id.cut('.').0 }
+import ./ids { Entry, Topic }
 
 pub data Latest { backup: Text, save: Int?, digests: Set<Text> }
 
@@ -121,7 +12,7 @@ fn Latest.is_about(self, topic: Topic) -> Bool {
 // A controller's last compared backup that wasn't older. `name` is a hash, as in a topic.
 pub data Current { name: Text, date: FileTime }
 
-pub fn Current.is_called(self, name: Str) -> Bool { @name == tag_of(name) }
+pub fn Current.is_called(self, name: Str) -> Bool { @name == ids.tag_of(name) }
 
 pub type Ledger {
   // The highest number of each controller.

@@ -6,7 +6,8 @@ import bytes
 import io
 import system { FileTime }
 import ./backups { Snapshot }
-import ./ledger { Current, Entry, Ledger, Topic }
+import ./ids { Entry, Topic }
+import ./ledger { Current, Ledger }
 import ./summary { Heading, Summary }
 
 // Enough of a summary for its subject and its heading.
@@ -39,7 +40,7 @@ pub fn Outbox.read_ledger(self) -> Ledger {
     files = io.list("{@top}/{folder}") catch io.Error { reason: :missing, .. } { continue }
     for file in files {
       if Entry.from_id(file.name) is some(entry) { entries.push(entry) }
-      if ledger.is_digest(file.name) { old_files.push(@old_file(folder, file)) }
+      if ids.is_digest(file.name) { old_files.push(@old_file(folder, file)) }
     }
   }
 
@@ -52,7 +53,7 @@ pub fn Outbox.read_ledger(self) -> Ledger {
   }
 
   in_turn = old_files.sorted_by(file => (file.turn, file.name))
-  Ledger(entries, inherited, Map.of(in_turn, file => (ledger.controller_tag(file.name), file.id)))
+  Ledger(entries, inherited, Map.of(in_turn, file => (ids.controller_tag(file.name), file.id)))
 }
 
 // A summary from the first release, whose id is a bare digest. Only its text says which backup it's
@@ -101,7 +102,7 @@ pub fn Outbox.has(self, edit reported: Ledger, topic: Topic) -> Bool {
 // Returns the current backup of the controller that has a backup of this name.
 pub fn Outbox.current(self, edit reported: Ledger, name: Str) -> Current? {
   @resolve_doubt(edit reported)
-  reported.current.get(ledger.controller_tag(name))
+  reported.current.get(ids.controller_tag(name))
 }
 
 // Returns the id that `add` would now give to this summary.
@@ -168,12 +169,12 @@ pub fn Outbox.queues(self) -> List<List<Text>> {
       entries.push((entry, file.name))
     }
 
-    if ledger.is_digest(file.name) { old_files.push(@old_file("outbox", file)) }
+    if ids.is_digest(file.name) { old_files.push(@old_file("outbox", file)) }
   }
 
   var queues = Map<Text, List<Text>>()
   for file in old_files.sorted_by(file => (file.turn, file.name)) {
-    queues.get_or_insert(ledger.controller_tag(file.name), []).push(file.id)
+    queues.get_or_insert(ids.controller_tag(file.name), []).push(file.id)
   }
 
   for (entry, id) in entries.sorted_by(((entry, _)) => entry.number) {
@@ -211,7 +212,7 @@ pub fn Outbox.hold(self, id: Str, snapshot: Snapshot) {
 
 pub fn Outbox.held_ids(self) -> List<Text> {
   names = io.list_names("{@top}/held") catch io.Error { reason: :missing, .. } { return [] }
-  names.filter(name => ledger.is_digest(name))
+  names.filter(name => ids.is_digest(name))
 }
 
 // A damaged file counts as none, so that it can't hold up later backups of the same name.

@@ -5,7 +5,7 @@ import settings
 import smtp
 import tasks
 import tls
-import ./ledger
+import ./ids
 import ./summary { Summary }
 
 const reply_limit = 1m
@@ -64,7 +64,7 @@ pub fn Relay.send(self, id: Str, summary: Summary) {
   }
 
   var message = ""
-  mail.write(Clock.now(), ledger.message_id(id), edit message) catch e {
+  mail.write(Clock.now(), ids.message_id(id), edit message) catch e {
     fail Rejected { cause: error.other("it isn't a valid mail: {e}") }
   }
 
