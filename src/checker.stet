@@ -25,7 +25,7 @@ pub data Checker {
   baselines: Baselines,
   tolerance: Tolerance,
   outbox: Outbox,
-  reported: Ledger,
+  ledger: Ledger,
   journal: Journal,
   // This is none without --report-at, and each summary then gets a mail and no note.
   schedule: Schedule? = none,
@@ -46,7 +46,7 @@ pub data Checker {
 // A backup is `done` if there's nothing more to do until it changes.
 pub type Outcome = done | look_again
 
-// Backups that are ready together are reported in the order of this key.
+// Backups that are ready together are summarized in the order of this key.
 pub fn turn_of(name: Str, version: Version) -> (FileTime, Text) { (version.modified, name) }
 
 pub fn Checker.note_save(edit self, name: Str) { @saves[name] = Clock.now() }
@@ -163,7 +163,7 @@ fn Checker.examine(edit self, snapshot: Snapshot) -> Outcome {
   // A snapshot is never saved over an earlier one that still awaits its summary.
   claim before Outbox.hold(_, id, held) { held == snapshot and Checker.conclude(_, id) returned _ }
   claim if succeeds {
-    last Checker.report_unless_obstructed(_, tried) returned obstacle
+    last Checker.summarize(_, tried) returned obstacle
       and tried == snapshot
       and (obstacle is none or Outbox.hold returned _ or last Outbox.has returned true)
   }
@@ -171,9 +171,9 @@ fn Checker.examine(edit self, snapshot: Snapshot) -> Outcome {
   held_id = held_id_of(snapshot)
   @conclude(held_id)
 
-  reason = @report_unless_obstructed(snapshot) else return :done
+  reason = @summarize(snapshot) else return :done
   topic = @about_save(Topic.of_obstacle(snapshot, reason), snapshot)
-  if not @outbox.has(edit @reported, topic) {
+  if not @outbox.has(edit @ledger, topic) {
     @outbox.hold(held_id, snapshot)
     Log.line("{snapshot.name} can't be checked yet, because {system.unquoted_line(reason)}")
   }
@@ -182,7 +182,7 @@ fn Checker.examine(edit self, snapshot: Snapshot) -> Outcome {
   :look_again
 }
 
-// Gives a held snapshot its second try, and reports an obstacle that's still there.
+// Gives a held snapshot its second try, and a NOT CHECKED summary if the obstacle is still there.
 fn Checker.conclude(edit self, held_id: Str) {
   // It's only let go once it has a summary, or has turned out to be unfinished.
   claim before Outbox.release(_, id) {
@@ -194,11 +194,9 @@ fn Checker.conclude(edit self, held_id: Str) {
   }
 
   if @outbox.held(held_id) is some(held) {
-    if @reread(held) is some(snapshot) and @report_unless_obstructed(snapshot) is some(reason) {
+    if @reread(held) is some(snapshot) and @summarize(snapshot) is some(reason) {
       topic = @about_save(Topic.of_obstacle(snapshot, reason), snapshot)
-      if not @outbox.has(edit @reported, topic) {
-        @report_failure(topic, origin_of(snapshot), reason)
-      }
+      if not @outbox.has(edit @ledger, topic) { @save_failure(topic, origin_of(snapshot), reason) }
     }
 
     @outbox.release(held_id)
@@ -222,7 +220,7 @@ fn Checker.reread(self, held: Snapshot) -> Snapshot? {
 }
 
 // Returns the obstacle, if there's one that keeps the backup from being compared.
-fn Checker.report_unless_obstructed(edit self, snapshot: Snapshot) -> Text? {
+fn Checker.summarize(edit self, snapshot: Snapshot) -> Text? {
   // The findings are those of this backup, against its own controller's baseline.
   claim before Summary.of_findings(origin, findings, tolerance) {
     origin.name == snapshot.name
@@ -241,7 +239,7 @@ fn Checker.report_unless_obstructed(edit self, snapshot: Snapshot) -> Text? {
   }
 
   // Exactly the compared backups that aren't older become current.
-  claim before Checker.report(_, topic, _, note) {
+  claim before Checker.save_summary(_, topic, _, note) {
     if note.findings is none or note.origin.is_older {
       topic.role is not :current(_)
     } else {
@@ -256,7 +254,7 @@ fn Checker.report_unless_obstructed(edit self, snapshot: Snapshot) -> Text? {
   }
 
   // The report is told of the same findings as the summary.
-  claim before Checker.report(_, _, _, note) {
+  claim before Checker.save_summary(_, _, _, note) {
     if note.findings is some(noted) {
       Summary.of_findings(note.origin, noted, _) returned _
     } else {
@@ -275,13 +273,13 @@ fn Checker.report_unless_obstructed(edit self, snapshot: Snapshot) -> Text? {
   }
 
   topic = @about_save(Topic.of(snapshot), snapshot)
-  if @outbox.has(edit @reported, topic) { return none }
+  if @outbox.has(edit @ledger, topic) { return none }
 
   var origin = origin_of(snapshot)
   saved = offsets.parse(contents) catch e {
     match e {
       :unfinished => leave_for_later(snapshot.name)
-      :damaged(_, _) => @report_failure(topic, origin, "it's damaged ({e})")
+      :damaged(_, _) => @save_failure(topic, origin, "it's damaged ({e})")
     }
 
     return none
@@ -292,7 +290,7 @@ fn Checker.report_unless_obstructed(edit self, snapshot: Snapshot) -> Text? {
   origin.is_older = @is_older(snapshot)
   summary = Summary.of_findings(origin, findings, @tolerance)
   note = Note { origin, findings }
-  @report(Topic { ..topic, role: role_of(note, snapshot.version.modified) }, summary, note)
+  @save_summary(Topic { ..topic, role: role_of(note, snapshot.version.modified) }, summary, note)
   if not origin.is_older { @current_names[origin.controller] = snapshot.name }
   none
 }
@@ -301,11 +299,11 @@ fn Checker.report_unless_obstructed(edit self, snapshot: Snapshot) -> Text? {
 // is the machine's state. So a save that was seen is then no repeat of an earlier one.
 fn Checker.about_save(edit self, topic: Topic, snapshot: Snapshot) -> Topic {
   seen_saved_at = snapshot.seen_saved_at else return topic
-  has_rival = match @outbox.current(edit @reported, snapshot.name) {
+  has_rival = match @outbox.current(edit @ledger, snapshot.name) {
     some(current) =>
       current.date == snapshot.version.modified and not current.is_called(snapshot.name)
     // Earlier releases kept no current backup, and repeats alone would never make one.
-    none => @outbox.last_summary(@reported, topic)?.is_rival_of(origin_of(snapshot)) else false
+    none => @outbox.last_summary(@ledger, topic)?.is_rival_of(origin_of(snapshot)) else false
   }
 
   if has_rival { Topic { ..topic, save: seen_saved_at.micros() } } else { topic }
@@ -335,7 +333,7 @@ fn Checker.is_older(edit self, snapshot: Snapshot) -> Bool {
       }
   }
 
-  current = @outbox.current(edit @reported, snapshot.name) else return false
+  current = @outbox.current(edit @ledger, snapshot.name) else return false
   if current.date <= snapshot.version.modified { return false }
   @may_be_in_share(backups.controller_of(snapshot.name), current) catch e {
     if e.reason is :canceled { fail e }
@@ -357,11 +355,11 @@ fn Checker.may_be_in_share(edit self, controller: Str, current: Current) -> Bool
   listing.files[name].version.modified == current.date
 }
 
-fn Checker.report_failure(edit self, topic: Topic, origin: Origin, reason: Str) {
-  @report(topic, Summary.of_failure(origin, reason), Note { origin, findings: none })
+fn Checker.save_failure(edit self, topic: Topic, origin: Origin, reason: Str) {
+  @save_summary(topic, Summary.of_failure(origin, reason), Note { origin, findings: none })
 }
 
-fn Checker.report(edit self, topic: Topic, summary: Summary, note: Note) {
+fn Checker.save_summary(edit self, topic: Topic, summary: Summary, note: Note) {
   claim before Outbox.add(_, _, added, _, _) { added == topic }
 
   // No alarm waits for a report, and nothing does without --report-at.
@@ -380,13 +378,13 @@ fn Checker.report(edit self, topic: Topic, summary: Summary, note: Note) {
   }
 
   if @schedule is not none {
-    @journal.add_draft(@outbox.next_id(edit @reported, topic), note)
+    @journal.add_draft(@outbox.next_id(edit @ledger, topic), note)
   }
 
   is_mailed = @schedule is none
     or note.is_alarm()
-    or (not note.origin.is_older and @outbox.follows_alarm(edit @reported, topic))
-  @outbox.add(edit @reported, topic, summary, is_mailed)
+    or (not note.origin.is_older and @outbox.follows_alarm(edit @ledger, topic))
+  @outbox.add(edit @ledger, topic, summary, is_mailed)
   Console.print(summary.text())
 
   // If this fails, the next summary or report does it first.

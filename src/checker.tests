@@ -30,7 +30,7 @@ fn checker_with_backup() -> Checker {
     baselines: Baselines { folder: "approved" },
     tolerance: 10,
     outbox: Outbox.create("state"),
-    reported: Ledger([], Set()),
+    ledger: Ledger([], Set()),
     journal: Journal.open("state", Outbox.create("state")),
   }
 }
@@ -49,7 +49,7 @@ fn Checker.subjects(self) -> List<Text> {
   @outbox.queues().flat_map(ids => ids.map(id => @outbox.read(id).subject))
 }
 
-test "a backup whose reads keep failing in any way is reported once, and checked when they work" {
+test "a backup whose reads keep failing in any way is summarized once, and checked when they work" {
   var checker = checker_with_backup()
 
   // No disk answers :canceled, which means that the watcher is stopping.

@@ -73,7 +73,7 @@ pub fn Topic.of_report(made_at: Moment, text: Str) -> Topic {
 
 pub fn Topic.is_report(self) -> Bool { @controller == reports_tag }
 
-// Each controller's summaries are numbered from 1 as they're reported, since clocks can go back.
+// Each controller's summaries are numbered from 1 as they're saved, since clocks can go back.
 pub data Entry { number: Int, topic: Topic }
 
 pub fn Entry.id(self) -> Text {

@@ -184,7 +184,7 @@ fn Journal.read_note(edit self, name: NoteName) -> Note? {
 // Makes a report of the summaries that await one, and prints and queues it.
 pub fn Journal.make_report(
   edit self,
-  edit reported: Ledger,
+  edit ledger: Ledger,
   time: LocalTime,
   now: Moment,
   roll: Roll,
@@ -193,7 +193,7 @@ pub fn Journal.make_report(
   // A book is never saved over one whose report may not be in the outbox yet.
   claim before Journal.commit(journal, _) { journal.book.unqueued is none }
 
-  @catch_up(edit reported)
+  @catch_up(edit ledger)
   @settle_draft()
 
   var report = Report(@book.standing, roll.parked), warnings = roll.warnings
@@ -217,7 +217,7 @@ pub fn Journal.make_report(
 
   @commit(book)
   @last_made_at = made_at
-  @catch_up(edit reported)
+  @catch_up(edit ledger)
 }
 
 fn Journal.commit(edit self, take book: Book) {
@@ -230,7 +230,7 @@ fn Journal.commit(edit self, take book: Book) {
 }
 
 // Ends the reports, so that any later ones begin afresh. Returns false if a summary awaits one.
-pub fn Journal.try_to_end(edit self, edit reported: Ledger) -> Bool {
+pub fn Journal.try_to_end(edit self, edit ledger: Ledger) -> Bool {
   claim @book.unqueued is not none or is_queued(old @book)
 
   @settle_draft()
@@ -240,7 +240,7 @@ pub fn Journal.try_to_end(edit self, edit reported: Ledger) -> Bool {
     @is_behind = true
   }
 
-  @catch_up(edit reported)
+  @catch_up(edit ledger)
   true
 }
 
@@ -249,7 +249,7 @@ spec fn is_queued(book: Book) -> Bool {
 }
 
 // Finishes what a change to the book has begun. It can be repeated after a failure or a crash.
-pub fn Journal.catch_up(edit self, edit reported: Ledger) {
+pub fn Journal.catch_up(edit self, edit ledger: Ledger) {
   claim if succeeds { @book.unqueued is none }
 
   // A report is only let go, and its notes removed, once it's in the outbox.
@@ -263,8 +263,8 @@ pub fn Journal.catch_up(edit self, edit reported: Ledger) {
   if @book.unqueued is some(unqueued) {
     text = unqueued.summary.text()
     topic = Topic.of_report(unqueued.made_at, text)
-    if not @outbox.has(edit reported, topic) {
-      @outbox.add(edit reported, topic, unqueued.summary, is_mailed: true)
+    if not @outbox.has(edit ledger, topic) {
+      @outbox.add(edit ledger, topic, unqueued.summary, is_mailed: true)
       Console.print(text)
     }
 

@@ -12,13 +12,13 @@ with Stdout, Console = FakeStdout.new()
 with Log = FakeLog.new()
 
 // What a run of the watcher has in memory.
-data Run { journal: Journal, reported: Ledger }
+data Run { journal: Journal, ledger: Ledger }
 
 fn Run.new() -> Run {
   outbox = Outbox.create("state")
   var journal = Journal.open("state", outbox)
   _ = journal.start_of_shift(Clock.now())
-  Run { journal, reported: outbox.read_ledger() }
+  Run { journal, ledger: outbox.read_ledger() }
 }
 
 // Does what the checker does with a clean backup.
@@ -26,17 +26,17 @@ fn Run.check(edit self, name: Str, saved_at: Moment = Moment.epoch()) {
   version = Version { size: 0, modified: FileTime.from_seconds(0) }
   topic = Topic.of(Snapshot { name: "mill/{name}", version, contents: :bytes([]) })
   outbox = copy @journal.outbox
-  if outbox.has(edit @reported, topic) { return }
+  if outbox.has(edit @ledger, topic) { return }
   origin = Origin { controller: "mill", name: "mill/{name}", saved_at }
-  @journal.add_draft(outbox.next_id(edit @reported, topic), Note { origin, findings: [] })
-  outbox.add(edit @reported, topic, Summary.of_findings(origin, [], 10), is_mailed: name == "a")
+  @journal.add_draft(outbox.next_id(edit @ledger, topic), Note { origin, findings: [] })
+  outbox.add(edit @ledger, topic, Summary.of_findings(origin, [], 10), is_mailed: name == "a")
   @journal.settle_draft()
 }
 
 fn Run.report(edit self, is_last: Bool = false) {
   _ = tasks.sleep(1m)
   @journal.make_report(
-    edit @reported,
+    edit @ledger,
     Zone.new_utc().to_local(Clock.now()),
     Clock.now(),
     Roll {},
@@ -46,8 +46,8 @@ fn Run.report(edit self, is_last: Bool = false) {
 
 fn end_reports() {
   outbox = Outbox.create("state")
-  var run = Run { journal: Journal.open("state", outbox), reported: outbox.read_ledger() }
-  if not run.journal.try_to_end(edit run.reported) { run.report(is_last: true) }
+  var run = Run { journal: Journal.open("state", outbox), ledger: outbox.read_ledger() }
+  if not run.journal.try_to_end(edit run.ledger) { run.report(is_last: true) }
 }
 
 fn reports() -> List<Text> {
@@ -153,7 +153,7 @@ test "a report isn't taken for the last one, even if a clock that was set back m
   var run = Run()
   now = Clock.now()
   for _ in 0..3 {
-    run.journal.make_report(edit run.reported, Zone.new_utc().to_local(now), now, Roll {})
+    run.journal.make_report(edit run.ledger, Zone.new_utc().to_local(now), now, Roll {})
   }
 
   expect reports().size == 3

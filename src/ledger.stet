@@ -1,4 +1,4 @@
-// What has been reported, and in which order. All of that is in the summaries' ids, which are the
+// What has been summarized, and in which order. All of that is in the summaries' ids, which are the
 // names of their files, so it's saved together with each summary.
 import system { FileTime }
 import ./ids { Entry, Topic }
@@ -20,7 +20,7 @@ pub type Ledger {
   // The id of each controller's last summary that wasn't an aside.
   pub readonly last_ids: Map<Text, Text>,
   pub readonly current: Map<Text, Current> = Map(),
-  // The last backup that was reported under each name.
+  // The last backup that was summarized under each name.
   pub readonly latest: Map<Text, Latest> = Map(),
   // The first release's ids were bare digests. These are the last that it saved under each name.
   pub readonly inherited: Set<Text>,
@@ -48,7 +48,7 @@ pub fn Ledger.record(edit self, entry: Entry) {
   claim @numbers.get(entry.topic.controller) == entry.number
   claim @has(entry.topic)
 
-  // No other backup of that name counts as reported any more, whenever it was.
+  // No other backup of that name counts as summarized any more, whenever it was.
   claim every other: Topic {
     if other.name != entry.topic.name {
       @has(other) == (old self).has(other)

@@ -146,13 +146,13 @@ fn serve(options: Options) {
     fail error.other("another watcher is using {options.state}")
   }
 
-  reported = outbox.read_ledger()
+  ledger = outbox.read_ledger()
   checker = Checker {
     backups,
     baselines,
     tolerance: options.tolerance,
     outbox,
-    reported,
+    ledger,
     journal: Journal.open(options.state.path(), outbox),
     schedule: report_schedule,
     parked: options.parked_controllers(),

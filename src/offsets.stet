@@ -182,7 +182,7 @@ pub fn parse(file: [u8]) -> Offsets {
     every index in 0..lines.size { is_sound(lines, index) }
   }
 
-  // A finished file is only refused for a real mistake, and it's the first that's reported.
+  // A finished file is only refused for a real mistake, and it's the first that's named.
   claim if fails ParseError.damaged(number, _) {
     1 <= number <= lines.size
       and not is_sound(lines, number - 1)

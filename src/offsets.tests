@@ -39,7 +39,7 @@ test "the trailer is a whole line, and the last one" {
   expect parse("%END\nG54 X=1\n%END\n") fails :damaged(1, :bad_name)
 }
 
-test "a mistake is reported with its line" {
+test "a mistake is named with its line" {
   expect parse("\nX=1 Y=2\n%END") fails :damaged(2, :bad_name)
   expect parse("G54\n%END") fails :damaged(1, :no_axes)
   expect parse("G54 {each("X1", "=1", "X = 1")}\n%END") fails :damaged(1, :bad_axis)

@@ -1,5 +1,5 @@
 // The summaries and the held backups. Each summary is a file, which starts in outbox/ and is moved
-// to sent/. So one atomic save both queues a mail and, by the file's name, records its report. A
+// to sent/. So one atomic save both queues a mail and, by the file's name, records its summary. A
 // summary that's left to a shift report is saved in kept/ instead. A backup that can't be checked
 // yet is kept in held/ until it has a summary.
 import bytes
@@ -33,7 +33,7 @@ fn Outbox.sent_file(self, id: Str) -> Path { "{@top}/sent/{id}" }
 fn Outbox.kept_file(self, id: Str) -> Path { "{@top}/kept/{id}" }
 fn Outbox.held_file(self, id: Str) -> Path { "{@top}/held/{id}" }
 
-// Reads what has been reported. It has to be called before the mailer starts to move files.
+// Reads what has been summarized. It has to be called before the mailer starts to move files.
 pub fn Outbox.read_ledger(self) -> Ledger {
   var entries = List<Entry>(), old_files = List<OldFile>()
   for folder in summary_folders {
@@ -57,7 +57,7 @@ pub fn Outbox.read_ledger(self) -> Ledger {
 }
 
 // A summary from the first release, whose id is a bare digest. Only its text says which backup it's
-// about, and only its file's date, or else the backup's, says when it was reported.
+// about, and only its file's date, or else the backup's, says when it was saved.
 data OldFile { id: Text, name: Text, turn: (FileTime, Text) }
 
 // Returns the beginning of a summary, or none if it's missing or damaged, or can't be read.
@@ -87,28 +87,28 @@ pub fn Outbox.folder_of(self, id: Str) -> Text? {
   none
 }
 
-fn Outbox.resolve_doubt(self, edit reported: Ledger) {
-  entry = reported.in_doubt else return
-  if @folder_of(entry.id()) is not none { reported.record(entry) }
-  reported.in_doubt = none
+fn Outbox.resolve_doubt(self, edit ledger: Ledger) {
+  entry = ledger.in_doubt else return
+  if @folder_of(entry.id()) is not none { ledger.record(entry) }
+  ledger.in_doubt = none
 }
 
-// Returns true if the last backup that was reported under this name already has this summary.
-pub fn Outbox.has(self, edit reported: Ledger, topic: Topic) -> Bool {
-  @resolve_doubt(edit reported)
-  reported.is_repeat(topic)
+// Returns true if the last backup that was summarized under this name already has this summary.
+pub fn Outbox.has(self, edit ledger: Ledger, topic: Topic) -> Bool {
+  @resolve_doubt(edit ledger)
+  ledger.is_repeat(topic)
 }
 
 // Returns the current backup of the controller that has a backup of this name.
-pub fn Outbox.current(self, edit reported: Ledger, name: Str) -> Current? {
-  @resolve_doubt(edit reported)
-  reported.current.get(ids.controller_tag(name))
+pub fn Outbox.current(self, edit ledger: Ledger, name: Str) -> Current? {
+  @resolve_doubt(edit ledger)
+  ledger.current.get(ids.controller_tag(name))
 }
 
 // Returns the id that `add` would now give to this summary.
-pub fn Outbox.next_id(self, edit reported: Ledger, topic: Topic) -> Text {
-  @resolve_doubt(edit reported)
-  reported.next_entry(topic).id()
+pub fn Outbox.next_id(self, edit ledger: Ledger, topic: Topic) -> Text {
+  @resolve_doubt(edit ledger)
+  ledger.next_entry(topic).id()
 }
 
 // A save that failed or was killed may have left a summary that only this makes durable.
@@ -119,15 +119,15 @@ pub fn Outbox.sync(self) {
 }
 
 // Returns true if this controller's last summary, apart from asides, was an alarm or may have been.
-pub fn Outbox.follows_alarm(self, edit reported: Ledger, topic: Topic) -> Bool {
-  @resolve_doubt(edit reported)
-  if not reported.last_ids.has(topic.controller) { return false }
-  @last_summary(reported, topic)?.is_alarm() else true
+pub fn Outbox.follows_alarm(self, edit ledger: Ledger, topic: Topic) -> Bool {
+  @resolve_doubt(edit ledger)
+  if not ledger.last_ids.has(topic.controller) { return false }
+  @last_summary(ledger, topic)?.is_alarm() else true
 }
 
 // Returns the beginning of that summary, if there's one and it can be read.
-pub fn Outbox.last_summary(self, reported: Ledger, topic: Topic) -> Summary? {
-  id = try reported.last_ids.get(topic.controller)
+pub fn Outbox.last_summary(self, ledger: Ledger, topic: Topic) -> Summary? {
+  id = try ledger.last_ids.get(topic.controller)
   for folder in summary_folders {
     if @start_of(folder, id) is some(last) { return last }
   }
@@ -135,12 +135,12 @@ pub fn Outbox.last_summary(self, reported: Ledger, topic: Topic) -> Summary? {
   none
 }
 
-pub fn Outbox.add(self, edit reported: Ledger, topic: Topic, summary: Summary, is_mailed: Bool) {
+pub fn Outbox.add(self, edit ledger: Ledger, topic: Topic, summary: Summary, is_mailed: Bool) {
   claim if succeeds {
     any io.save(_, saved, _) returned _ { saved == summary.text().bytes }
   }
 
-  claim if succeeds { reported.has(topic) }
+  claim if succeeds { ledger.has(topic) }
   claim if succeeds {
     last Ledger.record(_, entry) returned _ and entry.topic == topic
   }
@@ -148,20 +148,21 @@ pub fn Outbox.add(self, edit reported: Ledger, topic: Topic, summary: Summary, i
   // One that's to be mailed goes where the mailer looks.
   claim before io.save(file, _, _) { not is_mailed or Outbox.waiting_file returned file }
 
-  @resolve_doubt(edit reported)
-  entry = reported.next_entry(topic)
+  @resolve_doubt(edit ledger)
+  entry = ledger.next_entry(topic)
   if not is_mailed { io.make_folders("{@top}/kept") }
   file = if is_mailed { @waiting_file(entry.id()) } else { @kept_file(entry.id()) }
   io.save(file, summary.text()) catch e {
-    reported.in_doubt = entry
+    ledger.in_doubt = entry
     fail e
   }
 
-  reported.record(entry)
+  ledger.record(entry)
 }
 
 // Returns the ids of the summaries that haven't been sent, in a list for each controller and in the
-// order of their reports. A save that was cut short leaves a file with another kind of name.
+// order in which they were saved. A save that was cut short leaves a file with another kind of
+// name.
 pub fn Outbox.queues(self) -> List<List<Text>> {
   var entries = List<(Entry, Text)>(), old_files = List<OldFile>()
   for file in io.list("{@top}/outbox") {

@@ -120,7 +120,7 @@ pub fn Report.new(take standing: Map<Text, List<Finding>>, take parked: Set<Text
   Report { standing, parked }
 }
 
-// Adds a summary. They have to come in the order in which they were reported.
+// Adds a summary. They have to come in the order in which they were saved.
 pub fn Report.cover(edit self, note: Note) {
   spec who = note.origin.controller
   spec earlier = (old @standing).get(who) else []

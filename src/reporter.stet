@@ -82,7 +82,7 @@ fn Reporter.report_if_due(edit self, edit checker: Checker, files: Settling) {
   }
 
   since = checker.journal.start_of_shift(now)
-  checker.journal.catch_up(edit checker.reported)
+  checker.journal.catch_up(edit checker.ledger)
   slot = schedule.latest(now) else return
   if slot.due <= since { return }
 
@@ -91,12 +91,12 @@ fn Reporter.report_if_due(edit self, edit checker: Checker, files: Settling) {
   @waiting_since = slot.due
   if not @has_caught_up(checker, files) { return }
 
-  checker.journal.make_report(edit checker.reported, slot.local, now, call_roll(checker))
+  checker.journal.make_report(edit checker.ledger, slot.local, now, call_roll(checker))
 }
 
 // After a start without --report-at, makes one last report if any summary awaits one.
 fn end_reports(edit checker: Checker) {
-  if checker.journal.try_to_end(edit checker.reported) { return }
+  if checker.journal.try_to_end(edit checker.ledger) { return }
   local_zone = zone.local(system.time_zone()) catch e {
     Log.line("the last shift report's time is in UTC: {e}")
     Zone.new_utc()
@@ -104,7 +104,7 @@ fn end_reports(edit checker: Checker) {
 
   (now, roll) = (Clock.now(), call_roll(checker))
   time = local_zone.to_local(now)
-  checker.journal.make_report(edit checker.reported, time, now, roll, is_last: true)
+  checker.journal.make_report(edit checker.ledger, time, now, roll, is_last: true)
 }
 
 fn call_roll(checker: Checker) -> Roll {

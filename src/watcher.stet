@@ -11,7 +11,7 @@ import ./reporter { Reporter }
 import ./settling { Settling }
 import ./summary { Summary }
 
-// Linux reports nothing when another machine writes to an NFS or SMB mount, so the folders are
+// Linux sends no event when another machine writes to an NFS or SMB mount, so the folders are
 // also listed this often.
 pub const scan_interval = 1m
 
@@ -81,7 +81,7 @@ fn Watcher.ensure_watch(edit self) -> Text? {
   none
 }
 
-// Returns none if nothing has been reported by the time there's something else to do.
+// Returns none if no event has come by the time there's something else to do.
 fn Watcher.wait_for_changes(edit self) -> List<unix.Change>? {
   idle_time = @idle_time()
   edit tree = @tree else {

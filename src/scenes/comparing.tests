@@ -111,7 +111,7 @@ test "controllers that save at the same time are each compared with their own ba
   })
 }
 
-test "a damaged backup is reported as not checked" {
+test "a damaged backup is summarized as not checked" {
   in_shop(_ => {
     process = start_watcher()
     save("mill-3/night", "G54 X=12.5\n%END\n")
@@ -121,7 +121,7 @@ test "a damaged backup is reported as not checked" {
   })
 }
 
-test "a backup or a baseline of 16 MiB is used, and a larger one is reported" {
+test "a backup or a baseline of 16 MiB is used, and a larger one is NOT CHECKED" {
   in_shop(_ => {
     (path, contents) = each(("share/mill-3/night", flipped), ("approved/mill-3.txt", approved))
     excess = each(0, 1)

@@ -30,7 +30,7 @@ test "a report says that the share or the baselines can't be listed, and still n
     expect reports(since)[1].contains("The share can't be listed") == lost.has("share")
     expect reports(since)[1].contains("The baselines can't be listed") == lost.has("approved")
 
-    // When they're back, the checks go on, and nothing is reported twice.
+    // When they're back, the checks go on, and nothing is summarized twice.
     for folder in lost {
       if is_gone { rename("./{folder}.away", "./{folder}") } else { chmod("./{folder}", 0o755) }
     }

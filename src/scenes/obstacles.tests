@@ -14,7 +14,7 @@ import ./shop {
 
 with scenarios
 
-test "a backup with no usable baseline is reported once, and checked when it has one" {
+test "a backup with no usable baseline is summarized once, and checked when it has one" {
   in_shop(_ => {
     if each(true, false) {
       remove_file("approved/mill-3.txt")
@@ -34,7 +34,7 @@ test "a backup with no usable baseline is reported once, and checked when it has
   })
 }
 
-test "a backup that can't be read is reported once, and checked when it can be" {
+test "a backup that can't be read is summarized once, and checked when it can be" {
   in_shop(_ => {
     save("mill-3/night", flipped)
     chmod("share/mill-3/night", 0)
@@ -228,7 +228,7 @@ test "a summary that finds the disk full is saved when there's room" {
   })
 }
 
-test "backups that are saved over or removed while the disk is full are still reported" {
+test "backups that are saved over or removed while the disk is full are still summarized" {
   in_shop(_ => {
     process = start_watcher()
     has_baseline = each(true, false)

@@ -116,7 +116,7 @@ type Chores = List<Chore> where it.size <= 10
 // Which of one controller's backups should get a summary, and which of those are older.
 data FolderModel {
   files: Map<File, Backup> = Map(),
-  reported: Map<File, Backup> = Map(),
+  summarized: Map<File, Backup> = Map(),
   current: (File, Day)? = none,
   // For each summary, whether it should be marked as older.
   marks: List<Bool> = [],
@@ -126,8 +126,8 @@ data FolderModel {
 fn FolderModel.save(edit self, file: File, backup: Backup) {
   @files[file] = backup
   has_rival = @current is some((other, its_day)) and other != file and its_day == backup.day
-  if @reported.get(file) == backup and not has_rival { return }
-  @reported[file] = backup
+  if @summarized.get(file) == backup and not has_rival { return }
+  @summarized[file] = backup
 
   is_compared = backup.values is not :damaged
   is_older = is_compared
@@ -149,7 +149,7 @@ fn check_chores(chores: [Chore]) {
           backup.save_as(file)
           model.save(file, backup)
         }
-        :save_again(file) => if model.reported.get(file) is some(backup) {
+        :save_again(file) => if model.summarized.get(file) is some(backup) {
           backup.save_as(file)
           model.save(file, backup)
         }

@@ -13,7 +13,7 @@ import ./shop {
 
 with scenarios
 
-test "the backups that are there at the start are reported oldest first, and then by name" {
+test "the backups that are there at the start are summarized oldest first, and then by name" {
   in_shop(since => {
     for (name, day) in [("mon-b", 3), ("mon", 3), ("sun", 2), ("sat", 1), ("fri", 0)] {
       save_dated("mill-3/{name}", approved, no_clock + 24h * day)
@@ -162,7 +162,7 @@ test "each controller's mails arrive in the order of its backups" (events: Event
   })
 }
 
-test "mails go in the order of their reports, whatever dates their files have" {
+test "mails go in the order of their summaries, whatever dates their files have" {
   in_shop(since => {
     leave_old_summary("outbox/{old_clean_day}", "day", clean_subject)
     leave_old_summary("outbox/{old_flipped_night}", "night", flip_subject)

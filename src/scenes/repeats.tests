@@ -13,7 +13,7 @@ import ./shop {
 
 with scenarios
 
-test "a restart reports only what's new, even if the baseline has changed" {
+test "a restart summarizes only what's new, even if the baseline has changed" {
   in_shop(_ => {
     save("mill-3/day", flipped)
     first = start_watcher()
@@ -28,7 +28,7 @@ test "a restart reports only what's new, even if the baseline has changed" {
   })
 }
 
-test "a fault that's saved again next shift is reported again" {
+test "a fault that's saved again next shift is summarized again" {
   in_shop(_ => {
     process = start_watcher()
     for _ in 0..2 {
@@ -40,7 +40,7 @@ test "a fault that's saved again next shift is reported again" {
   })
 }
 
-test "a backup that's renamed is reported again" {
+test "a backup that's renamed is summarized again" {
   in_shop(_ => {
     process = start_watcher()
     save("mill-3/latest", flipped)
