@@ -5,6 +5,7 @@ import tasks
 import ./backups { Backups, Snapshot }
 import ./baselines { Baselines, NoBaseline }
 import ./drift { Tolerance }
+import ./held { Held }
 import ./ids { Role, Topic }
 import ./journal { Journal }
 import ./ledger { Current, Ledger }
@@ -25,6 +26,7 @@ pub data Checker {
   baselines: Baselines,
   tolerance: Tolerance,
   outbox: Outbox,
+  held: Held,
   ledger: Ledger,
   journal: Journal,
   // This is none without --report-at, and each summary then gets a mail and no note.
@@ -106,13 +108,13 @@ pub fn Checker.catch_up(edit self) {
     @conclude(id) catch e { log_delay("held/{id}", e) }
   }
 
-  @overdue = Set.of(@outbox.held_ids() catch e { return log_delay("the held backups", e) })
+  @overdue = Set.of(@held.ids() catch e { return log_delay("the held backups", e) })
 }
 
 fn Checker.overdue_in_order(self) -> List<Text> {
   var turns = Map<Text, (FileTime, Text)>()
   for id in @overdue {
-    held = @outbox.held(id) catch _ { none }
+    held = @held.read(id) catch _ { none }
     if held is some(snapshot) { turns[id] = turn_of(snapshot.name, snapshot.version) }
   }
 
@@ -153,7 +155,7 @@ fn Checker.examine_unsaved(edit self, controller: Str) -> Map<Text, Outcome> {
 }
 
 fn Checker.can_read_held(self, snapshot: Snapshot) -> Bool {
-  _ = @outbox.held(held_id_of(snapshot)) catch _ { return false }
+  _ = @held.read(held_id_of(snapshot)) catch _ { return false }
   true
 }
 
@@ -161,11 +163,11 @@ fn Checker.can_read_held(self, snapshot: Snapshot) -> Bool {
 // controller may save over its backup meanwhile, so the snapshot is held for a second try.
 fn Checker.examine(edit self, snapshot: Snapshot) -> Outcome {
   // A snapshot is never saved over an earlier one that still awaits its summary.
-  claim before Outbox.hold(_, id, held) { held == snapshot and Checker.conclude(_, id) returned _ }
+  claim before Held.hold(_, id, held) { held == snapshot and Checker.conclude(_, id) returned _ }
   claim if succeeds {
     last Checker.summarize(_, tried) returned obstacle
       and tried == snapshot
-      and (obstacle is none or Outbox.hold returned _ or last Outbox.has returned true)
+      and (obstacle is none or Held.hold returned _ or last Outbox.has returned true)
   }
 
   held_id = held_id_of(snapshot)
@@ -174,7 +176,7 @@ fn Checker.examine(edit self, snapshot: Snapshot) -> Outcome {
   reason = @summarize(snapshot) else return :done
   topic = @about_save(Topic.of_obstacle(snapshot, reason), snapshot)
   if not @outbox.has(edit @ledger, topic) {
-    @outbox.hold(held_id, snapshot)
+    @held.hold(held_id, snapshot)
     Log.line("{snapshot.name} can't be checked yet, because {system.unquoted_line(reason)}")
   }
 
@@ -185,7 +187,7 @@ fn Checker.examine(edit self, snapshot: Snapshot) -> Outcome {
 // Gives a held snapshot its second try, and a NOT CHECKED summary if the obstacle is still there.
 fn Checker.conclude(edit self, held_id: Str) {
   // It's only let go once it has a summary, or has turned out to be unfinished.
-  claim before Outbox.release(_, id) {
+  claim before Held.release(_, id) {
     id == held_id
       and (Outbox.add returned _
         or last Outbox.has returned true
@@ -193,13 +195,13 @@ fn Checker.conclude(edit self, held_id: Str) {
         or any Checker.reread(_, _) returned some(snapshot) { not snapshot.may_be_finished() })
   }
 
-  if @outbox.held(held_id) is some(held) {
+  if @held.read(held_id) is some(held) {
     if @reread(held) is some(snapshot) and @summarize(snapshot) is some(reason) {
       topic = @about_save(Topic.of_obstacle(snapshot, reason), snapshot)
       if not @outbox.has(edit @ledger, topic) { @save_failure(topic, origin_of(snapshot), reason) }
     }
 
-    @outbox.release(held_id)
+    @held.release(held_id)
   }
 
   @overdue.swap_remove(held_id)

@@ -30,6 +30,7 @@ fn checker_with_backup() -> Checker {
     baselines: Baselines { folder: "approved" },
     tolerance: 10,
     outbox: Outbox.create("state"),
+    held: Held.create("state"),
     ledger: Ledger([], Set()),
     journal: Journal.open("state", Outbox.create("state")),
   }
@@ -65,7 +66,7 @@ test "a backup that's busy raises no alarm until it has gone 10 minutes without 
   with Disk = RefusedReads { reason: :busy } { checker.look_for(10) }
   Fs.files["share/{name}"].push('\n')
   with Disk = RefusedReads { reason: :busy } { checker.look_for(10) }
-  expect checker.subjects() == [] and checker.outbox.held_ids() == []
+  expect checker.subjects() == [] and checker.held.ids() == []
   expect Log.lines.count(line => line.contains("is in use")) == 2
 
   // From then on it's like any other obstacle, which is mailed at the second try.

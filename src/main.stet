@@ -12,6 +12,7 @@ import ./backups { Backups }
 import ./baselines { Baselines }
 import ./checker { Checker }
 import ./drift { Tolerance }
+import ./held { Held }
 import ./journal { Journal }
 import ./mailer
 import ./outbox { Outbox }
@@ -22,16 +23,17 @@ import ./settling { Settling }
 import ./summary { Summary }
 import ./watcher
 
-// Only the outbox and the journal write to files, and package.stet keeps that in the state folder.
+// Only these write to files, and package.stet keeps that in the state folder.
 claim never uses files except [
   files.read,
   Outbox.create,
   Outbox.lock,
   Outbox.add,
   Outbox.mark_sent,
-  Outbox.hold,
-  Outbox.release,
   Outbox.sync,
+  Held.create,
+  Held.hold,
+  Held.release,
   Journal.save,
   Journal.rename,
   Journal.remove,
@@ -142,6 +144,7 @@ fn serve(options: Options) {
   check_apart([backups.top, baselines.folder, options.state.path()], may_be_lost)
 
   outbox = Outbox.create(options.state.path())
+  held = Held.create(options.state.path())
   _lock = outbox.lock() catch io.Error { reason: :busy, .. } {
     fail error.other("another watcher is using {options.state}")
   }
@@ -152,6 +155,7 @@ fn serve(options: Options) {
     baselines,
     tolerance: options.tolerance,
     outbox,
+    held,
     ledger,
     journal: Journal.open(options.state.path(), outbox),
     schedule: report_schedule,

@@ -1,11 +1,8 @@
-// The summaries and the held backups. Each summary is a file, which starts in outbox/ and is moved
-// to sent/. So one atomic save both queues a mail and, by the file's name, records its summary. A
-// summary that's left to a shift report is saved in kept/ instead. A backup that can't be checked
-// yet is kept in held/ until it has a summary.
-import bytes
+// The summaries' files. Each starts in outbox/ and is moved to sent/, so one atomic save both
+// queues a mail and, by the file's name, puts it on record. A summary that's left to a shift report
+// is saved in kept/ instead. A shift report is saved and mailed as a summary is.
 import io
 import system { FileTime }
-import ./backups { Snapshot }
 import ./ids { Entry, Topic }
 import ./ledger { Current, Ledger }
 import ./summary { Heading, Summary }
@@ -21,7 +18,6 @@ pub type Outbox { top: Path }
 pub fn Outbox.create(top: Path) -> Outbox {
   io.make_folders("{top}/outbox")
   io.make_folders("{top}/sent")
-  io.make_folders("{top}/held")
   Outbox { top }
 }
 
@@ -31,7 +27,6 @@ pub fn Outbox.lock(self) -> io.Lock { io.lock("{@top}/lock", 0s) }
 fn Outbox.waiting_file(self, id: Str) -> Path { "{@top}/outbox/{id}" }
 fn Outbox.sent_file(self, id: Str) -> Path { "{@top}/sent/{id}" }
 fn Outbox.kept_file(self, id: Str) -> Path { "{@top}/kept/{id}" }
-fn Outbox.held_file(self, id: Str) -> Path { "{@top}/held/{id}" }
 
 // Reads what has been summarized. It has to be called before the mailer starts to move files.
 pub fn Outbox.read_ledger(self) -> Ledger {
@@ -201,30 +196,3 @@ pub fn Outbox.mark_sent(self, id: Str) {
   io.make_folders("{@top}/sent")  // Someone may have removed it to free some space.
   io.rename(@waiting_file(id), @sent_file(id))
 }
-
-pub fn Outbox.hold(self, id: Str, snapshot: Snapshot) {
-  claim if succeeds {
-    any io.save(_, saved, _) returned _ { saved == bytes.encode(snapshot) }
-  }
-
-  io.make_folders("{@top}/held")
-  io.save(@held_file(id), bytes.encode(snapshot))
-}
-
-pub fn Outbox.held_ids(self) -> List<Text> {
-  names = io.list_names("{@top}/held") catch io.Error { reason: :missing, .. } { return [] }
-  names.filter(name => ids.is_digest(name))
-}
-
-// A damaged file counts as none, so that it can't hold up later backups of the same name.
-pub fn Outbox.held(self, id: Str) -> Snapshot? {
-  saved = io.read(@held_file(id)) catch io.Error { reason: :missing, .. } { return none }
-  snapshot = bytes.try_decode<Snapshot>(saved)
-  if snapshot is none {
-    Log.line("ignoring {@held_file(id).display()}, which is damaged")
-  }
-
-  snapshot
-}
-
-pub fn Outbox.release(self, id: Str) { io.remove(@held_file(id)) }

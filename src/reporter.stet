@@ -55,7 +55,7 @@ fn Reporter.has_caught_up(self, checker: Checker, files: Settling) -> Bool {
 
   // A backup that couldn't be checked gets its second try when it has settled after the next scan.
   second_tries_end = found_by + files.quiet_time + scan_interval + files.quiet_time
-  Clock.monotonic() >= second_tries_end or (checker.outbox.held_ids() catch _ { [] }).is_empty()
+  Clock.monotonic() >= second_tries_end or (checker.held.ids() catch _ { [] }).is_empty()
 }
 
 pub fn Reporter.look(edit self, edit checker: Checker, files: Settling) {
