@@ -9,6 +9,7 @@ import ./held { Held }
 import ./ids { Role, Topic }
 import ./journal { Journal }
 import ./ledger { Current, Ledger }
+import ./legacy
 import ./offsets { ParseError }
 import ./outbox { Outbox }
 import ./report { Note }
@@ -304,8 +305,8 @@ fn Checker.about_save(edit self, topic: Topic, snapshot: Snapshot) -> Topic {
   has_rival = match @outbox.current(edit @ledger, snapshot.name) {
     some(current) =>
       current.date == snapshot.version.modified and not current.is_called(snapshot.name)
-    // Earlier releases kept no current backup, and repeats alone would never make one.
-    none => @outbox.last_summary(@ledger, topic)?.is_rival_of(origin_of(snapshot)) else false
+    none => @outbox.last_summary(@ledger, topic) is some(last)
+      and legacy.is_rival(last, origin_of(snapshot))
   }
 
   if has_rival { Topic { ..topic, save: seen_saved_at.micros() } } else { topic }

@@ -31,7 +31,7 @@ fn checker_with_backup() -> Checker {
     tolerance: 10,
     outbox: Outbox.create("state"),
     held: Held.create("state"),
-    ledger: Ledger([], Set()),
+    ledger: Outbox.create("state").read_ledger(),
     journal: Journal.open("state", Outbox.create("state")),
   }
 }
@@ -47,7 +47,7 @@ fn Checker.look_for(edit self, minutes: Int) {
 }
 
 fn Checker.subjects(self) -> List<Text> {
-  @outbox.queues().flat_map(ids => ids.map(id => @outbox.read(id).subject))
+  @outbox.queues(:summaries).values().flat_map(queue => queue.map(id => @outbox.read(id).subject))
 }
 
 test "a backup whose reads keep failing in any way is summarized once, and checked when they work" {

@@ -52,7 +52,7 @@ fn end_reports() {
 
 fn reports() -> List<Text> {
   outbox = Outbox.create("state")
-  outbox.report_queue().map(id => outbox.read(id).text())
+  outbox.queues(:reports).values().flat_map(queue => queue.map(id => outbox.read(id).text()))
 }
 
 fn covered_names() -> List<Text> {

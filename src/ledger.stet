@@ -2,6 +2,7 @@
 // names of their files, so it's saved together with each summary.
 import system { FileTime }
 import ./ids { Entry, Topic }
+import ./legacy { Inheritance }
 
 pub data Latest { backup: Text, save: Int?, digests: Set<Text> }
 
@@ -22,18 +23,13 @@ pub type Ledger {
   pub readonly current: Map<Text, Current> = Map(),
   // The last backup that was summarized under each name.
   pub readonly latest: Map<Text, Latest> = Map(),
-  // The first release's ids were bare digests. These are the last that it saved under each name.
-  pub readonly inherited: Set<Text>,
+  inheritance: Inheritance,
   // A save that failed, but may have left its summary in the outbox all the same.
   pub in_doubt: Entry? = none,
 }
 
-pub fn Ledger.new(
-  entries: [Entry],
-  take inherited: Set<Text>,
-  take last_ids: Map<Text, Text> = Map(),
-) -> Ledger {
-  var ledger = Ledger { inherited, last_ids }
+pub fn Ledger.new(entries: [Entry], take inheritance: Inheritance) -> Ledger {
+  var ledger = Ledger { last_ids: inheritance.last_ids, inheritance }
   for entry in entries.sorted_by(entry => entry.number) { ledger.record(entry) }
   ledger
 }
@@ -90,7 +86,7 @@ fn Ledger.make_latest(edit self, topic: Topic) {
 }
 
 pub fn Ledger.has(self, topic: Topic) -> Bool {
-  latest = @latest.get(topic.name) else return topic.save is none and @inherited.has(topic.digest)
+  latest = @latest.get(topic.name) else return @inheritance.fits(topic)
   latest.is_about(topic) and latest.digests.has(topic.digest)
 }
 

@@ -4,7 +4,7 @@ import error
 import io
 import system
 import tasks
-import ./outbox { Outbox }
+import ./outbox { Lane, Outbox }
 import ./relay { Deferred, Rejected, Relay, TooLarge }
 
 const poll_interval = 2s
@@ -39,21 +39,13 @@ spec fn was_accepted(id: Str, at_entry: Set<Text>) -> Bool {
   at_entry.has(id) or Relay.send(_, id, _) returned _
 }
 
-// Each has a mailer of its own, so that a stalled report delays no alarm, nor the other way round.
-pub type Lane = summaries | reports
-
 // Runs until the task is canceled, or fails if the outbox can't be listed.
 pub fn run(outbox: Outbox, relay: Relay, lane: Lane) {
   var mailer = Mailer { outbox, relay }
   while tasks.sleep(poll_interval) is :woke {
     invariant every id in mailer.accepted { Relay.send(_, id, _) returned _ }
 
-    queues: List<List<Text>> = match lane {
-      :summaries => outbox.queues()
-      :reports => [outbox.report_queue()]
-    }
-
-    for queue in queues { mailer.send_in_order(queue) }
+    for _, queue in outbox.queues(lane) { mailer.send_in_order(queue) }
   }
 }
 

@@ -5,7 +5,8 @@ import io
 import system { FileTime }
 import ./ids { Entry, Topic }
 import ./ledger { Current, Ledger }
-import ./summary { Heading, Summary }
+import ./legacy { Inheritance }
+import ./summary { Summary }
 
 // Enough of a summary for its subject and its heading.
 const heading_bytes = 16 << 10
@@ -28,35 +29,30 @@ fn Outbox.waiting_file(self, id: Str) -> Path { "{@top}/outbox/{id}" }
 fn Outbox.sent_file(self, id: Str) -> Path { "{@top}/sent/{id}" }
 fn Outbox.kept_file(self, id: Str) -> Path { "{@top}/kept/{id}" }
 
-// Reads what has been summarized. It has to be called before the mailer starts to move files.
-pub fn Outbox.read_ledger(self) -> Ledger {
-  var entries = List<Entry>(), old_files = List<OldFile>()
-  for folder in summary_folders {
-    files = io.list("{@top}/{folder}") catch io.Error { reason: :missing, .. } { continue }
-    for file in files {
-      if Entry.from_id(file.name) is some(entry) { entries.push(entry) }
-      if ids.is_digest(file.name) { old_files.push(@old_file(folder, file)) }
-    }
-  }
+pub data SummaryFile { folder: Text, id: Text, modified: FileTime }
 
-  var inherited = Set<Text>()
-  for _, files in old_files.group_by(file => copy file.name) {
-    last = files.map(file => file.turn).max()
-    for file in files {
-      if file.turn == last { inherited.add(file.id) }
-    }
-  }
-
-  in_turn = old_files.sorted_by(file => (file.turn, file.name))
-  Ledger(entries, inherited, Map.of(in_turn, file => (ids.controller_tag(file.name), file.id)))
+fn Outbox.list(self, folder: Str) -> List<SummaryFile> {
+  listed = io.list("{@top}/{folder}")
+  listed.map(file => SummaryFile { folder, id: file.name, modified: file.stat.modified })
 }
 
-// A summary from the first release, whose id is a bare digest. Only its text says which backup it's
-// about, and only its file's date, or else the backup's, says when it was saved.
-data OldFile { id: Text, name: Text, turn: (FileTime, Text) }
+pub fn Outbox.list_all(self) -> List<SummaryFile> {
+  var files = List<SummaryFile>()
+  for folder in summary_folders {
+    files.append(@list(folder) catch io.Error { reason: :missing, .. } { continue })
+  }
+
+  files
+}
+
+// Reads what has been summarized. It has to be called before the mailer starts to move files.
+pub fn Outbox.read_ledger(self) -> Ledger {
+  files = @list_all()
+  Ledger(files.filter_map(file => Entry.from_id(file.id)), Inheritance.read(self, files))
+}
 
 // Returns the beginning of a summary, or none if it's missing or damaged, or can't be read.
-fn Outbox.start_of(self, folder: Str, id: Str) -> Summary? {
+pub fn Outbox.start_of(self, folder: Str, id: Str) -> Summary? {
   start = {
     file = io.open("{@top}/{folder}/{id}")
     file.read_exact(0, min(file.size(), heading_bytes))
@@ -65,13 +61,6 @@ fn Outbox.start_of(self, folder: Str, id: Str) -> Summary? {
   }
 
   Summary.from_text((try start).utf8_lossy())
-}
-
-fn Outbox.old_file(self, folder: Str, listed: io.Entry) -> OldFile {
-  // One that's damaged or can't be read stands alone, under its id.
-  heading = @start_of(folder, listed.name)?.heading()
-    else Heading { name: listed.name, saved_at: "" }
-  OldFile { id: listed.name, name: heading.name, turn: (listed.stat.modified, heading.saved_at) }
 }
 
 pub fn Outbox.folder_of(self, id: Str) -> Text? {
@@ -155,36 +144,30 @@ pub fn Outbox.add(self, edit ledger: Ledger, topic: Topic, summary: Summary, is_
   ledger.record(entry)
 }
 
-// Returns the ids of the summaries that haven't been sent, in a list for each controller and in the
-// order in which they were saved. A save that was cut short leaves a file with another kind of
-// name.
-pub fn Outbox.queues(self) -> List<List<Text>> {
-  var entries = List<(Entry, Text)>(), old_files = List<OldFile>()
-  for file in io.list("{@top}/outbox") {
-    if Entry.from_id(file.name) is some(entry) and not entry.topic.is_report() {
-      entries.push((entry, file.name))
-    }
+// Each has a mailer of its own, so that a stalled report delays no alarm, nor the other way round.
+pub type Lane = summaries | reports
 
-    if ids.is_digest(file.name) { old_files.push(@old_file("outbox", file)) }
-  }
+// Returns the ids of a lane's waiting mails, in the order in which they were saved. Each controller
+// has a queue under its tag, and the reports have one.
+pub fn Outbox.queues(self, lane: Lane) -> Map<Text, List<Text>> {
+  // The first release made no reports, so their lane needn't look up each file's date.
+  if lane is :reports { return enqueue(Map(), io.list_names("{@top}/outbox"), lane) }
 
-  var queues = Map<Text, List<Text>>()
-  for file in old_files.sorted_by(file => (file.turn, file.name)) {
-    queues.get_or_insert(ids.controller_tag(file.name), []).push(file.id)
-  }
-
-  for (entry, id) in entries.sorted_by(((entry, _)) => entry.number) {
-    queues.get_or_insert(entry.topic.controller, []).push(id)
-  }
-
-  queues.values()
+  files = @list("outbox")
+  enqueue(legacy.queues(self, files), files.map(file => file.id), lane)
 }
 
-// Returns the ids of the shift reports that haven't been sent, in their order.
-pub fn Outbox.report_queue(self) -> List<Text> {
-  entries = io.list_names("{@top}/outbox").filter_map(name => Entry.from_id(name))
-  reports = entries.filter(entry => entry.topic.is_report())
-  reports.sorted_by(entry => entry.number).map(entry => entry.id())
+// A save that was cut short leaves a file whose name isn't an id.
+fn enqueue(take queues: Map<Text, List<Text>>, names: [Text], lane: Lane) -> Map<Text, List<Text>> {
+  var waiting = List<(Entry, Str)>()
+  for name in names {
+    entry = Entry.from_id(name) else continue
+    if entry.topic.is_report() == (lane is :reports) { waiting.push((entry, name)) }
+  }
+
+  waiting.sort_by(((entry, _)) => entry.number)
+  for (entry, id) in waiting { queues.get_or_insert(entry.topic.controller, []).push(id) }
+  queues
 }
 
 pub fn Outbox.read(self, id: Str) -> Summary {

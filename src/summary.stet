@@ -230,23 +230,6 @@ pub fn Summary.shortened(self, id: Str) -> Summary {
   Summary { subject: @subject, body: "{beginning}\n\n{ending}\n" }
 }
 
-// A backup's name and date, as a summary prints them. The dates sort as text.
-pub data Heading { name: Text, saved_at: Text }
-
-// Returns none if this isn't a summary that was made here.
-pub fn Summary.heading(self) -> Heading? {
-  [backup, saved, ..] = @body.lines() else return none
-  Heading { name: try backup.strip_prefix("Backup: "), saved_at: try saved.strip_prefix("Saved: ") }
-}
-
-// Returns true if this is the comparison of a backup with another name and the same date.
-pub fn Summary.is_rival_of(self, origin: Origin) -> Bool {
-  heading = @heading() else return false
-  not @subject.ends_with(not_checked)
-    and heading.name != printf.replace_control_chars(origin.name)
-    and heading.saved_at == origin.date()
-}
-
 // Goes by the subject, so that it also works for a summary that was saved without a note.
 pub fn Summary.is_alarm(self) -> Bool {
   said = @subject.cut_last(':').1 else return true
