@@ -6,12 +6,12 @@ import ./backups { Backups, Snapshot }
 import ./baselines { Baselines, NoBaseline }
 import ./drift { Tolerance }
 import ./held { Held }
+import ./history { Current, History }
 import ./ids { Role, Topic }
 import ./journal { Journal }
-import ./ledger { Current, Ledger }
+import ./ledger { Ledger }
 import ./legacy
 import ./offsets { ParseError }
-import ./outbox { Outbox }
 import ./report { Note }
 import ./schedule { Schedule }
 import ./settling { Version }
@@ -26,7 +26,6 @@ pub data Checker {
   backups: Backups,
   baselines: Baselines,
   tolerance: Tolerance,
-  outbox: Outbox,
   held: Held,
   ledger: Ledger,
   journal: Journal,
@@ -168,7 +167,7 @@ fn Checker.examine(edit self, snapshot: Snapshot) -> Outcome {
   claim if succeeds {
     last Checker.summarize(_, tried) returned obstacle
       and tried == snapshot
-      and (obstacle is none or Held.hold returned _ or last Outbox.has returned true)
+      and (obstacle is none or Held.hold returned _ or last Ledger.accept_as_repeat returned true)
   }
 
   held_id = held_id_of(snapshot)
@@ -176,7 +175,7 @@ fn Checker.examine(edit self, snapshot: Snapshot) -> Outcome {
 
   reason = @summarize(snapshot) else return :done
   topic = @about_save(Topic.of_obstacle(snapshot, reason), snapshot)
-  if not @outbox.has(edit @ledger, topic) {
+  if not @ledger.accept_as_repeat(topic) {
     @held.hold(held_id, snapshot)
     Log.line("{snapshot.name} can't be checked yet, because {system.unquoted_line(reason)}")
   }
@@ -190,8 +189,8 @@ fn Checker.conclude(edit self, held_id: Str) {
   // It's only let go once it has a summary, or has turned out to be unfinished.
   claim before Held.release(_, id) {
     id == held_id
-      and (Outbox.add returned _
-        or last Outbox.has returned true
+      and (Ledger.add returned _
+        or last Ledger.accept_as_repeat returned true
         or Checker.reread returned none
         or any Checker.reread(_, _) returned some(snapshot) { not snapshot.may_be_finished() })
   }
@@ -199,7 +198,7 @@ fn Checker.conclude(edit self, held_id: Str) {
   if @held.read(held_id) is some(held) {
     if @reread(held) is some(snapshot) and @summarize(snapshot) is some(reason) {
       topic = @about_save(Topic.of_obstacle(snapshot, reason), snapshot)
-      if not @outbox.has(edit @ledger, topic) { @save_failure(topic, origin_of(snapshot), reason) }
+      if not @ledger.accept_as_repeat(topic) { @save_failure(topic, origin_of(snapshot), reason) }
     }
 
     @held.release(held_id)
@@ -251,7 +250,7 @@ fn Checker.summarize(edit self, snapshot: Snapshot) -> Text? {
   }
 
   // They're saved as they were worded, and only a damaged backup gets any other summary.
-  claim before Outbox.add(_, _, _, summary, _) {
+  claim before Ledger.add(_, _, summary, _) {
     (any Summary.of_findings(_, _, _) returned worded { summary == worded })
       or offsets.parse failed ParseError.damaged(_, _)
   }
@@ -267,7 +266,7 @@ fn Checker.summarize(edit self, snapshot: Snapshot) -> Text? {
 
   // A finished backup has a summary, unless the caller is told why not.
   claim if succeeds and result is none {
-    Outbox.has returned true or Outbox.add returned _ or not snapshot.may_be_finished()
+    Ledger.accept_as_repeat returned true or Ledger.add returned _ or not snapshot.may_be_finished()
   }
 
   contents = match snapshot.contents {
@@ -276,7 +275,7 @@ fn Checker.summarize(edit self, snapshot: Snapshot) -> Text? {
   }
 
   topic = @about_save(Topic.of(snapshot), snapshot)
-  if @outbox.has(edit @ledger, topic) { return none }
+  if @ledger.accept_as_repeat(topic) { return none }
 
   var origin = origin_of(snapshot)
   saved = offsets.parse(contents) catch e {
@@ -302,11 +301,12 @@ fn Checker.summarize(edit self, snapshot: Snapshot) -> Text? {
 // is the machine's state. So a save that was seen is then no repeat of an earlier one.
 fn Checker.about_save(edit self, topic: Topic, snapshot: Snapshot) -> Topic {
   seen_saved_at = snapshot.seen_saved_at else return topic
-  has_rival = match @outbox.current(edit @ledger, snapshot.name) {
+  history = @ledger.refresh()
+  origin = origin_of(snapshot)
+  has_rival = match history.current_of(origin.controller) {
     some(current) =>
       current.date == snapshot.version.modified and not current.is_called(snapshot.name)
-    none => @outbox.last_summary(@ledger, topic) is some(last)
-      and legacy.is_rival(last, origin_of(snapshot))
+    none => history.last_summary(origin.controller) is some(last) and legacy.is_rival(last, origin)
   }
 
   if has_rival { Topic { ..topic, save: seen_saved_at.micros() } } else { topic }
@@ -320,13 +320,13 @@ fn role_of(compared: Note, date: FileTime) -> Role {
 // Dates can go back, so a later one only counts for as long as its backup is in the share.
 fn Checker.is_older(edit self, snapshot: Snapshot) -> Bool {
   claim if succeeds and result {
-    last Outbox.current returned some(current) and current.date > snapshot.version.modified
+    last History.current_of returned some(current) and current.date > snapshot.version.modified
   }
 
   // A backup only passes for the machine's state if no later one is current, or that one is gone.
   claim if succeeds and not result {
-    last Outbox.current(_, _, name) returned found
-      and name == snapshot.name
+    last History.current_of(_, controller) returned found
+      and controller == snapshot.name.cut('/').0
       and if found is some(current) and current.date > snapshot.version.modified {
         Checker.may_be_in_share(_, _, current) returned false
           or Checker.may_be_in_share(_, _, current) failed io.Error {
@@ -336,7 +336,7 @@ fn Checker.is_older(edit self, snapshot: Snapshot) -> Bool {
       }
   }
 
-  current = @outbox.current(edit @ledger, snapshot.name) else return false
+  current = @ledger.refresh().current_of(backups.controller_of(snapshot.name)) else return false
   if current.date <= snapshot.version.modified { return false }
   @may_be_in_share(backups.controller_of(snapshot.name), current) catch e {
     if e.reason is :canceled { fail e }
@@ -363,10 +363,10 @@ fn Checker.save_failure(edit self, topic: Topic, origin: Origin, reason: Str) {
 }
 
 fn Checker.save_summary(edit self, topic: Topic, summary: Summary, note: Note) {
-  claim before Outbox.add(_, _, added, _, _) { added == topic }
+  claim before Ledger.add(_, added, _, _) { added == topic }
 
   // No alarm waits for a report, and nothing does without --report-at.
-  claim before Outbox.add(_, _, _, _, is_mailed) {
+  claim before Ledger.add(_, _, _, is_mailed) {
     is_mailed
       or (old @schedule is not none
         and note.findings is some(findings)
@@ -376,18 +376,18 @@ fn Checker.save_summary(edit self, topic: Topic, summary: Summary, note: Note) {
   }
 
   // With it, no summary is saved before its note is.
-  claim before Outbox.add(_, _, _, _, _) {
+  claim before Ledger.add(_, _, _, _) {
     old @schedule is none or Journal.add_draft(_, _, note) returned _
   }
 
   if @schedule is not none {
-    @journal.add_draft(@outbox.next_id(edit @ledger, topic), note)
+    @journal.add_draft(@ledger.refresh().next_entry(topic).id(), note)
   }
 
   is_mailed = @schedule is none
     or note.is_alarm()
-    or (not note.origin.is_older and @outbox.follows_alarm(edit @ledger, topic))
-  @outbox.add(edit @ledger, topic, summary, is_mailed)
+    or (not note.origin.is_older and @ledger.refresh().ends_in_alarm(note.origin.controller))
+  @ledger.add(topic, summary, is_mailed)
   Console.print(summary.text())
 
   // If this fails, the next summary or report does it first.

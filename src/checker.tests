@@ -1,4 +1,5 @@
 import system { FakeDisk, FakeLog, FakeStdout, FsError }
+import ./outbox { Outbox }
 
 with Fs, Disk, FileInfo, FileControl = FakeDisk.new()
 with Stdout, Console = FakeStdout.new()
@@ -29,9 +30,8 @@ fn checker_with_backup() -> Checker {
     backups: Backups { top: "share" },
     baselines: Baselines { folder: "approved" },
     tolerance: 10,
-    outbox: Outbox.create("state"),
     held: Held.create("state"),
-    ledger: Outbox.create("state").read_ledger(),
+    ledger: Ledger.open(Outbox.create("state")),
     journal: Journal.open("state", Outbox.create("state")),
   }
 }
@@ -47,7 +47,8 @@ fn Checker.look_for(edit self, minutes: Int) {
 }
 
 fn Checker.subjects(self) -> List<Text> {
-  @outbox.queues(:summaries).values().flat_map(queue => queue.map(id => @outbox.read(id).subject))
+  outbox = Outbox.create("state")
+  outbox.queues(:summaries).values().flat_map(queue => queue.map(id => outbox.read(id).subject))
 }
 
 test "a backup whose reads keep failing in any way is summarized once, and checked when they work" {

@@ -245,7 +245,7 @@ pub fn Journal.try_to_end(edit self, edit ledger: Ledger) -> Bool {
 }
 
 spec fn is_queued(book: Book) -> Bool {
-  book.unqueued is none or Outbox.add returned _ or Outbox.has returned true
+  book.unqueued is none or Ledger.add returned _ or Ledger.accept_as_repeat returned true
 }
 
 // Finishes what a change to the book has begun. It can be repeated after a failure or a crash.
@@ -263,8 +263,8 @@ pub fn Journal.catch_up(edit self, edit ledger: Ledger) {
   if @book.unqueued is some(unqueued) {
     text = unqueued.summary.text()
     topic = Topic.of_report(unqueued.made_at, text)
-    if not @outbox.has(edit ledger, topic) {
-      @outbox.add(edit ledger, topic, unqueued.summary, is_mailed: true)
+    if not ledger.accept_as_repeat(topic) {
+      ledger.add(topic, unqueued.summary, is_mailed: true)
       Console.print(text)
     }
 

@@ -18,18 +18,17 @@ fn Run.new() -> Run {
   outbox = Outbox.create("state")
   var journal = Journal.open("state", outbox)
   _ = journal.start_of_shift(Clock.now())
-  Run { journal, ledger: outbox.read_ledger() }
+  Run { journal, ledger: Ledger.open(outbox) }
 }
 
 // Does what the checker does with a clean backup.
 fn Run.check(edit self, name: Str, saved_at: Moment = Moment.epoch()) {
   version = Version { size: 0, modified: FileTime.from_seconds(0) }
   topic = Topic.of(Snapshot { name: "mill/{name}", version, contents: :bytes([]) })
-  outbox = copy @journal.outbox
-  if outbox.has(edit @ledger, topic) { return }
+  if @ledger.accept_as_repeat(topic) { return }
   origin = Origin { controller: "mill", name: "mill/{name}", saved_at }
-  @journal.add_draft(outbox.next_id(edit @ledger, topic), Note { origin, findings: [] })
-  outbox.add(edit @ledger, topic, Summary.of_findings(origin, [], 10), is_mailed: name == "a")
+  @journal.add_draft(@ledger.refresh().next_entry(topic).id(), Note { origin, findings: [] })
+  @ledger.add(topic, Summary.of_findings(origin, [], 10), is_mailed: name == "a")
   @journal.settle_draft()
 }
 
@@ -46,7 +45,7 @@ fn Run.report(edit self, is_last: Bool = false) {
 
 fn end_reports() {
   outbox = Outbox.create("state")
-  var run = Run { journal: Journal.open("state", outbox), ledger: outbox.read_ledger() }
+  var run = Run { journal: Journal.open("state", outbox), ledger: Ledger.open(outbox) }
   if not run.journal.try_to_end(edit run.ledger) { run.report(is_last: true) }
 }
 

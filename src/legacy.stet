@@ -1,6 +1,7 @@
 // All that's only needed for a state folder that an earlier release wrote.
 import printf
 import system { FileTime }
+import ./history { History }
 import ./ids { Topic }
 import ./outbox { Outbox, SummaryFile }
 import ./summary { Origin, Summary }
@@ -63,8 +64,16 @@ pub fn Inheritance.read(outbox: Outbox, files: [SummaryFile]) -> Inheritance {
   }
 }
 
-pub fn Inheritance.fits(self, topic: Topic) -> Bool {
-  topic.save is none and @digests.has(topic.digest)
+// An inherited digest may fit several backups, so it's taken to be about the first that it fits.
+pub fn Inheritance.hand_over(self, edit history: History, topic: Topic) {
+  claim history.has(topic)
+    == if (old history).knows_name(topic) {
+      (old history).has(topic)
+    } else {
+      topic.save is none and @digests.has(topic.digest)
+    }
+
+  if topic.save is none and @digests.has(topic.digest) { history.adopt(topic) }
 }
 
 // Earlier releases kept no current backup, and repeats alone would never make one. So this asks of

@@ -14,6 +14,7 @@ import ./checker { Checker }
 import ./drift { Tolerance }
 import ./held { Held }
 import ./journal { Journal }
+import ./ledger { Ledger }
 import ./mailer
 import ./outbox { Outbox }
 import ./relay { Relay }
@@ -28,7 +29,7 @@ claim never uses files except [
   files.read,
   Outbox.create,
   Outbox.lock,
-  Outbox.add,
+  Outbox.save,
   Outbox.mark_sent,
   Outbox.sync,
   Held.create,
@@ -149,12 +150,11 @@ fn serve(options: Options) {
     fail error.other("another watcher is using {options.state}")
   }
 
-  ledger = outbox.read_ledger()
+  ledger = Ledger.open(outbox)
   checker = Checker {
     backups,
     baselines,
     tolerance: options.tolerance,
-    outbox,
     held,
     ledger,
     journal: Journal.open(options.state.path(), outbox),

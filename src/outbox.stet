@@ -3,9 +3,8 @@
 // is saved in kept/ instead. A shift report is saved and mailed as a summary is.
 import io
 import system { FileTime }
-import ./ids { Entry, Topic }
-import ./ledger { Current, Ledger }
-import ./legacy { Inheritance }
+import ./ids { Entry }
+import ./legacy
 import ./summary { Summary }
 
 // Enough of a summary for its subject and its heading.
@@ -45,12 +44,6 @@ pub fn Outbox.list_all(self) -> List<SummaryFile> {
   files
 }
 
-// Reads what has been summarized. It has to be called before the mailer starts to move files.
-pub fn Outbox.read_ledger(self) -> Ledger {
-  files = @list_all()
-  Ledger(files.filter_map(file => Entry.from_id(file.id)), Inheritance.read(self, files))
-}
-
 // Returns the beginning of a summary, or none if it's missing or damaged, or can't be read.
 pub fn Outbox.start_of(self, folder: Str, id: Str) -> Summary? {
   start = {
@@ -63,36 +56,21 @@ pub fn Outbox.start_of(self, folder: Str, id: Str) -> Summary? {
   Summary.from_text((try start).utf8_lossy())
 }
 
+// As `start_of`, in whichever folder has it.
+pub fn Outbox.find_start(self, id: Str) -> Summary? {
+  for folder in summary_folders {
+    if @start_of(folder, id) is some(start) { return start }
+  }
+
+  none
+}
+
 pub fn Outbox.folder_of(self, id: Str) -> Text? {
   for folder in summary_folders {
     if io.exists("{@top}/{folder}/{id}") { return folder }
   }
 
   none
-}
-
-fn Outbox.resolve_doubt(self, edit ledger: Ledger) {
-  entry = ledger.in_doubt else return
-  if @folder_of(entry.id()) is not none { ledger.record(entry) }
-  ledger.in_doubt = none
-}
-
-// Returns true if the last backup that was summarized under this name already has this summary.
-pub fn Outbox.has(self, edit ledger: Ledger, topic: Topic) -> Bool {
-  @resolve_doubt(edit ledger)
-  ledger.is_repeat(topic)
-}
-
-// Returns the current backup of the controller that has a backup of this name.
-pub fn Outbox.current(self, edit ledger: Ledger, name: Str) -> Current? {
-  @resolve_doubt(edit ledger)
-  ledger.current.get(ids.controller_tag(name))
-}
-
-// Returns the id that `add` would now give to this summary.
-pub fn Outbox.next_id(self, edit ledger: Ledger, topic: Topic) -> Text {
-  @resolve_doubt(edit ledger)
-  ledger.next_entry(topic).id()
 }
 
 // A save that failed or was killed may have left a summary that only this makes durable.
@@ -102,46 +80,9 @@ pub fn Outbox.sync(self) {
   }
 }
 
-// Returns true if this controller's last summary, apart from asides, was an alarm or may have been.
-pub fn Outbox.follows_alarm(self, edit ledger: Ledger, topic: Topic) -> Bool {
-  @resolve_doubt(edit ledger)
-  if not ledger.last_ids.has(topic.controller) { return false }
-  @last_summary(ledger, topic)?.is_alarm() else true
-}
-
-// Returns the beginning of that summary, if there's one and it can be read.
-pub fn Outbox.last_summary(self, ledger: Ledger, topic: Topic) -> Summary? {
-  id = try ledger.last_ids.get(topic.controller)
-  for folder in summary_folders {
-    if @start_of(folder, id) is some(last) { return last }
-  }
-
-  none
-}
-
-pub fn Outbox.add(self, edit ledger: Ledger, topic: Topic, summary: Summary, is_mailed: Bool) {
-  claim if succeeds {
-    any io.save(_, saved, _) returned _ { saved == summary.text().bytes }
-  }
-
-  claim if succeeds { ledger.has(topic) }
-  claim if succeeds {
-    last Ledger.record(_, entry) returned _ and entry.topic == topic
-  }
-
-  // One that's to be mailed goes where the mailer looks.
-  claim before io.save(file, _, _) { not is_mailed or Outbox.waiting_file returned file }
-
-  @resolve_doubt(edit ledger)
-  entry = ledger.next_entry(topic)
+pub fn Outbox.save(self, id: Str, summary: Summary, is_mailed: Bool) {
   if not is_mailed { io.make_folders("{@top}/kept") }
-  file = if is_mailed { @waiting_file(entry.id()) } else { @kept_file(entry.id()) }
-  io.save(file, summary.text()) catch e {
-    ledger.in_doubt = entry
-    fail e
-  }
-
-  ledger.record(entry)
+  io.save(if is_mailed { @waiting_file(id) } else { @kept_file(id) }, summary.text())
 }
 
 // Each has a mailer of its own, so that a stalled report delays no alarm, nor the other way round.
