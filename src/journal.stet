@@ -12,6 +12,7 @@ import ./ids { Entry, Topic }
 import ./ledger { Ledger }
 import ./outbox { Outbox }
 import ./report { Note, Report }
+import ./roll { Roll }
 import ./schedule { largest_adjustment }
 import ./summary { Summary }
 
@@ -33,21 +34,6 @@ pub data Book {
 pub data Unqueued { made_at: Moment, summary: Summary }
 
 pub Book is Bytes { is_saved = true }
-
-// The controllers that have a folder or a baseline, any trouble in finding them, and --parked.
-pub data Roll { controllers: List<Text> = [], warnings: List<Text> = [], parked: Set<Text> = Set() }
-
-pub fn Roll.is_blind(self) -> Bool { not @warnings.is_empty() }
-
-pub fn Roll.add(edit self, source: Str, list: fn() -> List<Text> fails io.Error) {
-  found = list() catch e {
-    if e.reason is :canceled { fail e }
-    @warnings.push("The {source} can't be listed ({e.reason}), so controllers may be left out.")
-    return
-  }
-
-  @controllers.append(found)
-}
 
 // A note's name is its number and its summary's id.
 data NoteName { number: Int, id: Text }
@@ -196,23 +182,22 @@ pub fn Journal.make_report(
   @catch_up(edit ledger)
   @settle_draft()
 
-  var report = Report(@book.standing, roll.parked), warnings = roll.warnings
+  var report = Report(@book.standing, roll)
   for name in @awaiting() {
     match @read_note(name) {
       some(note) => report.cover(note)
-      none => warnings.push("The note on the summary {name.id} can't be read, so it's left out.")
+      none => report.leave_out(name.id)
     }
   }
 
-  summary = report.summary(time, roll.controllers, warnings, roll.is_blind())
+  summary = report.to_mail(time)
 
   // A clock that was set back can show the same moment again, and this is still another report.
   made_at = if now == @last_made_at { now + 1us } else { now }
   unqueued = Unqueued { made_at, summary }
   var book = Book { covered: @last_number, unqueued }
   if not is_last {
-    controllers = report.controllers(roll.controllers)
-    book = Book { ..book, since: now, controllers, standing: report.standing }
+    book = Book { ..book, since: now, controllers: report.controllers(), standing: report.standing }
   }
 
   @commit(book)

@@ -18,7 +18,7 @@ import ./ledger { Ledger }
 import ./mailer
 import ./outbox { Outbox }
 import ./relay { Relay }
-import ./report
+import ./roll
 import ./schedule { Schedule }
 import ./settling { Settling }
 import ./summary { Summary }
@@ -92,7 +92,7 @@ type QuietTime = Duration where it > 0s, "must be more than 0s"
 type Address = Text where smtp.Address.parse(it) is not none, "isn't a mail address"
 type Sender = Text where relay.can_send_from(it), "isn't a mail address at a host name"
 type Times = Text where schedule.parse_times(it) is not none, "must be HH:MM times, with no repeat"
-type Names = Text where report.parse_names(it) is not none, "can't have an empty or repeated name"
+type Names = Text where roll.parse_names(it) is not none, "can't have an empty or repeated name"
 
 fn Options.mail_relay(self) -> Relay {
   Relay {
@@ -110,7 +110,7 @@ fn Options.report_schedule(self) -> Schedule? {
 
 fn Options.parked_controllers(self) -> Set<Text> {
   names = @parked else return Set()
-  report.parse_names(names) else panic("its type has checked it")
+  roll.parse_names(names) else panic("its type has checked it")
 }
 
 // The state folder is the only one that's written to, so this keeps the baselines safe. It also

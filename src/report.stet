@@ -2,7 +2,8 @@
 import bytes { Bytes }
 import printf
 import zone { LocalTime }
-import ./drift { Finding, Problem }
+import ./drift { Finding }
+import ./roll { Roll }
 import ./summary { Origin, Section, Summary }
 
 // What a report needs to know of a summary. One that's NOT CHECKED has none for its findings.
@@ -92,32 +93,22 @@ fn backup_line(origin: Origin, verdict: Str) -> Text {
   "  {printf.replace_control_chars(origin.name)}, saved {origin.date()}{origin.mark()}: {verdict}\n"
 }
 
-// Reads a list such as lathe-1,mill-7, and returns none if a name is empty or repeated.
-pub fn parse_names(text: Str) -> Set<Text>? {
-  var names = Set<Text>()
-  for name in text.split(',') {
-    if name.is_empty() or names.has(name) { return none }
-    names.add(name)
-  }
-
-  names
-}
-
 // A report that's being put together.
 pub type Report {
   // The findings of each controller's current backup.
   pub readonly standing: Map<Text, List<Finding>>,
-  // These have no paragraph, unless one of their summaries is covered.
-  parked: Set<Text>,
+  roll: Roll,
   // The lines about each controller's covered summaries.
   covered: Map<Text, Text> = Map(),
+  // A sentence for each summary whose note can't be read.
+  left_out: List<Text> = [],
   new_count: Int = 0,
   cleared_count: Int = 0,
   not_checked_count: Int = 0,
 }
 
-pub fn Report.new(take standing: Map<Text, List<Finding>>, take parked: Set<Text>) -> Report {
-  Report { standing, parked }
+pub fn Report.new(take standing: Map<Text, List<Finding>>, take roll: Roll) -> Report {
+  Report { standing, roll }
 }
 
 // Adds a summary. They have to come in the order in which they were saved.
@@ -184,19 +175,27 @@ pub fn Report.cover(edit self, note: Note) {
   @standing[controller] = findings
 }
 
-// Returns the controllers that the report knows of: these, and those with a covered summary.
-pub fn Report.controllers(self, known: [Text]) -> List<Text> {
+// Names a summary that can't be covered. Only the text says so, since the folders aren't at fault.
+pub fn Report.leave_out(edit self, id: Str) {
+  @left_out.push("The note on the summary {id} can't be read, so it's left out.")
+}
+
+// Returns the controllers that the report knows of, parked or not.
+pub fn Report.controllers(self) -> List<Text> { @with_covered(@roll.controllers) }
+
+fn Report.with_covered(self, known: [Text]) -> List<Text> {
   Set.of(known + @covered.keys()).keys().sorted()
 }
 
 // A parked controller still has a paragraph for its summaries, which may get no mail of their own.
-fn Report.listed(self, known: [Text]) -> List<Text> {
+fn Report.listed(self) -> List<Text> {
   claim every controller: Text {
     result.has(controller)
-      == (@covered.has(controller) or (known.has(controller) and not @parked.has(controller)))
+      == (@covered.has(controller)
+        or (@roll.controllers.has(controller) and not @roll.parked.has(controller)))
   }
 
-  @controllers(known.filter(controller => not @parked.has(controller)))
+  @with_covered(@roll.controllers.filter(controller => not @roll.parked.has(controller)))
 }
 
 fn Report.flips_and_swaps(self, controller: Str) -> List<Finding> {
@@ -220,9 +219,9 @@ fn Report.paragraph(self, controller: Str) -> Text {
 }
 
 // The subject, after its date and time.
-fn Report.headline(self, controllers: [Text], is_blind: Bool) -> Text {
-  claim if is_blind { result.starts_with("CHECK THE FOLDERS") }
-  claim if is_blind or @new_count > 0 { result != "nothing new" }
+fn Report.headline(self, controllers: [Text]) -> Text {
+  claim if @roll.blind_spots.size > 0 { result.starts_with("CHECK THE FOLDERS") }
+  claim if @roll.blind_spots.size > 0 or @new_count > 0 { result != "nothing new" }
 
   counts: List<(Int, Str)> = [
     (controllers.sum(controller => @flips_and_swaps(controller).size), "flipped or swapped"),
@@ -233,41 +232,36 @@ fn Report.headline(self, controllers: [Text], is_blind: Bool) -> Text {
   ]
   named = counts.filter(((count, _)) => count > 0)
   if named.is_empty() {
-    return if is_blind { "CHECK THE FOLDERS" } else { "nothing new" }
+    return if @roll.is_blind() { "CHECK THE FOLDERS" } else { "nothing new" }
   }
 
   listing = named.map(((count, words)) => "{count.with_commas()} {words}").join(", ")
-  if is_blind { "CHECK THE FOLDERS, {listing}" } else { listing }
+  if @roll.is_blind() { "CHECK THE FOLDERS, {listing}" } else { listing }
 }
 
 fn Report.parked_line(self) -> Text {
-  "Parked: {printf.replace_control_chars(@parked.keys().sorted().join(", "))}\n"
+  "Parked: {printf.replace_control_chars(@roll.parked.keys().sorted().join(", "))}\n"
 }
 
-// Each warning is a line. They come first, so that a shortened mail has them too. A report
-// `is_blind` if the folders don't show which controllers the shop has.
-pub fn Report.summary(
-  self,
-  time: LocalTime,
-  known: [Text],
-  warnings: [Text],
-  is_blind: Bool,
-) -> Summary {
-  claim result.subject.ends_with(@headline(@listed(known), is_blind))
+// Returns the report's subject and text. Warnings come first, so that a shortened mail has them
+// too.
+pub fn Report.to_mail(self, time: LocalTime) -> Summary {
+  claim result.subject.ends_with(@headline(@listed()))
 
   // Whoever is parked, no summary goes unmentioned, and nor does a working machine's silence.
   claim every _, lines in @covered { result.body.contains(lines) }
-  claim every controller in known {
-    @parked.has(controller) or result.body.contains(@paragraph(controller))
+  claim every controller in @roll.controllers {
+    @roll.parked.has(controller) or result.body.contains(@paragraph(controller))
   }
 
-  controllers = @listed(known)
+  controllers = @listed()
   minute = "{time.time.hour.zero_pad(2)}:{time.time.minute.zero_pad(2)}"
+  warnings = @roll.blind_spots + @left_out
   var paragraphs =
     warnings.map(warning => "{warning}\n") + controllers.map(controller => @paragraph(controller))
-  if not @parked.is_empty() { paragraphs.push(@parked_line()) }
+  if not @roll.parked.is_empty() { paragraphs.push(@parked_line()) }
   Summary {
-    subject: "Shift report {time.date} {minute}: {@headline(controllers, is_blind)}",
+    subject: "Shift report {time.date} {minute}: {@headline(controllers)}",
     body: paragraphs.join("\n"),
   }
 }

@@ -19,11 +19,12 @@ fn report_on(
   known: [Text] = ["mill"],
   parked: [Text] = [],
 ) -> Summary {
-  var first = Report(Map(), Set.of(parked))
+  roll = Roll { controllers: known, parked: Set.of(parked) }
+  var first = Report(Map(), roll)
   for note in earlier { first.cover(note) }
-  var second = Report(first.standing, Set.of(parked))
+  var second = Report(first.standing, roll)
   for note in notes { second.cover(note) }
-  second.summary(Zone.new_utc().to_local(morning + 15m), known, [], is_blind: false)
+  second.to_mail(Zone.new_utc().to_local(morning + 15m))
 }
 
 test "each kind of finding is named as new, and then as cleared, in a summary's order" {

@@ -2,7 +2,7 @@
 import system
 import zone { Zone }
 import ./checker { Checker }
-import ./journal { Roll }
+import ./roll { Roll }
 import ./schedule { Timekeeper }
 import ./settling { Settling }
 import ./watcher { scan_interval }
@@ -108,16 +108,5 @@ fn end_reports(edit checker: Checker) {
 }
 
 fn call_roll(checker: Checker) -> Roll {
-  var roll = Roll { parked: checker.parked }
-  roll.add("share", () => checker.backups.controllers())
-  roll.add("baselines", () => checker.baselines.controllers())
-
-  // Folders that aren't mounted look like this.
-  if roll.controllers.is_empty() and roll.warnings.is_empty() {
-    roll.warnings.push("The share and the baselines have no controllers.")
-  }
-
-  // A standing flip mustn't drop out of the report along with its folder.
-  if roll.is_blind() { roll.controllers.extend(checker.journal.book.controllers) }
-  roll
+  Roll.call(checker.backups, checker.baselines, checker.parked, checker.journal.book.controllers)
 }
