@@ -13,14 +13,14 @@ import ./ledger { Ledger }
 import ./outbox { Outbox }
 import ./report { Note, Report }
 import ./roll { Roll }
-import ./schedule { largest_adjustment }
 import ./summary { Summary }
+import ./timekeeper
 
 const book_name = "book"
 const draft_suffix = ".draft"
 
 pub data Book {
-  // Only a time after this one calls for a report. It's none if the reports have ended.
+  // The start of the shift, after which a time calls for a report, or none if the reports ended.
   since: Moment? = none,
   // The number of the last note that's in a report.
   covered: Int = 0,
@@ -116,21 +116,11 @@ pub fn Journal.sync(self) {
 
 fn Journal.save_book(self, book: Book) { @save(book_name, bytes.encode(book)) }
 
-// Returns the moment after which a time calls for a report. At first, nothing has been missed.
-pub fn Journal.start_of_shift(edit self, now: Moment) -> Moment {
-  // This is all that can show that the clock was set back while the watcher was stopped.
-  if @book.since is some(since) and since - now <= largest_adjustment { return since }
-  @book.since = now
+// Has each time after this one call for a report. The next `catch_up` saves that.
+pub fn Journal.set_start_of_shift(edit self, start: Moment) {
+  if @book.since == start { return }
+  @book.since = start
   @is_behind = true
-  now
-}
-
-// Has each time after this one call for a report, even if it has had one.
-pub fn Journal.go_back_to(edit self, time: Moment) {
-  if @book.since is some(since) and since > time {
-    @book.since = time
-    @is_behind = true
-  }
 }
 
 // Saves the note for a summary that's about to be saved under this id.
@@ -190,11 +180,8 @@ pub fn Journal.make_report(
     }
   }
 
-  summary = report.to_mail(time)
-
-  // A clock that was set back can show the same moment again, and this is still another report.
-  made_at = if now == @last_made_at { now + 1us } else { now }
-  unqueued = Unqueued { made_at, summary }
+  made_at = timekeeper.stamp_for(now, @last_made_at)
+  unqueued = Unqueued { made_at, summary: report.to_mail(time) }
   var book = Book { covered: @last_number, unqueued }
   if not is_last {
     book = Book { ..book, since: now, controllers: report.controllers(), standing: report.standing }

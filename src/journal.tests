@@ -17,7 +17,7 @@ data Run { journal: Journal, ledger: Ledger }
 fn Run.new() -> Run {
   outbox = Outbox.create("state")
   var journal = Journal.open("state", outbox)
-  _ = journal.start_of_shift(Clock.now())
+  journal.set_start_of_shift(timekeeper.start_of_shift(journal.book.since, none, Clock.now()))
   Run { journal, ledger: Ledger.open(outbox) }
 }
 

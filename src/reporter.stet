@@ -3,8 +3,8 @@ import system
 import zone { Zone }
 import ./checker { Checker }
 import ./roll { Roll }
-import ./schedule { Timekeeper }
 import ./settling { Settling }
+import ./timekeeper { Timekeeper }
 import ./watcher { scan_interval }
 
 // The clock can be set, so it's read again this often.
@@ -76,13 +76,12 @@ fn Reporter.report_if_due(edit self, edit checker: Checker, files: Settling) {
 
   (steady, now) = (Clock.monotonic(), Clock.now())
   @next_look = steady + look_interval
-  if @timekeeper.step_back(now, steady) is some(time) {
-    checker.journal.go_back_to(time)
-    @waiting_since = none
-  }
-
-  since = checker.journal.start_of_shift(now)
+  stepped_back_to = @timekeeper.notice_step_back(now, steady)
+  if stepped_back_to is not none { @waiting_since = none }
+  since = timekeeper.start_of_shift(checker.journal.book.since, stepped_back_to, now)
+  checker.journal.set_start_of_shift(since)
   checker.journal.catch_up(edit checker.ledger)
+
   slot = schedule.latest(now) else return
   if slot.due <= since { return }
 

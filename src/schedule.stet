@@ -2,12 +2,6 @@
 import time { TimeOfDay }
 import zone { LocalTime, Zone }
 
-// A clock that's set back by more than this was wrong, so the reports don't wait for it to return.
-pub const largest_adjustment = 3h
-
-// The two clocks can't be read at the same moment, so a step is measured to the nearest second.
-const jitter = 500ms
-
 // Reads a list such as 06:15,14:15,22:15, and returns none if a time is malformed or repeated.
 pub fn parse_times(text: Str) -> List<TimeOfDay>? {
   var times = List<TimeOfDay>()
@@ -51,27 +45,4 @@ pub fn Schedule.latest(self, now: Moment) -> Slot? {
   }
 
   passed.max_by(slot => (slot.due, slot.local.date, slot.local.time))
-}
-
-// Notices when the clock is set back, by comparing it with the steady clock.
-pub type Timekeeper {
-  shown: Moment,
-  read_at: MonotonicTime,
-  // The latest time that the clock has reached, so that several small steps add up.
-  furthest: Moment,
-}
-
-pub fn Timekeeper.new(now: Moment, steady: MonotonicTime) -> Timekeeper {
-  Timekeeper { shown: now, read_at: steady, furthest: now }
-}
-
-// If the clock has been set back by more than the largest adjustment, returns the earliest time
-// that it can have shown since the last call.
-pub fn Timekeeper.step_back(edit self, now: Moment, steady: MonotonicTime) -> Moment? {
-  elapsed = steady - @read_at
-  furthest = max(@furthest, @shown + elapsed)
-  self = Timekeeper(now, steady)
-  if furthest - now > largest_adjustment + jitter { return now - elapsed }
-  @furthest = furthest
-  none
 }
