@@ -8,12 +8,11 @@ import ./drift { Tolerance }
 import ./held { Held }
 import ./history { Current, History }
 import ./ids { Role, Topic }
-import ./journal { Journal }
 import ./ledger { Ledger }
 import ./legacy
 import ./offsets { ParseError }
+import ./records { Records }
 import ./report { Note }
-import ./schedule { Schedule }
 import ./settling { Version }
 import ./summary { Origin, Summary }
 
@@ -27,12 +26,6 @@ pub data Checker {
   baselines: Baselines,
   tolerance: Tolerance,
   held: Held,
-  ledger: Ledger,
-  journal: Journal,
-  // This is none without --report-at, and each summary then gets a mail and no note.
-  schedule: Schedule? = none,
-  // The controllers in --parked, which only matter to the reports.
-  parked: Set<Text> = Set(),
   // The ids of the snapshots that were already held at the last `catch_up`.
   overdue: Set<Text> = Set(),
   // The snapshots that a full or failing disk has kept waiting, by controller and in order.
@@ -53,13 +46,13 @@ pub fn turn_of(name: Str, version: Version) -> (FileTime, Text) { (version.modif
 
 pub fn Checker.note_save(edit self, name: Str) { @saves[name] = Clock.now() }
 
-pub fn Checker.check(edit self, name: Str, version: Version) -> Outcome {
+pub fn Checker.check(edit self, edit records: Records, name: Str, version: Version) -> Outcome {
   claim before drift.compare(_, _, tolerance) { tolerance == old @tolerance }
   claim before Summary.of_findings(_, _, tolerance) { tolerance == old @tolerance }
   claim Checker.examine_unsaved called
     or Backups.snapshot(_, name, version) returned none
     or Backups.snapshot(_, name, version) failed _
-  claim before Checker.examine_unsaved(checker, controller) {
+  claim before Checker.examine_unsaved(checker, _, controller) {
     last Backups.snapshot returned some(taken)
       and (checker.unsaved.get(controller) else []).has(taken)
   }
@@ -82,11 +75,11 @@ pub fn Checker.check(edit self, name: Str, version: Version) -> Outcome {
   controller = backups.controller_of(name)
   edit waiting = @unsaved.get_or_insert(controller, [])
   if waiting.last_where(other => other.name == name) != snapshot { waiting.push(snapshot) }
-  @examine_unsaved(controller)[name]
+  @examine_unsaved(edit records, controller)[name]
 }
 
 // Deals with the snapshots that no `check` may come back for, since their backups may be gone.
-pub fn Checker.catch_up(edit self) {
+pub fn Checker.catch_up(edit self, edit records: Records) {
   claim before drift.compare(_, _, tolerance) { tolerance == old @tolerance }
   claim before Summary.of_findings(_, _, tolerance) { tolerance == old @tolerance }
 
@@ -100,15 +93,20 @@ pub fn Checker.catch_up(edit self) {
 
   for controller in @unsaved.keys() {
     if not tasks.yield_now() { return }
-    _ = @examine_unsaved(controller)
+    _ = @examine_unsaved(edit records, controller)
   }
 
   for id in @overdue_in_order() {
     if not tasks.yield_now() { return }
-    @conclude(id) catch e { log_delay("held/{id}", e) }
+    @conclude(edit records, id) catch e { log_delay("held/{id}", e) }
   }
 
   @overdue = Set.of(@held.ids() catch e { return log_delay("the held backups", e) })
+}
+
+// Returns true if a backup that couldn't be checked still awaits its second try.
+pub fn Checker.owes_second_try(self) -> Bool {
+  not (@held.ids() catch _ { [] }).is_empty()
 }
 
 fn Checker.overdue_in_order(self) -> List<Text> {
@@ -123,10 +121,14 @@ fn Checker.overdue_in_order(self) -> List<Text> {
 }
 
 // Returns the outcome for each name that was waiting.
-fn Checker.examine_unsaved(edit self, controller: Str) -> Map<Text, Outcome> {
+fn Checker.examine_unsaved(
+  edit self,
+  edit records: Records,
+  controller: Str,
+) -> Map<Text, Outcome> {
   // None is dropped unexamined.
   claim every snapshot in (old @unsaved).get(controller) else [] {
-    Checker.examine(_, snapshot) returned _ or (@unsaved.get(controller) else []).has(snapshot)
+    Checker.examine(_, _, snapshot) returned _ or (@unsaved.get(controller) else []).has(snapshot)
   }
 
   var outcomes = Map<Text, Outcome>(), kept = List<Snapshot>(), is_stuck = false
@@ -138,7 +140,7 @@ fn Checker.examine_unsaved(edit self, controller: Str) -> Map<Text, Outcome> {
       continue
     }
 
-    outcomes[snapshot.name] = @examine(snapshot) catch e {
+    outcomes[snapshot.name] = @examine(edit records, snapshot) catch e {
       log_delay(snapshot.name, e)
 
       // The rest wait their turn, unless the trouble is a held copy that only this name needs.
@@ -161,21 +163,21 @@ fn Checker.can_read_held(self, snapshot: Snapshot) -> Bool {
 
 // An obstacle isn't mailed at once, so that a hiccup or a baseline in mid-edit raises no alarm. The
 // controller may save over its backup meanwhile, so the snapshot is held for a second try.
-fn Checker.examine(edit self, snapshot: Snapshot) -> Outcome {
+fn Checker.examine(edit self, edit records: Records, snapshot: Snapshot) -> Outcome {
   // A snapshot is never saved over an earlier one that still awaits its summary.
-  claim before Held.hold(_, id, held) { held == snapshot and Checker.conclude(_, id) returned _ }
+  claim before Held.hold(_, id, held) { held == snapshot and Checker.conclude(_, _, id) returned _ }
   claim if succeeds {
-    last Checker.summarize(_, tried) returned obstacle
+    last Checker.summarize(_, _, tried) returned obstacle
       and tried == snapshot
       and (obstacle is none or Held.hold returned _ or last Ledger.accept_as_repeat returned true)
   }
 
   held_id = held_id_of(snapshot)
-  @conclude(held_id)
+  @conclude(edit records, held_id)
 
-  reason = @summarize(snapshot) else return :done
-  topic = @about_save(Topic.of_obstacle(snapshot, reason), snapshot)
-  if not @ledger.accept_as_repeat(topic) {
+  reason = @summarize(edit records, snapshot) else return :done
+  topic = @about_save(edit records, Topic.of_obstacle(snapshot, reason), snapshot)
+  if not records.ledger.accept_as_repeat(topic) {
     @held.hold(held_id, snapshot)
     Log.line("{snapshot.name} can't be checked yet, because {system.unquoted_line(reason)}")
   }
@@ -185,7 +187,7 @@ fn Checker.examine(edit self, snapshot: Snapshot) -> Outcome {
 }
 
 // Gives a held snapshot its second try, and a NOT CHECKED summary if the obstacle is still there.
-fn Checker.conclude(edit self, held_id: Str) {
+fn Checker.conclude(edit self, edit records: Records, held_id: Str) {
   // It's only let go once it has a summary, or has turned out to be unfinished.
   claim before Held.release(_, id) {
     id == held_id
@@ -196,9 +198,11 @@ fn Checker.conclude(edit self, held_id: Str) {
   }
 
   if @held.read(held_id) is some(held) {
-    if @reread(held) is some(snapshot) and @summarize(snapshot) is some(reason) {
-      topic = @about_save(Topic.of_obstacle(snapshot, reason), snapshot)
-      if not @ledger.accept_as_repeat(topic) { @save_failure(topic, origin_of(snapshot), reason) }
+    if @reread(held) is some(snapshot) and @summarize(edit records, snapshot) is some(reason) {
+      topic = @about_save(edit records, Topic.of_obstacle(snapshot, reason), snapshot)
+      if not records.ledger.accept_as_repeat(topic) {
+        records.save_failure(topic, origin_of(snapshot), reason)
+      }
     }
 
     @held.release(held_id)
@@ -222,7 +226,7 @@ fn Checker.reread(self, held: Snapshot) -> Snapshot? {
 }
 
 // Returns the obstacle, if there's one that keeps the backup from being compared.
-fn Checker.summarize(edit self, snapshot: Snapshot) -> Text? {
+fn Checker.summarize(edit self, edit records: Records, snapshot: Snapshot) -> Text? {
   // The findings are those of this backup, against its own controller's baseline.
   claim before Summary.of_findings(origin, findings, tolerance) {
     origin.name == snapshot.name
@@ -235,13 +239,13 @@ fn Checker.summarize(edit self, snapshot: Snapshot) -> Text? {
   }
 
   claim before Summary.of_findings(origin, _, _) {
-    last Checker.is_older(_, asked) returned is_older
+    last Checker.is_older(_, _, asked) returned is_older
       and asked == snapshot
       and origin.is_older == is_older
   }
 
   // Exactly the compared backups that aren't older become current.
-  claim before Checker.save_summary(_, topic, _, note) {
+  claim before Records.save_summary(_, topic, _, note) {
     if note.findings is none or note.origin.is_older {
       topic.role is not :current(_)
     } else {
@@ -256,7 +260,7 @@ fn Checker.summarize(edit self, snapshot: Snapshot) -> Text? {
   }
 
   // The report is told of the same findings as the summary.
-  claim before Checker.save_summary(_, _, _, note) {
+  claim before Records.save_summary(_, _, _, note) {
     if note.findings is some(noted) {
       Summary.of_findings(note.origin, noted, _) returned _
     } else {
@@ -274,14 +278,14 @@ fn Checker.summarize(edit self, snapshot: Snapshot) -> Text? {
     :unreadable(reason) => return "it can't be read ({reason})"
   }
 
-  topic = @about_save(Topic.of(snapshot), snapshot)
-  if @ledger.accept_as_repeat(topic) { return none }
+  topic = @about_save(edit records, Topic.of(snapshot), snapshot)
+  if records.ledger.accept_as_repeat(topic) { return none }
 
   var origin = origin_of(snapshot)
   saved = offsets.parse(contents) catch e {
     match e {
       :unfinished => leave_for_later(snapshot.name)
-      :damaged(_, _) => @save_failure(topic, origin, "it's damaged ({e})")
+      :damaged(_, _) => records.save_failure(topic, origin, "it's damaged ({e})")
     }
 
     return none
@@ -289,19 +293,23 @@ fn Checker.summarize(edit self, snapshot: Snapshot) -> Text? {
 
   baseline = @baselines.read(origin.controller) catch NoBaseline(e) { return e.reason }
   findings = drift.compare(baseline, saved, @tolerance)
-  origin.is_older = @is_older(snapshot)
+  origin.is_older = @is_older(edit records, snapshot)
   summary = Summary.of_findings(origin, findings, @tolerance)
   note = Note { origin, findings }
-  @save_summary(Topic { ..topic, role: role_of(note, snapshot.version.modified) }, summary, note)
+  records.save_summary(
+    Topic { ..topic, role: role_of(note, snapshot.version.modified) },
+    summary,
+    note,
+  )
   if not origin.is_older { @current_names[origin.controller] = snapshot.name }
   none
 }
 
 // If the current backup has another name and the same date, only the order of the saves says which
 // is the machine's state. So a save that was seen is then no repeat of an earlier one.
-fn Checker.about_save(edit self, topic: Topic, snapshot: Snapshot) -> Topic {
+fn Checker.about_save(edit self, edit records: Records, topic: Topic, snapshot: Snapshot) -> Topic {
   seen_saved_at = snapshot.seen_saved_at else return topic
-  history = @ledger.refresh()
+  history = records.ledger.refresh()
   origin = origin_of(snapshot)
   has_rival = match history.current_of(origin.controller) {
     some(current) =>
@@ -318,7 +326,7 @@ fn role_of(compared: Note, date: FileTime) -> Role {
 }
 
 // Dates can go back, so a later one only counts for as long as its backup is in the share.
-fn Checker.is_older(edit self, snapshot: Snapshot) -> Bool {
+fn Checker.is_older(edit self, edit records: Records, snapshot: Snapshot) -> Bool {
   claim if succeeds and result {
     last History.current_of returned some(current) and current.date > snapshot.version.modified
   }
@@ -336,7 +344,8 @@ fn Checker.is_older(edit self, snapshot: Snapshot) -> Bool {
       }
   }
 
-  current = @ledger.refresh().current_of(backups.controller_of(snapshot.name)) else return false
+  current =
+    records.ledger.refresh().current_of(backups.controller_of(snapshot.name)) else return false
   if current.date <= snapshot.version.modified { return false }
   @may_be_in_share(backups.controller_of(snapshot.name), current) catch e {
     if e.reason is :canceled { fail e }
@@ -356,42 +365,6 @@ fn Checker.may_be_in_share(edit self, controller: Str, current: Current) -> Bool
     listing.files.keys().first_where(name => current.is_called(name)) else return listing.is_partial
   @current_names[controller] = name
   listing.files[name].version.modified == current.date
-}
-
-fn Checker.save_failure(edit self, topic: Topic, origin: Origin, reason: Str) {
-  @save_summary(topic, Summary.of_failure(origin, reason), Note { origin, findings: none })
-}
-
-fn Checker.save_summary(edit self, topic: Topic, summary: Summary, note: Note) {
-  claim before Ledger.add(_, added, _, _) { added == topic }
-
-  // No alarm waits for a report, and nothing does without --report-at.
-  claim before Ledger.add(_, _, _, is_mailed) {
-    is_mailed
-      or (old @schedule is not none
-        and note.findings is some(findings)
-        and every finding in findings {
-          finding.problem is :drift(_) | :missing(_, _) | :unapproved(_, _)
-        })
-  }
-
-  // With it, no summary is saved before its note is.
-  claim before Ledger.add(_, _, _, _) {
-    old @schedule is none or Journal.add_draft(_, _, note) returned _
-  }
-
-  if @schedule is not none {
-    @journal.add_draft(@ledger.refresh().next_entry(topic).id(), note)
-  }
-
-  is_mailed = @schedule is none
-    or note.is_alarm()
-    or (not note.origin.is_older and @ledger.refresh().ends_in_alarm(note.origin.controller))
-  @ledger.add(topic, summary, is_mailed)
-  Console.print(summary.text())
-
-  // If this fails, the next summary or report does it first.
-  @journal.settle_draft() catch _ {}
 }
 
 fn held_id_of(snapshot: Snapshot) -> Text { ids.digest_of([snapshot.name]) }

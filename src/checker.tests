@@ -1,4 +1,5 @@
 import system { FakeDisk, FakeLog, FakeStdout, FsError }
+import ./journal { Journal }
 import ./outbox { Outbox }
 
 with Fs, Disk, FileInfo, FileControl = FakeDisk.new()
@@ -23,69 +24,75 @@ const name = "mill/night"
 const flip_subject = "mill: 1 probable sign flip, 1 beyond tolerance"
 const unchecked_subject = "mill: offsets NOT CHECKED"
 
-fn checker_with_backup() -> Checker {
+// What a run of the watcher needs for its checks.
+data Run { checker: Checker, records: Records, outbox: Outbox }
+
+fn run_with_backup() -> Run {
   Fs.files["approved/mill.txt"] = "G54 X=-125400\n%END\n".bytes
   Fs.files["share/{name}"] = "G54 X=125400\n%END\n".bytes
-  Checker {
-    backups: Backups { top: "share" },
-    baselines: Baselines { folder: "approved" },
-    tolerance: 10,
-    held: Held.create("state"),
-    ledger: Ledger.open(Outbox.create("state")),
-    journal: Journal.open("state", Outbox.create("state")),
+  outbox = Outbox.create("state")
+  backups = Backups { top: "share" }
+  baselines = Baselines { folder: "approved" }
+  Run {
+    checker: Checker { backups, baselines, tolerance: 10, held: Held.create("state") },
+    records: Records {
+      ledger: Ledger.open(outbox),
+      journal: Journal.open("state", outbox),
+      has_reports: false,
+    },
+    outbox,
   }
 }
 
 // Does what the watcher does each minute, for as long as the checker asks for another look.
-fn Checker.look_for(edit self, minutes: Int) {
+fn Run.look_for(edit self, minutes: Int) {
   for _ in 0..minutes {
-    @catch_up()
-    found = @backups.look_up(name) else panic("it's there")
-    if @check(name, found.version) is :done { return }
+    @checker.catch_up(edit @records)
+    found = @checker.backups.look_up(name) else panic("it's there")
+    if @checker.check(edit @records, name, found.version) is :done { return }
     _ = tasks.sleep(1m)
   }
 }
 
-fn Checker.subjects(self) -> List<Text> {
-  outbox = Outbox.create("state")
-  outbox.queues(:summaries).values().flat_map(queue => queue.map(id => outbox.read(id).subject))
+fn Run.subjects(self) -> List<Text> {
+  @outbox.queues(:summaries).values().flat_map(queue => queue.map(id => @outbox.read(id).subject))
 }
 
 test "a backup whose reads keep failing in any way is summarized once, and checked when they work" {
-  var checker = checker_with_backup()
+  var run = run_with_backup()
 
   // No disk answers :canceled, which means that the watcher is stopping.
   failures = FsError.all.filter(reason => reason is not :canceled).map(reason => some(reason))
-  with Disk = RefusedReads { reason: each(failures + [none]) } { checker.look_for(60) }
-  expect checker.subjects() == [unchecked_subject]
-  checker.look_for(1)
-  expect checker.subjects() == [unchecked_subject, flip_subject]
+  with Disk = RefusedReads { reason: each(failures + [none]) } { run.look_for(60) }
+  expect run.subjects() == [unchecked_subject]
+  run.look_for(1)
+  expect run.subjects() == [unchecked_subject, flip_subject]
 }
 
 test "a backup that's busy raises no alarm until it has gone 10 minutes without changing" {
-  var checker = checker_with_backup()
-  with Disk = RefusedReads { reason: :busy } { checker.look_for(10) }
+  var run = run_with_backup()
+  with Disk = RefusedReads { reason: :busy } { run.look_for(10) }
   Fs.files["share/{name}"].push('\n')
-  with Disk = RefusedReads { reason: :busy } { checker.look_for(10) }
-  expect checker.subjects() == [] and checker.held.ids() == []
+  with Disk = RefusedReads { reason: :busy } { run.look_for(10) }
+  expect run.subjects() == [] and run.checker.held.ids() == []
   expect Log.lines.count(line => line.contains("is in use")) == 2
 
   // From then on it's like any other obstacle, which is mailed at the second try.
-  with Disk = RefusedReads { reason: :busy } { checker.look_for(3) }
-  expect checker.subjects() == [unchecked_subject]
+  with Disk = RefusedReads { reason: :busy } { run.look_for(3) }
+  expect run.subjects() == [unchecked_subject]
 }
 
 test "a backup that's removed while it's busy is forgotten" {
-  var checker = checker_with_backup()
-  with Disk = RefusedReads { reason: :busy } { checker.look_for(1) }
+  var run = run_with_backup()
+  with Disk = RefusedReads { reason: :busy } { run.look_for(1) }
   io.remove("share/mill/night")
-  checker.catch_up()
-  expect checker.refusals.is_empty() and checker.subjects() == []
+  run.checker.catch_up(edit run.records)
+  expect run.checker.refusals.is_empty() and run.subjects() == []
 }
 
 test "a summary is saved once, even if its save fails after the file is in place" {
-  var checker = checker_with_backup()
+  var run = run_with_backup()
   Fs.failing_changes = [Fs.changes_tried + each(0..12)]
-  checker.look_for(3)
-  expect checker.subjects() == [flip_subject]
+  run.look_for(3)
+  expect run.subjects() == [flip_subject]
 }

@@ -17,7 +17,9 @@ import ./journal { Journal }
 import ./ledger { Ledger }
 import ./mailer
 import ./outbox { Outbox }
+import ./records { Records }
 import ./relay { Relay }
+import ./reporter { Reporter }
 import ./roll
 import ./schedule { Schedule }
 import ./settling { Settling }
@@ -132,11 +134,12 @@ fn check_apart(folders: [Path], may_be_lost: Bool) {
 
 fn serve(options: Options) {
   report_schedule = options.report_schedule()
+  has_reports = report_schedule is not none
   backups = Backups { top: options.backups.path() }
   baselines = Baselines { folder: options.baselines.path() }
 
   // A mistyped path shows at once. But once the reports have begun, they tell of a lost folder.
-  may_be_lost = report_schedule is not none and journal.has_begun(options.state.path())
+  may_be_lost = has_reports and journal.has_begun(options.state.path())
   if not may_be_lost {
     _ = io.Folder.open_to_read(baselines.folder)
     _ = io.Folder.open_to_read(backups.top)
@@ -150,20 +153,16 @@ fn serve(options: Options) {
     fail error.other("another watcher is using {options.state}")
   }
 
-  ledger = Ledger.open(outbox)
-  checker = Checker {
-    backups,
-    baselines,
-    tolerance: options.tolerance,
-    held,
-    ledger,
+  records = Records {
+    ledger: Ledger.open(outbox),
     journal: Journal.open(options.state.path(), outbox),
-    schedule: report_schedule,
-    parked: options.parked_controllers(),
+    has_reports,
   }
 
+  checker = Checker { backups, baselines, tolerance: options.tolerance, held }
+  reporter = Reporter(report_schedule, options.parked_controllers(), backups, baselines)
   _ = tasks.all(
-    () => watcher.run(checker, options.settle),
+    () => watcher.run(backups, records, checker, reporter, options.settle),
     () => mailer.run(outbox, options.mail_relay(), :summaries),
     () => mailer.run(outbox, options.mail_relay(), :reports),
   )

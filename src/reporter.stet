@@ -1,8 +1,13 @@
 // Has each shift report made when it's due. It takes turns with the checks, in the watcher's loop.
 import system
 import zone { Zone }
+import ./backups { Backups }
+import ./baselines { Baselines }
 import ./checker { Checker }
+import ./journal { Journal }
+import ./records { Records }
 import ./roll { Roll }
+import ./schedule { Schedule }
 import ./settling { Settling }
 import ./timekeeper { Timekeeper }
 import ./watcher { scan_interval }
@@ -18,6 +23,11 @@ const punctuality = 3s
 const event_lag = 5s
 
 pub type Reporter {
+  // This is none without --report-at.
+  schedule: Schedule?,
+  parked: Set<Text>,
+  backups: Backups,
+  baselines: Baselines,
   // This is none once no more reports can come.
   next_look: MonotonicTime?,
   timekeeper: Timekeeper,
@@ -29,9 +39,21 @@ pub type Reporter {
   waiting_since: Moment? = none,
 }
 
-pub fn Reporter.new() -> Reporter {
+pub fn Reporter.new(
+  schedule: Schedule?,
+  parked: Set<Text>,
+  backups: Backups,
+  baselines: Baselines,
+) -> Reporter {
   now = Clock.monotonic()
-  Reporter { next_look: now, timekeeper: Timekeeper(Clock.now(), now) }
+  Reporter {
+    schedule,
+    parked,
+    backups,
+    baselines,
+    next_look: now,
+    timekeeper: Timekeeper(Clock.now(), now),
+  }
 }
 
 pub fn Reporter.time_to_next_look(self, now: MonotonicTime) -> Duration {
@@ -55,21 +77,21 @@ fn Reporter.has_caught_up(self, checker: Checker, files: Settling) -> Bool {
 
   // A backup that couldn't be checked gets its second try when it has settled after the next scan.
   second_tries_end = found_by + files.quiet_time + scan_interval + files.quiet_time
-  Clock.monotonic() >= second_tries_end or (checker.held.ids() catch _ { [] }).is_empty()
+  Clock.monotonic() >= second_tries_end or not checker.owes_second_try()
 }
 
-pub fn Reporter.look(edit self, edit checker: Checker, files: Settling) {
+pub fn Reporter.look(edit self, edit records: Records, checker: Checker, files: Settling) {
   if @time_to_next_look(Clock.monotonic()) > 0s { return }
-  @report_if_due(edit checker, files) catch e {
+  @report_if_due(edit records, checker, files) catch e {
     if e.reason is not :canceled { Log.line("can't save the shift report yet: {e}") }
     @next_look = Clock.monotonic() + retry_delay
     @waiting_since = none
   }
 }
 
-fn Reporter.report_if_due(edit self, edit checker: Checker, files: Settling) {
-  schedule = checker.schedule else {
-    end_reports(edit checker)
+fn Reporter.report_if_due(edit self, edit records: Records, checker: Checker, files: Settling) {
+  schedule = @schedule else {
+    @end_reports(edit records)
     @next_look = none
     return
   }
@@ -78,9 +100,9 @@ fn Reporter.report_if_due(edit self, edit checker: Checker, files: Settling) {
   @next_look = steady + look_interval
   stepped_back_to = @timekeeper.notice_step_back(now, steady)
   if stepped_back_to is not none { @waiting_since = none }
-  since = timekeeper.start_of_shift(checker.journal.book.since, stepped_back_to, now)
-  checker.journal.set_start_of_shift(since)
-  checker.journal.catch_up(edit checker.ledger)
+  since = timekeeper.start_of_shift(records.journal.book.since, stepped_back_to, now)
+  records.journal.set_start_of_shift(since)
+  records.journal.catch_up(edit records.ledger)
 
   slot = schedule.latest(now) else return
   if slot.due <= since { return }
@@ -90,22 +112,22 @@ fn Reporter.report_if_due(edit self, edit checker: Checker, files: Settling) {
   @waiting_since = slot.due
   if not @has_caught_up(checker, files) { return }
 
-  checker.journal.make_report(edit checker.ledger, slot.local, now, call_roll(checker))
+  records.journal.make_report(edit records.ledger, slot.local, now, @call_roll(records.journal))
 }
 
 // After a start without --report-at, makes one last report if any summary awaits one.
-fn end_reports(edit checker: Checker) {
-  if checker.journal.try_to_end(edit checker.ledger) { return }
+fn Reporter.end_reports(self, edit records: Records) {
+  if records.journal.try_to_end(edit records.ledger) { return }
   local_zone = zone.local(system.time_zone()) catch e {
     Log.line("the last shift report's time is in UTC: {e}")
     Zone.new_utc()
   }
 
-  (now, roll) = (Clock.now(), call_roll(checker))
+  (now, roll) = (Clock.now(), @call_roll(records.journal))
   time = local_zone.to_local(now)
-  checker.journal.make_report(edit checker.ledger, time, now, roll, is_last: true)
+  records.journal.make_report(edit records.ledger, time, now, roll, is_last: true)
 }
 
-fn call_roll(checker: Checker) -> Roll {
-  Roll.call(checker.backups, checker.baselines, checker.parked, checker.journal.book.controllers)
+fn Reporter.call_roll(self, journal: Journal) -> Roll {
+  Roll.call(@backups, @baselines, @parked, journal.book.controllers)
 }

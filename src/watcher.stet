@@ -7,6 +7,7 @@ import unix
 import ./backups { Backups, Listing, Sighting }
 import ./checker { Checker }
 import ./drift
+import ./records { Records }
 import ./reporter { Reporter }
 import ./settling { Settling }
 import ./summary { Summary }
@@ -16,6 +17,8 @@ import ./summary { Summary }
 pub const scan_interval = 1m
 
 type Watcher {
+  backups: Backups,
+  records: Records,
   checker: Checker,
   reporter: Reporter,
   files: Settling,
@@ -32,10 +35,16 @@ fn skips(name: [u8], _is_folder: Bool) -> Bool { backups.is_hidden(system.decode
 
 // Runs until the task is canceled. It fails if the backups folder is gone or can't be listed,
 // unless there are shift reports to say so.
-pub fn run(checker: Checker, quiet_time: Duration) {
+pub fn run(
+  backups: Backups,
+  take records: Records,
+  checker: Checker,
+  reporter: Reporter,
+  quiet_time: Duration,
+) {
   claim before drift.compare(_, _, tolerance) { tolerance == checker.tolerance }
   claim before Summary.of_findings(_, _, tolerance) { tolerance == checker.tolerance }
-  claim before Checker.check(_, name, version) {
+  claim before Checker.check(_, _, name, version) {
     last Settling.take_settled returned settled and settled.get(name) == version
   }
 
@@ -48,8 +57,10 @@ pub fn run(checker: Checker, quiet_time: Duration) {
   }
 
   var watcher = Watcher {
+    backups,
+    records,
     checker,
-    reporter: Reporter(),
+    reporter,
     files: Settling(quiet_time),
     next_scan: Clock.monotonic(),
   }
@@ -57,7 +68,7 @@ pub fn run(checker: Checker, quiet_time: Duration) {
   while not tasks.is_canceled() {
     if Clock.monotonic() >= watcher.next_scan or watcher.reporter.needs_scan() { watcher.scan() }
     watcher.check_settled()
-    watcher.reporter.look(edit watcher.checker, watcher.files)
+    watcher.reporter.look(edit watcher.records, watcher.checker, watcher.files)
     changes = watcher.wait_for_changes() else continue
     watcher.handle(changes)
   }
@@ -66,7 +77,7 @@ pub fn run(checker: Checker, quiet_time: Duration) {
 // Returns a warning if the folders can't be watched.
 fn Watcher.ensure_watch(edit self) -> Text? {
   if @tree is not none { return none }
-  top = @checker.backups.top
+  top = @backups.top
   @tree = file_watch.watch_tree_filtered(top, [], skips) catch e {
     cause = if e.reason is :too_many {
       "the system is out of inotify watches or open files"
@@ -126,7 +137,7 @@ fn Watcher.handle(edit self, changes: [unix.Change]) {
         @reporter.fall_behind()
       }
       :watch_ended => {
-        if @checker.schedule is none { fail io.error(@checker.backups.top, :missing) }
+        if not @records.has_reports { fail io.error(@backups.top, :missing) }
         @tree = none
         @reporter.fall_behind()
       }
@@ -139,7 +150,7 @@ fn Watcher.handle(edit self, changes: [unix.Change]) {
   now = Clock.monotonic()
   for name in written.union(retouched) {
     // If the file can't be looked up, the next scan either finds it or says why not.
-    match @checker.backups.look_up(name) catch _ { none } {
+    match @backups.look_up(name) catch _ { none } {
       some(found) => {
         @observe(name, found, now)
         if written.has(name) { @files.note_change(name, found.version, now) }
@@ -151,15 +162,15 @@ fn Watcher.handle(edit self, changes: [unix.Change]) {
 }
 
 fn Watcher.scan(edit self) {
-  @checker.catch_up()
+  @checker.catch_up(edit @records)
 
   // The watch begins before the listing, so that no file can arrive unseen between the two.
   watch_warning = @ensure_watch()
   var is_share_lost = false
-  var listing = @checker.backups.list() catch e {
-    if @checker.schedule is none or e.reason is :canceled { fail e }
+  var listing = @backups.list() catch e {
+    if not @records.has_reports or e.reason is :canceled { fail e }
     is_share_lost = true
-    Listing { warnings: ["can't list {@checker.backups.top.display()}: {e.reason}"] }
+    Listing { warnings: ["can't list {@backups.top.display()}: {e.reason}"] }
   }
 
   if watch_warning is some(warning) { listing.warnings.push(warning) }
@@ -192,6 +203,6 @@ fn Watcher.check_settled(edit self) {
   settled = @files.take_settled(Clock.monotonic())
   for name in settled.keys().sorted_by(name => checker.turn_of(name, settled[name])) {
     if not tasks.yield_now() { return }
-    if @checker.check(name, settled[name]) is :look_again { @files.forget(name) }
+    if @checker.check(edit @records, name, settled[name]) is :look_again { @files.forget(name) }
   }
 }
