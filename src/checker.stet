@@ -6,11 +6,10 @@ import ./backups { Backups, Snapshot }
 import ./baselines { Baselines, NoBaseline }
 import ./drift { Tolerance }
 import ./held { Held }
-import ./history { Current, History }
-import ./ids { Role, Topic }
+import ./ids { Topic }
 import ./ledger { Ledger }
-import ./legacy
 import ./offsets { ParseError }
+import ./recency { Recency }
 import ./records { Records }
 import ./report { Note }
 import ./settling { Version }
@@ -26,6 +25,7 @@ pub data Checker {
   baselines: Baselines,
   tolerance: Tolerance,
   held: Held,
+  recency: Recency,
   // The ids of the snapshots that were already held at the last `catch_up`.
   overdue: Set<Text> = Set(),
   // The snapshots that a full or failing disk has kept waiting, by controller and in order.
@@ -34,8 +34,6 @@ pub data Checker {
   refusals: Map<Text, Refusal> = Map(),
   // When each backup was seen being saved, until that save has been examined.
   saves: Map<Text, Moment> = Map(),
-  // The names of the controllers' current backups, where they're known. The ledger only has hashes.
-  current_names: Map<Text, Text> = Map(),
 }
 
 // A backup is `done` if there's nothing more to do until it changes.
@@ -176,8 +174,7 @@ fn Checker.examine(edit self, edit records: Records, snapshot: Snapshot) -> Outc
   @conclude(edit records, held_id)
 
   reason = @summarize(edit records, snapshot) else return :done
-  topic = @about_save(edit records, Topic.of_obstacle(snapshot, reason), snapshot)
-  if not records.ledger.accept_as_repeat(topic) {
+  if recency.admit(edit records.ledger, snapshot, Topic.of_obstacle(snapshot, reason)) is not none {
     @held.hold(held_id, snapshot)
     Log.line("{snapshot.name} can't be checked yet, because {system.unquoted_line(reason)}")
   }
@@ -199,9 +196,9 @@ fn Checker.conclude(edit self, edit records: Records, held_id: Str) {
 
   if @held.read(held_id) is some(held) {
     if @reread(held) is some(snapshot) and @summarize(edit records, snapshot) is some(reason) {
-      topic = @about_save(edit records, Topic.of_obstacle(snapshot, reason), snapshot)
-      if not records.ledger.accept_as_repeat(topic) {
-        records.save_failure(topic, origin_of(snapshot), reason)
+      if recency.admit(edit records.ledger, snapshot, Topic.of_obstacle(snapshot, reason))
+          is some(topic) {
+        records.save_failure(topic, Origin.of(snapshot), reason)
       }
     }
 
@@ -239,7 +236,7 @@ fn Checker.summarize(edit self, edit records: Records, snapshot: Snapshot) -> Te
   }
 
   claim before Summary.of_findings(origin, _, _) {
-    last Checker.is_older(_, _, asked) returned is_older
+    last Recency.is_older(_, _, asked) returned is_older
       and asked == snapshot
       and origin.is_older == is_older
   }
@@ -278,10 +275,9 @@ fn Checker.summarize(edit self, edit records: Records, snapshot: Snapshot) -> Te
     :unreadable(reason) => return "it can't be read ({reason})"
   }
 
-  topic = @about_save(edit records, Topic.of(snapshot), snapshot)
-  if records.ledger.accept_as_repeat(topic) { return none }
+  topic = recency.admit(edit records.ledger, snapshot, Topic.of(snapshot)) else return none
 
-  var origin = origin_of(snapshot)
+  var origin = Origin.of(snapshot)
   saved = offsets.parse(contents) catch e {
     match e {
       :unfinished => leave_for_later(snapshot.name)
@@ -293,78 +289,16 @@ fn Checker.summarize(edit self, edit records: Records, snapshot: Snapshot) -> Te
 
   baseline = @baselines.read(origin.controller) catch NoBaseline(e) { return e.reason }
   findings = drift.compare(baseline, saved, @tolerance)
-  origin.is_older = @is_older(edit records, snapshot)
+  origin.is_older = @recency.is_older(records.ledger.refresh(), snapshot)
   summary = Summary.of_findings(origin, findings, @tolerance)
   note = Note { origin, findings }
   records.save_summary(
-    Topic { ..topic, role: role_of(note, snapshot.version.modified) },
+    Topic { ..topic, role: recency.role_of(note, snapshot.version.modified) },
     summary,
     note,
   )
-  if not origin.is_older { @current_names[origin.controller] = snapshot.name }
+  if not origin.is_older { @recency.note_current(snapshot.name) }
   none
-}
-
-// If the current backup has another name and the same date, only the order of the saves says which
-// is the machine's state. So a save that was seen is then no repeat of an earlier one.
-fn Checker.about_save(edit self, edit records: Records, topic: Topic, snapshot: Snapshot) -> Topic {
-  seen_saved_at = snapshot.seen_saved_at else return topic
-  history = records.ledger.refresh()
-  origin = origin_of(snapshot)
-  has_rival = match history.current_of(origin.controller) {
-    some(current) =>
-      current.date == snapshot.version.modified and not current.is_called(snapshot.name)
-    none => history.last_summary(origin.controller) is some(last) and legacy.is_rival(last, origin)
-  }
-
-  if has_rival { Topic { ..topic, save: seen_saved_at.micros() } } else { topic }
-}
-
-fn role_of(compared: Note, date: FileTime) -> Role {
-  if not compared.origin.is_older { return :current(date) }
-  if compared.is_alarm() { :plain } else { :aside }
-}
-
-// Dates can go back, so a later one only counts for as long as its backup is in the share.
-fn Checker.is_older(edit self, edit records: Records, snapshot: Snapshot) -> Bool {
-  claim if succeeds and result {
-    last History.current_of returned some(current) and current.date > snapshot.version.modified
-  }
-
-  // A backup only passes for the machine's state if no later one is current, or that one is gone.
-  claim if succeeds and not result {
-    last History.current_of(_, controller) returned found
-      and controller == snapshot.name.cut('/').0
-      and if found is some(current) and current.date > snapshot.version.modified {
-        Checker.may_be_in_share(_, _, current) returned false
-          or Checker.may_be_in_share(_, _, current) failed io.Error {
-            reason: :not_folder | :link,
-            ..,
-          }
-      }
-  }
-
-  current =
-    records.ledger.refresh().current_of(backups.controller_of(snapshot.name)) else return false
-  if current.date <= snapshot.version.modified { return false }
-  @may_be_in_share(backups.controller_of(snapshot.name), current) catch e {
-    if e.reason is :canceled { fail e }
-
-    // Only these show that its folder is gone. Other trouble mustn't make for an all-clear.
-    e.reason is not :not_folder | :link
-  }
-}
-
-fn Checker.may_be_in_share(edit self, controller: Str, current: Current) -> Bool {
-  if @current_names.get(controller) is some(name) and current.is_called(name) {
-    return @backups.look_up(name)?.version.modified == current.date
-  }
-
-  listing = @backups.list_folder(controller)
-  name =
-    listing.files.keys().first_where(name => current.is_called(name)) else return listing.is_partial
-  @current_names[controller] = name
-  listing.files[name].version.modified == current.date
 }
 
 fn held_id_of(snapshot: Snapshot) -> Text { ids.digest_of([snapshot.name]) }
@@ -375,12 +309,4 @@ fn leave_for_later(name: Str) {
 
 fn log_delay(name: Str, cause: io.Error) {
   if cause.reason is not :canceled { Log.line("can't save the summary of {name} yet: {cause}") }
-}
-
-fn origin_of(snapshot: Snapshot) -> Origin {
-  Origin {
-    controller: backups.controller_of(snapshot.name),
-    name: snapshot.name,
-    saved_at: snapshot.version.modified.moment(),
-  }
 }

@@ -34,7 +34,13 @@ fn run_with_backup() -> Run {
   backups = Backups { top: "share" }
   baselines = Baselines { folder: "approved" }
   Run {
-    checker: Checker { backups, baselines, tolerance: 10, held: Held.create("state") },
+    checker: Checker {
+      backups,
+      baselines,
+      tolerance: 10,
+      held: Held.create("state"),
+      recency: Recency(backups),
+    },
     records: Records {
       ledger: Ledger.open(outbox),
       journal: Journal.open("state", outbox),

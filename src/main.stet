@@ -17,6 +17,7 @@ import ./journal { Journal }
 import ./ledger { Ledger }
 import ./mailer
 import ./outbox { Outbox }
+import ./recency { Recency }
 import ./records { Records }
 import ./relay { Relay }
 import ./reporter { Reporter }
@@ -159,7 +160,14 @@ fn serve(options: Options) {
     has_reports,
   }
 
-  checker = Checker { backups, baselines, tolerance: options.tolerance, held }
+  checker = Checker {
+    backups,
+    baselines,
+    tolerance: options.tolerance,
+    held,
+    recency: Recency(backups),
+  }
+
   reporter = Reporter(report_schedule, options.parked_controllers(), backups, baselines)
   _ = tasks.all(
     () => watcher.run(backups, records, checker, reporter, options.settle),

@@ -1,6 +1,7 @@
 // The words of the shift lead's mail.
 import printf
 import time
+import ./backups { Snapshot }
 import ./drift { Finding, Problem, Reading, Tolerance }
 
 const shortened_lines = 50
@@ -14,6 +15,14 @@ pub data Origin {
   saved_at: Moment,
   // An older backup was compared while a later one was current, so it isn't the machine's state.
   is_older: Bool = false,
+}
+
+pub fn Origin.of(snapshot: Snapshot) -> Origin {
+  Origin {
+    controller: backups.controller_of(snapshot.name),
+    name: snapshot.name,
+    saved_at: snapshot.version.modified.moment(),
+  }
 }
 
 pub fn Origin.mark(self) -> Text {
