@@ -1,19 +1,18 @@
-// Checks the backups that have stopped growing, and sees that each one gets its summary.
+// Reads the backups that have stopped growing, and keeps each one waiting until the summarizer has
+// dealt with it. One may wait in the share, in memory or in held/.
 import io
 import system { FileTime }
 import tasks
 import ./backups { Backups, Snapshot }
-import ./baselines { Baselines, NoBaseline }
-import ./drift { Tolerance }
+import ./drift
 import ./held { Held }
 import ./ids { Topic }
 import ./ledger { Ledger }
-import ./offsets { ParseError }
-import ./recency { Recency }
+import ./recency
 import ./records { Records }
-import ./report { Note }
 import ./settling { Version }
-import ./summary { Origin, Summary }
+import ./summarizer { Summarizer }
+import ./summary { Summary }
 
 // How long a backup may seem to be in its writer's hands, with no change to its size or date.
 const patience = 10m
@@ -22,10 +21,8 @@ pub data Refusal { version: Version, since: MonotonicTime }
 
 pub data Checker {
   backups: Backups,
-  baselines: Baselines,
-  tolerance: Tolerance,
   held: Held,
-  recency: Recency,
+  summarizer: Summarizer,
   // The ids of the snapshots that were already held at the last `catch_up`.
   overdue: Set<Text> = Set(),
   // The snapshots that a full or failing disk has kept waiting, by controller and in order.
@@ -45,8 +42,8 @@ pub fn turn_of(name: Str, version: Version) -> (FileTime, Text) { (version.modif
 pub fn Checker.note_save(edit self, name: Str) { @saves[name] = Clock.now() }
 
 pub fn Checker.check(edit self, edit records: Records, name: Str, version: Version) -> Outcome {
-  claim before drift.compare(_, _, tolerance) { tolerance == old @tolerance }
-  claim before Summary.of_findings(_, _, tolerance) { tolerance == old @tolerance }
+  claim before drift.compare(_, _, tolerance) { tolerance == old @summarizer.tolerance }
+  claim before Summary.of_findings(_, _, tolerance) { tolerance == old @summarizer.tolerance }
   claim Checker.examine_unsaved called
     or Backups.snapshot(_, name, version) returned none
     or Backups.snapshot(_, name, version) failed _
@@ -66,7 +63,7 @@ pub fn Checker.check(edit self, edit records: Records, name: Str, version: Versi
   }
 
   snapshot = found else {
-    leave_for_later(name)
+    summarizer.log_unfinished(name)
     return :done
   }
 
@@ -78,8 +75,8 @@ pub fn Checker.check(edit self, edit records: Records, name: Str, version: Versi
 
 // Deals with the snapshots that no `check` may come back for, since their backups may be gone.
 pub fn Checker.catch_up(edit self, edit records: Records) {
-  claim before drift.compare(_, _, tolerance) { tolerance == old @tolerance }
-  claim before Summary.of_findings(_, _, tolerance) { tolerance == old @tolerance }
+  claim before drift.compare(_, _, tolerance) { tolerance == old @summarizer.tolerance }
+  claim before Summary.of_findings(_, _, tolerance) { tolerance == old @summarizer.tolerance }
 
   for name in @refusals.keys() {
     if (@backups.look_up(name) catch _ { none }) is none { @refusals.swap_remove(name) }
@@ -165,15 +162,17 @@ fn Checker.examine(edit self, edit records: Records, snapshot: Snapshot) -> Outc
   // A snapshot is never saved over an earlier one that still awaits its summary.
   claim before Held.hold(_, id, held) { held == snapshot and Checker.conclude(_, _, id) returned _ }
   claim if succeeds {
-    last Checker.summarize(_, _, tried) returned obstacle
+    last Summarizer.summarize(_, _, tried) returned attempt
       and tried == snapshot
-      and (obstacle is none or Held.hold returned _ or last Ledger.accept_as_repeat returned true)
+      and (attempt is not :obstructed(_)
+        or Held.hold returned _
+        or last Ledger.accept_as_repeat returned true)
   }
 
   held_id = held_id_of(snapshot)
   @conclude(edit records, held_id)
 
-  reason = @summarize(edit records, snapshot) else return :done
+  :obstructed(reason) = @summarizer.summarize(edit records, snapshot) else return :done
   if recency.admit(edit records.ledger, snapshot, Topic.of_obstacle(snapshot, reason)) is not none {
     @held.hold(held_id, snapshot)
     Log.line("{snapshot.name} can't be checked yet, because {system.unquoted_line(reason)}")
@@ -195,11 +194,9 @@ fn Checker.conclude(edit self, edit records: Records, held_id: Str) {
   }
 
   if @held.read(held_id) is some(held) {
-    if @reread(held) is some(snapshot) and @summarize(edit records, snapshot) is some(reason) {
-      if recency.admit(edit records.ledger, snapshot, Topic.of_obstacle(snapshot, reason))
-          is some(topic) {
-        records.save_failure(topic, Origin.of(snapshot), reason)
-      }
+    if @reread(held) is some(snapshot)
+        and @summarizer.summarize(edit records, snapshot) is :obstructed(reason) {
+      summarizer.summarize_obstacle(edit records, snapshot, reason)
     }
 
     @held.release(held_id)
@@ -222,90 +219,7 @@ fn Checker.reread(self, held: Snapshot) -> Snapshot? {
   }
 }
 
-// Returns the obstacle, if there's one that keeps the backup from being compared.
-fn Checker.summarize(edit self, edit records: Records, snapshot: Snapshot) -> Text? {
-  // The findings are those of this backup, against its own controller's baseline.
-  claim before Summary.of_findings(origin, findings, tolerance) {
-    origin.name == snapshot.name
-      and tolerance == old @tolerance
-      and snapshot.contents is :bytes(contents)
-      and any Baselines.read(_, controller) returned baseline {
-        controller == snapshot.name.cut('/').0
-          and findings == drift.compare(baseline, offsets.parse(contents), tolerance)
-      }
-  }
-
-  claim before Summary.of_findings(origin, _, _) {
-    last Recency.is_older(_, _, asked) returned is_older
-      and asked == snapshot
-      and origin.is_older == is_older
-  }
-
-  // Exactly the compared backups that aren't older become current.
-  claim before Records.save_summary(_, topic, _, note) {
-    if note.findings is none or note.origin.is_older {
-      topic.role is not :current(_)
-    } else {
-      topic.role == :current(snapshot.version.modified)
-    }
-  }
-
-  // They're saved as they were worded, and only a damaged backup gets any other summary.
-  claim before Ledger.add(_, _, summary, _) {
-    (any Summary.of_findings(_, _, _) returned worded { summary == worded })
-      or offsets.parse failed ParseError.damaged(_, _)
-  }
-
-  // The report is told of the same findings as the summary.
-  claim before Records.save_summary(_, _, _, note) {
-    if note.findings is some(noted) {
-      Summary.of_findings(note.origin, noted, _) returned _
-    } else {
-      offsets.parse failed ParseError.damaged(_, _)
-    }
-  }
-
-  // A finished backup has a summary, unless the caller is told why not.
-  claim if succeeds and result is none {
-    Ledger.accept_as_repeat returned true or Ledger.add returned _ or not snapshot.may_be_finished()
-  }
-
-  contents = match snapshot.contents {
-    :bytes(bytes) => bytes
-    :unreadable(reason) => return "it can't be read ({reason})"
-  }
-
-  topic = recency.admit(edit records.ledger, snapshot, Topic.of(snapshot)) else return none
-
-  var origin = Origin.of(snapshot)
-  saved = offsets.parse(contents) catch e {
-    match e {
-      :unfinished => leave_for_later(snapshot.name)
-      :damaged(_, _) => records.save_failure(topic, origin, "it's damaged ({e})")
-    }
-
-    return none
-  }
-
-  baseline = @baselines.read(origin.controller) catch NoBaseline(e) { return e.reason }
-  findings = drift.compare(baseline, saved, @tolerance)
-  origin.is_older = @recency.is_older(records.ledger.refresh(), snapshot)
-  summary = Summary.of_findings(origin, findings, @tolerance)
-  note = Note { origin, findings }
-  records.save_summary(
-    Topic { ..topic, role: recency.role_of(note, snapshot.version.modified) },
-    summary,
-    note,
-  )
-  if not origin.is_older { @recency.note_current(snapshot.name) }
-  none
-}
-
 fn held_id_of(snapshot: Snapshot) -> Text { ids.digest_of([snapshot.name]) }
-
-fn leave_for_later(name: Str) {
-  Log.line("{name} has no trailer yet, so it's left for later")
-}
 
 fn log_delay(name: Str, cause: io.Error) {
   if cause.reason is not :canceled { Log.line("can't save the summary of {name} yet: {cause}") }

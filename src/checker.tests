@@ -1,6 +1,8 @@
 import system { FakeDisk, FakeLog, FakeStdout, FsError }
+import ./baselines { Baselines }
 import ./journal { Journal }
 import ./outbox { Outbox }
+import ./recency { Recency }
 
 with Fs, Disk, FileInfo, FileControl = FakeDisk.new()
 with Stdout, Console = FakeStdout.new()
@@ -33,14 +35,9 @@ fn run_with_backup() -> Run {
   outbox = Outbox.create("state")
   backups = Backups { top: "share" }
   baselines = Baselines { folder: "approved" }
+  summarizer = Summarizer { baselines, tolerance: 10, recency: Recency(backups) }
   Run {
-    checker: Checker {
-      backups,
-      baselines,
-      tolerance: 10,
-      held: Held.create("state"),
-      recency: Recency(backups),
-    },
+    checker: Checker { backups, held: Held.create("state"), summarizer },
     records: Records {
       ledger: Ledger.open(outbox),
       journal: Journal.open("state", outbox),

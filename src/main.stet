@@ -24,6 +24,7 @@ import ./reporter { Reporter }
 import ./roll
 import ./schedule { Schedule }
 import ./settling { Settling }
+import ./summarizer { Summarizer }
 import ./summary { Summary }
 import ./watcher
 
@@ -160,14 +161,8 @@ fn serve(options: Options) {
     has_reports,
   }
 
-  checker = Checker {
-    backups,
-    baselines,
-    tolerance: options.tolerance,
-    held,
-    recency: Recency(backups),
-  }
-
+  summarizer = Summarizer { baselines, tolerance: options.tolerance, recency: Recency(backups) }
+  checker = Checker { backups, held, summarizer }
   reporter = Reporter(report_schedule, options.parked_controllers(), backups, baselines)
   _ = tasks.all(
     () => watcher.run(backups, records, checker, reporter, options.settle),

@@ -42,8 +42,8 @@ pub fn run(
   reporter: Reporter,
   quiet_time: Duration,
 ) {
-  claim before drift.compare(_, _, tolerance) { tolerance == checker.tolerance }
-  claim before Summary.of_findings(_, _, tolerance) { tolerance == checker.tolerance }
+  claim before drift.compare(_, _, tolerance) { tolerance == checker.summarizer.tolerance }
+  claim before Summary.of_findings(_, _, tolerance) { tolerance == checker.summarizer.tolerance }
   claim before Checker.check(_, _, name, version) {
     last Settling.take_settled returned settled and settled.get(name) == version
   }
