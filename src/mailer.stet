@@ -5,7 +5,7 @@ import io
 import system
 import tasks
 import ./outbox { Lane, Outbox }
-import ./relay { Deferred, Rejected, Relay, TooLarge }
+import ./relay { Refused, Rejected, Relay }
 
 const poll_interval = 2s
 const attempt_limit = 15m
@@ -97,16 +97,18 @@ fn Mailer.take_turn(edit self, id: Str, may_move: Bool, deferred_since: Monotoni
     Mailer.attempt returned _
       or @accepted.has(id)
       or Mailer.attempt failed Rejected
-      or Mailer.attempt failed TooLarge
+      or Mailer.attempt failed Refused { kind: :too_large, .. }
       or Mailer.attempt failed io.Error
-      or (Mailer.attempt failed Deferred
+      or (Mailer.attempt failed Refused { kind: :deferred, .. }
         and deferred_since is some(since)
         and last Clock.monotonic returned now
         and now - since >= 1m)
   }
 
   // A mail that the relay won't take never keeps the later ones back.
-  claim result is :go_on or not (Mailer.attempt failed Rejected or Mailer.attempt failed TooLarge)
+  claim result is :go_on
+    or not (Mailer.attempt failed Rejected
+      or Mailer.attempt failed Refused { kind: :too_large, .. })
 
   // A signal lets the attempt finish, or the next run would send the same mail again.
   tasks.uncanceled(attempt_limit, () => @attempt(id, may_move)) catch e {
@@ -116,8 +118,8 @@ fn Mailer.take_turn(edit self, id: Str, may_move: Bool, deferred_since: Monotoni
     var retry = Retry { due: now + delay, failures, was_unreadable: e is io.Error(_) }
     turn: Turn = match e {
       _ if @accepted.has(id) => :go_on
-      Rejected(_) | TooLarge(_) => :go_on
-      Deferred(_) => {
+      Rejected(_) | Refused { kind: :too_large, .. } => :go_on
+      Refused { kind: :deferred, .. } => {
         since = deferred_since else now
         retry.deferred_since = since
         if now - since >= patience { :go_on } else { :wait_until(min(retry.due, since + patience)) }
@@ -144,13 +146,18 @@ fn Mailer.attempt(edit self, id: Str, may_move: Bool) {
     sent_id == id
       and any Outbox.read(_, read_id) returned saved {
         read_id == id
-          and (summary == saved or (Relay.send failed TooLarge and summary == saved.shortened(id)))
+          and (summary == saved
+            or (Relay.send failed Refused { kind: :too_large, .. }
+              and summary == saved.shortened(id)))
       }
   }
 
   if not @accepted.has(id) {
     summary = @outbox.read(id)
-    @relay.send(id, summary) catch TooLarge(_) { @relay.send(id, summary.shortened(id)) }
+    @relay.send(id, summary) catch Refused { kind: :too_large, .. } {
+      @relay.send(id, summary.shortened(id))
+    }
+
     @accepted.add(id)
     Log.line("mailed {system.unquoted_line(summary.subject)}")
   }

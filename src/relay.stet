@@ -13,17 +13,13 @@ const reply_limit = 1m
 // The standard's own limit. Giving up sooner would send a slow relay a copy at every attempt.
 const last_reply_limit = 10m
 
-// The relay's refusal of a message for its size.
-pub data TooLarge { code: Int, reply: Text }
+// A refusal that the mailer has an answer to. It shortens a mail that's `too_large`, and waits for
+// one whose text was `deferred` by a 4xx.
+pub data Refused { kind: RefusalKind, code: Int, reply: Text }
 
-TooLarge is Shown {
-  fn text(self) -> LogLine { "the relay answered {@code} {@reply}" }
-}
+pub type RefusalKind = too_large | deferred
 
-// The relay's temporary refusal of a message's text.
-pub data Deferred { code: Int, reply: Text }
-
-Deferred is Shown {
+Refused is Shown {
   fn text(self) -> LogLine { "the relay answered {@code} {@reply}" }
 }
 
@@ -38,6 +34,11 @@ Rejected is Shown {
 // RFC 1870 has 552 for this, but some relays only say it by one of RFC 3463's codes.
 fn is_size_refusal(code: Int, reply: Str) -> Bool {
   code == 552 or (code >= 500 and reply.words().first() is some("5.3.4" | "5.2.3"))
+}
+
+fn refusal_kind(code: Int, reply: Str, has_sent_body: Bool) -> RefusalKind? {
+  if is_size_refusal(code, reply) { return :too_large }
+  if has_sent_body and code is 400..=499 { :deferred } else { none }
 }
 
 pub data Relay {
@@ -123,16 +124,12 @@ fn Relay.deliver(self, message: Str, edit has_sent_body: Bool) {
         tasks.limit_waits(reply_limit, () => connection.add(out)) catch _ {}
         return
       }
-      :failed(:refused) if is_size_refusal(client.code, client.last_reply_text) => fail TooLarge {
-        code: client.code,
-        reply: client.last_reply_text,
+      :failed(:refused) => {
+        (code, reply) = (client.code, client.last_reply_text)
+        kind = refusal_kind(code, reply, has_sent_body)
+          else fail error.other("the relay answered {code} {reply}")
+        fail Refused { kind, code, reply }
       }
-      :failed(:refused) if has_sent_body and client.code is 400..=499 => fail Deferred {
-        code: client.code,
-        reply: client.last_reply_text,
-      }
-      :failed(:refused) =>
-        fail error.other("the relay answered {client.code} {client.last_reply_text}")
       :failed(:no_tls) => fail error.other("the relay doesn't offer STARTTLS (see --no-tls)")
       :failed(failure) => fail client.to_error(failure, has_sent_body)
       :sign_in | :partly_sent => panic("there's no login, and only one recipient")
