@@ -1,10 +1,12 @@
 // The loop that empties the outbox. It runs beside the watcher, so a slow relay delays no check.
+// Each controller's summaries are one queue of mails, and the shift reports are another.
 import backoff
 import error
 import io
 import system
 import tasks
 import ./outbox { Lane, Outbox }
+import ./patience { Patience }
 import ./relay { Refused, Rejected, Relay }
 
 const poll_interval = 2s
@@ -12,18 +14,18 @@ const attempt_limit = 15m
 const first_retry_delay = 10s
 const longest_retry_delay = 5m
 
-// How long a queue waits for mails that the relay says to try later, before they're overtaken.
-const patience = 1m
+// Why a try has left a mail in the outbox.
+type Setback =
+  | unmoved           // It was accepted, but can't be moved to sent/.
+  | rejected          // It failed for its own sake.
+  | deferred          // The relay said to try its text later.
+  | outage            // The relay failed before it had the text.
+  | unreadable        // Its file can't be read.
+  | still_unreadable  // That was so at the last try too.
 
-data Retry {
-  due: MonotonicTime,
-  failures: Int = 0,
-  was_unreadable: Bool = false,
-  // If the relay's last word on its text was to try later, when such refusals began in its queue.
-  deferred_since: MonotonicTime? = none,
-}
+data Retry { due: MonotonicTime, failures: Int = 0, last_setback: Setback? = none }
 
-// Whether a controller's later mails may go ahead, after a try at an earlier one.
+// Whether a queue's later mails may go ahead, after a try at an earlier one.
 type Turn = go_on | wait_until(MonotonicTime)
 
 type Mailer {
@@ -42,10 +44,13 @@ spec fn was_accepted(id: Str, at_entry: Set<Text>) -> Bool {
 // Runs until the task is canceled, or fails if the outbox can't be listed.
 pub fn run(outbox: Outbox, relay: Relay, lane: Lane) {
   var mailer = Mailer { outbox, relay }
+  var patience_by_queue = Map<Text, Patience>()
   while tasks.sleep(poll_interval) is :woke {
     invariant every id in mailer.accepted { Relay.send(_, id, _) returned _ }
 
-    for _, queue in outbox.queues(lane) { mailer.send_in_order(queue) }
+    for tag, queue in outbox.queues(lane) {
+      mailer.send_in_order(queue, edit patience_by_queue.get_or_insert(tag, Patience()))
+    }
   }
 }
 
@@ -60,9 +65,9 @@ fn Mailer.is_due(self, id: Str) -> Bool {
   Clock.monotonic() >= retry.due
 }
 
-// Tries one controller's mails. Those ahead of one that's due are tried too, due or not, so that a
+// Tries one queue's mails. Those ahead of one that's due are tried too, due or not, so that a
 // mail is never passed on the strength of an old failure.
-fn Mailer.send_in_order(edit self, queue: [Text]) {
+fn Mailer.send_in_order(edit self, queue: [Text], edit patience: Patience) {
   claim every known in @accepted { was_accepted(known, old @accepted) }
   claim before Outbox.mark_sent(_, moved) { was_accepted(moved, old @accepted) }
 
@@ -72,13 +77,13 @@ fn Mailer.send_in_order(edit self, queue: [Text]) {
   }
 
   last_due = queue.find_last_where(id => @is_due(id)) else return
-  deferred_since = queue.filter_map(id => @retries.get(id)?.deferred_since).min()
+  patience.begin_round(queue)
   var may_move = true
   for at, id in queue[..last_due + 1] {
     invariant every known in @accepted { was_accepted(known, old @accepted) }
 
     if tasks.is_canceled() { return }
-    if @take_turn(id, may_move, deferred_since) is :wait_until(due) {
+    if @take_turn(id, may_move, edit patience) is :wait_until(due) {
       for later in queue[at + 1..] { @retries.get_or_insert(later, Retry { due }).due = due }
       return
     }
@@ -88,7 +93,7 @@ fn Mailer.send_in_order(edit self, queue: [Text]) {
   }
 }
 
-fn Mailer.take_turn(edit self, id: Str, may_move: Bool, deferred_since: MonotonicTime?) -> Turn {
+fn Mailer.take_turn(edit self, id: Str, may_move: Bool, edit patience: Patience) -> Turn {
   claim every known in @accepted { was_accepted(known, old @accepted) }
   claim before Outbox.mark_sent(_, moved) { was_accepted(moved, old @accepted) }
 
@@ -100,7 +105,7 @@ fn Mailer.take_turn(edit self, id: Str, may_move: Bool, deferred_since: Monotoni
       or Mailer.attempt failed Refused { kind: :too_large, .. }
       or Mailer.attempt failed io.Error
       or (Mailer.attempt failed Refused { kind: :deferred, .. }
-        and deferred_since is some(since)
+        and (old patience).since is some(since)
         and last Clock.monotonic returned now
         and now - since >= 1m)
   }
@@ -112,33 +117,54 @@ fn Mailer.take_turn(edit self, id: Str, may_move: Bool, deferred_since: Monotoni
 
   // A signal lets the attempt finish, or the next run would send the same mail again.
   tasks.uncanceled(attempt_limit, () => @attempt(id, may_move)) catch e {
-    (earlier, now) = (@retries.get(id), Clock.monotonic())
-    failures = (earlier?.failures else 0) + 1
-    delay = retry_delay(failures)
-    var retry = Retry { due: now + delay, failures, was_unreadable: e is io.Error(_) }
-    turn: Turn = match e {
-      _ if @accepted.has(id) => :go_on
-      Rejected(_) | Refused { kind: :too_large, .. } => :go_on
-      Refused { kind: :deferred, .. } => {
-        since = deferred_since else now
-        retry.deferred_since = since
-        if now - since >= patience { :go_on } else { :wait_until(min(retry.due, since + patience)) }
-      }
-      // A summary that stays unreadable would otherwise silence its controller for good.
-      io.Error(_) if earlier?.was_unreadable == true => :go_on
-      io.Error(_) | error.Error(_) => {
-        retry.deferred_since = earlier?.deferred_since
-        :wait_until(retry.due)
-      }
+    setback: Setback = match e {
+      _ if @accepted.has(id) => :unmoved
+      Rejected(_) | Refused { kind: :too_large, .. } => :rejected
+      Refused { kind: :deferred, .. } => :deferred
+      error.Error(_) => :outage
+      io.Error(_) => if @was_unreadable(id) { :still_unreadable } else { :unreadable }
     }
 
-    @retries[id] = retry
+    now = Clock.monotonic()
+    delay = @schedule_retry(id, setback, now)
     Log.line("summary {system.unquoted_line(id)} stays in the outbox for another {delay}: {e}")
-    return turn
+    keep_minute(edit patience, id, setback, now)
+    return turn_after(setback, now + delay, patience.end(now))
   }
 
   @retries.swap_remove(id)
+  patience.forget(id)
   :go_on
+}
+
+fn Mailer.was_unreadable(self, id: Str) -> Bool {
+  @retries.get(id)?.last_setback is some(:unreadable | :still_unreadable)
+}
+
+// Returns the delay until the next try.
+fn Mailer.schedule_retry(edit self, id: Str, setback: Setback, now: MonotonicTime) -> Duration {
+  failures = (@retries.get(id)?.failures else 0) + 1
+  delay = retry_delay(failures)
+  @retries[id] = Retry { due: now + delay, failures, last_setback: setback }
+  delay
+}
+
+fn keep_minute(edit patience: Patience, id: Str, setback: Setback, now: MonotonicTime) {
+  match setback {
+    :deferred => patience.note_deferral(id, now)
+    :unmoved | :rejected | :still_unreadable => patience.forget(id)
+    // The relay's last word on the text still stands.
+    :outage | :unreadable => {}
+  }
+}
+
+fn turn_after(setback: Setback, due: MonotonicTime, minute_end: MonotonicTime?) -> Turn {
+  match setback {
+    :deferred => if minute_end is some(end) { :wait_until(min(due, end)) } else { :go_on }
+    // A mail that stays unreadable would otherwise silence its queue for good.
+    :unmoved | :rejected | :still_unreadable => :go_on
+    :outage | :unreadable => :wait_until(due)
+  }
 }
 
 fn Mailer.attempt(edit self, id: Str, may_move: Bool) {
