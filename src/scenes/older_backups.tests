@@ -54,7 +54,7 @@ test "an older backup clears no flip, and the mail that's owed goes to the next"
   })
 }
 
-test "without the option, an older backup is mailed, and marked as one" {
+test "without --report-at, an older backup is mailed, and marked as one" {
   in_shop(since => {
     save_monday_and_tuesday()
     var process = start_watcher()

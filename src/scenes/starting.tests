@@ -39,7 +39,7 @@ test "an empty or repeated parked name stops the start" {
   })
 }
 
-test "a mistyped folder still stops the first start with the option, each time" {
+test "a mistyped folder still stops the first start with --report-at, each time" {
   in_shop(_ => {
     mistyped = arguments(shifts).replace(each("share", "approved"), "typo")
     for _ in 0..2 { expect run_command(mistyped).exit_code == 1 }

@@ -8,7 +8,7 @@ import ./shop {
 
 with scenarios
 
-test "a start without the option sends one last report, and then all is as before" {
+test "a start without --report-at sends one last report, and then all is as before" {
   in_shop(since => {
     add_controller("lathe-1")
     var process = start_watcher(shifts)
@@ -41,7 +41,7 @@ test "the last report goes under the local time, or else under UTC" {
   })
 }
 
-test "reports begin afresh after a run without the option, and ignore its summaries" {
+test "reports begin afresh after a run without --report-at, and ignore its summaries" {
   in_shop(since => {
     add_controller("lathe-1")
     var process = start_watcher(shifts)
@@ -61,7 +61,7 @@ test "reports begin afresh after a run without the option, and ignore its summar
   })
 }
 
-test "without the option, nothing is kept for reports" {
+test "without --report-at, nothing is kept for reports" {
   in_shop(since => {
     add_controller("lathe-1")
     _ = start_watcher()
