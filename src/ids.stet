@@ -42,7 +42,7 @@ pub type Role = plain | current(date: FileTime) | aside
 pub fn controller_tag(name: Str) -> Text { tag_of(backups.controller_of(name)) }
 
 pub fn Topic.of(snapshot: Snapshot) -> Topic {
-  // The date counts, so that a fault that's saved again next shift is reported again.
+  // The date counts, so that a fault that's saved again next shift is summarized again.
   date = "{snapshot.version.modified}"
   digest = match snapshot.contents {
     :bytes(contents) => digest_of([snapshot.name, date, contents])
